@@ -1,0 +1,3 @@
+# lockstep
+
+A Stet package that keeps several unequal movers at matching progress.

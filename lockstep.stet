@@ -1,0 +1,3 @@
+// Keeps several unequal movers at matching progress.
+
+pub module

@@ -1,0 +1,49 @@
+// The exact arithmetic that relates one mover's positions to the leader's.
+//
+// The leader goes from 0 to the span, which is the longest of the movers' travels. So each place on
+// its way gives every mover a whole-number target, and no unit of any travel is skipped.
+
+pub type Track { pub readonly start: Int, pub readonly travel: Int, pub readonly span: Int }
+  where 0 <= span and -span <= travel <= span and fits(start, travel)
+
+// The places of the leader, from first to last, at which a position is a mover's target. For the
+// longest travel that's one place, and for a tenth of it, ten. A position that's outside the travel
+// gives places outside the span, and these may not fit in an Int.
+pub data Stretch { first: i128, last: i128 }
+
+// Whether both the length of a travel and its end fit in an Int.
+pub fn fits(start: Int, travel: Int) -> Bool {
+  travel > Int.min_value() and Int.min_value() <= i128(start) + travel <= Int.max_value()
+}
+
+pub fn Track.new(start: Int, travel: Int, span: Int) -> Track {
+  require 0 <= span and -span <= travel <= span and fits(start, travel)
+
+  Track { start, travel, span }
+}
+
+pub fn Track.end(self) -> Int { @start + @travel }
+
+// Where the mover should be when the leader is at this place. It's rounded toward the start, so no
+// mover is sent to its end before the others are.
+pub fn Track.target(self, leader: Int) -> Int {
+  require 0 <= leader <= @span
+
+  if @travel == 0 { return @start }
+  @start + Int(i128(@travel) * leader / @span)
+}
+
+// How far it is from one position to another in the mover's direction of travel.
+pub fn Track.distance(self, from: Int, to: Int) -> i128 {
+  if @travel < 0 { i128(from) - to } else { i128(to) - from }
+}
+
+// A mover that has no travel has no progress to compare, so it has no stretch.
+pub fn Track.stretch(self, position: Int) -> Stretch? {
+  if @travel == 0 { return none }
+  covered = @distance(@start, position)
+  Stretch { first: @first_place(covered), last: @first_place(covered + 1) - 1 }
+}
+
+// The first place of the leader at which the target is this far from the start.
+fn Track.first_place(self, covered: i128) -> i128 { -(-covered * @span).floor_div(@travel.abs()) }

@@ -1,0 +1,93 @@
+// Decides from one set of readings whether the movers have to stop.
+
+import ./track { Track }
+
+// A mover's measured position, and the time of the measurement itself. If it's stamped when it's
+// fetched from a cache, a sensor that has died will still look fresh.
+pub data Reading { position: Int, taken: MonotonicTime }
+
+// Why the group has stopped. A mover is named by its index.
+pub type Stop =
+  | mismatch(Pair)
+  | drifted(Size)  // A mover that has no travel is further from its place than the limit.
+  | stale(Size)
+  | wrong_count  // There wasn't exactly one reading for each mover.
+
+pub data Pair { ahead: Size, behind: Size }
+
+Stop is Shown {
+  fn text(self) -> Text {
+    match self {
+      :mismatch(pair) => "mover {pair.ahead} is too far ahead of mover {pair.behind}"
+      :drifted(mover) => "mover {mover} should stand still, and has moved too far"
+      :stale(mover) => "the reading of mover {mover} is stale"
+      :wrong_count => "there has to be one reading for each mover"
+    }
+  }
+}
+
+// The two movers that are furthest apart, and the places of the leader that they stand for. Each
+// gets the benefit of its rounding, so the front may even be less than the rear.
+pub data Spread { pair: Pair, front: i128, rear: i128 }
+
+// Returns none if no mover has a travel.
+pub fn measure_spread(tracks: [Track], readings: [Reading]) -> Spread? {
+  require readings.size == tracks.size
+
+  var widest: Spread? = none
+  for mover, track in tracks {
+    stretch = track.stretch(readings[mover].position) else continue
+    var spread = widest else Spread {
+      pair: Pair { ahead: mover, behind: mover },
+      front: stretch.first,
+      rear: stretch.last,
+    }
+
+    if stretch.first > spread.front {
+      spread.front = stretch.first
+      spread.pair.ahead = mover
+    }
+
+    if stretch.last < spread.rear {
+      spread.rear = stretch.last
+      spread.pair.behind = mover
+    }
+
+    widest = spread
+  }
+
+  widest
+}
+
+// A reading may be a little newer than `now`, if the caller looked at the clock first. But one
+// that's dated far ahead would pass for fresh long after its sensor had died.
+fn is_stale(reading: Reading, now: MonotonicTime, stale_after: Duration) -> Bool {
+  (now - reading.taken).abs() > stale_after
+}
+
+pub fn find_stop(
+  tracks: [Track],
+  readings: [Reading],
+  now: MonotonicTime,
+  max_mismatch: Int,
+  stale_after: Duration,
+) -> Stop? {
+  if readings.size != tracks.size { return :wrong_count }
+
+  // This comes before the mismatch, which a stale reading may well have caused.
+  if readings.find_where(reading => is_stale(reading, now, stale_after)) is some(mover) {
+    return :stale(mover)
+  }
+
+  if measure_spread(tracks, readings) is some(spread)
+      and spread.front > spread.rear + max_mismatch {
+    return :mismatch(spread.pair)
+  }
+
+  for mover, track in tracks {
+    drift = track.distance(track.start, readings[mover].position).abs()
+    if track.travel == 0 and drift > max_mismatch { return :drifted(mover) }
+  }
+
+  none
+}

@@ -12,6 +12,8 @@ pub type Stop =
   | drifted(Size)  // A mover that has no travel is further from its place than the limit.
   | stale(Size)
   | wrong_count  // There wasn't exactly one reading for each mover.
+  | time_went_back
+  | requested
 
 pub data Pair { ahead: Size, behind: Size }
 
@@ -22,6 +24,8 @@ Stop is Shown {
       :drifted(mover) => "mover {mover} should stand still, and has moved too far"
       :stale(mover) => "the reading of mover {mover} is stale"
       :wrong_count => "there has to be one reading for each mover"
+      :time_went_back => "the time is earlier than it was in the last step"
+      :requested => "a stop was requested"
     }
   }
 }

@@ -1,0 +1,109 @@
+const usual = Settings { max_mismatch: 10, top_pace: 100.0 }
+
+fn at(time: Duration) -> MonotonicTime { MonotonicTime.distant_past() + 1h + time }
+
+fn Group.step_at(edit self, time: Duration, positions: [Int]) -> Step {
+  @step(positions.map(position => Reading { position, taken: at(time) }), at(time))
+}
+
+fn Step.targets(self) -> List<Int> { @commands.filter_map(command => command.target) }
+
+fn Step.halts(self, count: Int) -> Bool {
+  @commands == List.filled(count, Command { target: none })
+}
+
+fn two_movers() -> Group {
+  Group.new([Mover { travel: 100 }, Mover { travel: 100 }], usual)
+}
+
+test "movers that keep up are led to exactly the requested positions" {
+  movers = [
+    Mover { travel: 101 },
+    Mover { start: 40, travel: -67 },
+    Mover { start: 5, travel: 3 },
+    Mover { start: 9, travel: 0 },
+  ]
+
+  var group = Group.new(movers, usual), positions = movers.map(mover => mover.start)
+  for tick in 0..1000 { positions = group.step_at(10ms * tick, positions).targets() }
+  expect positions == [101, -27, 8, 9]
+  expect group.step_at(10s, positions).status == :arrived
+}
+
+test "the leader waits half the limit ahead of a mover that doesn't follow" {
+  var group = two_movers()
+  for tick in 0..500 { expect group.step_at(10ms * tick, [0, 0]).leader <= 5 }
+}
+
+test "a group that has nowhere to go has arrived" {
+  var still = Group.new([Mover { start: 7, travel: 0 }], usual), empty = Group.new([], usual)
+  expect still.step_at(0s, [7]).status == :arrived
+  expect empty.step_at(0s, []).status == :arrived
+}
+
+test "a mover has arrived only while it's within the tolerance" {
+  var group = Group.new([Mover { start: 7, travel: 0 }], Settings { ..usual, tolerance: 2 })
+  expect group.step_at(0s, [each(5, 9)]).status == :arrived
+  expect group.step_at(10ms, [each(4, 10)]).status == :moving
+}
+
+test "a mismatch halts every mover in the same step" {
+  var group = two_movers()
+  expect group.step_at(0s, [10, 0]).status == :moving
+  step = group.step_at(10ms, [11, 0])
+  expect step.status == :stopped(:mismatch(Pair { ahead: 0, behind: 1 })) and step.halts(2)
+}
+
+test "a stale reading halts every mover in the same step" {
+  var group = two_movers()
+  readings = [Reading { position: 0, taken: at(251ms) }, Reading { position: 0, taken: at(0s) }]
+  step = group.step(readings, at(251ms))
+  expect step.status == :stopped(:stale(1)) and step.halts(2)
+}
+
+test "a missing reading halts every mover, including the one that it's for" {
+  var group = two_movers()
+  step = group.step_at(0s, [0])
+  expect step.status == :stopped(:wrong_count) and step.halts(2)
+}
+
+test "time that goes back is a stop" {
+  var group = two_movers()
+  expect group.step_at(1s, [0, 0]).status == :moving
+  expect group.step_at(1s, [0, 0]).status == :moving
+  expect group.step_at(999ms, [0, 0]).status == :stopped(:time_went_back)
+}
+
+test "a stop lasts until the user resumes, and the leader doesn't make up the lost time" {
+  var group = two_movers()
+  _ = group.step_at(0s, [0, 0])
+  group.stop()
+  step = group.step_at(10ms, [0, 0])
+  expect step.status == :stopped(:requested) and step.halts(2)
+  expect group.step_at(1h, [0, 0]) == step
+
+  group.resume()
+  resumed = group.step_at(2h, [0, 0])
+  expect resumed.status == :moving and resumed.leader == 0
+}
+
+test "resuming doesn't forgive a mismatch" {
+  var group = two_movers()
+  step = group.step_at(0s, [11, 0])
+  group.stop()
+  expect group.step_at(10ms, [0, 0]) == step
+  group.resume()
+  expect group.step_at(20ms, [11, 0]) == step
+}
+
+test "a setup that can't work is refused" {
+  expect Group.new([], Settings { ..usual, max_mismatch: 0 }) fails :bad_max_mismatch
+  expect Group.new([], Settings { ..usual, stale_after: -1us }) fails :bad_stale_after
+  expect Group.new([], Settings { ..usual, tolerance: -1 }) fails :bad_tolerance
+
+  top_pace = each(0.0, -1.0, F64.nan(), F64.infinity())
+  expect Group.new([], Settings { ..usual, top_pace }) fails :bad_top_pace
+
+  too_far = Mover { start: 1, travel: Int.max_value() }
+  expect Group.new([Mover { travel: 1 }, too_far], usual) fails :bad_travel(1)
+}

@@ -1,0 +1,65 @@
+// What the user asks for, and the checks on it.
+
+import ./track
+
+pub data Mover {
+  // How far to go, in the mover's own units. It may be negative, or 0 to stand still.
+  travel: Int,
+  start: Int = 0,
+}
+
+pub data Settings {
+  // The hard limit on the difference between any two movers' progress, in units of the longest
+  // travel.
+  max_mismatch: Int,
+
+  // The fastest that the leader may go, in units of the longest travel per second.
+  top_pace: F64,
+
+  // The oldest that a reading may be.
+  stale_after: Duration = 250ms,
+
+  // How near to its end a mover has to be to have arrived, in its own units.
+  tolerance: Int = 0,
+}
+
+pub type SetupError =
+  | bad_max_mismatch
+  | bad_top_pace
+  | bad_stale_after
+  | bad_tolerance
+  | bad_travel(Size)
+
+SetupError is Shown {
+  fn text(self) -> Text {
+    match self {
+      :bad_max_mismatch => "max_mismatch has to be at least 1"
+      :bad_top_pace => "top_pace has to be from 1e-30 to 1e30"
+      :bad_stale_after => "stale_after can't be negative"
+      :bad_tolerance => "tolerance can't be negative"
+      :bad_travel(mover) => "the travel or the end of mover {mover} doesn't fit in an Int"
+    }
+  }
+}
+
+// The range is far wider than any real speed, and keeps the control's floats from overflowing.
+fn is_speed(speed: F64) -> Bool { 1e-30 <= speed <= 1e30 }
+
+pub fn Settings.check(self) fails SetupError {
+  // Under a limit of 0, whichever mover first gained a unit would stop them all.
+  if @max_mismatch < 1 { fail :bad_max_mismatch }
+  if not is_speed(@top_pace) { fail :bad_top_pace }
+  if @stale_after < 0s { fail :bad_stale_after }
+  if @tolerance < 0 { fail :bad_tolerance }
+}
+
+// Returns the longest travel.
+pub fn check_movers(movers: [Mover]) -> Int fails SetupError {
+  var span = 0
+  for index, mover in movers {
+    if not track.fits(mover.start, mover.travel) { fail :bad_travel(index) }
+    span = max(span, mover.travel.abs())
+  }
+
+  span
+}

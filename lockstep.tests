@@ -9,7 +9,7 @@ fn Group.step_at(edit self, time: Duration, positions: [Int]) -> Step {
 fn Step.targets(self) -> List<Int> { @commands.filter_map(command => command.target) }
 
 fn Step.halts(self, count: Int) -> Bool {
-  @commands == List.filled(count, Command { target: none })
+  @commands == List.filled(count, Command { drive: 0.0, target: none })
 }
 
 fn two_movers() -> Group {
@@ -45,6 +45,34 @@ test "a mover has arrived only while it's within the tolerance" {
   var group = Group.new([Mover { start: 7, travel: 0 }], Settings { ..usual, tolerance: 2 })
   expect group.step_at(0s, [each(5, 9)]).status == :arrived
   expect group.step_at(10ms, [each(4, 10)]).status == :moving
+}
+
+fn first_drives(movers: [Mover], positions: [Int]) -> List<F64> {
+  var group = Group.new(movers, Settings { ..usual, top_pace: 1.0 })
+  group.step_at(0s, positions).commands.map(command => command.drive)
+}
+
+const strong = Mover { travel: 100, strength: 1000.0 }
+
+test "a mover is corrected against the leader, and against the others too" {
+  alone = first_drives([strong, strong], [0, 0])[0]
+  expect first_drives([strong, strong], [-2, -2])[0] > alone
+  expect first_drives([strong, strong], [0, -4])[0] < alone
+  expect first_drives([strong, strong], [0, 4])[0] > alone
+}
+
+test "a drive's sign is the way that the position should change" {
+  drives = first_drives([strong, Mover { ..strong, travel: -100 }], [-2, 2])
+  expect drives[0] > 0.0 and drives[1] == -drives[0]
+}
+
+test "a one-way mover that's ahead just waits" {
+  drives = first_drives([strong, Mover { ..strong, is_one_way: true }], [4, 4])
+  expect drives[0] < 0.0 and drives[1] == 0.0
+}
+
+test "a mover that's near the limit gets no forward drive, even if it's behind the leader" {
+  expect first_drives([strong, strong], [-20, -29])[0] == 0.0
 }
 
 test "a mismatch halts every mover in the same step" {
@@ -99,10 +127,12 @@ test "resuming doesn't forgive a mismatch" {
 test "a setup that can't work is refused" {
   expect Group.new([], Settings { ..usual, max_mismatch: 0 }) fails :bad_max_mismatch
   expect Group.new([], Settings { ..usual, stale_after: -1us }) fails :bad_stale_after
+  expect Group.new([], Settings { ..usual, response: 0s }) fails :bad_response
   expect Group.new([], Settings { ..usual, tolerance: -1 }) fails :bad_tolerance
 
   top_pace = each(0.0, -1.0, F64.nan(), F64.infinity())
   expect Group.new([], Settings { ..usual, top_pace }) fails :bad_top_pace
+  expect Group.new([Mover { travel: 1, strength: top_pace }], usual) fails :bad_strength(0)
 
   too_far = Mover { start: 1, travel: Int.max_value() }
   expect Group.new([Mover { travel: 1 }, too_far], usual) fails :bad_travel(1)

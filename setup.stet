@@ -6,6 +6,13 @@ pub data Mover {
   // How far to go, in the mover's own units. It may be negative, or 0 to stand still.
   travel: Int,
   start: Int = 0,
+
+  // A rough guess at its speed under full drive, in its own units per second. It's safer too high
+  // than too low. With no guess, it's taken to be four times the top pace.
+  strength: F64? = none,
+
+  // Whether it can't be driven back, like a copy job.
+  is_one_way: Bool = false,
 }
 
 pub data Settings {
@@ -19,6 +26,10 @@ pub data Settings {
   // The oldest that a reading may be.
   stale_after: Duration = 250ms,
 
+  // About how long a correction should take. Make it at least twice the time that a change of drive
+  // takes to show in the readings.
+  response: Duration = 100ms,
+
   // How near to its end a mover has to be to have arrived, in its own units.
   tolerance: Int = 0,
 }
@@ -27,8 +38,10 @@ pub type SetupError =
   | bad_max_mismatch
   | bad_top_pace
   | bad_stale_after
+  | bad_response
   | bad_tolerance
   | bad_travel(Size)
+  | bad_strength(Size)
 
 SetupError is Shown {
   fn text(self) -> Text {
@@ -36,8 +49,10 @@ SetupError is Shown {
       :bad_max_mismatch => "max_mismatch has to be at least 1"
       :bad_top_pace => "top_pace has to be from 1e-30 to 1e30"
       :bad_stale_after => "stale_after can't be negative"
+      :bad_response => "response has to be more than 0"
       :bad_tolerance => "tolerance can't be negative"
       :bad_travel(mover) => "the travel or the end of mover {mover} doesn't fit in an Int"
+      :bad_strength(mover) => "the strength of mover {mover} has to be from 1e-30 to 1e30"
     }
   }
 }
@@ -50,7 +65,12 @@ pub fn Settings.check(self) fails SetupError {
   if @max_mismatch < 1 { fail :bad_max_mismatch }
   if not is_speed(@top_pace) { fail :bad_top_pace }
   if @stale_after < 0s { fail :bad_stale_after }
+  if @response <= 0s { fail :bad_response }
   if @tolerance < 0 { fail :bad_tolerance }
+}
+
+pub fn Mover.guessed_strength(self, settings: Settings) -> F64 {
+  @strength else (4.0 * settings.top_pace)
 }
 
 // Returns the longest travel.
@@ -58,6 +78,7 @@ pub fn check_movers(movers: [Mover]) -> Int fails SetupError {
   var span = 0
   for index, mover in movers {
     if not track.fits(mover.start, mover.travel) { fail :bad_travel(index) }
+    if mover.strength is some(strength) and not is_speed(strength) { fail :bad_strength(index) }
     span = max(span, mover.travel.abs())
   }
 

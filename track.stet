@@ -11,6 +11,9 @@ pub type Track { pub readonly start: Int, pub readonly travel: Int, pub readonly
 // gives places outside the span, and these may not fit in an Int.
 pub data Stretch { first: i128, last: i128 }
 
+// How far the stretch is short of a place, which is negative if it's beyond it.
+pub fn Stretch.distance_to(self, place: i128) -> i128 { place - min(max(place, @first), @last) }
+
 // Whether both the length of a travel and its end fit in an Int.
 pub fn fits(start: Int, travel: Int) -> Bool {
   travel > Int.min_value() and Int.min_value() <= i128(start) + travel <= Int.max_value()
@@ -23,6 +26,11 @@ pub fn Track.new(start: Int, travel: Int, span: Int) -> Track {
 }
 
 pub fn Track.end(self) -> Int { @start + @travel }
+
+// How far the mover goes for each unit that the leader does.
+pub fn Track.share(self) -> F64 {
+  if @travel == 0 { 0.0 } else { F64(@travel.abs()) / F64(@span) }
+}
 
 // Where the mover should be when the leader is at this place. It's rounded toward the start, so no
 // mover is sent to its end before the others are.

@@ -1,0 +1,58 @@
+// Works out how hard to drive one mover. Everything here is in the mover's own units, and is
+// positive in its direction of travel.
+//
+// A mover is taken to go at strength * (drive - load). The load stands for weight, friction and
+// whatever else the strength doesn't explain.
+
+import ./tick { Tick }
+
+pub type Drive = F64 where -1.0 <= it <= 1.0
+
+// The most that a mover gets when it isn't lagging. Full drive holds the leader, so if a mover that
+// was on its target could have it, each would wait for the other forever.
+const almost_full = 0.99
+
+// In response times. It's slower than the correction, so that the two don't fight.
+const load_memory = 2.0
+
+// What the group wants of a mover in this step.
+pub data Aim {
+  // Its share of the leader's pace.
+  speed: F64,
+
+  // The distance that it should make up, on the leader and on the others together.
+  error: F64,
+
+  // Whether it's short of its target.
+  is_lagging: Bool,
+
+  // The part of its forward drive that it may keep, from 0 to 1.
+  allowance: F64,
+}
+
+pub type Servo {
+  pub readonly drive: Drive = 0.0,
+  pub readonly strength: F64,
+  load: F64 = 0.0,
+  is_one_way: Bool,
+}
+
+pub fn Servo.new(strength: F64, is_one_way: Bool) -> Servo { Servo { strength, is_one_way } }
+
+// Learns from how far the mover went under the last drive. That's the drive that it really got, so
+// the load doesn't wind up while the mover is at its limit.
+pub fn Servo.observe(edit self, moved: F64, tick: Tick) {
+  unexplained = @drive * tick.elapsed - moved / @strength
+  @load = tick.average(@load, unexplained, load_memory).clamp(-1.0, 1.0)
+}
+
+pub fn Servo.steer(edit self, aim: Aim, tick: Tick) {
+  speed = aim.speed + aim.error / tick.response
+  least = if @is_one_way { 0.0 } else { -1.0 }
+  most = if aim.is_lagging { 1.0 } else { almost_full }
+  drive = (@load + speed / @strength).clamp(least, most)
+  @drive = if drive > 0.0 { drive * aim.allowance } else { drive }
+}
+
+// The load is kept, since a column weighs the same after a stop.
+pub fn Servo.halt(edit self) { @drive = 0.0 }

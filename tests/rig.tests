@@ -1,0 +1,90 @@
+// Simulated machines for a Group to drive. They have the friction, inertia and late readings that
+// the control's own picture of a mover leaves out.
+
+import lockstep { Group, Mover, Reading, Settings, Step }
+import random
+
+pub data Motor {
+  travel: Int,
+  strength: F64,
+
+  // The drive that it takes to hold the weight up. It pulls toward lower positions.
+  weight: F64 = 0.0,
+
+  friction: F64 = 0.0,
+  inertia: Duration = 20ms,
+
+  // How much the speed varies at random from step to step, as a fraction.
+  noise: F64 = 0.0,
+
+  is_jammed: Bool = false,
+
+  // A copy job can neither go back nor run off the end of its file.
+  is_copy_job: Bool = false,
+
+  position: F64 = 0.5,
+  speed: F64 = 0.0,
+}
+
+fn Motor.run(edit self, drive: F64, period: Duration, luck: F64) {
+  force = drive - @weight
+  free_speed = @strength * max(force.abs() - @friction, 0.0).copysign(force) * (1.0 + @noise * luck)
+  @speed += (free_speed - @speed) * period.float_seconds() / (period + @inertia).float_seconds()
+  if @is_jammed { @speed = 0.0 }
+  if @is_copy_job { @speed = max(@speed, 0.0) }
+  @position += @speed * period.float_seconds()
+  if @is_copy_job { @position = min(@position, F64(@travel)) }
+}
+
+pub fn Motor.reading(self) -> Int { @position.floor().to_int() else panic("the motor ran away") }
+
+pub data Rig {
+  group: Group,
+  motors: List<Motor>,
+  period: Duration,
+  time: Duration = 0s,
+  rng: random.Rng,
+
+  // The largest difference in progress so far, from the motors' true positions.
+  worst_mismatch: F64 = 0.0,
+}
+
+pub fn Rig.new(motors: [Motor], settings: Settings, period: Duration = 10ms) -> Rig {
+  movers = motors.map(motor => Mover { travel: motor.travel, is_one_way: motor.is_copy_job })
+  Rig { group: Group.new(movers, settings), motors, period, rng: random.new(1) }
+}
+
+// Takes one step. Its readings were taken half a period earlier.
+pub fn Rig.tick(edit self) -> Step {
+  now = MonotonicTime.distant_past() + 1h + @time
+  readings = @motors.map(motor => {
+    earlier = motor.position - motor.speed * (@period / 2).float_seconds()
+    Reading { position: Motor { ..motor, position: earlier }.reading(), taken: now - @period / 2 }
+  })
+
+  step = @group.step(readings, now)
+  for index, edit motor in @motors {
+    motor.run(step.commands[index].drive, @period, 2.0 * @rng.float() - 1.0)
+  }
+
+  @time += @period
+  @worst_mismatch = max(@worst_mismatch, @mismatch())
+  step
+}
+
+fn Rig.mismatch(self) -> F64 {
+  progress = @motors
+    .filter(motor => motor.travel != 0)
+    .map(motor => { motor.position / F64(motor.travel) * F64(@group.span) })
+
+  (progress.max() else 0.0) - (progress.min() else 0.0)
+}
+
+// Returns the last step. It ends early if the group arrives or stops.
+pub fn Rig.run_for(edit self, duration: Duration) -> Step {
+  end = @time + duration
+  loop {
+    step = @tick()
+    if @time >= end or step.status != :moving { return step }
+  }
+}

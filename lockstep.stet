@@ -6,6 +6,7 @@
 pub module
 
 import ./leader { Leader, leash }
+import ./pace as pacing
 import ./safety { Spread }
 import ./servo { Aim, Servo }
 import ./setup
@@ -36,8 +37,17 @@ pub data Step {
   // There's always one for each mover, in order, even in a stop.
   commands: List<Command>,
 
+  // How fast the leader is going, in units of the longest travel per second. It's 0 while it waits.
+  pace: F64,
+
+  // The index of the mover that the group is slowed for, is waiting for, or has been stopped by.
+  holding_back: Size?,
+
   // The leader's place, from 0 to the longest travel.
   leader: Int,
+
+  // The largest difference in progress, in units of the longest travel. It's none in a stop.
+  mismatch: Int?,
 }
 
 pub type Group {
@@ -49,6 +59,7 @@ pub type Group {
   pub readonly span: Int,
 
   leader: Leader,
+  planned_pace: F64 = 0.0,
   last_step: LastStep? = none,
   stop_reason: Stop? = none,
 } where servos.size == tracks.size
@@ -74,17 +85,30 @@ pub fn Group.step(edit self, readings: [Reading], now: MonotonicTime) -> Step {
   @observe(readings, tick)
   @last_step = LastStep { time: now, readings }
 
-  pace = if @leader.place < @span { @settings.top_pace } else { 0.0 }
+  // A mover holds the leader if it's at full drive either before or after it's steered.
+  was_at_full_drive = @find_at_full_drive()
+  slowed_by = @plan_pace(readings, tick)
   for mover, reading in readings {
-    @servos[mover].steer(@aim(@tracks[mover], reading, now, spread, pace), tick)
+    @servos[mover].steer(@aim(@tracks[mover], reading, now, spread), tick)
   }
 
-  @leader.advance(pace * tick.elapsed, @leader_bound(spread))
+  held_by = @find_at_full_drive() else was_at_full_drive
+  bound = @leader_bound(spread)
+  can_advance = held_by is none and @leader.place < bound
+  if can_advance { @leader.advance(@planned_pace * tick.elapsed, bound) }
 
+  awaited = if @leader.place == @span { @find_not_at_end(readings) } else { none }
   Step {
-    status: if @has_arrived(readings) { :arrived } else { :moving },
+    status: if @leader.place == @span and awaited is none { :arrived } else { :moving },
     commands: List.filled_by(@tracks.size, mover => @command(mover)),
+    pace: if can_advance { @planned_pace } else { 0.0 },
+    holding_back: if @leader.place == @span {
+      awaited
+    } else {
+      held_by else if can_advance { slowed_by } else { spread?.pair.behind }
+    },
     leader: @leader.place,
+    mismatch: Int(max(spread.map(widest => widest.front - widest.rear) else 0, 0)),
   }
 }
 
@@ -107,10 +131,14 @@ fn Group.find_stop(self, readings: [Reading], now: MonotonicTime) -> Stop? {
 
 fn Group.halt(edit self, reason: Stop) -> Step {
   for edit servo in @servos { servo.halt() }
+  @planned_pace = 0.0
   Step {
     status: :stopped(reason),
     commands: List.filled(@tracks.size, Command { drive: 0.0, target: none }),
+    pace: 0.0,
+    holding_back: reason.culprit(),
     leader: @leader.place,
+    mismatch: none,
   }
 }
 
@@ -122,16 +150,29 @@ fn Group.observe(edit self, readings: [Reading], tick: Tick) {
   }
 }
 
+// Returns the mover that the pace has been lowered for, if there is one.
+fn Group.plan_pace(edit self, readings: [Reading], tick: Tick) -> Size? {
+  top_pace = @settings.top_pace
+  var wanted = pacing.cruise(top_pace, @span - @leader.place, tick), slowed_by: Size? = none
+  for mover, track in @tracks {
+    stretch = track.stretch(readings[mover].position) else continue
+
+    // The first unit of lag doesn't count, since a mover is only ever led by being a unit behind.
+    leash_used = F64(stretch.distance_to(@leader.place) - 1) / F64(leash(@settings.max_mismatch))
+    bearable = pacing.bearable(top_pace, @servos[mover].top_speed() / track.share(), leash_used)
+    if bearable < wanted {
+      wanted = bearable
+      slowed_by = mover
+    }
+  }
+
+  @planned_pace = pacing.next(@planned_pace, wanted, top_pace, tick)
+  slowed_by
+}
+
 // Corrects a mover against both the leader and the others.
-fn Group.aim(
-  self,
-  track: Track,
-  reading: Reading,
-  now: MonotonicTime,
-  spread: Spread?,
-  pace: F64,
-) -> Aim {
-  speed = pace * track.share()
+fn Group.aim(self, track: Track, reading: Reading, now: MonotonicTime, spread: Spread?) -> Aim {
+  speed = @planned_pace * track.share()
   lag = track.distance(reading.position, track.target(@leader.place))
   unseen = speed * (now - reading.taken).float_seconds()
   var aim = Aim { speed, error: F64(lag) - unseen, is_lagging: lag > 0, allowance: 1.0 }
@@ -165,13 +206,14 @@ fn Group.leader_bound(self, spread: Spread?) -> Int {
   Int((rear + leash(@settings.max_mismatch)).clamp(0, @span))
 }
 
-fn Group.has_arrived(self, readings: [Reading]) -> Bool {
-  if @leader.place < @span { return false }
+fn Group.find_at_full_drive(self) -> Size? { @servos.find_where(servo => servo.is_at_full_drive()) }
+
+fn Group.find_not_at_end(self, readings: [Reading]) -> Size? {
   for mover, track in @tracks {
     if track.distance(readings[mover].position, track.end()).abs() > @settings.tolerance {
-      return false
+      return mover
     }
   }
 
-  true
+  none
 }

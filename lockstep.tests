@@ -9,7 +9,7 @@ fn Group.step_at(edit self, time: Duration, positions: [Int]) -> Step {
 fn Step.targets(self) -> List<Int> { @commands.filter_map(command => command.target) }
 
 fn Step.halts(self, count: Int) -> Bool {
-  @commands == List.filled(count, Command { drive: 0.0, target: none })
+  @pace == 0.0 and @commands == List.filled(count, Command { drive: 0.0, target: none })
 }
 
 fn two_movers() -> Group {
@@ -35,6 +35,20 @@ test "the leader waits half the limit ahead of a mover that doesn't follow" {
   for tick in 0..500 { expect group.step_at(10ms * tick, [0, 0]).leader <= 5 }
 }
 
+test "the leader waits while a lagging mover is at full drive, though its leash is slack" {
+  weak = Mover { travel: 1000, strength: 100.0 }
+  var group = Group.new([Mover { travel: 1000 }, weak], Settings { ..usual, max_mismatch: 900 })
+  for tick in 0..100 {
+    step = group.step_at(10ms * tick, [0, -50])
+    expect step.commands[1].drive == 1.0 and step.holding_back == 1
+    expect step.leader == 0 and step.pace == 0.0 and step.mismatch == 50
+  }
+
+  // It was at full drive until this step, so the leader sets off in the next.
+  expect group.step_at(1s, [0, 0]).pace == 0.0
+  expect group.step_at(1010ms, [0, 0]).pace > 0.0
+}
+
 test "a group that has nowhere to go has arrived" {
   var still = Group.new([Mover { start: 7, travel: 0 }], usual), empty = Group.new([], usual)
   expect still.step_at(0s, [7]).status == :arrived
@@ -44,7 +58,7 @@ test "a group that has nowhere to go has arrived" {
 test "a mover has arrived only while it's within the tolerance" {
   var group = Group.new([Mover { start: 7, travel: 0 }], Settings { ..usual, tolerance: 2 })
   expect group.step_at(0s, [each(5, 9)]).status == :arrived
-  expect group.step_at(10ms, [each(4, 10)]).status == :moving
+  expect group.step_at(10ms, [each(4, 10)]) is Step { status: :moving, holding_back: some(0), .. }
 }
 
 fn first_drives(movers: [Mover], positions: [Int]) -> List<F64> {
@@ -80,6 +94,7 @@ test "a mismatch halts every mover in the same step" {
   expect group.step_at(0s, [10, 0]).status == :moving
   step = group.step_at(10ms, [11, 0])
   expect step.status == :stopped(:mismatch(Pair { ahead: 0, behind: 1 })) and step.halts(2)
+  expect step.holding_back == 1
 }
 
 test "a stale reading halts every mover in the same step" {

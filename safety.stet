@@ -30,6 +30,15 @@ Stop is Shown {
   }
 }
 
+// In a mismatch, it's the one that's behind.
+pub fn Stop.culprit(self) -> Size? {
+  match self {
+    :mismatch(pair) => pair.behind
+    :drifted(mover) | :stale(mover) => mover
+    :wrong_count | :time_went_back | :requested => none
+  }
+}
+
 // The two movers that are furthest apart, and the places of the leader that they stand for. Each
 // gets the benefit of its rounding, so the front may even be less than the rear.
 pub data Spread { pair: Pair, front: i128, rear: i128 }

@@ -39,6 +39,11 @@ pub type Servo {
 
 pub fn Servo.new(strength: F64, is_one_way: Bool) -> Servo { Servo { strength, is_one_way } }
 
+pub fn Servo.is_at_full_drive(self) -> Bool { @drive >= 1.0 }
+
+// How fast it's thought to go at full drive, under its present load.
+pub fn Servo.top_speed(self) -> F64 { @strength * (1.0 - @load) }
+
 // Learns from how far the mover went under the last drive. That's the drive that it really got, so
 // the load doesn't wind up while the mover is at its limit.
 pub fn Servo.observe(edit self, moved: F64, tick: Tick) {

@@ -19,3 +19,59 @@ test "unequal columns go up or down level" {
   expect rig.worst_mismatch < 200.0
   expect rig.motors.all(motor => motor.position.abs() > 5000.0)
 }
+
+test "the pace rises gently to the top pace, and nothing holds it back" {
+  var rig = Rig.new(columns(8000), lift)
+  expect 400.0 < rig.run_for(500ms).pace < 600.0
+  step = rig.run_for(3s)
+  expect step.pace == 1000.0 and step.holding_back is none
+}
+
+test "the pace settles just under what the weakest can do, and that mover is named" {
+  var rig = Rig.new(columns(80_000), lift)
+  rig.motors[1].weight = 0.7  // This leaves it 600 units a second.
+  _ = rig.run_for(10s)
+  for _ in 0..200 {
+    step = rig.tick()
+    expect 400.0 < step.pace < 600.0 and step.holding_back == 1
+  }
+
+  rig.motors[1].weight = 0.3
+  expect rig.run_for(3s).pace == 1000.0
+  expect rig.worst_mismatch < 200.0
+}
+
+test "the others wait for a jammed mover, and all go on when it's freed" {
+  var rig = Rig.new(columns(8000), lift)
+  _ = rig.run_for(3s)
+  rig.motors[0].is_jammed = true
+  waiting = rig.run_for(3s)
+  expect waiting.status == :moving and waiting.pace == 0.0 and waiting.holding_back == 0
+  expect waiting.commands[0].drive == 1.0
+  expect rig.run_for(60s).leader == waiting.leader
+
+  rig.motors[0].is_jammed = false
+  expect rig.run_for(30s).status == :arrived
+  expect rig.worst_mismatch < 300.0
+}
+
+test "a mover that runs away stops them all" {
+  var rig = Rig.new(columns(8000), lift)
+  _ = rig.run_for(3s)
+  rig.motors[2].weight = 2.0
+  step = rig.run_for(3s)
+  expect step.status is :stopped(:mismatch(pair)) and pair.behind == 2
+  expect step.commands.all(command => command.drive == 0.0)
+}
+
+test "copy jobs of very different sizes and unsteady speeds finish together" {
+  jobs = [(4_000_000_000, 9e7), (700_000_000, 2e8), (30_000_000, 5e7), (0, 1e8)]
+  motors = jobs.map(((travel, strength)) => {
+    Motor { travel, strength, inertia: 0s, noise: 0.3, is_copy_job: true, position: 0.0 }
+  })
+
+  var rig = Rig.new(motors, Settings { max_mismatch: 200_000_000, top_pace: 1e8 }, period: 100ms)
+  expect rig.run_for(90s).status == :arrived
+  expect rig.motors.all(motor => motor.reading() == motor.travel)
+  expect rig.worst_mismatch < 1e8
+}

@@ -32,8 +32,11 @@ fn Motor.run(edit self, drive: F64, period: Duration, luck: F64) {
   @speed += (free_speed - @speed) * period.float_seconds() / (period + @inertia).float_seconds()
   if @is_jammed { @speed = 0.0 }
   if @is_copy_job { @speed = max(@speed, 0.0) }
+  if @is_copy_job {
+    @speed = min(@speed, (F64(@travel) - @position) / period.float_seconds())
+  }
+
   @position += @speed * period.float_seconds()
-  if @is_copy_job { @position = min(@position, F64(@travel)) }
 }
 
 pub fn Motor.reading(self) -> Int { @position.floor().to_int() else panic("the motor ran away") }

@@ -124,6 +124,10 @@ pub fn Group.resume(edit self) {
   @last_step = none
 }
 
+// What's been learned of each mover: the speed that full drive would give it with no load, in its
+// own units per second. To start the next move from there, pass it as that Mover's strength.
+pub fn Group.strengths(self) -> List<F64> { @servos.map(servo => servo.strength) }
+
 fn Group.find_stop(self, readings: [Reading], now: MonotonicTime) -> Stop? {
   if @last_step is some(last) and now < last.time { return :time_went_back }
   safety.find_stop(@tracks, readings, now, @settings.max_mismatch, @settings.stale_after)

@@ -4,6 +4,7 @@
 // A mover is taken to go at strength * (drive - load). The load stands for weight, friction and
 // whatever else the strength doesn't explain.
 
+import ./strength { Fit, Sample }
 import ./tick { Tick }
 
 pub type Drive = F64 where -1.0 <= it <= 1.0
@@ -14,6 +15,9 @@ const almost_full = 0.99
 
 // In response times. It's slower than the correction, so that the two don't fight.
 const load_memory = 2.0
+
+// In response times, how long the strength that's in use takes to follow the fit.
+const strength_memory = 4.0
 
 // What the group wants of a mover in this step.
 pub data Aim {
@@ -34,10 +38,14 @@ pub type Servo {
   pub readonly drive: Drive = 0.0,
   pub readonly strength: F64,
   load: F64 = 0.0,
+  planned_speed: F64 = 0.0,
+  fit: Fit,
   is_one_way: Bool,
 }
 
-pub fn Servo.new(strength: F64, is_one_way: Bool) -> Servo { Servo { strength, is_one_way } }
+pub fn Servo.new(strength: F64, is_one_way: Bool) -> Servo {
+  Servo { strength, fit: Fit.new(strength), is_one_way }
+}
 
 pub fn Servo.is_at_full_drive(self) -> Bool { @drive >= 1.0 }
 
@@ -48,10 +56,19 @@ pub fn Servo.top_speed(self) -> F64 { @strength * (1.0 - @load) }
 // the load doesn't wind up while the mover is at its limit.
 pub fn Servo.observe(edit self, moved: F64, tick: Tick) {
   unexplained = @drive * tick.elapsed - moved / @strength
-  @load = tick.average(@load, unexplained, load_memory).clamp(-1.0, 1.0)
+  @load = tick.average(@load, unexplained, load_memory)
+  @fit.add(Sample { drive: @drive, moved, planned_speed: @planned_speed }, tick)
+
+  // The fit can swing widely while it has seen little, so the strength follows it gradually. The
+  // load takes up the difference, so that the drive doesn't jump.
+  wanted = @fit.strength().clamp(@strength / 2.0, @strength * 2.0)
+  strength = tick.average(@strength, wanted * tick.elapsed, strength_memory)
+  @load = (@load + @fit.recent_speed() * (1.0 / @strength - 1.0 / strength)).clamp(-1.0, 1.0)
+  @strength = strength
 }
 
 pub fn Servo.steer(edit self, aim: Aim, tick: Tick) {
+  @planned_speed = aim.speed
   speed = aim.speed + aim.error / tick.response
   least = if @is_one_way { 0.0 } else { -1.0 }
   most = if aim.is_lagging { 1.0 } else { almost_full }
@@ -59,5 +76,9 @@ pub fn Servo.steer(edit self, aim: Aim, tick: Tick) {
   @drive = if drive > 0.0 { drive * aim.allowance } else { drive }
 }
 
-// The load is kept, since a column weighs the same after a stop.
-pub fn Servo.halt(edit self) { @drive = 0.0 }
+// A jam raises the load to full drive, and is likely to be cleared during the stop. So the mover
+// will start again from the load that it had while it was following.
+pub fn Servo.halt(edit self) {
+  @drive = 0.0
+  @load = @fit.load
+}

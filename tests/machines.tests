@@ -1,6 +1,6 @@
 // Whole moves of simulated machines.
 
-import lockstep { Settings }
+import lockstep { Group, Mover, Settings }
 import ./rig { Motor, Rig }
 
 const lift = Settings { max_mismatch: 400, top_pace: 1000.0 }
@@ -33,7 +33,7 @@ test "the pace settles just under what the weakest can do, and that mover is nam
   _ = rig.run_for(10s)
   for _ in 0..200 {
     step = rig.tick()
-    expect 400.0 < step.pace < 600.0 and step.holding_back == 1
+    expect 500.0 < step.pace < 600.0 and step.holding_back == 1
   }
 
   rig.motors[1].weight = 0.3
@@ -74,4 +74,37 @@ test "copy jobs of very different sizes and unsteady speeds finish together" {
   expect rig.run_for(90s).status == :arrived
   expect rig.motors.all(motor => motor.reading() == motor.travel)
   expect rig.worst_mismatch < 1e8
+}
+
+test "each mover's strength is learned to within a fifth, going up or down" {
+  var rig = Rig.new(columns(each(8000, -8000)), lift)
+  expect rig.run_for(30s).status == :arrived
+  for index, strength in rig.group.strengths() {
+    expect 0.8 < strength / rig.motors[index].strength < 1.2
+  }
+}
+
+test "the next move is more level for starting from the learned strengths" {
+  motors = [Motor { travel: 8000, strength: 1500.0 }, Motor { travel: 8000, strength: 9000.0 }]
+  var first = Rig.new(motors, lift), second = Rig.new(motors, lift)
+  _ = first.run_for(30s)
+  movers = first.group.strengths().map(strength => Mover { travel: 8000, strength })
+  second.group = Group.new(movers, lift)
+  _ = second.run_for(30s)
+  expect second.worst_mismatch < first.worst_mismatch / 3.0
+}
+
+test "a mover that's freed during a stop doesn't lurch when the group resumes" {
+  var rig = Rig.new(columns(8000), lift)
+  _ = rig.run_for(3s)
+  rig.motors[0].is_jammed = true
+  expect rig.run_for(3s).commands[0].drive == 1.0
+  rig.group.stop()
+  _ = rig.tick()
+
+  rig.motors[0].is_jammed = false
+  rig.motors[0].position = rig.motors[1].position
+  rig.group.resume()
+  expect rig.tick().commands[0].drive < 0.5
+  expect rig.run_for(30s).status == :arrived
 }

@@ -1,0 +1,94 @@
+// Learns a mover's strength, by fitting a line to the drives that it has had and the speeds that
+// they gave: drive = load + effort * speed. A plain ratio of speed to drive would take a heavy load
+// for weakness, and the corrections would then be so hard that they'd shake the mover.
+//
+// The fit is a Kalman filter. Speeds are counted in first guesses of the strength, so that the
+// effort starts at 1 in any units.
+
+import ./tick { Tick }
+
+// How far the strength may turn out to be from the first guess.
+const least_effort = 1.0 / 32.0
+const most_effort = 32.0
+
+// The variances before anything has been seen.
+const first_load_variance = 0.1
+const first_effort_variance = 16.0
+
+// Standard deviations over one response time: of the change in the load, of the change in the
+// effort as a part of itself, and of the error in a drive.
+const load_drift = 0.005
+const effort_drift = 0.02
+const drive_noise = 0.03
+
+// In response times, how far back the averages look. This hides inertia and the rounding of
+// readings.
+const smoothing = 2.0
+
+// What a mover did in one step.
+pub data Sample { drive: F64, moved: F64, planned_speed: F64 }
+
+pub type Fit {
+  guess: F64,
+  pub readonly load: F64 = 0.0,
+  effort: F64 = 1.0,
+  load_variance: F64 = first_load_variance,
+  effort_variance: F64 = first_effort_variance,
+  covariance: F64 = 0.0,
+
+  // These are moving averages.
+  drive: F64 = 0.0,
+  speed: F64 = 0.0,
+  planned_speed: F64 = 0.0,
+
+  // The averages start from 0, and this is how far they've filled up since, from 0 to 1.
+  filled: F64 = 0.0,
+}
+
+pub fn Fit.new(guess: F64) -> Fit { Fit { guess } }
+
+// The speed that each unit of drive adds.
+pub fn Fit.strength(self) -> F64 { @guess / @effort }
+
+pub fn Fit.add(edit self, sample: Sample, tick: Tick) {
+  @drive = tick.average(@drive, sample.drive * tick.elapsed, smoothing)
+  @speed = tick.average(@speed, sample.moved, smoothing)
+  @planned_speed = tick.average(@planned_speed, sample.planned_speed * tick.elapsed, smoothing)
+  @filled = tick.average(@filled, tick.elapsed, smoothing)
+
+  // A mover that's jammed, stuck or catching up is off the line, and would spoil it.
+  is_following = sample.drive < 1.0 and (@speed - @planned_speed).abs() < 0.5 * @planned_speed
+  if not is_following { return }
+
+  weight = tick.elapsed / tick.response
+  @forget(weight)
+  @correct(weight, one_unit: 1.0 / (tick.response * @guess))
+}
+
+// A long run at one speed can't tell the load from the effort, so the doubt in each is capped at
+// what it was at first.
+fn Fit.forget(edit self, weight: F64) {
+  if @load_variance < first_load_variance { @load_variance += weight * load_drift.powi(2) }
+  if @effort_variance < first_effort_variance {
+    @effort_variance += weight * (effort_drift * @effort).powi(2)
+  }
+}
+
+// `one_unit` is the error in the speed that comes from reading whole units.
+fn Fit.correct(edit self, weight: F64, one_unit: F64) {
+  speed = @speed / @guess
+  noise = drive_noise.powi(2) + (@effort * one_unit).powi(2)
+  load_part = @load_variance * @filled + @covariance * speed
+  effort_part = @covariance * @filled + @effort_variance * speed
+  gain = weight / (weight * (load_part * @filled + effort_part * speed) + noise)
+  surprise = @drive - @load * @filled - @effort * speed
+
+  @load = (@load + gain * load_part * surprise).clamp(-1.0, 1.0)
+  @effort = (@effort + gain * effort_part * surprise).clamp(least_effort, most_effort)
+  @load_variance -= gain * load_part * load_part
+  @covariance -= gain * load_part * effort_part
+  @effort_variance -= gain * effort_part * effort_part
+}
+
+// The average speed of the last few response times.
+pub fn Fit.recent_speed(self) -> F64 { @speed }

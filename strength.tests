@@ -1,0 +1,24 @@
+// Adds ten seconds of a mover that has a strength of 500 and a load of 0.4, and is speeding up.
+fn Fit.add_ramp(edit self) {
+  for step in 0..1000 {
+    speed = 0.25 * F64(step)
+    sample = Sample { drive: 0.4 + speed / 500.0, moved: speed * 0.01, planned_speed: speed }
+    @add(sample, Tick.new(10ms, 100ms))
+  }
+}
+
+test "a heavy load isn't taken for weakness, whatever the first guess" {
+  var fit = Fit.new(each(100.0, 500.0, 4000.0))
+  fit.add_ramp()
+  expect 425.0 < fit.strength() < 575.0
+  expect 0.33 < fit.load < 0.47
+}
+
+test "a jam teaches nothing" {
+  var fit = Fit.new(500.0)
+  fit.add_ramp()
+  before = fit.strength()
+  jammed = Sample { drive: 1.0, moved: 0.0, planned_speed: 10.0 }
+  for _ in 0..1000 { fit.add(jammed, Tick.new(10ms, 100ms)) }
+  expect fit.strength() == before
+}

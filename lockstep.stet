@@ -14,6 +14,7 @@ import ./tick { Tick }
 import ./track { Track }
 
 pub type Mover = setup.Mover
+pub type Kind = setup.Kind
 pub type Settings = setup.Settings
 pub type SetupError = setup.SetupError
 pub type Reading = safety.Reading
@@ -58,6 +59,9 @@ pub type Group {
   // The longest travel, which is where the leader ends.
   pub readonly span: Int,
 
+  // Only motors have to be slowed before the end.
+  needs_landing: Bool,
+
   leader: Leader,
   planned_pace: F64 = 0.0,
   last_step: LastStep? = none,
@@ -70,8 +74,9 @@ pub fn Group.new(movers: [Mover], settings: Settings) -> Group fails SetupError 
   settings.check()
   span = setup.check_movers(movers)
   tracks = movers.map(mover => Track.new(mover.start, mover.travel, span))
-  servos = movers.map(mover => Servo.new(mover.guessed_strength(settings), mover.is_one_way))
-  Group { settings, tracks, servos, span, leader: Leader.new() }
+  servos = movers.map(mover => Servo.new(mover.guessed_strength(settings), mover.kind))
+  needs_landing = movers.any(mover => mover.kind == :motor and mover.travel != 0)
+  Group { settings, tracks, servos, span, needs_landing, leader: Leader.new() }
 }
 
 // Takes one reading for each mover, in order, and returns what they should all do until the next
@@ -157,7 +162,11 @@ fn Group.observe(edit self, readings: [Reading], tick: Tick) {
 // Returns the mover that the pace has been lowered for, if there is one.
 fn Group.plan_pace(edit self, readings: [Reading], tick: Tick) -> Size? {
   top_pace = @settings.top_pace
-  var wanted = pacing.cruise(top_pace, @span - @leader.place, tick), slowed_by: Size? = none
+  var wanted = top_pace, slowed_by: Size? = none
+  if @needs_landing {
+    wanted = pacing.cruise(top_pace, @span - @leader.place, tick)
+  }
+
   for mover, track in @tracks {
     stretch = track.stretch(readings[mover].position) else continue
 
@@ -179,7 +188,13 @@ fn Group.aim(self, track: Track, reading: Reading, now: MonotonicTime, spread: S
   speed = @planned_pace * track.share()
   lag = track.distance(reading.position, track.target(@leader.place))
   unseen = speed * (now - reading.taken).float_seconds()
-  var aim = Aim { speed, error: F64(lag) - unseen, is_lagging: lag > 0, allowance: 1.0 }
+  var aim = Aim {
+    speed,
+    error: F64(lag) - unseen,
+    is_lagging: lag > 0,
+    is_done: track.distance(reading.position, track.end()) <= 0,
+    allowance: 1.0,
+  }
 
   if spread is some(group) and track.stretch(reading.position) is some(stretch) {
     // The middle is between the two extremes, and isn't a mean, since the limit is on the extremes.

@@ -80,9 +80,20 @@ test "a drive's sign is the way that the position should change" {
   expect drives[0] > 0.0 and drives[1] == -drives[0]
 }
 
-test "a one-way mover that's ahead just waits" {
-  drives = first_drives([strong, Mover { ..strong, is_one_way: true }], [4, 4])
+test "a job that's ahead just waits" {
+  drives = first_drives([strong, Mover { ..strong, kind: :job }], [4, 4])
   expect drives[0] < 0.0 and drives[1] == 0.0
+}
+
+test "a job that's done gets no drive" {
+  var group = Group.new([Mover { travel: 100, kind: :job }], usual), position = 0
+  for tick in 0..300 {
+    command = group.step_at(10ms * tick, [position]).commands[0]
+    if position == 100 { expect command.drive == 0.0 }
+    position = command.target else panic("it has stopped")
+  }
+
+  expect position == 100
 }
 
 test "a mover that's near the limit gets no forward drive, even if it's behind the leader" {

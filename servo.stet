@@ -4,6 +4,7 @@
 // A mover is taken to go at strength * (drive - load). The load stands for weight, friction and
 // whatever else the strength doesn't explain.
 
+import ./setup { Kind }
 import ./strength { Fit, Sample }
 import ./tick { Tick }
 
@@ -30,6 +31,9 @@ pub data Aim {
   // Whether it's short of its target.
   is_lagging: Bool,
 
+  // Whether it has covered its whole travel.
+  is_done: Bool,
+
   // The part of its forward drive that it may keep, from 0 to 1.
   allowance: F64,
 }
@@ -40,11 +44,11 @@ pub type Servo {
   load: F64 = 0.0,
   planned_speed: F64 = 0.0,
   fit: Fit,
-  is_one_way: Bool,
+  kind: Kind,
 }
 
-pub fn Servo.new(strength: F64, is_one_way: Bool) -> Servo {
-  Servo { strength, fit: Fit.new(strength), is_one_way }
+pub fn Servo.new(strength: F64, kind: Kind) -> Servo {
+  Servo { strength, fit: Fit.new(strength), kind }
 }
 
 pub fn Servo.is_at_full_drive(self) -> Bool { @drive >= 1.0 }
@@ -70,8 +74,15 @@ pub fn Servo.observe(edit self, moved: F64, tick: Tick) {
 pub fn Servo.steer(edit self, aim: Aim, tick: Tick) {
   @planned_speed = aim.speed
   speed = aim.speed + aim.error / tick.response
-  least = if @is_one_way { 0.0 } else { -1.0 }
-  most = if aim.is_lagging { 1.0 } else { almost_full }
+  least = if @kind == :job { 0.0 } else { -1.0 }
+  most = if @kind == :job and aim.is_done {
+    0.0
+  } else if aim.is_lagging {
+    1.0
+  } else {
+    almost_full
+  }
+
   drive = (@load + speed / @strength).clamp(least, most)
   @drive = if drive > 0.0 { drive * aim.allowance } else { drive }
 }

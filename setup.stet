@@ -2,17 +2,19 @@
 
 import ./track
 
+pub type Kind =
+  | motor  // It can be driven both ways, and has to be slowed down before its end.
+  | job    // It can neither go back nor overrun its end, like a file that's being copied.
+
 pub data Mover {
   // How far to go, in the mover's own units. It may be negative, or 0 to stand still.
   travel: Int,
   start: Int = 0,
+  kind: Kind = :motor,
 
   // A rough guess at its speed under full drive, in its own units per second. It's safer too high
   // than too low. With no guess, it's taken to be four times the top pace.
   strength: F64? = none,
-
-  // Whether it can't be driven back, like a copy job.
-  is_one_way: Bool = false,
 }
 
 pub data Settings {

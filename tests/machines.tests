@@ -71,7 +71,9 @@ test "copy jobs of very different sizes and unsteady speeds finish together" {
   })
 
   var rig = Rig.new(motors, Settings { max_mismatch: 200_000_000, top_pace: 1e8 }, period: 100ms)
-  expect rig.run_for(90s).status == :arrived
+
+  // The slowest would take 44 s by itself.
+  expect rig.run_for(55s).status == :arrived
   expect rig.motors.all(motor => motor.reading() == motor.travel)
   expect rig.worst_mismatch < 1e8
 }

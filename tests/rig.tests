@@ -53,7 +53,10 @@ pub data Rig {
 }
 
 pub fn Rig.new(motors: [Motor], settings: Settings, period: Duration = 10ms) -> Rig {
-  movers = motors.map(motor => Mover { travel: motor.travel, is_one_way: motor.is_copy_job })
+  movers = motors.map(motor => {
+    Mover { travel: motor.travel, kind: if motor.is_copy_job { :job } else { :motor } }
+  })
+
   Rig { group: Group.new(movers, settings), motors, period, rng: random.new(1) }
 }
 

@@ -74,7 +74,12 @@ pub fn Group.new(movers: [Mover], settings: Settings) -> Group fails SetupError 
   settings.check()
   span = setup.check_movers(movers)
   tracks = movers.map(mover => Track.new(mover.start, mover.travel, span))
-  servos = movers.map(mover => Servo.new(mover.guessed_strength(settings), mover.kind))
+  servos = List.filled_by(movers.size, index => {
+    mover = movers[index]
+    leeway = tracks[index].leeway(settings.max_mismatch)
+    Servo.new(mover.guessed_strength(settings), mover.kind, leeway)
+  })
+
   needs_landing = movers.any(mover => mover.kind == :motor and mover.travel != 0)
   Group { settings, tracks, servos, span, needs_landing, leader: Leader.new() }
 }
@@ -191,7 +196,7 @@ fn Group.aim(self, track: Track, reading: Reading, now: MonotonicTime, spread: S
   var aim = Aim {
     speed,
     error: F64(lag) - unseen,
-    is_lagging: lag > 0,
+    lag,
     is_done: track.distance(reading.position, track.end()) <= 0,
     allowance: 1.0,
   }

@@ -4,6 +4,7 @@
 // A mover is taken to go at strength * (drive - load). The load stands for weight, friction and
 // whatever else the strength doesn't explain.
 
+import ./nudge { Nudge }
 import ./setup { Kind }
 import ./strength { Fit, Sample }
 import ./tick { Tick }
@@ -28,8 +29,8 @@ pub data Aim {
   // The distance that it should make up, on the leader and on the others together.
   error: F64,
 
-  // Whether it's short of its target.
-  is_lagging: Bool,
+  // How far it's short of its target.
+  lag: i128,
 
   // Whether it has covered its whole travel.
   is_done: Bool,
@@ -44,11 +45,13 @@ pub type Servo {
   load: F64 = 0.0,
   planned_speed: F64 = 0.0,
   fit: Fit,
+  nudge: Nudge,
   kind: Kind,
 }
 
-pub fn Servo.new(strength: F64, kind: Kind) -> Servo {
-  Servo { strength, fit: Fit.new(strength), kind }
+// `leeway` is how far the mover can go by itself before the mismatch passes the limit.
+pub fn Servo.new(strength: F64, kind: Kind, leeway: F64) -> Servo {
+  Servo { strength, fit: Fit.new(strength), nudge: Nudge.new(leeway), kind }
 }
 
 pub fn Servo.is_at_full_drive(self) -> Bool { @drive >= 1.0 }
@@ -59,7 +62,8 @@ pub fn Servo.top_speed(self) -> F64 { @strength * (1.0 - @load) }
 // Learns from how far the mover went under the last drive. That's the drive that it really got, so
 // the load doesn't wind up while the mover is at its limit.
 pub fn Servo.observe(edit self, moved: F64, tick: Tick) {
-  unexplained = @drive * tick.elapsed - moved / @strength
+  unexplained = (@drive - @nudge.drive) * tick.elapsed - moved / @strength
+  if moved != 0.0 { @nudge.reset() }
   @load = tick.average(@load, unexplained, load_memory)
   @fit.add(Sample { drive: @drive, moved, planned_speed: @planned_speed }, tick)
 
@@ -74,16 +78,11 @@ pub fn Servo.observe(edit self, moved: F64, tick: Tick) {
 pub fn Servo.steer(edit self, aim: Aim, tick: Tick) {
   @planned_speed = aim.speed
   speed = aim.speed + aim.error / tick.response
+  @nudge.grow(if aim.lag == 0 { 0.0 } else { speed }, @strength, tick)
   least = if @kind == :job { 0.0 } else { -1.0 }
-  most = if @kind == :job and aim.is_done {
-    0.0
-  } else if aim.is_lagging {
-    1.0
-  } else {
-    almost_full
-  }
+  most = if @kind == :job and aim.is_done { 0.0 } else if aim.lag > 0 { 1.0 } else { almost_full }
 
-  drive = (@load + speed / @strength).clamp(least, most)
+  drive = (@load + @nudge.drive + speed / @strength).clamp(least, most)
   @drive = if drive > 0.0 { drive * aim.allowance } else { drive }
 }
 
@@ -92,4 +91,5 @@ pub fn Servo.steer(edit self, aim: Aim, tick: Tick) {
 pub fn Servo.halt(edit self) {
   @drive = 0.0
   @load = @fit.load
+  @nudge.reset()
 }

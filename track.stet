@@ -32,6 +32,11 @@ pub fn Track.share(self) -> F64 {
   if @travel == 0 { 0.0 } else { F64(@travel.abs()) / F64(@span) }
 }
 
+// About how far the mover can go by itself before it passes a limit on the mismatch.
+pub fn Track.leeway(self, max_mismatch: Int) -> F64 {
+  if @travel == 0 { F64(max_mismatch) } else { F64(max_mismatch) * @share() + 1.0 }
+}
+
 // Where the mover should be when the leader is at this place. It's rounded toward the start, so no
 // mover is sent to its end before the others are.
 pub fn Track.target(self, leader: Int) -> Int {

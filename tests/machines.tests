@@ -110,3 +110,10 @@ test "a mover that's freed during a stop doesn't lurch when the group resumes" {
   expect rig.tick().commands[0].drive < 0.5
   expect rig.run_for(30s).status == :arrived
 }
+
+test "a fast, sticky motor that's a few units off its end inches onto it" {
+  position = each(-3.0, 4.0)
+  motor = Motor { travel: 0, strength: 100_000.0, friction: 0.2, position }
+  var rig = Rig.new([motor], Settings { max_mismatch: 5000, top_pace: 25_000.0 })
+  expect rig.run_for(15s).status == :arrived
+}

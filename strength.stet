@@ -8,7 +8,7 @@
 import ./tick { Tick }
 
 // How far the strength may turn out to be from the first guess.
-const least_effort = 1.0 / 32.0
+const least_effort = 1.0 / 8.0
 const most_effort = 32.0
 
 // The variances before anything has been seen.
@@ -18,12 +18,15 @@ const first_effort_variance = 16.0
 // Standard deviations over one response time: of the change in the load, of the change in the
 // effort as a part of itself, and of the error in a drive.
 const load_drift = 0.005
-const effort_drift = 0.02
+const effort_drift = 0.01
 const drive_noise = 0.03
 
 // In response times, how far back the averages look. This hides inertia and the rounding of
 // readings.
 const smoothing = 2.0
+
+// If a mover covers fewer units than this in a response time, its speed is mostly rounding.
+const least_units = 4.0
 
 // What a mover did in one step.
 pub data Sample { drive: F64, moved: F64, planned_speed: F64 }
@@ -58,30 +61,34 @@ pub fn Fit.add(edit self, sample: Sample, tick: Tick) {
 
   // A mover that's jammed, stuck or catching up is off the line, and would spoil it.
   is_following = sample.drive < 1.0 and (@speed - @planned_speed).abs() < 0.5 * @planned_speed
-  if not is_following { return }
+  if not is_following or @planned_speed * tick.response < least_units { return }
 
   weight = tick.elapsed / tick.response
-  @forget(weight)
-  @correct(weight, one_unit: 1.0 / (tick.response * @guess))
+  speed = @speed / @guess
+  surprise = @drive - @load * @filled - @effort * speed
+  @forget(weight, surprise)
+  @correct(weight, surprise, speed)
 }
 
+// A surprise is put down mostly to a change of load. When a load is added the speed falls as the
+// drive rises, and a line through that would make the mover seem endlessly strong.
+//
 // A long run at one speed can't tell the load from the effort, so the doubt in each is capped at
 // what it was at first.
-fn Fit.forget(edit self, weight: F64) {
-  if @load_variance < first_load_variance { @load_variance += weight * load_drift.powi(2) }
+fn Fit.forget(edit self, weight: F64, surprise: F64) {
+  if @load_variance < first_load_variance {
+    @load_variance += weight * (load_drift.powi(2) + surprise.powi(2) / 2.0)
+  }
+
   if @effort_variance < first_effort_variance {
     @effort_variance += weight * (effort_drift * @effort).powi(2)
   }
 }
 
-// `one_unit` is the error in the speed that comes from reading whole units.
-fn Fit.correct(edit self, weight: F64, one_unit: F64) {
-  speed = @speed / @guess
-  noise = drive_noise.powi(2) + (@effort * one_unit).powi(2)
+fn Fit.correct(edit self, weight: F64, surprise: F64, speed: F64) {
   load_part = @load_variance * @filled + @covariance * speed
   effort_part = @covariance * @filled + @effort_variance * speed
-  gain = weight / (weight * (load_part * @filled + effort_part * speed) + noise)
-  surprise = @drive - @load * @filled - @effort * speed
+  gain = weight / (weight * (load_part * @filled + effort_part * speed) + drive_noise.powi(2))
 
   @load = (@load + gain * load_part * surprise).clamp(-1.0, 1.0)
   @effort = (@effort + gain * effort_part * surprise).clamp(least_effort, most_effort)

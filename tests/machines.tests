@@ -117,3 +117,20 @@ test "a fast, sticky motor that's a few units off its end inches onto it" {
   var rig = Rig.new([motor], Settings { max_mismatch: 5000, top_pace: 25_000.0 })
   expect rig.run_for(15s).status == :arrived
 }
+
+test "a load that comes and goes isn't taken for a change of strength" {
+  var rig = Rig.new(columns(20_000), lift)
+  for extra in [0.0, 0.3, 0.0, 0.3, 0.0] {
+    rig.motors[2].weight = 0.2 + extra
+    expect rig.run_for(3s).status == :moving
+    expect 0.7 < rig.group.strengths()[2] / 5000.0 < 1.4
+  }
+
+  expect rig.run_for(10s).status == :arrived
+}
+
+test "movers that cover only a few units a second still arrive in good time" {
+  motors = columns(60).map(motor => Motor { ..motor, strength: motor.strength / 100.0 })
+  var rig = Rig.new(motors, Settings { max_mismatch: 4, top_pace: 10.0 })
+  expect rig.run_for(10s).status == :arrived
+}

@@ -26,7 +26,7 @@ pub fn Nudge.reset(edit self) {
 
 // Takes a step in which the mover should go at this speed. Reset the nudge first if it has moved.
 pub fn Nudge.grow(edit self, speed: F64, strength: F64, tick: Tick) {
-  if speed == 0.0 or speed * @drive < 0.0 {
+  if speed * @drive < 0.0 {
     @reset()
     return
   }

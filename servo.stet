@@ -43,6 +43,10 @@ pub type Servo {
   pub readonly drive: Drive = 0.0,
   pub readonly strength: F64,
   load: F64 = 0.0,
+
+  // The drive without the nudge, which mustn't be learned as load.
+  plain_drive: Drive = 0.0,
+
   planned_speed: F64 = 0.0,
   fit: Fit,
   nudge: Nudge,
@@ -62,7 +66,7 @@ pub fn Servo.top_speed(self) -> F64 { @strength * (1.0 - @load) }
 // Learns from how far the mover went under the last drive. That's the drive that it really got, so
 // the load doesn't wind up while the mover is at its limit.
 pub fn Servo.observe(edit self, moved: F64, tick: Tick) {
-  unexplained = (@drive - @nudge.drive) * tick.elapsed - moved / @strength
+  unexplained = @plain_drive * tick.elapsed - moved / @strength
   if moved != 0.0 { @nudge.reset() }
   @load = tick.average(@load, unexplained, load_memory)
   @fit.add(Sample { drive: @drive, moved, planned_speed: @planned_speed }, tick)
@@ -78,18 +82,32 @@ pub fn Servo.observe(edit self, moved: F64, tick: Tick) {
 pub fn Servo.steer(edit self, aim: Aim, tick: Tick) {
   @planned_speed = aim.speed
   speed = aim.speed + aim.error / tick.response
-  @nudge.grow(if aim.lag == 0 { 0.0 } else { speed }, @strength, tick)
-  least = if @kind == :job { 0.0 } else { -1.0 }
-  most = if @kind == :job and aim.is_done { 0.0 } else if aim.lag > 0 { 1.0 } else { almost_full }
+  wanted = @load + speed / @strength
+  @plain_drive = @limit(wanted, aim)
 
-  drive = (@load + @nudge.drive + speed / @strength).clamp(least, most)
-  @drive = if drive > 0.0 { drive * aim.allowance } else { drive }
+  // A mover whose drive is being limited isn't stuck, and a nudge would only build up unseen.
+  if aim.lag != 0 and @plain_drive == wanted {
+    @nudge.grow(speed, @strength, tick)
+  } else {
+    @nudge.reset()
+  }
+
+  @drive = @limit(wanted + @nudge.drive, aim)
+}
+
+fn Servo.limit(self, wanted: F64, aim: Aim) -> Drive {
+  if @kind == :job and aim.is_done { return 0.0 }
+  least = if @kind == :job { 0.0 } else { -1.0 }
+  most = if aim.lag > 0 { 1.0 } else { almost_full }
+  drive = wanted.clamp(least, most)
+  if drive > 0.0 { drive * aim.allowance } else { drive }
 }
 
 // A jam raises the load to full drive, and is likely to be cleared during the stop. So the mover
 // will start again from the load that it had while it was following.
 pub fn Servo.halt(edit self) {
   @drive = 0.0
+  @plain_drive = 0.0
   @load = @fit.load
   @nudge.reset()
 }

@@ -51,6 +51,10 @@ pub data Step {
   mismatch: Int?,
 }
 
+// A mover goes at about strength * (drive - load) of its own units a second. To start the next move
+// from here, pass these as that Mover's guesses.
+pub data Learned { strength: F64, load: F64 }
+
 pub type Group {
   settings: Settings,
   tracks: List<Track>,
@@ -76,8 +80,9 @@ pub fn Group.new(movers: [Mover], settings: Settings) -> Group fails SetupError 
   tracks = movers.map(mover => Track.new(mover.start, mover.travel, span))
   servos = List.filled_by(movers.size, index => {
     mover = movers[index]
+    load = tracks[index].orient(mover.load)
     leeway = tracks[index].leeway(settings.max_mismatch)
-    Servo.new(mover.guessed_strength(settings), mover.kind, leeway)
+    Servo.new(mover.guessed_strength(settings), load, mover.kind, leeway)
   })
 
   needs_landing = movers.any(mover => mover.kind == :motor and mover.travel != 0)
@@ -134,9 +139,13 @@ pub fn Group.resume(edit self) {
   @last_step = none
 }
 
-// What's been learned of each mover: the speed that full drive would give it with no load, in its
-// own units per second. To start the next move from there, pass it as that Mover's strength.
-pub fn Group.strengths(self) -> List<F64> { @servos.map(servo => servo.strength) }
+// What's known so far of each mover, in order.
+pub fn Group.learned(self) -> List<Learned> {
+  List.filled_by(@tracks.size, mover => Learned {
+    strength: @servos[mover].strength,
+    load: @tracks[mover].orient(@servos[mover].usual_load()),
+  })
+}
 
 fn Group.find_stop(self, readings: [Reading], now: MonotonicTime) -> Stop? {
   if @last_step is some(last) and now < last.time { return :time_went_back }
@@ -217,11 +226,7 @@ fn allowance(lead: F64) -> F64 { ((0.9 - lead) / 0.4).clamp(0.0, 1.0) }
 
 fn Group.command(self, mover: Size) -> Command {
   track = @tracks[mover]
-  drive = @servos[mover].drive
-  Command {
-    drive: if track.travel < 0 { -drive } else { drive },
-    target: track.target(@leader.place),
-  }
+  Command { drive: track.orient(@servos[mover].drive), target: track.target(@leader.place) }
 }
 
 // The furthest that the leader may go, given where the slowest mover is.

@@ -159,6 +159,7 @@ test "a setup that can't work is refused" {
   top_pace = each(0.0, -1.0, F64.nan(), F64.infinity())
   expect Group.new([], Settings { ..usual, top_pace }) fails :bad_top_pace
   expect Group.new([Mover { travel: 1, strength: top_pace }], usual) fails :bad_strength(0)
+  expect Group.new([Mover { travel: 1, load: each(1.1, F64.nan()) }], usual) fails :bad_load(0)
 
   too_far = Mover { start: 1, travel: Int.max_value() }
   expect Group.new([Mover { travel: 1 }, too_far], usual) fails :bad_travel(1)

@@ -42,7 +42,7 @@ pub data Aim {
 pub type Servo {
   pub readonly drive: Drive = 0.0,
   pub readonly strength: F64,
-  load: F64 = 0.0,
+  load: F64,
 
   // The drive without the nudge, which mustn't be learned as load.
   plain_drive: Drive = 0.0,
@@ -54,11 +54,14 @@ pub type Servo {
 }
 
 // `leeway` is how far the mover can go by itself before the mismatch passes the limit.
-pub fn Servo.new(strength: F64, kind: Kind, leeway: F64) -> Servo {
-  Servo { strength, fit: Fit.new(strength), nudge: Nudge.new(leeway), kind }
+pub fn Servo.new(strength: F64, load: F64, kind: Kind, leeway: F64) -> Servo {
+  Servo { strength, load, fit: Fit.new(strength, load), nudge: Nudge.new(leeway), kind }
 }
 
 pub fn Servo.is_at_full_drive(self) -> Bool { @drive >= 1.0 }
+
+// The load while the mover was following, which leaves out a jam or the friction of standing still.
+pub fn Servo.usual_load(self) -> F64 { @fit.load }
 
 // How fast it's thought to go at full drive, under its present load.
 pub fn Servo.top_speed(self) -> F64 { @strength * (1.0 - @load) }
@@ -104,10 +107,10 @@ fn Servo.limit(self, wanted: F64, aim: Aim) -> Drive {
 }
 
 // A jam raises the load to full drive, and is likely to be cleared during the stop. So the mover
-// will start again from the load that it had while it was following.
+// will start again from its usual load.
 pub fn Servo.halt(edit self) {
   @drive = 0.0
   @plain_drive = 0.0
-  @load = @fit.load
+  @load = @usual_load()
   @nudge.reset()
 }

@@ -12,9 +12,13 @@ pub data Mover {
   start: Int = 0,
   kind: Kind = :motor,
 
-  // A rough guess at its speed under full drive, in its own units per second. It's safer too high
-  // than too low. With no guess, it's taken to be four times the top pace.
+  // A rough guess at its speed under full drive with no load, in its own units per second. It's
+  // safer too high than too low. With no guess, it's taken to be four times the top pace.
   strength: F64? = none,
+
+  // A guess at the drive that it takes before it moves at all, from -1 to 1. A column that would
+  // sink when its brake comes off needs this, or it sinks until its load has been learned.
+  load: F64 = 0.0,
 }
 
 pub data Settings {
@@ -44,6 +48,7 @@ pub type SetupError =
   | bad_tolerance
   | bad_travel(Size)
   | bad_strength(Size)
+  | bad_load(Size)
 
 SetupError is Shown {
   fn text(self) -> Text {
@@ -55,6 +60,7 @@ SetupError is Shown {
       :bad_tolerance => "tolerance can't be negative"
       :bad_travel(mover) => "the travel or the end of mover {mover} doesn't fit in an Int"
       :bad_strength(mover) => "the strength of mover {mover} has to be from 1e-30 to 1e30"
+      :bad_load(mover) => "the load of mover {mover} has to be from -1 to 1"
     }
   }
 }
@@ -81,6 +87,7 @@ pub fn check_movers(movers: [Mover]) -> Int fails SetupError {
   for index, mover in movers {
     if not track.fits(mover.start, mover.travel) { fail :bad_travel(index) }
     if mover.strength is some(strength) and not is_speed(strength) { fail :bad_strength(index) }
+    if not (-1.0 <= mover.load <= 1.0) { fail :bad_load(index) }
     span = max(span, mover.travel.abs())
   }
 

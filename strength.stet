@@ -33,7 +33,7 @@ pub data Sample { drive: F64, moved: F64, planned_speed: F64 }
 
 pub type Fit {
   guess: F64,
-  pub readonly load: F64 = 0.0,
+  pub readonly load: F64,
   effort: F64 = 1.0,
   load_variance: F64 = first_load_variance,
   effort_variance: F64 = first_effort_variance,
@@ -48,7 +48,7 @@ pub type Fit {
   filled: F64 = 0.0,
 }
 
-pub fn Fit.new(guess: F64) -> Fit { Fit { guess } }
+pub fn Fit.new(guess: F64, load: F64) -> Fit { Fit { guess, load } }
 
 // The speed that each unit of drive adds.
 pub fn Fit.strength(self) -> F64 { @guess / @effort }

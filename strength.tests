@@ -8,14 +8,14 @@ fn Fit.add_ramp(edit self) {
 }
 
 test "a heavy load isn't taken for weakness, whatever the first guess" {
-  var fit = Fit.new(each(100.0, 500.0, 4000.0))
+  var fit = Fit.new(each(100.0, 500.0, 4000.0), 0.0)
   fit.add_ramp()
   expect 425.0 < fit.strength() < 575.0
   expect 0.33 < fit.load < 0.47
 }
 
 test "a jam teaches nothing" {
-  var fit = Fit.new(500.0)
+  var fit = Fit.new(500.0, 0.0)
   fit.add_ramp()
   before = fit.strength()
   jammed = Sample { drive: 1.0, moved: 0.0, planned_speed: 10.0 }

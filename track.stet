@@ -46,6 +46,11 @@ pub fn Track.target(self, leader: Int) -> Int {
   @start + Int(i128(@travel) * leader / @span)
 }
 
+// Turns a drive toward higher positions into one in the direction of travel, or back again.
+pub fn Track.orient(self, drive: F64) -> F64 {
+  if @travel < 0 { 0.0 - drive } else { drive }
+}
+
 // How far it is from one position to another in the mover's direction of travel.
 pub fn Track.distance(self, from: Int, to: Int) -> i128 {
   if @travel < 0 { i128(from) - to } else { i128(to) - from }

@@ -78,11 +78,13 @@ test "copy jobs of very different sizes and unsteady speeds finish together" {
   expect rig.worst_mismatch < 1e8
 }
 
-test "each mover's strength is learned to within a fifth, going up or down" {
+test "each mover's strength and load are learned, going up or down" {
   var rig = Rig.new(columns(each(8000, -8000)), lift)
   expect rig.run_for(30s).status == :arrived
-  for index, strength in rig.group.strengths() {
-    expect 0.8 < strength / rig.motors[index].strength < 1.2
+  for index, learned in rig.group.learned() {
+    motor = rig.motors[index]
+    expect 0.8 < learned.strength / motor.strength < 1.2
+    expect learned.load.is_near(motor.weight + motor.friction * F64(motor.travel.sign()), 0.05)
   }
 }
 
@@ -90,7 +92,7 @@ test "the next move is more level for starting from the learned strengths" {
   motors = [Motor { travel: 8000, strength: 1500.0 }, Motor { travel: 8000, strength: 9000.0 }]
   var first = Rig.new(motors, lift), second = Rig.new(motors, lift)
   _ = first.run_for(30s)
-  movers = first.group.strengths().map(strength => Mover { travel: 8000, strength })
+  movers = first.group.learned().map(learned => Mover { travel: 8000, strength: learned.strength })
   second.group = Group.new(movers, lift)
   _ = second.run_for(30s)
   expect second.worst_mismatch < first.worst_mismatch / 3.0
@@ -123,7 +125,7 @@ test "a load that comes and goes isn't taken for a change of strength" {
   for extra in [0.0, 0.3, 0.0, 0.3, 0.0] {
     rig.motors[2].weight = 0.2 + extra
     expect rig.run_for(3s).status == :moving
-    expect 0.7 < rig.group.strengths()[2] / 5000.0 < 1.4
+    expect 0.7 < rig.group.learned()[2].strength / 5000.0 < 1.4
   }
 
   expect rig.run_for(10s).status == :arrived
@@ -133,4 +135,18 @@ test "movers that cover only a few units a second still arrive in good time" {
   motors = columns(60).map(motor => Motor { ..motor, strength: motor.strength / 100.0 })
   var rig = Rig.new(motors, Settings { max_mismatch: 4, top_pace: 10.0 })
   expect rig.run_for(10s).status == :arrived
+}
+
+test "a column that's given its load doesn't sink at the start" {
+  motors = [
+    Motor { travel: each(4000, -4000), strength: 3000.0 },
+    Motor { travel: each(400, -400), strength: 5000.0, weight: 0.4 },
+  ]
+
+  var unaware = Rig.new(motors, lift), aware = Rig.new(motors, lift)
+  expect unaware.run_for(30s).status is :stopped(:mismatch(_))
+
+  movers = motors.map(motor => Mover { travel: motor.travel, load: motor.weight })
+  aware.group = Group.new(movers, lift)
+  expect aware.run_for(30s).status == :arrived
 }

@@ -15,10 +15,10 @@ const most_effort = 32.0
 const first_load_variance = 0.1
 const first_effort_variance = 16.0
 
-// Standard deviations over one response time: of the change in the load, of the change in the
-// effort as a part of itself, and of the error in a drive.
+// Standard deviations over one response time, of the change in the load and of the error in a
+// drive. The effort is taken to stay the same. A long run at one speed can't tell it from the load,
+// so it would wander off if it were allowed to drift too.
 const load_drift = 0.005
-const effort_drift = 0.01
 const drive_noise = 0.03
 
 // In response times, how far back the averages look. This hides inertia and the rounding of
@@ -72,17 +72,8 @@ pub fn Fit.add(edit self, sample: Sample, tick: Tick) {
 
 // A surprise is put down mostly to a change of load. When a load is added the speed falls as the
 // drive rises, and a line through that would make the mover seem endlessly strong.
-//
-// A long run at one speed can't tell the load from the effort, so the doubt in each is capped at
-// what it was at first.
 fn Fit.forget(edit self, weight: F64, surprise: F64) {
-  if @load_variance < first_load_variance {
-    @load_variance += weight * (load_drift.powi(2) + surprise.powi(2) / 2.0)
-  }
-
-  if @effort_variance < first_effort_variance {
-    @effort_variance += weight * (effort_drift * @effort).powi(2)
-  }
+  @load_variance += weight * (load_drift.powi(2) + surprise.powi(2) / 2.0)
 }
 
 fn Fit.correct(edit self, weight: F64, surprise: F64, speed: F64) {

@@ -150,3 +150,26 @@ test "a column that's given its load doesn't sink at the start" {
   aware.group = Group.new(movers, lift)
   expect aware.run_for(30s).status == :arrived
 }
+
+test "an hour at one pace doesn't unsettle what's been learned" {
+  set_time_limit(120s)
+  var rig = Rig.new(columns(3_700_000), lift, period: 20ms)
+  expect rig.run_for(1h).pace == 1000.0
+  expect rig.run_for(3m).status == :arrived
+  expect rig.worst_mismatch < 200.0
+  for index, learned in rig.group.learned() {
+    expect 0.7 < learned.strength / rig.motors[index].strength < 1.4
+  }
+}
+
+test "a limit of a single unit can be kept" {
+  motors = columns(30).map(motor => Motor { ..motor, strength: motor.strength / 200.0 })
+  settings = Settings { max_mismatch: 1, top_pace: 3.0 }
+  var rig = Rig.new(motors, settings)
+  rig.group = Group.new(motors.map(motor => Mover { travel: 30, load: motor.weight }), Settings {
+    max_mismatch: 1,
+    top_pace: 3.0,
+  })
+
+  expect rig.run_for(60s).status == :arrived
+}

@@ -1,5 +1,8 @@
 // Decides from one set of readings whether the movers have to stop.
 
+part proofs/safety
+
+import ./rules
 import ./track { Track }
 
 // A mover's measured position, and the time of the measurement itself. If it's stamped when it's
@@ -47,8 +50,14 @@ pub data Spread { pair: Pair, front: i128, rear: i128 }
 pub fn measure_spread(tracks: [Track], readings: [Reading]) -> Spread? {
   require readings.size == tracks.size
 
+  claim (result is none) == tracks.all(track => track.travel == 0)
+  claim if result is some(spread) { is_spread_of(spread, tracks, readings, tracks.size) }
+
   var widest: Spread? = none
   for mover, track in tracks {
+    invariant (widest is none) == every earlier in 0..mover { tracks[earlier].travel == 0 }
+    invariant if widest is some(so_far) { is_spread_of(so_far, tracks, readings, mover) }
+
     stretch = track.stretch(readings[mover].position) else continue
     var spread = widest else Spread {
       pair: Pair { ahead: mover, behind: mover },
@@ -72,10 +81,49 @@ pub fn measure_spread(tracks: [Track], readings: [Reading]) -> Spread? {
   widest
 }
 
+// Whether this is the spread of the first so many movers.
+pub spec fn is_spread_of(spread: Spread, tracks: [Track], readings: [Reading], count: Int) -> Bool {
+  Pair { ahead, behind } = spread.pair
+  if not (max(ahead, behind) < count <= min(tracks.size, readings.size)) { return false }
+  front = tracks[ahead].stretch(readings[ahead].position) else return false
+  rear = tracks[behind].stretch(readings[behind].position) else return false
+
+  front.first == spread.front and rear.last == spread.rear and every mover in 0..count {
+    if tracks[mover].stretch(readings[mover].position) is some(stretch) {
+      stretch.first <= spread.front and stretch.last >= spread.rear
+    }
+  }
+}
+
 // A reading may be a little newer than `now`, if the caller looked at the clock first. But one
 // that's dated far ahead would pass for fresh long after its sensor had died.
 fn is_stale(reading: Reading, now: MonotonicTime, stale_after: Duration) -> Bool {
   (now - reading.taken).abs() > stale_after
+}
+
+fn find_mismatch(tracks: [Track], readings: [Reading], limit: Int) -> Pair? {
+  require readings.size == tracks.size
+
+  claim if result is none { rules.are_together(tracks, readings, limit) }
+  claim if result is some(pair) { rules.are_apart(pair, tracks, readings, limit) }
+
+  spread = measure_spread(tracks, readings) else return none
+  if spread.front > spread.rear + limit {
+    spec a = spread.pair.ahead
+    spec b = spread.pair.behind
+    proof wide_gap(tracks[a], readings[a].position, tracks[b], readings[b].position, limit)
+    return spread.pair
+  }
+
+  prove every a in 0..tracks.size {
+    every b in 0..tracks.size {
+      rules.is_within(tracks[a], readings[a].position, tracks[b], readings[b].position, limit)
+    }
+  } by {
+    narrow_gap(tracks[a], readings[a].position, tracks[b], readings[b].position, limit)
+  }
+
+  none
 }
 
 pub fn find_stop(
@@ -85,6 +133,14 @@ pub fn find_stop(
   max_mismatch: Int,
   stale_after: Duration,
 ) -> Stop? {
+  claim if result is none {
+    rules.is_safe(tracks, readings, now, max_mismatch, stale_after)
+  }
+
+  claim if result is some(reason) {
+    rules.is_true(reason, tracks, readings, now, max_mismatch, stale_after)
+  }
+
   if readings.size != tracks.size { return :wrong_count }
 
   // This comes before the mismatch, which a stale reading may well have caused.
@@ -92,10 +148,7 @@ pub fn find_stop(
     return :stale(mover)
   }
 
-  if measure_spread(tracks, readings) is some(spread)
-      and spread.front > spread.rear + max_mismatch {
-    return :mismatch(spread.pair)
-  }
+  if find_mismatch(tracks, readings, max_mismatch) is some(pair) { return :mismatch(pair) }
 
   for mover, track in tracks {
     drift = track.distance(track.start, readings[mover].position).abs()

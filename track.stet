@@ -42,6 +42,9 @@ pub fn Track.leeway(self, max_mismatch: Int) -> F64 {
 pub fn Track.target(self, leader: Int) -> Int {
   require 0 <= leader <= @span
 
+  claim min(@start, @start + @travel) <= result <= max(@start, @start + @travel)
+  claim if leader == @span { result == @start + @travel }
+
   if @travel == 0 { return @start }
   @start + Int(i128(@travel) * leader / @span)
 }
@@ -58,10 +61,35 @@ pub fn Track.distance(self, from: Int, to: Int) -> i128 {
 
 // A mover that has no travel has no progress to compare, so it has no stretch.
 pub fn Track.stretch(self, position: Int) -> Stretch? {
+  claim (result is none) == (@travel == 0)
+  claim if result is some(stretch) {
+    @is_first_place(stretch.first, @covered(position))
+      and @is_first_place(stretch.last + 1, @covered(position) + 1)
+  }
+
   if @travel == 0 { return none }
   covered = @distance(@start, position)
   Stretch { first: @first_place(covered), last: @first_place(covered + 1) - 1 }
 }
 
 // The first place of the leader at which the target is this far from the start.
-fn Track.first_place(self, covered: i128) -> i128 { -(-covered * @span).floor_div(@travel.abs()) }
+fn Track.first_place(self, covered: i128) -> i128 {
+  proved require @travel != 0 and -(1 << 64) < covered <= 1 << 64
+
+  claim @is_first_place(result, covered)
+
+  -(-covered * @span).floor_div(@travel.abs())
+}
+
+// The claims are written in these terms, which are never compiled.
+
+pub spec fn Track.length(self) -> Int { max(@travel, -@travel) }
+
+// How much of its travel a mover at this position has covered.
+pub spec fn Track.covered(self, position: Int) -> Int {
+  if @travel < 0 { @start - position } else { position - @start }
+}
+
+pub spec fn Track.is_first_place(self, place: Int, covered: Int) -> Bool {
+  (place - 1) * @length() < covered * @span <= place * @length()
+}

@@ -1,0 +1,26 @@
+// These two tie a gap between stretches, which the code tests, to the gap in exact progress.
+
+part of safety
+
+proof fn wide_gap(a: Track, at_a: Int, b: Track, at_b: Int, limit: Int) {
+  claim if a.stretch(at_a) is some(ahead) and b.stretch(at_b) is some(behind) {
+    if ahead.first > behind.last + limit { rules.is_beyond(a, at_a, b, at_b, limit) }
+  }
+
+  if a.stretch(at_a) is some(ahead) and b.stretch(at_b) is some(behind) {
+    prove b.covered(at_b) * b.span <= behind.last * b.length()
+    prove a.covered(at_a) * a.span * b.length() > (ahead.first - 1) * a.length() * b.length()
+    prove b.covered(at_b) * b.span * a.length() <= behind.last * b.length() * a.length()
+  }
+}
+
+proof fn narrow_gap(a: Track, at_a: Int, b: Track, at_b: Int, limit: Int) {
+  claim if a.stretch(at_a) is some(ahead) and b.stretch(at_b) is some(behind) {
+    if ahead.first <= behind.last + limit { rules.is_within(a, at_a, b, at_b, limit) }
+  }
+
+  if a.stretch(at_a) is some(ahead) and b.stretch(at_b) is some(behind) {
+    prove a.covered(at_a) * a.span * b.length() <= ahead.first * a.length() * b.length()
+    prove (b.covered(at_b) + 1) * b.span * a.length() > behind.last * b.length() * a.length()
+  }
+}

@@ -1,0 +1,72 @@
+// What the claims about stopping mean, in exact arithmetic. None of this is compiled, and it calls
+// none of the code that it judges.
+
+import ./safety { Pair, Reading, Stop }
+import ./track { Track }
+
+// Whether nothing in these readings calls for a stop.
+pub spec fn is_safe(
+  tracks: [Track],
+  readings: [Reading],
+  now: MonotonicTime,
+  max_mismatch: Int,
+  stale_after: Duration,
+) -> Bool {
+  are_together(tracks, readings, max_mismatch) and every mover, reading in readings {
+    is_fresh(reading, now, stale_after) and not has_drifted(tracks[mover], reading, max_mismatch)
+  }
+}
+
+// Whether the readings really show what the reason says.
+pub spec fn is_true(
+  reason: Stop,
+  tracks: [Track],
+  readings: [Reading],
+  now: MonotonicTime,
+  max_mismatch: Int,
+  stale_after: Duration,
+) -> Bool {
+  if readings.size != tracks.size { return reason == :wrong_count }
+  match reason {
+    :mismatch(pair) => are_apart(pair, tracks, readings, max_mismatch)
+    :drifted(at) => at < tracks.size and has_drifted(tracks[at], readings[at], max_mismatch)
+    :stale(at) => at < tracks.size and not is_fresh(readings[at], now, stale_after)
+    :wrong_count | :time_went_back | :requested => false
+  }
+}
+
+spec fn is_fresh(reading: Reading, now: MonotonicTime, stale_after: Duration) -> Bool {
+  -stale_after <= now - reading.taken <= stale_after
+}
+
+spec fn has_drifted(track: Track, reading: Reading, limit: Int) -> Bool {
+  track.travel == 0 and not (-limit <= reading.position - track.start <= limit)
+}
+
+pub spec fn are_together(tracks: [Track], readings: [Reading], limit: Int) -> Bool {
+  readings.size == tracks.size and every a in 0..tracks.size {
+    every b in 0..tracks.size {
+      is_within(tracks[a], readings[a].position, tracks[b], readings[b].position, limit)
+    }
+  }
+}
+
+pub spec fn are_apart(pair: Pair, tracks: [Track], readings: [Reading], limit: Int) -> Bool {
+  Pair { ahead: a, behind: b } = pair
+  max(a, b) < min(tracks.size, readings.size)
+    and is_beyond(tracks[a], readings[a].position, tracks[b], readings[b].position, limit)
+}
+
+// A mover's progress is covered / length * span. This says that a's is more than the limit ahead of
+// b's, with the fractions multiplied out.
+pub spec fn is_beyond(a: Track, at_a: Int, b: Track, at_b: Int, limit: Int) -> Bool {
+  lead = a.covered(at_a) * a.span * b.length() - b.covered(at_b) * b.span * a.length()
+  a.travel != 0 and b.travel != 0 and lead > limit * a.length() * b.length()
+}
+
+// This says that with one more unit, b would be less than the limit behind a. If both have the
+// longest travel, that's just that a is no more than the limit ahead.
+pub spec fn is_within(a: Track, at_a: Int, b: Track, at_b: Int, limit: Int) -> Bool {
+  lead = a.covered(at_a) * a.span * b.length() - (b.covered(at_b) + 1) * b.span * a.length()
+  a.travel == 0 or b.travel == 0 or lead < limit * a.length() * b.length()
+}

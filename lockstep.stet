@@ -7,6 +7,7 @@ pub module
 
 import ./leader { Leader, leash }
 import ./pace as pacing
+import ./rules
 import ./safety { Spread }
 import ./servo { Aim, Servo }
 import ./setup
@@ -70,11 +71,21 @@ pub type Group {
   planned_pace: F64 = 0.0,
   last_step: LastStep? = none,
   stop_reason: Stop? = none,
-} where servos.size == tracks.size
+}
+  claim @servos.size == @tracks.size and @leader.place <= @span
+  claim every track in @tracks { track.span == @span }
+  claim if @last_step is some(last) { last.readings.size == @tracks.size }
 
 data LastStep { time: MonotonicTime, readings: List<Reading> }
 
 pub fn Group.new(movers: [Mover], settings: Settings) -> Group fails SetupError {
+  claim if succeeds {
+    identical(result.settings, settings)
+      and result.stop_reason is none
+      and result.leader.place == 0
+      and rules.are_tracks_of(result.tracks, movers, result.span)
+  }
+
   settings.check()
   span = setup.check_movers(movers)
   tracks = movers.map(mover => Track.new(mover.start, mover.travel, span))
@@ -92,48 +103,91 @@ pub fn Group.new(movers: [Mover], settings: Settings) -> Group fails SetupError 
 // Takes one reading for each mover, in order, and returns what they should all do until the next
 // step. Bad readings stop the group and don't fail the call, which would leave the movers running.
 pub fn Group.step(edit self, readings: [Reading], now: MonotonicTime) -> Step {
+  spec before = old self
+
+  claim @has_plan_of(before) and result.commands.size == @tracks.size
+  claim before.leader.place <= result.leader == @leader.place
+
+  // It stops whenever it should, and only for a true reason.
+  claim result.status is :stopped(_)
+    or (before.stop_reason is none
+      and @stop_reason is none
+      and rules.is_safe(@tracks, readings, now, @settings.max_mismatch, @settings.stale_after))
+  claim if result.status is :stopped(reason) {
+    @stop_reason == reason and before.has_cause(reason, readings, now)
+  }
+
+  // A stop is for every mover.
+  claim if result.status is :stopped(_) {
+    result.leader == before.leader.place
+      and result.pace == 0.0
+      and every command in result.commands { command.drive == 0.0 and command.target is none }
+  }
+
+  // The leader waits for a mover that has full drive from this step, or had it from the last.
+  claim every mover, command in result.commands {
+    rules.is_full(@tracks[mover], command.drive) == @has_full_drive(mover)
+  }
+
+  claim every mover in 0..@tracks.size {
+    if before.has_full_drive(mover) or @has_full_drive(mover) {
+      result.leader == before.leader.place and result.pace == 0.0
+    }
+  }
+
+  // The targets are in step with the leader, and end exactly where they were asked to.
+  claim if result.status is not :stopped(_) {
+    every mover, command in result.commands {
+      command.target is some(target) and rules.is_target(@tracks[mover], result.leader, target)
+    }
+  }
+
+  claim if result.status is not :stopped(_) {
+    (result.status == :arrived)
+      == (result.leader == @span and rules.are_at_ends(@tracks, readings, @settings.tolerance))
+  }
+
   if @stop_reason is none { @stop_reason = @find_stop(readings, now) }
   if @stop_reason is some(reason) { return @halt(reason) }
 
   tick = Tick.new(now - (@last_step?.time else now), @settings.response)
   spread = safety.measure_spread(@tracks, readings)
+  was_at_full_drive = @find_at_full_drive()
   @observe(readings, tick)
   @last_step = LastStep { time: now, readings }
-
-  // A mover holds the leader if it's at full drive either before or after it's steered.
-  was_at_full_drive = @find_at_full_drive()
   slowed_by = @plan_pace(readings, tick)
-  for mover, reading in readings {
-    @servos[mover].steer(@aim(@tracks[mover], reading, now, spread), tick)
-  }
+  @steer(readings, now, spread, tick)
 
-  held_by = @find_at_full_drive() else was_at_full_drive
   bound = @leader_bound(spread)
-  can_advance = held_by is none and @leader.place < bound
+  on_leash = if @leader.place >= bound { spread?.pair.behind } else { none }
+  held_by = @find_at_full_drive() else was_at_full_drive else on_leash
+  can_advance = held_by is none and @leader.place < @span
   if can_advance { @leader.advance(@planned_pace * tick.elapsed, bound) }
 
-  awaited = if @leader.place == @span { @find_not_at_end(readings) } else { none }
+  is_led_home = @leader.place == @span
+  holding_back = if is_led_home { @find_not_at_end(readings) } else { held_by else slowed_by }
   Step {
-    status: if @leader.place == @span and awaited is none { :arrived } else { :moving },
+    status: if is_led_home and holding_back is none { :arrived } else { :moving },
     commands: List.filled_by(@tracks.size, mover => @command(mover)),
     pace: if can_advance { @planned_pace } else { 0.0 },
-    holding_back: if @leader.place == @span {
-      awaited
-    } else {
-      held_by else if can_advance { slowed_by } else { spread?.pair.behind }
-    },
+    holding_back,
     leader: @leader.place,
-    mismatch: Int(max(spread.map(widest => widest.front - widest.rear) else 0, 0)),
+    mismatch: spread?.mismatch() else 0,
   }
 }
 
 // Makes the steps from now on stop every mover. An earlier reason for stopping is kept.
 pub fn Group.stop(edit self) {
+  claim @stop_reason is not none and @has_plan_of(old self)
+
   if @stop_reason is none { @stop_reason = :requested }
 }
 
 // Carries on after a stop. If the cause is still there, the next step stops again.
 pub fn Group.resume(edit self) {
+  claim @stop_reason is none and @has_plan_of(old self)
+  claim identical(@leader, old @leader) and identical(@servos, old @servos)
+
   if @stop_reason is none { return }
   @stop_reason = none
   @last_step = none
@@ -197,6 +251,12 @@ fn Group.plan_pace(edit self, readings: [Reading], tick: Tick) -> Size? {
   slowed_by
 }
 
+fn Group.steer(edit self, readings: [Reading], now: MonotonicTime, spread: Spread?, tick: Tick) {
+  for mover, track in @tracks {
+    @servos[mover].steer(@aim(track, readings[mover], now, spread), tick)
+  }
+}
+
 // Corrects a mover against both the leader and the others.
 fn Group.aim(self, track: Track, reading: Reading, now: MonotonicTime, spread: Spread?) -> Aim {
   speed = @planned_pace * track.share()
@@ -245,4 +305,21 @@ fn Group.find_not_at_end(self, readings: [Reading]) -> Size? {
   }
 
   none
+}
+
+// The claims are written in these terms, which are never compiled.
+
+// Whether it still has the movers and the settings that the other had.
+pub spec fn Group.has_plan_of(self, other: Group) -> Bool {
+  identical(@tracks, other.tracks) and identical(@settings, other.settings) and @span == other.span
+}
+
+pub spec fn Group.has_full_drive(self, mover: Int) -> Bool {
+  0 <= mover < @servos.size and @servos[mover].drive >= 1.0
+}
+
+pub spec fn Group.has_cause(self, reason: Stop, readings: [Reading], now: MonotonicTime) -> Bool {
+  if @stop_reason is some(earlier) { return reason == earlier }
+  if reason == :time_went_back { return @last_step is some(last) and now < last.time }
+  rules.is_true(reason, @tracks, readings, now, @settings.max_mismatch, @settings.stale_after)
 }

@@ -1,7 +1,8 @@
-// What the claims about stopping mean, in exact arithmetic. None of this is compiled, and it calls
+// What the claims mean, in exact arithmetic. None of this is compiled, and it calls
 // none of the code that it judges.
 
 import ./safety { Pair, Reading, Stop }
+import ./setup { Mover }
 import ./track { Track }
 
 // Whether nothing in these readings calls for a stop.
@@ -69,4 +70,33 @@ pub spec fn is_beyond(a: Track, at_a: Int, b: Track, at_b: Int, limit: Int) -> B
 pub spec fn is_within(a: Track, at_a: Int, b: Track, at_b: Int, limit: Int) -> Bool {
   lead = a.covered(at_a) * a.span * b.length() - (b.covered(at_b) + 1) * b.span * a.length()
   a.travel == 0 or b.travel == 0 or lead < limit * a.length() * b.length()
+}
+
+// Whether the tracks are the ones that were asked for, and the span is the longest travel.
+pub spec fn are_tracks_of(tracks: [Track], movers: [Mover], span: Int) -> Bool {
+  tracks.size == movers.size
+    and (span == 0 or any track in tracks { track.length() == span })
+    and every at, track in tracks {
+      track.start == movers[at].start and track.travel == movers[at].travel and track.span == span
+    }
+}
+
+// Whether this is full drive in the direction of travel.
+pub spec fn is_full(track: Track, drive: F64) -> Bool {
+  if track.travel < 0 { drive <= -1.0 } else { drive >= 1.0 }
+}
+
+// A target is inside the travel and less than a unit short of the leader's progress. At the
+// leader's end, it's the mover's end.
+pub spec fn is_target(track: Track, leader: Int, target: Int) -> Bool {
+  covered = track.covered(target)
+  if leader == track.span { return target == track.start + track.travel }
+  0 <= covered <= track.length()
+    and covered * track.span <= leader * track.length() < (covered + 1) * track.span
+}
+
+pub spec fn are_at_ends(tracks: [Track], readings: [Reading], tolerance: Int) -> Bool {
+  readings.size == tracks.size and every at, track in tracks {
+    -tolerance <= readings[at].position - (track.start + track.travel) <= tolerance
+  }
 }

@@ -46,6 +46,9 @@ pub fn Stop.culprit(self) -> Size? {
 // gets the benefit of its rounding, so the front may even be less than the rear.
 pub data Spread { pair: Pair, front: i128, rear: i128 }
 
+// It fits in an Int as long as it's within the limit.
+pub fn Spread.mismatch(self) -> Int { Int(max(@front - @rear, 0)) }
+
 // Returns none if no mover has a travel.
 pub fn measure_spread(tracks: [Track], readings: [Reading]) -> Spread? {
   require readings.size == tracks.size

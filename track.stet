@@ -3,6 +3,8 @@
 // The leader goes from 0 to the span, which is the longest of the movers' travels. So each place on
 // its way gives every mover a whole-number target, and no unit of any travel is skipped.
 
+import ./rules
+
 pub type Track { pub readonly start: Int, pub readonly travel: Int, pub readonly span: Int }
   where 0 <= span and -span <= travel <= span and fits(start, travel)
 
@@ -42,8 +44,7 @@ pub fn Track.leeway(self, max_mismatch: Int) -> F64 {
 pub fn Track.target(self, leader: Int) -> Int {
   require 0 <= leader <= @span
 
-  claim min(@start, @start + @travel) <= result <= max(@start, @start + @travel)
-  claim if leader == @span { result == @start + @travel }
+  claim rules.is_target(self, leader, result)
 
   if @travel == 0 { return @start }
   @start + Int(i128(@travel) * leader / @span)

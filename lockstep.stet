@@ -5,6 +5,9 @@
 
 pub module
 
+// A panic in a step would leave the movers running, so no reading may overflow anything.
+must only panic explicitly
+
 import ./leader { Leader, leash }
 import ./pace as pacing
 import ./rules
@@ -202,11 +205,26 @@ pub fn Group.learned(self) -> List<Learned> {
 }
 
 fn Group.find_stop(self, readings: [Reading], now: MonotonicTime) -> Stop? {
+  proved require @stop_reason is none
+
+  claim if result is some(reason) {
+    @has_cause(reason, readings, now)
+  } else {
+    rules.is_safe(@tracks, readings, now, @settings.max_mismatch, @settings.stale_after)
+      and safety.is_narrow(@tracks, readings, @settings.max_mismatch)
+  }
+
   if @last_step is some(last) and now < last.time { return :time_went_back }
   safety.find_stop(@tracks, readings, now, @settings.max_mismatch, @settings.stale_after)
 }
 
 fn Group.halt(edit self, reason: Stop) -> Step {
+  claim identical(self, Group { ..old self, servos: @servos, planned_pace: 0.0 })
+  claim every servo in @servos { servo.drive == 0.0 }
+  claim result.status == :stopped(reason) and result.pace == 0.0 and result.leader == @leader.place
+  claim result.commands.size == @tracks.size
+  claim every command in result.commands { command.drive == 0.0 and command.target is none }
+
   for edit servo in @servos { servo.halt() }
   @planned_pace = 0.0
   Step {
@@ -220,6 +238,8 @@ fn Group.halt(edit self, reason: Stop) -> Step {
 }
 
 fn Group.observe(edit self, readings: [Reading], tick: Tick) {
+  proved require readings.size == @tracks.size
+
   last = @last_step else return
   for mover, track in @tracks {
     moved = track.distance(last.readings[mover].position, readings[mover].position)
@@ -229,6 +249,8 @@ fn Group.observe(edit self, readings: [Reading], tick: Tick) {
 
 // Returns the mover that the pace has been lowered for, if there is one.
 fn Group.plan_pace(edit self, readings: [Reading], tick: Tick) -> Size? {
+  proved require readings.size == @tracks.size
+
   top_pace = @settings.top_pace
   var wanted = top_pace, slowed_by: Size? = none
   if @needs_landing {
@@ -252,6 +274,11 @@ fn Group.plan_pace(edit self, readings: [Reading], tick: Tick) -> Size? {
 }
 
 fn Group.steer(edit self, readings: [Reading], now: MonotonicTime, spread: Spread?, tick: Tick) {
+  proved require readings.size == @tracks.size
+  proved require if spread is some(widest) {
+    every mover, track in @tracks { widest.holds(track, readings[mover].position) }
+  }
+
   for mover, track in @tracks {
     @servos[mover].steer(@aim(track, readings[mover], now, spread), tick)
   }
@@ -259,6 +286,9 @@ fn Group.steer(edit self, readings: [Reading], now: MonotonicTime, spread: Sprea
 
 // Corrects a mover against both the leader and the others.
 fn Group.aim(self, track: Track, reading: Reading, now: MonotonicTime, spread: Spread?) -> Aim {
+  proved require track.span == @span
+  proved require if spread is some(widest) { widest.holds(track, reading.position) }
+
   speed = @planned_pace * track.share()
   lag = track.distance(reading.position, track.target(@leader.place))
   unseen = speed * (now - reading.taken).float_seconds()
@@ -270,11 +300,12 @@ fn Group.aim(self, track: Track, reading: Reading, now: MonotonicTime, spread: S
     allowance: 1.0,
   }
 
-  if spread is some(group) and track.stretch(reading.position) is some(stretch) {
-    // The middle is between the two extremes, and isn't a mean, since the limit is on the extremes.
-    aim.error += F64(stretch.distance_to(group.rear + (group.front - group.rear) / 2))
-      * track.share()
-    aim.allowance = allowance(F64(stretch.first - group.rear) / F64(@settings.max_mismatch))
+  if spread is some(widest) and track.stretch(reading.position) is some(stretch) {
+    // It's drawn to the middle of the two extremes, and not to a mean, since the limit is on those.
+    behind_front = F64(stretch.distance_to(widest.front))
+    ahead_of_rear = -F64(stretch.distance_to(widest.rear))
+    aim.error += (behind_front - ahead_of_rear) / 2.0 * track.share()
+    aim.allowance = allowance(ahead_of_rear / F64(@settings.max_mismatch))
   }
 
   aim
@@ -285,6 +316,10 @@ fn Group.aim(self, track: Track, reading: Reading, now: MonotonicTime, spread: S
 fn allowance(lead: F64) -> F64 { ((0.9 - lead) / 0.4).clamp(0.0, 1.0) }
 
 fn Group.command(self, mover: Size) -> Command {
+  proved require mover < @tracks.size
+
+  claim rules.is_full(@tracks[mover], result.drive) == @has_full_drive(mover)
+
   track = @tracks[mover]
   Command { drive: track.orient(@servos[mover].drive), target: track.target(@leader.place) }
 }
@@ -298,6 +333,8 @@ fn Group.leader_bound(self, spread: Spread?) -> Int {
 fn Group.find_at_full_drive(self) -> Size? { @servos.find_where(servo => servo.is_at_full_drive()) }
 
 fn Group.find_not_at_end(self, readings: [Reading]) -> Size? {
+  proved require readings.size == @tracks.size
+
   for mover, track in @tracks {
     if track.distance(readings[mover].position, track.end()).abs() > @settings.tolerance {
       return mover

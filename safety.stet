@@ -46,8 +46,11 @@ pub fn Stop.culprit(self) -> Size? {
 // gets the benefit of its rounding, so the front may even be less than the rear.
 pub data Spread { pair: Pair, front: i128, rear: i128 }
 
-// It fits in an Int as long as it's within the limit.
-pub fn Spread.mismatch(self) -> Int { Int(max(@front - @rear, 0)) }
+pub fn Spread.mismatch(self) -> Int {
+  proved require @front <= @rear + Int.max_value()
+
+  if @front > @rear { Int(@front - @rear) } else { 0 }
+}
 
 // Returns none if no mover has a travel.
 pub fn measure_spread(tracks: [Track], readings: [Reading]) -> Spread? {
@@ -84,6 +87,18 @@ pub fn measure_spread(tracks: [Track], readings: [Reading]) -> Spread? {
   widest
 }
 
+// Whether a mover at this position is inside the spread, and the spread is no wider than a limit
+// could be.
+pub spec fn Spread.holds(self, track: Track, position: Int) -> Bool {
+  stretch = track.stretch(position) else return true
+  stretch.first <= @front <= @rear + Int.max_value() and stretch.last >= @rear
+}
+
+pub spec fn is_narrow(tracks: [Track], readings: [Reading], limit: Int) -> Bool {
+  readings.size == tracks.size
+    and if measure_spread(tracks, readings) is some(spread) { spread.front <= spread.rear + limit }
+}
+
 // Whether this is the spread of the first so many movers.
 pub spec fn is_spread_of(spread: Spread, tracks: [Track], readings: [Reading], count: Int) -> Bool {
   Pair { ahead, behind } = spread.pair
@@ -108,6 +123,7 @@ fn find_mismatch(tracks: [Track], readings: [Reading], limit: Int) -> Pair? {
   require readings.size == tracks.size
 
   claim if result is none { rules.are_together(tracks, readings, limit) }
+  claim if result is none { is_narrow(tracks, readings, limit) }
   claim if result is some(pair) { rules.are_apart(pair, tracks, readings, limit) }
 
   spread = measure_spread(tracks, readings) else return none
@@ -140,6 +156,7 @@ pub fn find_stop(
     rules.is_safe(tracks, readings, now, max_mismatch, stale_after)
   }
 
+  claim if result is none { is_narrow(tracks, readings, max_mismatch) }
   claim if result is some(reason) {
     rules.is_true(reason, tracks, readings, now, max_mismatch, stale_after)
   }

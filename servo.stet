@@ -103,7 +103,8 @@ fn Servo.limit(self, wanted: F64, aim: Aim) -> Drive {
   least = if @kind == :job { 0.0 } else { -1.0 }
   most = if aim.lag > 0 { 1.0 } else { almost_full }
   drive = wanted.clamp(least, most)
-  if drive > 0.0 { drive * aim.allowance } else { drive }
+  Drive.of(if drive > 0.0 { drive * aim.allowance } else { drive })
+    else panic("the ranges of the settings keep a drive from being NaN")
 }
 
 // A jam raises the load to full drive, and is likely to be cleared during the stop. So the mover

@@ -83,6 +83,12 @@ pub fn Mover.guessed_strength(self, settings: Settings) -> F64 {
 
 // Returns the longest travel.
 pub fn check_movers(movers: [Mover]) -> Int fails SetupError {
+  claim if succeeds {
+    result >= 0 and every mover in movers {
+      track.fits(mover.start, mover.travel) and -result <= mover.travel <= result
+    }
+  }
+
   var span = 0
   for index, mover in movers {
     if not track.fits(mover.start, mover.travel) { fail :bad_travel(index) }

@@ -14,7 +14,12 @@ pub type Track { pub readonly start: Int, pub readonly travel: Int, pub readonly
 pub data Stretch { first: i128, last: i128 }
 
 // How far the stretch is short of a place, which is negative if it's beyond it.
-pub fn Stretch.distance_to(self, place: i128) -> i128 { place - min(max(place, @first), @last) }
+pub fn Stretch.distance_to(self, place: i128) -> i128 {
+  proved require place - @first >= i128.min_value()
+  proved require place - @last <= i128.max_value()
+
+  if place < @first { place - @first } else if place > @last { place - @last } else { 0 }
+}
 
 // Whether both the length of a travel and its end fit in an Int.
 pub fn fits(start: Int, travel: Int) -> Bool {
@@ -52,7 +57,7 @@ pub fn Track.target(self, leader: Int) -> Int {
 
 // Turns a drive toward higher positions into one in the direction of travel, or back again.
 pub fn Track.orient(self, drive: F64) -> F64 {
-  if @travel < 0 { 0.0 - drive } else { drive }
+  if @travel < 0 { -drive } else { drive }
 }
 
 // How far it is from one position to another in the mover's direction of travel.
@@ -63,6 +68,7 @@ pub fn Track.distance(self, from: Int, to: Int) -> i128 {
 // A mover that has no travel has no progress to compare, so it has no stretch.
 pub fn Track.stretch(self, position: Int) -> Stretch? {
   claim (result is none) == (@travel == 0)
+  claim if result is some(stretch) { stretch.last > i128.min_value() + Int.max_value() }
   claim if result is some(stretch) {
     @is_first_place(stretch.first, @covered(position))
       and @is_first_place(stretch.last + 1, @covered(position) + 1)

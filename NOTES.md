@@ -19,3 +19,26 @@
 5. The final targets are exactly the positions that I asked for, and no target is ever outside a
    mover's travel.
 6. Movers that can do the job finish it together, without a needless stop.
+
+## Other rules
+- The leader never gets more than half of the limit, rounded up, ahead of the slowest mover.
+- Only a mover that's short of its target gets full forward drive.
+- A mover's forward drive fades to 0 as its lead on the slowest goes from half of the limit to nine
+  tenths.
+- A jam isn't a stop. The group waits for as long as it lasts, and the jammed mover stays at full
+  drive. It's for the user to give up, by watching `pace` and `holding_back`.
+- The pace takes ten response times to reach the top pace. It's kept to about nine tenths of what the
+  weakest mover can do.
+- If any motor has a travel, the group eases in to its end, which adds a few seconds at the default
+  response. Jobs alone don't slow down, and a job that's done gets no drive.
+- After arriving, further steps hold the movers at their ends, and the status goes back to `:moving`
+  if one slips.
+- A reading that's dated more than `stale_after` ahead is stale too. A time that's earlier than the
+  last step's is a stop.
+- The mismatch is judged on the readings as they're given, so readings that are taken at different
+  times count toward it.
+- Resuming doesn't forgive a mismatch. To recover from one, make a new group that starts where the
+  movers are.
+- A learned strength stays between 1/32 and 8 times its guess. It isn't learned while a mover covers
+  fewer than four units in a response time.
+- A group with no movers, or with no travel, has arrived as soon as its movers are in place.

@@ -1,3 +1,101 @@
 # lockstep
 
-A Stet package that keeps several unequal movers at matching progress.
+A Stet package that keeps several unequal movers, such as lifting columns, gantry motors or copy
+jobs, at matching progress. It advances a virtual leader, corrects each mover against both the leader
+and the others, slows the shared pace for a laggard, and learns how much drive each one needs.
+
+Add it with `stet add PATH/TO/lockstep motion/lockstep`. Make a `Group` for each move, and call `step`
+at a steady rate. This program uses two pretend motors:
+
+```stet
+import motion/lockstep { Group, Mover, Reading, Settings }
+
+fn main() -> u8 {
+  movers = [Mover { travel: 3000 }, Mover { start: 500, travel: -1500 }]
+  var group = Group.new(movers, Settings { max_mismatch: 200, top_pace: 1000.0 })
+
+  speeds = [1500.0, 4000.0]
+  var positions = [0.0, 500.0], now = Clock.monotonic()
+  loop {
+    now += 10ms  // A real program waits here, and then reads the clock and its sensors.
+    readings = positions.map(at => Reading { position: at.round().to_int_clamped(), taken: now })
+    step = group.step(readings, now)
+
+    // Apply the commands whatever the status is, since that's how a stop reaches the movers.
+    for index, command in step.commands { positions[index] += speeds[index] * command.drive * 0.01 }
+
+    match step.status {
+      :moving => {}
+      :arrived => {
+        Console.print("arrived at {readings.map(reading => reading.position)}")  // [3000, -1000]
+        return 0
+      }
+      :stopped(reason) => {
+        Log.line("stopped, because {reason}")
+        return 1
+      }
+    }
+  }
+}
+```
+
+demo/main.stet lifts a table through an added load and a jam. Run it with `stet run demo/main.stet`.
+
+**The package touches no device, so it can stop nothing while `step` isn't being called.** Give real
+drives a watchdog and end stops. A stop is a drive of 0, so brake anything that would fall without it.
+
+## What you give
+Positions are whole numbers in each mover's own units. Progress, pace and mismatch are in units of the
+longest travel, so with equal travels the mismatch is just the difference in distance covered.
+
+| `Mover` | Default | |
+|-|-|-|
+| `travel` | | How far to go. It may be negative, or 0 to stand still. |
+| `start` | 0 | Where it starts. It ends at `start + travel`. |
+| `kind` | `:motor` | A `:job` can neither go back nor overrun its end, like a file being copied. Its drive is the part of its full rate that it should use. |
+| `strength` | 4 × `top_pace` | A guess at its units per second at full drive. Give one if the default is more than about four times off. |
+| `load` | 0 | A guess at the drive that it takes before it moves. Give one if it sinks with no drive. |
+
+| `Settings` | Default | |
+|-|-|-|
+| `max_mismatch` | | The hard limit. To ride out a jam, allow at least the distance covered in two response times at the top pace, and more if a motor is far stronger than that pace needs. |
+| `top_pace` | | The fastest that the leader may go, per second. |
+| `stale_after` | 250ms | The oldest that a reading may be. Stamp each with the time that it was measured. |
+| `response` | 100ms | About how long a correction takes. Make it at least twice the time that a change of drive takes to show in the readings. It counts as at least four steps. |
+| `tolerance` | 0 | How near to its end a mover has to be to have arrived. Raise it if a sensor jitters. |
+
+## What you get
+| `Step` | |
+|-|-|
+| `status` | `:moving`, `:arrived` or `:stopped(reason)` |
+| `commands` | For each mover, a `drive` from -1 to 1, and the whole-number `target` that it's aimed at. In a stop, the drive is 0 and there's no target. |
+| `pace` | How fast the leader is going. It's 0 while it waits. |
+| `holding_back` | The index of the mover that the group is slowed for, waiting for or stopped by, if there is one |
+| `leader`, `mismatch` | The leader's place, from 0 to `group.span`, and the present mismatch |
+
+`group.stop()` stops the group, and `group.resume()` carries on after any stop. `group.learned()`
+returns each mover's strength and load, which make good guesses for the next move in that direction.
+
+A step takes about 0.15 µs for each mover, with four movers or a million.
+
+## What's proved
+For every setup that's accepted, and any readings:
+- A step stops if a reading is stale, missing or extra, or if one mover is more than the limit ahead of
+  another. The one that's behind may be given up to one of its own units for rounding, unless both
+  have the longest travel. It also stops if a mover with no travel has moved more than the limit.
+- The reason that's given for a stop is true.
+- In a stop every mover's drive is 0, and every later step is a stop too until you resume.
+- The leader doesn't advance in a step that gives a mover full forward drive, or that follows one that
+  did. It never goes back.
+- Each target is inside its mover's travel, and is the leader's progress rounded toward the start.
+  When the leader is at its end, the targets are exactly `start + travel`.
+- Unless it has stopped, the status is `:arrived` just when the leader is at its end and every reading
+  is within the tolerance of its own end.
+- No index or integer in a step can go out of range.
+
+That a drive is a number from -1 to 1 is checked at run time, and would panic if it weren't.
+
+## What's only tested
+That the movers really stay together and arrive, the pace, `holding_back`, the reported `mismatch`,
+what's learned, and which setups are refused. The tests drive simulated machines that have weight,
+friction, inertia, jams and late readings. It hasn't been tried on hardware.

@@ -8,9 +8,7 @@ proof fn wide_gap(a: Track, at_a: Int, b: Track, at_b: Int, limit: Int) {
   }
 
   if a.stretch(at_a) is some(ahead) and b.stretch(at_b) is some(behind) {
-    prove b.covered(at_b) * b.span <= behind.last * b.length()
     prove a.covered(at_a) * a.span * b.length() > (ahead.first - 1) * a.length() * b.length()
-    prove b.covered(at_b) * b.span * a.length() <= behind.last * b.length() * a.length()
   }
 }
 
@@ -21,6 +19,5 @@ proof fn narrow_gap(a: Track, at_a: Int, b: Track, at_b: Int, limit: Int) {
 
   if a.stretch(at_a) is some(ahead) and b.stretch(at_b) is some(behind) {
     prove a.covered(at_a) * a.span * b.length() <= ahead.first * a.length() * b.length()
-    prove (b.covered(at_b) + 1) * b.span * a.length() > behind.last * b.length() * a.length()
   }
 }

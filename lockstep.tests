@@ -164,3 +164,19 @@ test "a setup that can't work is refused" {
   too_far = Mover { start: 1, travel: Int.max_value() }
   expect Group.new([Mover { travel: 1 }, too_far], usual) fails :bad_travel(1)
 }
+
+test "a stop and a refusal name the mover" {
+  expect "{Stop.mismatch(Pair { ahead: 2, behind: 0 })}" == "mover 2 is too far ahead of mover 0"
+  expect "{Stop.stale(1)}" == "the reading of mover 1 is stale"
+  expect "{SetupError.bad_load(3)}" == "the load of mover 3 has to be from -1 to 1"
+}
+
+test "movers that are together at the far ends of Int overflow nothing" {
+  most = Int.max_value()
+  settings = Settings { ..usual, max_mismatch: most }
+  for (start, position) in [(Int.min_value(), most), (most - 1, Int.min_value())] {
+    var group = Group.new([Mover { start, travel: 1 }], settings)
+    expect group.step_at(0s, [position]).status == :moving
+    expect group.step_at(10ms, [start]).status is not :stopped(_)
+  }
+}

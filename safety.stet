@@ -3,7 +3,7 @@
 part proofs/safety
 
 import ./rules
-import ./track { Track }
+import ./track { Track, has_headroom }
 
 // A mover's measured position, and the time of the measurement itself. If it's stamped when it's
 // fetched from a cache, a sensor that has died will still look fresh.
@@ -44,7 +44,7 @@ pub fn Stop.culprit(self) -> Size? {
 
 // The two movers that are furthest apart, and the places of the leader that they stand for. Each
 // gets the benefit of its rounding, so the front may even be less than the rear.
-pub data Spread { pair: Pair, front: i128, rear: i128 }
+pub data Spread { pair: Pair, front: i128, rear: i128 } where has_headroom(rear)
 
 pub fn Spread.mismatch(self) -> Int {
   proved require @front <= @rear + Int.max_value()

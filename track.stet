@@ -13,6 +13,11 @@ pub type Track { pub readonly start: Int, pub readonly travel: Int, pub readonly
 // gives places outside the span, and these may not fit in an Int.
 pub data Stretch { first: i128, last: i128 }
 
+// Whether any limit or place can be added to this, or taken from it, without overflow.
+pub fn has_headroom(place: i128) -> Bool {
+  i128.min_value() + Int.max_value() < place < i128.max_value() - Int.max_value()
+}
+
 // How far the stretch is short of a place, which is negative if it's beyond it.
 pub fn Stretch.distance_to(self, place: i128) -> i128 {
   proved require place - @first >= i128.min_value()
@@ -68,7 +73,7 @@ pub fn Track.distance(self, from: Int, to: Int) -> i128 {
 // A mover that has no travel has no progress to compare, so it has no stretch.
 pub fn Track.stretch(self, position: Int) -> Stretch? {
   claim (result is none) == (@travel == 0)
-  claim if result is some(stretch) { stretch.last > i128.min_value() + Int.max_value() }
+  claim if result is some(stretch) { has_headroom(stretch.last) }
   claim if result is some(stretch) {
     @is_first_place(stretch.first, @covered(position))
       and @is_first_place(stretch.last + 1, @covered(position) + 1)

@@ -2,7 +2,7 @@
 
 import lockstep { Group, Kind, Mover, Reading, Settings }
 import random
-import ./rig { Motor, Rig }
+import ./rig { Motor, Rig, Sensor }
 
 type Trouble = no_trouble | jam | extra_load
 
@@ -28,16 +28,80 @@ test "any reasonable machine arrives, whatever trouble it has" (seed: u64, troub
 
   max_mismatch = whole(top_pace * between(edit rng, 0.5, 1.0))
   var rig = Rig.new(motors, Settings { max_mismatch, top_pace })
+  expect_to_arrive(edit rig, trouble, 90s)
+}
+
+// The first mover has its trouble for a second and a half, and then they get this long to finish.
+fn expect_to_arrive(edit rig: Rig, trouble: Trouble, time_allowed: Duration) {
   _ = rig.run_for(2s)
+  first = rig.motors[0]
   rig.motors[0].is_jammed = trouble == :jam
-  if trouble == :extra_load { rig.motors[0].weight += 0.3 }
+  if trouble == :extra_load {
+    // A weight would pull a job toward a lower end by itself.
+    rig.motors[0].weight += if first.is_copy_job and first.travel < 0 { -0.3 } else { 0.3 }
+  }
+
   _ = rig.run_for(1500ms)
   rig.motors[0].is_jammed = false
-  rig.motors[0].weight = motors[0].weight
+  rig.motors[0].weight = first.weight
 
-  step = rig.run_for(90s)
+  step = rig.run_for(time_allowed)
   expect step.status == :arrived
-  expect step.commands.filter_map(command => command.target) == motors.map(motor => motor.travel)
+  expect step.commands.filter_map(command => command.target)
+    == rig.motors.map(motor => motor.travel)
+}
+
+type Kinds = motors | jobs | mixed
+
+// Returns a machine and what its user would say of it, which is only roughly right. `share` is its
+// part of the longest travel.
+fn draw_mover(edit rng: random.Rng, kind: Kind, top_pace: F64, share: F64) -> (Motor, Mover) {
+  travel = (if rng.below(2) == 0 { 1 } else { -1 }) * whole(5.0 * top_pace * share)
+
+  // It's either geared down to suit its travel, or as fast as if it had the longest.
+  pace = if rng.below(2) == 0 { top_pace * share } else { top_pace }
+  strength = pace * between(edit rng, 0.6, 6.0)
+  mover = Mover { travel, kind, strength: 4.0 * pace }
+  if kind == :job {
+    job = Motor { travel, strength, inertia: 0s, noise: 0.3, is_copy_job: true, position: 0.0 }
+    return (job, mover)
+  }
+
+  weight = between(edit rng, 0.0, 0.3)
+  friction = between(edit rng, 0.0, 0.2)
+  motor = Motor { travel, strength, weight, friction, inertia: 1ms * rng.below(40) }
+  (motor, Mover { ..mover, load: weight + friction * between(edit rng, -1.0, 1.0) })
+}
+
+// Late readings are up to 55 ms old, and each mover's have their own age. With the inertia, a
+// change of drive then takes up to 100 ms to show, so the response is twice that, as README.md
+// asks.
+fn draw_rig(seed: u64, kinds: Kinds, are_late: Bool, least_share: F64) -> Rig {
+  var rng = random.new(seed), motors = List<Motor>(), movers = List<Mover>()
+  top_pace = between(edit rng, 500.0, 10_000.0)
+  for index in 0..2 + rng.below(4) {
+    is_job = kinds == :jobs or (kinds == :mixed and rng.below(2) == 0)
+    share = if index == 0 { 1.0 } else { least_share.pow(rng.float()) }
+    (motor, mover) = draw_mover(edit rng, if is_job { :job } else { :motor }, top_pace, share)
+    late = Sensor { interval: 1 + rng.below(3), delay: rng.below(4) }
+    motors.push(if are_late { Motor { ..motor, sensor: late } } else { motor })
+    movers.push(mover)
+  }
+
+  response = if are_late { 200ms } else { 100ms }
+  max_mismatch = whole(top_pace * response.float_seconds() * between(edit rng, 5.0, 10.0))
+  settings = Settings { max_mismatch, top_pace, response }
+  Rig { ..Rig.new(motors, settings), group: Group.new(movers, settings) }
+}
+
+test "motors and jobs arrive, even if their readings are late and uneven" (
+  seed: u64,
+  kinds: Kinds,
+  are_late: Bool,
+  trouble: Trouble,
+) {
+  var rig = draw_rig(seed, kinds, are_late, least_share: 0.3)
+  expect_to_arrive(edit rig, trouble, if kinds == :jobs { 20s } else { 5m })
 }
 
 table Speed | value: F64 {

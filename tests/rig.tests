@@ -24,6 +24,25 @@ pub data Motor {
 
   position: F64 = 0.5,
   speed: F64 = 0.0,
+  sensor: Sensor = Sensor {},
+}
+
+pub data Sensor {
+  // It measures once in so many steps, and repeats its last reading in between.
+  interval: Int = 1,
+
+  // How many steps a reading takes to be delivered.
+  delay: Int = 0,
+
+  // The one that was last delivered, and then those that are on their way.
+  readings: Deque<Reading> = Deque(),
+}
+
+fn Sensor.deliver(edit self, measured: Reading, step_count: Int) -> Reading {
+  is_new = step_count % @interval == 0
+  @readings.push_back(if is_new { measured } else { @readings.last() else measured })
+  if @readings.size > @delay + 1 { _ = @readings.pop_front() }
+  @readings[0]
 }
 
 fn Motor.run(edit self, drive: F64, period: Duration, luck: F64) {
@@ -31,15 +50,17 @@ fn Motor.run(edit self, drive: F64, period: Duration, luck: F64) {
   free_speed = @strength * max(force.abs() - @friction, 0.0).copysign(force) * (1.0 + @noise * luck)
   @speed += (free_speed - @speed) * period.float_seconds() / (period + @inertia).float_seconds()
   if @is_jammed { @speed = 0.0 }
-  if @is_copy_job { @speed = max(@speed, 0.0) }
   if @is_copy_job {
-    @speed = min(@speed, (F64(@travel) - @position) / period.float_seconds())
+    to_end = (F64(@travel) - @position) / period.float_seconds()
+    @speed = @speed.clamp(min(to_end, 0.0), max(to_end, 0.0))
   }
 
   @position += @speed * period.float_seconds()
 }
 
-pub fn Motor.reading(self) -> Int { @position.floor().to_int() else panic("the motor ran away") }
+fn whole_units(position: F64) -> Int { position.floor().to_int() else panic("the motor ran away") }
+
+pub fn Motor.reading(self) -> Int { whole_units(@position) }
 
 pub data Rig {
   group: Group,
@@ -60,13 +81,15 @@ pub fn Rig.new(motors: [Motor], settings: Settings, period: Duration = 10ms) -> 
   Rig { group: Group.new(movers, settings), motors, period, rng: random.new(1) }
 }
 
-// Takes one step. Its readings were taken half a period earlier.
+// Takes one step. The sensors measure half a period before it.
 pub fn Rig.tick(edit self) -> Step {
   now = MonotonicTime.distant_past() + 1h + @time
-  readings = @motors.map(motor => {
-    earlier = motor.position - motor.speed * (@period / 2).float_seconds()
-    Reading { position: Motor { ..motor, position: earlier }.reading(), taken: now - @period / 2 }
-  })
+  var readings = List<Reading>()
+  for edit motor in @motors {
+    position = whole_units(motor.position - motor.speed * (@period / 2).float_seconds())
+    measured = Reading { position, taken: now - @period / 2 }
+    readings.push(motor.sensor.deliver(measured, @time.micros() / @period.micros()))
+  }
 
   step = @group.step(readings, now)
   for index, edit motor in @motors {

@@ -80,20 +80,54 @@ test "a drive's sign is the way that the position should change" {
   expect drives[0] > 0.0 and drives[1] == -drives[0]
 }
 
-test "a job that's ahead just waits" {
-  drives = first_drives([strong, Mover { ..strong, kind: :job }], [4, 4])
-  expect drives[0] < 0.0 and drives[1] == 0.0
+test "a job that's ahead just waits, whichever way it goes" {
+  sign = each(1, -1)
+  motor = Mover { ..strong, travel: 100 * sign }
+  drives = first_drives([motor, Mover { ..motor, kind: :job }], [4 * sign, 4 * sign])
+  expect drives[0] * F64(sign) < 0.0 and drives[1] == 0.0
 }
 
 test "a job that's done gets no drive" {
-  var group = Group.new([Mover { travel: 100, kind: :job }], usual), position = 0
+  travel = each(100, -100)
+  var group = Group.new([Mover { travel, kind: :job }], usual), position = 0
   for tick in 0..300 {
     command = group.step_at(10ms * tick, [position]).commands[0]
-    if position == 100 { expect command.drive == 0.0 }
+    if position == travel { expect command.drive == 0.0 }
     position = command.target else panic("it has stopped")
   }
 
-  expect position == 100
+  expect position == travel
+}
+
+test "a mover is taken to have gone on at its share of the pace since its reading" {
+  sign = each(1, -1)
+  movers = [Mover { travel: 100_000 }, Mover { travel: 50_000 * sign }]
+  var group = Group.new(movers, Settings { max_mismatch: 500, top_pace: 1000.0 })
+  var positions: List<Int> = [0, 0]
+  for tick in 0..200 { positions = group.step_at(10ms * tick, positions).targets() }
+
+  var twin = copy group
+  fresh = twin.step_at(2s, positions)
+  age = each(40ms, -20ms)
+  readings = [
+    Reading { position: positions[0], taken: at(2s) },
+    Reading { position: positions[1], taken: at(2s - age) },
+  ]
+
+  aged = group.step(readings, at(2s))
+  expect fresh.pace == 1000.0 and aged.commands[0] == fresh.commands[0]
+
+  // It has that much less to make up in a response time.
+  unseen = 500.0 * age.float_seconds() * F64(sign)
+  saved = unseen / 0.1 / group.learned()[1].strength
+  expect (fresh.commands[1].drive - aged.commands[1].drive).is_near(saved, 1e-9)
+}
+
+test "the mismatch is still reported when the leader is at its end" {
+  var group = two_movers(), positions: List<Int> = [0, 0]
+  for tick in 0..1000 { positions = group.step_at(10ms * tick, positions).targets() }
+  step = group.step_at(10s, [102, 95])
+  expect step.leader == 100 and step.status == :moving and step.mismatch == 7
 }
 
 test "a mover that's near the limit gets no forward drive, even if it's behind the leader" {
@@ -139,6 +173,26 @@ test "a stop lasts until the user resumes, and the leader doesn't make up the lo
   group.resume()
   resumed = group.step_at(2h, [0, 0])
   expect resumed.status == :moving and resumed.leader == 0
+}
+
+test "a stop partway keeps the leader's place and what's been learned" {
+  var group = two_movers(), positions: List<Int> = [0, 0]
+  for tick in 0..100 { positions = group.step_at(10ms * tick, positions).targets() }
+  learned = group.learned()
+  expect 0 < positions[0] < 100
+
+  group.stop()
+  expect group.step_at(1s, positions).leader == positions[0]
+  group.resume()
+  expect group.step_at(2s, positions).targets() == positions
+  expect group.learned() == learned
+}
+
+test "resuming a group that hasn't stopped doesn't hide time that goes back" {
+  var group = two_movers()
+  _ = group.step_at(1s, [0, 0])
+  group.resume()
+  expect group.step_at(0s, [0, 0]).status == :stopped(:time_went_back)
 }
 
 test "resuming doesn't forgive a mismatch" {

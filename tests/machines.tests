@@ -1,7 +1,7 @@
 // Whole moves of simulated machines.
 
 import lockstep { Group, Mover, Settings }
-import ./rig { Motor, Rig }
+import ./rig { Motor, Rig, Sensor }
 
 const lift = Settings { max_mismatch: 400, top_pace: 1000.0 }
 
@@ -18,6 +18,16 @@ test "unequal columns go up or down level" {
   expect rig.run_for(6s).status == :moving
   expect rig.worst_mismatch < 200.0
   expect rig.motors.all(motor => motor.position.abs() > 5000.0)
+}
+
+test "columns whose readings are late keep level with the leader, and don't run ahead of it" {
+  late = Sensor { delay: 4 }
+  var rig = Rig.new(columns(80_000).map(motor => Motor { ..motor, sensor: late }), lift)
+  step = rig.run_for(10s)
+  expect step.pace == 1000.0
+
+  // They go 45 units in the time that a reading takes.
+  expect rig.motors.all(motor => motor.position.is_near(F64(step.leader), 10.0))
 }
 
 test "the pace rises gently to the top pace, and nothing holds it back" {

@@ -303,9 +303,10 @@ fn Group.aim(self, track: Track, reading: Reading, now: MonotonicTime, spread: S
   if spread is some(widest) and track.stretch(reading.position) is some(stretch) {
     // It's drawn to the middle of the two extremes, and not to a mean, since the limit is on those.
     behind_front = F64(stretch.distance_to(widest.front))
-    ahead_of_rear = -F64(stretch.distance_to(widest.rear))
-    aim.error += (behind_front - ahead_of_rear) / 2.0 * track.share()
-    aim.allowance = allowance(ahead_of_rear / F64(@settings.max_mismatch))
+    ahead_of_rear = -stretch.distance_to(widest.rear)
+    aim.error += (behind_front - F64(ahead_of_rear)) / 2.0 * track.share()
+    aim.allowance = allowance(F64(ahead_of_rear) / F64(@settings.max_mismatch))
+    aim.is_near_limit = 10 * ahead_of_rear >= 9 * i128(@settings.max_mismatch)
   }
 
   aim

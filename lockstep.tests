@@ -134,6 +134,23 @@ test "a mover that's near the limit gets no forward drive, even if it's behind t
   expect first_drives([strong, strong], [-20, -29])[0] == 0.0
 }
 
+// The forward drive of a mover that wants all there is, and is this far ahead of the slowest.
+fn drive_at_lead(mover: Mover, lead: Int) -> F64 {
+  weak = Mover { ..mover, strength: 1.0 }
+  first_drives([weak, weak], [lead - 50, -50])[0]
+}
+
+test "forward drive fades to the given load, and is cut at nine tenths of the limit" {
+  loaded = Mover { travel: 100, load: 0.2 }
+  for (lead, unloaded_drive, loaded_drive) in [(5, 1.0, 1.0), (7, 0.5, 0.6), (9, 0.0, 0.0)] {
+    expect drive_at_lead(Mover { travel: 100 }, lead).is_near(unloaded_drive, 1e-9)
+    expect drive_at_lead(loaded, lead).is_near(loaded_drive, 1e-9)
+
+    // A job stays where it is with no drive.
+    expect drive_at_lead(Mover { ..loaded, kind: :job }, lead).is_near(unloaded_drive, 1e-9)
+  }
+}
+
 test "a mismatch halts every mover in the same step" {
   var group = two_movers()
   expect group.step_at(0s, [10, 0]).status == :moving

@@ -35,8 +35,11 @@ pub data Aim {
   // Whether it has covered its whole travel.
   is_done: Bool,
 
-  // The part of its forward drive that it may keep, from 0 to 1.
+  // The part that it may keep, from 0 to 1, of any drive beyond what holds it in place.
   allowance: F64,
+
+  // Whether it's so far ahead that it mustn't have any forward drive.
+  is_near_limit: Bool = false,
 }
 
 pub type Servo {
@@ -47,6 +50,9 @@ pub type Servo {
   // The drive without the nudge, which mustn't be learned as load.
   plain_drive: Drive = 0.0,
 
+  // The load that the user gave, which is taken to hold a motor in place.
+  given_load: F64,
+
   planned_speed: F64 = 0.0,
   fit: Fit,
   nudge: Nudge,
@@ -55,7 +61,14 @@ pub type Servo {
 
 // `leeway` is how far the mover can go by itself before the mismatch passes the limit.
 pub fn Servo.new(strength: F64, load: F64, kind: Kind, leeway: F64) -> Servo {
-  Servo { strength, load, fit: Fit.new(strength, load), nudge: Nudge.new(leeway), kind }
+  Servo {
+    strength,
+    load,
+    given_load: load,
+    fit: Fit.new(strength, load),
+    nudge: Nudge.new(leeway),
+    kind,
+  }
 }
 
 pub fn Servo.is_at_full_drive(self) -> Bool { @drive >= 1.0 }
@@ -101,10 +114,16 @@ pub fn Servo.steer(edit self, aim: Aim, tick: Tick) {
 fn Servo.limit(self, wanted: F64, aim: Aim) -> Drive {
   if @kind == :job and aim.is_done { return 0.0 }
   least = if @kind == :job { 0.0 } else { -1.0 }
-  most = if aim.lag > 0 { 1.0 } else { almost_full }
-  drive = wanted.clamp(least, most)
-  Drive.of(if drive > 0.0 { drive * aim.allowance } else { drive })
-    else panic("the ranges of the settings keep a drive from being NaN")
+  most = if aim.is_near_limit { 0.0 } else if aim.lag > 0 { 1.0 } else { almost_full }
+  var drive = wanted.clamp(least, most)
+
+  // If it faded to 0, a heavy column would drop, and a strong one could fall past the limit.
+  holding = if @kind == :job { 0.0 } else { @given_load }
+  if drive > holding {
+    drive = (drive - (drive - holding) * (1.0 - aim.allowance)).clamp(holding, drive)
+  }
+
+  Drive.of(drive) else panic("the ranges of the settings keep a drive from being NaN")
 }
 
 // A jam raises the load to full drive, and is likely to be cleared during the stop. So the mover

@@ -161,6 +161,20 @@ test "a column that's given its load doesn't sink at the start" {
   expect aware.run_for(30s).status == :arrived
 }
 
+test "a strong, short column isn't dropped when it gets a little ahead of a stuck one" {
+  motors = [
+    Motor { travel: 28_000, strength: 30_000.0, weight: 0.07, friction: 0.18, inertia: 34ms },
+    Motor { travel: 50, strength: 30_000.0, weight: 0.22, friction: 0.004, inertia: 28ms },
+    Motor { travel: -630, strength: 10_000.0, weight: 0.2, friction: 0.12, inertia: 35ms },
+  ]
+
+  settings = Settings { max_mismatch: each(2800, 2900, 3000), top_pace: 5600.0 }
+  var rig = Rig.new(motors, settings)
+  rig.group =
+    Group.new(motors.map(motor => Mover { travel: motor.travel, load: motor.weight }), settings)
+  expect rig.run_for(60s).status == :arrived
+}
+
 test "an hour at one pace doesn't unsettle what's been learned" {
   set_time_limit(120s)
   var rig = Rig.new(columns(3_700_000), lift, period: 20ms)

@@ -25,7 +25,8 @@
 - Only a mover that's short of its target gets full forward drive.
 - A mover's drive fades as its lead on the slowest goes from half of the limit to nine tenths, where
   it gets no forward drive. On the way, a motor's fades toward the `load` that it was given, so that
-  it isn't dropped, and a job's toward 0.
+  it isn't dropped, and a job's toward 0. For the fading, a mover counts as being just short of its
+  next unit, so one with coarse units waits for the others before it takes another.
 - A jam isn't a stop. The group waits for as long as it lasts, and the jammed mover stays at full
   drive. It's for the user to give up, by watching `pace` and `holding_back`.
 - The pace takes ten response times to reach the top pace. It's kept to about nine tenths of what the

@@ -305,8 +305,11 @@ fn Group.aim(self, track: Track, reading: Reading, now: MonotonicTime, spread: S
     behind_front = F64(stretch.distance_to(widest.front))
     ahead_of_rear = -stretch.distance_to(widest.rear)
     aim.error += (behind_front - F64(ahead_of_rear)) / 2.0 * track.share()
-    aim.allowance = allowance(F64(ahead_of_rear) / F64(@settings.max_mismatch))
     aim.is_near_limit = 10 * ahead_of_rear >= 9 * i128(@settings.max_mismatch)
+
+    // A mover may be just short of its next unit, and one unit of a short travel can pass the
+    // limit. So this lead is from the end of its stretch.
+    aim.allowance = allowance(F64(stretch.last - widest.rear) / F64(@settings.max_mismatch))
   }
 
   aim

@@ -1,6 +1,6 @@
 // Whole moves of simulated machines.
 
-import lockstep { Group, Mover, Settings }
+import lockstep { Group, Kind, Mover, Settings }
 import ./rig { Motor, Rig, Sensor }
 
 const lift = Settings { max_mismatch: 400, top_pace: 1000.0 }
@@ -173,6 +173,29 @@ test "a strong, short column isn't dropped when it gets a little ahead of a stuc
   rig.group =
     Group.new(motors.map(motor => Mover { travel: motor.travel, load: motor.weight }), settings)
   expect rig.run_for(60s).status == :arrived
+}
+
+test "a mover whose every unit is more than the limit doesn't take one too early" {
+  sign = each(1, -1)
+  long = Motor { travel: 2600, strength: 2400.0 }
+  short = each(
+    Motor { travel: 3 * sign, strength: 1000.0, inertia: 0s, is_copy_job: true, position: 0.0 },
+    Motor { travel: 5 * sign, strength: 1000.0 },
+    Motor { travel: 5 * sign, strength: 5.0, friction: 0.1 },
+  )
+
+  settings = Settings { max_mismatch: 300, top_pace: 500.0 }
+  var rig = Rig.new([long, short], settings)
+  kind: Kind = if short.is_copy_job { :job } else { :motor }
+  rig.group = Group.new(
+    [
+      Mover { travel: long.travel },
+      Mover { travel: short.travel, kind, strength: 2.0 * short.strength },
+    ],
+    settings,
+  )
+
+  expect rig.run_for(30s).status == :arrived
 }
 
 test "an hour at one pace doesn't unsettle what's been learned" {

@@ -81,7 +81,8 @@ pub fn Servo.top_speed(self) -> F64 { @strength * (1.0 - @load) }
 
 // Learns from how far the mover went under the last drive. That's the drive that it really got, so
 // the load doesn't wind up while the mover is at its limit.
-pub fn Servo.observe(edit self, moved: F64, tick: Tick) {
+pub fn Servo.observe(edit self, moved: F64, group_tick: Tick) {
+  tick = group_tick.for_mover(@strength)
   unexplained = @plain_drive * tick.elapsed - moved / @strength
   if moved != 0.0 { @nudge.reset() }
   @load = tick.average(@load, unexplained, load_memory)
@@ -95,7 +96,8 @@ pub fn Servo.observe(edit self, moved: F64, tick: Tick) {
   @strength = strength
 }
 
-pub fn Servo.steer(edit self, aim: Aim, tick: Tick) {
+pub fn Servo.steer(edit self, aim: Aim, group_tick: Tick) {
+  tick = group_tick.for_mover(@strength)
   @planned_speed = aim.speed
   speed = aim.speed + aim.error / tick.response
   wanted = @load + speed / @strength

@@ -15,6 +15,12 @@ pub fn Tick.new(elapsed: Duration, response: Duration) -> Tick {
   }
 }
 
+// The same step for a mover that has this strength. A change of drive can't show in its readings
+// before it has covered a unit, so a quicker correction would make it chatter on a unit's edge.
+pub fn Tick.for_mover(self, strength: F64) -> Tick {
+  Tick { ..self, response: max(@response, 1.0 / strength) }
+}
+
 // Updates a moving average that looks back over so many response times. It takes the total for
 // this step, such as a distance for an average speed, so that a step may last no time at all.
 pub fn Tick.average(self, average: F64, total: F64, responses: F64) -> F64 {

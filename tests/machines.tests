@@ -198,6 +198,19 @@ test "a mover whose every unit is more than the limit doesn't take one too early
   expect rig.run_for(30s).status == :arrived
 }
 
+test "a motor that takes several response times to cover a unit doesn't chatter on its edge" {
+  motors = [
+    Motor { travel: 4000, strength: 1850.0 },
+    Motor { travel: 5, strength: 3.7, weight: 0.23, friction: 0.12, inertia: 0s },
+  ]
+
+  settings = Settings { max_mismatch: 700, top_pace: 800.0 }
+  var rig = Rig.new(motors, settings)
+  movers = [Mover { travel: 4000 }, Mover { travel: 5, strength: 4.0, load: 0.23 }]
+  rig.group = Group.new(movers, settings)
+  expect rig.run_for(15s).status == :arrived
+}
+
 test "an hour at one pace doesn't unsettle what's been learned" {
   set_time_limit(120s)
   var rig = Rig.new(columns(3_700_000), lift, period: 20ms)

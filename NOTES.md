@@ -10,6 +10,11 @@
 - **Is the leader part of the mismatch?** Here it isn't. Movers that are all equally far from the
   leader aren't stopped, and are driven toward it.
 - **Does a stop end by itself?** Here it lasts until the user resumes.
+- **Should a motor be refused if one of its units is more than a third of the limit?** Here it's
+  accepted, and nearly always arrives. But it can coast or creep through a unit before any reading
+  shows it, and that can stop the group, so rule 6 isn't promised for it. A job has no such trouble.
+- **Should a lifting motor lose its holding drive at nine tenths of the limit?** Here it does, so that
+  a wrong `load` can't push it over. A very strong one can then fall far enough to stop the group.
 
 ## What must always hold
 1. When the movers are further apart than I allowed, all of them stop in that same step.
@@ -44,3 +49,5 @@
 - A learned strength stays between 1/32 and 8 times its guess. It isn't learned while a mover covers
   fewer than four units in a response time.
 - A group with no movers, or with no travel, has arrived as soon as its movers are in place.
+- A sticky motor that's far too strong for its travel inches over each unit, and the group waits for
+  it. That can turn a move of seconds into one of minutes.

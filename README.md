@@ -54,11 +54,11 @@ longest travel, so with equal travels the mismatch is just the difference in dis
 | `start` | 0 | Where it starts. It ends at `start + travel`. |
 | `kind` | `:motor` | A `:job` can neither go back nor overrun its end, like a file being copied. Its drive is the part of its full rate that it should use. |
 | `strength` | 4 × `top_pace` | A guess at its units per second at full drive. Give one if the default is more than about four times off. |
-| `load` | 0 | A guess at the drive that it takes before it moves. Give one if it sinks with no drive. |
+| `load` | 0 | A guess at the drive that it takes before it moves. Give one if it sinks with no drive. With a short travel, it has to be near enough to hold the mover still. |
 
 | `Settings` | Default | |
 |-|-|-|
-| `max_mismatch` | | The hard limit. To ride out a jam, allow at least the distance covered in two response times at the top pace, and more if a motor is far stronger than that pace needs. |
+| `max_mismatch` | | The hard limit. To ride out a jam, allow at least the distance covered in two response times at the top pace, and more if a motor is far stronger than that pace needs. For each motor, allow at least three of its own units too, each of which counts as the longest travel divided by its own. |
 | `top_pace` | | The fastest that the leader may go, per second. |
 | `stale_after` | 250ms | The oldest that a reading may be. Stamp each with the time that it was measured. |
 | `response` | 100ms | About how long a correction takes. Make it at least twice the time that a change of drive takes to show in the readings. It counts as at least four steps, and for each mover, at least the time that a unit takes at its full strength. |

@@ -1,6 +1,6 @@
 // Machines and readings that nobody chose by hand.
 
-import lockstep { Group, Kind, Mover, Reading, Settings }
+import lockstep { Group, Kind, Mover, Reading, Settings, Step }
 import random
 import ./rig { Motor, Rig, Sensor }
 
@@ -32,7 +32,7 @@ test "any reasonable machine arrives, whatever trouble it has" (seed: u64, troub
 }
 
 // The first mover has its trouble for a second and a half, and then they get this long to finish.
-fn expect_to_arrive(edit rig: Rig, trouble: Trouble, time_allowed: Duration) {
+fn run_with_trouble(edit rig: Rig, trouble: Trouble, time_allowed: Duration) -> Step {
   _ = rig.run_for(2s)
   first = rig.motors[0]
   rig.motors[0].is_jammed = trouble == :jam
@@ -44,14 +44,27 @@ fn expect_to_arrive(edit rig: Rig, trouble: Trouble, time_allowed: Duration) {
   _ = rig.run_for(1500ms)
   rig.motors[0].is_jammed = false
   rig.motors[0].weight = first.weight
+  rig.run_for(time_allowed)
+}
 
-  step = rig.run_for(time_allowed)
+fn expect_to_arrive(edit rig: Rig, trouble: Trouble, time_allowed: Duration) {
+  step = run_with_trouble(edit rig, trouble, time_allowed)
   expect step.status == :arrived
   expect step.commands.filter_map(command => command.target)
     == rig.motors.map(motor => motor.travel)
 }
 
 type Kinds = motors | jobs | mixed
+type Travels = similar | any_length | few_units
+
+// A travel as a part of the longest, which takes five seconds at the top pace.
+fn draw_share(edit rng: random.Rng, travels: Travels, top_pace: F64) -> F64 {
+  match travels {
+    :similar => F64(0.3).pow(rng.float())
+    :any_length => F64(0.001).pow(rng.float())
+    :few_units => between(edit rng, 1.0, 20.0) / (5.0 * top_pace)
+  }
+}
 
 // Returns a machine and what its user would say of it, which is only roughly right. `share` is its
 // part of the longest travel.
@@ -76,12 +89,12 @@ fn draw_mover(edit rng: random.Rng, kind: Kind, top_pace: F64, share: F64) -> (M
 // Late readings are up to 55 ms old, and each mover's have their own age. With the inertia, a
 // change of drive then takes up to 100 ms to show, so the response is twice that, as README.md
 // asks.
-fn draw_rig(seed: u64, kinds: Kinds, are_late: Bool, least_share: F64) -> Rig {
+fn draw_rig(seed: u64, kinds: Kinds, are_late: Bool, travels: Travels) -> Rig {
   var rng = random.new(seed), motors = List<Motor>(), movers = List<Mover>()
   top_pace = between(edit rng, 500.0, 10_000.0)
   for index in 0..2 + rng.below(4) {
     is_job = kinds == :jobs or (kinds == :mixed and rng.below(2) == 0)
-    share = if index == 0 { 1.0 } else { least_share.pow(rng.float()) }
+    share = if index == 0 { 1.0 } else { draw_share(edit rng, travels, top_pace) }
     (motor, mover) = draw_mover(edit rng, if is_job { :job } else { :motor }, top_pace, share)
     late = Sensor { interval: 1 + rng.below(3), delay: rng.below(4) }
     motors.push(if are_late { Motor { ..motor, sensor: late } } else { motor })
@@ -100,8 +113,46 @@ test "motors and jobs arrive, even if their readings are late and uneven" (
   are_late: Bool,
   trouble: Trouble,
 ) {
-  var rig = draw_rig(seed, kinds, are_late, least_share: 0.3)
+  var rig = draw_rig(seed, kinds, are_late, :similar)
   expect_to_arrive(edit rig, trouble, if kinds == :jobs { 20s } else { 5m })
+}
+
+// A sticky motor that's far too strong for its travel takes seconds to inch over each unit.
+test "motors and jobs arrive, even if some travels are a thousandth of the longest" (
+  seed: u64,
+  kinds: Kinds,
+  are_late: Bool,
+  trouble: Trouble,
+) {
+  var rig = draw_rig(seed, kinds, are_late, :any_length)
+  expect_to_arrive(edit rig, trouble, if kinds == :jobs { 20s } else { 10m })
+}
+
+test "jobs arrive, even if a single unit of theirs is more than the limit" (
+  seed: u64,
+  are_late: Bool,
+  trouble: Trouble,
+) {
+  var rig = draw_rig(seed, :jobs, are_late, :few_units)
+  expect_to_arrive(edit rig, trouble, 30s)
+}
+
+// A motor can coast or creep through a unit unseen, so these can't all arrive. See NOTES.md.
+test "motors of a few units seldom stop, and only if a unit is more than a third of the limit" {
+  set_time_limit(120s)
+  var stops = 0
+  for seed in 0..500 {
+    var rig = draw_rig(u64(seed), :motors, are_late: false, travels: :few_units)
+    step = run_with_trouble(edit rig, Trouble.all[seed % 3], 20m)
+    if step.status == :arrived { continue }
+
+    :stopped(:mismatch(pair)) = step.status else panic("seed {seed} ended as {step.status}")
+    shortest = min(rig.motors[pair.ahead].travel.abs(), rig.motors[pair.behind].travel.abs())
+    expect 3 * rig.group.span > shortest * rig.settings.max_mismatch
+    stops += 1
+  }
+
+  expect stops <= 5
 }
 
 table Speed | value: F64 {

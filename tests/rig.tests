@@ -64,6 +64,7 @@ pub fn Motor.reading(self) -> Int { whole_units(@position) }
 
 pub data Rig {
   group: Group,
+  settings: Settings,
   motors: List<Motor>,
   period: Duration,
   time: Duration = 0s,
@@ -78,7 +79,7 @@ pub fn Rig.new(motors: [Motor], settings: Settings, period: Duration = 10ms) -> 
     Mover { travel: motor.travel, kind: if motor.is_copy_job { :job } else { :motor } }
   })
 
-  Rig { group: Group.new(movers, settings), motors, period, rng: random.new(1) }
+  Rig { group: Group.new(movers, settings), settings, motors, period, rng: random.new(1) }
 }
 
 // Takes one step. The sensors measure half a period before it.

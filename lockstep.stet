@@ -79,6 +79,14 @@ pub type Group {
   claim every track in @tracks { track.span == @span }
   claim if @last_step is some(last) { last.readings.size == @tracks.size }
 
+  // No call changes the plan or moves the leader back, and only `resume` ends a stop.
+  claim every pub method {
+    @has_plan_of(old self) and @leader.place >= (old self).leader.place
+  }
+  claim every pub method except [resume] {
+    if (old self).stop_reason is some(reason) { @stop_reason == reason }
+  }
+
 data LastStep { time: MonotonicTime, readings: List<Reading> }
 
 pub fn Group.new(movers: [Mover], settings: Settings) -> Group fails SetupError {
@@ -118,6 +126,11 @@ pub fn Group.step(edit self, readings: [Reading], now: MonotonicTime) -> Step {
       and rules.is_safe(@tracks, readings, now, @settings.max_mismatch, @settings.stale_after))
   claim if result.status is :stopped(reason) {
     @stop_reason == reason and before.has_cause(reason, readings, now)
+  }
+
+  // A time that's earlier than the last step's is a stop too.
+  claim if result.status is not :stopped(_) {
+    (if before.last_step is some(last) { last.time <= now }) and @last_step?.time == now
   }
 
   // A stop is for every mover.
@@ -181,15 +194,15 @@ pub fn Group.step(edit self, readings: [Reading], now: MonotonicTime) -> Step {
 
 // Makes the steps from now on stop every mover. An earlier reason for stopping is kept.
 pub fn Group.stop(edit self) {
-  claim @stop_reason is not none and @has_plan_of(old self)
+  claim identical(self, Group { ..old self, stop_reason: (old @stop_reason) else :requested })
 
   if @stop_reason is none { @stop_reason = :requested }
 }
 
 // Carries on after a stop. If the cause is still there, the next step stops again.
 pub fn Group.resume(edit self) {
-  claim @stop_reason is none and @has_plan_of(old self)
-  claim identical(@leader, old @leader) and identical(@servos, old @servos)
+  claim identical(self, Group { ..old self, stop_reason: none, last_step: @last_step })
+  claim if (old @stop_reason) is none { identical(self, old self) } else { @last_step is none }
 
   if @stop_reason is none { return }
   @stop_reason = none
@@ -212,6 +225,7 @@ fn Group.find_stop(self, readings: [Reading], now: MonotonicTime) -> Stop? {
   } else {
     rules.is_safe(@tracks, readings, now, @settings.max_mismatch, @settings.stale_after)
       and safety.is_narrow(@tracks, readings, @settings.max_mismatch)
+      and if @last_step is some(last) { last.time <= now }
   }
 
   if @last_step is some(last) and now < last.time { return :time_went_back }

@@ -75,6 +75,7 @@ pub type Group {
   last_step: LastStep? = none,
   stop_reason: Stop? = none,
 }
+  claim @settings.max_mismatch >= 1
   claim @servos.size == @tracks.size and @leader.place <= @span
   claim every track in @tracks { track.span == @span }
   claim if @last_step is some(last) { last.readings.size == @tracks.size }
@@ -149,6 +150,27 @@ pub fn Group.step(edit self, readings: [Reading], now: MonotonicTime) -> Step {
     if before.has_full_drive(mover) or @has_full_drive(mover) {
       result.leader == before.leader.place and result.pace == 0.0
     }
+  }
+
+  // Only a mover that's short of its target gets full drive, so none can hold the leader for good.
+  claim every mover, command in result.commands {
+    if rules.is_full(@tracks[mover], command.drive) {
+      command.target is some(target)
+        and mover < readings.size
+        and @tracks[mover].covered(readings[mover].position) < @tracks[mover].covered(target)
+    }
+  }
+
+  // The group names a mover that it's waiting for.
+  claim if result.leader < @span and any mover in 0..@tracks.size { @has_full_drive(mover) } {
+    result.holding_back is some(named) and @has_full_drive(named)
+  }
+
+  // The leader never advances to more than half of the limit ahead of any mover.
+  claim if result.leader > before.leader.place {
+    rules.is_on_leash(result.leader, @tracks, readings, @settings.max_mismatch)
+  } by {
+    safety.leash_from_rear(@tracks, readings, result.leader, @settings.max_mismatch)
   }
 
   // The targets are in step with the leader, and end exactly where they were asked to.
@@ -293,7 +315,12 @@ fn Group.steer(edit self, readings: [Reading], now: MonotonicTime, spread: Sprea
     every mover, track in @tracks { widest.holds(track, readings[mover].position) }
   }
 
+  claim identical(self, Group { ..old self, servos: @servos })
+  claim every mover in 0..@tracks.size { @is_steered(mover, readings[mover].position) }
+
   for mover, track in @tracks {
+    invariant every earlier in 0..mover { @is_steered(earlier, readings[earlier].position) }
+
     @servos[mover].steer(@aim(track, readings[mover], now, spread), tick)
   }
 }
@@ -302,6 +329,8 @@ fn Group.steer(edit self, readings: [Reading], now: MonotonicTime, spread: Sprea
 fn Group.aim(self, track: Track, reading: Reading, now: MonotonicTime, spread: Spread?) -> Aim {
   proved require track.span == @span
   proved require if spread is some(widest) { widest.holds(track, reading.position) }
+
+  claim result.lag == track.covered(track.target(@leader.place)) - track.covered(reading.position)
 
   speed = @planned_pace * track.share()
   lag = track.distance(reading.position, track.target(@leader.place))
@@ -344,6 +373,11 @@ fn Group.command(self, mover: Size) -> Command {
 
 // The furthest that the leader may go, given where the slowest mover is.
 fn Group.leader_bound(self, spread: Spread?) -> Int {
+  claim result <= @span
+  claim if spread is some(widest) {
+    result <= max(0, widest.rear + (@settings.max_mismatch + 1) / 2)
+  }
+
   rear = spread?.rear else return @span
   Int((rear + leash(@settings.max_mismatch)).clamp(0, @span))
 }
@@ -371,6 +405,12 @@ pub spec fn Group.has_plan_of(self, other: Group) -> Bool {
 
 pub spec fn Group.has_full_drive(self, mover: Int) -> Bool {
   0 <= mover < @servos.size and @servos[mover].drive >= 1.0
+}
+
+spec fn Group.is_steered(self, mover: Int, position: Int) -> Bool {
+  if not (0 <= mover < @tracks.size) { return false }
+  track = @tracks[mover]
+  @servos[mover].drive < 1.0 or track.covered(position) < track.covered(track.target(@leader.place))
 }
 
 pub spec fn Group.has_cause(self, reason: Stop, readings: [Reading], now: MonotonicTime) -> Bool {

@@ -86,6 +86,19 @@ pub spec fn is_full(track: Track, drive: F64) -> Bool {
   if track.travel < 0 { drive <= -1.0 } else { drive >= 1.0 }
 }
 
+// Whether each mover, with one more unit, would be less than half of the limit behind the leader.
+// For the longest travel, that's just that it's no more than that behind. The half is rounded up.
+pub spec fn is_on_leash(leader: Int, tracks: [Track], readings: [Reading], limit: Int) -> Bool {
+  readings.size == tracks.size and every at, track in tracks {
+    track.travel == 0 or is_short_of_next(leader - (limit + 1) / 2, track, readings[at].position)
+  }
+}
+
+// Whether a place of the leader is less than the progress that one more unit would give a mover.
+pub spec fn is_short_of_next(place: Int, track: Track, position: Int) -> Bool {
+  place * track.length() < (track.covered(position) + 1) * track.span
+}
+
 // A target is inside the travel and less than a unit short of the leader's progress. At the
 // leader's end, it's the mover's end.
 pub spec fn is_target(track: Track, leader: Int, target: Int) -> Bool {

@@ -56,7 +56,7 @@ pub type Servo {
   planned_speed: F64 = 0.0,
   fit: Fit,
   nudge: Nudge,
-  kind: Kind,
+  pub readonly kind: Kind,
 }
 
 // `leeway` is how far the mover can go by itself before the mismatch passes the limit.
@@ -97,6 +97,8 @@ pub fn Servo.observe(edit self, moved: F64, group_tick: Tick) {
 }
 
 pub fn Servo.steer(edit self, aim: Aim, group_tick: Tick) {
+  claim @kind == old @kind and @may_have(@drive, aim)
+
   tick = group_tick.for_mover(@strength)
   @planned_speed = aim.speed
   speed = aim.speed + aim.error / tick.response
@@ -114,6 +116,8 @@ pub fn Servo.steer(edit self, aim: Aim, group_tick: Tick) {
 }
 
 fn Servo.limit(self, wanted: F64, aim: Aim) -> Drive {
+  claim @may_have(result, aim)
+
   if @kind == :job and aim.is_done { return 0.0 }
   least = if @kind == :job { 0.0 } else { -1.0 }
   most = if aim.is_near_limit { 0.0 } else if aim.lag > 0 { 1.0 } else { almost_full }
@@ -136,3 +140,6 @@ pub fn Servo.halt(edit self) {
   @load = @usual_load()
   @nudge.reset()
 }
+
+// The limits on a drive, which hold whatever has been learned.
+pub spec fn Servo.may_have(self, drive: F64, aim: Aim) -> Bool { drive < 1.0 or aim.lag > 0 }

@@ -1,4 +1,4 @@
-// These two tie a gap between stretches, which the code tests, to the gap in exact progress.
+// These tie a gap between stretches, which the code tests, to the gap in exact progress.
 
 part of safety
 
@@ -19,5 +19,14 @@ proof fn narrow_gap(a: Track, at_a: Int, b: Track, at_b: Int, limit: Int) {
 
   if a.stretch(at_a) is some(ahead) and b.stretch(at_b) is some(behind) {
     prove a.covered(at_a) * a.span * b.length() <= ahead.first * a.length() * b.length()
+  }
+}
+
+// A leader that's within half of the limit of the rear is within that of every mover.
+pub proof fn leash_from_rear(tracks: [Track], readings: [Reading], leader: Int, limit: Int) {
+  claim if readings.size == tracks.size {
+    rules.is_on_leash(leader, tracks, readings, limit)
+      or (measure_spread(tracks, readings) is some(spread)
+        and leader > spread.rear + (limit + 1) / 2)
   }
 }

@@ -96,6 +96,7 @@ pub fn Group.new(movers: [Mover], settings: Settings) -> Group fails SetupError 
       and result.stop_reason is none
       and result.leader.place == 0
       and rules.are_tracks_of(result.tracks, movers, result.span)
+      and every at, mover in movers { result.servos[at].kind == mover.kind }
   }
 
   settings.check()
@@ -159,6 +160,23 @@ pub fn Group.step(edit self, readings: [Reading], now: MonotonicTime) -> Step {
         and mover < readings.size
         and @tracks[mover].covered(readings[mover].position) < @tracks[mover].covered(target)
     }
+  }
+
+  // No drive sends a job back or past its end, or pushes on a mover that's about to pass the limit.
+  claim if result.status is not :stopped(_) {
+    every mover, command in result.commands {
+      if @servos[mover].kind == :job {
+        rules.suits_job(@tracks[mover], readings[mover].position, command.drive)
+      }
+    }
+  }
+
+  claim every mover, command in result.commands {
+    if rules.is_forward(@tracks[mover], command.drive) {
+      rules.is_clear_of_limit(mover, @tracks, readings, @settings.max_mismatch)
+    }
+  } by {
+    safety.clear_of_rear(mover, @tracks, readings, @settings.max_mismatch)
   }
 
   // The group names a mover that it's waiting for.
@@ -256,7 +274,7 @@ fn Group.find_stop(self, readings: [Reading], now: MonotonicTime) -> Stop? {
 
 fn Group.halt(edit self, reason: Stop) -> Step {
   claim identical(self, Group { ..old self, servos: @servos, planned_pace: 0.0 })
-  claim every servo in @servos { servo.drive == 0.0 }
+  claim @has_plan_of(old self) and every servo in @servos { servo.drive == 0.0 }
   claim result.status == :stopped(reason) and result.pace == 0.0 and result.leader == @leader.place
   claim result.commands.size == @tracks.size
   claim every command in result.commands { command.drive == 0.0 and command.target is none }
@@ -315,11 +333,11 @@ fn Group.steer(edit self, readings: [Reading], now: MonotonicTime, spread: Sprea
     every mover, track in @tracks { widest.holds(track, readings[mover].position) }
   }
 
-  claim identical(self, Group { ..old self, servos: @servos })
-  claim every mover in 0..@tracks.size { @is_steered(mover, readings[mover].position) }
+  claim identical(self, Group { ..old self, servos: @servos }) and @has_plan_of(old self)
+  claim every mover in 0..@tracks.size { @is_steered(mover, readings[mover].position, spread) }
 
   for mover, track in @tracks {
-    invariant every earlier in 0..mover { @is_steered(earlier, readings[earlier].position) }
+    invariant every earlier in 0..mover { @is_steered(earlier, readings[earlier].position, spread) }
 
     @servos[mover].steer(@aim(track, readings[mover], now, spread), tick)
   }
@@ -331,6 +349,9 @@ fn Group.aim(self, track: Track, reading: Reading, now: MonotonicTime, spread: S
   proved require if spread is some(widest) { widest.holds(track, reading.position) }
 
   claim result.lag == track.covered(track.target(@leader.place)) - track.covered(reading.position)
+  claim result.is_done == (track.covered(reading.position) >= track.length())
+  claim result.is_near_limit
+    or safety.is_clear(track, reading.position, spread, @settings.max_mismatch)
 
   speed = @planned_pace * track.share()
   lag = track.distance(reading.position, track.target(@leader.place))
@@ -400,17 +421,28 @@ fn Group.find_not_at_end(self, readings: [Reading]) -> Size? {
 
 // Whether it still has the movers and the settings that the other had.
 pub spec fn Group.has_plan_of(self, other: Group) -> Bool {
-  identical(@tracks, other.tracks) and identical(@settings, other.settings) and @span == other.span
+  identical(@tracks, other.tracks)
+    and identical(@settings, other.settings)
+    and @span == other.span
+    and @servos.size == other.servos.size
+    and every mover, servo in @servos { servo.kind == other.servos[mover].kind }
 }
 
 pub spec fn Group.has_full_drive(self, mover: Int) -> Bool {
   0 <= mover < @servos.size and @servos[mover].drive >= 1.0
 }
 
-spec fn Group.is_steered(self, mover: Int, position: Int) -> Bool {
+// Whether the drive of a mover at this position is inside the limits that a step claims.
+spec fn Group.is_steered(self, mover: Int, position: Int, spread: Spread?) -> Bool {
   if not (0 <= mover < @tracks.size) { return false }
   track = @tracks[mover]
-  @servos[mover].drive < 1.0 or track.covered(position) < track.covered(track.target(@leader.place))
+  drive = @servos[mover].drive
+  covered = track.covered(position)
+  (drive < 1.0 or covered < track.covered(track.target(@leader.place)))
+    and (drive <= 0.0 or safety.is_clear(track, position, spread, @settings.max_mismatch))
+    and if @servos[mover].kind == :job {
+      drive == 0.0 or (drive > 0.0 and covered < track.length())
+    }
 }
 
 pub spec fn Group.has_cause(self, reason: Stop, readings: [Reading], now: MonotonicTime) -> Bool {

@@ -86,6 +86,33 @@ pub spec fn is_full(track: Track, drive: F64) -> Bool {
   if track.travel < 0 { drive <= -1.0 } else { drive >= 1.0 }
 }
 
+pub spec fn is_forward(track: Track, drive: F64) -> Bool {
+  if track.travel < 0 { drive < 0.0 } else { drive > 0.0 }
+}
+
+// A job is never driven back, and isn't driven at all once it has covered its travel.
+pub spec fn suits_job(track: Track, position: Int, drive: F64) -> Bool {
+  drive == 0.0 or (is_forward(track, drive) and track.covered(position) < track.length())
+}
+
+// Whether a mover leads no other by more than nine tenths of the limit.
+pub spec fn is_clear_of_limit(
+  mover: Int,
+  tracks: [Track],
+  readings: [Reading],
+  limit: Int,
+) -> Bool {
+  0 <= mover < tracks.size == readings.size and every other, track in tracks {
+    is_within(
+      tracks[mover],
+      readings[mover].position,
+      track,
+      readings[other].position,
+      9 * limit / 10,
+    )
+  }
+}
+
 // Whether each mover, with one more unit, would be less than half of the limit behind the leader.
 // For the longest travel, that's just that it's no more than that behind. The half is rounded up.
 pub spec fn is_on_leash(leader: Int, tracks: [Track], readings: [Reading], limit: Int) -> Bool {

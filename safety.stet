@@ -94,6 +94,13 @@ pub spec fn Spread.holds(self, track: Track, position: Int) -> Bool {
   stretch.first <= @front <= @rear + Int.max_value() and stretch.last >= @rear
 }
 
+// Whether a mover at this position leads the rear by no more than nine tenths of the limit.
+pub spec fn is_clear(track: Track, position: Int, spread: Spread?, limit: Int) -> Bool {
+  widest = spread else return true
+  stretch = track.stretch(position) else return true
+  stretch.first <= widest.rear + 9 * limit / 10
+}
+
 pub spec fn is_narrow(tracks: [Track], readings: [Reading], limit: Int) -> Bool {
   readings.size == tracks.size
     and if measure_spread(tracks, readings) is some(spread) { spread.front <= spread.rear + limit }

@@ -142,4 +142,8 @@ pub fn Servo.halt(edit self) {
 }
 
 // The limits on a drive, which hold whatever has been learned.
-pub spec fn Servo.may_have(self, drive: F64, aim: Aim) -> Bool { drive < 1.0 or aim.lag > 0 }
+pub spec fn Servo.may_have(self, drive: F64, aim: Aim) -> Bool {
+  (drive < 1.0 or aim.lag > 0)
+    and (if aim.is_near_limit { drive <= 0.0 })
+    and if @kind == :job { drive >= 0.0 and (drive == 0.0 or not aim.is_done) }
+}

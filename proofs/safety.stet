@@ -30,3 +30,23 @@ pub proof fn leash_from_rear(tracks: [Track], readings: [Reading], leader: Int, 
         and leader > spread.rear + (limit + 1) / 2)
   }
 }
+
+// A mover that's clear of the limit against the rear is clear of it against every mover.
+pub proof fn clear_of_rear(mover: Int, tracks: [Track], readings: [Reading], limit: Int) {
+  claim if 0 <= mover < tracks.size == readings.size and limit >= 1 {
+    if is_clear(tracks[mover], readings[mover].position, measure_spread(tracks, readings), limit) {
+      rules.is_clear_of_limit(mover, tracks, readings, limit)
+    }
+  }
+
+  if 0 <= mover < tracks.size == readings.size and limit >= 1 {
+    at = readings[mover].position
+    if is_clear(tracks[mover], at, measure_spread(tracks, readings), limit) {
+      prove every other, track in tracks {
+        rules.is_within(tracks[mover], at, track, readings[other].position, 9 * limit / 10)
+      } by {
+        narrow_gap(tracks[mover], at, track, readings[other].position, 9 * limit / 10)
+      }
+    }
+  }
+}

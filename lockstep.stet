@@ -135,6 +135,14 @@ pub fn Group.step(edit self, readings: [Reading], now: MonotonicTime) -> Step {
     (if before.last_step is some(last) { last.time <= now }) and @last_step?.time == now
   }
 
+  // The mismatch that's reported is the one in the readings.
+  claim (result.mismatch is none) == (result.status is :stopped(_))
+  claim if result.mismatch is some(mismatch) {
+    0 <= mismatch <= @settings.max_mismatch and rules.is_mismatch(mismatch, @tracks, readings)
+  } by {
+    safety.spread_is_mismatch(@tracks, readings, result.mismatch else 0)
+  }
+
   // A stop is for every mover.
   claim if result.status is :stopped(_) {
     result.leader == before.leader.place
@@ -276,7 +284,7 @@ fn Group.halt(edit self, reason: Stop) -> Step {
   claim identical(self, Group { ..old self, servos: @servos, planned_pace: 0.0 })
   claim @has_plan_of(old self) and every servo in @servos { servo.drive == 0.0 }
   claim result.status == :stopped(reason) and result.pace == 0.0 and result.leader == @leader.place
-  claim result.commands.size == @tracks.size
+  claim result.commands.size == @tracks.size and result.mismatch is none
   claim every command in result.commands { command.drive == 0.0 and command.target is none }
 
   for edit servo in @servos { servo.halt() }

@@ -58,6 +58,12 @@ pub spec fn are_apart(pair: Pair, tracks: [Track], readings: [Reading], limit: I
     and is_beyond(tracks[a], readings[a].position, tracks[b], readings[b].position, limit)
 }
 
+// Whether no mover is further ahead of another than this, and some mover is about this far ahead.
+pub spec fn is_mismatch(mismatch: Int, tracks: [Track], readings: [Reading]) -> Bool {
+  are_together(tracks, readings, mismatch)
+    and (mismatch == 0 or any pair: Pair { are_apart(pair, tracks, readings, mismatch - 1) })
+}
+
 // A mover's progress is covered / length * span. This says that a's is more than the limit ahead of
 // b's, with the fractions multiplied out.
 pub spec fn is_beyond(a: Track, at_a: Int, b: Track, at_b: Int, limit: Int) -> Bool {

@@ -106,6 +106,12 @@ pub spec fn is_narrow(tracks: [Track], readings: [Reading], limit: Int) -> Bool 
     and if measure_spread(tracks, readings) is some(spread) { spread.front <= spread.rear + limit }
 }
 
+pub spec fn is_width(width: Int, tracks: [Track], readings: [Reading]) -> Bool {
+  if readings.size != tracks.size { return false }
+  spread = measure_spread(tracks, readings) else return width == 0
+  width == max(0, spread.front - spread.rear)
+}
+
 // Whether this is the spread of the first so many movers.
 pub spec fn is_spread_of(spread: Spread, tracks: [Track], readings: [Reading], count: Int) -> Bool {
   Pair { ahead, behind } = spread.pair

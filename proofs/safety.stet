@@ -50,3 +50,28 @@ pub proof fn clear_of_rear(mover: Int, tracks: [Track], readings: [Reading], lim
     }
   }
 }
+
+// The width of the spread is the mismatch in exact progress.
+pub proof fn spread_is_mismatch(tracks: [Track], readings: [Reading], width: Int) {
+  claim if is_width(width, tracks, readings) { rules.is_mismatch(width, tracks, readings) }
+
+  if is_width(width, tracks, readings) and measure_spread(tracks, readings) is some(spread) {
+    prove every a in 0..tracks.size {
+      every b in 0..tracks.size {
+        rules.is_within(tracks[a], readings[a].position, tracks[b], readings[b].position, width)
+      }
+    } by {
+      narrow_gap(tracks[a], readings[a].position, tracks[b], readings[b].position, width)
+    }
+
+    Pair { ahead, behind } = spread.pair
+    wide_gap(
+      tracks[ahead],
+      readings[ahead].position,
+      tracks[behind],
+      readings[behind].position,
+      width - 1,
+    )
+    prove width == 0 or rules.are_apart(spread.pair, tracks, readings, width - 1)
+  }
+}

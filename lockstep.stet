@@ -91,9 +91,11 @@ pub type Group {
 data LastStep { time: MonotonicTime, readings: List<Reading> }
 
 pub fn Group.new(movers: [Mover], settings: Settings) -> Group fails SetupError {
+  claim succeeds == rules.is_allowed(movers, settings)
   claim if succeeds {
     identical(result.settings, settings)
       and result.stop_reason is none
+      and result.last_step is none
       and result.leader.place == 0
       and rules.are_tracks_of(result.tracks, movers, result.span)
       and every at, mover in movers { result.servos[at].kind == mover.kind }

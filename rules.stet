@@ -2,7 +2,7 @@
 // none of the code that it judges.
 
 import ./safety { Pair, Reading, Stop }
-import ./setup { Mover }
+import ./setup { Mover, Settings }
 import ./track { Track }
 
 // Whether nothing in these readings calls for a stop.
@@ -76,6 +76,25 @@ pub spec fn is_beyond(a: Track, at_a: Int, b: Track, at_b: Int, limit: Int) -> B
 pub spec fn is_within(a: Track, at_a: Int, b: Track, at_b: Int, limit: Int) -> Bool {
   lead = a.covered(at_a) * a.span * b.length() - (b.covered(at_b) + 1) * b.span * a.length()
   a.travel == 0 or b.travel == 0 or lead < limit * a.length() * b.length()
+}
+
+pub spec fn is_allowed(movers: [Mover], settings: Settings) -> Bool {
+  are_good_settings(settings) and every mover in movers { is_good_mover(mover) }
+}
+
+pub spec fn are_good_settings(settings: Settings) -> Bool {
+  settings.max_mismatch >= 1
+    and 1e-30 <= settings.top_pace <= 1e30
+    and settings.stale_after >= 0s
+    and settings.response > 0s
+    and settings.tolerance >= 0
+}
+
+pub spec fn is_good_mover(mover: Mover) -> Bool {
+  -mover.travel <= Int.max_value()
+    and Int.min_value() <= mover.start + mover.travel <= Int.max_value()
+    and -1.0 <= mover.load <= 1.0
+    and if mover.strength is some(strength) { 1e-30 <= strength <= 1e30 }
 }
 
 // Whether the tracks are the ones that were asked for, and the span is the longest travel.

@@ -1,5 +1,6 @@
 // What the user asks for, and the checks on it.
 
+import ./rules
 import ./track
 
 pub type Kind =
@@ -83,6 +84,7 @@ pub fn Mover.guessed_strength(self, settings: Settings) -> F64 {
 
 // Returns the longest travel.
 pub fn check_movers(movers: [Mover]) -> Int fails SetupError {
+  claim succeeds == every mover in movers { rules.is_good_mover(mover) }
   claim if succeeds {
     result >= 0 and every mover in movers {
       track.fits(mover.start, mover.travel) and -result <= mover.travel <= result

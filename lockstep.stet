@@ -189,7 +189,14 @@ pub fn Group.step(edit self, readings: [Reading], now: MonotonicTime) -> Step {
     safety.clear_of_rear(mover, @tracks, readings, @settings.max_mismatch)
   }
 
-  // The group names a mover that it's waiting for.
+  // The group names the mover that stopped it, or one that it's waiting for.
+  claim if result.status is :stopped(reason) { rules.blames(reason, result.holding_back) }
+  claim if result.status == :moving and result.leader == @span {
+    result.holding_back is some(named)
+      and named < @tracks.size
+      and not rules.is_at_end(@tracks[named], readings[named].position, @settings.tolerance)
+  }
+
   claim if result.leader < @span and any mover in 0..@tracks.size { @has_full_drive(mover) } {
     result.holding_back is some(named) and @has_full_drive(named)
   }
@@ -287,6 +294,7 @@ fn Group.halt(edit self, reason: Stop) -> Step {
   claim @has_plan_of(old self) and every servo in @servos { servo.drive == 0.0 }
   claim result.status == :stopped(reason) and result.pace == 0.0 and result.leader == @leader.place
   claim result.commands.size == @tracks.size and result.mismatch is none
+  claim rules.blames(reason, result.holding_back)
   claim every command in result.commands { command.drive == 0.0 and command.target is none }
 
   for edit servo in @servos { servo.halt() }

@@ -35,6 +35,19 @@ test "the leader waits half the limit ahead of a mover that doesn't follow" {
   for tick in 0..500 { expect group.step_at(10ms * tick, [0, 0]).leader <= 5 }
 }
 
+test "the pace falls over the second half of the leash, and the laggard is named" {
+  mighty = Mover { travel: 1_000_000, strength: 1e9 }
+  var group = Group.new([mighty, mighty], Settings { max_mismatch: 400, top_pace: 1000.0 })
+  var step = group.step_at(0s, [0, 0])
+  for tick in 1..200 { step = group.step_at(10ms * tick, step.targets()) }
+
+  // They're too strong to need full drive, so only the lag counts.
+  (lag, pace) = each((101, 1000.0), (151, 500.0), (191, 100.0), (200, 0.0))
+  next = group.step_at(2s, [step.leader, step.leader - lag])
+  expect next.pace.is_near(pace, 1e-6)
+  expect next.holding_back == if pace < 1000.0 { some(1) } else { none }
+}
+
 test "the leader waits while a lagging mover is at full drive, though its leash is slack" {
   weak = Mover { travel: 1000, strength: 100.0 }
   var group = Group.new([Mover { travel: 1000 }, weak], Settings { ..usual, max_mismatch: 900 })

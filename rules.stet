@@ -36,6 +36,15 @@ pub spec fn is_true(
   }
 }
 
+// Whether this is the mover that the reason blames. In a mismatch, that's the one that's behind.
+pub spec fn blames(reason: Stop, named: Size?) -> Bool {
+  match reason {
+    :mismatch(pair) => named == pair.behind
+    :drifted(at) | :stale(at) => named == at
+    :wrong_count | :time_went_back | :requested => named is none
+  }
+}
+
 spec fn is_fresh(reading: Reading, now: MonotonicTime, stale_after: Duration) -> Bool {
   -stale_after <= now - reading.taken <= stale_after
 }
@@ -161,7 +170,10 @@ pub spec fn is_target(track: Track, leader: Int, target: Int) -> Bool {
 }
 
 pub spec fn are_at_ends(tracks: [Track], readings: [Reading], tolerance: Int) -> Bool {
-  readings.size == tracks.size and every at, track in tracks {
-    -tolerance <= readings[at].position - (track.start + track.travel) <= tolerance
-  }
+  readings.size == tracks.size
+    and every at, track in tracks { is_at_end(track, readings[at].position, tolerance) }
+}
+
+pub spec fn is_at_end(track: Track, position: Int, tolerance: Int) -> Bool {
+  -tolerance <= position - (track.start + track.travel) <= tolerance
 }

@@ -62,6 +62,40 @@ test "the leader waits while a lagging mover is at full drive, though its leash 
   expect group.step_at(1010ms, [0, 0]).pace > 0.0
 }
 
+test "a mover that seems too weak to move is still led at a crawl" {
+  var group = Group.new([Mover { travel: 100, load: 1.0 }], usual)
+  _ = group.step_at(0s, [0])
+  step = group.step_at(20ms, [0])
+  expect step.pace == 1.0 and step.holding_back == 0
+}
+
+// The pace in each step of a move in which the movers keep up.
+fn paces(movers: [Mover]) -> List<F64> {
+  var group = Group.new(movers, Settings { max_mismatch: 400, top_pace: 1000.0 })
+  var step = group.step_at(0s, movers.map(mover => mover.start)), seen = List<F64>()
+  while step.leader < group.span {
+    step = group.step_at(10ms * (seen.size + 1), step.targets())
+    seen.push(step.pace)
+  }
+
+  seen
+}
+
+test "the group eases in to its end only if a motor has a travel" {
+  job = Mover { travel: 5000, kind: :job, strength: 1e9 }
+  motor = Mover { ..job, kind: :motor }
+  expect paces([job, Mover { ..motor, travel: 0 }]).last() == 1000.0
+
+  // It slows no faster than it speeds up, and ends at about two units in a response time.
+  eased = paces([job, Mover { ..motor, travel: each(500, -500) }])
+  expect (eased.last() else 0.0).is_near(22.5, 1e-6)
+  for tick in 1..eased.size { expect (eased[tick] - eased[tick - 1]).abs() < 25.0 }
+}
+
+test "a mover that's given no strength is taken to have four times the top pace" {
+  expect two_movers().learned()[0] == Learned { strength: 400.0, load: 0.0 }
+}
+
 test "a group that has nowhere to go has arrived" {
   var still = Group.new([Mover { start: 7, travel: 0 }], usual), empty = Group.new([], usual)
   expect still.step_at(0s, [7]).status == :arrived
@@ -244,6 +278,10 @@ test "a setup that can't work is refused" {
   expect Group.new([], Settings { ..usual, top_pace }) fails :bad_top_pace
   expect Group.new([Mover { travel: 1, strength: top_pace }], usual) fails :bad_strength(0)
   expect Group.new([Mover { travel: 1, load: each(1.1, F64.nan()) }], usual) fails :bad_load(0)
+
+  good = Mover { travel: 1 }
+  expect Group.new([good, Mover { ..good, strength: 0.0 }], usual) fails :bad_strength(1)
+  expect Group.new([good, Mover { ..good, load: -1.1 }], usual) fails :bad_load(1)
 
   too_far = Mover { start: 1, travel: Int.max_value() }
   expect Group.new([Mover { travel: 1 }, too_far], usual) fails :bad_travel(1)

@@ -25,3 +25,16 @@ test "a motor that has long been denied its drive sets off gently" {
     expect servo.drive.is_near(0.1, 0.02)
   }
 }
+
+test "a motor that was stuck before a stop sets off gently after it" {
+  var servo = Servo.new(100_000.0, 0.0, :motor, 500.0)
+  for _ in 0..150 {
+    servo.observe(0.0, one_step)
+    servo.steer(set_off, one_step)
+  }
+
+  expect servo.drive > 0.2
+  servo.halt()
+  servo.steer(set_off, one_step)
+  expect servo.drive.is_near(0.001, 1e-9)
+}

@@ -22,3 +22,21 @@ test "a jam teaches nothing" {
   for _ in 0..1000 { fit.add(jammed, Tick.new(10ms, 100ms)) }
   expect fit.strength() == before
 }
+
+test "the strength stays between 1/32 and 8 times its guess" {
+  // With its usual trust in a guess, one ramp wouldn't take it as far as the lower bound.
+  var far_too_high = Fit { ..Fit.new(50_000.0, 0.0), effort_variance: 1e6 }
+  var far_too_low = Fit.new(10.0, 0.0)
+  far_too_high.add_ramp()
+  far_too_low.add_ramp()
+  expect far_too_high.strength() == 50_000.0 / 32.0
+  expect far_too_low.strength() == 80.0
+}
+
+test "fewer than four units in a response time teach nothing" {
+  speed = each(39.0, 41.0)
+  var fit = Fit.new(500.0, 0.0)
+  sample = Sample { drive: 0.5, moved: speed * 0.01, planned_speed: speed }
+  for _ in 0..1000 { fit.add(sample, Tick.new(10ms, 100ms)) }
+  expect (fit.strength() == 500.0) == (speed < 40.0)
+}

@@ -205,3 +205,37 @@ test "no setup or reading makes a step panic or give a number that isn't finite"
     }
   }
 }
+
+// Movers that keep up are the ones that are learned from, so this is where a float could overflow
+// and make a step panic.
+test "a long move of any size keeps its numbers finite, and the leader to its pace" (seed: u64) {
+  var rng = random.new(seed)
+  span = whole(F64(10.0).pow(between(edit rng, 2.0, 18.0)))
+  period = 1us * whole(F64(10.0).pow(between(edit rng, 0.0, 9.0)))
+  top_pace = F64(span) / period.float_seconds() / between(edit rng, 50.0, 500.0)
+  movers = List.filled_by(3, index => Mover {
+    travel: span / (1 + index * rng.below(1000)),
+    kind: Kind.all[rng.below(2)],
+    strength: min(top_pace * F64(10.0).pow(between(edit rng, -3.0, 20.0)), 1e30),
+    load: between(edit rng, -1.0, 1.0),
+  })
+
+  response = period * (1 + rng.below(20))
+  var group = Group.new(movers, Settings { max_mismatch: span, top_pace, response })
+  var now = MonotonicTime.distant_past(), positions = movers.map(mover => mover.start), leader = 0
+  for _ in 0..1000 {
+    elapsed = period * rng.below(3)
+    now += elapsed
+    step = group.step(positions.map(position => Reading { position, taken: now }), now)
+    expect step.status is not :stopped(_) and 0.0 <= step.pace <= top_pace
+    expect group.learned().all(learned => learned.strength.is_finite() and learned.load.is_finite())
+
+    // Its place is a whole number, and the end may cut its last advance short.
+    surplus = F64(step.leader - leader) - step.pace * elapsed.float_seconds()
+    rounding = 1.0 + 1e-12 * F64(span)
+    expect surplus <= rounding and (surplus >= -rounding or step.leader == span)
+
+    leader = step.leader
+    positions = step.commands.filter_map(command => command.target)
+  }
+}

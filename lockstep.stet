@@ -185,8 +185,6 @@ pub fn Group.step(edit self, readings: [Reading], now: MonotonicTime) -> Step {
     if rules.is_forward(@tracks[mover], command.drive) {
       rules.is_clear_of_limit(mover, @tracks, readings, @settings.max_mismatch)
     }
-  } by {
-    safety.clear_of_rear(mover, @tracks, readings, @settings.max_mismatch)
   }
 
   // The group names the mover that stopped it, or one that it's waiting for.
@@ -355,8 +353,6 @@ fn Group.steer(edit self, readings: [Reading], now: MonotonicTime, spread: Sprea
   claim every mover in 0..@tracks.size { @is_steered(mover, readings[mover].position, spread) }
 
   for mover, track in @tracks {
-    invariant every earlier in 0..mover { @is_steered(earlier, readings[earlier].position, spread) }
-
     @servos[mover].steer(@aim(track, readings[mover], now, spread), tick)
   }
 }

@@ -31,26 +31,6 @@ pub proof fn leash_from_rear(tracks: [Track], readings: [Reading], leader: Int, 
   }
 }
 
-// A mover that's clear of the limit against the rear is clear of it against every mover.
-pub proof fn clear_of_rear(mover: Int, tracks: [Track], readings: [Reading], limit: Int) {
-  claim if 0 <= mover < tracks.size == readings.size and limit >= 1 {
-    if is_clear(tracks[mover], readings[mover].position, measure_spread(tracks, readings), limit) {
-      rules.is_clear_of_limit(mover, tracks, readings, limit)
-    }
-  }
-
-  if 0 <= mover < tracks.size == readings.size and limit >= 1 {
-    at = readings[mover].position
-    if is_clear(tracks[mover], at, measure_spread(tracks, readings), limit) {
-      prove every other, track in tracks {
-        rules.is_within(tracks[mover], at, track, readings[other].position, 9 * limit / 10)
-      } by {
-        narrow_gap(tracks[mover], at, track, readings[other].position, 9 * limit / 10)
-      }
-    }
-  }
-}
-
 // The width of the spread is the mismatch in exact progress.
 pub proof fn spread_is_mismatch(tracks: [Track], readings: [Reading], width: Int) {
   claim if is_width(width, tracks, readings) { rules.is_mismatch(width, tracks, readings) }
@@ -72,6 +52,5 @@ pub proof fn spread_is_mismatch(tracks: [Track], readings: [Reading], width: Int
       readings[behind].position,
       width - 1,
     )
-    prove width == 0 or rules.are_apart(spread.pair, tracks, readings, width - 1)
   }
 }

@@ -383,18 +383,21 @@ fn Group.aim(self, track: Track, reading: Reading, now: MonotonicTime, spread: S
     behind_front = F64(stretch.distance_to(widest.front))
     ahead_of_rear = -stretch.distance_to(widest.rear)
     aim.error += (behind_front - F64(ahead_of_rear)) / 2.0 * track.share()
-    aim.is_near_limit = 10 * ahead_of_rear >= 9 * i128(@settings.max_mismatch)
 
     // A mover may be just short of its next unit, and one unit of a short travel can pass the
     // limit. So this lead is from the end of its stretch.
-    aim.allowance = allowance(F64(stretch.last - widest.rear) / F64(@settings.max_mismatch))
+    lead = stretch.last - widest.rear
+    if lead > @settings.max_mismatch / 2 {
+      aim.allowance = allowance(F64(lead) / F64(@settings.max_mismatch))
+      aim.is_near_limit = 10 * ahead_of_rear >= 9 * i128(@settings.max_mismatch)
+    }
   }
 
   aim
 }
 
-// A mover's forward drive fades out as its lead on the slowest goes from half of the limit to nine
-// tenths. Unlike the corrections, this doesn't depend on having learned the mover well.
+// A mover's drive fades to what holds it, as its lead on the slowest goes from half of the limit to
+// nine tenths. Unlike the corrections, this doesn't depend on having learned the mover well.
 fn allowance(lead: F64) -> F64 { ((0.9 - lead) / 0.4).clamp(0.0, 1.0) }
 
 fn Group.command(self, mover: Size) -> Command {

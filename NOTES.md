@@ -12,7 +12,7 @@
 - **Does a stop end by itself?** Here it lasts until the user resumes.
 - **Should a motor be refused if one of its units is more than a third of the limit?** Here it's
   accepted, and nearly always arrives. But it can coast or creep through a unit before any reading
-  shows it, and that can stop the group, so rule 6 isn't promised for it. A job has no such trouble.
+  shows it, and that can stop the group, so rule 6 can still fail for it. A job has no such trouble.
 - **Should a lifting motor lose its holding drive at nine tenths of the limit?** Here it does, so that
   a wrong `load` can't push it over. A very strong one can then fall far enough to stop the group.
 
@@ -26,7 +26,7 @@
 6. Movers that can do the job finish it together, without a needless stop.
 
 ## Other rules
-- The leader never gets more than half of the limit, rounded up, ahead of the slowest mover.
+- The leader never advances to more than half of the limit, rounded up, ahead of the slowest mover.
 - Only a mover that's short of its target gets full forward drive.
 - A mover's drive fades as its lead on the slowest goes from half of the limit to nine tenths, where
   it gets no forward drive. On the way, a motor's fades toward the `load` that it was given, so that

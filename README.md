@@ -79,23 +79,62 @@ returns each mover's strength and load, which make good guesses for the next mov
 A step takes about 0.15 µs for each mover, with four movers or a million.
 
 ## What's proved
-For every setup that's accepted, and any readings:
+These hold for any setup, any readings and any order of calls. Where a mover is behind another or the
+leader, it may be given up to one of its own units for rounding, unless all that are compared have the
+longest travel.
+
+**The setup**
+- A setup is accepted just when `max_mismatch` and `response` are positive, `stale_after` and
+  `tolerance` aren't negative, the top pace and any strength are from 1e-30 to 1e30, each load is from
+  -1 to 1, and each travel's length and end fit in an Int.
+- The group has the settings, starts, travels and kinds that you gave, and no call changes them.
+
+**Stopping**
 - A step stops if a reading is stale, missing or extra, or if one mover is more than the limit ahead of
-  another. The one that's behind may be given up to one of its own units for rounding, unless both
-  have the longest travel. It also stops if a mover with no travel has moved more than the limit.
-- The reason that's given for a stop is true.
+  another. It also stops if a mover with no travel has moved more than the limit, if you've called
+  `stop`, or if the time is earlier than in the last step. Resuming after a stop forgets that time.
+- The reason that's given for a stop was true when the stop began, and `holding_back` is the mover that
+  it blames.
 - In a stop every mover's drive is 0, and every later step is a stop too until you resume.
-- The leader doesn't advance in a step that gives a mover full forward drive, or that follows one that
-  did. It never goes back.
+
+**The leader**
+- No call moves it back, and neither `stop` nor `resume` moves it at all.
+- It doesn't advance in a step that gives a mover full forward drive, or that follows one that did.
+- It never advances to more than half of the limit, rounded up, ahead of any mover that has a travel.
+
+**The commands**
 - Each target is inside its mover's travel, and is the leader's progress rounded toward the start.
   When the leader is at its end, the targets are exactly `start + travel`.
-- Unless it has stopped, the status is `:arrived` just when the leader is at its end and every reading
-  is within the tolerance of its own end.
-- No index or integer in a step can go out of range.
+- Only a mover whose reading is short of its target gets full forward drive.
+- A mover that leads another by more than nine tenths of the limit gets no forward drive.
+- A job is never driven backward, and gets no drive once its reading has reached its end.
 
-That a drive is a number from -1 to 1 is checked at run time, and would panic if it weren't.
+**The rest of a step,** unless it has stopped
+- The status is `:arrived` just when the leader is at its end and every reading is within the tolerance
+  of its own end. If only the leader is there, `holding_back` is a mover that isn't.
+- Before the leader is at its end, if any mover gets full forward drive, `holding_back` is one that does.
+- `mismatch` is the largest difference in progress in the readings, to within the rounding above and
+  a unit of the longest travel. If all of the travels are the longest, it's exact.
+
+No index or integer in a step can go out of range.
+
+### Where the proofs stop
+They're about the readings that you pass in, and not where the movers really are. They set limits on
+the drives and the leader, and don't say that anything moves: a group that never drove a mover would
+satisfy them. That a drive is a number from -1 to 1 is checked at run time, and would panic if it
+weren't.
 
 ## What's only tested
-That the movers really stay together and arrive, the pace, `holding_back`, the reported `mismatch`,
-what's learned, and which setups are refused. The tests drive simulated machines that have weight,
-friction, inertia, jams and late readings. It hasn't been tried on hardware.
+- **That the movers stay together and arrive, without a needless stop.** The tests draw simulated
+  motors and jobs that go either way, with weight, friction, inertia, jams and added loads. Their
+  travels go down to a thousandth of the longest, and their readings are up to 55 ms old. The limit is
+  the distance of 5 to 10 response times at the top pace, and a motor with a short travel is given a
+  load that holds it. Where one of a motor's units is more than a third of the limit, the test allows
+  1 machine in 100 to stop.
+- **How much drive a mover gets,** within the limits above. That includes the corrections, the
+  allowance for a reading's age, and the fading before nine tenths of the limit.
+- The pace, that the leader keeps to it, and `holding_back` when the group is slowed or waits for a
+  mover that isn't at full drive.
+- What's learned, that the control's floats stay finite, and which error a refused setup gets.
+
+It hasn't been tried on hardware.

@@ -123,6 +123,17 @@ test "a mover that's freed during a stop doesn't lurch when the group resumes" {
   expect rig.run_for(30s).status == :arrived
 }
 
+test "a table that has sunk or been raised during a stop comes back level" {
+  var rig = Rig.new(columns(each(8000, -8000)), lift)
+  _ = rig.run_for(3s)
+
+  // The larger of these leave it outside its travel.
+  distance = each(-9000.0, -2000.0, 2000.0, 9000.0)
+  for edit motor in rig.motors { motor.position += distance }
+  rig.pause()
+  expect rig.run_for(30s).status == :arrived
+}
+
 test "a fast, sticky motor that's a few units off its end inches onto it" {
   position = each(-3.0, 4.0)
   motor = Motor { travel: 0, strength: 100_000.0, friction: 0.2, position }

@@ -118,3 +118,12 @@ pub fn Rig.run_for(edit self, duration: Duration) -> Step {
     if @time >= end or step.status != :moving { return step }
   }
 }
+
+// Stops the group and resumes it, with the brakes on for long enough that the sensors catch up.
+pub fn Rig.pause(edit self) {
+  @group.stop()
+  for edit motor in @motors { motor.is_jammed = true }
+  for _ in 0..10 { _ = @tick() }
+  for edit motor in @motors { motor.is_jammed = false }
+  @group.resume()
+}

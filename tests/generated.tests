@@ -128,6 +128,22 @@ test "motors and jobs arrive, even if some travels are a thousandth of the longe
   expect_to_arrive(edit rig, trouble, if kinds == :jobs { 20s } else { 10m })
 }
 
+test "movers that are together arrive, wherever a stop has left them" (
+  seed: u64,
+  kinds: Kinds,
+  are_late: Bool,
+) {
+  var rig = draw_rig(seed, kinds, are_late, :similar)
+  _ = rig.run_for(3s)
+
+  // Only motors can be outside their travels.
+  progress = between(edit rig.rng, 0.0, 1.0)
+  beyond = if kinds == :motors { between(edit rig.rng, -1.0, 1.0) } else { 0.0 }
+  for edit motor in rig.motors { motor.position = F64(motor.travel) * (progress + beyond) }
+  rig.pause()
+  expect rig.run_for(10m).status == :arrived
+}
+
 test "jobs arrive, even if a single unit of theirs is more than the limit" (
   seed: u64,
   are_late: Bool,

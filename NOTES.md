@@ -8,7 +8,7 @@
   units of the longest travel. A shorter mover gets the benefit of its own rounding, or one of its
   units could pass the limit by itself.
 - **Is the leader part of the mismatch?** Here it isn't. Movers that are all equally far from the
-  leader aren't stopped, and are driven toward it.
+  leader aren't stopped, and are driven toward it together. That can be faster than the top pace.
 - **Does a stop end by itself?** Here it lasts until the user resumes.
 - **Should a motor be refused if one of its units is more than a third of the limit?** Here it's
   accepted, and nearly always arrives. But it can coast or creep through a unit before any reading

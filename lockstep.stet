@@ -374,11 +374,19 @@ fn Group.aim(self, track: Track, reading: Reading, now: MonotonicTime, spread: S
     speed,
     error: F64(lag) - unseen,
     lag,
+    is_in_place: lag == 0,
     is_done: track.distance(reading.position, track.end()) <= 0,
     allowance: 1.0,
   }
 
   if spread is some(widest) and track.stretch(reading.position) is some(stretch) {
+    goal = @goal(widest)
+    if goal != @leader.place {
+      gap = stretch.distance_to(goal)
+      aim.error = track.units_to_close(gap) - unseen
+      aim.is_in_place = gap == 0
+    }
+
     // It's drawn to the middle of the two extremes, and not to a mean, since the limit is on those.
     behind_front = F64(stretch.distance_to(widest.front))
     ahead_of_rear = -stretch.distance_to(widest.rear)
@@ -394,6 +402,17 @@ fn Group.aim(self, track: Track, reading: Reading, now: MonotonicTime, spread: S
   }
 
   aim
+}
+
+// The place that the movers are drawn to. It's the leader's, unless they've all been moved far from
+// it, as they can be in a stop. Then it's a place on the way, a leash from the furthest of them. A
+// harder pull would give them all full drive, and the strongest would leave the others behind.
+fn Group.goal(self, spread: Spread) -> i128 {
+  proved require spread.front <= spread.rear + Int.max_value()
+
+  reach = leash(@settings.max_mismatch)
+  least = spread.rear - max(reach - spread.mismatch(), 0)
+  i128(@leader.place).clamp(least, spread.rear + reach)
 }
 
 // A mover's drive fades to what holds it, as its lead on the slowest goes from half of the limit to

@@ -177,14 +177,19 @@ test "the mismatch is still reported when the leader is at its end" {
   expect step.leader == 100 and step.status == :moving and step.mismatch == 7
 }
 
-test "a mover that's near the limit gets no forward drive, even if it's behind the leader" {
-  expect first_drives([strong, strong], [-20, -29])[0] == 0.0
+// The forward drive of a mover that wants all there is, and is this far ahead of the slowest. Both
+// are behind the leader.
+fn drive_at_lead(mover: Mover, lead: Int) -> F64 {
+  var group = Group { ..Group.new([mover, mover], usual), planned_pace: 1e9 }
+  readings = [lead - 50, -50].map(position => Reading { position, taken: at(0s) })
+  spread = safety.measure_spread(group.tracks, readings)
+  group.steer(readings, at(0s), spread, Tick.new(10ms, usual.response))
+  group.command(0).drive
 }
 
-// The forward drive of a mover that wants all there is, and is this far ahead of the slowest.
-fn drive_at_lead(mover: Mover, lead: Int) -> F64 {
-  weak = Mover { ..mover, strength: 1.0 }
-  first_drives([weak, weak], [lead - 50, -50])[0]
+test "a mover that's near the limit gets no forward drive, even if it's behind the leader" {
+  expect drive_at_lead(strong, 9) == 0.0
+  expect first_drives([strong, strong], [-20, -29])[0] < 0.0
 }
 
 test "forward drive fades to the given load, and is cut at nine tenths of the limit" {

@@ -44,6 +44,11 @@ pub fn Track.share(self) -> F64 {
   if @travel == 0 { 0.0 } else { F64(@travel.abs()) / F64(@span) }
 }
 
+// How far the mover has to go to close a gap between its stretch and a place. Any gap takes a unit.
+pub fn Track.units_to_close(self, gap: i128) -> F64 {
+  (F64(gap).abs() * @share()).ceil().copysign(F64(gap))
+}
+
 // About how far the mover can go by itself before it passes a limit on the mismatch.
 pub fn Track.leeway(self, max_mismatch: Int) -> F64 {
   if @travel == 0 { F64(max_mismatch) } else { F64(max_mismatch) * @share() + 1.0 }

@@ -88,6 +88,30 @@ test "copy jobs of very different sizes and unsteady speeds finish together" {
   expect rig.worst_mismatch < 1e8
 }
 
+// A large file and a small one on a fast link, stepped once a second with the default response.
+fn slowly_stepped_jobs() -> Rig {
+  motors = [(1_000_000, 20_000.0), (50_000, 30_000.0)].map(((travel, strength)) => {
+    Motor { travel, strength, inertia: 0s, is_copy_job: true, position: 0.0 }
+  })
+
+  Rig.new(motors, Settings { max_mismatch: 50_000, top_pace: 8000.0, stale_after: 2s }, period: 1s)
+}
+
+test "a slowly stepped job that starts a little behind doesn't overshoot" {
+  var rig = slowly_stepped_jobs()
+  rig.motors[0].position = 30_000.0
+  expect rig.run_for(5m).status == :arrived
+}
+
+test "a slowly stepped job that's behind doesn't overshoot when the group resumes" {
+  var rig = slowly_stepped_jobs()
+  _ = rig.run_for(30s)
+  rig.motors[1].is_jammed = true
+  _ = rig.run_for(10s)
+  rig.pause()
+  expect rig.run_for(5m).status == :arrived
+}
+
 test "each mover's strength and load are learned, going up or down" {
   var rig = Rig.new(columns(each(8000, -8000)), lift)
   expect rig.run_for(30s).status == :arrived

@@ -92,6 +92,41 @@ test "the group eases in to its end only if a motor has a travel" {
   for tick in 1..eased.size { expect (eased[tick] - eased[tick - 1]).abs() < 25.0 }
 }
 
+// How a step is timed, among steps that are otherwise a second apart.
+type Timing = on_time | repeated | early | resumed
+
+test "a response counts as at least four steps, however one of them is timed" (
+  kind: Kind,
+  events: List<(Timing, i8)>,
+) {
+  movers = [Mover { travel: 100_000, kind }, Mover { travel: -50_000, kind }]
+  var groups = [100ms, 4s].map(response => {
+    Group.new(movers, Settings { max_mismatch: 5000, top_pace: 1000.0, response })
+  })
+
+  var time = 0s, targets: List<Int> = [0, 0]
+  for index, (timing, offset) in events {
+    first_wait = match timing {
+      :early if index > 0 => 10ms
+      :repeated => 0s
+      else => 1s
+    }
+
+    for edit group in groups {
+      if timing == :resumed { group.stop() }
+      group.resume()
+    }
+
+    for wait in [first_wait, 1s] {
+      time += wait
+      positions = [targets[0] + offset, targets[1]]
+      step = groups[0].step_at(time, positions)
+      expect step == groups[1].step_at(time, positions)
+      targets = step.targets()
+    }
+  }
+}
+
 test "a mover that's given no strength is taken to have four times the top pace" {
   expect two_movers().learned()[0] == Learned { strength: 400.0, load: 0.0 }
 }

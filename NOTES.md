@@ -34,6 +34,8 @@
   next unit, so one with coarse units waits for the others before it takes another.
 - A jam isn't a stop. The group waits for as long as it lasts, and the jammed mover stays at full
   drive. It's for the user to give up, by watching `pace` and `holding_back`.
+- A group's first step only gives each mover its `load`, since it can't know how long a correction
+  would last.
 - The pace takes ten response times to reach the top pace. It's kept to about nine tenths of what the
   weakest mover can do.
 - If any motor has a travel, the group eases in to its end, which adds a few seconds at the default

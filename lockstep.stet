@@ -74,6 +74,9 @@ pub type Group {
   planned_pace: F64 = 0.0,
   last_step: LastStep? = none,
   stop_reason: Stop? = none,
+
+  // The latest time between two steps that wasn't 0. It's kept through a stop.
+  last_interval: Duration = 0s,
 }
   claim @settings.max_mismatch >= 1
   claim @servos.size == @tracks.size and @leader.place <= @span
@@ -221,7 +224,10 @@ pub fn Group.step(edit self, readings: [Reading], now: MonotonicTime) -> Step {
   if @stop_reason is none { @stop_reason = @find_stop(readings, now) }
   if @stop_reason is some(reason) { return @halt(reason) }
 
-  tick = Tick.new(now - (@last_step?.time else now), @settings.response)
+  elapsed = now - (@last_step?.time else now)
+  tick = Tick.new(elapsed, @settings.response, @last_interval)
+  if elapsed > 0s { @last_interval = elapsed }
+
   spread = safety.measure_spread(@tracks, readings)
   was_at_full_drive = @find_at_full_drive()
   @observe(readings, tick)

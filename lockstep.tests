@@ -51,6 +51,7 @@ test "the pace falls over the second half of the leash, and the laggard is named
 test "the leader waits while a lagging mover is at full drive, though its leash is slack" {
   weak = Mover { travel: 1000, strength: 100.0 }
   var group = Group.new([Mover { travel: 1000 }, weak], Settings { ..usual, max_mismatch: 900 })
+  _ = group.step_at(-10ms, [0, -50])
   for tick in 0..100 {
     step = group.step_at(10ms * tick, [0, -50])
     expect step.commands[1].drive == 1.0 and step.holding_back == 1
@@ -143,9 +144,16 @@ test "a mover has arrived only while it's within the tolerance" {
   expect group.step_at(10ms, [each(4, 10)]) is Step { status: :moving, holding_back: some(0), .. }
 }
 
+// The drives in the first step that makes corrections.
 fn first_drives(movers: [Mover], positions: [Int]) -> List<F64> {
   var group = Group.new(movers, Settings { ..usual, top_pace: 1.0 })
-  group.step_at(0s, positions).commands.map(command => command.drive)
+  _ = group.step_at(0s, positions)
+  group.step_at(10ms, positions).commands.map(command => command.drive)
+}
+
+test "the first step only holds the movers" {
+  var group = Group.new([Mover { travel: 100, load: 0.2 }, Mover { travel: -100 }], usual)
+  expect group.step_at(0s, [-2, -1]).commands.map(command => command.drive) == [0.2, 0.0]
 }
 
 const strong = Mover { travel: 100, strength: 1000.0 }

@@ -104,7 +104,7 @@ pub fn Servo.steer(edit self, aim: Aim, group_tick: Tick) {
 
   tick = group_tick.for_mover(@strength)
   @planned_speed = aim.speed
-  speed = aim.speed + aim.error / tick.response
+  speed = aim.speed + tick.correction(aim.error)
   wanted = @load + speed / @strength
   @plain_drive = @limit(wanted, aim)
 

@@ -1,18 +1,32 @@
 // The timing of one step. The control measures all of its own times in response times, so the same
 // tuning suits a motor that's stepped 1,000 times a second and a job that's stepped once.
 
-// Both are in seconds.
-pub data Tick { elapsed: F64, response: F64 }
+// The times are in seconds.
+pub data Tick {
+  elapsed: F64,
+  response: F64,
+
+  // Whether it's known about how long a drive will last. It isn't until some time has passed.
+  is_timed: Bool,
+}
 
 // A correction that's meant to be done in fewer steps than this overshoots.
 const least_steps_per_response = 4.0
 
-pub fn Tick.new(elapsed: Duration, response: Duration) -> Tick {
-  seconds = elapsed.float_seconds()
+// A drive lasts until the next step. If this step is early, or the first after a stop, then the
+// last interval between steps is a better guide to that than the time that has elapsed.
+pub fn Tick.new(elapsed: Duration, response: Duration, last_interval: Duration = 0s) -> Tick {
+  period = max(elapsed, last_interval).float_seconds()
   Tick {
-    elapsed: seconds,
-    response: max(response.float_seconds(), least_steps_per_response * seconds),
+    elapsed: elapsed.float_seconds(),
+    response: max(response.float_seconds(), least_steps_per_response * period),
+    is_timed: period > 0.0,
   }
+}
+
+// The speed that makes up a distance. With no idea of how long it will last, any could overshoot.
+pub fn Tick.correction(self, distance: F64) -> F64 {
+  if @is_timed { distance / @response } else { 0.0 }
 }
 
 // The same step for a mover that has this strength. A change of drive can't show in its readings

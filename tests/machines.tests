@@ -37,6 +37,14 @@ test "the pace rises gently to the top pace, and nothing holds it back" {
   expect step.pace == 1000.0 and step.holding_back is none
 }
 
+test "the pace rises gently again after a stop, even if no step was taken in it" {
+  var rig = Rig.new(columns(8000), lift)
+  expect rig.run_for(3s).pace == 1000.0
+  rig.group.stop()
+  rig.group.resume()
+  expect rig.run_for(100ms).pace < 100.0
+}
+
 test "the pace settles just under what the weakest can do, and that mover is named" {
   var rig = Rig.new(columns(80_000), lift)
   rig.motors[1].weight = 0.7  // This leaves it 600 units a second.
@@ -138,7 +146,9 @@ test "a mover that's freed during a stop doesn't lurch when the group resumes" {
   rig.motors[0].is_jammed = true
   expect rig.run_for(3s).commands[0].drive == 1.0
   rig.group.stop()
-  _ = rig.tick()
+
+  // The user may put the brakes on, and take no step until it's time to go on.
+  if each(true, false) { _ = rig.tick() }
 
   rig.motors[0].is_jammed = false
   rig.motors[0].position = rig.motors[1].position

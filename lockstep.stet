@@ -91,6 +91,11 @@ pub type Group {
     if (old self).stop_reason is some(reason) { @stop_reason == reason }
   }
 
+  // However it was stopped, it has nothing left of its pace or its drives to lurch off with.
+  claim every pub method except [learned] {
+    if @stop_reason is not none { @is_at_rest() }
+  }
+
 data LastStep { time: MonotonicTime, readings: List<Reading> }
 
 pub fn Group.new(movers: [Mover], settings: Settings) -> Group fails SetupError {
@@ -295,7 +300,7 @@ fn Group.find_stop(self, readings: [Reading], now: MonotonicTime) -> Stop? {
 
 fn Group.halt(edit self, reason: Stop) -> Step {
   claim identical(self, Group { ..old self, servos: @servos, planned_pace: 0.0 })
-  claim @has_plan_of(old self) and every servo in @servos { servo.drive == 0.0 }
+  claim @has_plan_of(old self) and @is_at_rest()
   claim result.status == :stopped(reason) and result.pace == 0.0 and result.leader == @leader.place
   claim result.commands.size == @tracks.size and result.mismatch is none
   claim rules.blames(reason, result.holding_back)
@@ -468,6 +473,10 @@ pub spec fn Group.has_plan_of(self, other: Group) -> Bool {
     and @span == other.span
     and @servos.size == other.servos.size
     and every mover, servo in @servos { servo.kind == other.servos[mover].kind }
+}
+
+pub spec fn Group.is_at_rest(self) -> Bool {
+  @planned_pace == 0.0 and every servo in @servos { servo.is_at_rest() }
 }
 
 pub spec fn Group.has_full_drive(self, mover: Int) -> Bool {

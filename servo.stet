@@ -144,6 +144,10 @@ pub fn Servo.halt(edit self) {
   @nudge.reset()
 }
 
+pub spec fn Servo.is_at_rest(self) -> Bool {
+  @drive == 0.0 and @nudge.drive == 0.0 and identical(@load, @fit.load)
+}
+
 // The limits on a drive, which hold whatever has been learned.
 pub spec fn Servo.may_have(self, drive: F64, aim: Aim) -> Bool {
   (drive < 1.0 or aim.lag > 0)

@@ -171,6 +171,9 @@ pub fn Group.step(edit self, readings: [Reading], now: MonotonicTime) -> Step {
     }
   }
 
+  // A stop forgets the drives, so the leader waits in the first step after one too.
+  claim if before.last_step is none { result.leader == before.leader.place }
+
   // Only a mover that's short of its target gets full drive, so none can hold the leader for good.
   claim every mover, command in result.commands {
     if rules.is_full(@tracks[mover], command.drive) {
@@ -229,6 +232,7 @@ pub fn Group.step(edit self, readings: [Reading], now: MonotonicTime) -> Step {
   if @stop_reason is none { @stop_reason = @find_stop(readings, now) }
   if @stop_reason is some(reason) { return @halt(reason) }
 
+  is_under_way = @last_step is not none
   elapsed = now - (@last_step?.time else now)
   tick = Tick.new(elapsed, @settings.response, @last_interval)
   if elapsed > 0s { @last_interval = elapsed }
@@ -243,7 +247,7 @@ pub fn Group.step(edit self, readings: [Reading], now: MonotonicTime) -> Step {
   bound = @leader_bound(spread)
   on_leash = if @leader.place >= bound { spread?.pair.behind } else { none }
   held_by = @find_at_full_drive() else was_at_full_drive else on_leash
-  can_advance = held_by is none and @leader.place < @span
+  can_advance = is_under_way and held_by is none and @leader.place < @span
   if can_advance { @leader.advance(@planned_pace * tick.elapsed, bound) }
 
   is_led_home = @leader.place == @span
@@ -260,9 +264,11 @@ pub fn Group.step(edit self, readings: [Reading], now: MonotonicTime) -> Step {
 
 // Makes the steps from now on stop every mover. An earlier reason for stopping is kept.
 pub fn Group.stop(edit self) {
-  claim identical(self, Group { ..old self, stop_reason: (old @stop_reason) else :requested })
+  claim @stop_reason == ((old @stop_reason) else :requested)
+  claim identical(@leader, old @leader) and identical(@last_step, old @last_step)
 
   if @stop_reason is none { @stop_reason = :requested }
+  @come_to_rest()
 }
 
 // Carries on after a stop. If the cause is still there, the next step stops again.
@@ -306,8 +312,7 @@ fn Group.halt(edit self, reason: Stop) -> Step {
   claim rules.blames(reason, result.holding_back)
   claim every command in result.commands { command.drive == 0.0 and command.target is none }
 
-  for edit servo in @servos { servo.halt() }
-  @planned_pace = 0.0
+  @come_to_rest()
   Step {
     status: :stopped(reason),
     commands: List.filled(@tracks.size, Command { drive: 0.0, target: none }),
@@ -316,6 +321,14 @@ fn Group.halt(edit self, reason: Stop) -> Step {
     leader: @leader.place,
     mismatch: none,
   }
+}
+
+fn Group.come_to_rest(edit self) {
+  claim identical(self, Group { ..old self, servos: @servos, planned_pace: 0.0 })
+  claim @has_plan_of(old self) and @is_at_rest()
+
+  for edit servo in @servos { servo.halt() }
+  @planned_pace = 0.0
 }
 
 fn Group.observe(edit self, readings: [Reading], tick: Tick) {

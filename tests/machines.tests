@@ -96,6 +96,19 @@ test "copy jobs of very different sizes and unsteady speeds finish together" {
   expect rig.worst_mismatch < 1e8
 }
 
+test "jobs that may go as fast as they can are paced by the slowest" {
+  motors = [(1_000_000, 50_000.0), (10_000, 200_000.0)].map(((travel, strength)) => {
+    Motor { travel, strength, inertia: 0s, is_copy_job: true, position: 0.0 }
+  })
+
+  settings = Settings { max_mismatch: 50_000, top_pace: 1e12 }
+  movers = motors.map(job => Mover { travel: job.travel, kind: :job, strength: job.strength })
+  var rig = Rig { ..Rig.new(motors, settings), group: Group.new(movers, settings) }
+  step = rig.run_for(10s)
+  expect step.status == :moving and 40_000.0 < step.pace < 50_000.0 and step.holding_back == 0
+  expect rig.run_for(15s).status == :arrived
+}
+
 // A large file and a small one on a fast link, stepped once a second with the default response.
 fn slowly_stepped_jobs() -> Rig {
   motors = [(1_000_000, 20_000.0), (50_000, 30_000.0)].map(((travel, strength)) => {

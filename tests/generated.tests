@@ -88,8 +88,8 @@ fn draw_mover(edit rng: random.Rng, kind: Kind, top_pace: F64, share: F64) -> (M
 
 // Late readings are up to 55 ms old, and each mover's have their own age. With the inertia, a
 // change of drive then takes up to 100 ms to show, so the response is twice that, as README.md
-// asks.
-fn draw_rig(seed: u64, kinds: Kinds, are_late: Bool, travels: Travels) -> Rig {
+// asks. The group is given a top pace that's `haste` times the one that the machine is built for.
+fn draw_rig(seed: u64, kinds: Kinds, are_late: Bool, travels: Travels, haste: F64 = 1.0) -> Rig {
   var rng = random.new(seed), motors = List<Motor>(), movers = List<Mover>()
   top_pace = between(edit rng, 500.0, 10_000.0)
   for index in 0..2 + rng.below(4) {
@@ -103,7 +103,7 @@ fn draw_rig(seed: u64, kinds: Kinds, are_late: Bool, travels: Travels) -> Rig {
 
   response = if are_late { 200ms } else { 100ms }
   max_mismatch = whole(top_pace * response.float_seconds() * between(edit rng, 5.0, 10.0))
-  settings = Settings { max_mismatch, top_pace, response }
+  settings = Settings { max_mismatch, top_pace: haste * top_pace, response }
   Rig { ..Rig.new(motors, settings), group: Group.new(movers, settings) }
 }
 
@@ -126,6 +126,25 @@ test "motors and jobs arrive, even if some travels are a thousandth of the longe
 ) {
   var rig = draw_rig(seed, kinds, are_late, :any_length)
   expect_to_arrive(edit rig, trouble, if kinds == :jobs { 20s } else { 10m })
+}
+
+type Exponent = Int where 1 <= it <= 20
+
+test "a top pace that no mover can reach is never planned, and they still arrive" (
+  seed: u64,
+  kinds: Kinds,
+  are_late: Bool,
+  exponent: Exponent,
+) {
+  var rig = draw_rig(seed, kinds, are_late, :similar, haste: F64(10.0).pow(F64(exponent)))
+  loop {
+    step = rig.tick()
+
+    // A load that helps can double a mover's speed. The first mover has the longest travel.
+    expect step.pace <= 2.0 * rig.group.learned()[0].strength
+    if step.status == :arrived { break }
+    expect step.status == :moving and rig.time < 10m
+  }
 }
 
 test "movers that are together arrive, wherever a stop has left them" (

@@ -59,7 +59,7 @@ longest travel, so with equal travels the mismatch is just the difference in dis
 | `Settings` | Default | |
 |-|-|-|
 | `max_mismatch` | | The hard limit. To ride out a jam, allow at least the distance covered in two response times at the top pace, and more if a motor is far stronger than that pace needs. For each motor, allow at least three of its own units too, each of which counts as the longest travel divided by its own. |
-| `top_pace` | | The fastest that the leader may go, per second. |
+| `top_pace` | | The fastest that the leader may go, per second. To go as fast as the movers can, make it huge and give each a `strength`. |
 | `stale_after` | 250ms | The oldest that a reading may be. Stamp each with the time that it was measured. |
 | `response` | 100ms | About how long a correction takes. Make it at least twice the time that a change of drive takes to show in the readings. It counts as at least four steps, and for each mover, at least the time that a unit takes at its full strength. |
 | `tolerance` | 0 | How near to its end a mover has to be to have arrived. Raise it if a sensor jitters. |

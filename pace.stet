@@ -12,8 +12,8 @@ const landing = 4.0
 // The part of its top speed that the weakest mover is asked for. The rest is for its corrections.
 const usable_speed = 0.9
 
-// The part of the top pace that's planned however weak a mover seems. A mover that's never asked to
-// move could never show that it has got stronger.
+// The part of the top pace, or of a mover's strength if that's less, that's planned however heavy
+// its load seems. A mover that's never asked to move could never show that its load has eased.
 const crawl = 0.01
 
 // The pace to go at if no mover holds it down. It falls as the end comes near, to about two units
@@ -25,10 +25,11 @@ pub fn cruise(top_pace: F64, remaining: Int, tick: Tick) -> F64 {
   min(top_pace, min(braking, approach))
 }
 
-// The pace that a mover can keep up with, given the fastest that it's thought to be able to go and
-// the part of the leash that it has fallen behind by. The second half of the leash slows it to 0.
-pub fn bearable(top_pace: F64, fastest: F64, leash_used: F64) -> F64 {
-  by_strength = max(usable_speed * fastest, crawl * top_pace)
+// The pace that a mover can keep up with, given the fastest that it's thought to be able to go,
+// with its load and without, and the part of the leash that it has fallen behind by. The second
+// half of the leash slows it to 0.
+pub fn bearable(top_pace: F64, fastest: F64, unloaded: F64, leash_used: F64) -> F64 {
+  by_strength = max(usable_speed * fastest, crawl * min(top_pace, unloaded))
   by_lag = top_pace * max(2.0 * (1.0 - leash_used), 0.0)
   min(by_strength, by_lag)
 }

@@ -63,6 +63,18 @@ test "the leader waits while a lagging mover is at full drive, though its leash 
   expect group.step_at(1010ms, [0, 0]).pace > 0.0
 }
 
+test "the leader waits while a mover that should stand still is at full drive, either way" {
+  standing = Mover { travel: 0, strength: 10.0 }
+  var group = Group.new([Mover { travel: 1000 }, standing], usual)
+  sign = each(1, -1)
+  _ = group.step_at(0s, [0, 5 * sign])
+  for tick in 1..100 {
+    step = group.step_at(10ms * tick, [0, 5 * sign])
+    expect step.commands[1].drive == F64(-sign)
+    expect step.leader == 0 and step.pace == 0.0 and step.holding_back == 1
+  }
+}
+
 test "a mover that seems too weak to move is still led at a crawl" {
   var group = Group.new([Mover { travel: 100, load: 1.0 }], usual)
   _ = group.step_at(0s, [0])

@@ -179,7 +179,11 @@ pub fn Group.step(edit self, readings: [Reading], now: MonotonicTime) -> Step {
     if rules.is_full(@tracks[mover], command.drive) {
       command.target is some(target)
         and mover < readings.size
-        and @tracks[mover].covered(readings[mover].position) < @tracks[mover].covered(target)
+        and if command.drive > 0.0 {
+          readings[mover].position < target
+        } else {
+          readings[mover].position > target
+        }
     }
   }
 
@@ -495,7 +499,8 @@ pub spec fn Group.is_at_rest(self) -> Bool {
 }
 
 pub spec fn Group.has_full_drive(self, mover: Int) -> Bool {
-  0 <= mover < @servos.size and @servos[mover].drive >= 1.0
+  0 <= mover < min(@servos.size, @tracks.size)
+    and rules.is_full(@tracks[mover], @tracks[mover].orient(@servos[mover].drive))
 }
 
 // Whether the drive of a mover at this position is inside the limits that a step claims.

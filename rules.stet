@@ -115,9 +115,9 @@ pub spec fn are_tracks_of(tracks: [Track], movers: [Mover], span: Int) -> Bool {
     }
 }
 
-// Whether this is full drive in the direction of travel.
+// Whether this is full drive in the direction of travel, or either way if there's no travel.
 pub spec fn is_full(track: Track, drive: F64) -> Bool {
-  if track.travel < 0 { drive <= -1.0 } else { drive >= 1.0 }
+  (track.travel >= 0 and drive >= 1.0) or (track.travel <= 0 and drive <= -1.0)
 }
 
 pub spec fn is_forward(track: Track, drive: F64) -> Bool {

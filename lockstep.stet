@@ -174,7 +174,7 @@ pub fn Group.step(edit self, readings: [Reading], now: MonotonicTime) -> Step {
   // A stop forgets the drives, so the leader waits in the first step after one too.
   claim if before.last_step is none { result.leader == before.leader.place }
 
-  // Only a mover that's short of its target gets full drive, so none can hold the leader for good.
+  // Full drive is only ever toward a mover's target, so none can hold the leader for good.
   claim every mover, command in result.commands {
     if rules.is_full(@tracks[mover], command.drive) {
       command.target is some(target)
@@ -469,7 +469,21 @@ fn Group.leader_bound(self, spread: Spread?) -> Int {
   Int((rear + leash(@settings.max_mismatch)).clamp(0, @span))
 }
 
-fn Group.find_at_full_drive(self) -> Size? { @servos.find_where(servo => servo.is_at_full_drive()) }
+// A mover that has no travel lags whichever way it's off its place.
+fn Group.find_at_full_drive(self) -> Size? {
+  claim if result is some(mover) {
+    @has_full_drive(mover)
+  } else {
+    every mover in 0..@tracks.size { not @has_full_drive(mover) }
+  }
+
+  for mover, track in @tracks {
+    drive = @servos[mover].drive
+    if drive >= 1.0 or (track.travel == 0 and drive <= -1.0) { return mover }
+  }
+
+  none
+}
 
 fn Group.find_not_at_end(self, readings: [Reading]) -> Size? {
   proved require readings.size == @tracks.size
@@ -509,7 +523,9 @@ spec fn Group.is_steered(self, mover: Int, position: Int, spread: Spread?) -> Bo
   track = @tracks[mover]
   drive = @servos[mover].drive
   covered = track.covered(position)
-  (drive < 1.0 or covered < track.covered(track.target(@leader.place)))
+  lag = track.covered(track.target(@leader.place)) - covered
+  (drive < 1.0 or lag > 0)
+    and (drive > -1.0 or lag < 0)
     and (drive <= 0.0 or safety.is_clear(track, position, spread, @settings.max_mismatch))
     and if @servos[mover].kind == :job {
       drive == 0.0 or (drive > 0.0 and covered < track.length())

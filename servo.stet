@@ -11,8 +11,9 @@ import ./tick { Tick }
 
 pub type Drive = F64 where -1.0 <= it <= 1.0
 
-// The most that a mover gets when it isn't lagging. Full drive holds the leader, so if a mover that
-// was on its target could have it, each would wait for the other forever.
+// The most that a mover gets either way, unless its target is that way. Full drive holds the
+// leader, so if a mover that was on its target could have it, each would wait for the other
+// forever.
 const almost_full = 0.99
 
 // In response times. It's slower than the correction, so that the two don't fight.
@@ -74,8 +75,6 @@ pub fn Servo.new(strength: F64, load: F64, kind: Kind, leeway: F64) -> Servo {
   }
 }
 
-pub fn Servo.is_at_full_drive(self) -> Bool { @drive >= 1.0 }
-
 // The load while the mover was following, which leaves out a jam or the friction of standing still.
 pub fn Servo.usual_load(self) -> F64 { @fit.load }
 
@@ -122,12 +121,12 @@ fn Servo.limit(self, wanted: F64, aim: Aim) -> Drive {
   claim @may_have(result, aim)
 
   if @kind == :job and aim.is_done { return 0.0 }
-  least = if @kind == :job { 0.0 } else { -1.0 }
+  least = if @kind == :job { 0.0 } else if aim.lag < 0 { -1.0 } else { -almost_full }
   most = if aim.is_near_limit { 0.0 } else if aim.lag > 0 { 1.0 } else { almost_full }
   var drive = wanted.clamp(least, most)
 
   // If it faded to 0, a heavy column would drop, and a strong one could fall past the limit.
-  holding = if @kind == :job { 0.0 } else { @given_load }
+  holding = if @kind == :job { 0.0 } else { max(@given_load, least) }
   if drive > holding {
     drive = (drive - (drive - holding) * (1.0 - aim.allowance)).clamp(holding, drive)
   }
@@ -151,6 +150,7 @@ pub spec fn Servo.is_at_rest(self) -> Bool {
 // The limits on a drive, which hold whatever has been learned.
 pub spec fn Servo.may_have(self, drive: F64, aim: Aim) -> Bool {
   (drive < 1.0 or aim.lag > 0)
+    and (drive > -1.0 or aim.lag < 0)
     and (if aim.is_near_limit { drive <= 0.0 })
     and if @kind == :job { drive >= 0.0 and (drive == 0.0 or not aim.is_done) }
 }

@@ -27,7 +27,8 @@
 
 ## Other rules
 - The leader never advances to more than half of the limit, rounded up, ahead of the slowest mover.
-- Only a mover that's short of its target gets full forward drive.
+- Only a mover that's short of its target gets full forward drive. One with no travel counts as
+  lagging whichever way it's off its place.
 - A mover's drive fades as its lead on the slowest goes from half of the limit to nine tenths, where
   it gets no forward drive. On the way, a motor's fades toward the `load` that it was given, so that
   it isn't dropped, and a job's toward 0. For the fading, a mover counts as being just short of its
@@ -36,8 +37,8 @@
   drive. It's for the user to give up, by watching `pace` and `holding_back`.
 - A group's first step only gives each mover its `load`, since it can't know how long a correction
   would last.
-- The pace takes ten response times to reach the top pace. It's kept to about nine tenths of what the
-  weakest mover can do.
+- The pace takes ten response times to reach the top pace, at the start and after any stop. It's kept
+  to about nine tenths of what the weakest mover can do.
 - If any motor has a travel, the group eases in to its end, which adds a few seconds at the default
   response. Jobs alone don't slow down, and a job that's done gets no drive.
 - After arriving, further steps hold the movers at their ends, and the status goes back to `:moving`

@@ -96,16 +96,19 @@ longest travel.
 - The reason that's given for a stop was true when the stop began, and `holding_back` is the mover that
   it blames.
 - In a stop every mover's drive is 0, and every later step is a stop too until you resume.
+- However it began, a stop clears the planned pace, and the extra drive that a stuck mover had built up.
 
 **The leader**
 - No call moves it back, and neither `stop` nor `resume` moves it at all.
 - It doesn't advance in a step that gives a mover full forward drive, or that follows one that did.
+  For a mover with no travel, full drive either way counts, here and below.
+- It doesn't advance in the first step, or in the first after a stop.
 - It never advances to more than half of the limit, rounded up, ahead of any mover that has a travel.
 
 **The commands**
 - Each target is inside its mover's travel, and is the leader's progress rounded toward the start.
   When the leader is at its end, the targets are exactly `start + travel`.
-- Only a mover whose reading is short of its target gets full forward drive.
+- A mover gets full forward drive only if that's toward its target, and its reading isn't there yet.
 - A mover that leads another by more than nine tenths of the limit gets no forward drive.
 - A job is never driven backward, and gets no drive once its reading has reached its end.
 
@@ -130,9 +133,10 @@ weren't.
   travels go down to a thousandth of the longest, and their readings are up to 55 ms old. The limit is
   the distance of 5 to 10 response times at the top pace, and a motor with a short travel is given a
   load that holds it. Where one of a motor's units is more than a third of the limit, the test allows
-  1 machine in 100 to stop.
+  1 machine in 100 to stop. Machines with similar travels are also drawn with a top pace that's far
+  too high, and moved far from the leader during a stop.
 - **How much drive a mover gets,** within the limits above. That includes the corrections, the
-  allowance for a reading's age, and the fading before nine tenths of the limit.
+  allowance for a reading's age and for an early step, and the fading before nine tenths of the limit.
 - The pace, that the leader keeps to it, and `holding_back` when the group is slowed or waits for a
   mover that isn't at full drive.
 - What's learned, that the control's floats stay finite, and which error a refused setup gets.

@@ -15,6 +15,16 @@
   shows it, and that can stop the group, so rule 6 can still fail for it. A job has no such trouble.
 - **Should a lifting motor lose its holding drive at nine tenths of the limit?** Here it does, so that
   a wrong `load` can't push it over. A very strong one can then fall far enough to stop the group.
+- **Should a mover that's within the tolerance of its end still be driven toward it?** Here it is. One
+  that's blocked there, as by an end stop, goes to full drive and stays at it, while the status is
+  `:arrived` and `holding_back` names nobody. Left alone instead, it would sit at the tolerance's edge.
+- **Should `:arrived` wait until the movers have settled?** Here one step's readings are enough, even
+  if a motor is only passing through its end. With a tolerance of 0 and late readings, a sticky motor
+  can hunt across its end for minutes, and very rarely for good, so rule 6 can fail for it too.
+- **Should a motor have to be given its `load`?** The spec asks only for travels and a limit, so here
+  it's optional. But without it a short, strong column can sink past the limit before any is learned.
+- **How good does a learned strength have to be?** Here a load that comes and goes near full drive can
+  make a motor seem 50 times as strong as it is. It still arrives, but can take ten times as long.
 
 ## What must always hold
 1. When the movers are further apart than I allowed, all of them stop in that same step.
@@ -49,8 +59,8 @@
   times count toward it.
 - Resuming doesn't forgive a mismatch. To recover from one, make a new group that starts where the
   movers are.
-- A learned strength stays between 1/32 and 8 times its guess. It isn't learned while a mover covers
-  fewer than four units in a response time.
+- A learned strength stays between 1/32 and 8 times its guess. Neither it nor the load that
+  `learned` returns is updated while a mover covers fewer than four units in a response time.
 - A group with no movers, or with no travel, has arrived as soon as its movers are in place.
 - A sticky motor that's far too strong for its travel inches over each unit, and the group waits for
   it. That can turn a move of seconds into one of minutes.

@@ -27,6 +27,7 @@ fn main() -> u8 {
     match step.status {
       :moving => {}
       :arrived => {
+        // The last drives needn't be 0, so a real program brakes here, or goes on stepping.
         Console.print("arrived at {readings.map(reading => reading.position)}")  // [3000, -1000]
         return 0
       }
@@ -43,6 +44,8 @@ demo/main.stet lifts a table through an added load and a jam. Run it with `stet 
 
 **The package touches no device, so it can stop nothing while `step` isn't being called.** Give real
 drives a watchdog and end stops. A stop is a drive of 0, so brake anything that would fall without it.
+`:arrived` only says that this step's readings are at their ends. A motor may still be moving, and its
+drive is seldom 0, so cut the drives and brake before you stop calling `step`.
 
 ## What you give
 Positions are whole numbers in each mover's own units. Progress, pace and mismatch are in units of the
@@ -58,11 +61,11 @@ longest travel, so with equal travels the mismatch is just the difference in dis
 
 | `Settings` | Default | |
 |-|-|-|
-| `max_mismatch` | | The hard limit. To ride out a jam, allow at least the distance covered in two response times at the top pace, and more if a motor is far stronger than that pace needs. For each motor, allow at least three of its own units too, each of which counts as the longest travel divided by its own. |
+| `max_mismatch` | | The hard limit. To ride out a jam, allow at least the distance covered in five response times at the top pace, and more if a motor can go over six times that fast. With two or three, about 1 simulated machine in 20 stops when its jam is freed. For each motor, allow at least three of its own units too, each of which counts as the longest travel divided by its own. |
 | `top_pace` | | The fastest that the leader may go, per second. To go as fast as the movers can, make it huge and give each a `strength`. |
 | `stale_after` | 250ms | The oldest that a reading may be. Stamp each with the time that it was measured. |
 | `response` | 100ms | About how long a correction takes. Make it at least twice the time that a change of drive takes to show in the readings. It counts as at least four steps, and for each mover, at least the time that a unit takes at its full strength. |
-| `tolerance` | 0 | How near to its end a mover has to be to have arrived. Raise it if a sensor jitters. |
+| `tolerance` | 0 | How near to its end a mover has to be to have arrived. Raise it if a sensor jitters, or if a sticky motor hunts back and forth across its end. |
 
 ## What you get
 | `Step` | |
@@ -75,6 +78,8 @@ longest travel, so with equal travels the mismatch is just the difference in dis
 
 `group.stop()` stops the group, and `group.resume()` carries on after any stop. `group.learned()`
 returns each mover's strength and load, which make good guesses for the next move in that direction.
+They can be far off after a move in which a mover jammed or its load changed, or whose top pace was far
+out of reach, so keep your earlier guesses then.
 
 A step takes about 0.15 µs for each mover, with four movers or a million.
 

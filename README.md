@@ -101,7 +101,8 @@ longest travel.
 - The reason that's given for a stop was true when the stop began, and `holding_back` is the mover that
   it blames.
 - In a stop every mover's drive is 0, and every later step is a stop too until you resume.
-- However it began, a stop clears the planned pace, and the extra drive that a stuck mover had built up.
+- However it began, a stop sets the planned pace back to 0. That the movers then set off gently is only
+  tested.
 
 **The leader**
 - No call moves it back, and neither `stop` nor `resume` moves it at all.

@@ -75,7 +75,8 @@ pub fn Servo.new(strength: F64, load: F64, kind: Kind, leeway: F64) -> Servo {
   }
 }
 
-// The load while the mover was following, which leaves out a jam or the friction of standing still.
+// The load while the mover was following, which leaves out the friction of standing still, and most
+// of a jam.
 pub fn Servo.usual_load(self) -> F64 { @fit.load }
 
 // How fast it's thought to go at full drive, under its present load.

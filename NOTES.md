@@ -51,6 +51,9 @@
   to about nine tenths of what the weakest mover can do.
 - If any motor has a travel, the group eases in to its end, which adds a few seconds at the default
   response. Jobs alone don't slow down, and a job that's done gets no drive.
+- The group is *in place* in a step that isn't a stop, if the leader is at its end and every reading is
+  within the tolerance of its own end. A job then goes on to its exact end, and doesn't wait for a
+  motor that's short of its own. The fading and the cut still apply to it.
 - After arriving, further steps hold the movers at their ends, and the status goes back to `:moving`
   if one slips.
 - A reading that's dated more than `stale_after` ahead is stale too. A time that's earlier than the

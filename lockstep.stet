@@ -376,14 +376,24 @@ fn Group.plan_pace(edit self, readings: [Reading], tick: Tick) -> Size? {
 fn Group.steer(edit self, readings: [Reading], now: MonotonicTime, spread: Spread?, tick: Tick) {
   proved require readings.size == @tracks.size
   proved require if spread is some(widest) {
-    every mover, track in @tracks { widest.holds(track, readings[mover].position) }
+    widest.pair.behind < @tracks.size
+      and every mover, track in @tracks { widest.holds(track, readings[mover].position) }
   }
 
   claim identical(self, Group { ..old self, servos: @servos }) and @has_plan_of(old self)
   claim every mover in 0..@tracks.size { @is_steered(mover, readings[mover].position, spread) }
 
+  // The slowest mover may be a motor that will go no further, and then a job mustn't wait for it.
+  is_rear_held =
+    @is_in_place(readings) and spread is some(widest) and @servos[widest.pair.behind].kind == :motor
+
   for mover, track in @tracks {
-    @servos[mover].steer(@aim(track, readings[mover], now, spread), tick)
+    var aim = @aim(track, readings[mover], now, spread)
+    if is_rear_held and @servos[mover].kind == :job and aim.error <= 0.0 {
+      aim.error = F64(aim.lag)
+    }
+
+    @servos[mover].steer(aim, tick)
   }
 }
 
@@ -404,7 +414,7 @@ fn Group.aim(self, track: Track, reading: Reading, now: MonotonicTime, spread: S
     speed,
     error: F64(lag) - unseen,
     lag,
-    is_in_place: lag == 0,
+    is_at_goal: lag == 0,
     is_done: track.distance(reading.position, track.end()) <= 0,
     allowance: 1.0,
   }
@@ -414,7 +424,7 @@ fn Group.aim(self, track: Track, reading: Reading, now: MonotonicTime, spread: S
     if goal != @leader.place {
       gap = stretch.distance_to(goal)
       aim.error = track.units_to_close(gap) - unseen
-      aim.is_in_place = gap == 0
+      aim.is_at_goal = gap == 0
     }
 
     // It's drawn to the middle of the two extremes, and not to a mean, since the limit is on those.
@@ -483,6 +493,12 @@ fn Group.find_at_full_drive(self) -> Size? {
   }
 
   none
+}
+
+fn Group.is_in_place(self, readings: [Reading]) -> Bool {
+  proved require readings.size == @tracks.size
+
+  @leader.place == @span and @find_not_at_end(readings) is none
 }
 
 fn Group.find_not_at_end(self, readings: [Reading]) -> Size? {

@@ -34,7 +34,7 @@ pub data Aim {
   lag: i128,
 
   // Whether it's where it should be for now. That's on its target, unless the leader is far away.
-  is_in_place: Bool = false,
+  is_at_goal: Bool = false,
 
   // Whether it has covered its whole travel.
   is_done: Bool,
@@ -109,7 +109,7 @@ pub fn Servo.steer(edit self, aim: Aim, group_tick: Tick) {
   @plain_drive = @limit(wanted, aim)
 
   // A mover whose drive is being limited isn't stuck, and a nudge would only build up unseen.
-  if not aim.is_in_place and @plain_drive == wanted {
+  if not aim.is_at_goal and @plain_drive == wanted {
     @nudge.grow(speed, @strength, tick)
   } else {
     @nudge.reset()

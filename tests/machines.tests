@@ -291,3 +291,14 @@ test "a limit of a single unit can be kept" {
 
   expect rig.run_for(60s).status == :arrived
 }
+
+test "a job goes on to its exact end, though a motor stays short of its own" {
+  sign = each(1, -1)
+  job = Motor { travel: 8000, strength: 3000.0, inertia: 0s, is_copy_job: true, position: 0.0 }
+  motor = Motor { travel: 4000 * sign, strength: 2000.0, end_stop: F64(3985 * sign) + 0.5 }
+  var rig = Rig.new([job, motor], Settings { ..lift, tolerance: 20 })
+  expect rig.run_for(30s).status == :arrived
+  step = rig.hold_for(3s)
+  expect step.status == :arrived and step.commands[0].drive == 0.0
+  expect rig.motors.map(mover => mover.reading()) == [8000, 3985 * sign]
+}

@@ -19,6 +19,9 @@ pub data Motor {
 
   is_jammed: Bool = false,
 
+  // A position that it can't pass in its direction of travel, which is up if it has none.
+  end_stop: F64? = none,
+
   // A copy job can neither go back nor run off the end of its file.
   is_copy_job: Bool = false,
 
@@ -56,6 +59,10 @@ fn Motor.run(edit self, drive: F64, period: Duration, luck: F64) {
   }
 
   @position += @speed * period.float_seconds()
+  if @end_stop is some(end_stop) and (@position > end_stop) == (@travel >= 0) {
+    @position = end_stop
+    @speed = 0.0
+  }
 }
 
 fn whole_units(position: F64) -> Int { position.floor().to_int() else panic("the motor ran away") }
@@ -116,6 +123,15 @@ pub fn Rig.run_for(edit self, duration: Duration) -> Step {
   loop {
     step = @tick()
     if @time >= end or step.status != :moving { return step }
+  }
+}
+
+// Returns the last step. It goes on whatever the status is.
+pub fn Rig.hold_for(edit self, duration: Duration) -> Step {
+  end = @time + duration
+  loop {
+    step = @tick()
+    if @time >= end { return step }
   }
 }
 

@@ -233,6 +233,33 @@ pub fn Group.step(edit self, readings: [Reading], now: MonotonicTime) -> Step {
       == (result.leader == @span and rules.are_at_ends(@tracks, readings, @settings.tolerance))
   }
 
+  // A group that's in place only holds its motors. One that can't move isn't pushed ever harder.
+  claim if @was_in_place() {
+    every mover, command in result.commands {
+      if @servos[mover].kind == :motor { -1.0 < command.drive < 1.0 }
+    }
+  }
+
+  claim if before.was_in_place() and @was_in_place() {
+    every mover in 0..@tracks.size { @is_steady(before, mover, readings[mover].position) }
+  }
+
+  claim every mover, command in result.commands {
+    command.drive == @tracks[mover].orient(@servos[mover].drive)
+  }
+
+  claim @was_in_place()
+    == (result.status is not :stopped(_)
+      and result.leader == @span
+      and rules.are_at_ends(@tracks, readings, @settings.tolerance))
+
+  // However arriving is defined, the user is never told of it while a motor strains.
+  claim if result.status == :arrived {
+    every mover, command in result.commands {
+      @servos[mover].kind == :job or command.drive.abs() < 1.0
+    }
+  }
+
   if @stop_reason is none { @stop_reason = @find_stop(readings, now) }
   if @stop_reason is some(reason) { return @halt(reason) }
 
@@ -526,6 +553,25 @@ pub spec fn Group.has_plan_of(self, other: Group) -> Bool {
 
 pub spec fn Group.is_at_rest(self) -> Bool {
   @planned_pace == 0.0 and every servo in @servos { servo.is_at_rest() }
+}
+
+// Whether it was in place in its last step, and hasn't been stopped since.
+pub spec fn Group.was_in_place(self) -> Bool {
+  @stop_reason is none
+    and @leader.place == @span
+    and @last_step is some(last)
+    and rules.are_at_ends(@tracks, last.readings, @settings.tolerance)
+}
+
+// Whether a mover that's at this position is a job, has moved since the step before, or is a motor
+// whose drive hasn't built up since.
+pub spec fn Group.is_steady(self, before: Group, mover: Int, position: Int) -> Bool {
+  last = before.last_step else return false
+  if not (0 <= mover < min(@servos.size, before.servos.size)) { return false }
+  servo = @servos[mover]
+  servo.kind == :job
+    or position != last.readings[mover].position
+    or rules.is_no_harder(servo.drive, before.servos[mover].drive, servo.usual_load())
 }
 
 pub spec fn Group.has_full_drive(self, mover: Int) -> Bool {

@@ -124,6 +124,12 @@ pub spec fn is_forward(track: Track, drive: F64) -> Bool {
   if track.travel < 0 { drive < 0.0 } else { drive > 0.0 }
 }
 
+// Whether a drive is the one before, or has gone from that toward the mover's load or toward 0.
+pub spec fn is_no_harder(drive: F64, before: F64, load: F64) -> Bool {
+  (drive <= before or drive <= load or drive <= 0.0)
+    and (drive >= before or drive >= load or drive >= 0.0)
+}
+
 // A job is never driven back, and isn't driven at all once it has covered its travel.
 pub spec fn suits_job(track: Track, position: Int, drive: F64) -> Bool {
   drive == 0.0 or (is_forward(track, drive) and track.covered(position) < track.length())

@@ -15,9 +15,6 @@
   shows it, and that can stop the group, so rule 6 can still fail for it. A job has no such trouble.
 - **Should a lifting motor lose its holding drive at nine tenths of the limit?** Here it does, so that
   a wrong `load` can't push it over. A very strong one can then fall far enough to stop the group.
-- **Should a mover that's within the tolerance of its end still be driven toward it?** Here it is. One
-  that's blocked there, as by an end stop, goes to full drive and stays at it, while the status is
-  `:arrived` and `holding_back` names nobody. Left alone instead, it would sit at the tolerance's edge.
 - **Should `:arrived` wait until the movers have settled?** Here one step's readings are enough, even
   if a motor is only passing through its end. With a tolerance of 0 and late readings, a sticky motor
   can hunt across its end for minutes, and very rarely for good, so rule 6 can fail for it too.
@@ -34,6 +31,8 @@
 5. The final targets are exactly the positions that I asked for, and no target is ever outside a
    mover's travel.
 6. Movers that can do the job finish it together, without a needless stop.
+7. When the group says that it has arrived, no motor is at full drive.
+8. A column that would sink with no drive is still held up after it arrives.
 
 ## Other rules
 - The leader never advances to more than half of the limit, rounded up, ahead of the slowest mover.
@@ -54,8 +53,11 @@
 - The group is *in place* in a step that isn't a stop, if the leader is at its end and every reading is
   within the tolerance of its own end. A job then goes on to its exact end, and doesn't wait for a
   motor that's short of its own. The fading and the cut still apply to it.
-- After arriving, further steps hold the movers at their ends, and the status goes back to `:moving`
-  if one slips.
+- While the group is in place, a motor gets at most 0.99 either way, and may rest anywhere within the
+  tolerance. Its drive is corrected when the group comes into place and when its own reading changes,
+  and doesn't build up in between. Only the cut at nine tenths of the limit applies then too.
+- If any mover leaves the tolerance, the status goes back to `:moving`, and all of them are driven to
+  their exact ends until it's back. So a motor that's blocked within the tolerance can strain then.
 - A reading that's dated more than `stale_after` ahead is stale too. A time that's earlier than the
   last step's is a stop.
 - The mismatch is judged on the readings as they're given, so readings that are taken at different

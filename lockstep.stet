@@ -96,7 +96,7 @@ pub type Group {
     if @stop_reason is not none { @is_at_rest() }
   }
 
-data LastStep { time: MonotonicTime, readings: List<Reading> }
+data LastStep { time: MonotonicTime, readings: List<Reading>, is_in_place: Bool }
 
 pub fn Group.new(movers: [Mover], settings: Settings) -> Group fails SetupError {
   claim succeeds == rules.is_allowed(movers, settings)
@@ -271,7 +271,6 @@ pub fn Group.step(edit self, readings: [Reading], now: MonotonicTime) -> Step {
   spread = safety.measure_spread(@tracks, readings)
   was_at_full_drive = @find_at_full_drive()
   @observe(readings, tick)
-  @last_step = LastStep { time: now, readings }
   slowed_by = @plan_pace(readings, tick)
   @steer(readings, now, spread, tick)
 
@@ -283,8 +282,18 @@ pub fn Group.step(edit self, readings: [Reading], now: MonotonicTime) -> Step {
 
   is_led_home = @leader.place == @span
   holding_back = if is_led_home { @find_not_at_end(readings) } else { held_by else slowed_by }
+  is_in_place = is_led_home and holding_back is none
+
+  // This has to follow the leader's advance, which may be what has brought the group into place.
+  if is_in_place {
+    @hold_motors(readings, now, spread, tick)
+  } else if @last_step is some(last) and last.is_in_place {
+    for edit servo in @servos { servo.release() }
+  }
+
+  @last_step = LastStep { time: now, readings, is_in_place }
   Step {
-    status: if is_led_home and holding_back is none { :arrived } else { :moving },
+    status: if is_in_place { :arrived } else { :moving },
     commands: List.filled_by(@tracks.size, mover => @command(mover)),
     pace: if can_advance { @planned_pace } else { 0.0 },
     holding_back,
@@ -415,7 +424,7 @@ fn Group.steer(edit self, readings: [Reading], now: MonotonicTime, spread: Sprea
     @is_in_place(readings) and spread is some(widest) and @servos[widest.pair.behind].kind == :motor
 
   for mover, track in @tracks {
-    var aim = @aim(track, readings[mover], now, spread)
+    var aim = @aim(track, readings[mover], now, spread, @planned_pace)
     if is_rear_held and @servos[mover].kind == :job and aim.error <= 0.0 {
       aim.error = F64(aim.lag)
     }
@@ -424,8 +433,34 @@ fn Group.steer(edit self, readings: [Reading], now: MonotonicTime, spread: Sprea
   }
 }
 
-// Corrects a mover against both the leader and the others.
-fn Group.aim(self, track: Track, reading: Reading, now: MonotonicTime, spread: Spread?) -> Aim {
+fn Group.hold_motors(
+  edit self,
+  readings: [Reading],
+  now: MonotonicTime,
+  spread: Spread?,
+  tick: Tick,
+) {
+  proved require readings.size == @tracks.size
+  proved require if spread is some(widest) {
+    every mover, track in @tracks { widest.holds(track, readings[mover].position) }
+  }
+
+  for mover, track in @tracks {
+    if @servos[mover].kind == :motor {
+      @servos[mover].hold_still(@aim(track, readings[mover], now, spread, pace: 0.0), tick)
+    }
+  }
+}
+
+// Corrects a mover against both the leader, which is going at this pace, and the others.
+fn Group.aim(
+  self,
+  track: Track,
+  reading: Reading,
+  now: MonotonicTime,
+  spread: Spread?,
+  pace: F64,
+) -> Aim {
   proved require track.span == @span
   proved require if spread is some(widest) { widest.holds(track, reading.position) }
 
@@ -434,7 +469,7 @@ fn Group.aim(self, track: Track, reading: Reading, now: MonotonicTime, spread: S
   claim result.is_near_limit
     or safety.is_clear(track, reading.position, spread, @settings.max_mismatch)
 
-  speed = @planned_pace * track.share()
+  speed = pace * track.share()
   lag = track.distance(reading.position, track.target(@leader.place))
   unseen = speed * (now - reading.taken).float_seconds()
   var aim = Aim {

@@ -362,3 +362,47 @@ test "movers that are together at the far ends of Int overflow nothing" {
     expect group.step_at(10ms, [start]).status is not :stopped(_)
   }
 }
+
+test "a motor that's off its place within the tolerance gets no full drive, either way" {
+  // One that's this weak wants far more than full drive for a unit.
+  sign = each(1, -1)
+  weak = Mover { travel: 0, strength: 1.0, load: each(0.0, 1.0, -1.0) }
+  var group = Group.new([weak], Settings { ..usual, tolerance: 5 })
+  for tick in 0..100 {
+    step = group.step_at(10ms * tick, [sign * (4 + tick / 50)])
+    expect step.status == :arrived and step.commands[0].drive.abs() < 1.0
+  }
+}
+
+test "a motor that has overshot gets no full drive in the step that brings the leader home" {
+  weak = Mover { travel: 1, strength: 10.0 }
+  var group = Group.new([weak], Settings { ..usual, tolerance: 5 })
+  var step = group.step_at(0s, [5]), drive_before = 0.0
+  for tick in 1..100 {
+    if step.leader == 1 { break }
+    drive_before = step.commands[0].drive
+    step = group.step_at(10ms * tick, [5])
+  }
+
+  expect drive_before == -1.0 and step.status == :arrived and step.commands[0].drive > -1.0
+}
+
+test "a blocked motor's drive doesn't build up as its reading jitters" {
+  var group = Group.new([Mover { travel: 0, strength: 800.0 }], Settings { ..usual, tolerance: 5 })
+  steps_per_change = each(1, 7, 40)
+  for tick in 0..6000 {
+    step = group.step_at(10ms * tick, [-3 - tick / steps_per_change % 2])
+    expect step.commands[0].drive.abs() < 0.1
+  }
+}
+
+test "a motor that leaves the tolerance is a jam again, and is held afresh when it's back" {
+  var group =
+    Group.new([Mover { travel: 0 }, Mover { travel: 0 }], Settings { ..usual, tolerance: 5 })
+  for tick in 0..100 { _ = group.step_at(10ms * tick, [-3, 0]) }
+  for tick in 100..400 { _ = group.step_at(10ms * tick, [-3, 6]) }
+  expect group.step_at(4s, [-3, 6]).commands.map(command => command.drive) == [1.0, -1.0]
+
+  step = group.step_at(4010ms, [-3, 5])
+  expect step.status == :arrived and step.commands.all(command => 0.9 < command.drive.abs() < 1.0)
+}

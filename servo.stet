@@ -4,6 +4,7 @@
 // A mover is taken to go at strength * (drive - load). The load stands for weight, friction and
 // whatever else the strength doesn't explain.
 
+import ./hold { Hold }
 import ./nudge { Nudge }
 import ./setup { Kind }
 import ./strength { Fit, Sample }
@@ -13,7 +14,7 @@ pub type Drive = F64 where -1.0 <= it <= 1.0
 
 // The most that a mover gets either way, unless its target is that way. Full drive holds the
 // leader, so if a mover that was on its target could have it, each would wait for the other
-// forever.
+// forever. It's also the most that a motor gets while the group is in place.
 const almost_full = 0.99
 
 // In response times. It's slower than the correction, so that the two don't fight.
@@ -60,6 +61,7 @@ pub type Servo {
   planned_speed: F64 = 0.0,
   fit: Fit,
   nudge: Nudge,
+  pub readonly hold: Hold,
   pub readonly kind: Kind,
 }
 
@@ -71,6 +73,7 @@ pub fn Servo.new(strength: F64, load: F64, kind: Kind, leeway: F64) -> Servo {
     given_load: load,
     fit: Fit.new(strength, load),
     nudge: Nudge.new(leeway),
+    hold: Hold.new(),
     kind,
   }
 }
@@ -87,8 +90,12 @@ pub fn Servo.top_speed(self) -> F64 { @strength * (1.0 - @load) }
 pub fn Servo.observe(edit self, moved: F64, group_tick: Tick) {
   tick = group_tick.for_mover(@strength)
   unexplained = @plain_drive * tick.elapsed - moved / @strength
-  if moved != 0.0 { @nudge.reset() }
   @load = tick.average(@load, unexplained, load_memory)
+  if moved != 0.0 {
+    @nudge.reset()
+    @hold.release()
+  }
+
   @fit.add(Sample { drive: @drive, moved, planned_speed: @planned_speed }, tick)
 
   // The fit can swing widely while it has seen little, so the strength follows it gradually. The
@@ -118,6 +125,27 @@ pub fn Servo.steer(edit self, aim: Aim, group_tick: Tick) {
   @drive = @limit(wanted + @nudge.drive, aim)
 }
 
+// Replaces the drive from `steer`, for a motor whose group is in place. It's only corrected when
+// the group comes into place, and when its reading changes.
+pub fn Servo.hold_still(edit self, aim: Aim, group_tick: Tick) {
+  if @hold.drive is some(held) {
+    @drive = @limit(held, Aim { ..aim, lag: 0, allowance: 1.0 })
+  } else {
+    speed = group_tick.for_mover(@strength).correction(aim.error)
+    @drive = @limit(@load + speed / @strength + @nudge.drive, Aim { ..aim, lag: 0 })
+  }
+
+  @hold.keep(@drive)
+
+  // If the correction were learned as load, a blocked motor's drive would rise whenever its reading
+  // jittered.
+  @plain_drive = @load.clamp(-1.0, 1.0)
+  @nudge.reset()
+}
+
+// Call this when the group is no longer in place.
+pub fn Servo.release(edit self) { @hold.release() }
+
 fn Servo.limit(self, wanted: F64, aim: Aim) -> Drive {
   claim @may_have(result, aim)
 
@@ -142,6 +170,7 @@ pub fn Servo.halt(edit self) {
   @plain_drive = 0.0
   @load = @usual_load()
   @nudge.reset()
+  @hold = Hold.new()
 }
 
 pub spec fn Servo.is_at_rest(self) -> Bool {

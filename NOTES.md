@@ -56,6 +56,13 @@
 - While the group is in place, a motor gets at most 0.99 either way, and may rest anywhere within the
   tolerance. Its drive is corrected when the group comes into place and when its own reading changes,
   and doesn't build up in between. Only the cut at nine tenths of the limit applies then too.
+- A held motor that has stood off its exact end for two response times is eased toward its learned
+  load, until it's 0.09 from it. That raises its drive if it had less than that.
+- Any change of reading in the direction of the easing is a slip. For each unit, the motor gets back a
+  little over 0.1 of what was taken. It isn't eased again while the group stays in place, and after that
+  only as far as what it got back. A stop forgets this.
+- A motor that's blocked within the tolerance is still a jam if it reaches full drive before the leader
+  is at its end, since the leader then waits for it.
 - If any mover leaves the tolerance, the status goes back to `:moving`, and all of them are driven to
   their exact ends until it's back. So a motor that's blocked within the tolerance can strain then.
 - A reading that's dated more than `stale_after` ahead is stale too. A time that's earlier than the

@@ -406,3 +406,61 @@ test "a motor that leaves the tolerance is a jam again, and is held afresh when 
   step = group.step_at(4010ms, [-3, 5])
   expect step.status == :arrived and step.commands.all(command => 0.9 < command.drive.abs() < 1.0)
 }
+
+// A motor with no travel that has been blocked outside the tolerance until 2 s, and has full drive.
+fn strained(load: F64, position: Int) -> Group {
+  motor = Mover { travel: 0, strength: 200.0, load }
+  var group = Group.new([motor], Settings { ..usual, tolerance: 5 })
+  for tick in 0..200 { _ = group.step_at(10ms * tick, [position]) }
+  group
+}
+
+// The drives of a lone mover whose reading stays the same, from one time until another.
+fn Group.stand(edit self, position: Int, from: Duration, until: Duration) -> List<F64> {
+  List.filled_by((until - from).ms() / 10, tick => {
+    @step_at(from + 10ms * tick, [position]).commands[0].drive
+  })
+}
+
+test "easing takes no more than 50 response times, whatever the drive and the load" {
+  sign = each(1, -1)
+  load = each(-1.0, 0.0, 0.3, 1.0)
+  var group = strained(load, -9 * sign)
+  drives = group.stand(-5 * sign, 2s, 10s)
+  expect drives[0] * F64(sign) > 0.9
+  expect drives[500..].all(drive => drive.is_near(load, 0.1))
+}
+
+test "a motor that's exactly at its end isn't eased off" {
+  var group = strained(0.0, -9)
+  drives = group.stand(0, 2s, 60s)
+  expect drives[0] > 0.5 and drives.all(drive => drive == drives[0])
+}
+
+test "a motor that slips as it's eased off gets drive back, and keeps it" {
+  sign = each(1, -1)
+  var group = strained(0.0, -9 * sign)
+  easing = group.stand(-4 * sign, 2s, 3s).map(drive => drive * F64(sign))
+  drives = group.stand(-5 * sign, 3s, 60s).map(drive => drive * F64(sign))
+  expect easing[99] < easing[0] - 0.3
+  expect drives[0] > easing[99] + 0.1 and drives.all(drive => drive == drives[0])
+}
+
+test "a motor that has slipped out of the tolerance isn't eased that far again, until a stop" {
+  var group = strained(0.0, -9)
+  slipped_at = group.stand(-5, 2s, 3s)[99]
+  _ = group.stand(-6, 3s, 6s)
+  drives = group.stand(-5, 6s, 20s)
+  expect drives[0] > 0.9 and slipped_at + 0.1 < drives[1399] < slipped_at + 0.2
+
+  group.stop()
+  group.resume()
+  _ = group.stand(-6, 20s, 23s)
+  expect group.stand(-5, 23s, 30s)[500] < 0.1
+}
+
+test "a motor that gives way toward its end hasn't slipped, and is eased off again" {
+  var group = strained(0.0, -9)
+  _ = group.stand(-5, 2s, 3s)
+  expect group.stand(-4, 3s, 10s)[500] < 0.1
+}

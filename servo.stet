@@ -62,6 +62,10 @@ pub type Servo {
   fit: Fit,
   nudge: Nudge,
   pub readonly hold: Hold,
+
+  // The error with which it was last eased off. It's left to rest there while it's held.
+  accepted_error: F64 = 0.0,
+
   pub readonly kind: Kind,
 }
 
@@ -93,7 +97,7 @@ pub fn Servo.observe(edit self, moved: F64, group_tick: Tick) {
   @load = tick.average(@load, unexplained, load_memory)
   if moved != 0.0 {
     @nudge.reset()
-    @hold.release()
+    @load += @hold.observe(moved, drive_per_unit: 1.0 / (@strength * tick.response))
   }
 
   @fit.add(Sample { drive: @drive, moved, planned_speed: @planned_speed }, tick)
@@ -126,12 +130,17 @@ pub fn Servo.steer(edit self, aim: Aim, group_tick: Tick) {
 }
 
 // Replaces the drive from `steer`, for a motor whose group is in place. It's only corrected when
-// the group comes into place, and when its reading changes.
+// the group comes into place, and when its reading changes. In between, it can only be eased off.
 pub fn Servo.hold_still(edit self, aim: Aim, group_tick: Tick) {
   if @hold.drive is some(held) {
-    @drive = @limit(held, Aim { ..aim, lag: 0, allowance: 1.0 })
+    eased = if aim.lag == 0 { held } else { @hold.ease(held, @usual_load(), group_tick) }
+    @drive = @limit(eased, Aim { ..aim, lag: 0, allowance: 1.0 })
+    if eased != held {
+      @load = @drive
+      @accepted_error = aim.error
+    }
   } else {
-    speed = group_tick.for_mover(@strength).correction(aim.error)
+    speed = group_tick.for_mover(@strength).correction(aim.error - @accepted_error)
     @drive = @limit(@load + speed / @strength + @nudge.drive, Aim { ..aim, lag: 0 })
   }
 
@@ -144,7 +153,10 @@ pub fn Servo.hold_still(edit self, aim: Aim, group_tick: Tick) {
 }
 
 // Call this when the group is no longer in place.
-pub fn Servo.release(edit self) { @hold.release() }
+pub fn Servo.release(edit self) {
+  @hold.release()
+  @accepted_error = 0.0
+}
 
 fn Servo.limit(self, wanted: F64, aim: Aim) -> Drive {
   claim @may_have(result, aim)
@@ -171,6 +183,7 @@ pub fn Servo.halt(edit self) {
   @load = @usual_load()
   @nudge.reset()
   @hold = Hold.new()
+  @accepted_error = 0.0
 }
 
 pub spec fn Servo.is_at_rest(self) -> Bool {

@@ -53,12 +53,15 @@ test "a motor that meets its end stop within the tolerance isn't pushed against 
   }
 }
 
-test "a motor that's already straining when the group arrives never gets full drive" {
+test "a motor that's already straining when the group arrives is eased off" {
   var desk = Desk.new(1000, tolerance: 20, reach: 985.0)
   expect desk.arrive().commands[0].drive.is_near(0.7, 0.05)
-  for _ in 0..steps_in_a_minute {
+  for count in 1..=steps_in_a_minute {
     step = desk.tick()
     expect step.status == :arrived and step.commands.all(command => command.drive.abs() < 1.0)
+    if count >= 500 {
+      expect step.commands[0].drive.is_near(desk.group.learned()[0].load, 0.1)
+    }
   }
 }
 
@@ -73,4 +76,18 @@ test "motors that would sink are held up after they arrive" {
   var desk = Desk { ..Desk.new(1000, tolerance: 5), weight: 0.2 }
   _ = desk.arrive()
   for _ in 0..steps_in_a_minute { expect desk.tick().status == :arrived }
+}
+
+test "a motor that's both blocked and heavier than it seemed gets back little more than it needs" {
+  var desk = Desk.new(1000, tolerance: 20, reach: 985.0)
+  _ = desk.arrive()
+  desk.weight = 0.3
+  expect desk.group.learned()[0].load < 0.2
+  for count in 1..=steps_in_a_minute {
+    step = desk.tick()
+    expect step.status == :arrived
+    if count >= 500 {
+      expect desk.weight < step.commands[0].drive < desk.weight + 0.25
+    }
+  }
 }

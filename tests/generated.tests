@@ -89,7 +89,14 @@ fn draw_mover(edit rng: random.Rng, kind: Kind, top_pace: F64, share: F64) -> (M
 // Late readings are up to 55 ms old, and each mover's have their own age. With the inertia, a
 // change of drive then takes up to 100 ms to show, so the response is twice that, as README.md
 // asks. The group is given a top pace that's `haste` times the one that the machine is built for.
-fn draw_rig(seed: u64, kinds: Kinds, are_late: Bool, travels: Travels, haste: F64 = 1.0) -> Rig {
+fn draw_rig(
+  seed: u64,
+  kinds: Kinds,
+  are_late: Bool,
+  travels: Travels,
+  haste: F64 = 1.0,
+  tolerance: Int = 0,
+) -> Rig {
   var rng = random.new(seed), motors = List<Motor>(), movers = List<Mover>()
   top_pace = between(edit rng, 500.0, 10_000.0)
   for index in 0..2 + rng.below(4) {
@@ -103,7 +110,7 @@ fn draw_rig(seed: u64, kinds: Kinds, are_late: Bool, travels: Travels, haste: F6
 
   response = if are_late { 200ms } else { 100ms }
   max_mismatch = whole(top_pace * response.float_seconds() * between(edit rng, 5.0, 10.0))
-  settings = Settings { max_mismatch, top_pace: haste * top_pace, response }
+  settings = Settings { max_mismatch, top_pace: haste * top_pace, response, tolerance }
   Rig { ..Rig.new(motors, settings), group: Group.new(movers, settings) }
 }
 
@@ -161,6 +168,66 @@ test "movers that are together arrive, wherever a stop has left them" (
   for edit motor in rig.motors { motor.position = F64(motor.travel) * (progress + beyond) }
   rig.pause()
   expect rig.run_for(10m).status == :arrived
+}
+
+type Tolerance = Int where 2 <= it <= 40
+
+test "a motor that meets an end stop is eased off, and the jobs still finish" (
+  seed: u64,
+  has_jobs: Bool,
+  are_late: Bool,
+  tolerance: Tolerance,
+) {
+  kinds: Kinds = if has_jobs { :mixed } else { :motors }
+  _ = meet_end_stop(draw_rig(seed, kinds, are_late, :similar, tolerance: tolerance))
+}
+
+test "an end stop within the tolerance is a jam if it keeps the leader from its end" {
+  expect meet_end_stop(draw_rig(64, :mixed, false, :similar, tolerance: 22)) == :jammed
+}
+
+type Outcome = no_motor | jammed | eased_off
+
+// Blocks the first motor half of the tolerance short of its end, and checks what follows.
+fn meet_end_stop(take rig: Rig) -> Outcome {
+  blocked = rig.motors.find_where(motor => not motor.is_copy_job) else return :no_motor
+  travel = rig.motors[blocked].travel
+  rig.motors[blocked].end_stop = F64(travel - travel.sign() * (rig.settings.tolerance / 2)) + 0.5
+
+  // If it reaches full drive before the leader is at its end, the leader waits, and that's a jam.
+  first = rig.run_for(5m)
+  if first.leader < rig.group.span {
+    expect first.status == :moving and first.holding_back == blocked
+    expect first.commands[blocked].drive == F64(travel.sign())
+    return :jammed
+  }
+
+  expect first.status == :arrived
+  step = rig.hold_for(100 * rig.settings.response)
+  expect step.status == :arrived
+  expect step.commands[blocked].drive.is_near(rig.group.learned()[blocked].load, 0.1)
+  expect rig.motors.all(motor => not motor.is_copy_job or motor.reading() == motor.travel)
+  :eased_off
+}
+
+test "columns that are loaded after they arrive are held up, and come to rest" (
+  seed: u64,
+  are_late: Bool,
+  has_friction: Bool,
+  tolerance: Tolerance,
+) {
+  var rig = draw_rig(seed, :motors, are_late, :similar, tolerance: tolerance)
+  for edit motor in rig.motors {
+    if not has_friction { motor.friction = 0.0 }
+  }
+
+  expect rig.run_for(5m).status == :arrived
+
+  // This is never learned, so they're eased off to less than holds them.
+  extra = between(edit rig.rng, 0.1, 0.35)
+  for edit motor in rig.motors { motor.weight += extra }
+  _ = rig.hold_for(2m)
+  for _ in 0..1000 { expect rig.tick().status == :arrived }
 }
 
 test "jobs arrive, even if a single unit of theirs is more than the limit" (

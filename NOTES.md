@@ -1,40 +1,27 @@
 # Notes
 
 ## Open questions about the spec
-- **How fast should the group go?** The spec has the user give only the travels and the mismatch
-  limit, but no speed is safe for both a lifting column and a copy job. So the user also gives a top
-  pace.
-- **What is a mismatch between unequal travels?** Here it's the difference in progress, counted in
-  units of the longest travel. A shorter mover gets the benefit of its own rounding, or one of its
-  units could pass the limit by itself.
-- **Is the leader part of the mismatch?** Here it isn't. Movers that are all equally far from the
-  leader aren't stopped, and are driven toward it together. That can be faster than the top pace.
-- **Does a stop end by itself?** Here it lasts until the user resumes.
-- **Should a motor be refused if one of its units is more than a third of the limit?** Here it's
-  accepted, and nearly always arrives. But it can coast or creep through a unit before any reading
-  shows it, and that can stop the group, so rule 6 can still fail for it. A job has no such trouble.
-- **Should a lifting motor lose its holding drive at nine tenths of the limit?** Here it does, so that
-  a wrong `load` can't push it over. A very strong one can then fall far enough to stop the group.
-- **Should `:arrived` wait until the movers have settled?** Here one step's readings are enough, even
-  if a motor is only passing through its end. With a tolerance of 0 and late readings, a sticky motor
-  can hunt across its end for minutes, and very rarely for good, so rule 6 can fail for it too.
-- **Should a motor have to be given its `load`?** The spec asks only for travels and a limit, so here
-  it's optional. But without it a short, strong column can sink past the limit before any is learned.
-- **How good does a learned strength have to be?** Here a load that comes and goes near full drive can
-  make a motor seem 50 times as strong as it is. It still arrives, but can take ten times as long.
+There are none.
 
 ## What must always hold
 1. When the movers are further apart than I allowed, all of them stop in that same step.
 2. When a reading is too old to trust, all of them stop in that same step.
-3. Once they've stopped, nothing moves until I say so.
+3. Once they've stopped, nothing moves until I say so. A stop never ends by itself.
 4. The leader never advances while a lagging mover is at full drive.
 5. The final targets are exactly the positions that I asked for, and no target is ever outside a
    mover's travel.
-6. Movers that can do the job finish it together, without a needless stop.
+6. Movers that can do the job finish it together, without a needless stop. The exceptions are
+   among the known limits below.
 7. When the group says that it has arrived, no motor is at full drive.
-8. A column that would sink with no drive is still held up after it arrives.
+8. It says so only when every reading has stayed within the tolerance for as long as I asked.
+9. A column that would sink with no drive is still held up after it arrives.
 
 ## Other rules
+- The user gives a top pace, since no speed is safe for both a lifting column and a copy job.
+- A mismatch is the difference in progress, counted in units of the longest travel. A shorter mover
+  gets the benefit of its own rounding, or one of its units could pass the limit by itself.
+- The leader isn't part of the mismatch. Movers that are all equally far from it aren't stopped, and are
+  driven toward it together. That can be faster than the top pace.
 - The leader never advances to more than half of the limit, rounded up, ahead of the slowest mover.
 - Only a mover that's short of its target gets full forward drive. One with no travel counts as
   lagging whichever way it's off its place.
@@ -53,6 +40,9 @@
 - The group is *in place* in a step that isn't a stop, if the leader is at its end and every reading is
   within the tolerance of its own end. A job then goes on to its exact end, and doesn't wait for a
   motor that's short of its own. The fading and the cut still apply to it.
+- The status is `:arrived` just when the group is in place, and has been in every step since one that's
+  at least `settle` earlier. Until then it's `:moving`, and nobody is named. Any stop starts the wait
+  again, even if no step is taken in it. `settle` changes no drive or target.
 - While the group is in place, a motor gets at most 0.99 either way, and may rest anywhere within the
   tolerance. Its drive is corrected when the group comes into place and when its own reading changes,
   and doesn't build up in between. Only the cut at nine tenths of the limit applies then too.
@@ -73,6 +63,17 @@
   movers are.
 - A learned strength stays between 1/32 and 8 times its guess. Neither it nor the load that
   `learned` returns is updated while a mover covers fewer than four units in a response time.
-- A group with no movers, or with no travel, has arrived as soon as its movers are in place.
+- A group with no movers, or with no travel, only has to be in place for `settle` to have arrived.
+
+### Known limits
+- A motor is accepted even if one of its units is more than a third of the limit, and nearly always
+  arrives. But it can coast or creep through a unit before any reading shows it, and stop the group.
+- A lifting motor loses its holding drive at nine tenths of the limit, so that a wrong `load` can't
+  push it over. A very strong one can then fall far enough to stop the group.
+- `load` is optional. Without it, a short, strong column can sink past the limit before any is learned.
+- A load that comes and goes near full drive can make a motor seem 50 times as strong as it is. It
+  still arrives, but can take ten times as long.
+- With a tolerance of 0 and late readings, a sticky motor can hunt across its end for minutes, and
+  very rarely for good.
 - A sticky motor that's far too strong for its travel inches over each unit, and the group waits for
   it. That can turn a move of seconds into one of minutes.

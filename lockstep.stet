@@ -82,6 +82,7 @@ pub type Group {
   claim @servos.size == @tracks.size and @leader.place <= @span
   claim every track in @tracks { track.span == @span }
   claim if @last_step is some(last) { last.readings.size == @tracks.size }
+  claim if @stop_reason is none { (@last_step?.in_place_since is not none) == @was_in_place() }
 
   // No call changes the plan or moves the leader back, and only `resume` ends a stop.
   claim every pub method {
@@ -96,7 +97,14 @@ pub type Group {
     if @stop_reason is not none { @is_at_rest() }
   }
 
-data LastStep { time: MonotonicTime, readings: List<Reading>, is_in_place: Bool }
+// Resuming forgets all of this, so any stop starts the wait to settle again.
+data LastStep {
+  time: MonotonicTime,
+  readings: List<Reading>,
+
+  // The time of the step that brought the group into place, if it's in place.
+  in_place_since: MonotonicTime?,
+}
 
 pub fn Group.new(movers: [Mover], settings: Settings) -> Group fails SetupError {
   claim succeeds == rules.is_allowed(movers, settings)
@@ -204,7 +212,8 @@ pub fn Group.step(edit self, readings: [Reading], now: MonotonicTime) -> Step {
 
   // The group names the mover that stopped it, or one that it's waiting for.
   claim if result.status is :stopped(reason) { rules.blames(reason, result.holding_back) }
-  claim if result.status == :moving and result.leader == @span {
+  claim if @was_in_place() { result.holding_back is none }
+  claim if result.status == :moving and result.leader == @span and not @was_in_place() {
     result.holding_back is some(named)
       and named < @tracks.size
       and not rules.is_at_end(@tracks[named], readings[named].position, @settings.tolerance)
@@ -228,10 +237,23 @@ pub fn Group.step(edit self, readings: [Reading], now: MonotonicTime) -> Step {
     }
   }
 
-  claim if result.status is not :stopped(_) {
-    (result.status == :arrived)
-      == (result.leader == @span and rules.are_at_ends(@tracks, readings, @settings.tolerance))
+  // This ties the claims below to the readings.
+  claim @was_in_place()
+    == (result.status is not :stopped(_)
+      and result.leader == @span
+      and rules.are_at_ends(@tracks, readings, @settings.tolerance))
+
+  // It has arrived once it has been in place for long enough. The wait starts in the step that
+  // brings it into place, or in the first after a stop.
+  claim if @was_in_place() {
+    @last_step?.in_place_since
+      == if before.was_in_place() { before.last_step?.in_place_since } else { some(now) }
   }
+
+  claim (result.status == :arrived)
+    == (@was_in_place()
+      and @last_step?.in_place_since is some(since)
+      and now - since >= @settings.settle)
 
   // A group that's in place only holds its motors. One that can't move isn't pushed ever harder.
   claim if @was_in_place() {
@@ -247,11 +269,6 @@ pub fn Group.step(edit self, readings: [Reading], now: MonotonicTime) -> Step {
   claim every mover, command in result.commands {
     command.drive == @tracks[mover].orient(@servos[mover].drive)
   }
-
-  claim @was_in_place()
-    == (result.status is not :stopped(_)
-      and result.leader == @span
-      and rules.are_at_ends(@tracks, readings, @settings.tolerance))
 
   // However arriving is defined, the user is never told of it while a motor strains.
   claim if result.status == :arrived {
@@ -283,17 +300,20 @@ pub fn Group.step(edit self, readings: [Reading], now: MonotonicTime) -> Step {
   is_led_home = @leader.place == @span
   holding_back = if is_led_home { @find_not_at_end(readings) } else { held_by else slowed_by }
   is_in_place = is_led_home and holding_back is none
+  was_in_place_since = @last_step?.in_place_since
 
   // This has to follow the leader's advance, which may be what has brought the group into place.
   if is_in_place {
     @hold_motors(readings, now, spread, tick)
-  } else if @last_step is some(last) and last.is_in_place {
+  } else if was_in_place_since is not none {
     for edit servo in @servos { servo.release() }
   }
 
-  @last_step = LastStep { time: now, readings, is_in_place }
+  in_place_since = if is_in_place { some(was_in_place_since else now) } else { none }
+  @last_step = LastStep { time: now, readings, in_place_since }
+  has_settled = in_place_since is some(since) and now - since >= @settings.settle
   Step {
-    status: if is_in_place { :arrived } else { :moving },
+    status: if has_settled { :arrived } else { :moving },
     commands: List.filled_by(@tracks.size, mover => @command(mover)),
     pace: if can_advance { @planned_pace } else { 0.0 },
     holding_back,

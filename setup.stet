@@ -39,6 +39,9 @@ pub data Settings {
 
   // How near to its end a mover has to be to have arrived, in its own units.
   tolerance: Int = 0,
+
+  // How long all of the movers have to stay that near, so that none is only passing through.
+  settle: Duration = 0s,
 }
 
 pub type SetupError =
@@ -47,6 +50,7 @@ pub type SetupError =
   | bad_stale_after
   | bad_response
   | bad_tolerance
+  | bad_settle
   | bad_travel(Size)
   | bad_strength(Size)
   | bad_load(Size)
@@ -59,6 +63,7 @@ SetupError is Shown {
       :bad_stale_after => "stale_after can't be negative"
       :bad_response => "response has to be more than 0"
       :bad_tolerance => "tolerance can't be negative"
+      :bad_settle => "settle can't be negative"
       :bad_travel(mover) => "the travel or the end of mover {mover} doesn't fit in an Int"
       :bad_strength(mover) => "the strength of mover {mover} has to be from 1e-30 to 1e30"
       :bad_load(mover) => "the load of mover {mover} has to be from -1 to 1"
@@ -76,6 +81,7 @@ pub fn Settings.check(self) fails SetupError {
   if @stale_after < 0s { fail :bad_stale_after }
   if @response <= 0s { fail :bad_response }
   if @tolerance < 0 { fail :bad_tolerance }
+  if @settle < 0s { fail :bad_settle }
 }
 
 pub fn Mover.guessed_strength(self, settings: Settings) -> F64 {

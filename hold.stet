@@ -62,13 +62,22 @@ pub fn Hold.observe(edit self, moved: F64, drive_per_unit: F64) -> F64 {
 
 // Takes a step in which the motor has stood still off its end, and returns its next drive.
 pub fn Hold.ease(edit self, held: F64, load: F64, tick: Tick) -> F64 {
+  claim result.is_nan() or result == held or held <= result <= load or load <= result <= held
+
   @seconds_still += tick.elapsed
   if @has_slipped or @seconds_still <= patience * tick.response { return held }
 
   least = min(load - margin, @needed else load)
   most = max(load + margin, @needed else load)
   nearer = tick.average(held, load * tick.elapsed, easing_memory)
-  drive = nearer.clamp(min(held, most), max(held, least))
+  drive = if held > most {
+    nearer.clamp(most, held)
+  } else if held < least {
+    nearer.clamp(held, least)
+  } else {
+    held
+  }
+
   @taken += held - drive
   drive
 }

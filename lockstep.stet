@@ -83,6 +83,9 @@ pub type Group {
   claim every track in @tracks { track.span == @span }
   claim if @last_step is some(last) { last.readings.size == @tracks.size }
   claim if @stop_reason is none { (@last_step?.in_place_since is not none) == @was_in_place() }
+  claim if @was_in_place() {
+    every servo in @servos { servo.kind == :job or servo.is_held() }
+  }
 
   // No call changes the plan or moves the leader back, and only `resume` ends a stop.
   claim every pub method {
@@ -280,14 +283,15 @@ pub fn Group.step(edit self, readings: [Reading], now: MonotonicTime) -> Step {
   if @stop_reason is none { @stop_reason = @find_stop(readings, now) }
   if @stop_reason is some(reason) { return @halt(reason) }
 
-  is_under_way = @last_step is not none
-  elapsed = now - (@last_step?.time else now)
+  last_step = @last_step.take()
+  is_under_way = last_step is not none
+  elapsed = now - (last_step?.time else now)
   tick = Tick.new(elapsed, @settings.response, @last_interval)
   if elapsed > 0s { @last_interval = elapsed }
 
   spread = safety.measure_spread(@tracks, readings)
   was_at_full_drive = @find_at_full_drive()
-  @observe(readings, tick)
+  if last_step is some(last) { @observe(last.readings, readings, tick) }
   slowed_by = @plan_pace(readings, tick)
   @steer(readings, now, spread, tick)
 
@@ -300,7 +304,7 @@ pub fn Group.step(edit self, readings: [Reading], now: MonotonicTime) -> Step {
   is_led_home = @leader.place == @span
   holding_back = if is_led_home { @find_not_at_end(readings) } else { held_by else slowed_by }
   is_in_place = is_led_home and holding_back is none
-  was_in_place_since = @last_step?.in_place_since
+  was_in_place_since = last_step?.in_place_since
 
   // This has to follow the leader's advance, which may be what has brought the group into place.
   if is_in_place {
@@ -365,6 +369,8 @@ fn Group.find_stop(self, readings: [Reading], now: MonotonicTime) -> Stop? {
 }
 
 fn Group.halt(edit self, reason: Stop) -> Step {
+  proved require @stop_reason is not none
+
   claim identical(self, Group { ..old self, servos: @servos, planned_pace: 0.0 })
   claim @has_plan_of(old self) and @is_at_rest()
   claim result.status == :stopped(reason) and result.pace == 0.0 and result.leader == @leader.place
@@ -384,6 +390,8 @@ fn Group.halt(edit self, reason: Stop) -> Step {
 }
 
 fn Group.come_to_rest(edit self) {
+  proved require @stop_reason is not none
+
   claim identical(self, Group { ..old self, servos: @servos, planned_pace: 0.0 })
   claim @has_plan_of(old self) and @is_at_rest()
 
@@ -391,12 +399,17 @@ fn Group.come_to_rest(edit self) {
   @planned_pace = 0.0
 }
 
-fn Group.observe(edit self, readings: [Reading], tick: Tick) {
-  proved require readings.size == @tracks.size
+fn Group.observe(edit self, last_readings: [Reading], readings: [Reading], tick: Tick) {
+  proved require last_readings.size == readings.size == @tracks.size and @last_step is none
 
-  last = @last_step else return
+  claim identical(self, Group { ..old self, servos: @servos }) and @has_plan_of(old self)
+  claim every mover, servo in @servos {
+    readings[mover].position != last_readings[mover].position
+      or identical(servo.hold, (old self).servos[mover].hold)
+  }
+
   for mover, track in @tracks {
-    moved = track.distance(last.readings[mover].position, readings[mover].position)
+    moved = track.distance(last_readings[mover].position, readings[mover].position)
     @servos[mover].observe(F64(moved), tick)
   }
 }
@@ -430,7 +443,7 @@ fn Group.plan_pace(edit self, readings: [Reading], tick: Tick) -> Size? {
 }
 
 fn Group.steer(edit self, readings: [Reading], now: MonotonicTime, spread: Spread?, tick: Tick) {
-  proved require readings.size == @tracks.size
+  proved require readings.size == @tracks.size and @last_step is none
   proved require if spread is some(widest) {
     widest.pair.behind < @tracks.size
       and every mover, track in @tracks { widest.holds(track, readings[mover].position) }
@@ -438,6 +451,7 @@ fn Group.steer(edit self, readings: [Reading], now: MonotonicTime, spread: Sprea
 
   claim identical(self, Group { ..old self, servos: @servos }) and @has_plan_of(old self)
   claim every mover in 0..@tracks.size { @is_steered(mover, readings[mover].position, spread) }
+  claim every mover, servo in @servos { identical(servo.hold, (old self).servos[mover].hold) }
 
   // The slowest mover may be a motor that will go no further, and then a job mustn't wait for it.
   is_rear_held =
@@ -460,9 +474,25 @@ fn Group.hold_motors(
   spread: Spread?,
   tick: Tick,
 ) {
-  proved require readings.size == @tracks.size
+  proved require readings.size == @tracks.size and @last_step is none
   proved require if spread is some(widest) {
     every mover, track in @tracks { widest.holds(track, readings[mover].position) }
+  }
+
+  claim identical(self, Group { ..old self, servos: @servos }) and @has_plan_of(old self)
+  claim every mover, servo in @servos {
+    if servo.kind == :job {
+      servo.drive == (old self).servos[mover].drive
+    } else {
+      servo.is_held_after((old self).servos[mover])
+        and (servo.drive <= 0.0
+          or safety.is_clear(
+            @tracks[mover],
+            readings[mover].position,
+            spread,
+            @settings.max_mismatch,
+          ))
+    }
   }
 
   for mover, track in @tracks {

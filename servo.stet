@@ -6,6 +6,7 @@
 
 import ./hold { Hold }
 import ./nudge { Nudge }
+import ./rules
 import ./setup { Kind }
 import ./strength { Fit, Sample }
 import ./tick { Tick }
@@ -52,8 +53,8 @@ pub type Servo {
   pub readonly strength: F64,
   load: F64,
 
-  // The drive without the nudge, which mustn't be learned as load.
-  plain_drive: Drive = 0.0,
+  // The drive without the nudge, or a held motor's correction, which mustn't be learned as load.
+  plain_drive: F64 = 0.0,
 
   // The load that the user gave, which is taken to hold a motor in place.
   given_load: F64,
@@ -92,6 +93,8 @@ pub fn Servo.top_speed(self) -> F64 { @strength * (1.0 - @load) }
 // Learns from how far the mover went under the last drive. That's the drive that it really got, so
 // the load doesn't wind up while the mover is at its limit.
 pub fn Servo.observe(edit self, moved: F64, group_tick: Tick) {
+  claim @kind == old @kind and (moved != 0.0 or identical(@hold, old @hold))
+
   tick = group_tick.for_mover(@strength)
   unexplained = @plain_drive * tick.elapsed - moved / @strength
   @load = tick.average(@load, unexplained, load_memory)
@@ -111,7 +114,7 @@ pub fn Servo.observe(edit self, moved: F64, group_tick: Tick) {
 }
 
 pub fn Servo.steer(edit self, aim: Aim, group_tick: Tick) {
-  claim @kind == old @kind and @may_have(@drive, aim)
+  claim @kind == old @kind and identical(@hold, old @hold) and @may_have(@drive, aim)
 
   tick = group_tick.for_mover(@strength)
   @planned_speed = aim.speed
@@ -132,6 +135,10 @@ pub fn Servo.steer(edit self, aim: Aim, group_tick: Tick) {
 // Replaces the drive from `steer`, for a motor whose group is in place. It's only corrected when
 // the group comes into place, and when its reading changes. In between, it can only be eased off.
 pub fn Servo.hold_still(edit self, aim: Aim, group_tick: Tick) {
+  proved require @kind == :motor
+
+  claim @kind == old @kind and @is_held_after(old self) and @may_have(@drive, aim)
+
   if @hold.drive is some(held) {
     eased = if aim.lag == 0 { held } else { @hold.ease(held, @usual_load(), group_tick) }
     @drive = @limit(eased, Aim { ..aim, lag: 0, allowance: 1.0 })
@@ -148,7 +155,7 @@ pub fn Servo.hold_still(edit self, aim: Aim, group_tick: Tick) {
 
   // If the correction were learned as load, a blocked motor's drive would rise whenever its reading
   // jittered.
-  @plain_drive = @load.clamp(-1.0, 1.0)
+  @plain_drive = @load
   @nudge.reset()
 }
 
@@ -160,6 +167,9 @@ pub fn Servo.release(edit self) {
 
 fn Servo.limit(self, wanted: F64, aim: Aim) -> Drive {
   claim @may_have(result, aim)
+  claim if aim.allowance == 1.0 {
+    result == 0.0 or 0.0 < result <= wanted or wanted <= result < 0.0
+  }
 
   if @kind == :job and aim.is_done { return 0.0 }
   least = if @kind == :job { 0.0 } else if aim.lag < 0 { -1.0 } else { -almost_full }
@@ -168,7 +178,7 @@ fn Servo.limit(self, wanted: F64, aim: Aim) -> Drive {
 
   // If it faded to 0, a heavy column would drop, and a strong one could fall past the limit.
   holding = if @kind == :job { 0.0 } else { max(@given_load, least) }
-  if drive > holding {
+  if drive > holding and aim.allowance < 1.0 {
     drive = (drive - (drive - holding) * (1.0 - aim.allowance)).clamp(holding, drive)
   }
 
@@ -188,6 +198,17 @@ pub fn Servo.halt(edit self) {
 
 pub spec fn Servo.is_at_rest(self) -> Bool {
   @drive == 0.0 and @nudge.drive == 0.0 and identical(@load, @fit.load)
+}
+
+pub spec fn Servo.is_held(self) -> Bool {
+  @hold.drive is some(held) and identical(held, F64(@drive))
+}
+
+// Whether it's held short of full drive, and no harder than before if it hasn't moved since.
+pub spec fn Servo.is_held_after(self, before: Servo) -> Bool {
+  -1.0 < @drive < 1.0
+    and @is_held()
+    and if before.hold.drive is some(held) { rules.is_no_harder(@drive, held, @usual_load()) }
 }
 
 // The limits on a drive, which hold whatever has been learned.

@@ -280,13 +280,20 @@ test "no setup or reading makes a step panic or give a number that isn't finite"
   max_mismatch: Int,
   top_pace: Speed,
   response: Wait,
+  tolerance: Size,
   steps: List<WildStep>,
 ) {
   movers = wild_movers.map(wild => {
     Mover { start: wild.start, travel: wild.travel, kind: wild.kind, strength: wild.strength.value }
   })
 
-  settings = Settings { max_mismatch, top_pace: top_pace.value, response: response.value }
+  settings = Settings {
+    max_mismatch,
+    top_pace: top_pace.value,
+    response: response.value,
+    tolerance,
+  }
+
   var group = Group.new(movers, settings) catch _ { return }
   var now = MonotonicTime.distant_past(), targets = movers.map(mover => mover.start)
   for wild in steps {
@@ -339,5 +346,29 @@ test "a long move of any size keeps its numbers finite, and the leader to its pa
 
     leader = step.leader
     positions = step.commands.filter_map(command => command.target)
+  }
+}
+
+test "holding a motor of any strength keeps its drive a number, and short of full" (
+  strength: Speed,
+  response: Wait,
+  steps: List<(Wait, Int)>,
+) {
+  most = Int.max_value()
+  settings = Settings {
+    max_mismatch: most,
+    top_pace: 1.0,
+    response: max(response.value, 1us),
+    tolerance: most,
+  }
+
+  var group = Group.new([Mover { travel: 0, strength: strength.value }], settings)
+  var now = MonotonicTime.distant_past()
+  for (wait, position) in steps {
+    for _ in 0..20 {
+      now += wait.value
+      step = group.step([Reading { position: position / 2, taken: now }], now)
+      expect step.status == :arrived and step.commands[0].drive.abs() < 1.0
+    }
   }
 }

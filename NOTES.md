@@ -45,12 +45,12 @@ There are none.
   again, even if no step is taken in it. `settle` changes no drive or target.
 - While the group is in place, a motor gets at most 0.99 either way, and may rest anywhere within the
   tolerance. Its drive is corrected when the group comes into place and when its own reading changes,
-  and doesn't build up in between. Only the cut at nine tenths of the limit applies then too.
+  and doesn't build up in between. The cut at nine tenths of the limit applies in every step.
 - A held motor that has stood off its exact end for two response times is eased toward its learned
   load, until it's 0.09 from it. That raises its drive if it had less than that.
-- Any change of reading in the direction of the easing is a slip. For each unit, the motor gets back a
-  little over 0.1 of what was taken. It isn't eased again while the group stays in place, and after that
-  only as far as what it got back. A stop forgets this.
+- Any change of reading in the direction of the easing is a slip. For each unit, the motor gets back 0.1 of
+  drive, or more if it's slow, up to what was taken. It isn't eased again while the group stays in place,
+  and after that only as far as the drive that it got back. A stop forgets this.
 - A motor that's blocked within the tolerance is still a jam if it reaches full drive before the leader
   is at its end, since the leader then waits for it.
 - If any mover leaves the tolerance, the status goes back to `:moving`, and all of them are driven to
@@ -75,5 +75,9 @@ There are none.
   still arrives, but can take ten times as long.
 - With a tolerance of 0 and late readings, a sticky motor can hunt across its end for minutes, and
   very rarely for good.
+- The cut at nine tenths of the limit comes before easing, so a held motor that leads by that much gets
+  no forward drive, even if its learned load is more than 0.1.
+- A held motor makes up for an added load only in proportion to how far it has sunk, until it leaves
+  the tolerance. So a load that keeps growing takes the status to `:moving` now and then.
 - A sticky motor that's far too strong for its travel inches over each unit, and the group waits for
   it. That can turn a move of seconds into one of minutes.

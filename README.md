@@ -12,7 +12,8 @@ import motion/lockstep { Group, Mover, Reading, Settings }
 
 fn main() -> u8 {
   movers = [Mover { travel: 3000 }, Mover { start: 500, travel: -1500 }]
-  var group = Group.new(movers, Settings { max_mismatch: 200, top_pace: 1000.0 })
+  settings = Settings { max_mismatch: 200, top_pace: 1000.0, settle: 100ms }
+  var group = Group.new(movers, settings)
 
   speeds = [1500.0, 4000.0]
   var positions = [0.0, 500.0], now = Clock.monotonic()
@@ -44,8 +45,9 @@ demo/main.stet lifts a table through an added load and a jam. Run it with `stet 
 
 **The package touches no device, so it can stop nothing while `step` isn't being called.** Give real
 drives a watchdog and end stops. A stop is a drive of 0, so brake anything that would fall without it.
-`:arrived` only says that this step's readings are at their ends. A motor may still be moving, and its
-drive is seldom 0, so cut the drives and brake before you stop calling `step`.
+`:arrived` says that the readings have been within the tolerance of their ends for `settle`. With no
+`settle`, a motor may only be passing through. The last drives are seldom 0, so cut them and
+brake before you stop calling `step`.
 
 ## What you give
 Positions are whole numbers in each mover's own units. Progress, pace and mismatch are in units of the
@@ -66,6 +68,7 @@ longest travel, so with equal travels the mismatch is just the difference in dis
 | `stale_after` | 250ms | The oldest that a reading may be. Stamp each with the time that it was measured. |
 | `response` | 100ms | About how long a correction takes. Make it at least twice the time that a change of drive takes to show in the readings. It counts as at least four steps, and for each mover, at least the time that a unit takes at its full strength. |
 | `tolerance` | 0 | How near to its end a mover has to be to have arrived. Raise it if a sensor jitters, or if a sticky motor hunts back and forth across its end. |
+| `settle` | 0 | How long all of the movers have to stay within the tolerance to have arrived. Make it longer than a reading's age. A sticky motor may need a tolerance to settle, and so may a column that sinks freely. |
 
 ## What you get
 | `Step` | |
@@ -81,7 +84,30 @@ returns each mover's strength and load, which make good guesses for the next mov
 They can be far off after a move in which a mover jammed or its load changed, or whose top pace was far
 out of reach, so keep your earlier guesses then.
 
-A step takes about 0.15 µs for each mover, with four movers or a million.
+A step takes about 0.15 µs for each mover, with four movers or a million, and about half as long again
+while motors are held.
+
+## Holding the motors
+The group is *in place* in a step that isn't a stop, if the leader is at its end and every reading is
+within the tolerance of its own end. Jobs still go on to their exact ends then, but motors are held and
+no longer pushed, whether or not the group has settled:
+- No motor gets full drive, and its drive doesn't build up while its reading stays the same. It may come
+  to rest anywhere within the tolerance.
+- A motor that stands still off its exact end, as it would at an end stop, is eased off. Within 50
+  response times, its drive is within 0.1 of the load that `learned` gives for it.
+
+**The readings can't tell a blocked motor from a heavy one,** so this has limits:
+- If a motor slips as it's eased off, it gets back the drive that holds it, and keeps that. A springy
+  end stop or a jittering sensor can look like a slip, and a reading that never stays the same is never
+  eased off at all.
+- A motor that's exactly at its end isn't eased off. One that's blocked there keeps the drive that it
+  came with, which can be as much as 0.99.
+- A slip, or a load that's added later, can take a motor out of the tolerance, and the status is
+  `:moving` until it's back. A strong column with a short travel can fall far enough to stop the group.
+- The learned load of a blocked motor can include a little of what it pushed with.
+
+A group that isn't in place drives every mover to its exact end. So a motor that's blocked outside the
+tolerance is a jam, and so is one that reaches full drive before the leader is at its end.
 
 ## What's proved
 These hold for any setup, any readings and any order of calls. Where a mover is behind another or the
@@ -89,8 +115,8 @@ leader, it may be given up to one of its own units for rounding, unless all that
 longest travel.
 
 **The setup**
-- A setup is accepted just when `max_mismatch` and `response` are positive, `stale_after` and
-  `tolerance` aren't negative, the top pace and any strength are from 1e-30 to 1e30, each load is from
+- A setup is accepted just when `max_mismatch` and `response` are positive, `stale_after`, `tolerance`
+  and `settle` aren't negative, the top pace and any strength are from 1e-30 to 1e30, each load is from
   -1 to 1, and each travel's length and end fit in an Int.
 - The group has the settings, starts, travels and kinds that you gave, and no call changes them.
 
@@ -118,9 +144,16 @@ longest travel.
 - A mover that leads another by more than nine tenths of the limit gets no forward drive.
 - A job is never driven backward, and gets no drive once its reading has reached its end.
 
+**Arriving**
+- The status is `:arrived` just when the group is in place, and has been in every step since one that's
+  at least `settle` earlier. Any stop starts that wait again, even if no step is taken during it.
+- While it's in place, `holding_back` names nobody. If only the leader is at its end, and the group
+  hasn't stopped, `holding_back` is a mover that's outside the tolerance.
+- While it's in place, and so whenever it has arrived, no motor gets full drive either way.
+- From one step in place to the next, if a motor's reading is the same, its drive stays between what
+  it was, its learned load and 0.
+
 **The rest of a step,** unless it has stopped
-- The status is `:arrived` just when the leader is at its end and every reading is within the tolerance
-  of its own end. If only the leader is there, `holding_back` is a mover that isn't.
 - Before the leader is at its end, if any mover gets full forward drive, `holding_back` is one that does.
 - `mismatch` is the largest difference in progress in the readings, to within the rounding above and
   a unit of the longest travel. If all of the travels are the longest, it's exact.
@@ -143,6 +176,10 @@ weren't.
   too high, and moved far from the leader during a stop.
 - **How much drive a mover gets,** within the limits above. That includes the corrections, the
   allowance for a reading's age and for an early step, and the fading before nine tenths of the limit.
+- **That a held motor is eased off in time and stays held up,** what it gets back after a slip, that one
+  at its exact end isn't eased off, and that a jittering reading doesn't raise its drive. Machines with
+  similar travels are drawn with an end stop, and with a load that's added after they arrive.
+- That jobs reach their exact ends, and that `settle` changes no drive or target.
 - The pace, that the leader keeps to it, and `holding_back` when the group is slowed or waits for a
   mover that isn't at full drive.
 - What's learned, that the control's floats stay finite, and which error a refused setup gets.

@@ -1,25 +1,43 @@
 # Notes
 
 ## Open questions about the spec
-There are none.
+- Does sending the group to the destination that it has count as a sending between two pauses? It's
+  taken not to, since it's to change nothing. So if the leader has begun to wait since the first pause,
+  the second still leaves the destination where it is.
+- What should the others do if a job has overrun its target by more than the limit? They can't get to
+  theirs without a stop, so they wait near it, and the group doesn't arrive until it's sent further.
 
 ## What must always hold
-1. When the movers are further apart than I allowed, all of them stop in that same step.
+1. When the movers are further apart than I allowed, all of them stop in that same step, however
+   often I've sent, turned or paused the group.
 2. When a reading is too old to trust, all of them stop in that same step.
-3. Once they've stopped, nothing moves until I say so. A stop never ends by itself.
-4. The leader never advances while a lagging mover is at full drive.
-5. The final targets are exactly the positions that I asked for, and no target is ever outside a
-   mover's travel.
-6. Movers that can do the job finish it together, without a needless stop. The exceptions are
-   among the known limits below.
+3. Once they've stopped, nothing moves until I say so. A stop never ends by itself, or by
+   sending or pausing.
+4. Going either way, the leader never moves while a lagging mover is at full drive.
+5. The targets at 0 and at the span are exactly the positions that I asked for. A place gives the same
+   targets whichever way the leader came, and no target is ever outside a mover's travel.
+6. Movers that can do the job finish it together, without a needless stop. Nothing that was learned
+   going one way causes one going the other. The exceptions are among the known limits below.
 7. When the group says that it has arrived, no motor is at full drive.
-8. It says so only when every reading has stayed within the tolerance for as long as I asked.
+8. It says so only when every reading has stayed within the tolerance for as long as I asked. The
+   one exception is a job that has overrun its target for a destination short of the span.
 9. A column that would sink with no drive is still held up after it arrives.
+10. The leader never moves away from where I sent it, or past it.
 
 ## Other rules
 - The user gives a top pace, since no speed is safe for both a lifting column and a copy job.
-- A mismatch is the difference in progress, counted in units of the longest travel. A shorter mover
-  gets the benefit of its own rounding, or one of its units could pass the limit by itself.
+- *Forward* is the way to the destination, and stays as it was while the leader is there. At first it's
+  toward the span. Every rule about forward drive, leading, lagging or being behind follows it.
+- A beginning or a destination outside 0 to the span is refused, and so is a destination that's less
+  than the leader's place if any mover is a job. A refused call changes nothing.
+- Sent further the same way, the leader keeps its pace. Sent the other way, it stands for a step, and
+  sets off as from rest.
+- A pause moves the destination to the nearest place that the leader can ease in to, and never further
+  than it was. That's the leader's own place if it's waiting, if it has been stopped or turned since the
+  last step, or if no motor has a travel. A second pause, with no sending or stop in between, does nothing.
+- A mismatch is the difference in progress from the starts that were first given, counted in units of the
+  longest travel. A shorter mover gets the benefit of its own rounding, or one of its units could pass
+  the limit by itself.
 - The leader isn't part of the mismatch. Movers that are all equally far from it aren't stopped, and are
   driven toward it together. That can be faster than the top pace.
 - The leader never advances to more than half of the limit, rounded up, ahead of the slowest mover.
@@ -30,31 +48,34 @@ There are none.
   it isn't dropped, and a job's toward 0. For the fading, a mover counts as being just short of its
   next unit, so one with coarse units waits for the others before it takes another.
 - A jam isn't a stop. The group waits for as long as it lasts, and the jammed mover stays at full
-  drive. It's for the user to give up, by watching `pace` and `holding_back`.
+  drive. It's for the user to give up, by watching `pace` and `holding_back`. A pause doesn't end a jam.
 - A group's first step only gives each mover its `load`, since it can't know how long a correction
   would last.
-- The pace takes ten response times to reach the top pace, at the start and after any stop. It's kept
-  to about nine tenths of what the weakest mover can do.
-- If any motor has a travel, the group eases in to its end, which adds a few seconds at the default
-  response. Jobs alone don't slow down, and a job that's done gets no drive.
-- The group is *in place* in a step that isn't a stop, if the leader is at its end and every reading is
-  within the tolerance of its own end. A job then goes on to its exact end, and doesn't wait for a
-  motor that's short of its own. The fading and the cut still apply to it.
+- The pace takes ten response times to reach the top pace, at the start and after any stop, turn or
+  rest at a destination. It's kept to about nine tenths of what the weakest mover can do.
+- If any motor has a travel, the group eases in to its destination, which adds a few seconds at the
+  default response. Jobs alone don't slow down, and a job gets no drive once it has reached its target
+  for the destination.
+- The group is *in place* in a step that isn't a stop, if the leader is at the destination and every
+  reading is within the tolerance of its target. A job then goes on to its exact target, and doesn't wait
+  for a motor that's short of its own. The fading and the cut still apply to it.
+- Short of the span, a job that has overrun its target for the destination counts as within the
+  tolerance, and doesn't draw the others past theirs.
 - The status is `:arrived` just when the group is in place, and has been in every step since one that's
-  at least `settle` earlier. Until then it's `:moving`, and nobody is named. Any stop starts the wait
-  again, even if no step is taken in it. `settle` changes no drive or target.
+  at least `settle` earlier. Until then it's `:moving`, and nobody is named. Any stop or change of
+  destination starts the wait again, even if no step is taken in between. `settle` changes no drive or target.
 - While the group is in place, a motor gets at most 0.99 either way, and may rest anywhere within the
   tolerance. Its drive is corrected when the group comes into place and when its own reading changes,
   and doesn't build up in between. The cut at nine tenths of the limit applies in every step.
-- A held motor that has stood off its exact end for two response times is eased toward its learned
+- A held motor that has stood off its exact target for two response times is eased toward its learned
   load, until it's 0.09 from it. That raises its drive if it had less than that.
 - Any change of reading in the direction of the easing is a slip. For each unit, the motor gets back 0.1 of
   drive, or more if it's slow, up to what was taken. It isn't eased again while the group stays in place,
-  and after that only as far as the drive that it got back. A stop forgets this.
+  and after that only as far as the drive that it got back. A stop or a change of destination forgets this.
 - A motor that's blocked within the tolerance is still a jam if it reaches full drive before the leader
-  is at its end, since the leader then waits for it.
+  is at the destination, since the leader then waits for it.
 - If any mover leaves the tolerance, the status goes back to `:moving`, and all of them are driven to
-  their exact ends until it's back. So a motor that's blocked within the tolerance can strain then.
+  their exact targets until it's back. So a motor that's blocked within the tolerance can strain then.
 - A reading that's dated more than `stale_after` ahead is stale too. A time that's earlier than the
   last step's is a stop.
 - The mismatch is judged on the readings as they're given, so readings that are taken at different
@@ -73,7 +94,7 @@ There are none.
 - `load` is optional. Without it, a short, strong column can sink past the limit before any is learned.
 - A load that comes and goes near full drive can make a motor seem 50 times as strong as it is. It
   still arrives, but can take ten times as long.
-- With a tolerance of 0 and late readings, a sticky motor can hunt across its end for minutes, and
+- With a tolerance of 0 and late readings, a sticky motor can hunt across its target for minutes, and
   very rarely for good.
 - The cut at nine tenths of the limit comes before easing, so a held motor that leads by that much gets
   no forward drive, even if its learned load is more than 0.1.

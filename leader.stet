@@ -4,7 +4,11 @@
 // the leader go slowly along a span that's too long for a float to count.
 pub type Leader { pub readonly place: Int = 0, fraction: F64 = 0.0 } where place >= 0
 
-pub fn Leader.new() -> Leader { Leader {} }
+pub fn Leader.new(place: Int = 0) -> Leader {
+  proved require place >= 0
+
+  Leader { place }
+}
 
 // Moves forward by this distance, but not past the bound. It never moves back.
 pub fn Leader.advance(edit self, distance: F64, bound: Int) {

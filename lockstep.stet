@@ -115,13 +115,15 @@ pub fn Group.new(movers: [Mover], settings: Settings) -> Group fails SetupError 
     identical(result.settings, settings)
       and result.stop_reason is none
       and result.last_step is none
-      and result.leader.place == 0
+      and result.leader.place == settings.beginning
       and rules.are_tracks_of(result.tracks, movers, result.span)
       and every at, mover in movers { result.servos[at].kind == mover.kind }
   }
 
   settings.check()
   span = setup.check_movers(movers)
+  if not (0 <= settings.beginning <= span) { fail :bad_beginning }
+
   tracks = movers.map(mover => Track.new(mover.start, mover.travel, span))
   servos = List.filled_by(movers.size, index => {
     mover = movers[index]
@@ -131,7 +133,7 @@ pub fn Group.new(movers: [Mover], settings: Settings) -> Group fails SetupError 
   })
 
   needs_landing = movers.any(mover => mover.kind == :motor and mover.travel != 0)
-  Group { settings, tracks, servos, span, needs_landing, leader: Leader.new() }
+  Group { settings, tracks, servos, span, needs_landing, leader: Leader.new(settings.beginning) }
 }
 
 // Takes one reading for each mover, in order, and returns what they should all do until the next

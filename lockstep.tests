@@ -466,3 +466,19 @@ test "a motor that gives way toward its end hasn't slipped, and is eased off aga
   _ = group.stand(-5, 2s, 3s)
   expect group.stand(-4, 3s, 10s)[500] < 0.1
 }
+
+test "the leader begins where it's told to, and the mismatch is still from the starts" {
+  movers = [Mover { travel: 100 }, Mover { start: 20, travel: -50 }]
+  var group = Group.new(movers, Settings { ..usual, beginning: 60 })
+  step = group.step_at(0s, [64, -10])
+  expect step.leader == 60 and step.targets() == [60, -10] and step.mismatch == 3
+}
+
+test "a beginning has to be from 0 to the span" {
+  movers = [Mover { travel: 10 }, Mover { travel: -1000 }]
+  expect Group.new(movers, Settings { ..usual, beginning: each(-1, 1001) }) fails :bad_beginning
+  expect Group.new([], Settings { ..usual, beginning: 1 }) fails :bad_beginning
+
+  var group = Group.new(movers, Settings { ..usual, beginning: 1000 })
+  expect group.step_at(0s, [10, -1000]).status == :arrived
+}

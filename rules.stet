@@ -88,7 +88,14 @@ pub spec fn is_within(a: Track, at_a: Int, b: Track, at_b: Int, limit: Int) -> B
 }
 
 pub spec fn is_allowed(movers: [Mover], settings: Settings) -> Bool {
-  are_good_settings(settings) and every mover in movers { is_good_mover(mover) }
+  are_good_settings(settings)
+    and is_on_way(settings.beginning, movers)
+    and every mover in movers { is_good_mover(mover) }
+}
+
+// Whether a place is from 0 to the longest travel.
+spec fn is_on_way(place: Int, movers: [Mover]) -> Bool {
+  place == 0 or any mover in movers { 0 < place <= max(mover.travel, -mover.travel) }
 }
 
 pub spec fn are_good_settings(settings: Settings) -> Bool {

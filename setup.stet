@@ -42,6 +42,9 @@ pub data Settings {
 
   // How long all of the movers have to stay that near, so that none is only passing through.
   settle: Duration = 0s,
+
+  // The leader's first place, from 0 to the longest travel, for movers that are already partway.
+  beginning: Int = 0,
 }
 
 pub type SetupError =
@@ -51,6 +54,7 @@ pub type SetupError =
   | bad_response
   | bad_tolerance
   | bad_settle
+  | bad_beginning
   | bad_travel(Size)
   | bad_strength(Size)
   | bad_load(Size)
@@ -64,6 +68,7 @@ SetupError is Shown {
       :bad_response => "response has to be more than 0"
       :bad_tolerance => "tolerance can't be negative"
       :bad_settle => "settle can't be negative"
+      :bad_beginning => "beginning has to be from 0 to the longest travel"
       :bad_travel(mover) => "the travel or the end of mover {mover} doesn't fit in an Int"
       :bad_strength(mover) => "the strength of mover {mover} has to be from 1e-30 to 1e30"
       :bad_load(mover) => "the load of mover {mover} has to be from -1 to 1"

@@ -60,7 +60,7 @@ pub fn Hold.observe(edit self, moved: F64, drive_per_unit: F64) -> F64 {
   back
 }
 
-// Takes a step in which the motor has stood still off its end, and returns its next drive.
+// Takes a step in which the motor has stood still off its target, and returns its next drive.
 pub fn Hold.ease(edit self, held: F64, load: F64, tick: Tick) -> F64 {
   claim result.is_nan() or result == held or held <= result <= load or load <= result <= held
 

@@ -1,7 +1,8 @@
 // Keeps several unequal movers at matching progress.
 //
-// Make a Group for each move, and call `step` with fresh readings at a steady rate. The package
-// reads no clock and touches no device, so nothing is stopped while `step` isn't being called.
+// Make one Group for the whole range, `send` it to a place, and call `step` with fresh readings at
+// a steady rate. The package reads no clock and touches no device, so nothing is stopped while
+// `step` isn't being called.
 
 pub module
 
@@ -36,6 +37,17 @@ pub data Command {
 
 pub type Status = moving | arrived | stopped(Stop)
 
+pub type SendError = bad_destination | cannot_go_back
+
+SendError is Shown {
+  fn text(self) -> Text {
+    match self {
+      :bad_destination => "a destination has to be from 0 to the longest travel"
+      :cannot_go_back => "the group can't be sent back"
+    }
+  }
+}
+
 pub data Step {
   status: Status,
 
@@ -64,10 +76,13 @@ pub type Group {
   tracks: List<Track>,
   servos: List<Servo>,
 
-  // The longest travel, which is where the leader ends.
+  // The longest travel. The leader's places go from 0 to this.
   pub readonly span: Int,
 
-  // Only motors have to be slowed before the end.
+  // The place that the leader is going to, or is at. It's the span at first.
+  pub readonly destination: Int,
+
+  // Only motors have to be slowed before the destination.
   needs_landing: Bool,
 
   leader: Leader,
@@ -79,12 +94,12 @@ pub type Group {
   last_interval: Duration = 0s,
 }
   claim @settings.max_mismatch >= 1
-  claim @servos.size == @tracks.size and @leader.place <= @span
+  claim @servos.size == @tracks.size and @leader.place <= @destination <= @span
   claim every track in @tracks { track.span == @span }
   claim if @last_step is some(last) { last.readings.size == @tracks.size }
-  claim if @stop_reason is none { (@last_step?.in_place_since is not none) == @was_in_place() }
   claim if @was_in_place() {
-    every servo in @servos { servo.kind == :job or servo.is_held() }
+    @leader.place == @destination
+      and every servo in @servos { servo.kind == :job or servo.is_held() }
   }
 
   // No call changes the plan or moves the leader back, and only `resume` ends a stop.
@@ -95,6 +110,8 @@ pub type Group {
     if (old self).stop_reason is some(reason) { @stop_reason == reason }
   }
 
+  claim every pub method except [send] { @destination == (old self).destination }
+
   // However it was stopped, it has nothing left of its pace or its drives to lurch off with.
   claim every pub method except [learned] {
     if @stop_reason is not none { @is_at_rest() }
@@ -104,8 +121,9 @@ pub type Group {
 data LastStep {
   time: MonotonicTime,
   readings: List<Reading>,
+  pace: F64,
 
-  // The time of the step that brought the group into place, if it's in place.
+  // The time of the step that brought the group into place, if it's in place at this destination.
   in_place_since: MonotonicTime?,
 }
 
@@ -116,6 +134,7 @@ pub fn Group.new(movers: [Mover], settings: Settings) -> Group fails SetupError 
       and result.stop_reason is none
       and result.last_step is none
       and result.leader.place == settings.beginning
+      and result.destination == result.span
       and rules.are_tracks_of(result.tracks, movers, result.span)
       and every at, mover in movers { result.servos[at].kind == mover.kind }
   }
@@ -133,7 +152,8 @@ pub fn Group.new(movers: [Mover], settings: Settings) -> Group fails SetupError 
   })
 
   needs_landing = movers.any(mover => mover.kind == :motor and mover.travel != 0)
-  Group { settings, tracks, servos, span, needs_landing, leader: Leader.new(settings.beginning) }
+  leader = Leader.new(settings.beginning)
+  Group { settings, tracks, servos, span, destination: span, needs_landing, leader }
 }
 
 // Takes one reading for each mover, in order, and returns what they should all do until the next
@@ -200,11 +220,11 @@ pub fn Group.step(edit self, readings: [Reading], now: MonotonicTime) -> Step {
     }
   }
 
-  // No drive sends a job back or past its end, or pushes on a mover that's about to pass the limit.
+  // No drive sends a job back or past its target, or pushes on a mover that's near the limit.
   claim if result.status is not :stopped(_) {
     every mover, command in result.commands {
       if @servos[mover].kind == :job {
-        rules.suits_job(@tracks[mover], readings[mover].position, command.drive)
+        rules.suits_job(@tracks[mover], readings[mover].position, command.drive, @destination)
       }
     }
   }
@@ -218,13 +238,14 @@ pub fn Group.step(edit self, readings: [Reading], now: MonotonicTime) -> Step {
   // The group names the mover that stopped it, or one that it's waiting for.
   claim if result.status is :stopped(reason) { rules.blames(reason, result.holding_back) }
   claim if @was_in_place() { result.holding_back is none }
-  claim if result.status == :moving and result.leader == @span and not @was_in_place() {
+  claim if result.status == :moving and result.leader == @destination and not @was_in_place() {
     result.holding_back is some(named)
       and named < @tracks.size
-      and not rules.is_at_end(@tracks[named], readings[named].position, @settings.tolerance)
+      and not @is_there(named, readings[named].position)
   }
 
-  claim if result.leader < @span and any mover in 0..@tracks.size { @has_full_drive(mover) } {
+  claim if result.leader != @destination
+      and any mover in 0..@tracks.size { @has_full_drive(mover) } {
     result.holding_back is some(named) and @has_full_drive(named)
   }
 
@@ -245,8 +266,8 @@ pub fn Group.step(edit self, readings: [Reading], now: MonotonicTime) -> Step {
   // This ties the claims below to the readings.
   claim @was_in_place()
     == (result.status is not :stopped(_)
-      and result.leader == @span
-      and rules.are_at_ends(@tracks, readings, @settings.tolerance))
+      and result.leader == @destination
+      and every mover in 0..@tracks.size { @is_there(mover, readings[mover].position) })
 
   // It has arrived once it has been in place for long enough. The wait starts in the step that
   // brings it into place, or in the first after a stop.
@@ -300,11 +321,12 @@ pub fn Group.step(edit self, readings: [Reading], now: MonotonicTime) -> Step {
   bound = @leader_bound(spread)
   on_leash = if @leader.place >= bound { spread?.pair.behind } else { none }
   held_by = @find_at_full_drive() else was_at_full_drive else on_leash
-  can_advance = is_under_way and held_by is none and @leader.place < @span
+  can_advance = is_under_way and held_by is none and @leader.place != @destination
   if can_advance { @leader.advance(@planned_pace * tick.elapsed, bound) }
+  pace = if can_advance { @planned_pace } else { 0.0 }
 
-  is_led_home = @leader.place == @span
-  holding_back = if is_led_home { @find_not_at_end(readings) } else { held_by else slowed_by }
+  is_led_home = @leader.place == @destination
+  holding_back = if is_led_home { @find_out_of_place(readings) } else { held_by else slowed_by }
   is_in_place = is_led_home and holding_back is none
   was_in_place_since = last_step?.in_place_since
 
@@ -316,16 +338,35 @@ pub fn Group.step(edit self, readings: [Reading], now: MonotonicTime) -> Step {
   }
 
   in_place_since = if is_in_place { some(was_in_place_since else now) } else { none }
-  @last_step = LastStep { time: now, readings, in_place_since }
+  @last_step = LastStep { time: now, readings, pace, in_place_since }
   has_settled = in_place_since is some(since) and now - since >= @settings.settle
   Step {
     status: if has_settled { :arrived } else { :moving },
     commands: List.filled_by(@tracks.size, mover => @command(mover)),
-    pace: if can_advance { @planned_pace } else { 0.0 },
+    pace,
     holding_back,
     leader: @leader.place,
     mismatch: spread?.mismatch() else 0,
   }
+}
+
+// Gives the leader another destination, from 0 to the span. It doesn't end a stop.
+pub fn Group.send(edit self, destination: Int) fails SendError {
+  claim succeeds == ((old self).leader.place <= destination <= @span)
+  claim if succeeds { @destination == destination }
+  claim if fails or destination == (old @destination) { identical(self, old self) }
+  claim @leader.place == (old self).leader.place
+  claim @was_in_place() == ((old self).was_in_place() and @destination == (old @destination))
+
+  if not (0 <= destination <= @span) { fail :bad_destination }
+  if destination < @leader.place { fail :cannot_go_back }
+  if destination == @destination { return }
+
+  // A pace is still planned for jobs while the leader rests, and it mustn't set off with that.
+  if @leader.place == @destination and @last_step?.pace == 0.0 { @planned_pace = 0.0 }
+  @destination = destination
+  if edit @last_step is some(last) { last.in_place_since = none }
+  for edit servo in @servos { servo.forget_hold() }
 }
 
 // Makes the steps from now on stop every mover. An earlier reason for stopping is kept.
@@ -423,7 +464,7 @@ fn Group.plan_pace(edit self, readings: [Reading], tick: Tick) -> Size? {
   top_pace = @settings.top_pace
   var wanted = top_pace, slowed_by: Size? = none
   if @needs_landing {
-    wanted = pacing.cruise(top_pace, @span - @leader.place, tick)
+    wanted = pacing.cruise(top_pace, @destination - @leader.place, tick)
   }
 
   for mover, track in @tracks {
@@ -517,7 +558,7 @@ fn Group.aim(
   proved require if spread is some(widest) { widest.holds(track, reading.position) }
 
   claim result.lag == track.covered(track.target(@leader.place)) - track.covered(reading.position)
-  claim result.is_done == (track.covered(reading.position) >= track.length())
+  claim result.is_done == rules.has_reached(track, reading.position, @destination)
   claim result.is_near_limit
     or safety.is_clear(track, reading.position, spread, @settings.max_mismatch)
 
@@ -529,7 +570,7 @@ fn Group.aim(
     error: F64(lag) - unseen,
     lag,
     is_at_goal: lag == 0,
-    is_done: track.distance(reading.position, track.end()) <= 0,
+    is_done: track.distance(reading.position, track.target(@destination)) <= 0,
     allowance: 1.0,
   }
 
@@ -584,13 +625,13 @@ fn Group.command(self, mover: Size) -> Command {
 
 // The furthest that the leader may go, given where the slowest mover is.
 fn Group.leader_bound(self, spread: Spread?) -> Int {
-  claim result <= @span
+  claim result <= @destination
   claim if spread is some(widest) {
     result <= max(0, widest.rear + (@settings.max_mismatch + 1) / 2)
   }
 
-  rear = spread?.rear else return @span
-  Int((rear + leash(@settings.max_mismatch)).clamp(0, @span))
+  rear = spread?.rear else return @destination
+  Int((rear + leash(@settings.max_mismatch)).clamp(0, @destination))
 }
 
 // A mover that has no travel lags whichever way it's off its place.
@@ -612,16 +653,15 @@ fn Group.find_at_full_drive(self) -> Size? {
 fn Group.is_in_place(self, readings: [Reading]) -> Bool {
   proved require readings.size == @tracks.size
 
-  @leader.place == @span and @find_not_at_end(readings) is none
+  @leader.place == @destination and @find_out_of_place(readings) is none
 }
 
-fn Group.find_not_at_end(self, readings: [Reading]) -> Size? {
+fn Group.find_out_of_place(self, readings: [Reading]) -> Size? {
   proved require readings.size == @tracks.size
 
   for mover, track in @tracks {
-    if track.distance(readings[mover].position, track.end()).abs() > @settings.tolerance {
-      return mover
-    }
+    lag = track.distance(readings[mover].position, track.target(@destination))
+    if lag.abs() > @settings.tolerance { return mover }
   }
 
   none
@@ -642,12 +682,15 @@ pub spec fn Group.is_at_rest(self) -> Bool {
   @planned_pace == 0.0 and every servo in @servos { servo.is_at_rest() }
 }
 
-// Whether it was in place in its last step, and hasn't been stopped since.
+// Whether it was in place in its last step, and hasn't been stopped or sent elsewhere since.
 pub spec fn Group.was_in_place(self) -> Bool {
-  @stop_reason is none
-    and @leader.place == @span
-    and @last_step is some(last)
-    and rules.are_at_ends(@tracks, last.readings, @settings.tolerance)
+  @stop_reason is none and @last_step?.in_place_since is not none
+}
+
+// Whether a mover at this position is near enough to its target for the destination.
+pub spec fn Group.is_there(self, mover: Int, position: Int) -> Bool {
+  0 <= mover < @tracks.size
+    and rules.is_near(@tracks[mover], position, @destination, @settings.tolerance)
 }
 
 // Whether a mover that's at this position is a job, has moved since the step before, or is a motor
@@ -677,7 +720,7 @@ spec fn Group.is_steered(self, mover: Int, position: Int, spread: Spread?) -> Bo
     and (drive > -1.0 or lag < 0)
     and (drive <= 0.0 or safety.is_clear(track, position, spread, @settings.max_mismatch))
     and if @servos[mover].kind == :job {
-      drive == 0.0 or (drive > 0.0 and covered < track.length())
+      drive == 0.0 or (drive > 0.0 and not rules.has_reached(track, position, @destination))
     }
 }
 

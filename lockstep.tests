@@ -482,3 +482,21 @@ test "a beginning has to be from 0 to the span" {
   var group = Group.new(movers, Settings { ..usual, beginning: 1000 })
   expect group.step_at(0s, [10, -1000]).status == :arrived
 }
+
+test "a motor that has slipped is eased off afresh at another destination" {
+  motor = Mover { travel: 100, strength: 200.0 }
+  var group = Group.new([motor], Settings { ..usual, tolerance: 5, beginning: 50 })
+  group.send(50)
+  _ = group.stand(41, 0s, 2s)
+  _ = group.stand(45, 2s, 3s)
+  expect group.stand(46, 3s, 10s)[699] < 0.1
+  _ = group.stand(41, 10s, 12s)
+  _ = group.stand(46, 12s, 13s)
+  expect group.stand(45, 13s, 20s)[699] > 0.5
+
+  group.send(51)
+  _ = group.stand(51, 20s, 21s)
+  _ = group.stand(42, 21s, 23s)
+  drives = group.stand(46, 23s, 30s)
+  expect drives[0] > 0.9 and drives[500] < 0.1
+}

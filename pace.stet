@@ -5,8 +5,8 @@ import ./tick { Tick }
 // In response times, how long it takes to reach the top pace from rest.
 const ramp = 10.0
 
-// In response times. Near the end the pace is the distance that's left over this time, which is
-// slow enough for the movers to come in from behind and not overshoot.
+// In response times. Near the destination the pace is the distance that's left over this time,
+// which is slow enough for the movers to come in from behind and not overshoot.
 const landing = 4.0
 
 // The part of its top speed that the weakest mover is asked for. The rest is for its corrections.
@@ -16,8 +16,8 @@ const usable_speed = 0.9
 // its load seems. A mover that's never asked to move could never show that its load has eased.
 const crawl = 0.01
 
-// The pace to go at if no mover holds it down. It falls as the end comes near, to about two units
-// in a response time.
+// The pace to go at if no mover holds it down. It falls as the destination comes near, to about two
+// units in a response time.
 pub fn cruise(top_pace: F64, remaining: Int, tick: Tick) -> F64 {
   if remaining == 0 { return 0.0 }
   braking = (2.0 * acceleration(top_pace, tick) * F64(remaining)).sqrt()

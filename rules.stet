@@ -138,9 +138,9 @@ pub spec fn is_no_harder(drive: F64, before: F64, load: F64) -> Bool {
     and (drive >= before or drive >= load or drive >= 0.0)
 }
 
-// A job is never driven back, and isn't driven at all once it has covered its travel.
-pub spec fn suits_job(track: Track, position: Int, drive: F64) -> Bool {
-  drive == 0.0 or (is_forward(track, drive) and track.covered(position) < track.length())
+// A job is never driven back, and isn't driven at all once it's at its target for the destination.
+pub spec fn suits_job(track: Track, position: Int, drive: F64, destination: Int) -> Bool {
+  drive == 0.0 or (is_forward(track, drive) and not has_reached(track, position, destination))
 }
 
 // Whether a mover leads no other by more than nine tenths of the limit.
@@ -183,11 +183,15 @@ pub spec fn is_target(track: Track, leader: Int, target: Int) -> Bool {
     and covered * track.span <= leader * track.length() < (covered + 1) * track.span
 }
 
-pub spec fn are_at_ends(tracks: [Track], readings: [Reading], tolerance: Int) -> Bool {
-  readings.size == tracks.size
-    and every at, track in tracks { is_at_end(track, readings[at].position, tolerance) }
+// How much of its travel a mover should have covered when the leader is at this place.
+pub spec fn due(track: Track, place: Int) -> Int {
+  if track.travel == 0 { 0 } else { place * track.length() / track.span }
 }
 
-pub spec fn is_at_end(track: Track, position: Int, tolerance: Int) -> Bool {
-  -tolerance <= position - (track.start + track.travel) <= tolerance
+pub spec fn has_reached(track: Track, position: Int, place: Int) -> Bool {
+  track.covered(position) >= due(track, place)
+}
+
+pub spec fn is_near(track: Track, position: Int, place: Int, tolerance: Int) -> Bool {
+  -tolerance <= track.covered(position) - due(track, place) <= tolerance
 }

@@ -38,7 +38,7 @@ pub data Aim {
   // Whether it's where it should be for now. That's on its target, unless the leader is far away.
   is_at_goal: Bool = false,
 
-  // Whether it has covered its whole travel.
+  // Whether it has reached its target for the destination.
   is_done: Bool,
 
   // The part that it may keep, from 0 to 1, of any drive beyond what holds it in place.
@@ -165,6 +165,12 @@ pub fn Servo.release(edit self) {
   @accepted_error = 0.0
 }
 
+// Call this when the destination changes, since what held a motor at one says little of another.
+pub fn Servo.forget_hold(edit self) {
+  @hold = Hold.new()
+  @accepted_error = 0.0
+}
+
 fn Servo.limit(self, wanted: F64, aim: Aim) -> Drive {
   claim @may_have(result, aim)
   claim if aim.allowance == 1.0 {
@@ -192,8 +198,7 @@ pub fn Servo.halt(edit self) {
   @plain_drive = 0.0
   @load = @usual_load()
   @nudge.reset()
-  @hold = Hold.new()
-  @accepted_error = 0.0
+  @forget_hold()
 }
 
 pub spec fn Servo.is_at_rest(self) -> Bool {

@@ -4,7 +4,7 @@ import ./rules
 import ./track
 
 pub type Kind =
-  | motor  // It can be driven both ways, and has to be slowed down before its end.
+  | motor  // It can be driven both ways, and has to be slowed down before its destination.
   | job    // It can neither go back nor overrun its end, like a file that's being copied.
 
 pub data Mover {
@@ -37,7 +37,7 @@ pub data Settings {
   // takes to show in the readings.
   response: Duration = 100ms,
 
-  // How near to its end a mover has to be to have arrived, in its own units.
+  // How near to its target a mover has to be to have arrived, in its own units.
   tolerance: Int = 0,
 
   // How long all of the movers have to stay that near, so that none is only passing through.

@@ -37,8 +37,6 @@ pub fn Track.new(start: Int, travel: Int, span: Int) -> Track {
   Track { start, travel, span }
 }
 
-pub fn Track.end(self) -> Int { @start + @travel }
-
 // How far the mover goes for each unit that the leader does.
 pub fn Track.share(self) -> F64 {
   if @travel == 0 { 0.0 } else { F64(@travel.abs()) / F64(@span) }
@@ -59,9 +57,10 @@ pub fn Track.leeway(self, max_mismatch: Int) -> F64 {
 pub fn Track.target(self, leader: Int) -> Int {
   require 0 <= leader <= @span
 
-  claim rules.is_target(self, leader, result)
+  claim rules.is_target(self, leader, result) and @covered(result) == rules.due(self, leader)
 
   if @travel == 0 { return @start }
+  if leader == @span { return @start + @travel }  // This saves most steps a slow division.
   @start + Int(i128(@travel) * leader / @span)
 }
 

@@ -82,3 +82,18 @@ test "arriving goes by all of the steps since, and settling changes nothing else
     }
   }
 }
+
+test "a change of destination starts the wait again, even if it's changed back" {
+  settings = Settings { ..desk, settle: 100ms, beginning: 600 }
+  var group = Group.new([Mover { travel: 1000 }], settings)
+  group.send(600)
+  for ms in 0..=50 by 10 { _ = step_at(edit group, 1ms * ms, [600]) }
+  elsewhere = each(600, 700)
+  group.send(elsewhere)
+  group.send(600)
+
+  settled_at = if elsewhere == 600 { 100 } else { 160 }
+  for ms in 60..=200 by 10 {
+    expect (step_at(edit group, 1ms * ms, [600]).status == :arrived) == (ms >= settled_at)
+  }
+}

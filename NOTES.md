@@ -5,7 +5,7 @@
   taken not to, since it's to change nothing. So if the leader has begun to wait since the first pause,
   the second still leaves the destination where it is.
 - What should the others do if a job has overrun its target by more than the limit? They can't get to
-  theirs without a stop, so they wait near it, and the group doesn't arrive until it's sent further.
+  their exact targets without a stop, so they wait near it, and the group is `:moving` until it's sent on.
 
 ## What must always hold
 1. When the movers are further apart than I allowed, all of them stop in that same step, however

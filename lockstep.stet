@@ -575,7 +575,8 @@ fn Group.aim(
   }
 
   if spread is some(widest) and track.stretch(reading.position) is some(stretch) {
-    goal = @goal(widest)
+    front = @front_to_follow(widest)
+    goal = @goal(Spread { ..widest, front })
     if goal != @leader.place {
       gap = stretch.distance_to(goal)
       aim.error = track.units_to_close(gap) - unseen
@@ -583,7 +584,7 @@ fn Group.aim(
     }
 
     // It's drawn to the middle of the two extremes, and not to a mean, since the limit is on those.
-    behind_front = F64(stretch.distance_to(widest.front))
+    behind_front = F64(stretch.distance_to(front))
     ahead_of_rear = -stretch.distance_to(widest.rear)
     aim.error += (behind_front - F64(ahead_of_rear)) / 2.0 * track.share()
 
@@ -597,6 +598,21 @@ fn Group.aim(
   }
 
   aim
+}
+
+// A job can't come back, so one that has overrun the destination mustn't draw the others past it.
+// But if it's more than the limit past, leaving it there would only lead them into a stop.
+fn Group.front_to_follow(self, spread: Spread) -> i128 {
+  proved require spread.pair.ahead < @servos.size
+
+  has_overrun = @destination < spread.front <= i128(@destination) + @settings.max_mismatch
+  if has_overrun and @may_overrun(spread.pair.ahead) { @destination } else { spread.front }
+}
+
+fn Group.may_overrun(self, mover: Size) -> Bool {
+  proved require mover < @servos.size
+
+  @destination < @span and @servos[mover].kind == :job
 }
 
 // The place that the movers are drawn to. It's the leader's, unless they've all been moved far from
@@ -661,6 +677,7 @@ fn Group.find_out_of_place(self, readings: [Reading]) -> Size? {
 
   for mover, track in @tracks {
     lag = track.distance(readings[mover].position, track.target(@destination))
+    if lag < 0 and @may_overrun(mover) { continue }
     if lag.abs() > @settings.tolerance { return mover }
   }
 
@@ -687,10 +704,15 @@ pub spec fn Group.was_in_place(self) -> Bool {
   @stop_reason is none and @last_step?.in_place_since is not none
 }
 
-// Whether a mover at this position is near enough to its target for the destination.
+// Whether a mover at this position is near enough to its target for the destination. Short of the
+// span, so is a job that has overrun it.
 pub spec fn Group.is_there(self, mover: Int, position: Int) -> Bool {
-  0 <= mover < @tracks.size
-    and rules.is_near(@tracks[mover], position, @destination, @settings.tolerance)
+  if not (0 <= mover < @tracks.size) { return false }
+  track = @tracks[mover]
+  rules.is_near(track, position, @destination, @settings.tolerance)
+    or (@servos[mover].kind == :job
+      and @destination < @span
+      and rules.has_reached(track, position, @destination))
 }
 
 // Whether a mover that's at this position is a job, has moved since the step before, or is a motor

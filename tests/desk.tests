@@ -18,9 +18,9 @@ pub data Desk {
   time: Duration = 0s,
 }
 
-pub fn Desk.new(kind: Kind = :motor, beginning: Int = 0) -> Desk {
-  mover = Mover { travel: 1000, kind }
-  group = Group.new([mover, mover], Settings { ..usual, beginning })
+pub fn Desk.new(kinds: [Kind] = [:motor, :motor], beginning: Int = 0) -> Desk {
+  movers = kinds.map(kind => Mover { travel: 1000, kind })
+  group = Group.new(movers, Settings { ..usual, beginning })
   Desk { group, positions: [F64(beginning), F64(beginning)] }
 }
 

@@ -12,7 +12,7 @@ test "it eases in to a destination just as it does to the end of a travel that l
 }
 
 test "sent further, it keeps its pace" {
-  var desk = Desk.new(each(Kind.all))
+  var desk = Desk.new([each(Kind.all), :job])
   desk.group.send(700)
   expect desk.run_to(1500ms).pace == 380.0
   desk.group.send(1000)
@@ -20,7 +20,7 @@ test "sent further, it keeps its pace" {
 }
 
 test "sent on after a rest, it sets off gently" {
-  var desk = Desk.new(each(Kind.all))
+  var desk = Desk.new([each(Kind.all), :job])
   desk.group.send(300)
   expect desk.run_to(5s).leader == 300
   desk.group.send(1000)
@@ -36,7 +36,7 @@ test "the leader doesn't pass a destination that's too near to ease in to" {
 }
 
 test "a destination outside the span is refused, and changes nothing" {
-  var desk = Desk.new(each(Kind.all))
+  var desk = Desk.new([each(Kind.all), :job])
   _ = desk.run_to(1500ms)
   var twin = copy desk
   expect desk.group.send(each(-1, 1001, Int.min_value(), Int.max_value())) fails :bad_destination

@@ -17,3 +17,14 @@ test "a bound that's behind it doesn't pull it back" {
   leader.advance(1.0, -5)
   expect leader.place == 10
 }
+
+test "once it's turned, it goes back to a bound, and has none of a unit in hand" {
+  var leader = Leader.new(10)
+  leader.advance(0.75, 99)
+  leader.turn()
+  leader.advance(0.75, 0)
+  leader.advance(5.0, 99)
+  expect leader.place == 10
+  leader.advance(50.0, 4)
+  expect leader.place == 4
+}

@@ -37,13 +37,13 @@ pub data Command {
 
 pub type Status = moving | arrived | stopped(Stop)
 
-pub type SendError = bad_destination | cannot_go_back
+pub type SendError = bad_destination | job_cannot_go_back
 
 SendError is Shown {
   fn text(self) -> Text {
     match self {
       :bad_destination => "a destination has to be from 0 to the longest travel"
-      :cannot_go_back => "the group can't be sent back"
+      :job_cannot_go_back => "a group that has a job can't be sent back"
     }
   }
 }
@@ -85,6 +85,8 @@ pub type Group {
   // Only motors have to be slowed before the destination.
   needs_landing: Bool,
 
+  has_jobs: Bool,
+
   leader: Leader,
   planned_pace: F64 = 0.0,
   last_step: LastStep? = none,
@@ -94,7 +96,10 @@ pub type Group {
   last_interval: Duration = 0s,
 }
   claim @settings.max_mismatch >= 1
-  claim @servos.size == @tracks.size and @leader.place <= @destination <= @span
+  claim @servos.size == @tracks.size and @leader.place <= @span and 0 <= @destination <= @span
+  claim rules.leads(@leader.way, @leader.place, @destination)
+  claim @has_jobs == any servo in @servos { servo.kind == :job }
+  claim if @has_jobs { @leader.way == :out }
   claim every track in @tracks { track.span == @span }
   claim if @last_step is some(last) { last.readings.size == @tracks.size }
   claim if @was_in_place() {
@@ -102,15 +107,19 @@ pub type Group {
       and every servo in @servos { servo.kind == :job or servo.is_held() }
   }
 
-  // No call changes the plan or moves the leader back, and only `resume` ends a stop.
+  // No call changes the plan, or moves the leader away from the destination or past it. Only
+  // `resume` ends a stop.
   claim every pub method {
-    @has_plan_of(old self) and @leader.place >= (old self).leader.place
+    @has_plan_of(old self)
+      and rules.is_between(@leader.place, (old self).leader.place, (old self).destination)
   }
   claim every pub method except [resume] {
     if (old self).stop_reason is some(reason) { @stop_reason == reason }
   }
 
-  claim every pub method except [send] { @destination == (old self).destination }
+  claim every pub method except [send] {
+    @destination == (old self).destination and @leader.way == (old self).leader.way
+  }
 
   // However it was stopped, it has nothing left of its pace or its drives to lurch off with.
   claim every pub method except [learned] {
@@ -123,6 +132,9 @@ data LastStep {
   readings: List<Reading>,
   pace: F64,
 
+  // Whether the group has been sent the other way since.
+  has_turned: Bool = false,
+
   // The time of the step that brought the group into place, if it's in place at this destination.
   in_place_since: MonotonicTime?,
 }
@@ -134,6 +146,7 @@ pub fn Group.new(movers: [Mover], settings: Settings) -> Group fails SetupError 
       and result.stop_reason is none
       and result.last_step is none
       and result.leader.place == settings.beginning
+      and result.leader.way == :out
       and result.destination == result.span
       and rules.are_tracks_of(result.tracks, movers, result.span)
       and every at, mover in movers { result.servos[at].kind == mover.kind }
@@ -146,23 +159,26 @@ pub fn Group.new(movers: [Mover], settings: Settings) -> Group fails SetupError 
   tracks = movers.map(mover => Track.new(mover.start, mover.travel, span))
   servos = List.filled_by(movers.size, index => {
     mover = movers[index]
-    load = tracks[index].orient(mover.load)
+    load = tracks[index].orient(mover.load, :out)
     leeway = tracks[index].leeway(settings.max_mismatch)
     Servo.new(mover.guessed_strength(settings), load, mover.kind, leeway)
   })
 
   needs_landing = movers.any(mover => mover.kind == :motor and mover.travel != 0)
+  has_jobs = servos.any(servo => servo.kind == :job)
   leader = Leader.new(settings.beginning)
-  Group { settings, tracks, servos, span, destination: span, needs_landing, leader }
+  Group { settings, tracks, servos, span, destination: span, needs_landing, has_jobs, leader }
 }
 
 // Takes one reading for each mover, in order, and returns what they should all do until the next
 // step. Bad readings stop the group and don't fail the call, which would leave the movers running.
 pub fn Group.step(edit self, readings: [Reading], now: MonotonicTime) -> Step {
   spec before = old self
+  spec way = before.leader.way
 
   claim @has_plan_of(before) and result.commands.size == @tracks.size
-  claim before.leader.place <= result.leader == @leader.place
+  claim result.leader == @leader.place
+    and rules.is_between(result.leader, before.leader.place, @destination)
 
   // It stops whenever it should, and only for a true reason.
   claim result.status is :stopped(_)
@@ -195,7 +211,7 @@ pub fn Group.step(edit self, readings: [Reading], now: MonotonicTime) -> Step {
 
   // The leader waits for a mover that has full drive from this step, or had it from the last.
   claim every mover, command in result.commands {
-    rules.is_full(@tracks[mover], command.drive) == @has_full_drive(mover)
+    rules.is_full(@tracks[mover], command.drive, way) == @has_full_drive(mover)
   }
 
   claim every mover in 0..@tracks.size {
@@ -204,12 +220,13 @@ pub fn Group.step(edit self, readings: [Reading], now: MonotonicTime) -> Step {
     }
   }
 
-  // A stop forgets the drives, so the leader waits in the first step after one too.
-  claim if before.last_step is none { result.leader == before.leader.place }
+  // A stop forgets the drives, so the leader waits in the first step after one too. It also
+  // stands for a step when it's turned.
+  claim if before.last_step?.has_turned != false { result.leader == before.leader.place }
 
   // Full drive is only ever toward a mover's target, so none can hold the leader for good.
   claim every mover, command in result.commands {
-    if rules.is_full(@tracks[mover], command.drive) {
+    if rules.is_full(@tracks[mover], command.drive, way) {
       command.target is some(target)
         and mover < readings.size
         and if command.drive > 0.0 {
@@ -230,8 +247,8 @@ pub fn Group.step(edit self, readings: [Reading], now: MonotonicTime) -> Step {
   }
 
   claim every mover, command in result.commands {
-    if rules.is_forward(@tracks[mover], command.drive) {
-      rules.is_clear_of_limit(mover, @tracks, readings, @settings.max_mismatch)
+    if rules.is_forward(@tracks[mover], command.drive, way) {
+      rules.is_clear_of_limit(mover, @tracks, readings, @settings.max_mismatch, way)
     }
   }
 
@@ -250,10 +267,10 @@ pub fn Group.step(edit self, readings: [Reading], now: MonotonicTime) -> Step {
   }
 
   // The leader never advances to more than half of the limit ahead of any mover.
-  claim if result.leader > before.leader.place {
-    rules.is_on_leash(result.leader, @tracks, readings, @settings.max_mismatch)
+  claim if result.leader != before.leader.place {
+    rules.is_on_leash(result.leader, @tracks, readings, @settings.max_mismatch, way)
   } by {
-    safety.leash_from_rear(@tracks, readings, result.leader, @settings.max_mismatch)
+    safety.leash_from_rear(@tracks, readings, result.leader, @settings.max_mismatch, way)
   }
 
   // The targets are in step with the leader, and end exactly where they were asked to.
@@ -292,9 +309,7 @@ pub fn Group.step(edit self, readings: [Reading], now: MonotonicTime) -> Step {
     every mover in 0..@tracks.size { @is_steady(before, mover, readings[mover].position) }
   }
 
-  claim every mover, command in result.commands {
-    command.drive == @tracks[mover].orient(@servos[mover].drive)
-  }
+  claim every mover, command in result.commands { command.drive == @last_drive(mover) }
 
   // However arriving is defined, the user is never told of it while a motor strains.
   claim if result.status == :arrived {
@@ -307,19 +322,20 @@ pub fn Group.step(edit self, readings: [Reading], now: MonotonicTime) -> Step {
   if @stop_reason is some(reason) { return @halt(reason) }
 
   last_step = @last_step.take()
-  is_under_way = last_step is not none
+  is_under_way = last_step is some(last) and not last.has_turned
   elapsed = now - (last_step?.time else now)
   tick = Tick.new(elapsed, @settings.response, @last_interval)
   if elapsed > 0s { @last_interval = elapsed }
 
-  spread = safety.measure_spread(@tracks, readings)
+  spread = safety.measure_spread(@tracks, readings).map(widest => widest.along(@leader.way))
   was_at_full_drive = @find_at_full_drive()
   if last_step is some(last) { @observe(last.readings, readings, tick) }
   slowed_by = @plan_pace(readings, tick)
+  if not is_under_way { @planned_pace = 0.0 }
   @steer(readings, now, spread, tick)
 
   bound = @leader_bound(spread)
-  on_leash = if @leader.place >= bound { spread?.pair.behind } else { none }
+  on_leash = if @leader.place == bound { spread?.pair.behind } else { none }
   held_by = @find_at_full_drive() else was_at_full_drive else on_leash
   can_advance = is_under_way and held_by is none and @leader.place != @destination
   if can_advance { @leader.advance(@planned_pace * tick.elapsed, bound) }
@@ -352,21 +368,42 @@ pub fn Group.step(edit self, readings: [Reading], now: MonotonicTime) -> Step {
 
 // Gives the leader another destination, from 0 to the span. It doesn't end a stop.
 pub fn Group.send(edit self, destination: Int) fails SendError {
-  claim succeeds == ((old self).leader.place <= destination <= @span)
+  spec before = old self
+  spec is_outside = destination < 0 or destination > before.span
+  spec undoes_job = destination < before.leader.place
+    and any servo in before.servos { servo.kind == :job }
+
+  claim if is_outside {
+    fails :bad_destination
+  } else if undoes_job {
+    fails :job_cannot_go_back
+  } else {
+    succeeds
+  }
+
   claim if succeeds { @destination == destination }
-  claim if fails or destination == (old @destination) { identical(self, old self) }
-  claim @leader.place == (old self).leader.place
-  claim @was_in_place() == ((old self).was_in_place() and @destination == (old @destination))
+  claim if fails or destination == before.destination { identical(self, before) }
+  claim @leader.place == before.leader.place
+  claim if destination == @leader.place { @leader.way == before.leader.way }
+  claim @was_in_place() == (before.was_in_place() and @destination == before.destination)
+
+  // A turn halts the leader, and the next step still knows what drive each mover has had.
+  claim if @leader.way != before.leader.way {
+    @planned_pace == 0.0 and @last_step?.has_turned != false
+  }
+
+  claim every mover in 0..@tracks.size { @last_drive(mover) == before.last_drive(mover) }
 
   if not (0 <= destination <= @span) { fail :bad_destination }
-  if destination < @leader.place { fail :cannot_go_back }
+  if destination < @leader.place and @has_jobs { fail :job_cannot_go_back }
   if destination == @destination { return }
 
   // A pace is still planned for jobs while the leader rests, and it mustn't set off with that.
   if @leader.place == @destination and @last_step?.pace == 0.0 { @planned_pace = 0.0 }
-  @destination = destination
   if edit @last_step is some(last) { last.in_place_since = none }
   for edit servo in @servos { servo.forget_hold() }
+  if @leader.distance_to(destination) < 0 { @turn() }
+  @destination = destination
 }
 
 // Makes the steps from now on stop every mover. An earlier reason for stopping is kept.
@@ -392,8 +429,19 @@ pub fn Group.resume(edit self) {
 pub fn Group.learned(self) -> List<Learned> {
   List.filled_by(@tracks.size, mover => Learned {
     strength: @servos[mover].strength,
-    load: @tracks[mover].orient(@servos[mover].usual_load()),
+    load: @tracks[mover].orient(@servos[mover].usual_load(), @leader.way),
   })
+}
+
+// Halts the leader at once, since something may be trapped, and makes the other way forward.
+fn Group.turn(edit self) {
+  @destination = @leader.place
+  @leader.turn()
+  @planned_pace = 0.0
+  if edit @last_step is some(last) { last.has_turned = true }
+  for mover, track in @tracks {
+    if track.travel != 0 { @servos[mover].turn() }
+  }
 }
 
 fn Group.find_stop(self, readings: [Reading], now: MonotonicTime) -> Stop? {
@@ -408,7 +456,9 @@ fn Group.find_stop(self, readings: [Reading], now: MonotonicTime) -> Stop? {
   }
 
   if @last_step is some(last) and now < last.time { return :time_went_back }
-  safety.find_stop(@tracks, readings, now, @settings.max_mismatch, @settings.stale_after)
+  safety.find_stop(
+    @tracks, readings, now, @settings.max_mismatch, @settings.stale_after, @leader.way,
+  )
 }
 
 fn Group.halt(edit self, reason: Stop) -> Step {
@@ -452,7 +502,7 @@ fn Group.observe(edit self, last_readings: [Reading], readings: [Reading], tick:
   }
 
   for mover, track in @tracks {
-    moved = track.distance(last_readings[mover].position, readings[mover].position)
+    moved = track.distance(last_readings[mover].position, readings[mover].position, @leader.way)
     @servos[mover].observe(F64(moved), tick)
   }
 }
@@ -464,14 +514,15 @@ fn Group.plan_pace(edit self, readings: [Reading], tick: Tick) -> Size? {
   top_pace = @settings.top_pace
   var wanted = top_pace, slowed_by: Size? = none
   if @needs_landing {
-    wanted = pacing.cruise(top_pace, @destination - @leader.place, tick)
+    wanted = pacing.cruise(top_pace, @leader.distance_to(@destination), tick)
   }
 
   for mover, track in @tracks {
-    stretch = track.stretch(readings[mover].position) else continue
+    stretch = track.stretch_along(readings[mover].position, @leader.way) else continue
 
     // The first unit of lag doesn't count, since a mover is only ever led by being a unit behind.
-    leash_used = F64(stretch.distance_to(@leader.place) - 1) / F64(leash(@settings.max_mismatch))
+    leash_used =
+      F64(stretch.distance_to(@leader.progress()) - 1) / F64(leash(@settings.max_mismatch))
     fastest = @servos[mover].top_speed() / track.share()
     unloaded = @servos[mover].strength / track.share()
     bearable = pacing.bearable(top_pace, fastest, unloaded, leash_used)
@@ -488,8 +539,9 @@ fn Group.plan_pace(edit self, readings: [Reading], tick: Tick) -> Size? {
 fn Group.steer(edit self, readings: [Reading], now: MonotonicTime, spread: Spread?, tick: Tick) {
   proved require readings.size == @tracks.size and @last_step is none
   proved require if spread is some(widest) {
-    widest.pair.behind < @tracks.size
-      and every mover, track in @tracks { widest.holds(track, readings[mover].position) }
+    widest.pair.behind < @tracks.size and every mover, track in @tracks {
+      widest.holds(track, readings[mover].position, @leader.way)
+    }
   }
 
   claim identical(self, Group { ..old self, servos: @servos }) and @has_plan_of(old self)
@@ -519,7 +571,7 @@ fn Group.hold_motors(
 ) {
   proved require readings.size == @tracks.size and @last_step is none
   proved require if spread is some(widest) {
-    every mover, track in @tracks { widest.holds(track, readings[mover].position) }
+    every mover, track in @tracks { widest.holds(track, readings[mover].position, @leader.way) }
   }
 
   claim identical(self, Group { ..old self, servos: @servos }) and @has_plan_of(old self)
@@ -534,6 +586,7 @@ fn Group.hold_motors(
             readings[mover].position,
             spread,
             @settings.max_mismatch,
+            @leader.way,
           ))
     }
   }
@@ -555,29 +608,33 @@ fn Group.aim(
   pace: F64,
 ) -> Aim {
   proved require track.span == @span
-  proved require if spread is some(widest) { widest.holds(track, reading.position) }
+  proved require if spread is some(widest) { widest.holds(track, reading.position, @leader.way) }
 
-  claim result.lag == track.covered(track.target(@leader.place)) - track.covered(reading.position)
-  claim result.is_done == rules.has_reached(track, reading.position, @destination)
+  claim result.lag == rules.lag(track, reading.position, track.target(@leader.place), @leader.way)
+  claim if @leader.way == :out {
+    result.is_done == rules.has_reached(track, reading.position, @destination)
+  }
+
   claim result.is_near_limit
-    or safety.is_clear(track, reading.position, spread, @settings.max_mismatch)
+    or safety.is_clear(track, reading.position, spread, @settings.max_mismatch, @leader.way)
 
+  way = @leader.way
   speed = pace * track.share()
-  lag = track.distance(reading.position, track.target(@leader.place))
+  lag = track.distance(reading.position, track.target(@leader.place), way)
   unseen = speed * (now - reading.taken).float_seconds()
   var aim = Aim {
     speed,
     error: F64(lag) - unseen,
     lag,
     is_at_goal: lag == 0,
-    is_done: track.distance(reading.position, track.target(@destination)) <= 0,
+    is_done: track.distance(reading.position, track.target(@destination), way) <= 0,
     allowance: 1.0,
   }
 
-  if spread is some(widest) and track.stretch(reading.position) is some(stretch) {
+  if spread is some(widest) and track.stretch_along(reading.position, way) is some(stretch) {
     front = @front_to_follow(widest)
     goal = @goal(Spread { ..widest, front })
-    if goal != @leader.place {
+    if goal != @leader.progress() {
       gap = stretch.distance_to(goal)
       aim.error = track.units_to_close(gap) - unseen
       aim.is_at_goal = gap == 0
@@ -623,7 +680,7 @@ fn Group.goal(self, spread: Spread) -> i128 {
 
   reach = leash(@settings.max_mismatch)
   least = spread.rear - max(reach - spread.mismatch(), 0)
-  i128(@leader.place).clamp(least, spread.rear + reach)
+  @leader.progress().clamp(least, spread.rear + reach)
 }
 
 // A mover's drive fades to what holds it, as its lead on the slowest goes from half of the limit to
@@ -633,21 +690,26 @@ fn allowance(lead: F64) -> F64 { ((0.9 - lead) / 0.4).clamp(0.0, 1.0) }
 fn Group.command(self, mover: Size) -> Command {
   proved require mover < @tracks.size
 
-  claim rules.is_full(@tracks[mover], result.drive) == @has_full_drive(mover)
+  claim rules.is_full(@tracks[mover], result.drive, @leader.way) == @has_full_drive(mover)
 
   track = @tracks[mover]
-  Command { drive: track.orient(@servos[mover].drive), target: track.target(@leader.place) }
+  Command {
+    drive: track.orient(@servos[mover].drive, @leader.way),
+    target: track.target(@leader.place),
+  }
 }
 
 // The furthest that the leader may go, given where the slowest mover is.
 fn Group.leader_bound(self, spread: Spread?) -> Int {
-  claim result <= @destination
-  claim if spread is some(widest) {
-    result <= max(0, widest.rear + (@settings.max_mismatch + 1) / 2)
+  claim rules.is_between(result, @leader.place, @destination)
+  claim if spread is some(widest) and result != @leader.place {
+    @leader.way.along(result) <= widest.rear + (@settings.max_mismatch + 1) / 2
   }
 
   rear = spread?.rear else return @destination
-  Int((rear + leash(@settings.max_mismatch)).clamp(0, @destination))
+  way = @leader.way
+  furthest = rear + leash(@settings.max_mismatch)
+  Int(way.along(furthest.clamp(@leader.progress(), way.along(@destination))))
 }
 
 // A mover that has no travel lags whichever way it's off its place.
@@ -676,7 +738,7 @@ fn Group.find_out_of_place(self, readings: [Reading]) -> Size? {
   proved require readings.size == @tracks.size
 
   for mover, track in @tracks {
-    lag = track.distance(readings[mover].position, track.target(@destination))
+    lag = track.distance(readings[mover].position, track.target(@destination), @leader.way)
     if lag < 0 and @may_overrun(mover) { continue }
     if lag.abs() > @settings.tolerance { return mover }
   }
@@ -726,9 +788,14 @@ pub spec fn Group.is_steady(self, before: Group, mover: Int, position: Int) -> B
     or rules.is_no_harder(servo.drive, before.servos[mover].drive, servo.usual_load())
 }
 
+// The drive that a mover got in the last step, toward higher positions, or 0 after a stop.
+pub spec fn Group.last_drive(self, mover: Int) -> F64 {
+  if not (0 <= mover < min(@servos.size, @tracks.size)) { return 0.0 }
+  @tracks[mover].orient(@servos[mover].drive, @leader.way)
+}
+
 pub spec fn Group.has_full_drive(self, mover: Int) -> Bool {
-  0 <= mover < min(@servos.size, @tracks.size)
-    and rules.is_full(@tracks[mover], @tracks[mover].orient(@servos[mover].drive))
+  0 <= mover < @tracks.size and rules.is_full(@tracks[mover], @last_drive(mover), @leader.way)
 }
 
 // Whether the drive of a mover at this position is inside the limits that a step claims.
@@ -736,11 +803,11 @@ spec fn Group.is_steered(self, mover: Int, position: Int, spread: Spread?) -> Bo
   if not (0 <= mover < @tracks.size) { return false }
   track = @tracks[mover]
   drive = @servos[mover].drive
-  covered = track.covered(position)
-  lag = track.covered(track.target(@leader.place)) - covered
+  lag = rules.lag(track, position, track.target(@leader.place), @leader.way)
   (drive < 1.0 or lag > 0)
     and (drive > -1.0 or lag < 0)
-    and (drive <= 0.0 or safety.is_clear(track, position, spread, @settings.max_mismatch))
+    and (drive <= 0.0
+      or safety.is_clear(track, position, spread, @settings.max_mismatch, @leader.way))
     and if @servos[mover].kind == :job {
       drive == 0.0 or (drive > 0.0 and not rules.has_reached(track, position, @destination))
     }
@@ -749,5 +816,7 @@ spec fn Group.is_steered(self, mover: Int, position: Int, spread: Spread?) -> Bo
 pub spec fn Group.has_cause(self, reason: Stop, readings: [Reading], now: MonotonicTime) -> Bool {
   if @stop_reason is some(earlier) { return reason == earlier }
   if reason == :time_went_back { return @last_step is some(last) and now < last.time }
-  rules.is_true(reason, @tracks, readings, now, @settings.max_mismatch, @settings.stale_after)
+  rules.is_true(
+    reason, @tracks, readings, now, @settings.max_mismatch, @settings.stale_after, @leader.way,
+  )
 }

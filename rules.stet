@@ -4,6 +4,7 @@
 import ./safety { Pair, Reading, Stop }
 import ./setup { Mover, Settings }
 import ./track { Track }
+import ./way { Way }
 
 // Whether nothing in these readings calls for a stop.
 pub spec fn is_safe(
@@ -26,10 +27,14 @@ pub spec fn is_true(
   now: MonotonicTime,
   max_mismatch: Int,
   stale_after: Duration,
+  way: Way,
 ) -> Bool {
   if readings.size != tracks.size { return reason == :wrong_count }
   match reason {
-    :mismatch(pair) => are_apart(pair, tracks, readings, max_mismatch)
+    :mismatch(pair) => {
+      outward = if way == :out { pair } else { Pair { ahead: pair.behind, behind: pair.ahead } }
+      are_apart(outward, tracks, readings, max_mismatch)
+    }
     :drifted(at) => at < tracks.size and has_drifted(tracks[at], readings[at], max_mismatch)
     :stale(at) => at < tracks.size and not is_fresh(readings[at], now, stale_after)
     :wrong_count | :time_went_back | :requested => false
@@ -123,13 +128,32 @@ pub spec fn are_tracks_of(tracks: [Track], movers: [Mover], span: Int) -> Bool {
     }
 }
 
-// Whether this is full drive in the direction of travel, or either way if there's no travel.
-pub spec fn is_full(track: Track, drive: F64) -> Bool {
-  (track.travel >= 0 and drive >= 1.0) or (track.travel <= 0 and drive <= -1.0)
+// Whether going this way from one place leads to another, or stays there.
+pub spec fn leads(way: Way, from: Int, to: Int) -> Bool {
+  if way == :out { from <= to } else { from >= to }
 }
 
-pub spec fn is_forward(track: Track, drive: F64) -> Bool {
-  if track.travel < 0 { drive < 0.0 } else { drive > 0.0 }
+// Whether a place is one of two others, or between them.
+pub spec fn is_between(place: Int, a: Int, b: Int) -> Bool { min(a, b) <= place <= max(a, b) }
+
+// How a mover's position changes if the leader goes the whole span this way.
+spec fn travel_going(track: Track, way: Way) -> Int {
+  if way == :out { track.travel } else { -track.travel }
+}
+
+// How far a mover at this position has to go forward to be at another.
+pub spec fn lag(track: Track, position: Int, target: Int, way: Way) -> Int {
+  if travel_going(track, way) < 0 { position - target } else { target - position }
+}
+
+// Whether this is full forward drive, or full drive either way if there's no travel.
+pub spec fn is_full(track: Track, drive: F64, way: Way) -> Bool {
+  travel = travel_going(track, way)
+  (travel >= 0 and drive >= 1.0) or (travel <= 0 and drive <= -1.0)
+}
+
+pub spec fn is_forward(track: Track, drive: F64, way: Way) -> Bool {
+  if travel_going(track, way) < 0 { drive < 0.0 } else { drive > 0.0 }
 }
 
 // Whether a drive is the one before, or has gone from that toward the mover's load or toward 0.
@@ -140,7 +164,7 @@ pub spec fn is_no_harder(drive: F64, before: F64, load: F64) -> Bool {
 
 // A job is never driven back, and isn't driven at all once it's at its target for the destination.
 pub spec fn suits_job(track: Track, position: Int, drive: F64, destination: Int) -> Bool {
-  drive == 0.0 or (is_forward(track, drive) and not has_reached(track, position, destination))
+  drive == 0.0 or (is_forward(track, drive, :out) and not has_reached(track, position, destination))
 }
 
 // Whether a mover leads no other by more than nine tenths of the limit.
@@ -149,23 +173,37 @@ pub spec fn is_clear_of_limit(
   tracks: [Track],
   readings: [Reading],
   limit: Int,
+  way: Way,
 ) -> Bool {
   0 <= mover < tracks.size == readings.size and every other, track in tracks {
-    is_within(
-      tracks[mover],
-      readings[mover].position,
-      track,
-      readings[other].position,
-      9 * limit / 10,
-    )
+    at = readings[mover].position
+    other_at = readings[other].position
+    if way == :out {
+      is_within(tracks[mover], at, track, other_at, 9 * limit / 10)
+    } else {
+      is_within(track, other_at, tracks[mover], at, 9 * limit / 10)
+    }
   }
 }
 
 // Whether each mover, with one more unit, would be less than half of the limit behind the leader.
 // For the longest travel, that's just that it's no more than that behind. The half is rounded up.
-pub spec fn is_on_leash(leader: Int, tracks: [Track], readings: [Reading], limit: Int) -> Bool {
+// On the way back, no mover needs that unit.
+pub spec fn is_on_leash(
+  leader: Int,
+  tracks: [Track],
+  readings: [Reading],
+  limit: Int,
+  way: Way,
+) -> Bool {
+  half = (limit + 1) / 2
   readings.size == tracks.size and every at, track in tracks {
-    track.travel == 0 or is_short_of_next(leader - (limit + 1) / 2, track, readings[at].position)
+    track.travel == 0
+      or if way == :out {
+        is_short_of_next(leader - half, track, readings[at].position)
+      } else {
+        track.covered(readings[at].position) * track.span <= (leader + half) * track.length()
+      }
   }
 }
 

@@ -4,6 +4,7 @@ part proofs/safety
 
 import ./rules
 import ./track { Track, has_headroom }
+import ./way { Way }
 
 // A mover's measured position, and the time of the measurement itself. If it's stamped when it's
 // fetched from a cache, a sensor that has died will still look fresh.
@@ -19,6 +20,11 @@ pub type Stop =
   | requested
 
 pub data Pair { ahead: Size, behind: Size }
+
+// The one that's ahead on the way out is behind on the way back.
+fn Pair.along(self, way: Way) -> Pair {
+  if way == :out { self } else { Pair { ahead: @behind, behind: @ahead } }
+}
 
 Stop is Shown {
   fn text(self) -> Text {
@@ -44,7 +50,17 @@ pub fn Stop.culprit(self) -> Size? {
 
 // The two movers that are furthest apart, and the places of the leader that they stand for. Each
 // gets the benefit of its rounding, so the front may even be less than the rear.
-pub data Spread { pair: Pair, front: i128, rear: i128 } where has_headroom(rear)
+pub data Spread { pair: Pair, front: i128, rear: i128 }
+  where has_headroom(front) and has_headroom(rear)
+
+// The same spread, in places that grow going this way.
+pub fn Spread.along(self, way: Way) -> Spread {
+  if way == :out {
+    self
+  } else {
+    Spread { pair: @pair.along(way), front: -@rear, rear: -@front }
+  }
+}
 
 pub fn Spread.mismatch(self) -> Int {
   proved require @front <= @rear + Int.max_value()
@@ -52,7 +68,7 @@ pub fn Spread.mismatch(self) -> Int {
   if @front > @rear { Int(@front - @rear) } else { 0 }
 }
 
-// Returns none if no mover has a travel.
+// Returns the spread as it is on the way out, or none if no mover has a travel.
 pub fn measure_spread(tracks: [Track], readings: [Reading]) -> Spread? {
   require readings.size == tracks.size
 
@@ -89,15 +105,15 @@ pub fn measure_spread(tracks: [Track], readings: [Reading]) -> Spread? {
 
 // Whether a mover at this position is inside the spread, and the spread is no wider than a limit
 // could be.
-pub spec fn Spread.holds(self, track: Track, position: Int) -> Bool {
-  stretch = track.stretch(position) else return true
+pub spec fn Spread.holds(self, track: Track, position: Int, way: Way) -> Bool {
+  stretch = track.stretch_along(position, way) else return true
   stretch.first <= @front <= @rear + Int.max_value() and stretch.last >= @rear
 }
 
 // Whether a mover at this position leads the rear by no more than nine tenths of the limit.
-pub spec fn is_clear(track: Track, position: Int, spread: Spread?, limit: Int) -> Bool {
+pub spec fn is_clear(track: Track, position: Int, spread: Spread?, limit: Int, way: Way) -> Bool {
   widest = spread else return true
-  stretch = track.stretch(position) else return true
+  stretch = track.stretch_along(position, way) else return true
   stretch.first <= widest.rear + 9 * limit / 10
 }
 
@@ -164,6 +180,7 @@ pub fn find_stop(
   now: MonotonicTime,
   max_mismatch: Int,
   stale_after: Duration,
+  way: Way = :out,
 ) -> Stop? {
   claim if result is none {
     rules.is_safe(tracks, readings, now, max_mismatch, stale_after)
@@ -171,7 +188,7 @@ pub fn find_stop(
 
   claim if result is none { is_narrow(tracks, readings, max_mismatch) }
   claim if result is some(reason) {
-    rules.is_true(reason, tracks, readings, now, max_mismatch, stale_after)
+    rules.is_true(reason, tracks, readings, now, max_mismatch, stale_after, way)
   }
 
   if readings.size != tracks.size { return :wrong_count }
@@ -181,10 +198,12 @@ pub fn find_stop(
     return :stale(mover)
   }
 
-  if find_mismatch(tracks, readings, max_mismatch) is some(pair) { return :mismatch(pair) }
+  if find_mismatch(tracks, readings, max_mismatch) is some(pair) {
+    return :mismatch(pair.along(way))
+  }
 
   for mover, track in tracks {
-    drift = track.distance(track.start, readings[mover].position).abs()
+    drift = track.distance(track.start, readings[mover].position, way).abs()
     if track.travel == 0 and drift > max_mismatch { return :drifted(mover) }
   }
 

@@ -1,5 +1,5 @@
 // Works out how hard to drive one mover. Everything here is in the mover's own units, and is
-// positive in its direction of travel.
+// positive going forward.
 //
 // A mover is taken to go at strength * (drive - load). The load stands for weight, friction and
 // whatever else the strength doesn't explain.
@@ -199,6 +199,19 @@ pub fn Servo.halt(edit self) {
   @load = @usual_load()
   @nudge.reset()
   @forget_hold()
+}
+
+// Makes the other way forward. A mover's strength and friction differ that way, and a jam may have
+// spoiled what was learned of them, so it starts again from its guesses.
+pub fn Servo.turn(edit self) {
+  @drive = -@drive
+  @plain_drive = -@plain_drive
+  @given_load = -@given_load
+  @fit = Fit.new(@fit.guess, @given_load)
+  @strength = @fit.guess
+  @load = @usual_load()
+  @planned_speed = 0.0
+  @nudge.reset()
 }
 
 pub spec fn Servo.is_at_rest(self) -> Bool {

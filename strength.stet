@@ -32,7 +32,7 @@ const least_units = 4.0
 pub data Sample { drive: F64, moved: F64, planned_speed: F64 }
 
 pub type Fit {
-  guess: F64,
+  pub readonly guess: F64,
   pub readonly load: F64,
   effort: F64 = 1.0,
   load_variance: F64 = first_load_variance,

@@ -4,6 +4,7 @@
 // its way gives every mover a whole-number target, and no unit of any travel is skipped.
 
 import ./rules
+import ./way { Way }
 
 pub type Track { pub readonly start: Int, pub readonly travel: Int, pub readonly span: Int }
   where 0 <= span and -span <= travel <= span and fits(start, travel)
@@ -15,7 +16,7 @@ pub data Stretch { first: i128, last: i128 }
 
 // Whether any limit or place can be added to this, or taken from it, without overflow.
 pub fn has_headroom(place: i128) -> Bool {
-  i128.min_value() + Int.max_value() < place < i128.max_value() - Int.max_value()
+  Int.max_value() - i128.max_value() < place < i128.max_value() - Int.max_value()
 }
 
 // How far the stretch is short of a place, which is negative if it's beyond it.
@@ -64,28 +65,39 @@ pub fn Track.target(self, leader: Int) -> Int {
   @start + Int(i128(@travel) * leader / @span)
 }
 
-// Turns a drive toward higher positions into one in the direction of travel, or back again.
-pub fn Track.orient(self, drive: F64) -> F64 {
-  if @travel < 0 { -drive } else { drive }
+// Whether forward is toward lower positions. It never is for a mover that has no travel.
+fn Track.descends(self, way: Way) -> Bool {
+  if way == :out { @travel < 0 } else { @travel > 0 }
 }
 
-// How far it is from one position to another in the mover's direction of travel.
-pub fn Track.distance(self, from: Int, to: Int) -> i128 {
-  if @travel < 0 { i128(from) - to } else { i128(to) - from }
+// Turns a drive toward higher positions into a forward one, or back again.
+pub fn Track.orient(self, drive: F64, way: Way) -> F64 {
+  if @descends(way) { -drive } else { drive }
+}
+
+// How far forward it is from one position to another.
+pub fn Track.distance(self, from: Int, to: Int, way: Way) -> i128 {
+  if @descends(way) { i128(from) - to } else { i128(to) - from }
 }
 
 // A mover that has no travel has no progress to compare, so it has no stretch.
 pub fn Track.stretch(self, position: Int) -> Stretch? {
   claim (result is none) == (@travel == 0)
-  claim if result is some(stretch) { has_headroom(stretch.last) }
+  claim if result is some(stretch) { has_headroom(stretch.first) and has_headroom(stretch.last) }
   claim if result is some(stretch) {
     @is_first_place(stretch.first, @covered(position))
       and @is_first_place(stretch.last + 1, @covered(position) + 1)
   }
 
   if @travel == 0 { return none }
-  covered = @distance(@start, position)
+  covered = @distance(@start, position, :out)
   Stretch { first: @first_place(covered), last: @first_place(covered + 1) - 1 }
+}
+
+// The same stretch, in places that grow going this way.
+pub fn Track.stretch_along(self, position: Int, way: Way) -> Stretch? {
+  stretch = try @stretch(position)
+  if way == :out { stretch } else { Stretch { first: -stretch.last, last: -stretch.first } }
 }
 
 // The first place of the leader at which the target is this far from the start.

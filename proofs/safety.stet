@@ -23,11 +23,17 @@ proof fn narrow_gap(a: Track, at_a: Int, b: Track, at_b: Int, limit: Int) {
 }
 
 // A leader that's within half of the limit of the rear is within that of every mover.
-pub proof fn leash_from_rear(tracks: [Track], readings: [Reading], leader: Int, limit: Int) {
+pub proof fn leash_from_rear(
+  tracks: [Track],
+  readings: [Reading],
+  leader: Int,
+  limit: Int,
+  way: Way,
+) {
   claim if readings.size == tracks.size {
-    rules.is_on_leash(leader, tracks, readings, limit)
+    rules.is_on_leash(leader, tracks, readings, limit, way)
       or (measure_spread(tracks, readings) is some(spread)
-        and leader > spread.rear + (limit + 1) / 2)
+        and way.along(leader) > spread.along(way).rear + (limit + 1) / 2)
   }
 }
 

@@ -7,7 +7,7 @@ test "jobs can be sent on, but not back" {
   var desk = Desk.new([:job, :job])
   expect desk.run_to(1500ms).leader == 381
   var twin = copy desk
-  expect desk.group.send(380) fails :cannot_go_back
+  expect desk.group.send(380) fails :job_cannot_go_back
   expect desk.group.destination == 1000 and desk.tick() == twin.tick()
 
   desk.group.send(600)

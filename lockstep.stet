@@ -401,7 +401,7 @@ pub fn Group.send(edit self, destination: Int) fails SendError {
   // A pace is still planned for jobs while the leader rests, and it mustn't set off with that.
   if @leader.place == @destination and @last_step?.pace == 0.0 { @planned_pace = 0.0 }
   if edit @last_step is some(last) { last.in_place_since = none }
-  for edit servo in @servos { servo.forget_hold() }
+  for edit servo in @servos { servo.redirect() }
   if @leader.distance_to(destination) < 0 { @turn() }
   @destination = destination
 }
@@ -629,6 +629,7 @@ fn Group.aim(
     is_at_goal: lag == 0,
     is_done: track.distance(reading.position, track.target(@destination), way) <= 0,
     allowance: 1.0,
+    is_led_home: @leader.place == @destination,
   }
 
   if spread is some(widest) and track.stretch_along(reading.position, way) is some(stretch) {

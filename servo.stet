@@ -46,7 +46,17 @@ pub data Aim {
 
   // Whether it's so far ahead that it mustn't have any forward drive.
   is_near_limit: Bool = false,
+
+  // Whether the leader is at the destination.
+  is_led_home: Bool = false,
 }
+
+// A motor that lagged before a turn is ahead after it. What it's drawn back toward may be the very
+// obstacle that it should leave, so its drive isn't built up while the leader is catching up.
+type HeadStart =
+  | gone
+  | kept
+  | given_up  // The leader went no further, so it has to get back to its target after all.
 
 pub type Servo {
   pub readonly drive: Drive = 0.0,
@@ -63,6 +73,7 @@ pub type Servo {
   fit: Fit,
   nudge: Nudge,
   pub readonly hold: Hold,
+  head_start: HeadStart = :gone,
 
   // The error with which it was last eased off. It's left to rest there while it's held.
   accepted_error: F64 = 0.0,
@@ -97,7 +108,7 @@ pub fn Servo.observe(edit self, moved: F64, group_tick: Tick) {
 
   tick = group_tick.for_mover(@strength)
   unexplained = @plain_drive * tick.elapsed - moved / @strength
-  @load = tick.average(@load, unexplained, load_memory)
+  if moved != 0.0 or @head_start != :kept { @load = tick.average(@load, unexplained, load_memory) }
   if moved != 0.0 {
     @nudge.reset()
     @load += @hold.observe(moved, drive_per_unit: 1.0 / (@strength * tick.response))
@@ -117,13 +128,16 @@ pub fn Servo.steer(edit self, aim: Aim, group_tick: Tick) {
   claim @kind == old @kind and identical(@hold, old @hold) and @may_have(@drive, aim)
 
   tick = group_tick.for_mover(@strength)
+  if aim.lag >= 0 { @head_start = :gone }
+  if aim.is_led_home and @head_start == :kept { @head_start = :given_up }
+
   @planned_speed = aim.speed
   speed = aim.speed + tick.correction(aim.error)
   wanted = @load + speed / @strength
   @plain_drive = @limit(wanted, aim)
 
   // A mover whose drive is being limited isn't stuck, and a nudge would only build up unseen.
-  if not aim.is_at_goal and @plain_drive == wanted {
+  if not aim.is_at_goal and @plain_drive == wanted and @head_start != :kept {
     @nudge.grow(speed, @strength, tick)
   } else {
     @nudge.reset()
@@ -165,8 +179,16 @@ pub fn Servo.release(edit self) {
   @accepted_error = 0.0
 }
 
-// Call this when the destination changes, since what held a motor at one says little of another.
-pub fn Servo.forget_hold(edit self) {
+// Call this when the destination changes. What it took to stay at one says little of another.
+pub fn Servo.redirect(edit self) {
+  @forget_hold()
+  if @head_start == :given_up {
+    @head_start = :kept
+    @load = @usual_load()
+  }
+}
+
+fn Servo.forget_hold(edit self) {
   @hold = Hold.new()
   @accepted_error = 0.0
 }
@@ -212,6 +234,7 @@ pub fn Servo.turn(edit self) {
   @load = @usual_load()
   @planned_speed = 0.0
   @nudge.reset()
+  @head_start = :kept
 }
 
 pub spec fn Servo.is_at_rest(self) -> Bool {

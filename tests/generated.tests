@@ -170,6 +170,27 @@ test "movers that are together arrive, wherever a stop has left them" (
   expect rig.run_for(10m).status == :arrived
 }
 
+test "motors back away from an obstacle, in one go or after a short try" (
+  seed: u64,
+  are_late: Bool,
+  has_short_travels: Bool,
+  tries_first: Bool,
+) {
+  var rig =
+    draw_rig(seed, :motors, are_late, if has_short_travels { :any_length } else { :similar })
+  _ = rig.run_for(10ms * rig.rng.below(300))
+  blocked = rig.rng.below(rig.motors.size)
+  rig.motors[blocked].end_stop = rig.motors[blocked].position
+  leader = rig.hold_for(10ms * rig.rng.below(400)).leader
+  if tries_first {
+    rig.group.send(max(leader - 1, 0))
+    _ = rig.hold_for(2s)
+  }
+
+  rig.group.send(0)
+  expect rig.run_for(10m).status == :arrived
+}
+
 type Tolerance = Int where 2 <= it <= 40
 
 test "a motor that meets an end stop is eased off, and the jobs still finish" (

@@ -99,6 +99,11 @@ test "going back is just like going out from the other end" (
   var out = Group.new(reversed, settings)
 
   var now = MonotonicTime.distant_past(), aims = travels
+
+  // A motor that's ahead just after a turn has a rule of its own, so they begin on their targets.
+  on_targets = aims.map(position => Reading { position, taken: now })
+  expect back.step(on_targets, now).commands == out.step(on_targets, now).commands
+
   for offset in offsets {
     for count in 0..60 {
       now += 10ms
@@ -114,4 +119,20 @@ test "going back is just like going out from the other end" (
       out.resume()
     }
   }
+}
+
+test "a motor isn't pushed hard into an obstacle that the group is backing away from" {
+  var desk = Desk { ..Desk.new(), ceiling: 500.0 }
+  _ = desk.run_to(5s)
+  if each(false, true) {
+    // This leaves its target beyond the obstacle, so it's a jam again.
+    desk.group.send(520)
+    expect desk.run_to(8s).commands[0].drive == 1.0
+  }
+
+  if each(false, true) { desk.group.stop() }
+  desk.group.send(0)
+  desk.group.resume()
+  for _ in 0..50 { expect desk.tick().commands[0].drive < 0.3 }
+  _ = desk.arrive(6s)
 }

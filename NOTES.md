@@ -49,6 +49,8 @@
   next unit, so one with coarse units waits for the others before it takes another.
 - A jam isn't a stop. The group waits for as long as it lasts, and the jammed mover stays at full
   drive. It's for the user to give up, by watching `pace` and `holding_back`. A pause doesn't end a jam.
+- At a turn, each motor that has a travel goes back to its guessed strength. It keeps as much of its
+  learned load as both its present drive and the last ten or so response times of moving bear out.
 - A motor that lagged before a turn is ahead after it. It's corrected, but if it can't move, its drive
   isn't built up until the leader has caught up with it or is at the destination.
 - A group's first step only gives each mover its `load`, since it can't know how long a correction

@@ -223,13 +223,17 @@ pub fn Servo.halt(edit self) {
   @forget_hold()
 }
 
-// Makes the other way forward. A mover's strength and friction differ that way, and a jam may have
-// spoiled what was learned of them, so it starts again from its guesses.
+// Makes the other way forward. A mover's strength may differ that way, and a jam may have spoiled
+// what was learned of it, so it's learned afresh.
 pub fn Servo.turn(edit self) {
+  // With only its given load, a heavy column would drop. But its present load may be a jam, and its
+  // lasting one may have been lifted off, so it keeps only as much as both of them show.
+  kept_load = @fit.lasting_load.clamp(min(@given_load, @load), max(@given_load, @load))
+
   @drive = -@drive
   @plain_drive = -@plain_drive
   @given_load = -@given_load
-  @fit = Fit.new(@fit.guess, @given_load)
+  @fit = Fit.new(@fit.guess, -kept_load)
   @strength = @fit.guess
   @load = @usual_load()
   @planned_speed = 0.0

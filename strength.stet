@@ -25,6 +25,9 @@ const drive_noise = 0.03
 // readings.
 const smoothing = 2.0
 
+// In response times. A jam is learned as load for one or two before it's recognized.
+const long_memory = 10.0
+
 // If a mover covers fewer units than this in a response time, its speed is mostly rounding.
 const least_units = 4.0
 
@@ -34,6 +37,10 @@ pub data Sample { drive: F64, moved: F64, planned_speed: F64 }
 pub type Fit {
   pub readonly guess: F64,
   pub readonly load: F64,
+
+  // A slow average of the load, which the start of a jam hardly changes.
+  pub readonly lasting_load: F64,
+
   effort: F64 = 1.0,
   load_variance: F64 = first_load_variance,
   effort_variance: F64 = first_effort_variance,
@@ -48,7 +55,7 @@ pub type Fit {
   filled: F64 = 0.0,
 }
 
-pub fn Fit.new(guess: F64, load: F64) -> Fit { Fit { guess, load } }
+pub fn Fit.new(guess: F64, load: F64) -> Fit { Fit { guess, load, lasting_load: load } }
 
 // The speed that each unit of drive adds.
 pub fn Fit.strength(self) -> F64 { @guess / @effort }
@@ -68,6 +75,7 @@ pub fn Fit.add(edit self, sample: Sample, tick: Tick) {
   surprise = @drive - @load * @filled - @effort * speed
   @forget(weight, surprise)
   @correct(weight, surprise, speed)
+  @lasting_load = tick.average(@lasting_load, @load * tick.elapsed, long_memory)
 }
 
 // A surprise is put down mostly to a change of load. When a load is added the speed falls as the

@@ -191,6 +191,34 @@ test "motors back away from an obstacle, in one go or after a short try" (
   expect rig.run_for(10m).status == :arrived
 }
 
+test "motors arrive, however they've been sent up and down and jammed" (
+  seed: u64,
+  are_late: Bool,
+  has_short_travels: Bool,
+) {
+  travels: Travels = if has_short_travels { :any_length } else { :similar }
+  var rig = draw_rig(seed, :motors, are_late, travels, tolerance: 1)
+  var is_going_out = true
+  for _ in 0..6 {
+    // A jam is freed just as the group is sent on. A strong motor with a short travel would leap if
+    // it kept its drive, which README.md warns of, so one of those only jams before a turn.
+    turns = rig.rng.below(3) > 0
+    jammed = if turns { rig.rng.below(rig.motors.size) } else { 0 }
+    _ = rig.hold_for(10ms * rig.rng.below(400))
+    rig.motors[jammed].is_jammed = rig.rng.below(2) == 0
+    leader = rig.hold_for(10ms * rig.rng.below(300)).leader
+    rig.motors[jammed].is_jammed = false
+
+    if turns { is_going_out = not is_going_out }
+    room = if is_going_out { rig.group.span - leader } else { leader }
+    if room == 0 { break }
+    distance = 1 + rig.rng.below(room)
+    rig.group.send(if is_going_out { leader + distance } else { leader - distance })
+  }
+
+  expect rig.run_for(10m).status == :arrived
+}
+
 type Tolerance = Int where 2 <= it <= 40
 
 test "a motor that meets an end stop is eased off, and the jobs still finish" (

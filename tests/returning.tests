@@ -136,3 +136,35 @@ test "a motor isn't pushed hard into an obstacle that the group is backing away 
   for _ in 0..50 { expect desk.tick().commands[0].drive < 0.3 }
   _ = desk.arrive(6s)
 }
+
+test "a desk that would sink isn't dropped when it's turned" {
+  var desk = Desk { ..Desk.new(), weight: 0.3 }
+  _ = desk.arrive(8s)
+  for preset in [100, 900] {
+    desk.group.send(preset)
+    for _ in 0..100 {
+      readings = desk.readings()
+      step = desk.tick()
+      expect readings.all(reading => (reading - step.leader).abs() <= 10)
+    }
+
+    _ = desk.arrive(8s)
+  }
+}
+
+test "a load that has been lifted off isn't pushed against after a turn" {
+  var desk = Desk { ..Desk.new(), weight: 0.4 }
+  _ = desk.arrive(10s)
+  desk.weight = 0.0
+  _ = desk.run_to(20s)
+  desk.group.send(0)
+  expect desk.tick().commands.all(command => command.drive < 0.1)
+}
+
+test "a jam isn't taken for a load after a turn, and the strength is learned afresh" {
+  var desk = Desk { ..Desk.new(), ceiling: 500.0 }
+  _ = desk.run_to(each(1900ms, 2s, 5s))
+  desk.group.send(0)
+  learned = desk.group.learned()[0]
+  expect learned.load.abs() < 0.1 and learned.strength == 4.0 * usual.top_pace
+}

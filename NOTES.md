@@ -35,6 +35,7 @@
 - A pause moves the destination to the nearest place that the leader can ease in to, and never further
   than it was. That's the leader's own place if it's waiting, if it has been stopped or turned since the
   last step, or if no motor has a travel. A second pause, with no sending or stop in between, does nothing.
+  A single late step doesn't lengthen the response that a pause goes by.
 - A mismatch is the difference in progress from the starts that were first given, counted in units of the
   longest travel. A shorter mover gets the benefit of its own rounding, or one of its units could pass
   the limit by itself.

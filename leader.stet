@@ -29,13 +29,19 @@ pub fn Leader.distance_to(self, place: Int) -> Int {
   if @way == :out { place - @place } else { @place - place }
 }
 
+pub fn Leader.place_ahead(self, distance: Int) -> Int {
+  proved require 0 <= distance <= if @way == :out { Int.max_value() - @place } else { @place }
+
+  if @way == :out { @place + distance } else { @place - distance }
+}
+
 // Moves forward by this distance, but not past the bound. It never moves back.
 pub fn Leader.advance(edit self, distance: F64, bound: Int) {
   room = @distance_to(max(bound, 0))
   if room <= 0 { return }
   ahead = @fraction + distance
   whole = ahead.to_int_clamped(0, room)
-  @place += if @way == :out { whole } else { -whole }
+  @place = @place_ahead(whole)
   @fraction = if whole < room { ahead - F64(whole) } else { 0.0 }
 }
 

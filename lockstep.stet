@@ -92,8 +92,15 @@ pub type Group {
   last_step: LastStep? = none,
   stop_reason: Stop? = none,
 
+  // Whether it has been paused since it was last stopped or sent elsewhere.
+  is_paused: Bool = false,
+
   // The latest time between two steps that wasn't 0. It's kept through a stop.
   last_interval: Duration = 0s,
+
+  // The shorter of the last two of those. A pause goes by this, or after one late step it could let
+  // the leader go all the way to its old destination.
+  usual_interval: Duration = 0s,
 }
   claim @settings.max_mismatch >= 1
   claim @servos.size == @tracks.size and @leader.place <= @span and 0 <= @destination <= @span
@@ -117,13 +124,18 @@ pub type Group {
     if (old self).stop_reason is some(reason) { @stop_reason == reason }
   }
 
-  claim every pub method except [send] {
+  claim every pub method except [send, pause] {
     @destination == (old self).destination and @leader.way == (old self).leader.way
   }
 
   // However it was stopped, it has nothing left of its pace or its drives to lurch off with.
   claim every pub method except [learned] {
     if @stop_reason is not none { @is_at_rest() }
+  }
+
+  // A pause that came before a stop doesn't keep a later one from working.
+  claim every pub method except [learned, resume] {
+    if @stop_reason is not none and @is_paused { @destination == @leader.place }
   }
 
 // Resuming forgets all of this, so any stop starts the wait to settle again.
@@ -177,6 +189,10 @@ pub fn Group.step(edit self, readings: [Reading], now: MonotonicTime) -> Step {
   spec way = before.leader.way
 
   claim @has_plan_of(before) and result.commands.size == @tracks.size
+  claim if result.status is not :stopped(_) {
+    @is_paused == before.is_paused and @is_standing() == (result.pace == 0.0)
+  }
+
   claim result.leader == @leader.place
     and rules.is_between(result.leader, before.leader.place, @destination)
 
@@ -325,7 +341,10 @@ pub fn Group.step(edit self, readings: [Reading], now: MonotonicTime) -> Step {
   is_under_way = last_step is some(last) and not last.has_turned
   elapsed = now - (last_step?.time else now)
   tick = Tick.new(elapsed, @settings.response, @last_interval)
-  if elapsed > 0s { @last_interval = elapsed }
+  if elapsed > 0s {
+    @usual_interval = min(elapsed, @last_interval)
+    @last_interval = elapsed
+  }
 
   spread = safety.measure_spread(@tracks, readings).map(widest => widest.along(@leader.way))
   was_at_full_drive = @find_at_full_drive()
@@ -382,6 +401,7 @@ pub fn Group.send(edit self, destination: Int) fails SendError {
   }
 
   claim if succeeds { @destination == destination }
+  claim if @destination != before.destination { not @is_paused }
   claim if fails or destination == before.destination { identical(self, before) }
   claim @leader.place == before.leader.place
   claim if destination == @leader.place { @leader.way == before.leader.way }
@@ -396,14 +416,24 @@ pub fn Group.send(edit self, destination: Int) fails SendError {
 
   if not (0 <= destination <= @span) { fail :bad_destination }
   if destination < @leader.place and @has_jobs { fail :job_cannot_go_back }
-  if destination == @destination { return }
+  @redirect(destination)
+}
 
-  // A pace is still planned for jobs while the leader rests, and it mustn't set off with that.
-  if @leader.place == @destination and @last_step?.pace == 0.0 { @planned_pace = 0.0 }
-  if edit @last_step is some(last) { last.in_place_since = none }
-  for edit servo in @servos { servo.redirect() }
-  if @leader.distance_to(destination) < 0 { @turn() }
-  @destination = destination
+// Brings the destination in to the nearest place that the leader can ease in to. It ends neither a
+// stop nor a jam.
+pub fn Group.pause(edit self) {
+  spec before = old self
+
+  claim @leader.place == before.leader.place and @leader.way == before.leader.way
+  claim rules.is_between(@destination, @leader.place, before.destination)
+  claim @was_in_place() == before.was_in_place()
+  claim every mover in 0..@tracks.size { @last_drive(mover) == before.last_drive(mover) }
+  claim @is_paused and if before.is_paused { identical(self, before) }
+  claim if not before.is_paused and before.is_standing() { @destination == @leader.place }
+
+  if @is_paused { return }
+  @redirect(@leader.place_ahead(@easing_distance()))
+  @is_paused = true
 }
 
 // Makes the steps from now on stop every mover. An earlier reason for stopping is kept.
@@ -431,6 +461,34 @@ pub fn Group.learned(self) -> List<Learned> {
     strength: @servos[mover].strength,
     load: @tracks[mover].orient(@servos[mover].usual_load(), @leader.way),
   })
+}
+
+// How much further the leader has to go to ease in, short of its present destination.
+fn Group.easing_distance(self) -> Int {
+  claim 0 <= result <= @leader.distance_to(@destination)
+  claim if @is_standing() { result == 0 }
+
+  last = @last_step else return 0
+  is_moving = @stop_reason is none and not last.has_turned and last.pace > 0.0
+  if not (is_moving and @needs_landing) { return 0 }
+
+  tick = Tick.new(@usual_interval, @settings.response)
+  distance = pacing.easing_distance(last.pace, @settings.top_pace, tick)
+  distance.to_int_clamped(0, @leader.distance_to(@destination))
+}
+
+fn Group.redirect(edit self, destination: Int) {
+  proved require 0 <= destination <= @span and if @has_jobs { destination >= @leader.place }
+
+  if destination == @destination { return }
+
+  // A pace is still planned for jobs while the leader rests, and it mustn't set off with that.
+  if @leader.place == @destination and @last_step?.pace == 0.0 { @planned_pace = 0.0 }
+  if edit @last_step is some(last) { last.in_place_since = none }
+  for edit servo in @servos { servo.redirect() }
+  if @leader.distance_to(destination) < 0 { @turn() }
+  @destination = destination
+  @is_paused = false
 }
 
 // Halts the leader at once, since something may be trapped, and makes the other way forward.
@@ -464,7 +522,7 @@ fn Group.find_stop(self, readings: [Reading], now: MonotonicTime) -> Stop? {
 fn Group.halt(edit self, reason: Stop) -> Step {
   proved require @stop_reason is not none
 
-  claim identical(self, Group { ..old self, servos: @servos, planned_pace: 0.0 })
+  claim identical(self, Group { ..old self, servos: @servos, planned_pace: 0.0, is_paused: false })
   claim @has_plan_of(old self) and @is_at_rest()
   claim result.status == :stopped(reason) and result.pace == 0.0 and result.leader == @leader.place
   claim result.commands.size == @tracks.size and result.mismatch is none
@@ -485,11 +543,12 @@ fn Group.halt(edit self, reason: Stop) -> Step {
 fn Group.come_to_rest(edit self) {
   proved require @stop_reason is not none
 
-  claim identical(self, Group { ..old self, servos: @servos, planned_pace: 0.0 })
+  claim identical(self, Group { ..old self, servos: @servos, planned_pace: 0.0, is_paused: false })
   claim @has_plan_of(old self) and @is_at_rest()
 
   for edit servo in @servos { servo.halt() }
   @planned_pace = 0.0
+  @is_paused = false
 }
 
 fn Group.observe(edit self, last_readings: [Reading], readings: [Reading], tick: Tick) {
@@ -765,6 +824,13 @@ pub spec fn Group.is_at_rest(self) -> Bool {
 // Whether it was in place in its last step, and hasn't been stopped or sent elsewhere since.
 pub spec fn Group.was_in_place(self) -> Bool {
   @stop_reason is none and @last_step?.in_place_since is not none
+}
+
+// Whether the leader waited in the last step, or has been stopped or turned since, or has yet to
+// go.
+pub spec fn Group.is_standing(self) -> Bool {
+  last = @last_step else return true
+  @stop_reason is not none or last.has_turned or last.pace == 0.0
 }
 
 // Whether a mover at this position is near enough to its target for the destination. Short of the

@@ -25,6 +25,16 @@ pub fn cruise(top_pace: F64, remaining: Int, tick: Tick) -> F64 {
   min(top_pace, min(braking, approach))
 }
 
+// The least that has to remain for `cruise` to allow this pace. It's no more than the pace covers
+// in five response times.
+pub fn easing_distance(pace: F64, top_pace: F64, tick: Tick) -> F64 {
+  braking = pace * pace / (2.0 * acceleration(top_pace, tick))
+  approach = (pace * tick.response - 2.0) * landing
+
+  // A float's rounding mustn't add a unit to a distance that's whole.
+  (max(braking, approach) * (1.0 - 1e-12)).ceil()
+}
+
 // The pace that a mover can keep up with, given the fastest that it's thought to be able to go,
 // with its load and without, and the part of the leash that it has fallen behind by. The second
 // half of the leash slows it to 0.

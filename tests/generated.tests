@@ -219,6 +219,27 @@ test "motors arrive, however they've been sent up and down and jammed" (
   expect rig.run_for(10m).status == :arrived
 }
 
+test "motors and jobs arrive at each place that they're sent on to or paused at" (
+  seed: u64,
+  kinds: Kinds,
+  are_late: Bool,
+  has_short_travels: Bool,
+) {
+  travels: Travels = if has_short_travels { :any_length } else { :similar }
+  var rig = draw_rig(seed, kinds, are_late, travels, tolerance: 1), leader = 0
+  for _ in 0..4 {
+    rig.group.send(leader + rig.rng.below(rig.group.span - leader + 1))
+    if rig.rng.below(2) == 0 {
+      _ = rig.hold_for(10ms * rig.rng.below(200))
+      rig.group.pause()
+    }
+
+    step = rig.run_for(10m)
+    leader = step.leader
+    expect step.status == :arrived and leader == rig.group.destination
+  }
+}
+
 type Tolerance = Int where 2 <= it <= 40
 
 test "a motor that meets an end stop is eased off, and the jobs still finish" (
@@ -321,7 +342,7 @@ table Wait | value: Duration {
 }
 
 data WildMover { start: Int, travel: Int, kind: Kind, strength: Speed }
-data WildStep { wait: Wait, positions: [Int?; 3], resumes: Bool }
+data WildStep { wait: Wait, positions: [Int?; 3], resumes: Bool, sent_to: Int?, pauses: Bool }
 
 // Where a position is none, the mover is on its last target, so that some runs get a long way.
 test "no setup or reading makes a step panic or give a number that isn't finite" (
@@ -347,6 +368,11 @@ test "no setup or reading makes a step panic or give a number that isn't finite"
   var now = MonotonicTime.distant_past(), targets = movers.map(mover => mover.start)
   for wild in steps {
     if wild.resumes { group.resume() }
+    if wild.sent_to is some(place) {
+      group.send(place) catch _ {}
+    }
+
+    if wild.pauses { group.pause() }
     for _ in 0..20 {
       now += wild.wait.value
       readings = List.filled_by(3, index => {

@@ -102,7 +102,7 @@ pub type Group {
   // the leader go all the way to its old destination.
   usual_interval: Duration = 0s,
 }
-  claim @settings.max_mismatch >= 1
+  claim @settings.max_mismatch >= 1 and @settings.tolerance >= 0
   claim @servos.size == @tracks.size and @leader.place <= @span and 0 <= @destination <= @span
   claim rules.leads(@leader.way, @leader.place, @destination)
   claim @has_jobs == any servo in @servos { servo.kind == :job }
@@ -128,14 +128,10 @@ pub type Group {
     @destination == (old self).destination and @leader.way == (old self).leader.way
   }
 
-  // However it was stopped, it has nothing left of its pace or its drives to lurch off with.
-  claim every pub method except [learned] {
-    if @stop_reason is not none { @is_at_rest() }
-  }
-
-  // A pause that came before a stop doesn't keep a later one from working.
-  claim every pub method except [learned, resume] {
-    if @stop_reason is not none and @is_paused { @destination == @leader.place }
+  // However it was stopped, it has nothing left of its pace or its drives to lurch off with, and no
+  // pause from before the stop keeps another from working.
+  claim if @stop_reason is not none {
+    @is_at_rest() and if @is_paused { @destination == @leader.place }
   }
 
 // Resuming forgets all of this, so any stop starts the wait to settle again.
@@ -334,8 +330,7 @@ pub fn Group.step(edit self, readings: [Reading], now: MonotonicTime) -> Step {
     }
   }
 
-  if @stop_reason is none { @stop_reason = @find_stop(readings, now) }
-  if @stop_reason is some(reason) { return @halt(reason) }
+  if (@stop_reason else @find_stop(readings, now)) is some(reason) { return @halt(reason) }
 
   last_step = @last_step.take()
   is_under_way = last_step is some(last) and not last.has_turned
@@ -346,7 +341,7 @@ pub fn Group.step(edit self, readings: [Reading], now: MonotonicTime) -> Step {
     @last_interval = elapsed
   }
 
-  spread = safety.measure_spread(@tracks, readings).map(widest => widest.along(@leader.way))
+  spread = safety.measure_along(@tracks, readings, @leader.way)
   was_at_full_drive = @find_at_full_drive()
   if last_step is some(last) { @observe(last.readings, readings, tick) }
   slowed_by = @plan_pace(readings, tick)
@@ -441,8 +436,7 @@ pub fn Group.stop(edit self) {
   claim @stop_reason == ((old @stop_reason) else :requested)
   claim identical(@leader, old @leader) and identical(@last_step, old @last_step)
 
-  if @stop_reason is none { @stop_reason = :requested }
-  @come_to_rest()
+  @come_to_rest(@stop_reason else :requested)
 }
 
 // Carries on after a stop. If the cause is still there, the next step stops again.
@@ -480,19 +474,25 @@ fn Group.easing_distance(self) -> Int {
 fn Group.redirect(edit self, destination: Int) {
   proved require 0 <= destination <= @span and if @has_jobs { destination >= @leader.place }
 
+  claim every mover in 0..@tracks.size { @last_drive(mover) == (old self).last_drive(mover) }
+
   if destination == @destination { return }
 
   // A pace is still planned for jobs while the leader rests, and it mustn't set off with that.
   if @leader.place == @destination and @last_step?.pace == 0.0 { @planned_pace = 0.0 }
+  @is_paused = false
   if edit @last_step is some(last) { last.in_place_since = none }
   for edit servo in @servos { servo.redirect() }
   if @leader.distance_to(destination) < 0 { @turn() }
   @destination = destination
-  @is_paused = false
 }
 
 // Halts the leader at once, since something may be trapped, and makes the other way forward.
 fn Group.turn(edit self) {
+  proved require not @has_jobs and not @was_in_place()
+
+  claim every mover in 0..@tracks.size { @last_drive(mover) == (old self).last_drive(mover) }
+
   @destination = @leader.place
   @leader.turn()
   @planned_pace = 0.0
@@ -520,16 +520,21 @@ fn Group.find_stop(self, readings: [Reading], now: MonotonicTime) -> Stop? {
 }
 
 fn Group.halt(edit self, reason: Stop) -> Step {
-  proved require @stop_reason is not none
+  claim identical(self, Group {
+    ..old self,
+    servos: @servos,
+    planned_pace: 0.0,
+    stop_reason: reason,
+    is_paused: false,
+  })
 
-  claim identical(self, Group { ..old self, servos: @servos, planned_pace: 0.0, is_paused: false })
   claim @has_plan_of(old self) and @is_at_rest()
   claim result.status == :stopped(reason) and result.pace == 0.0 and result.leader == @leader.place
   claim result.commands.size == @tracks.size and result.mismatch is none
   claim rules.blames(reason, result.holding_back)
   claim every command in result.commands { command.drive == 0.0 and command.target is none }
 
-  @come_to_rest()
+  @come_to_rest(reason)
   Step {
     status: :stopped(reason),
     commands: List.filled(@tracks.size, Command { drive: 0.0, target: none }),
@@ -540,19 +545,25 @@ fn Group.halt(edit self, reason: Stop) -> Step {
   }
 }
 
-fn Group.come_to_rest(edit self) {
-  proved require @stop_reason is not none
+fn Group.come_to_rest(edit self, reason: Stop) {
+  claim identical(self, Group {
+    ..old self,
+    servos: @servos,
+    planned_pace: 0.0,
+    stop_reason: reason,
+    is_paused: false,
+  })
 
-  claim identical(self, Group { ..old self, servos: @servos, planned_pace: 0.0, is_paused: false })
   claim @has_plan_of(old self) and @is_at_rest()
 
   for edit servo in @servos { servo.halt() }
   @planned_pace = 0.0
+  @stop_reason = reason
   @is_paused = false
 }
 
 fn Group.observe(edit self, last_readings: [Reading], readings: [Reading], tick: Tick) {
-  proved require last_readings.size == readings.size == @tracks.size and @last_step is none
+  proved require last_readings.size == readings.size == @tracks.size and @is_stepping()
 
   claim identical(self, Group { ..old self, servos: @servos }) and @has_plan_of(old self)
   claim every mover, servo in @servos {
@@ -568,7 +579,9 @@ fn Group.observe(edit self, last_readings: [Reading], readings: [Reading], tick:
 
 // Returns the mover that the pace has been lowered for, if there is one.
 fn Group.plan_pace(edit self, readings: [Reading], tick: Tick) -> Size? {
-  proved require readings.size == @tracks.size
+  proved require readings.size == @tracks.size and @is_stepping()
+
+  claim identical(self, Group { ..old self, planned_pace: @planned_pace })
 
   top_pace = @settings.top_pace
   var wanted = top_pace, slowed_by: Size? = none
@@ -596,9 +609,9 @@ fn Group.plan_pace(edit self, readings: [Reading], tick: Tick) -> Size? {
 }
 
 fn Group.steer(edit self, readings: [Reading], now: MonotonicTime, spread: Spread?, tick: Tick) {
-  proved require readings.size == @tracks.size and @last_step is none
+  proved require readings.size == @tracks.size and @is_stepping()
   proved require if spread is some(widest) {
-    widest.pair.behind < @tracks.size and every mover, track in @tracks {
+    max(widest.pair.ahead, widest.pair.behind) < @tracks.size and every mover, track in @tracks {
       widest.holds(track, readings[mover].position, @leader.way)
     }
   }
@@ -628,9 +641,11 @@ fn Group.hold_motors(
   spread: Spread?,
   tick: Tick,
 ) {
-  proved require readings.size == @tracks.size and @last_step is none
+  proved require readings.size == @tracks.size and @is_stepping()
   proved require if spread is some(widest) {
-    every mover, track in @tracks { widest.holds(track, readings[mover].position, @leader.way) }
+    widest.pair.ahead < @tracks.size and every mover, track in @tracks {
+      widest.holds(track, readings[mover].position, @leader.way)
+    }
   }
 
   claim identical(self, Group { ..old self, servos: @servos }) and @has_plan_of(old self)
@@ -667,7 +682,9 @@ fn Group.aim(
   pace: F64,
 ) -> Aim {
   proved require track.span == @span
-  proved require if spread is some(widest) { widest.holds(track, reading.position, @leader.way) }
+  proved require if spread is some(widest) {
+    widest.pair.ahead < @tracks.size and widest.holds(track, reading.position, @leader.way)
+  }
 
   claim result.lag == rules.lag(track, reading.position, track.target(@leader.place), @leader.way)
   claim if @leader.way == :out {
@@ -797,6 +814,12 @@ fn Group.is_in_place(self, readings: [Reading]) -> Bool {
 fn Group.find_out_of_place(self, readings: [Reading]) -> Size? {
   proved require readings.size == @tracks.size
 
+  claim if result is some(mover) {
+    mover < @tracks.size and not @is_there(mover, readings[mover].position)
+  } else {
+    every mover in 0..@tracks.size { @is_there(mover, readings[mover].position) }
+  }
+
   for mover, track in @tracks {
     lag = track.distance(readings[mover].position, track.target(@destination), @leader.way)
     if lag < 0 and @may_overrun(mover) { continue }
@@ -816,6 +839,9 @@ pub spec fn Group.has_plan_of(self, other: Group) -> Bool {
     and @servos.size == other.servos.size
     and every mover, servo in @servos { servo.kind == other.servos[mover].kind }
 }
+
+// Whether it's partway through a step that isn't a stop.
+spec fn Group.is_stepping(self) -> Bool { @stop_reason is none and @last_step is none }
 
 pub spec fn Group.is_at_rest(self) -> Bool {
   @planned_pace == 0.0 and every servo in @servos { servo.is_at_rest() }

@@ -53,15 +53,6 @@ pub fn Stop.culprit(self) -> Size? {
 pub data Spread { pair: Pair, front: i128, rear: i128 }
   where has_headroom(front) and has_headroom(rear)
 
-// The same spread, in places that grow going this way.
-pub fn Spread.along(self, way: Way) -> Spread {
-  if way == :out {
-    self
-  } else {
-    Spread { pair: @pair.along(way), front: -@rear, rear: -@front }
-  }
-}
-
 pub fn Spread.mismatch(self) -> Int {
   proved require @front <= @rear + Int.max_value()
 
@@ -101,6 +92,15 @@ pub fn measure_spread(tracks: [Track], readings: [Reading]) -> Spread? {
   }
 
   widest
+}
+
+// The same, in places that grow going this way.
+pub fn measure_along(tracks: [Track], readings: [Reading], way: Way) -> Spread? {
+  require readings.size == tracks.size
+
+  spread = try measure_spread(tracks, readings)
+  if way == :out { return spread }
+  Spread { pair: spread.pair.along(way), front: -spread.rear, rear: -spread.front }
 }
 
 // Whether a mover at this position is inside the spread, and the spread is no wider than a limit

@@ -102,6 +102,10 @@ pub fn check_movers(movers: [Mover]) -> Int fails SetupError {
     }
   }
 
+  claim if succeeds {
+    result == 0 or any mover in movers { max(mover.travel, -mover.travel) == result }
+  }
+
   var span = 0
   for index, mover in movers {
     if not track.fits(mover.start, mover.travel) { fail :bad_travel(index) }

@@ -33,7 +33,11 @@ pub proof fn leash_from_rear(
   claim if readings.size == tracks.size {
     rules.is_on_leash(leader, tracks, readings, limit, way)
       or (measure_spread(tracks, readings) is some(spread)
-        and way.along(leader) > spread.along(way).rear + (limit + 1) / 2)
+        and if way == :out {
+          leader > spread.rear + (limit + 1) / 2
+        } else {
+          leader < spread.front - (limit + 1) / 2
+        })
   }
 }
 

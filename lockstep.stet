@@ -156,6 +156,7 @@ pub fn Group.new(movers: [Mover], settings: Settings) -> Group fails SetupError 
       and result.leader.place == settings.beginning
       and result.leader.way == :out
       and result.destination == result.span
+      and not result.is_paused
       and rules.are_tracks_of(result.tracks, movers, result.span)
       and every at, mover in movers { result.servos[at].kind == mover.kind }
   }
@@ -401,13 +402,12 @@ pub fn Group.send(edit self, destination: Int) fails SendError {
   claim @leader.place == before.leader.place
   claim if destination == @leader.place { @leader.way == before.leader.way }
   claim @was_in_place() == (before.was_in_place() and @destination == before.destination)
+  claim @remembers_step_of(before)
 
-  // A turn halts the leader, and the next step still knows what drive each mover has had.
+  // A turn halts the leader.
   claim if @leader.way != before.leader.way {
     @planned_pace == 0.0 and @last_step?.has_turned != false
   }
-
-  claim every mover in 0..@tracks.size { @last_drive(mover) == before.last_drive(mover) }
 
   if not (0 <= destination <= @span) { fail :bad_destination }
   if destination < @leader.place and @has_jobs { fail :job_cannot_go_back }
@@ -422,7 +422,7 @@ pub fn Group.pause(edit self) {
   claim @leader.place == before.leader.place and @leader.way == before.leader.way
   claim rules.is_between(@destination, @leader.place, before.destination)
   claim @was_in_place() == before.was_in_place()
-  claim every mover in 0..@tracks.size { @last_drive(mover) == before.last_drive(mover) }
+  claim @remembers_step_of(before)
   claim @is_paused and if before.is_paused { identical(self, before) }
   claim if not before.is_paused and before.is_standing() { @destination == @leader.place }
 
@@ -449,7 +449,7 @@ pub fn Group.resume(edit self) {
   @last_step = none
 }
 
-// What's known so far of each mover, in order.
+// What's known so far of each mover, in order, for the way that's now forward.
 pub fn Group.learned(self) -> List<Learned> {
   List.filled_by(@tracks.size, mover => Learned {
     strength: @servos[mover].strength,
@@ -857,6 +857,18 @@ pub spec fn Group.was_in_place(self) -> Bool {
 pub spec fn Group.is_standing(self) -> Bool {
   last = @last_step else return true
   @stop_reason is not none or last.has_turned or last.pace == 0.0
+}
+
+// Whether the next step will know as much of the last one, and of any turn since, as the other's
+// would.
+pub spec fn Group.remembers_step_of(self, other: Group) -> Bool {
+  has_drives = every mover in 0..@tracks.size { @last_drive(mover) == other.last_drive(mover) }
+  theirs = other.last_step else return has_drives and @last_step is none
+  has_drives
+    and @last_step is some(last)
+    and last.time == theirs.time
+    and identical(last.pace, theirs.pace)
+    and if theirs.has_turned { last.has_turned }
 }
 
 // Whether a mover at this position is near enough to its target for the destination. Short of the

@@ -197,7 +197,7 @@ test "motors arrive, however they've been sent up and down and jammed" (
   has_short_travels: Bool,
 ) {
   travels: Travels = if has_short_travels { :any_length } else { :similar }
-  var rig = draw_rig(seed, :motors, are_late, travels, tolerance: 1)
+  var rig = draw_rig(seed, :motors, are_late, travels)
   var is_going_out = true
   for _ in 0..6 {
     // A jam is freed just as the group is sent on. A strong motor with a short travel would leap if
@@ -226,7 +226,7 @@ test "motors and jobs arrive at each place that they're sent on to or paused at"
   has_short_travels: Bool,
 ) {
   travels: Travels = if has_short_travels { :any_length } else { :similar }
-  var rig = draw_rig(seed, kinds, are_late, travels, tolerance: 1), leader = 0
+  var rig = draw_rig(seed, kinds, are_late, travels), leader = 0
   for _ in 0..4 {
     rig.group.send(leader + rig.rng.below(rig.group.span - leader + 1))
     if rig.rng.below(2) == 0 {

@@ -34,8 +34,8 @@
   sets off as from rest.
 - A pause moves the destination to the nearest place that the leader can ease in to, and never further
   than it was. That's the leader's own place if it's waiting, if it has been stopped or turned since the
-  last step, or if no motor has a travel. A second pause, with no sending or stop in between, does nothing.
-  A single late step doesn't lengthen the response that a pause goes by.
+  last step, or if no motor has a travel. A second pause, with no sending or stop in between, does
+  nothing. A single late step doesn't lengthen the response that a pause goes by.
 - A mismatch is the difference in progress from the starts that were first given, counted in units of the
   longest travel. A shorter mover gets the benefit of its own rounding, or one of its units could pass
   the limit by itself.
@@ -68,15 +68,17 @@
   tolerance, and doesn't draw the others past theirs.
 - The status is `:arrived` just when the group is in place, and has been in every step since one that's
   at least `settle` earlier. Until then it's `:moving`, and nobody is named. Any stop or change of
-  destination starts the wait again, even if no step is taken in between. `settle` changes no drive or target.
+  destination starts the wait again, even if no step is taken in between. `settle` changes no drive or
+  target.
 - While the group is in place, a motor gets at most 0.99 either way, and may rest anywhere within the
   tolerance. Its drive is corrected when the group comes into place and when its own reading changes,
   and doesn't build up in between. The cut at nine tenths of the limit applies in every step.
 - A held motor that has stood off its exact target for two response times is eased toward its learned
   load, until it's 0.09 from it. That raises its drive if it had less than that.
-- Any change of reading in the direction of the easing is a slip. For each unit, the motor gets back 0.1 of
-  drive, or more if it's slow, up to what was taken. It isn't eased again while the group stays in place,
-  and after that only as far as the drive that it got back. A stop or a change of destination forgets this.
+- Any change of reading in the direction of the easing is a slip. For each unit, the motor gets back 0.1
+  of drive, or more if it's slow, up to what was taken. It isn't eased again while the group stays in
+  place, and after that only as far as the drive that it got back. A stop or a change of destination
+  forgets this.
 - A motor that's blocked within the tolerance is still a jam if it reaches full drive before the leader
   is at the destination, since the leader then waits for it.
 - If any mover leaves the tolerance, the status goes back to `:moving`, and all of them are driven to
@@ -97,6 +99,8 @@
 - A lifting motor loses its holding drive at nine tenths of the limit, so that a wrong `load` can't
   push it over. A very strong one can then fall far enough to stop the group.
 - `load` is optional. Without it, a short, strong column can sink past the limit before any is learned.
+- A turn, like a stop, keeps little of a load that was added while a motor stood still or went slowly.
+  So a short, strong column that's been loaded can sink past the limit then.
 - A load that comes and goes near full drive can make a motor seem 50 times as strong as it is. It
   still arrives, but can take ten times as long.
 - With a tolerance of 0 and late readings, a sticky motor can hunt across its target for minutes, and

@@ -4,8 +4,9 @@ A Stet package that keeps several unequal movers, such as lifting columns, gantr
 jobs, at matching progress. It advances a virtual leader, corrects each mover against both the leader
 and the others, slows the shared pace for a laggard, and learns how much drive each one needs.
 
-Add it with `stet add PATH/TO/lockstep motion/lockstep`. Make a `Group` for each move, and call `step`
-at a steady rate. This program uses two pretend motors:
+Add it with `stet add PATH/TO/lockstep motion/lockstep`. Make one `Group` for the whole range, and call
+`step` at a steady rate. Unless you send it elsewhere, it goes to the end of its travels. This program
+uses two pretend motors:
 
 ```stet
 import motion/lockstep { Group, Mover, Reading, Settings }
@@ -45,9 +46,80 @@ demo/main.stet lifts a table through an added load and a jam. Run it with `stet 
 
 **The package touches no device, so it can stop nothing while `step` isn't being called.** Give real
 drives a watchdog and end stops. A stop is a drive of 0, so brake anything that would fall without it.
-`:arrived` says that the readings have been within the tolerance of their ends for `settle`. With no
+`:arrived` says that the readings have been within the tolerance of their targets for `settle`. With no
 `settle`, a motor may only be passing through. The last drives are seldom 0, so cut them and
 brake before you stop calling `step`.
+
+## A desk with presets and buttons
+The leader's places go from 0 to `group.span`, which is the longest travel. `group.send(place)` gives it
+another destination at any time, and `group.pause()` eases it to a halt. A button may call either in
+every step. This desk is switched on partway up:
+
+```stet
+import motion/lockstep { Group, Mover, Reading, Settings }
+
+type Panel = untouched | preset(Int) | up_held | down_held | let_go
+
+fn obey(edit group: Group, panel: Panel) {
+  match panel {
+    :untouched => {}
+    :preset(place) => group.send(place)
+    :up_held => group.send(group.span)
+    :down_held => group.send(0)
+    :let_go => group.pause()
+  }
+}
+
+fn main() {
+  // The starts are where it's level at the bottom, and not where it happens to be now.
+  column = Mover { start: 0, travel: 1000 }
+  settings = Settings { max_mismatch: 50, top_pace: 380.0, tolerance: 1, beginning: 400 }
+  var group = Group.new([column, column], settings)
+  group.pause()  // Otherwise it would set off for the top.
+
+  // What a pretend user does, and for how many steps.
+  presses: List<(Panel, Int)> = [
+    (:untouched, 100),
+    (:preset(750), 500),
+    (:down_held, 120),
+    (:let_go, 400),
+    (:preset(200), 500),
+  ]
+
+  speeds = [800.0, 900.0]
+  var heights = [400.0, 400.0], now = Clock.monotonic()
+  for (panel, step_count) in presses {
+    for _ in 0..step_count {
+      obey(edit group, panel)
+      now += 10ms
+      readings = heights.map(at => Reading { position: at.round().to_int_clamped(), taken: now })
+      step = group.step(readings, now)
+      for index, command in step.commands { heights[index] += speeds[index] * command.drive * 0.01 }
+    }
+
+    Console.print("at {heights[0].round()}")  // 400, 750, 487, 296 and 200
+  }
+}
+```
+
+- **Forward** is the way to `group.destination`, and stays as it was while the leader is there. Leading,
+  lagging and forward drive all follow it. A place gives the same targets either way, and the mismatch
+  is always measured from the starts that you first gave.
+- **Sent further** the same way, the leader keeps its pace. Sent the other way, it halts at once and sets
+  off as from rest. It never passes the destination, even if that takes an abrupt halt.
+- **`send` fails** with `:bad_destination` outside 0 to the span. If any mover is a job, it fails with
+  `:job_cannot_go_back` for a place that's less than the leader's. A refused call changes nothing.
+- **A pause** makes the destination the nearest place that the leader can ease in to. That's no further
+  than it was, nor than the last step's pace covers in five response times, rounded up. It's the leader's
+  own place if that's waiting, if the group has stopped, or if no motor has a travel. Another pause does
+  nothing until the group has been stopped or sent elsewhere.
+- **A pause doesn't end a jam.** The blocked motor is still short of its target, and stays at full drive.
+  To end that, call `stop`, which cuts every drive at once, or send the group back past the motor's
+  position. The motor then goes on pressing, more lightly, until the leader has come back to it.
+- **Neither sending nor pausing ends a stop.** On resuming, the group goes to its latest destination. If
+  you stop calling `step` between moves, call `stop` then, and `resume` before the next.
+- **A job** gets no drive once it has reached its target for the destination. Short of the span, one that
+  has overrun that counts as within the tolerance.
 
 ## What you give
 Positions are whole numbers in each mover's own units. Progress, pace and mismatch are in units of the
@@ -59,7 +131,7 @@ longest travel, so with equal travels the mismatch is just the difference in dis
 | `start` | 0 | Where it starts. It ends at `start + travel`. |
 | `kind` | `:motor` | A `:job` can neither go back nor overrun its end, like a file being copied. Its drive is the part of its full rate that it should use. |
 | `strength` | 4 × `top_pace` | A guess at its units per second at full drive. Give one if the default is more than about four times off. |
-| `load` | 0 | A guess at the drive that it takes before it moves. Give one if it sinks with no drive. With a short travel, it has to be near enough to hold the mover still. |
+| `load` | 0 | A guess at the drive that it takes before it moves. Give one if it sinks with no drive. It has the same sign going back, as a weight does. With a short travel, it has to be near enough to hold the mover still. |
 
 | `Settings` | Default | |
 |-|-|-|
@@ -67,8 +139,9 @@ longest travel, so with equal travels the mismatch is just the difference in dis
 | `top_pace` | | The fastest that the leader may go, per second. To go as fast as the movers can, make it huge and give each a `strength`. |
 | `stale_after` | 250ms | The oldest that a reading may be. Stamp each with the time that it was measured. |
 | `response` | 100ms | About how long a correction takes. Make it at least twice the time that a change of drive takes to show in the readings. It counts as at least four steps, and for each mover, at least the time that a unit takes at its full strength. |
-| `tolerance` | 0 | How near to its end a mover has to be to have arrived. Raise it if a sensor jitters, or if a sticky motor hunts back and forth across its end. |
+| `tolerance` | 0 | How near to its target a mover has to be to have arrived. Raise it if a sensor jitters, or if a sticky motor hunts back and forth across its target. |
 | `settle` | 0 | How long all of the movers have to stay within the tolerance to have arrived. Make it longer than a reading's age. A sticky motor may need a tolerance to settle, and so may a column that sinks freely. |
+| `beginning` | 0 | The leader's first place, from 0 to the span. Any other fails with `:bad_beginning`. |
 
 ## What you get
 | `Step` | |
@@ -80,45 +153,57 @@ longest travel, so with equal travels the mismatch is just the difference in dis
 | `leader`, `mismatch` | The leader's place, from 0 to `group.span`, and the present mismatch |
 
 `group.stop()` stops the group, and `group.resume()` carries on after any stop. `group.learned()`
-returns each mover's strength and load, which make good guesses for the next move in that direction.
-They can be far off after a move in which a mover jammed or its load changed, or whose top pace was far
-out of reach, so keep your earlier guesses then.
+returns each mover's strength and load going forward, which make good guesses for a new group that goes
+the same way. They can be far off after a move in which a mover jammed or its load changed, or whose top
+pace was far out of reach, so keep your earlier guesses then. For that reason, a turn puts each motor
+that has a travel back to its guessed strength, and keeps only the part of its load that has been
+steady.
 
 A step takes about 0.15 µs for each mover, with four movers or a million, and about half as long again
 while motors are held.
 
 ## Holding the motors
-The group is *in place* in a step that isn't a stop, if the leader is at its end and every reading is
-within the tolerance of its own end. Jobs still go on to their exact ends then, but motors are held and
-no longer pushed, whether or not the group has settled:
+The group is *in place* in a step that isn't a stop, if the leader is at the destination and every
+reading is within the tolerance of its target. Jobs still go on to their exact targets then, but motors
+are held and no longer pushed, whether or not the group has settled:
 - No motor gets full drive, and its drive doesn't build up while its reading stays the same. It may come
   to rest anywhere within the tolerance.
-- A motor that stands still off its exact end, as it would at an end stop, is eased off. Within 50
+- A motor that stands still off its exact target, as it would at an end stop, is eased off. Within 50
   response times, its drive is within 0.1 of the load that `learned` gives for it.
 
 **The readings can't tell a blocked motor from a heavy one,** so this has limits:
 - If a motor slips as it's eased off, it gets back the drive that holds it, and keeps that. A springy
   end stop or a jittering sensor can look like a slip, and a reading that never stays the same is never
   eased off at all.
-- A motor that's exactly at its end isn't eased off. One that's blocked there keeps the drive that it
+- A motor that's exactly on its target isn't eased off. One that's blocked there keeps the drive that it
   came with, which can be as much as 0.99.
 - A slip, or a load that's added later, can take a motor out of the tolerance, and the status is
   `:moving` until it's back. A strong column with a short travel can fall far enough to stop the group.
 - The learned load of a blocked motor can include a little of what it pushed with.
 
-A group that isn't in place drives every mover to its exact end. So a motor that's blocked outside the
-tolerance is a jam, and so is one that reaches full drive before the leader is at its end.
+A group that isn't in place drives every mover to its exact target. So a motor that's blocked outside the
+tolerance is a jam, and so is one that reaches full drive before the leader is at the destination.
 
 ## What's proved
-These hold for any setup, any readings and any order of calls. Where a mover is behind another or the
-leader, it may be given up to one of its own units for rounding, unless all that are compared have the
-longest travel.
+These hold for any setup, any readings and any order of calls. Where a mover is nearer to its start than
+another or the leader, it may be given up to one of its own units for rounding, unless all that are
+compared have the longest travel.
 
 **The setup**
 - A setup is accepted just when `max_mismatch` and `response` are positive, `stale_after`, `tolerance`
   and `settle` aren't negative, the top pace and any strength are from 1e-30 to 1e30, each load is from
-  -1 to 1, and each travel's length and end fit in an Int.
-- The group has the settings, starts, travels and kinds that you gave, and no call changes them.
+  -1 to 1, each travel's length and end fit in an Int, and `beginning` is from 0 to the longest travel.
+- The group has the settings, starts, travels and kinds that you gave, and no call changes them. Its
+  leader begins at `beginning`, with the span as its destination.
+
+**Sending and pausing**
+- `send` is refused just in the two cases above, each with its error. Otherwise the destination is the
+  place that you gave. If it's refused, or that was already the destination, nothing changes.
+- A pause leaves the destination between the leader's place and the old destination. It's the leader's
+  place if the last step's pace was 0, or if the group has been stopped or turned since. The exception is
+  a second pause with no stop or change of destination in between, which changes nothing.
+- No other call changes the destination. Forward is always the way to it, and changes only when the
+  group is sent to a place on the other side of the leader.
 
 **Stopping**
 - A step stops if a reading is stale, missing or extra, or if one mover is more than the limit ahead of
@@ -131,30 +216,33 @@ longest travel.
   tested.
 
 **The leader**
-- No call moves it back, and neither `stop` nor `resume` moves it at all.
-- It doesn't advance in a step that gives a mover full forward drive, or that follows one that did.
-  For a mover with no travel, full drive either way counts, here and below.
-- It doesn't advance in the first step, or in the first after a stop.
+- Only a step moves it, and never away from the destination or past it.
+- Going either way, it doesn't move in a step that gives a mover full forward drive, or that follows one
+  that did. For a mover with no travel, full drive either way counts, here and below.
+- It doesn't move in the first step, or in the first after a stop or a turn.
 - It never advances to more than half of the limit, rounded up, ahead of any mover that has a travel.
 
 **The commands**
 - Each target is inside its mover's travel, and is the leader's progress rounded toward the start.
-  When the leader is at its end, the targets are exactly `start + travel`.
+  When the leader is at the span, the targets are exactly `start + travel`.
 - A mover gets full forward drive only if that's toward its target, and its reading isn't there yet.
 - A mover that leads another by more than nine tenths of the limit gets no forward drive.
-- A job is never driven backward, and gets no drive once its reading has reached its end.
+- A job is never driven backward, and gets no drive once its reading has reached its target for the
+  destination.
 
 **Arriving**
 - The status is `:arrived` just when the group is in place, and has been in every step since one that's
-  at least `settle` earlier. Any stop starts that wait again, even if no step is taken during it.
-- While it's in place, `holding_back` names nobody. If only the leader is at its end, and the group
-  hasn't stopped, `holding_back` is a mover that's outside the tolerance.
+  at least `settle` earlier. Any stop or change of destination starts that wait again, even if no step is
+  taken in between. Short of the span, a job that has overrun its target counts as within the tolerance.
+- While it's in place, `holding_back` names nobody. If only the leader is at the destination, and the
+  group hasn't stopped, `holding_back` is a mover that's outside the tolerance.
 - While it's in place, and so whenever it has arrived, no motor gets full drive either way.
-- From one step in place to the next, if a motor's reading is the same, its drive stays between what
-  it was, its learned load and 0.
+- From one step in place to the next, if a motor's reading is the same and the destination hasn't been
+  changed, its drive stays between what it was, its learned load and 0.
 
 **The rest of a step,** unless it has stopped
-- Before the leader is at its end, if any mover gets full forward drive, `holding_back` is one that does.
+- Before the leader is at the destination, if any mover gets full forward drive, `holding_back` is one
+  that does.
 - `mismatch` is the largest difference in progress in the readings, to within the rounding above and
   a unit of the longest travel. If all of the travels are the longest, it's exact.
 
@@ -174,12 +262,17 @@ weren't.
   load that holds it. Where one of a motor's units is more than a third of the limit, the test allows
   1 machine in 100 to stop. Machines with similar travels are also drawn with a top pace that's far
   too high, and moved far from the leader during a stop.
+- **That it can back away from a jam, and that turning causes no needless stop.** The same motors are
+  sent up and down, with obstacles and with jams that are freed as they're sent on. Motors and jobs are
+  also sent on and paused. What a motor keeps of its load at a turn is tested on a simple desk.
+- How far a pause lets a moving leader go, that it keeps its pace when it's sent further, and that a job
+  that has overrun doesn't keep the others from their targets.
 - **How much drive a mover gets,** within the limits above. That includes the corrections, the
   allowance for a reading's age and for an early step, and the fading before nine tenths of the limit.
 - **That a held motor is eased off in time and stays held up,** what it gets back after a slip, that one
-  at its exact end isn't eased off, and that a jittering reading doesn't raise its drive. Machines with
-  similar travels are drawn with an end stop, and with a load that's added after they arrive.
-- That jobs reach their exact ends, and that `settle` changes no drive or target.
+  exactly on its target isn't eased off, and that a jittering reading doesn't raise its drive. Machines
+  with similar travels are drawn with an end stop, and with a load that's added after they arrive.
+- That jobs reach their targets, and that `settle` changes no drive or target.
 - The pace, that the leader keeps to it, and `holding_back` when the group is slowed or waits for a
   mover that isn't at full drive.
 - What's learned, that the control's floats stay finite, and which error a refused setup gets.

@@ -204,7 +204,10 @@ pub fn Group.step(edit self, readings: [Reading], now: MonotonicTime) -> Step {
 
   // A time that's earlier than the last step's is a stop too.
   claim if result.status is not :stopped(_) {
-    (if before.last_step is some(last) { last.time <= now }) and @last_step?.time == now
+    (if before.last_step is some(last) { last.time <= now })
+      and @last_step is some(kept)
+      and kept.time == now
+      and kept.readings == readings
   }
 
   // The mismatch that's reported is the one in the readings.
@@ -867,6 +870,7 @@ pub spec fn Group.remembers_step_of(self, other: Group) -> Bool {
   has_drives
     and @last_step is some(last)
     and last.time == theirs.time
+    and last.readings == theirs.readings
     and identical(last.pace, theirs.pace)
     and if theirs.has_turned { last.has_turned }
 }

@@ -371,6 +371,13 @@ pub fn Group.step(edit self, readings: [Reading], now: MonotonicTime) -> Step {
     for edit servo in @servos { servo.release() }
   }
 
+  // Holding gives no mover full drive, so a leader that has advanced was right to.
+  prove if can_advance {
+    every mover in 0..@tracks.size {
+      not before.has_full_drive(mover) and not @has_full_drive(mover)
+    }
+  }
+
   in_place_since = if is_in_place { some(was_in_place_since else now) } else { none }
   @last_step = LastStep { time: now, readings, pace, in_place_since }
   has_settled = in_place_since is some(since) and now - since >= @settings.settle

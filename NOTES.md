@@ -1,11 +1,10 @@
 # Notes
 
 ## Open questions about the spec
-- Does sending the group to the destination that it has count as a sending between two pauses? It's
-  taken not to, since it's to change nothing. So if the leader has begun to wait since the first pause,
-  the second still leaves the destination where it is.
-- What should the others do if a job has overrun its target by more than the limit? They can't get to
-  their exact targets without a stop, so they wait near it, and the group is `:moving` until it's sent on.
+- Should a stop be ramped? It's taken not to be, whatever its cause, since rules 1 to 3 need every drive
+  to be 0 in that same step. So `stop` is as abrupt as ever, and `pause` is the gentle way to halt.
+- Should the cut at nine tenths of the limit be ramped? It's taken to be, since it isn't a stop. So a
+  motor that leads by that much keeps some forward drive until the ramp has brought it down.
 
 ## What must always hold
 1. When the movers are further apart than I allowed, all of them stop in that same step, however
@@ -23,6 +22,9 @@
    one exception is a job that has overrun its target for a destination short of the span.
 9. A column that would sink with no drive is still held up after it arrives.
 10. The leader never moves away from where I sent it, or past it.
+11. A motor speeds up, slows down and turns no more sharply than I allowed. The one exception is a
+    stop, which cuts every drive at once.
+12. With a ramp that README.md advises, the movers still stay together and arrive.
 
 ## Other rules
 - The user gives a top pace, since no speed is safe for both a lifting column and a copy job.
@@ -35,7 +37,16 @@
 - A pause moves the destination to the nearest place that the leader can ease in to, and never further
   than it was. That's the leader's own place if it's waiting, if it has been stopped or turned since the
   last step, or if no motor has a travel. A second pause, with no sending or stop in between, does
-  nothing. A single late step doesn't lengthen the response that a pause goes by.
+  nothing, and sending the group to the destination that it has doesn't count as a sending. A single late
+  step doesn't lengthen the response that a pause goes by.
+- From one step to the next, a motor's drive changes by no more than the time between them divided by
+  `ramp`, and by all of that if it has further to go. A ramp of 0 is no limit, and a negative one is
+  refused. Jobs aren't ramped, and nor is a new group's first step.
+- The other rules here say what drive a motor is to have, and the ramp says how soon it gets there.
+  That includes the fading, the cut, the 0.99 and a held motor's corrections.
+- The ramp goes by the last step, even if that was a stop. So on resuming, a motor's drive rises from 0,
+  unless no step was taken during the stop. If the time has gone back since, the drive stays for a step.
+- The leader also waits for a motor whose drive is being ramped up to full.
 - A mismatch is the difference in progress from the starts that were first given, counted in units of the
   longest travel. A shorter mover gets the benefit of its own rounding, or one of its units could pass
   the limit by itself.
@@ -65,11 +76,13 @@
   reading is within the tolerance of its target. A job then goes on to its exact target, and doesn't wait
   for a motor that's short of its own. The fading and the cut still apply to it.
 - Short of the span, a job that has overrun its target for the destination counts as within the
-  tolerance, and doesn't draw the others past theirs.
+  tolerance, and doesn't draw the others past theirs. If it has overrun by more than the limit, the others
+  wait near it, and the group is `:moving` until it's sent on.
 - The status is `:arrived` just when the group is in place, and has been in every step since one that's
   at least `settle` earlier. Until then it's `:moving`, and nobody is named. Any stop or change of
   destination starts the wait again, even if no step is taken in between. `settle` changes no drive or
-  target.
+  target. The exception is a step in which the ramp keeps a motor at full drive, as it does if no time has
+  passed. That one is `:moving`, for the sake of rule 7.
 - While the group is in place, a motor gets at most 0.99 either way, and may rest anywhere within the
   tolerance. Its drive is corrected when the group comes into place and when its own reading changes,
   and doesn't build up in between. The cut at nine tenths of the limit applies in every step.

@@ -334,6 +334,7 @@ test "a setup that can't work is refused" {
   expect Group.new([], Settings { ..usual, response: 0s }) fails :bad_response
   expect Group.new([], Settings { ..usual, tolerance: -1 }) fails :bad_tolerance
   expect Group.new([], Settings { ..usual, settle: -1ms }) fails :bad_settle
+  expect Group.new([], Settings { ..usual, ramp: -1ms }) fails :bad_ramp
 
   top_pace = each(0.0, -1.0, F64.nan(), F64.infinity())
   expect Group.new([], Settings { ..usual, top_pace }) fails :bad_top_pace
@@ -352,6 +353,7 @@ test "a stop and a refusal name the mover" {
   expect "{Stop.mismatch(Pair { ahead: 2, behind: 0 })}" == "mover 2 is too far ahead of mover 0"
   expect "{Stop.stale(1)}" == "the reading of mover 1 is stale"
   expect "{SetupError.bad_settle}" == "settle can't be negative"
+  expect "{SetupError.bad_ramp}" == "ramp can't be negative"
   expect "{SetupError.bad_load(3)}" == "the load of mover 3 has to be from -1 to 1"
 }
 

@@ -110,6 +110,7 @@ pub spec fn are_good_settings(settings: Settings) -> Bool {
     and settings.response > 0s
     and settings.tolerance >= 0
     and settings.settle >= 0s
+    and settings.ramp >= 0s
 }
 
 pub spec fn is_good_mover(mover: Mover) -> Bool {

@@ -45,6 +45,10 @@ pub data Settings {
 
   // The leader's first place, from 0 to the longest travel, for movers that are already partway.
   beginning: Int = 0,
+
+  // The least time in which a motor's drive may change by 1, unless the group stops. With 0 there's
+  // no limit.
+  ramp: Duration = 0s,
 }
 
 pub type SetupError =
@@ -55,6 +59,7 @@ pub type SetupError =
   | bad_tolerance
   | bad_settle
   | bad_beginning
+  | bad_ramp
   | bad_travel(Size)
   | bad_strength(Size)
   | bad_load(Size)
@@ -69,6 +74,7 @@ SetupError is Shown {
       :bad_tolerance => "tolerance can't be negative"
       :bad_settle => "settle can't be negative"
       :bad_beginning => "beginning has to be from 0 to the longest travel"
+      :bad_ramp => "ramp can't be negative"
       :bad_travel(mover) => "the travel or the end of mover {mover} doesn't fit in an Int"
       :bad_strength(mover) => "the strength of mover {mover} has to be from 1e-30 to 1e30"
       :bad_load(mover) => "the load of mover {mover} has to be from -1 to 1"
@@ -87,6 +93,7 @@ pub fn Settings.check(self) fails SetupError {
   if @response <= 0s { fail :bad_response }
   if @tolerance < 0 { fail :bad_tolerance }
   if @settle < 0s { fail :bad_settle }
+  if @ramp < 0s { fail :bad_ramp }
 }
 
 pub fn Mover.guessed_strength(self, settings: Settings) -> F64 {

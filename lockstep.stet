@@ -92,6 +92,9 @@ pub type Group {
   last_step: LastStep? = none,
   stop_reason: Stop? = none,
 
+  // This is only kept if there's a ramp. Unlike `last_step`, it covers stops and outlasts them.
+  last_commands: LastCommands? = none,
+
   // Whether it has been paused since it was last stopped or sent elsewhere.
   is_paused: Bool = false,
 
@@ -109,6 +112,7 @@ pub type Group {
   claim if @has_jobs { @leader.way == :out }
   claim every track in @tracks { track.span == @span }
   claim if @last_step is some(last) { last.readings.size == @tracks.size }
+  claim if @last_commands is some(last) { last.commands.size == @tracks.size }
   claim if @was_in_place() {
     @leader.place == @destination
       and every servo in @servos { servo.kind == :job or servo.is_held() }
@@ -146,6 +150,8 @@ data LastStep {
   // The time of the step that brought the group into place, if it's in place at this destination.
   in_place_since: MonotonicTime?,
 }
+
+data LastCommands { time: MonotonicTime, commands: List<Command> }
 
 pub fn Group.new(movers: [Mover], settings: Settings) -> Group fails SetupError {
   claim succeeds == rules.is_allowed(movers, settings)
@@ -334,7 +340,11 @@ pub fn Group.step(edit self, readings: [Reading], now: MonotonicTime) -> Step {
     }
   }
 
-  if (@stop_reason else @find_stop(readings, now)) is some(reason) { return @halt(reason) }
+  if (@stop_reason else @find_stop(readings, now)) is some(reason) {
+    halted = @halt(reason)
+    @remember(halted.commands, now)
+    return halted
+  }
 
   last_step = @last_step.take()
   is_under_way = last_step is some(last) and not last.has_turned
@@ -360,7 +370,7 @@ pub fn Group.step(edit self, readings: [Reading], now: MonotonicTime) -> Step {
   pace = if can_advance { @planned_pace } else { 0.0 }
 
   is_led_home = @leader.place == @destination
-  holding_back = if is_led_home { @find_out_of_place(readings) } else { held_by else slowed_by }
+  var holding_back = if is_led_home { @find_out_of_place(readings) } else { held_by else slowed_by }
   is_in_place = is_led_home and holding_back is none
   was_in_place_since = last_step?.in_place_since
 
@@ -371,7 +381,14 @@ pub fn Group.step(edit self, readings: [Reading], now: MonotonicTime) -> Step {
     for edit servo in @servos { servo.release() }
   }
 
-  // Holding gives no mover full drive, so a leader that has advanced was right to.
+  // This comes last, so that a step in which it changes no drive is the same as with no ramp.
+  if @last_commands is not none {
+    @ramp_motors(now)
+    if not is_led_home { holding_back = @find_at_full_drive() else holding_back }
+  }
+
+  // Neither holding nor the ramp gives a mover full drive that it didn't have or wasn't to get, so
+  // a leader that has advanced was right to.
   prove if can_advance {
     every mover in 0..@tracks.size {
       not before.has_full_drive(mover) and not @has_full_drive(mover)
@@ -381,9 +398,11 @@ pub fn Group.step(edit self, readings: [Reading], now: MonotonicTime) -> Step {
   in_place_since = if is_in_place { some(was_in_place_since else now) } else { none }
   @last_step = LastStep { time: now, readings, pace, in_place_since }
   has_settled = in_place_since is some(since) and now - since >= @settings.settle
+  commands = List.filled_by(@tracks.size, mover => @command(mover))
+  @remember(commands, now)
   Step {
-    status: if has_settled { :arrived } else { :moving },
-    commands: List.filled_by(@tracks.size, mover => @command(mover)),
+    status: if has_settled and not @is_straining() { :arrived } else { :moving },
+    commands,
     pace,
     holding_back,
     leader: @leader.place,
@@ -680,6 +699,32 @@ fn Group.hold_motors(
       @servos[mover].hold_still(@aim(track, readings[mover], now, spread, pace: 0.0), tick)
     }
   }
+}
+
+fn Group.ramp_motors(edit self, now: MonotonicTime) {
+  proved require @is_stepping()
+
+  last = @last_commands else return
+
+  // The time may have gone back during a stop.
+  elapsed = max(now - last.time, 0s)
+  most_change = F64(elapsed.micros()) / F64(@settings.ramp.micros())
+  for mover, track in @tracks {
+    if @servos[mover].kind == :motor {
+      @servos[mover].ramp_from(track.orient(last.commands[mover].drive, @leader.way), most_change)
+    }
+  }
+}
+
+fn Group.remember(edit self, commands: [Command], now: MonotonicTime) {
+  proved require commands.size == @tracks.size
+
+  if @settings.ramp > 0s { @last_commands = LastCommands { time: now, commands } }
+}
+
+// Whether a motor has full drive either way. One that's held only can if the ramp keeps it there.
+fn Group.is_straining(self) -> Bool {
+  @servos.any(servo => servo.kind == :motor and servo.drive.abs() >= 1.0)
 }
 
 // Corrects a mover against both the leader, which is going at this pace, and the others.

@@ -173,6 +173,18 @@ pub fn Servo.hold_still(edit self, aim: Aim, group_tick: Tick) {
   @nudge.reset()
 }
 
+// Keeps the drive from `steer` or `hold_still` within so much of the last one that was given.
+pub fn Servo.ramp_from(edit self, last_drive: Drive, most_change: F64) {
+  proved require most_change >= 0.0
+
+  ramped = @drive.clamp(last_drive - most_change, last_drive + most_change)
+  if ramped == @drive { return }
+
+  // Otherwise the drive that it didn't get would be learned as load.
+  if @hold.drive is none { @plain_drive += ramped - @drive }
+  @drive = ramped
+}
+
 // Call this when the group is no longer in place.
 pub fn Servo.release(edit self) {
   @hold.release()

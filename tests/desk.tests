@@ -18,9 +18,9 @@ pub data Desk {
   time: Duration = 0s,
 }
 
-pub fn Desk.new(kinds: [Kind] = [:motor, :motor], beginning: Int = 0) -> Desk {
+pub fn Desk.new(kinds: [Kind] = [:motor, :motor], beginning: Int = 0, ramp: Duration = 0s) -> Desk {
   movers = kinds.map(kind => Mover { travel: 1000, kind })
-  group = Group.new(movers, Settings { ..usual, beginning })
+  group = Group.new(movers, Settings { ..usual, beginning, ramp })
   Desk { group, positions: [F64(beginning), F64(beginning)] }
 }
 

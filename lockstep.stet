@@ -383,7 +383,7 @@ pub fn Group.step(edit self, readings: [Reading], now: MonotonicTime) -> Step {
 
   // This comes last, so that a step in which it changes no drive is the same as with no ramp.
   if @last_commands is not none {
-    @ramp_motors(now)
+    @ramp_motors(now, tick)
     if not is_led_home { holding_back = @find_at_full_drive() else holding_back }
   }
 
@@ -701,7 +701,7 @@ fn Group.hold_motors(
   }
 }
 
-fn Group.ramp_motors(edit self, now: MonotonicTime) {
+fn Group.ramp_motors(edit self, now: MonotonicTime, tick: Tick) {
   proved require @is_stepping()
 
   last = @last_commands else return
@@ -711,7 +711,8 @@ fn Group.ramp_motors(edit self, now: MonotonicTime) {
   most_change = F64(elapsed.micros()) / F64(@settings.ramp.micros())
   for mover, track in @tracks {
     if @servos[mover].kind == :motor {
-      @servos[mover].ramp_from(track.orient(last.commands[mover].drive, @leader.way), most_change)
+      last_drive = track.orient(last.commands[mover].drive, @leader.way)
+      @servos[mover].ramp_from(last_drive, most_change, @settings.ramp, tick)
     }
   }
 }

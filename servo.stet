@@ -24,6 +24,9 @@ const load_memory = 2.0
 // In response times, how long the strength that's in use takes to follow the fit.
 const strength_memory = 4.0
 
+// In response times, the longest that README.md lets a change of drive take to show.
+const longest_delay = 0.5
+
 // What the group wants of a mover in this step.
 pub data Aim {
   // Its share of the leader's pace.
@@ -68,6 +71,9 @@ pub type Servo {
 
   // The load that the user gave, which is taken to hold a motor in place.
   given_load: F64,
+
+  // Whether it was within a unit of its target in the last step.
+  is_by_target: Bool = false,
 
   planned_speed: F64 = 0.0,
   fit: Fit,
@@ -131,6 +137,7 @@ pub fn Servo.steer(edit self, aim: Aim, group_tick: Tick) {
   if aim.lag >= 0 { @head_start = :gone }
   if aim.is_led_home and @head_start == :kept { @head_start = :given_up }
 
+  @is_by_target = -1 <= aim.lag <= 1
   @planned_speed = aim.speed
   speed = aim.speed + tick.correction(aim.error)
   wanted = @load + speed / @strength
@@ -174,15 +181,28 @@ pub fn Servo.hold_still(edit self, aim: Aim, group_tick: Tick) {
 }
 
 // Keeps the drive from `steer` or `hold_still` within so much of the last one that was given.
-pub fn Servo.ramp_from(edit self, last_drive: Drive, most_change: F64) {
+pub fn Servo.ramp_from(
+  edit self,
+  last_drive: Drive,
+  most_change: F64,
+  ramp: Duration,
+  group_tick: Tick,
+) {
   proved require most_change >= 0.0
 
   ramped = @drive.clamp(last_drive - most_change, last_drive + most_change)
-  if ramped == @drive { return }
-
-  // Otherwise the drive that it didn't get would be learned as load.
-  if @hold.drive is none { @plain_drive += ramped - @drive }
+  shortfall = @drive - ramped
+  if shortfall == 0.0 { return }
   @drive = ramped
+
+  if @hold.drive is not none { return }
+
+  // Drive that it didn't get mustn't be learned as load, or a long ramp would set it swinging. But
+  // a motor that chatters on the edge of a coarse unit only settles by learning from each kick, so
+  // by its target, what the ramp would soon make up counts as given.
+  delay = if @is_by_target { longest_delay * group_tick.for_mover(@strength).response } else { 0.0 }
+  soon = delay / ramp.float_seconds()
+  @plain_drive -= shortfall - shortfall.clamp(-soon, soon)
 }
 
 // Call this when the group is no longer in place.

@@ -56,6 +56,7 @@ fn expect_to_arrive(edit rig: Rig, trouble: Trouble, time_allowed: Duration) {
 
 type Kinds = motors | jobs | mixed
 type Travels = similar | any_length | few_units
+type Ramp = no_ramp | advised | five_responses
 
 // A travel as a part of the longest, which takes five seconds at the top pace.
 fn draw_share(edit rng: random.Rng, travels: Travels, top_pace: F64) -> F64 {
@@ -86,6 +87,17 @@ fn draw_mover(edit rng: random.Rng, kind: Kind, top_pace: F64, share: F64) -> (M
   (motor, Mover { ..mover, load: weight + friction * between(edit rng, -1.0, 1.0) })
 }
 
+// The longest that README.md advises. The first mover has the longest travel.
+fn advised_ramp(motors: [Motor], max_mismatch: Int, response: Duration) -> Duration {
+  var seconds = response.float_seconds()
+  for motor in motors.filter(motor => not motor.is_copy_job) {
+    own_limit = F64(max_mismatch) * F64(motor.travel.abs()) / F64(motors[0].travel.abs())
+    seconds = min(seconds, own_limit / motor.strength)
+  }
+
+  Duration.from_float_seconds(seconds) else panic("it's a short time")
+}
+
 // Late readings are up to 55 ms old, and each mover's have their own age. With the inertia, a
 // change of drive then takes up to 100 ms to show, so the response is twice that, as README.md
 // asks. The group is given a top pace that's `haste` times the one that the machine is built for.
@@ -96,6 +108,7 @@ fn draw_rig(
   travels: Travels,
   haste: F64 = 1.0,
   tolerance: Int = 0,
+  ramp: Ramp = :no_ramp,
 ) -> Rig {
   var rng = random.new(seed), motors = List<Motor>(), movers = List<Mover>()
   top_pace = between(edit rng, 500.0, 10_000.0)
@@ -110,7 +123,13 @@ fn draw_rig(
 
   response = if are_late { 200ms } else { 100ms }
   max_mismatch = whole(top_pace * response.float_seconds() * between(edit rng, 5.0, 10.0))
-  settings = Settings { max_mismatch, top_pace: haste * top_pace, response, tolerance }
+  var settings = Settings { max_mismatch, top_pace: haste * top_pace, response, tolerance }
+  settings.ramp = match ramp {
+    :no_ramp => 0s
+    :advised => advised_ramp(motors, max_mismatch, response)
+    :five_responses => 5 * response
+  }
+
   Rig { ..Rig.new(motors, settings), group: Group.new(movers, settings) }
 }
 
@@ -176,8 +195,11 @@ test "motors back away from an obstacle, in one go or after a short try" (
   has_short_travels: Bool,
   tries_first: Bool,
 ) {
-  var rig =
-    draw_rig(seed, :motors, are_late, if has_short_travels { :any_length } else { :similar })
+  travels: Travels = if has_short_travels { :any_length } else { :similar }
+  back_away(draw_rig(seed, :motors, are_late, travels), tries_first)
+}
+
+fn back_away(take rig: Rig, tries_first: Bool) {
   _ = rig.run_for(10ms * rig.rng.below(300))
   blocked = rig.rng.below(rig.motors.size)
   rig.motors[blocked].end_stop = rig.motors[blocked].position
@@ -197,7 +219,10 @@ test "motors arrive, however they've been sent up and down and jammed" (
   has_short_travels: Bool,
 ) {
   travels: Travels = if has_short_travels { :any_length } else { :similar }
-  var rig = draw_rig(seed, :motors, are_late, travels)
+  send_with_jams(draw_rig(seed, :motors, are_late, travels))
+}
+
+fn send_with_jams(take rig: Rig) {
   var is_going_out = true
   for _ in 0..6 {
     // A jam is freed just as the group is sent on. A strong motor with a short travel would leap if
@@ -286,7 +311,13 @@ test "columns that are loaded after they arrive are held up, and come to rest" (
   has_friction: Bool,
   tolerance: Tolerance,
 ) {
-  var rig = draw_rig(seed, :motors, are_late, :similar, tolerance: tolerance)
+  load_after_arriving(
+    draw_rig(seed, :motors, are_late, :similar, tolerance: tolerance),
+    has_friction,
+  )
+}
+
+fn load_after_arriving(take rig: Rig, has_friction: Bool) {
   for edit motor in rig.motors {
     if not has_friction { motor.friction = 0.0 }
   }
@@ -325,6 +356,89 @@ test "motors of a few units seldom stop, and only if a unit is more than a third
   }
 
   expect stops <= 5
+}
+
+test "with the advised ramp, motors and jobs arrive, whatever trouble they have" (
+  seed: u64,
+  has_jobs: Bool,
+  are_late: Bool,
+  has_short_travels: Bool,
+  trouble: Trouble,
+) {
+  travels: Travels = if has_short_travels { :any_length } else { :similar }
+  var rig =
+    draw_rig(seed, if has_jobs { :mixed } else { :motors }, are_late, travels, ramp: :advised)
+  expect_to_arrive(edit rig, trouble, 10m)
+}
+
+type Ordeal = obstacle(Bool) | jams | presses | stop
+
+fn go_through(take rig: Rig, ordeal: Ordeal) {
+  match ordeal {
+    :obstacle(tries_first) => back_away(rig, tries_first)
+    :jams => send_with_jams(rig)
+    :presses => send_and_pause(rig)
+    :stop => {
+      _ = rig.run_for(3s)
+      rig.pause()
+      expect rig.run_for(10m).status == :arrived
+    }
+  }
+}
+
+// Sends the motors down and up by turns, and pauses about half of those moves.
+fn send_and_pause(take rig: Rig) {
+  var leader = 0
+  for move in 0..6 {
+    (least, most) = if move % 2 == 0 { (0, leader) } else { (leader, rig.group.span) }
+    rig.group.send(least + rig.rng.below(most - least + 1))
+    leader = rig.hold_for(10ms * rig.rng.below(400)).leader
+    if rig.rng.below(2) == 0 {
+      rig.group.pause()
+      step = rig.run_for(10m)
+      expect step.status == :arrived
+      leader = step.leader
+    }
+  }
+
+  expect rig.run_for(10m).status == :arrived
+}
+
+test "with the advised ramp, motors arrive however they're sent, blocked or stopped" (
+  seed: u64,
+  are_late: Bool,
+  has_short_travels: Bool,
+  ordeal: Ordeal,
+) {
+  travels: Travels = if has_short_travels { :any_length } else { :similar }
+  go_through(draw_rig(seed, :motors, are_late, travels, ramp: :advised), ordeal)
+}
+
+test "with the advised ramp, a motor doesn't chatter for good on the edge of a coarse unit" {
+  send_and_pause(draw_rig(each(17, 217, 645), :motors, false, :any_length, ramp: :advised))
+}
+
+test "with the advised ramp, a held motor is eased off an end stop, and a loaded one is held up" (
+  seed: u64,
+  are_late: Bool,
+  has_friction: Bool,
+  tolerance: Tolerance,
+) {
+  set_time_limit(120s)
+  rig = draw_rig(seed, :motors, are_late, :similar, tolerance: tolerance, ramp: :advised)
+  _ = meet_end_stop(rig)
+  load_after_arriving(rig, has_friction)
+}
+
+// It's a jam that's freed that a longer ramp harms first. See README.md.
+test "a ramp of five response times doesn't keep similar motors from turning or backing away" (
+  seed: u64,
+  are_late: Bool,
+  has_obstacle: Bool,
+  tries_first: Bool,
+) {
+  rig = draw_rig(seed, :motors, are_late, :similar, ramp: :five_responses)
+  go_through(rig, if has_obstacle { :obstacle(tries_first) } else { :presses })
 }
 
 table Speed | value: F64 {

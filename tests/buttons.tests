@@ -1,10 +1,6 @@
 // Any order of presses, with obstacles that come and go.
 
-import ./desk { Desk, usual }
-
-type Place = Int where 0 <= it <= 1000
-type Shove = Int where -60 <= it <= 60
-type Press = send(Place) | pause | stop | resume | block | free | shove(Shove)
+import ./desk { Desk, Place, Press, usual }
 
 test "no order of presses leads the leader astray, hides a tilt or leaves a straining motor" (
   beginning: Place,
@@ -13,16 +9,7 @@ test "no order of presses leads the leader astray, hides a tilt or leaves a stra
   var desk = Desk { ..Desk.new(beginning: beginning), weight: 0.1 }
   var leader = Int(beginning), forward = 1, is_stopped = false, drives: List<F64> = [0.0, 0.0]
   for (press, step_count) in presses {
-    match press {
-      :send(place) => desk.group.send(place)
-      :pause => desk.group.pause()
-      :stop => desk.group.stop()
-      :resume => desk.group.resume()
-      :block => (desk.floor, desk.ceiling) = (desk.positions[0], desk.positions[0])
-      :free => (desk.floor, desk.ceiling) = (-F64.infinity(), F64.infinity())
-      :shove(distance) => desk.positions[1] += F64(distance)
-    }
-
+    desk.press(press)
     if press is :stop | :resume { is_stopped = press == :stop }
     destination = desk.group.destination
     if destination != leader { forward = (destination - leader).sign() }

@@ -68,4 +68,20 @@ pub fn Desk.arrive(edit self, time_allowed: Duration) -> List<Step> {
   panic("it didn't arrive in {time_allowed}")
 }
 
+pub type Place = Int where 0 <= it <= 1000
+pub type Shove = Int where -60 <= it <= 60
+pub type Press = send(Place) | pause | stop | resume | block | free | shove(Shove)
+
+pub fn Desk.press(edit self, press: Press) {
+  match press {
+    :send(place) => @group.send(place)
+    :pause => @group.pause()
+    :stop => @group.stop()
+    :resume => @group.resume()
+    :block => (@floor, @ceiling) = (@positions[0], @positions[0])
+    :free => (@floor, @ceiling) = (-F64.infinity(), F64.infinity())
+    :shove(distance) => @positions[1] += F64(distance)
+  }
+}
+
 pub fn targets(step: Step) -> List<Int> { step.commands.filter_map(command => command.target) }

@@ -465,6 +465,7 @@ test "no setup or reading makes a step panic or give a number that isn't finite"
   top_pace: Speed,
   response: Wait,
   tolerance: Size,
+  ramp: Wait,
   steps: List<WildStep>,
 ) {
   movers = wild_movers.map(wild => {
@@ -478,6 +479,11 @@ test "no setup or reading makes a step panic or give a number that isn't finite"
     tolerance,
   }
 
+  take_wild_steps(movers, settings, steps)
+  take_wild_steps(movers, Settings { ..settings, ramp: max(ramp.value, 1us) }, steps)
+}
+
+fn take_wild_steps(movers: [Mover], settings: Settings, steps: [WildStep]) {
   var group = Group.new(movers, settings) catch _ { return }
   var now = MonotonicTime.distant_past(), targets = movers.map(mover => mover.start)
   for wild in steps {
@@ -494,7 +500,7 @@ test "no setup or reading makes a step panic or give a number that isn't finite"
       })
 
       step = group.step(readings, now)
-      expect 0.0 <= step.pace <= top_pace.value
+      expect 0.0 <= step.pace <= settings.top_pace
       expect group.learned().all(learned => learned.strength.is_finite() and learned.strength > 0.0)
       expect group.learned().all(learned => learned.load.abs() <= 1.0)
       for index, command in step.commands {

@@ -1,7 +1,7 @@
 // Changing a motor's drive gently.
 
 import lockstep { Group, Mover, Reading, Settings, Step }
-import ./desk { Desk, targets, usual }
+import ./desk { Desk, Place, Press, targets, usual }
 
 fn drives(step: Step) -> List<F64> { step.commands.map(command => command.drive) }
 
@@ -98,5 +98,155 @@ test "jobs aren't ramped" {
     step = plain.tick()
     expect ramped.tick() == step and plain.time < 6s
     if step.status == :arrived { break }
+  }
+}
+
+test "a job's drive jumps, though the motor's beside it doesn't" {
+  var desk = Desk.new([:motor, :job], ramp: 200ms)
+  last = desk.run_to(1500ms)
+  desk.positions = desk.positions.map(position => position + 24.0)
+  step = desk.tick()
+  expect drives(step)[0].is_near(drives(last)[0] - 0.05, 1e-9)
+  expect drives(step)[1] < drives(last)[1] - 0.2
+}
+
+type Cause = request | tilt | stale_reading | earlier_time
+
+test "a stop isn't ramped, whatever its cause" {
+  var desk = Desk.new(ramp: 200ms)
+  expect drives(desk.run_to(1500ms)).all(drive => drive > 0.4)
+  cause = each(Cause.all)
+  if cause == :request { desk.group.stop() }
+  now = MonotonicTime.distant_past() + if cause == :earlier_time { 1s } else { 1510ms }
+  taken = if cause == :stale_reading { now - 1s } else { now }
+  positions = [385, if cause == :tilt { 450 } else { 385 }]
+  step = desk.group.step(positions.map(position => Reading { position, taken }), now)
+  expect step.status is :stopped(_) and drives(step) == [0.0, 0.0]
+}
+
+test "on resuming, a drive rises from 0 for the time since the last step of the stop" {
+  var desk = loaded_desk()
+  if each(true, false) { _ = desk.run_to(1500ms) }
+  desk.group.stop()
+  desk.time = 2s
+  stopped = desk.try_tick()
+  desk.group.resume()
+
+  (time, change) = each((2010ms, 0.05), (2040ms, 0.2), (2s, 0.0), (1s, 0.0))
+  desk.time = time
+  first = desk.tick()
+  expect has_changed_by(change, stopped, first) and has_changed_by(0.05, first, desk.tick())
+  _ = desk.arrive(8s)
+}
+
+test "a stop that no step has passed on doesn't let a drive jump" {
+  var desk = Desk.new(ramp: 200ms)
+  last = desk.run_to(1500ms)
+  desk.group.stop()
+  desk.group.send(0)
+  desk.group.resume()
+  expect has_changed_by(-0.05, last, desk.tick())
+}
+
+test "a motor that's near the limit loses its forward drive as fast as the ramp allows" {
+  var desk = Desk.new(ramp: 200ms), last = desk.run_to(1500ms)
+  for _ in 0..10 {
+    desk.positions = [370.0, 416.0]
+    step = desk.tick()
+    expect drives(step)[1].is_near(drives(last)[1] - 0.05, 1e-9)
+    last = step
+  }
+
+  expect drives(last)[1] < 0.0
+}
+
+// A motor with no travel and a tolerance of 5.
+fn lone_motor() -> Group {
+  Group.new([Mover { travel: 0, strength: 200.0 }], Settings { ..gentle, tolerance: 5 })
+}
+
+fn Group.step_at(edit self, time: Duration, positions: [Int]) -> Step {
+  now = MonotonicTime.distant_past() + time
+  @step(positions.map(position => Reading { position, taken: now }), now)
+}
+
+test "the group doesn't arrive while the ramp keeps a motor at full drive" {
+  sign = each(1, -1)
+  var group = lone_motor()
+  for tick in 0..200 { _ = group.step_at(10ms * tick, [-9 * sign]) }
+  expect drives(group.step_at(2s, [-9 * sign])) == [F64(sign)]
+
+  again = group.step_at(2s, [0])
+  expect drives(again) == [F64(sign)] and again.status == :moving and again.holding_back is none
+  later = group.step_at(2010ms, [0])
+  expect drives(later)[0].abs() < 1.0 and later.status == :arrived
+}
+
+test "a held motor gets all of a correction in the end, and no more" {
+  var group = lone_motor(), last = group.step_at(0s, [0])
+  _ = group.step_at(10ms, [0])
+  steps = List.filled_by(15, tick => group.step_at(20ms + 10ms * tick, [-4]))
+  expect sharpest_change([last] + steps) <= 0.05 + 1e-9
+
+  var plain = Group.new([Mover { travel: 0, strength: 200.0 }], Settings { ..usual, tolerance: 5 })
+  for tick in 0..2 { _ = plain.step_at(10ms * tick, [0]) }
+  corrected = plain.step_at(20ms, [-4])
+  expect drives(corrected)[0] > 0.2 and steps[10..].all(step => step == corrected)
+}
+
+test "the leader waits for a motor that's on its way to full drive, and names one that has it" {
+  weak = Mover { travel: 1000, strength: 100.0 }
+  var group =
+    Group.new([weak, Mover { ..weak, load: 0.92 }], Settings { ..gentle, max_mismatch: 900 })
+  _ = group.step_at(0s, [-50, -50])
+  for tick in 1..=30 {
+    step = group.step_at(10ms * tick, [-50, -50])
+    expect step.leader == 0 and step.pace == 0.0
+    expect step.holding_back == (drives(step).find(1.0) else 0)
+  }
+}
+
+type Wait = Int where 0 <= it <= 3
+type Milliseconds = Int where 1 <= it <= 600
+
+// The twin has no ramp, so it says what the drives would have been, until the ramp first cuts one.
+test "no order of presses or timing of steps makes a drive jump, or ramps one needlessly" (
+  ramp_ms: Milliseconds,
+  beginning: Place,
+  presses: List<(Press, Wait, u8)>,
+) {
+  var desk = Desk { ..Desk.new(beginning: beginning, ramp: 1ms * ramp_ms), weight: 0.1 }
+  var twin = Desk { ..Desk.new(beginning: beginning), weight: 0.1 }, are_alike = true
+  var last = desk.tick()
+  expect last == twin.tick()
+  for (press, wait, step_count) in presses {
+    desk.press(press)
+    twin.press(press)
+    for count in 0..Int(step_count) {
+      elapsed_ms = if count == 0 { 7 * wait } else { 10 }
+      desk.time += 1ms * (elapsed_ms - 10)
+      twin.time = desk.time
+      step = desk.try_tick()
+      most = if step.status is :stopped(_) { 1.0 } else { F64(elapsed_ms) / F64(ramp_ms) }
+      expect sharpest_change([last, step]) <= most + 1e-9
+      if step.status is :stopped(_) { expect drives(step) == [0.0, 0.0] }
+      if step.status == :arrived { expect drives(step).all(drive => drive.abs() < 1.0) }
+
+      forward = F64((step.leader - last.leader).sign())
+      expect forward == 0.0 or not (drives(last) + drives(step)).has(forward)
+
+      if are_alike {
+        plain = twin.try_tick()
+        for mover, wanted in drives(plain) {
+          before = drives(last)[mover]
+          expect drives(step)[mover].is_near(wanted.clamp(before - most, before + most), 1e-9)
+        }
+
+        are_alike = sharpest_change([last, plain]) <= most
+        if are_alike { expect step == plain }
+      }
+
+      last = step
+    }
   }
 }

@@ -11,6 +11,7 @@ must only panic explicitly
 
 import ./leader { Leader, leash }
 import ./pace as pacing
+import ./ramp
 import ./rules
 import ./safety { Spread }
 import ./servo { Aim, Servo }
@@ -112,10 +113,16 @@ pub type Group {
   claim if @has_jobs { @leader.way == :out }
   claim every track in @tracks { track.span == @span }
   claim if @last_step is some(last) { last.readings.size == @tracks.size }
-  claim if @last_commands is some(last) { last.commands.size == @tracks.size }
+  claim if @last_commands is some(last) {
+    @settings.ramp > 0s and last.commands.size == @tracks.size
+  }
+  claim if @last_commands is some(last) and @stop_reason is none and @last_step is not none {
+    every mover, command in last.commands { command.drive == @last_drive(mover) }
+  }
   claim if @was_in_place() {
-    @leader.place == @destination
-      and every servo in @servos { servo.kind == :job or servo.is_held() }
+    @leader.place == @destination and every servo in @servos {
+      servo.kind == :job or servo.is_held(is_ramped: @last_commands is not none)
+    }
   }
 
   // No call changes the plan, or moves the leader away from the destination or past it. Only
@@ -132,8 +139,10 @@ pub type Group {
     @destination == (old self).destination and @leader.way == (old self).leader.way
   }
 
-  // However it was stopped, it has nothing left of its pace or its drives to lurch off with, and no
-  // pause from before the stop keeps another from working.
+  claim every pub method except [step] { identical(@last_commands, old @last_commands) }
+
+  // However it was stopped, it has nothing left of its pace or of the drives that it wanted to
+  // lurch off with, and no pause from before the stop keeps another from working.
   claim if @stop_reason is not none {
     @is_at_rest() and if @is_paused { @destination == @leader.place }
   }
@@ -159,6 +168,7 @@ pub fn Group.new(movers: [Mover], settings: Settings) -> Group fails SetupError 
     identical(result.settings, settings)
       and result.stop_reason is none
       and result.last_step is none
+      and result.last_commands is none
       and result.leader.place == settings.beginning
       and result.leader.way == :out
       and result.destination == result.span
@@ -231,6 +241,20 @@ pub fn Group.step(edit self, readings: [Reading], now: MonotonicTime) -> Step {
       and every command in result.commands { command.drive == 0.0 and command.target is none }
   }
 
+  // Short of a stop, no motor's drive changes faster than the ramp allows, whatever has been called
+  // since the last step.
+  claim if @settings.ramp > 0s {
+    @last_commands is some(kept) and kept.time == now and identical(kept.commands, result.commands)
+  }
+
+  claim if result.status is not :stopped(_) and before.last_commands is some(last) {
+    every mover, command in result.commands {
+      if @servos[mover].kind == :motor {
+        rules.is_gentle(command.drive, last.commands[mover].drive, now - last.time, @settings.ramp)
+      }
+    }
+  }
+
   // The leader waits for a mover that has full drive from this step, or had it from the last.
   claim every mover, command in result.commands {
     rules.is_full(@tracks[mover], command.drive, way) == @has_full_drive(mover)
@@ -246,9 +270,11 @@ pub fn Group.step(edit self, readings: [Reading], now: MonotonicTime) -> Step {
   // stands for a step when it's turned.
   claim if before.last_step?.has_turned != false { result.leader == before.leader.place }
 
-  // Full drive is only ever toward a mover's target, so none can hold the leader for good.
+  // Full drive is only ever toward a mover's target, or is being taken away, so none can hold the
+  // leader for good.
   claim every mover, command in result.commands {
-    if rules.is_full(@tracks[mover], command.drive, way) {
+    if rules.is_full(@tracks[mover], command.drive, way)
+        and not before.ramps_down(mover, command.drive, now) {
       command.target is some(target)
         and mover < readings.size
         and if command.drive > 0.0 {
@@ -259,7 +285,8 @@ pub fn Group.step(edit self, readings: [Reading], now: MonotonicTime) -> Step {
     }
   }
 
-  // No drive sends a job back or past its target, or pushes on a mover that's near the limit.
+  // No drive sends a job back or past its target, or pushes on a mover that's near the limit for
+  // longer than the ramp takes.
   claim if result.status is not :stopped(_) {
     every mover, command in result.commands {
       if @servos[mover].kind == :job {
@@ -271,6 +298,7 @@ pub fn Group.step(edit self, readings: [Reading], now: MonotonicTime) -> Step {
   claim every mover, command in result.commands {
     if rules.is_forward(@tracks[mover], command.drive, way) {
       rules.is_clear_of_limit(mover, @tracks, readings, @settings.max_mismatch, way)
+        or before.ramps_down(mover, command.drive, now)
     }
   }
 
@@ -318,12 +346,17 @@ pub fn Group.step(edit self, readings: [Reading], now: MonotonicTime) -> Step {
   claim (result.status == :arrived)
     == (@was_in_place()
       and @last_step?.in_place_since is some(since)
-      and now - since >= @settings.settle)
+      and now - since >= @settings.settle
+      and every mover, command in result.commands {
+        @servos[mover].kind == :job or -1.0 < command.drive < 1.0
+      })
 
   // A group that's in place only holds its motors. One that can't move isn't pushed ever harder.
   claim if @was_in_place() {
     every mover, command in result.commands {
-      if @servos[mover].kind == :motor { -1.0 < command.drive < 1.0 }
+      if @servos[mover].kind == :motor {
+        -1.0 < command.drive < 1.0 or before.ramps_down(mover, command.drive, now)
+      }
     }
   }
 
@@ -381,10 +414,27 @@ pub fn Group.step(edit self, readings: [Reading], now: MonotonicTime) -> Step {
     for edit servo in @servos { servo.release() }
   }
 
+  prove every mover in 0..@tracks.size {
+    @is_driven_rightly(mover, readings[mover].position, spread)
+  }
+
   // This comes last, so that a step in which it changes no drive is the same as with no ramp.
   if @last_commands is not none {
     @ramp_motors(now, tick)
     if not is_led_home { holding_back = @find_at_full_drive() else holding_back }
+  }
+
+  prove every mover in 0..@tracks.size {
+    @is_driven_rightly(mover, readings[mover].position, spread)
+      or before.ramps_down(mover, @last_drive(mover), now)
+  }
+
+  prove if not is_led_home and any mover in 0..@tracks.size { @has_full_drive(mover) } {
+    holding_back is some(named) and @has_full_drive(named)
+  }
+
+  prove if before.was_in_place() and is_in_place {
+    every mover in 0..@tracks.size { @is_steady(before, mover, readings[mover].position) }
   }
 
   // Neither holding nor the ramp gives a mover full drive that it didn't have or wasn't to get, so
@@ -395,11 +445,12 @@ pub fn Group.step(edit self, readings: [Reading], now: MonotonicTime) -> Step {
     }
   }
 
+  commands = List.filled_by(@tracks.size, mover => @command(mover))
+  prove every mover, command in commands { identical(F64(command.drive), @last_drive(mover)) }
+  @remember(commands, now)
   in_place_since = if is_in_place { some(was_in_place_since else now) } else { none }
   @last_step = LastStep { time: now, readings, pace, in_place_since }
   has_settled = in_place_since is some(since) and now - since >= @settings.settle
-  commands = List.filled_by(@tracks.size, mover => @command(mover))
-  @remember(commands, now)
   Step {
     status: if has_settled and not @is_straining() { :arrived } else { :moving },
     commands,
@@ -704,27 +755,44 @@ fn Group.hold_motors(
 fn Group.ramp_motors(edit self, now: MonotonicTime, tick: Tick) {
   proved require @is_stepping()
 
-  last = @last_commands else return
+  claim identical(self, Group { ..old self, servos: @servos }) and @has_plan_of(old self)
+  claim every mover in 0..@tracks.size { @is_ramped(old self, mover, now) }
 
-  // The time may have gone back during a stop.
-  elapsed = max(now - last.time, 0s)
-  most_change = F64(elapsed.micros()) / F64(@settings.ramp.micros())
+  last = @last_commands else return
   for mover, track in @tracks {
+    invariant every done in 0..mover { @is_ramped(old self, done, now) }
+    invariant every later in mover..@tracks.size {
+      identical(@servos[later], (old self).servos[later])
+    }
+
     if @servos[mover].kind == :motor {
-      last_drive = track.orient(last.commands[mover].drive, @leader.way)
-      @servos[mover].ramp_from(last_drive, most_change, @settings.ramp, tick)
+      wanted = track.orient(@servos[mover].drive, @leader.way)
+      drive = ramp.toward(wanted, last.commands[mover].drive, now - last.time, @settings.ramp)
+      @servos[mover].settle_for(track.orient(drive, @leader.way), @settings.ramp, tick)
     }
   }
 }
 
 fn Group.remember(edit self, commands: [Command], now: MonotonicTime) {
   proved require commands.size == @tracks.size
+  proved require @stop_reason is not none or @last_step is none
+
+  claim identical(self, Group { ..old self, last_commands: @last_commands })
+  claim if @settings.ramp > 0s {
+    @last_commands is some(kept) and kept.time == now and identical(kept.commands, commands)
+  } else {
+    @last_commands is none
+  }
 
   if @settings.ramp > 0s { @last_commands = LastCommands { time: now, commands } }
 }
 
 // Whether a motor has full drive either way. One that's held only can if the ramp keeps it there.
 fn Group.is_straining(self) -> Bool {
+  claim result == any mover in 0..@tracks.size {
+    @servos[mover].kind == :motor and not (-1.0 < @last_drive(mover) < 1.0)
+  }
+
   @servos.any(servo => servo.kind == :motor and servo.drive.abs() >= 1.0)
 }
 
@@ -940,14 +1008,49 @@ pub spec fn Group.is_there(self, mover: Int, position: Int) -> Bool {
 }
 
 // Whether a mover that's at this position is a job, has moved since the step before, or is a motor
-// whose drive hasn't built up since.
+// whose drive hasn't built up since, except as the ramp lets it catch up with what it's held with.
 pub spec fn Group.is_steady(self, before: Group, mover: Int, position: Int) -> Bool {
   last = before.last_step else return false
   if not (0 <= mover < min(@servos.size, before.servos.size)) { return false }
   servo = @servos[mover]
-  servo.kind == :job
-    or position != last.readings[mover].position
-    or rules.is_no_harder(servo.drive, before.servos[mover].drive, servo.usual_load())
+  if servo.kind == :job or position != last.readings[mover].position { return true }
+
+  earlier = before.servos[mover]
+  held = servo.hold.drive else return false
+  was_held = earlier.hold.drive else return false
+  rules.is_no_harder(held, was_held, servo.usual_load())
+    and min(earlier.drive, held) <= servo.drive <= max(earlier.drive, held)
+    and if @settings.ramp == 0s { servo.drive == held and earlier.drive == was_held }
+}
+
+// Whether a mover is as it was in the other, but for what the ramp does to a motor's drive.
+spec fn Group.is_ramped(self, other: Group, mover: Int, now: MonotonicTime) -> Bool {
+  if not (0 <= mover < min(@servos.size, other.servos.size)) { return false }
+  servo = @servos[mover]
+  wanted = other.servos[mover]
+  identical(servo.hold, wanted.hold)
+    and identical(servo.usual_load(), wanted.usual_load())
+    and if servo.kind == :motor and @last_commands is some(last) {
+      before = last.commands[mover].drive
+      rules.is_ramped(
+        @last_drive(mover),
+        other.last_drive(mover),
+        before,
+        now - last.time,
+        @settings.ramp,
+      )
+    } else {
+      identical(servo.drive, wanted.drive)
+    }
+}
+
+// Whether a mover is a motor whose drive, if it got this one now, would be falling toward 0 as fast
+// as the ramp allows.
+pub spec fn Group.ramps_down(self, mover: Int, drive: F64, now: MonotonicTime) -> Bool {
+  last = @last_commands else return false
+  0 <= mover < min(@servos.size, last.commands.size)
+    and @servos[mover].kind == :motor
+    and rules.is_falling(drive, last.commands[mover].drive, now - last.time, @settings.ramp)
 }
 
 // The drive that a mover got in the last step, toward higher positions, or 0 after a stop.
@@ -973,6 +1076,22 @@ spec fn Group.is_steered(self, mover: Int, position: Int, spread: Spread?) -> Bo
     and if @servos[mover].kind == :job {
       drive == 0.0 or (drive > 0.0 and not rules.has_reached(track, position, @destination))
     }
+}
+
+// Whether the drive of a mover at this position is inside the limits that a step claims, now that
+// the leader has moved and motors are held.
+spec fn Group.is_driven_rightly(self, mover: Int, position: Int, spread: Spread?) -> Bool {
+  if not (0 <= mover < @tracks.size) { return false }
+  track = @tracks[mover]
+  drive = @last_drive(mover)
+  target = track.target(@leader.place)
+  (if @has_full_drive(mover) {
+    if drive > 0.0 { position < target } else { position > target }
+  })
+    and (if rules.is_forward(track, drive, @leader.way) {
+      safety.is_clear(track, position, spread, @settings.max_mismatch, @leader.way)
+    })
+    and if @servos[mover].kind == :job { rules.suits_job(track, position, drive, @destination) }
 }
 
 pub spec fn Group.has_cause(self, reason: Stop, readings: [Reading], now: MonotonicTime) -> Bool {

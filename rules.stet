@@ -163,6 +163,43 @@ pub spec fn is_no_harder(drive: F64, before: F64, load: F64) -> Bool {
     and (drive >= before or drive >= load or drive >= 0.0)
 }
 
+// The most that a drive may change in this time. A time that has gone back counts as none.
+pub spec fn most_change(elapsed: Duration, ramp: Duration) -> F64 {
+  F64(max(elapsed.micros(), 0)) / F64(ramp.micros())
+}
+
+// Whether a drive has changed no faster than the ramp allows, but for a float's rounding.
+pub spec fn is_gentle(drive: F64, before: F64, elapsed: Duration, ramp: Duration) -> Bool {
+  opaque
+
+  most = most_change(elapsed, ramp)
+  before - most <= drive <= before + most and if elapsed == 0s { drive == before }
+}
+
+// Whether a drive is falling toward 0 by all that the ramp allows.
+pub spec fn is_falling(drive: F64, before: F64, elapsed: Duration, ramp: Duration) -> Bool {
+  opaque
+
+  most = most_change(elapsed, ramp)
+  0.0 < drive == before - most or 0.0 > drive == before + most
+}
+
+// Whether a drive has gone gently toward the one that's wanted, and is only harder than that if
+// it's falling as fast as it may.
+pub spec fn is_ramped(
+  drive: F64,
+  wanted: F64,
+  before: F64,
+  elapsed: Duration,
+  ramp: Duration,
+) -> Bool {
+  is_gentle(drive, before, elapsed, ramp)
+    and (wanted <= drive <= before or before <= drive <= wanted)
+    and if (drive > 0.0 and drive > wanted) or (drive < 0.0 and drive < wanted) {
+      is_falling(drive, before, elapsed, ramp)
+    }
+}
+
 // A job is never driven back, and isn't driven at all once it's at its target for the destination.
 pub spec fn suits_job(track: Track, position: Int, drive: F64, destination: Int) -> Bool {
   drive == 0.0 or (is_forward(track, drive, :out) and not has_reached(track, position, destination))

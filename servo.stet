@@ -180,22 +180,14 @@ pub fn Servo.hold_still(edit self, aim: Aim, group_tick: Tick) {
   @nudge.reset()
 }
 
-// Keeps the drive from `steer` or `hold_still` within so much of the last one that was given.
-pub fn Servo.ramp_from(
-  edit self,
-  last_drive: Drive,
-  most_change: F64,
-  ramp: Duration,
-  group_tick: Tick,
-) {
-  proved require most_change >= 0.0
+// Replaces the drive from `steer` or `hold_still` with the one that the ramp allows.
+pub fn Servo.settle_for(edit self, drive: Drive, ramp: Duration, group_tick: Tick) {
+  claim @kind == old @kind and identical(@hold, old @hold) and identical(@fit, old @fit)
+  claim identical(@drive, drive)
 
-  ramped = @drive.clamp(last_drive - most_change, last_drive + most_change)
-  shortfall = @drive - ramped
-  if shortfall == 0.0 { return }
-  @drive = ramped
-
-  if @hold.drive is not none { return }
+  shortfall = @drive - drive
+  @drive = drive
+  if shortfall == 0.0 or @hold.drive is not none { return }
 
   // Drive that it didn't get mustn't be learned as load, or a long ramp would set it swinging. But
   // a motor that chatters on the edge of a coarse unit only settles by learning from each kick, so
@@ -277,14 +269,15 @@ pub spec fn Servo.is_at_rest(self) -> Bool {
   @drive == 0.0 and @nudge.drive == 0.0 and identical(@load, @fit.load)
 }
 
-pub spec fn Servo.is_held(self) -> Bool {
-  @hold.drive is some(held) and identical(held, F64(@drive))
+// A ramp may keep its drive from the one that it's held with for a while.
+pub spec fn Servo.is_held(self, is_ramped: Bool) -> Bool {
+  @hold.drive is some(held) and (is_ramped or identical(held, F64(@drive)))
 }
 
 // Whether it's held short of full drive, and no harder than before if it hasn't moved since.
 pub spec fn Servo.is_held_after(self, before: Servo) -> Bool {
   -1.0 < @drive < 1.0
-    and @is_held()
+    and @is_held(is_ramped: false)
     and if before.hold.drive is some(held) { rules.is_no_harder(@drive, held, @usual_load()) }
 }
 

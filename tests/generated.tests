@@ -56,7 +56,7 @@ fn expect_to_arrive(edit rig: Rig, trouble: Trouble, time_allowed: Duration) {
 
 type Kinds = motors | jobs | mixed
 type Travels = similar | any_length | few_units
-type Ramp = no_ramp | advised | five_responses
+type Ramp = no_ramp | half_advised | advised | five_responses
 
 // A travel as a part of the longest, which takes five seconds at the top pace.
 fn draw_share(edit rng: random.Rng, travels: Travels, top_pace: F64) -> F64 {
@@ -126,6 +126,7 @@ fn draw_rig(
   var settings = Settings { max_mismatch, top_pace: haste * top_pace, response, tolerance }
   settings.ramp = match ramp {
     :no_ramp => 0s
+    :half_advised => advised_ramp(motors, max_mismatch, response) / 2
     :advised => advised_ramp(motors, max_mismatch, response)
     :five_responses => 5 * response
   }
@@ -178,7 +179,10 @@ test "movers that are together arrive, wherever a stop has left them" (
   kinds: Kinds,
   are_late: Bool,
 ) {
-  var rig = draw_rig(seed, kinds, are_late, :similar)
+  move_in_stop(draw_rig(seed, kinds, are_late, :similar), kinds)
+}
+
+fn move_in_stop(take rig: Rig, kinds: Kinds) {
   _ = rig.run_for(3s)
 
   // Only motors can be outside their travels.
@@ -412,6 +416,14 @@ test "with the advised ramp, motors arrive however they're sent, blocked or stop
 ) {
   travels: Travels = if has_short_travels { :any_length } else { :similar }
   go_through(draw_rig(seed, :motors, are_late, travels, ramp: :advised), ordeal)
+}
+
+test "with half of the advised ramp, movers arrive wherever a stop has left them" (
+  seed: u64,
+  kinds: Kinds,
+  are_late: Bool,
+) {
+  move_in_stop(draw_rig(seed, kinds, are_late, :similar, ramp: :half_advised), kinds)
 }
 
 test "with the advised ramp, a motor doesn't chatter for good on the edge of a coarse unit" {

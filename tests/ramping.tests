@@ -206,6 +206,20 @@ test "the leader waits for a motor that's on its way to full drive, and names on
   }
 }
 
+test "the desk rides out a jam that's freed, with either ramp that README.md advises for it" {
+  settings = each(
+    Settings { ..usual, ramp: 55ms },
+    Settings { ..usual, ramp: 200ms, max_mismatch: 180, response: 200ms },
+  )
+
+  group = Group.new([Mover { travel: 1000 }, Mover { travel: 1000 }], settings)
+  var desk = Desk { group, positions: [0.0, 0.0], weight: each(0.0, 0.2) }
+  desk.ceiling = 100.0 * F64(each(1..10))
+  expect drives(desk.run_to(10s))[0] == 1.0
+  desk.ceiling = F64.infinity()
+  _ = desk.arrive(12s)
+}
+
 type Wait = Int where 0 <= it <= 3
 type Milliseconds = Int where 1 <= it <= 600
 

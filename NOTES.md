@@ -122,5 +122,7 @@
   no forward drive, even if its learned load is more than 0.1.
 - A held motor makes up for an added load only in proportion to how far it has sunk, until it leaves
   the tolerance. So a load that keeps growing takes the status to `:moving` now and then.
+- Even with half of the advised ramp, movers that were moved far from the leader during a stop can very
+  rarely be set swinging, so that they stop or never arrive.
 - A sticky motor that's far too strong for its travel inches over each unit, and the group waits for
   it. That can turn a move of seconds into one of minutes.

@@ -142,6 +142,7 @@ longest travel, so with equal travels the mismatch is just the difference in dis
 | `tolerance` | 0 | How near to its target a mover has to be to have arrived. Raise it if a sensor jitters, or if a sticky motor hunts back and forth across its target. |
 | `settle` | 0 | How long all of the movers have to stay within the tolerance to have arrived. Make it longer than a reading's age. A sticky motor may need a tolerance to settle, and so may a column that sinks freely. |
 | `beginning` | 0 | The leader's first place, from 0 to the span. Any other fails with `:bad_beginning`. |
+| `ramp` | 0 | The least time in which a motor's drive may change by 1, or 0 for no limit. A negative one fails with `:bad_ramp`. See below for how long it can be. |
 
 ## What you get
 | `Step` | |
@@ -160,14 +161,47 @@ that has a travel back to its guessed strength, and keeps only the part of its l
 steady.
 
 A step takes about 0.15 µs for each mover, with four movers or a million, and about half as long again
-while motors are held.
+while motors are held. A ramp adds about a twentieth.
+
+## Changing a drive gently
+With a `ramp`, a motor's drive changes from one step to the next by no more than the time between them
+divided by the ramp. At 200 ms, with a step every 10 ms, that's 0.05. It applies through a turn, though
+the leader still halts at once, and to every correction, including a held motor's and the cut near the
+limit. Jobs aren't ramped, and nor is a new group's first step. If two steps are at the same time, a motor
+that had full drive keeps it, and the group doesn't say that it has arrived until a later one.
+
+**A stop isn't ramped.** Whatever its cause, it cuts every drive to 0 in that step, so use `pause` to halt
+gently. On resuming, a drive rises from the one in the last step, which is 0 if that was a stop. Keep the
+brake on a column that would sink until its drive is back up to its load.
+
+### How long a ramp can be
+**Make it no longer than `response`, nor than the time in which any motor covers the limit at full
+drive.** That time is `max_mismatch` divided by the motor's real strength, and multiplied by its travel
+over the longest. Halve the ramp if the movers may be moved far from the leader during a stop.
+
+The desk above has a limit of 50 and a motor that does 900 a second, which allows 55 ms. For 200 ms, give
+it a limit of 180 and a response of 200 ms.
+
+A motor that can't shed its drive quickly goes too far, so a longer ramp does this harm to simulated
+machines. The figures are for similar travels, and very short ones do worse.
+
+| Ramp | Harm |
+|-|-|
+| Longer than a motor takes to cover the limit | That motor can overshoot when its jam is freed, and stop the group. A short, strong column can sink past the limit on resuming. |
+| 2 response times | 1 to 5 machines in 100 stop when jams are freed. With very short travels, a few in 1,000 hunt for minutes at a tolerance of 0. |
+| 5 response times | 20 to 40 in 100 stop when jams are freed. Motors with similar travels still move, turn, pause and back away from an obstacle, but about 1 machine in 250 stops if a load is added while it's held. |
+| 10 response times | Moves take longer, the motors can swing, and even backing away can stop the group. |
+
+The desk above rides out a freed jam at 100 ms. It stops after about 1 in 40 at 200 ms, and 2 in 3 at
+500 ms. However long the ramp is, passing the limit still stops every mover in that step.
 
 ## Holding the motors
 The group is *in place* in a step that isn't a stop, if the leader is at the destination and every
 reading is within the tolerance of its target. Jobs still go on to their exact targets then, but motors
 are held and no longer pushed, whether or not the group has settled:
 - No motor gets full drive, and its drive doesn't build up while its reading stays the same. It may come
-  to rest anywhere within the tolerance.
+  to rest anywhere within the tolerance. With a ramp, a drive takes time to get to the one that the
+  motor is held with, from above or below.
 - A motor that stands still off its exact target, as it would at an end stop, is eased off. Within 50
   response times, its drive is within 0.1 of the load that `learned` gives for it.
 
@@ -190,9 +224,10 @@ another or the leader, it may be given up to one of its own units for rounding, 
 compared have the longest travel.
 
 **The setup**
-- A setup is accepted just when `max_mismatch` and `response` are positive, `stale_after`, `tolerance`
-  and `settle` aren't negative, the top pace and any strength are from 1e-30 to 1e30, each load is from
-  -1 to 1, each travel's length and end fit in an Int, and `beginning` is from 0 to the longest travel.
+- A setup is accepted just when `max_mismatch` and `response` are positive, `stale_after`, `tolerance`,
+  `settle` and `ramp` aren't negative, the top pace and any strength are from 1e-30 to 1e30, each load is
+  from -1 to 1, each travel's length and end fit in an Int, and `beginning` is from 0 to the longest
+  travel.
 - The group has the settings, starts, travels and kinds that you gave, and no call changes them. Its
   leader begins at `beginning`, with the span as its destination.
 
@@ -211,7 +246,8 @@ compared have the longest travel.
   `stop`, or if the time is earlier than in the last step. Resuming after a stop forgets that time.
 - The reason that's given for a stop was true when the stop began, and `holding_back` is the mover that
   it blames.
-- In a stop every mover's drive is 0, and every later step is a stop too until you resume.
+- In a stop every mover's drive is 0, whatever the ramp, and every later step is a stop too until you
+  resume.
 - However it began, a stop sets the planned pace back to 0. That the movers then set off gently is only
   tested.
 
@@ -225,20 +261,27 @@ compared have the longest travel.
 **The commands**
 - Each target is inside its mover's travel, and is the leader's progress rounded toward the start.
   When the leader is at the span, the targets are exactly `start + travel`.
+- With a ramp, in any step but the first or a stop, a motor's drive differs from the last step's by no
+  more than the time between them divided by the ramp, but for a float's rounding. If no time has
+  passed, it's the same.
 - A mover gets full forward drive only if that's toward its target, and its reading isn't there yet.
 - A mover that leads another by more than nine tenths of the limit gets no forward drive.
+- Those last two let off a motor that's *ramping down*, which is one whose drive has come toward 0 by all
+  that the ramp allows. That's nothing if no time has passed.
 - A job is never driven backward, and gets no drive once its reading has reached its target for the
   destination.
 
 **Arriving**
-- The status is `:arrived` just when the group is in place, and has been in every step since one that's
-  at least `settle` earlier. Any stop or change of destination starts that wait again, even if no step is
-  taken in between. Short of the span, a job that has overrun its target counts as within the tolerance.
+- The status is `:arrived` just when no motor has full drive either way, and the group is in place and
+  has been in every step since one that's at least `settle` earlier. Any stop or change of destination
+  starts that wait again, even if no step is taken in between. Short of the span, a job that has overrun
+  its target counts as within the tolerance.
 - While it's in place, `holding_back` names nobody. If only the leader is at the destination, and the
   group hasn't stopped, `holding_back` is a mover that's outside the tolerance.
-- While it's in place, and so whenever it has arrived, no motor gets full drive either way.
+- While it's in place, no motor gets full drive either way, unless it's ramping down.
 - From one step in place to the next, if a motor's reading is the same and the destination hasn't been
-  changed, its drive stays between what it was, its learned load and 0.
+  changed, the drive that it's held with stays between what it was, its learned load and 0. With no ramp,
+  that's the drive that it gets. With one, its drive is between that and the last step's.
 
 **The rest of a step,** unless it has stopped
 - Before the leader is at the destination, if any mover gets full forward drive, `holding_back` is one
@@ -265,6 +308,13 @@ weren't.
 - **That it can back away from a jam, and that turning causes no needless stop.** The same motors are
   sent up and down, with obstacles and with jams that are freed as they're sent on. Motors and jobs are
   also sent on and paused. What a motor keeps of its load at a turn is tested on a simple desk.
+- **That they still do with the advised ramp.** The same machines are drawn with it, and are jammed,
+  loaded, sent about, stopped and held. In larger trials, it made them stop or fail to arrive about as
+  seldom as with no ramp. The exception was movers that were moved far during a stop, where about 1
+  machine in 9,000 swung until it stopped or for good, and 1 in 60,000 with half of the ramp. Of the
+  harms of longer ramps, the figures are from those trials, and aren't tests.
+- That a drive with further to go changes by all that the ramp allows, that steps are the same as with no
+  ramp until it first limits a drive, and that jobs and the first step aren't ramped.
 - How far a pause lets a moving leader go, that it keeps its pace when it's sent further, and that a job
   that has overrun doesn't keep the others from their targets.
 - **How much drive a mover gets,** within the limits above. That includes the corrections, the

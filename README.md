@@ -219,9 +219,13 @@ A group that isn't in place drives every mover to its exact target. So a motor t
 tolerance is a jam, and so is one that reaches full drive before the leader is at the destination.
 
 ## What's proved
-These hold for any setup, any readings and any order of calls. Where a mover is nearer to its start than
-another or the leader, it may be given up to one of its own units for rounding, unless all that are
-compared have the longest travel.
+These hold for any setup, any readings and any order of calls.
+- *Full drive* is exactly 1 or -1. For a mover with no travel, either counts as full forward drive.
+- A motor is *ramping down* if its drive has come toward 0 by all that the ramp allows in this step. With a
+  ramp, that includes keeping its drive when no time has passed.
+- A mover with a shorter travel may count as up to one of its own units further from its start than it
+  reads. That can be far more than the limit: with travels of 1000 and 4 and a limit of 50, readings of
+  299 and 0 aren't a stop. Movers that have the longest travel are compared exactly.
 
 **The setup**
 - A setup is accepted just when `max_mismatch` and `response` are positive, `stale_after`, `tolerance`,
@@ -244,17 +248,16 @@ compared have the longest travel.
 - A step stops if a reading is stale, missing or extra, or if one mover is more than the limit ahead of
   another. It also stops if a mover with no travel has moved more than the limit, if you've called
   `stop`, or if the time is earlier than in the last step. Resuming after a stop forgets that time.
-- The reason that's given for a stop was true when the stop began, and `holding_back` is the mover that
-  it blames.
+- When a step stops the group, the reason that it gives is true, and `holding_back` is the mover that it
+  blames. A stop keeps its reason until you resume.
 - In a stop every mover's drive is 0, whatever the ramp, and every later step is a stop too until you
   resume.
-- However it began, a stop sets the planned pace back to 0. That the movers then set off gently is only
-  tested.
+- Any stop makes the leader forget its pace. That the movers then set off gently is only tested.
 
 **The leader**
 - Only a step moves it, and never away from the destination or past it.
 - Going either way, it doesn't move in a step that gives a mover full forward drive, or that follows one
-  that did. For a mover with no travel, full drive either way counts, here and below.
+  that did.
 - It doesn't move in the first step, or in the first after a stop or a turn.
 - It never advances to more than half of the limit, rounded up, ahead of any mover that has a travel.
 
@@ -263,11 +266,11 @@ compared have the longest travel.
   When the leader is at the span, the targets are exactly `start + travel`.
 - With a ramp, in any step but the first or a stop, a motor's drive differs from the last step's by no
   more than the time between them divided by the ramp, but for a float's rounding. If no time has
-  passed, it's the same.
-- A mover gets full forward drive only if that's toward its target, and its reading isn't there yet.
-- A mover that leads another by more than nine tenths of the limit gets no forward drive.
-- Those last two let off a motor that's *ramping down*, which is one whose drive has come toward 0 by all
-  that the ramp allows. That's nothing if no time has passed.
+  passed, it's the same. So after a wait as long as the ramp, such as between moves, a drive can jump from
+  0 to full in one step.
+- A mover gets full forward drive only if it's short of its target, or is ramping down.
+- A mover that leads another by more than nine tenths of the limit gets no forward drive, unless it's
+  ramping down.
 - A job is never driven backward, and gets no drive once its reading has reached its target for the
   destination.
 
@@ -279,9 +282,10 @@ compared have the longest travel.
 - While it's in place, `holding_back` names nobody. If only the leader is at the destination, and the
   group hasn't stopped, `holding_back` is a mover that's outside the tolerance.
 - While it's in place, no motor gets full drive either way, unless it's ramping down.
-- From one step in place to the next, if a motor's reading is the same and the destination hasn't been
-  changed, the drive that it's held with stays between what it was, its learned load and 0. With no ramp,
-  that's the drive that it gets. With one, its drive is between that and the last step's.
+- While the group stays in place and a motor's reading stays the same, its drive only changes toward its
+  learned load or toward 0. With a ramp, it may also still be on its way to the drive that it's held with.
+  A stop or a change of destination ends this, even if no step is taken in between, so a motor that had
+  been eased off can then be pushed harder again.
 
 **The rest of a step,** unless it has stopped
 - Before the leader is at the destination, if any mover gets full forward drive, `holding_back` is one
@@ -294,8 +298,9 @@ No index or integer in a step can go out of range.
 ### Where the proofs stop
 They're about the readings that you pass in, and not where the movers really are. They set limits on
 the drives and the leader, and don't say that anything moves: a group that never drove a mover would
-satisfy them. That a drive is a number from -1 to 1 is checked at run time, and would panic if it
-weren't.
+satisfy them, and so would one whose motors swung for ever. Nor do they say that a motor is at ease when
+the group has arrived, since 0.99 isn't full drive, and a learned load can be wrong. That a drive is a
+number from -1 to 1 is checked at run time, and would panic if it weren't.
 
 ## What's only tested
 - **That the movers stay together and arrive, without a needless stop.** The tests draw simulated
@@ -304,7 +309,8 @@ weren't.
   the distance of 5 to 10 response times at the top pace, and a motor with a short travel is given a
   load that holds it. Where one of a motor's units is more than a third of the limit, the test allows
   1 machine in 100 to stop. Machines with similar travels are also drawn with a top pace that's far
-  too high, and moved far from the leader during a stop.
+  too high, and moved far from the leader during a stop. No drawn motor is more than 1.5 times as strong
+  as its guess, or changes its strength. REVIEWS.md has cases of both that never arrive.
 - **That it can back away from a jam, and that turning causes no needless stop.** The same motors are
   sent up and down, with obstacles and with jams that are freed as they're sent on. Motors and jobs are
   also sent on and paused. What a motor keeps of its load at a turn is tested on a simple desk.

@@ -1,0 +1,96 @@
+// Movers whose true strength, lateness and faults a test chooses. A step is taken every 10 ms, and
+// after it each mover goes its strength times its drive.
+
+import lockstep { Group, Mover, Reading, Settings, Step }
+
+pub const period = 10ms
+
+pub data Body {
+  strength: F64,
+
+  // The drive that it takes to hold the weight up, and what friction takes off the rest.
+  weight: F64 = 0.0,
+  friction: F64 = 0.0,
+
+  inertia: Duration = 0s,
+
+  // It can't pass these.
+  floor: F64 = -F64.infinity(),
+  ceiling: F64 = F64.infinity(),
+
+  position: F64 = 0.0,
+  speed: F64 = 0.0,
+}
+
+fn Body.run(edit self, drive: F64) {
+  force = drive - @weight
+  free_speed = @strength * max(force.abs() - @friction, 0.0).copysign(force)
+  kept = @inertia.float_seconds() / (@inertia + period).float_seconds()
+  @speed = free_speed + kept * (@speed - free_speed)
+  @position = (@position + @speed * period.float_seconds()).clamp(@floor, @ceiling)
+}
+
+pub data Bench {
+  group: Group,
+  bodies: List<Body>,
+
+  // How many steps late the readings are.
+  lateness: Int = 0,
+
+  // The ones that were last delivered, and then those that are on their way.
+  readings: Deque<List<Reading>> = Deque(),
+
+  // The time of the next step.
+  time: Duration = 0s,
+}
+
+// Motors that have a travel of 1000 and no guesses.
+pub fn Bench.new(strengths: [F64], settings: Settings, lateness: Int = 0) -> Bench {
+  group = Group.new(strengths.map(_ => Mover { travel: 1000 }), settings)
+  Bench { group, bodies: strengths.map(strength => Body { strength }), lateness }
+}
+
+pub fn Bench.positions(self) -> List<Int> {
+  @bodies.map(body => body.position.round().to_int_clamped())
+}
+
+// Takes a step, which mustn't be a stop.
+pub fn Bench.tick(edit self) -> Step {
+  now = MonotonicTime.distant_past() + @time
+  @readings.push_back(@positions().map(position => Reading { position, taken: now }))
+  if @readings.size > @lateness + 1 { _ = @readings.pop_front() }
+
+  step = @group.step(@readings[0], now)
+  if step.status is :stopped(reason) { panic("it stopped at {@time}, because {reason}") }
+  for index, edit body in @bodies { body.run(step.commands[index].drive) }
+  @time += period
+  step
+}
+
+// Returns the step at this time.
+pub fn Bench.run_to(edit self, time: Duration) -> Step {
+  while @time < time { _ = @tick() }
+  @tick()
+}
+
+pub fn Bench.run_for(edit self, duration: Duration) { _ = @run_to(@time + duration) }
+
+// Runs until the group has arrived, which has to be by this time.
+pub fn Bench.arrive_by(edit self, time: Duration) {
+  while @tick().status != :arrived {
+    if @time > time { panic("it was still moving at {time}, at {@positions()}") }
+  }
+}
+
+pub fn Bench.stay_until(edit self, time: Duration) {
+  while @time <= time { expect @tick().status == :arrived }
+}
+
+// Runs until the group has been `:arrived` for five seconds on end, from no later than this time.
+pub fn Bench.rest_by(edit self, time: Duration) {
+  var since = @time
+  while @time - since < 5s {
+    if @tick().status != :arrived { since = @time }
+    if since > time { panic("it wasn't at rest by {time}, and was at {@positions()}") }
+  }
+}

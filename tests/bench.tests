@@ -2,6 +2,7 @@
 // after it each mover goes its strength times its drive.
 
 import lockstep { Group, Mover, Reading, Settings, Step }
+import random
 
 pub const period = 10ms
 
@@ -91,6 +92,24 @@ pub fn Bench.rest_by(edit self, time: Duration) {
   var since = @time
   while @time - since < 5s {
     if @tick().status != :arrived { since = @time }
-    if since > time { panic("it wasn't at rest by {time}, and was at {@positions()}") }
+    if since > time {
+      panic("it wasn't at rest by {time}, and was at {@positions()}")
+    }
   }
+}
+
+pub fn between(edit rng: random.Rng, low: F64, high: F64) -> F64 {
+  low + (high - low) * rng.float()
+}
+
+// Like `between`, but each power of ten is as likely as any other.
+pub fn scale_between(edit rng: random.Rng, low: F64, high: F64) -> F64 {
+  low * (high / low).pow(rng.float())
+}
+
+// Returns so many steps of lateness and an inertia, with which a change of drive shows in no more
+// than half of the default response, as README.md asks.
+pub fn draw_delay(edit rng: random.Rng) -> (Int, Duration) {
+  lateness = rng.below(5)
+  (lateness, 1ms * (rng.below(2) * rng.below(41 - 10 * lateness)))
 }

@@ -2,11 +2,10 @@
 
 import lockstep { Group, Kind, Mover, Reading, Settings, Step }
 import random
+import ./bench { between }
 import ./rig { Motor, Rig, Sensor }
 
 type Trouble = no_trouble | jam | extra_load
-
-fn between(edit rng: random.Rng, low: F64, high: F64) -> F64 { low + (high - low) * rng.float() }
 
 fn whole(number: F64) -> Int { number.to_int() else panic("it's a small number") }
 

@@ -1,10 +1,7 @@
 # Notes
 
 ## Open questions about the spec
-- Should a stop be ramped? It's taken not to be, whatever its cause, since rules 1 to 3 need every drive
-  to be 0 in that same step. So `stop` is as abrupt as ever, and `pause` is the gentle way to halt.
-- Should the cut at nine tenths of the limit be ramped? It's taken to be, since it isn't a stop. So a
-  motor that leads by that much keeps some forward drive until the ramp has brought it down.
+None.
 
 ## What must always hold
 1. When the movers are further apart than I allowed, all of them stop in that same step, however
@@ -25,6 +22,8 @@
 11. A motor speeds up, slows down and turns no more sharply than I allowed. The one exception is a
     stop, which cuts every drive at once.
 12. With a ramp that README.md advises, the movers still stay together and arrive.
+13. Movers that can do the job, set up as README.md advises, come to rest at the destination. They don't
+    swing for good, or stand short of it for minutes.
 
 ## Other rules
 - The user gives a top pace, since no speed is safe for both a lifting column and a copy job.
@@ -61,8 +60,13 @@
   next unit, so one with coarse units waits for the others before it takes another.
 - A jam isn't a stop. The group waits for as long as it lasts, and the jammed mover stays at full
   drive. It's for the user to give up, by watching `pace` and `holding_back`. A pause doesn't end a jam.
-- At a turn, each motor that has a travel goes back to its guessed strength. It keeps as much of its
-  learned load as both its present drive and the last ten or so response times of moving bear out.
+- A motor is *swinging* if it goes back and forth by more than a unit and more than half of the
+  tolerance, and each stroke takes from about a quarter of a response time to three. Two strokes are
+  enough, or up to ten if they're short. If they show that it's stronger than it was taken to be, it's
+  taken to be a tenth stronger than they show, and never again weaker, even after a stop or a turn.
+- At a turn, each motor that has a travel goes back to its guessed strength, or to what a swing has shown
+  if that's more. It keeps as much of its learned load as both its present drive and the last ten or so
+  response times of moving bear out.
 - A motor that lagged before a turn is ahead after it. It's corrected, but if it can't move, its drive
   isn't built up until the leader has caught up with it or is at the destination.
 - A group's first step only gives each mover its `load`, since it can't know how long a correction
@@ -103,7 +107,8 @@
 - Resuming doesn't forgive a mismatch. To recover from one, make a new group that starts where the
   movers are.
 - A learned strength stays between 1/32 and 8 times its guess. Neither it nor the load that
-  `learned` returns is updated while a mover covers fewer than four units in a response time.
+  `learned` returns is updated while a mover covers fewer than four units in a response time, unless
+  it's swinging.
 - A group with no movers, or with no travel, only has to be in place for `settle` to have arrived.
 
 ### Known limits
@@ -116,8 +121,10 @@
   So a short, strong column that's been loaded can sink past the limit then.
 - A load that comes and goes near full drive can make a motor seem 50 times as strong as it is. It
   still arrives, but can take ten times as long.
-- With a tolerance of 0 and late readings, a sticky motor can hunt across its target for minutes, and
-  very rarely for good.
+- A sticky motor can hunt across its target for minutes, and rarely for good, if the tolerance is less
+  than it slips when it gives. That's likeliest with late readings and very fine units.
+- A motor that's shaken several times in a few response times can pass for one that's swinging. It's then
+  corrected more softly for as long as the group lasts.
 - The cut at nine tenths of the limit comes before easing, so a held motor that leads by that much gets
   no forward drive, even if its learned load is more than 0.1.
 - A held motor makes up for an added load only in proportion to how far it has sunk, until it leaves

@@ -130,7 +130,7 @@ longest travel, so with equal travels the mismatch is just the difference in dis
 | `travel` | | How far to go. It may be negative, or 0 to stand still. |
 | `start` | 0 | Where it starts. It ends at `start + travel`. |
 | `kind` | `:motor` | A `:job` can neither go back nor overrun its end, like a file being copied. Its drive is the part of its full rate that it should use. |
-| `strength` | 4 × `top_pace` | A guess at its units per second at full drive. Give one if the default is more than about four times off. |
+| `strength` | 4 × `top_pace` | A guess at its units per second at full drive. Give one if the default is more than four times off. See below. |
 | `load` | 0 | A guess at the drive that it takes before it moves. Give one if it sinks with no drive. It has the same sign going back, as a weight does. With a short travel, it has to be near enough to hold the mover still. |
 
 | `Settings` | Default | |
@@ -143,6 +143,15 @@ longest travel, so with equal travels the mismatch is just the difference in dis
 | `settle` | 0 | How long all of the movers have to stay within the tolerance to have arrived. Make it longer than a reading's age. A sticky motor may need a tolerance to settle, and so may a column that sinks freely. |
 | `beginning` | 0 | The leader's first place, from 0 to the span. Any other fails with `:bad_beginning`. |
 | `ramp` | 0 | The least time in which a motor's drive may change by 1, or 0 for no limit. A negative one fails with `:bad_ramp`. See below for how long it can be. |
+
+### How far off things may be
+Readings can't show everything in time, so keep within these limits.
+- **A guessed strength may be four times too high or too low, and a strength may change fivefold** during a
+  move, as when a motor binds and then runs free. A motor that's stronger than it's taken to be swings back
+  and forth a few times, and is then taken to be as strong as the swing shows. It stops the group if the
+  swing passes the limit first. It's safe to allow the distance that the motor covers in a response time at
+  full drive. A little over half of that nearly always does for a wrong guess: about 1 simulated machine
+  in 500 then stops.
 
 ## What you get
 | `Step` | |
@@ -157,8 +166,8 @@ longest travel, so with equal travels the mismatch is just the difference in dis
 returns each mover's strength and load going forward, which make good guesses for a new group that goes
 the same way. They can be far off after a move in which a mover jammed or its load changed, or whose top
 pace was far out of reach, so keep your earlier guesses then. For that reason, a turn puts each motor
-that has a travel back to its guessed strength, and keeps only the part of its load that has been
-steady.
+that has a travel back to its guessed strength, or to what a swing has shown if that's more, and keeps only
+the part of its load that has been steady.
 
 A step takes about 0.15 µs for each mover, with four movers or a million, and about half as long again
 while motors are held. A ramp adds about a twentieth.
@@ -309,8 +318,10 @@ number from -1 to 1 is checked at run time, and would panic if it weren't.
   the distance of 5 to 10 response times at the top pace, and a motor with a short travel is given a
   load that holds it. Where one of a motor's units is more than a third of the limit, the test allows
   1 machine in 100 to stop. Machines with similar travels are also drawn with a top pace that's far
-  too high, and moved far from the leader during a stop. No drawn motor is more than 1.5 times as strong
-  as its guess, or changes its strength. REVIEWS.md has cases of both that never arrive.
+  too high, and moved far from the leader during a stop.
+- **That motors don't swing for good.** Motors with equal travels are drawn from a quarter of their guess to
+  four times it, and sent about, or one loses up to four fifths of its strength for a while. They have to
+  stay `:arrived` for five seconds on end. Their tolerance is 2 to 10 thousandths of the travel.
 - **That it can back away from a jam, and that turning causes no needless stop.** The same motors are
   sent up and down, with obstacles and with jams that are freed as they're sent on. Motors and jobs are
   also sent on and paused. What a motor keeps of its load at a turn is tested on a simple desk.

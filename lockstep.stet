@@ -186,7 +186,7 @@ pub fn Group.new(movers: [Mover], settings: Settings) -> Group fails SetupError 
     mover = movers[index]
     load = tracks[index].orient(mover.load, :out)
     leeway = tracks[index].leeway(settings.max_mismatch)
-    Servo.new(mover.guessed_strength(settings), load, mover.kind, leeway)
+    Servo.new(mover.guessed_strength(settings), load, mover.kind, leeway, F64(settings.tolerance))
   })
 
   needs_landing = movers.any(mover => mover.kind == :motor and mover.travel != 0)

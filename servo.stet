@@ -9,6 +9,7 @@ import ./nudge { Nudge }
 import ./rules
 import ./setup { Kind }
 import ./strength { Fit, Sample }
+import ./swing { Swing }
 import ./tick { Tick }
 
 pub type Drive = F64 where -1.0 <= it <= 1.0
@@ -23,6 +24,10 @@ const load_memory = 2.0
 
 // In response times, how long the strength that's in use takes to follow the fit.
 const strength_memory = 4.0
+
+// A motor that swings is taken to be this many times as strong as it seemed to be. Much more would
+// make it overshoot as it eases in.
+const swing_margin = 1.1
 
 // In response times, the longest that README.md lets a change of drive take to show.
 const longest_delay = 0.5
@@ -77,6 +82,7 @@ pub type Servo {
 
   planned_speed: F64 = 0.0,
   fit: Fit,
+  swing: Swing,
   nudge: Nudge,
   pub readonly hold: Hold,
   head_start: HeadStart = :gone,
@@ -88,12 +94,13 @@ pub type Servo {
 }
 
 // `leeway` is how far the mover can go by itself before the mismatch passes the limit.
-pub fn Servo.new(strength: F64, load: F64, kind: Kind, leeway: F64) -> Servo {
+pub fn Servo.new(strength: F64, load: F64, kind: Kind, leeway: F64, tolerance: F64) -> Servo {
   Servo {
     strength,
     load,
     given_load: load,
     fit: Fit.new(strength, load),
+    swing: Swing.new(tolerance),
     nudge: Nudge.new(leeway),
     hold: Hold.new(),
     kind,
@@ -120,12 +127,19 @@ pub fn Servo.observe(edit self, moved: F64, group_tick: Tick) {
     @load += @hold.observe(moved, drive_per_unit: 1.0 / (@strength * tick.response))
   }
 
+  if @kind == :motor
+      and @swing.observe(moved, @drive - @usual_load(), @strength, tick) is some(shown)
+      and shown > @strength {
+    @fit.raise(swing_margin * shown)
+  }
+
   @fit.add(Sample { drive: @drive, moved, planned_speed: @planned_speed }, tick)
 
-  // The fit can swing widely while it has seen little, so the strength follows it gradually. The
-  // load takes up the difference, so that the drive doesn't jump.
+  // The fit can vary widely while it has seen little, so the strength follows it gradually, unless
+  // the motor itself is swinging. The load takes up the difference, so that the drive doesn't jump.
   wanted = @fit.strength().clamp(@strength / 2.0, @strength * 2.0)
-  strength = tick.average(@strength, wanted * tick.elapsed, strength_memory)
+  followed = tick.average(@strength, wanted * tick.elapsed, strength_memory)
+  strength = max(followed, @fit.least_strength())
   @load = (@load + @fit.recent_speed() * (1.0 / @strength - 1.0 / strength)).clamp(-1.0, 1.0)
   @strength = strength
 }
@@ -243,12 +257,13 @@ pub fn Servo.halt(edit self) {
   @drive = 0.0
   @plain_drive = 0.0
   @load = @usual_load()
+  @swing.restart()
   @nudge.reset()
   @forget_hold()
 }
 
 // Makes the other way forward. A mover's strength may differ that way, and a jam may have spoiled
-// what was learned of it, so it's learned afresh.
+// what was learned of it, so it's learned afresh. Only what a swing has shown is kept.
 pub fn Servo.turn(edit self) {
   // With only its given load, a heavy column would drop. But its present load may be a jam, and its
   // lasting one may have been lifted off, so it keeps only as much as both of them show.
@@ -257,8 +272,9 @@ pub fn Servo.turn(edit self) {
   @drive = -@drive
   @plain_drive = -@plain_drive
   @given_load = -@given_load
-  @fit = Fit.new(@fit.guess, -kept_load)
-  @strength = @fit.guess
+  @fit.restart(-kept_load)
+  @strength = @fit.strength()
+  @swing.turn()
   @load = @usual_load()
   @planned_speed = 0.0
   @nudge.reset()

@@ -35,13 +35,17 @@ const least_units = 4.0
 pub data Sample { drive: F64, moved: F64, planned_speed: F64 }
 
 pub type Fit {
-  pub readonly guess: F64,
+  guess: F64,
   pub readonly load: F64,
 
   // A slow average of the load, which the start of a jam hardly changes.
   pub readonly lasting_load: F64,
 
   effort: F64 = 1.0,
+
+  // It's lowered for good when a swing shows that the mover can be stronger than this allows.
+  effort_limit: F64 = most_effort,
+
   load_variance: F64 = first_load_variance,
   effort_variance: F64 = first_effort_variance,
   covariance: F64 = 0.0,
@@ -59,6 +63,25 @@ pub fn Fit.new(guess: F64, load: F64) -> Fit { Fit { guess, load, lasting_load: 
 
 // The speed that each unit of drive adds.
 pub fn Fit.strength(self) -> F64 { @guess / @effort }
+
+pub fn Fit.least_strength(self) -> F64 { @guess / @effort_limit }
+
+// Learns afresh from this strength, and never again takes the mover to be weaker. A line that was
+// too steep will have made up for that with its load, so that goes back to the lasting one.
+pub fn Fit.raise(edit self, strength: F64) {
+  @effort_limit = (@guess / strength).clamp(least_effort, @effort_limit)
+  @effort = @effort_limit
+  @load = @lasting_load
+  @load_variance = first_load_variance
+  @effort_variance = first_effort_variance
+  @covariance = 0.0
+}
+
+// Forgets all but what any swing has shown.
+pub fn Fit.restart(edit self, load: F64) {
+  effort = min(1.0, @effort_limit)
+  self = Fit { ..Fit.new(@guess, load), effort, effort_limit: @effort_limit }
+}
 
 pub fn Fit.add(edit self, sample: Sample, tick: Tick) {
   @drive = tick.average(@drive, sample.drive * tick.elapsed, smoothing)
@@ -90,7 +113,7 @@ fn Fit.correct(edit self, weight: F64, surprise: F64, speed: F64) {
   gain = weight / (weight * (load_part * @filled + effort_part * speed) + drive_noise.powi(2))
 
   @load = (@load + gain * load_part * surprise).clamp(-1.0, 1.0)
-  @effort = (@effort + gain * effort_part * surprise).clamp(least_effort, most_effort)
+  @effort = (@effort + gain * effort_part * surprise).clamp(least_effort, @effort_limit)
   @load_variance -= gain * load_part * load_part
   @covariance -= gain * load_part * effort_part
   @effort_variance -= gain * effort_part * effort_part

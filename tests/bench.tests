@@ -78,9 +78,7 @@ pub fn Bench.run_for(edit self, duration: Duration) { _ = @run_to(@time + durati
 
 // Runs until the group has arrived, which has to be by this time.
 pub fn Bench.arrive_by(edit self, time: Duration) {
-  while @tick().status != :arrived {
-    if @time > time { panic("it was still moving at {time}, at {@positions()}") }
-  }
+  while @tick().status != :arrived { expect @time <= time }
 }
 
 pub fn Bench.stay_until(edit self, time: Duration) {

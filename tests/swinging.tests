@@ -92,3 +92,19 @@ test "motors come to rest, though one has as little as a fifth of its strength f
   machine.bodies[0].strength = strength
   machine.rest_by(1m)
 }
+
+test "what a swing has shown outlasts a turn and a stop, so the motors don't swing again" {
+  var desk = strong_desk(roomy)
+  desk.group.send(20)
+  desk.rest_by(10s)
+  desk.group.stop()
+  desk.group.send(0)
+  desk.group.resume()
+  for mover, learned in desk.group.learned() {
+    expect 0.7 < learned.strength / desk.bodies[mover].strength < 1.5
+  }
+
+  for _ in 0..500 {
+    expect desk.tick().commands.all(command => command.drive.abs() < 0.03)
+  }
+}

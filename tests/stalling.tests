@@ -1,7 +1,8 @@
 // Copy jobs that make no progress for a while.
 
 import lockstep { Group, Mover, Settings }
-import ./bench { Bench, Body }
+import random
+import ./bench { Bench, Body, between, draw_delay, scale_between }
 
 test "the group waits for a small job that stalls, names it, and then finishes" {
   travels: List<Int> = [1_000_000_000, each(10_000_000, 1_000_000)]
@@ -24,4 +25,42 @@ test "the group waits for a small job that stalls, names it, and then finishes" 
   jobs.bodies[1].strength = 1e8
   jobs.arrive_by(deadline)
   expect jobs.positions() == travels
+}
+
+// Up to four jobs, of any size down to a billionth of the first. Each is either as fast as if it
+// were the largest or slowed to suit its size, and its guess is up to four times off.
+fn draw_jobs(edit rng: random.Rng) -> Bench {
+  top_pace = 2e8
+  (lateness, inertia) = draw_delay(edit rng)
+  var movers = List<Mover>(), bodies = List<Body>()
+  for index in 0..2 + rng.below(3) {
+    size = if index == 0 { 1e9 } else { scale_between(edit rng, 1.0, 1e9).round() }
+    pace = if rng.below(2) == 0 { top_pace } else { top_pace * size / 1e9 }
+    strength = pace * scale_between(edit rng, 1.0, 16.0)
+    guess = strength * scale_between(edit rng, 0.25, 4.0)
+    movers.push(Mover { travel: size.to_int_clamped(), kind: :job, strength: guess })
+    bodies.push(Body { strength, inertia, ceiling: size })
+  }
+
+  max_mismatch = (top_pace * between(edit rng, 0.5, 1.0)).to_int_clamped()
+  Bench { group: Group.new(movers, Settings { max_mismatch, top_pace }), bodies, lateness }
+}
+
+type StallCount = Int where 1 <= it <= 4
+
+test "jobs of any size finish, whichever of them stall, and whenever and for however long" (
+  seed: u64,
+  stall_count: StallCount,
+) {
+  var rng = random.new(seed), jobs = draw_jobs(edit rng)
+  for _ in 0..stall_count {
+    if rng.below(4) > 0 { jobs.run_for(10ms * rng.below(200)) }
+    stalled = rng.below(jobs.bodies.size)
+    body = jobs.bodies[stalled]
+    jobs.bodies[stalled] = Body { ..body, strength: 0.0, speed: 0.0 }
+    jobs.run_for(10ms * scale_between(edit rng, 1.0, 3000.0).to_int_clamped())
+    jobs.bodies[stalled].strength = body.strength
+  }
+
+  jobs.arrive_by(jobs.time + 1m)
 }

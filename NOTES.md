@@ -1,7 +1,9 @@
 # Notes
 
 ## Open questions about the spec
-None.
+- Should a small job that makes no progress ever be given more and more drive? It's taken not to be, since
+  no reading tells it from one that has stalled. So a job that needs some drive before it does anything has
+  to be given that as its `load`, and one whose guess is far too high gets going slowly.
 
 ## What must always hold
 1. When the movers are further apart than I allowed, all of them stop in that same step, however
@@ -24,6 +26,8 @@ None.
 12. With a ramp that README.md advises, the movers still stay together and arrive.
 13. Movers that can do the job, set up as README.md advises, come to rest at the destination. They don't
     swing for good, or stand short of it for minutes.
+14. With that advice followed, a job that stalls and recovers doesn't stop the group, however small it is
+    beside the others. The rare exception is among the known limits below.
 
 ## Other rules
 - The user gives a top pace, since no speed is safe for both a lifting column and a copy job.
@@ -58,8 +62,11 @@ None.
   it gets no forward drive. On the way, a motor's fades toward the `load` that it was given, so that
   it isn't dropped, and a job's toward 0. For the fading, a mover counts as being just short of its
   next unit, so one with coarse units waits for the others before it takes another.
-- A jam isn't a stop. The group waits for as long as it lasts, and the jammed mover stays at full
+- A jam isn't a stop. The group waits for as long as it lasts, and a jammed motor stays at full
   drive. It's for the user to give up, by watching `pace` and `holding_back`. A pause doesn't end a jam.
+- Beyond its `load`, a job gets no more drive than would keep the pace and gain half of the limit in a
+  response time, or less if its reading is late. That's at the rate that it has lately shown, or at
+  its guess until it has made progress. So a stalled job needn't have full drive.
 - A motor is *swinging* if it goes back and forth by more than a unit and more than half of the
   tolerance, and each stroke takes from about a quarter of a response time to three. Two strokes are
   enough, or up to ten if they're short. If they show that it's stronger than it was taken to be, it's
@@ -123,6 +130,10 @@ None.
   still arrives, but can take ten times as long.
 - A sticky motor can hunt across its target for minutes, and rarely for good, if the tolerance is less
   than it slips when it gives. That's likeliest with late readings and very fine units.
+- A job that only crawls for a while, at less than a fifth of its rate, is taken to be that slow, and can
+  leap past the limit when it recovers. So can one that stalls many times with next to no progress between.
+- A job of a few units, whose guess is over three times too low and whose readings are late, can very
+  rarely overshoot before its rate is known, and stop the group.
 - A motor that's shaken several times in a few response times can pass for one that's swinging. It's then
   corrected more softly for as long as the group lasts.
 - The cut at nine tenths of the limit comes before easing, so a held motor that leads by that much gets

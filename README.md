@@ -131,7 +131,7 @@ longest travel, so with equal travels the mismatch is just the difference in dis
 | `start` | 0 | Where it starts. It ends at `start + travel`. |
 | `kind` | `:motor` | A `:job` can neither go back nor overrun its end, like a file being copied. Its drive is the part of its full rate that it should use. |
 | `strength` | 4 × `top_pace` | A guess at its units per second at full drive. Give one if the default is more than four times off. See below. |
-| `load` | 0 | A guess at the drive that it takes before it moves. Give one if it sinks with no drive. It has the same sign going back, as a weight does. With a short travel, it has to be near enough to hold the mover still. |
+| `load` | 0 | A guess at the drive that it takes before it moves. Give one if it sinks with no drive, or if it's a job that does nothing with a little. It has the same sign going back, as a weight does. With a short travel, it has to be near enough to hold the mover still. |
 
 | `Settings` | Default | |
 |-|-|-|
@@ -152,6 +152,11 @@ Readings can't show everything in time, so keep within these limits.
   swing passes the limit first. It's safe to allow the distance that the motor covers in a response time at
   full drive. A little over half of that nearly always does for a wrong guess: about 1 simulated machine
   in 500 then stops.
+- **A job may stall for any time, however small it is.** It never gets so much drive that it would leap past
+  the limit on recovering, so the group waits, names it and goes on. This relies on its progress being in
+  proportion to its drive, however small that is, so carry fractions of a unit over from step to step. Crawling
+  isn't stalling, but a change of strength. A job of few units whose guess is far too high is slow to get
+  going, as it could be stalled.
 
 ## What you get
 | `Step` | |
@@ -322,6 +327,9 @@ number from -1 to 1 is checked at run time, and would panic if it weren't.
 - **That motors don't swing for good.** Motors with equal travels are drawn from a quarter of their guess to
   four times it, and sent about, or one loses up to four fifths of its strength for a while. They have to
   stay `:arrived` for five seconds on end. Their tolerance is 2 to 10 thousandths of the travel.
+- **That a stalled job doesn't stop the group.** Jobs are drawn down to a billionth of the largest, with guesses
+  that are up to four times off, and stall up to four times for up to 30 s. In a larger trial, 2 groups in
+  400,000 stopped. Each had a job of under ten units, with late readings and a guess nearly four times too low.
 - **That it can back away from a jam, and that turning causes no needless stop.** The same motors are
   sent up and down, with obstacles and with jams that are freed as they're sent on. Motors and jobs are
   also sent on and paused. What a motor keeps of its load at a turn is tested on a simple desk.

@@ -821,10 +821,12 @@ fn Group.aim(
   way = @leader.way
   speed = pace * track.share()
   lag = track.distance(reading.position, track.target(@leader.place), way)
-  unseen = speed * (now - reading.taken).float_seconds()
+  age = (now - reading.taken).float_seconds()
+  unseen = speed * age
   var aim = Aim {
     speed,
     error: F64(lag) - unseen,
+    age,
     lag,
     is_at_goal: lag == 0,
     is_done: track.distance(reading.position, track.target(@destination), way) <= 0,

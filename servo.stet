@@ -10,7 +10,8 @@ import ./rules
 import ./setup { Kind }
 import ./strength { Fit, Sample }
 import ./swing { Swing }
-import ./tick { Tick }
+import ./throttle { Throttle }
+import ./tick { Tick, longest_delay }
 
 pub type Drive = F64 where -1.0 <= it <= 1.0
 
@@ -29,9 +30,6 @@ const strength_memory = 4.0
 // make it overshoot as it eases in.
 const swing_margin = 1.1
 
-// In response times, the longest that README.md lets a change of drive take to show.
-const longest_delay = 0.5
-
 // What the group wants of a mover in this step.
 pub data Aim {
   // Its share of the leader's pace.
@@ -39,6 +37,9 @@ pub data Aim {
 
   // The distance that it should make up, on the leader and on the others together.
   error: F64,
+
+  // How old its reading is, in seconds.
+  age: F64 = 0.0,
 
   // How far it's short of its target.
   lag: i128,
@@ -80,9 +81,13 @@ pub type Servo {
   // Whether it was within a unit of its target in the last step.
   is_by_target: Bool = false,
 
+  // Whether it's a job that wanted more drive in the last step than was safe.
+  is_throttled: Bool = false,
+
   planned_speed: F64 = 0.0,
   fit: Fit,
   swing: Swing,
+  throttle: Throttle,
   nudge: Nudge,
   pub readonly hold: Hold,
   head_start: HeadStart = :gone,
@@ -101,6 +106,7 @@ pub fn Servo.new(strength: F64, load: F64, kind: Kind, leeway: F64, tolerance: F
     given_load: load,
     fit: Fit.new(strength, load),
     swing: Swing.new(tolerance),
+    throttle: Throttle.new(leeway, strength),
     nudge: Nudge.new(leeway),
     hold: Hold.new(),
     kind,
@@ -121,14 +127,16 @@ pub fn Servo.observe(edit self, moved: F64, group_tick: Tick) {
 
   tick = group_tick.for_mover(@strength)
   unexplained = @plain_drive * tick.elapsed - moved / @strength
-  if moved != 0.0 or @head_start != :kept { @load = tick.average(@load, unexplained, load_memory) }
+  may_build_up = @head_start != :kept and not @is_throttled
+  if moved != 0.0 or may_build_up { @load = tick.average(@load, unexplained, load_memory) }
   if moved != 0.0 {
     @nudge.reset()
     @load += @hold.observe(moved, drive_per_unit: 1.0 / (@strength * tick.response))
   }
 
-  if @kind == :motor
-      and @swing.observe(moved, @drive - @usual_load(), @strength, tick) is some(shown)
+  if @kind == :job {
+    @throttle.observe(moved, @drive - max(@given_load, 0.0), @strength, tick)
+  } else if @swing.observe(moved, @drive - @usual_load(), @strength, tick) is some(shown)
       and shown > @strength {
     @fit.raise(swing_margin * shown)
   }
@@ -155,7 +163,9 @@ pub fn Servo.steer(edit self, aim: Aim, group_tick: Tick) {
   @planned_speed = aim.speed
   speed = aim.speed + tick.correction(aim.error)
   wanted = @load + speed / @strength
-  @plain_drive = @limit(wanted, aim)
+  ceiling = @ceiling(aim, tick)
+  @is_throttled = wanted > ceiling
+  @plain_drive = @limit(min(wanted, ceiling), aim)
 
   // A mover whose drive is being limited isn't stuck, and a nudge would only build up unseen.
   if not aim.is_at_goal and @plain_drive == wanted and @head_start != :kept {
@@ -164,7 +174,13 @@ pub fn Servo.steer(edit self, aim: Aim, group_tick: Tick) {
     @nudge.reset()
   }
 
-  @drive = @limit(wanted + @nudge.drive, aim)
+  @drive = @limit(min(wanted + @nudge.drive, ceiling), aim)
+}
+
+// A motor has none, since it may take full drive to get through a jam, and it can be driven back.
+fn Servo.ceiling(self, aim: Aim, tick: Tick) -> F64 {
+  if @kind == :motor { return F64.infinity() }
+  max(@given_load, 0.0) + @throttle.ceiling(aim.speed, aim.age, tick)
 }
 
 // Replaces the drive from `steer`, for a motor whose group is in place. It's only corrected when

@@ -10,6 +10,9 @@ pub data Tick {
   is_timed: Bool,
 }
 
+// In response times, the longest that README.md lets a change of drive take to show.
+pub const longest_delay = 0.5
+
 // A correction that's meant to be done in fewer steps than this overshoots.
 const least_steps_per_response = 4.0
 

@@ -4,15 +4,18 @@ import lockstep { Group, Mover, Settings }
 import random
 import ./bench { Bench, Body, between, draw_delay, scale_between }
 
-test "the group waits for a small job that stalls, names it, and then finishes" {
-  travels: List<Int> = [1_000_000_000, each(10_000_000, 1_000_000)]
-  strength = each(none, some(1e8))
-  movers = travels.map(travel => Mover { travel, kind: :job, strength })
-  var jobs = Bench {
+// They take 20 s at the top pace.
+fn copy_jobs(travels: [Int], guess: F64? = none) -> Bench {
+  movers = travels.map(travel => Mover { travel, kind: :job, strength: guess })
+  Bench {
     group: Group.new(movers, Settings { max_mismatch: 50_000_000, top_pace: 5e7 }),
     bodies: travels.map(travel => Body { strength: 1e8, ceiling: F64(travel) }),
   }
+}
 
+test "the group waits for a small job that stalls, names it, and then finishes" {
+  travels: List<Int> = [1_000_000_000, each(10_000_000, 1_000_000)]
+  var jobs = copy_jobs(travels, guess: each(none, some(1e8)))
   (stall, deadline) = each((3s, 30s), (60s, 90s))
   _ = jobs.run_to(4990ms)
   jobs.bodies[1].strength = 0.0
@@ -25,6 +28,25 @@ test "the group waits for a small job that stalls, names it, and then finishes" 
   jobs.bodies[1].strength = 1e8
   jobs.arrive_by(deadline)
   expect jobs.positions() == travels
+}
+
+test "a small job that's far slower than its guess, or than it was, still gets the drive it needs" {
+  var jobs = copy_jobs([1_000_000_000, 10_000_000])
+  _ = jobs.run_to(each(0s, 5s))
+  jobs.bodies[1].strength = 2e6
+  jobs.arrive_by(26s)  // It takes up to 25.4 s with no limit on its drive.
+}
+
+test "a small job that needs some drive to make any progress finishes, if that's given as its load" {
+  movers = [
+    Mover { travel: 1_000_000_000, kind: :job },
+    Mover { travel: 1_000_000, kind: :job, load: 0.2 },
+  ]
+
+  var jobs = copy_jobs([1_000_000_000, 1_000_000])
+  jobs.group = Group.new(movers, Settings { max_mismatch: 50_000_000, top_pace: 5e7 })
+  jobs.bodies[1].friction = 0.2
+  jobs.arrive_by(22s)
 }
 
 // Up to four jobs, of any size down to a billionth of the first. Each is either as fast as if it

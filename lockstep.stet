@@ -307,12 +307,11 @@ pub fn Group.step(edit self, readings: [Reading], now: MonotonicTime) -> Step {
   claim if @was_in_place() { result.holding_back is none }
   claim if result.status == :moving and result.leader == @destination and not @was_in_place() {
     result.holding_back is some(named)
-      and named < @tracks.size
-      and not @is_there(named, readings[named].position)
+      and (@has_full_drive(named) or @is_furthest_out(named, readings, @tracks.size))
   }
 
-  claim if result.leader != @destination
-      and any mover in 0..@tracks.size { @has_full_drive(mover) } {
+  // While a mover strains, one that doesn't is never blamed.
+  claim if not @was_in_place() and any mover in 0..@tracks.size { @has_full_drive(mover) } {
     result.holding_back is some(named) and @has_full_drive(named)
   }
 
@@ -1007,6 +1006,17 @@ pub spec fn Group.is_there(self, mover: Int, position: Int) -> Bool {
     or (@servos[mover].kind == :job
       and @destination < @span
       and rules.has_reached(track, position, @destination))
+}
+
+// Whether a mover is outside the tolerance, and none of the first so many that are is further off.
+pub spec fn Group.is_furthest_out(self, mover: Int, readings: [Reading], count: Int) -> Bool {
+  if not (0 <= mover < count <= min(@tracks.size, readings.size)) { return false }
+  at = readings[mover].position
+  not @is_there(mover, at) and every other in 0..count {
+    other_at = readings[other].position
+    @is_there(other, other_at)
+      or rules.is_as_far_off(@tracks[mover], at, @tracks[other], other_at, @destination)
+  }
 }
 
 // Whether a mover that's at this position is a job, has moved since the step before, or is a motor

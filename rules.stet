@@ -271,3 +271,19 @@ pub spec fn has_reached(track: Track, position: Int, place: Int) -> Bool {
 pub spec fn is_near(track: Track, position: Int, place: Int, tolerance: Int) -> Bool {
   -tolerance <= track.covered(position) - due(track, place) <= tolerance
 }
+
+// Whether a is at least as far from its target for a place as b is, in units of the longest travel.
+// The fractions are multiplied out.
+pub spec fn is_as_far_off(a: Track, at_a: Int, b: Track, at_b: Int, place: Int) -> Bool {
+  (a_above, a_below) = distance_off(a, at_a, place)
+  (b_above, b_below) = distance_off(b, at_b, place)
+  a_above * b_below >= b_above * a_below
+}
+
+// The top and bottom of that distance as a fraction. A mover with no travel counts in its own
+// units.
+spec fn distance_off(track: Track, position: Int, place: Int) -> (Int, Int) {
+  units = track.covered(position) - due(track, place)
+  off = max(units, -units)
+  if track.travel == 0 { (off, 1) } else { (off * track.span, track.length()) }
+}

@@ -28,6 +28,7 @@
     swing for good, or stand short of it for minutes.
 14. With that advice followed, a job that stalls and recovers doesn't stop the group, however small it is
     beside the others. The rare exception is among the known limits below.
+15. While a jammed motor strains at full forward drive, a motor that isn't straining is never named instead.
 
 ## Other rules
 - The user gives a top pace, since no speed is safe for both a lifting column and a copy job.

@@ -293,8 +293,7 @@ These hold for any setup, any readings and any order of calls.
   has been in every step since one that's at least `settle` earlier. Any stop or change of destination
   starts that wait again, even if no step is taken in between. Short of the span, a job that has overrun
   its target counts as within the tolerance.
-- While it's in place, `holding_back` names nobody. If only the leader is at the destination, and the
-  group hasn't stopped, `holding_back` is a mover that's outside the tolerance.
+- While it's in place, `holding_back` names nobody.
 - While it's in place, no motor gets full drive either way, unless it's ramping down.
 - While the group stays in place and a motor's reading stays the same, its drive only changes toward its
   learned load or toward 0. With a ramp, it may also still be on its way to the drive that it's held with.
@@ -302,8 +301,11 @@ These hold for any setup, any readings and any order of calls.
   been eased off can then be pushed harder again.
 
 **The rest of a step,** unless it has stopped
-- Before the leader is at the destination, if any mover gets full forward drive, `holding_back` is one
-  that does.
+- If any mover gets full forward drive, and the group isn't in place, `holding_back` is one that does, even
+  if it's within the tolerance.
+- Otherwise, if the leader is at the destination and the group isn't in place, it's the mover outside the
+  tolerance that's furthest from its target, in units of the longest travel. One with no travel counts in
+  its own units, and a tie may go to any.
 - `mismatch` is the largest difference in progress in the readings, to within the rounding above and
   a unit of the longest travel. If all of the travels are the longest, it's exact.
 
@@ -348,7 +350,7 @@ number from -1 to 1 is checked at run time, and would panic if it weren't.
   exactly on its target isn't eased off, and that a jittering reading doesn't raise its drive. Machines
   with similar travels are drawn with an end stop, and with a load that's added after they arrive.
 - That jobs reach their targets, and that `settle` changes no drive or target.
-- The pace, that the leader keeps to it, and `holding_back` when the group is slowed or waits for a
+- The pace, that the leader keeps to it, and `holding_back` when the leader is slowed or waits for a
   mover that isn't at full drive.
 - What's learned, that the control's floats stay finite, and which error a refused setup gets.
 

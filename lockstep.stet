@@ -17,7 +17,7 @@ import ./safety { Spread }
 import ./servo { Aim, Servo }
 import ./setup
 import ./tick { Tick }
-import ./track { Track }
+import ./track { Gap, Track, further_still, gaps_are_in_order }
 
 pub type Mover = setup.Mover
 pub type Kind = setup.Kind
@@ -418,17 +418,17 @@ pub fn Group.step(edit self, readings: [Reading], now: MonotonicTime) -> Step {
   }
 
   // This comes last, so that a step in which it changes no drive is the same as with no ramp.
-  if @last_commands is not none {
-    @ramp_motors(now, tick)
-    if not is_led_home { holding_back = @find_at_full_drive() else holding_back }
-  }
+  if @last_commands is not none { @ramp_motors(now, tick) }
+
+  // A jam draws the others off their targets too, so it's the drive that tells which is at fault.
+  if not is_in_place { holding_back = @find_at_full_drive() else holding_back }
 
   prove every mover in 0..@tracks.size {
     @is_driven_rightly(mover, readings[mover].position, spread)
       or before.ramps_down(mover, @last_drive(mover), now)
   }
 
-  prove if not is_led_home and any mover in 0..@tracks.size { @has_full_drive(mover) } {
+  prove if not is_in_place and any mover in 0..@tracks.size { @has_full_drive(mover) } {
     holding_back is some(named) and @has_full_drive(named)
   }
 
@@ -936,22 +936,60 @@ fn Group.is_in_place(self, readings: [Reading]) -> Bool {
   @leader.place == @destination and @find_out_of_place(readings) is none
 }
 
+// Of the movers that are outside the tolerance, returns the one that's furthest from its target.
 fn Group.find_out_of_place(self, readings: [Reading]) -> Size? {
   proved require readings.size == @tracks.size
 
   claim if result is some(mover) {
-    mover < @tracks.size and not @is_there(mover, readings[mover].position)
+    @is_furthest_out(mover, readings, @tracks.size)
   } else {
     every mover in 0..@tracks.size { @is_there(mover, readings[mover].position) }
   }
 
+  var furthest: Size? = none, widest = Gap { units: 0, out_of: 1 }
   for mover, track in @tracks {
-    lag = track.distance(readings[mover].position, track.target(@destination), @leader.way)
-    if lag < 0 and @may_overrun(mover) { continue }
-    if lag.abs() > @settings.tolerance { return mover }
+    invariant if furthest is some(named) {
+      @is_furthest_out(named, readings, mover)
+        and widest == @tracks[named].gap(readings[named].position, @destination)
+    } else {
+      widest.units == 0 and every done in 0..mover { @is_there(done, readings[done].position) }
+    }
+
+    position = readings[mover].position
+    lag = track.distance(position, track.target(@destination), @leader.way)
+    if lag.abs() <= @settings.tolerance or (lag < 0 and @may_overrun(mover)) { continue }
+
+    gap = track.gap(position, @destination)
+    spec rival = furthest else mover
+    spec rival_at = readings[rival].position
+    proof gaps_are_in_order(track, position, @tracks[rival], rival_at, @destination)
+    prove if gap.is_wider_than(widest) { @is_furthest_out(mover, readings, mover + 1) } by {
+      prove every done in 0..mover {
+        @is_there(done, readings[done].position)
+          or rules.is_as_far_off(
+            track,
+            position,
+            @tracks[done],
+            readings[done].position,
+            @destination,
+          )
+      } by {
+        further_still(
+          track,
+          position,
+          @tracks[rival],
+          rival_at,
+          @tracks[done],
+          readings[done].position,
+          @destination,
+        )
+      }
+    }
+
+    if gap.is_wider_than(widest) { (furthest, widest) = (mover, gap) }
   }
 
-  none
+  furthest
 }
 
 // The claims are written in these terms, which are never compiled.

@@ -283,7 +283,11 @@ pub spec fn is_as_far_off(a: Track, at_a: Int, b: Track, at_b: Int, place: Int) 
 // The top and bottom of that distance as a fraction. A mover with no travel counts in its own
 // units.
 spec fn distance_off(track: Track, position: Int, place: Int) -> (Int, Int) {
-  units = track.covered(position) - due(track, place)
-  off = max(units, -units)
+  off = units_off(track, position, place)
   if track.travel == 0 { (off, 1) } else { (off * track.span, track.length()) }
+}
+
+pub spec fn units_off(track: Track, position: Int, place: Int) -> Int {
+  beyond = track.covered(position) - due(track, place)
+  max(beyond, -beyond)
 }

@@ -3,6 +3,8 @@
 // The leader goes from 0 to the span, which is the longest of the movers' travels. So each place on
 // its way gives every mover a whole-number target, and no unit of any travel is skipped.
 
+part proofs/track
+
 import ./rules
 import ./way { Way }
 
@@ -25,6 +27,13 @@ pub fn Stretch.distance_to(self, place: i128) -> i128 {
   proved require place - @last <= i128.max_value()
 
   if place < @first { place - @first } else if place > @last { place - @last } else { 0 }
+}
+
+// A distance as a part of a travel, so that those of different movers can be compared exactly.
+pub data Gap { units: u64, out_of: Int } where out_of >= 1
+
+pub fn Gap.is_wider_than(self, other: Gap) -> Bool {
+  i128(@units) * other.out_of > i128(other.units) * @out_of
 }
 
 // Whether both the length of a travel and its end fit in an Int.
@@ -63,6 +72,16 @@ pub fn Track.target(self, leader: Int) -> Int {
   if @travel == 0 { return @start }
   if leader == @span { return @start + @travel }  // This saves most steps a slow division.
   @start + Int(i128(@travel) * leader / @span)
+}
+
+// How far a position is from the target for a place. With no travel, its units count as the span's.
+pub fn Track.gap(self, position: Int, leader: Int) -> Gap {
+  require 0 <= leader <= @span
+
+  claim result.units == rules.units_off(self, position, leader)
+
+  units = u64((i128(position) - @target(leader)).abs())
+  Gap { units, out_of: if @travel == 0 { max(@span, 1) } else { @travel.abs() } }
 }
 
 // Whether forward is toward lower positions. It never is for a mover that has no travel.

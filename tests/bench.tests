@@ -38,6 +38,10 @@ pub data Bench {
   // How many steps late the readings are.
   lateness: Int = 0,
 
+  // Every reading is this much too high in one step of so many, beginning with the first.
+  flicker: Int = 0,
+  flicker_interval: Int = 1,
+
   // The ones that were last delivered, and then those that are on their way.
   readings: Deque<List<Reading>> = Deque(),
 
@@ -58,7 +62,8 @@ pub fn Bench.positions(self) -> List<Int> {
 // Takes a step, which mustn't be a stop.
 pub fn Bench.tick(edit self) -> Step {
   now = MonotonicTime.distant_past() + @time
-  @readings.push_back(@positions().map(position => Reading { position, taken: now }))
+  error = if @time.ms() / period.ms() % @flicker_interval == 0 { @flicker } else { 0 }
+  @readings.push_back(@positions().map(at => Reading { position: at + error, taken: now }))
   if @readings.size > @lateness + 1 { _ = @readings.pop_front() }
 
   step = @group.step(@readings[0], now)

@@ -95,9 +95,7 @@ pub fn Bench.rest_by(edit self, time: Duration) {
   var since = @time
   while @time - since < 5s {
     if @tick().status != :arrived { since = @time }
-    if since > time {
-      panic("it wasn't at rest by {time}, and was at {@positions()}")
-    }
+    expect since <= time
   }
 }
 

@@ -98,6 +98,10 @@
 - While the group is in place, a motor gets at most 0.99 either way, and may rest anywhere within the
   tolerance. Its drive is corrected when the group comes into place and when its own reading changes,
   and doesn't build up in between. The cut at nine tenths of the limit applies in every step.
+- A mover that's stuck off its target gets more and more drive until it moves. A reading that goes back to
+  where it has lately been, within a range no wider than the tolerance, doesn't count as moving. A motor keeps
+  that extra drive while it's held, and gains more whenever the group is out of place. So one that flickers
+  across the edge of the tolerance is still brought in.
 - A held motor that has stood off its exact target for two response times is eased toward its learned
   load, until it's 0.09 from it. That raises its drive if it had less than that.
 - Any change of reading in the direction of the easing is a slip. For each unit, the motor gets back 0.1

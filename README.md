@@ -139,7 +139,7 @@ longest travel, so with equal travels the mismatch is just the difference in dis
 | `top_pace` | | The fastest that the leader may go, per second. To go as fast as the movers can, make it huge and give each a `strength`. |
 | `stale_after` | 250ms | The oldest that a reading may be. Stamp each with the time that it was measured. |
 | `response` | 100ms | About how long a correction takes. Make it at least twice the time that a change of drive takes to show in the readings. It counts as at least four steps, and for each mover, at least the time that a unit takes at its full strength. |
-| `tolerance` | 0 | How near to its target a mover has to be to have arrived. Raise it if a sensor jitters, or if a sticky motor hunts back and forth across its target. |
+| `tolerance` | 0 | How near to its target a mover has to be to have arrived. Make it at least twice any flicker of a sensor, and raise it if a sticky motor hunts back and forth across its target. |
 | `settle` | 0 | How long all of the movers have to stay within the tolerance to have arrived. Make it longer than a reading's age. A sticky motor may need a tolerance to settle, and so may a column that sinks freely. |
 | `beginning` | 0 | The leader's first place, from 0 to the span. Any other fails with `:bad_beginning`. |
 | `ramp` | 0 | The least time in which a motor's drive may change by 1, or 0 for no limit. A negative one fails with `:bad_ramp`. See below for how long it can be. |
@@ -157,6 +157,9 @@ Readings can't show everything in time, so keep within these limits.
   proportion to its drive, however small that is, so carry fractions of a unit over from step to step. Crawling
   isn't stalling, but a change of strength. A job of few units whose guess is far too high is slow to get
   going, as it could be stalled.
+- **A reading may flicker by half of the tolerance,** from its lowest to its highest. One that only goes back to
+  where it has lately been isn't taken for a move. With more flicker than the tolerance, a sticky motor can
+  stand just outside it for minutes.
 
 ## What you get
 | `Step` | |
@@ -332,6 +335,8 @@ number from -1 to 1 is checked at run time, and would panic if it weren't.
 - **That a stalled job doesn't stop the group.** Jobs are drawn down to a billionth of the largest, with guesses
   that are up to four times off, and stall up to four times for up to 30 s. In a larger trial, 2 groups in
   400,000 stopped. Each had a job of under ten units, with late readings and a guess nearly four times too low.
+- **That a flicker doesn't hold up a sticky motor.** Over 300 drawn machines, it adds less than a twentieth to
+  the time. With or without one, a few machines in 10,000 take over 30 s to inch into place.
 - **That it can back away from a jam, and that turning causes no needless stop.** The same motors are
   sent up and down, with obstacles and with jams that are freed as they're sent on. Motors and jobs are
   also sent on and paused. What a motor keeps of its load at a turn is tested on a simple desk.

@@ -699,12 +699,15 @@ fn Group.steer(edit self, readings: [Reading], now: MonotonicTime, spread: Sprea
   claim every mover in 0..@tracks.size { @is_steered(mover, readings[mover].position, spread) }
   claim every mover, servo in @servos { identical(servo.hold, (old self).servos[mover].hold) }
 
+  is_in_place = @is_in_place(readings)
+
   // The slowest mover may be a motor that will go no further, and then a job mustn't wait for it.
   is_rear_held =
-    @is_in_place(readings) and spread is some(widest) and @servos[widest.pair.behind].kind == :motor
+    is_in_place and spread is some(widest) and @servos[widest.pair.behind].kind == :motor
 
   for mover, track in @tracks {
     var aim = @aim(track, readings[mover], now, spread, @planned_pace)
+    aim.is_in_place = is_in_place
     if is_rear_held and @servos[mover].kind == :job and aim.error <= 0.0 {
       aim.error = F64(aim.lag)
     }

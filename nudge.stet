@@ -15,28 +15,76 @@ const first_units = 8.0
 // The most that a nudge grows in a response time.
 const most_growth = 0.05
 
-pub type Nudge { pub readonly drive: F64 = 0.0, seconds_stuck: F64 = 0.0, leeway: F64 }
+pub type Nudge {
+  pub readonly drive: F64 = 0.0,
+  seconds_stuck: F64 = 0.0,
+  leeway: F64,
+  tolerance: F64,
 
-pub fn Nudge.new(leeway: F64) -> Nudge { Nudge { leeway } }
+  // How far its recent readings have been above and below the present one. They span no more than
+  // the tolerance.
+  above: F64 = 0.0,
+  below: F64 = 0.0,
+
+  // The last change of reading, or 0 if that wasn't a move.
+  last_move: F64 = 0.0,
+
+  // The time that it has been held for, which the nudge makes up when it next grows.
+  seconds_held: F64 = 0.0,
+}
+
+pub fn Nudge.new(leeway: F64, tolerance: F64) -> Nudge { Nudge { leeway, tolerance } }
 
 pub fn Nudge.reset(edit self) {
   @drive = 0.0
   @seconds_stuck = 0.0
+  @seconds_held = 0.0
 }
 
-// Takes a step in which the mover should go at this speed. Reset the nudge first if it has moved.
+// Call this when the reading has changed. One that flickers only goes back to where it has lately
+// been, so that doesn't count as a move.
+pub fn Nudge.observe(edit self, moved: F64) {
+  has_moved = not (-@below <= moved <= @above)
+  if has_moved { @reset() }
+  @above = max(@above - moved, 0.0)
+  @below = max(@below + moved, 0.0)
+
+  // Two moves the same way are no flicker. If that ground were remembered, a motor that had
+  // overshot would keep its nudge on the way back, and overshoot again.
+  if (has_moved and moved * @last_move > 0.0) or @above + @below > @tolerance {
+    @above = 0.0
+    @below = 0.0
+  }
+
+  @last_move = if has_moved { moved } else { 0.0 }
+}
+
+// Takes a step in which the motor is held. The nudge mustn't grow then, but it's kept, since one on
+// the edge of the tolerance may be held and released with every flicker.
+// Only a response time of that is made up, or one that has long been at rest would get a kick.
+pub fn Nudge.wait(edit self, tick: Tick) {
+  @seconds_held = min(@seconds_held + tick.elapsed, tick.response)
+}
+
+// Gives up as much as it can of a change that eases the motor off.
+pub fn Nudge.ease(edit self, change: F64) {
+  @drive = (@drive + change).clamp(min(@drive, 0.0), max(@drive, 0.0))
+}
+
+// Takes a step in which the mover should go at this speed.
 pub fn Nudge.grow(edit self, speed: F64, strength: F64, tick: Tick) {
   if speed * @drive < 0.0 {
     @reset()
     return
   }
 
-  @seconds_stuck += tick.elapsed
+  seconds = tick.elapsed + replace(edit @seconds_held, 0.0)
+  @seconds_stuck += seconds
   if @seconds_stuck <= patience * tick.response { return }
 
   // The faster it grows, the further the mover goes when it gives, so its leeway caps that too.
   drive_per_unit = 1.0 / (strength * tick.response)
-  growth = min(max(@drive.abs(), first_units * drive_per_unit), @leeway * drive_per_unit)
-  @drive += min(growth, most_growth).copysign(speed) * tick.elapsed / tick.response
-  @drive = @drive.clamp(-1.0, 1.0)
+  growth = max(@drive.abs(), first_units * drive_per_unit) * seconds
+  most = min(@leeway * drive_per_unit, most_growth) * tick.elapsed
+  @drive = (@drive + min(growth, most).copysign(speed) / tick.response).clamp(-1.0, 1.0)
 }

@@ -58,6 +58,9 @@ pub data Aim {
 
   // Whether the leader is at the destination.
   is_led_home: Bool = false,
+
+  // Whether it was there before this step too, and every mover is within the tolerance.
+  is_in_place: Bool = false,
 }
 
 // A motor that lagged before a turn is ahead after it. What it's drawn back toward may be the very
@@ -107,7 +110,7 @@ pub fn Servo.new(strength: F64, load: F64, kind: Kind, leeway: F64, tolerance: F
     fit: Fit.new(strength, load),
     swing: Swing.new(tolerance),
     throttle: Throttle.new(leeway, strength),
-    nudge: Nudge.new(leeway),
+    nudge: Nudge.new(leeway, tolerance),
     hold: Hold.new(),
     kind,
   }
@@ -130,7 +133,7 @@ pub fn Servo.observe(edit self, moved: F64, group_tick: Tick) {
   may_build_up = @head_start != :kept and not @is_throttled
   if moved != 0.0 or may_build_up { @load = tick.average(@load, unexplained, load_memory) }
   if moved != 0.0 {
-    @nudge.reset()
+    @nudge.observe(moved)
     @load += @hold.observe(moved, drive_per_unit: 1.0 / (@strength * tick.response))
   }
 
@@ -168,10 +171,12 @@ pub fn Servo.steer(edit self, aim: Aim, group_tick: Tick) {
   @plain_drive = @limit(min(wanted, ceiling), aim)
 
   // A mover whose drive is being limited isn't stuck, and a nudge would only build up unseen.
-  if not aim.is_at_goal and @plain_drive == wanted and @head_start != :kept {
-    @nudge.grow(speed, @strength, tick)
-  } else {
+  if aim.is_at_goal or @plain_drive != wanted or @head_start == :kept {
     @nudge.reset()
+  } else if aim.is_in_place and @kind == :motor {
+    @nudge.wait(tick)
+  } else {
+    @nudge.grow(speed, @strength, tick)
   }
 
   @drive = @limit(min(wanted + @nudge.drive, ceiling), aim)
@@ -194,7 +199,8 @@ pub fn Servo.hold_still(edit self, aim: Aim, group_tick: Tick) {
     eased = if aim.lag == 0 { held } else { @hold.ease(held, @usual_load(), group_tick) }
     @drive = @limit(eased, Aim { ..aim, lag: 0, allowance: 1.0 })
     if eased != held {
-      @load = @drive
+      @nudge.ease(@drive - held)
+      @load = @drive - @nudge.drive
       @accepted_error = aim.error
     }
   } else {
@@ -207,7 +213,6 @@ pub fn Servo.hold_still(edit self, aim: Aim, group_tick: Tick) {
   // If the correction were learned as load, a blocked motor's drive would rise whenever its reading
   // jittered.
   @plain_drive = @load
-  @nudge.reset()
 }
 
 // Replaces the drive from `steer` or `hold_still` with the one that the ramp allows.
@@ -235,6 +240,7 @@ pub fn Servo.release(edit self) {
 
 // Call this when the destination changes. What it took to stay at one says little of another.
 pub fn Servo.redirect(edit self) {
+  if @hold.drive is not none { @nudge.reset() }
   @forget_hold()
   if @head_start == :given_up {
     @head_start = :kept

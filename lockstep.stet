@@ -421,7 +421,10 @@ pub fn Group.step(edit self, readings: [Reading], now: MonotonicTime) -> Step {
   if @last_commands is not none { @ramp_motors(now, tick) }
 
   // A jam draws the others off their targets too, so it's the drive that tells which is at fault.
-  if not is_in_place { holding_back = @find_at_full_drive() else holding_back }
+  // On the way, `held_by` has gone by that already, unless the ramp has changed it.
+  if not is_in_place and (is_led_home or @last_commands is not none) {
+    holding_back = @find_at_full_drive() else holding_back
+  }
 
   prove every mover in 0..@tracks.size {
     @is_driven_rightly(mover, readings[mover].position, spread)

@@ -27,7 +27,7 @@
 13. Movers that can do the job, set up as README.md advises, come to rest at the destination. They don't
     swing for good, or stand short of it for minutes.
 14. With that advice followed, a job that stalls and recovers doesn't stop the group, however small it is
-    beside the others. The rare exception is among the known limits below.
+    beside the others.
 15. While a jammed motor strains at full forward drive, a motor that isn't straining is never named instead.
 
 ## Other rules
@@ -65,7 +65,7 @@
   next unit, so one with coarse units waits for the others before it takes another.
 - A jam isn't a stop. The group waits for as long as it lasts, and a jammed motor stays at full
   drive. It's for the user to give up, by watching `pace` and `holding_back`. A pause doesn't end a jam.
-- Beyond its `load`, a job gets no more drive than would keep the pace and gain half of the limit in a
+- Beyond its `load`, a job gets no more drive than would keep the pace and gain two fifths of the limit in a
   response time, or less if its reading is late. That's at the rate that it has lately shown, or at
   its guess until it has made progress. So a stalled job needn't have full drive.
 - A motor is *swinging* if it goes back and forth by more than a unit and more than half of the
@@ -137,8 +137,8 @@
   than it slips when it gives. That's likeliest with late readings and very fine units.
 - A job that only crawls for a while, at less than a fifth of its rate, is taken to be that slow, and can
   leap past the limit when it recovers. So can one that stalls many times with next to no progress between.
-- A job of a few units, whose guess is over three times too low and whose readings are late, can very
-  rarely overshoot before its rate is known, and stop the group.
+- A job of a few units, whose guess is too low and whose readings are late, can very rarely overshoot and
+  stop the group when its rate rises severalfold.
 - A motor that's shaken several times in a few response times can pass for one that's swinging. It's then
   corrected more softly for as long as the group lasts.
 - The cut at nine tenths of the limit comes before easing, so a held motor that leads by that much gets

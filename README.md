@@ -149,9 +149,9 @@ Readings can't show everything in time, so keep within these limits.
 - **A guessed strength may be four times too high or too low, and a strength may change fivefold** during a
   move, as when a motor binds and then runs free. A motor that's stronger than it's taken to be swings back
   and forth a few times, and is then taken to be as strong as the swing shows. It stops the group if the
-  swing passes the limit first. It's safe to allow the distance that the motor covers in a response time at
-  full drive. A little over half of that nearly always does for a wrong guess: about 1 simulated machine
-  in 500 then stops.
+  swing passes the limit first, which is very rare if that's as far as the motor goes in a response time at
+  full drive. A little over half of that will do for a wrong guess, though about 1 simulated machine in 500
+  then stops, with the latest readings that `response` allows.
 - **A job may stall for any time, however small it is.** It never gets so much drive that it would leap past
   the limit on recovering, so the group waits, names it and goes on. This relies on its progress being in
   proportion to its drive, however small that is, so carry fractions of a unit over from step to step. Crawling
@@ -333,8 +333,8 @@ number from -1 to 1 is checked at run time, and would panic if it weren't.
   four times it, and sent about, or one loses up to four fifths of its strength for a while. They have to
   stay `:arrived` for five seconds on end. Their tolerance is 2 to 10 thousandths of the travel.
 - **That a stalled job doesn't stop the group.** Jobs are drawn down to a billionth of the largest, with guesses
-  that are up to four times off, and stall up to four times for up to 30 s. In a larger trial, 2 groups in
-  400,000 stopped. Each had a job of under ten units, with late readings and a guess nearly four times too low.
+  that are up to four times off, and stall up to four times for up to 30 s. In a larger trial, none
+  of 400,000 groups stopped. With a job that slowed to as little as a fifth and then recovered, 5 did.
 - **That a flicker doesn't hold up a sticky motor.** Over 300 drawn machines, it adds less than a twentieth to
   the time. With or without one, a few machines in 10,000 take over 30 s to inch into place.
 - **That it can back away from a jam, and that turning causes no needless stop.** The same motors are

@@ -5,8 +5,8 @@
 
 import ./tick { Tick, longest_delay }
 
-// How many times as strong as it's taken to be README.md lets a job be.
-const most_error = 4.0
+// README.md lets a job be this many times as strong as it was, and its guess a little less far off.
+const most_error = 5.0
 
 // In response times of making progress, how soon a change of rate is believed.
 const memory = 4.0

@@ -86,3 +86,16 @@ test "jobs of any size finish, whichever of them stall, and whenever and for how
 
   jobs.arrive_by(jobs.time + 1m)
 }
+
+test "jobs of any size finish, though one has as little as a fifth of its rate for a while" (
+  seed: u64,
+) {
+  var rng = random.new(seed), jobs = draw_jobs(edit rng)
+  if rng.below(4) > 0 { jobs.run_for(10ms * rng.below(300)) }
+  slowed = rng.below(jobs.bodies.size)
+  strength = jobs.bodies[slowed].strength
+  jobs.bodies[slowed].strength /= between(edit rng, 1.0, 5.0)
+  jobs.run_for(10ms * rng.below(400))
+  jobs.bodies[slowed].strength = strength
+  jobs.arrive_by(jobs.time + 1m)
+}

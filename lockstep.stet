@@ -966,32 +966,7 @@ fn Group.find_out_of_place(self, readings: [Reading]) -> Size? {
     if lag.abs() <= @settings.tolerance or (lag < 0 and @may_overrun(mover)) { continue }
 
     gap = track.gap(position, @destination)
-    spec rival = furthest else mover
-    spec rival_at = readings[rival].position
-    proof gaps_are_in_order(track, position, @tracks[rival], rival_at, @destination)
-    prove if gap.is_wider_than(widest) { @is_furthest_out(mover, readings, mover + 1) } by {
-      prove every done in 0..mover {
-        @is_there(done, readings[done].position)
-          or rules.is_as_far_off(
-            track,
-            position,
-            @tracks[done],
-            readings[done].position,
-            @destination,
-          )
-      } by {
-        further_still(
-          track,
-          position,
-          @tracks[rival],
-          rival_at,
-          @tracks[done],
-          readings[done].position,
-          @destination,
-        )
-      }
-    }
-
+    proof @compare_gaps(mover, furthest else mover, readings)
     if gap.is_wider_than(widest) { (furthest, widest) = (mover, gap) }
   }
 
@@ -1060,6 +1035,29 @@ pub spec fn Group.is_furthest_out(self, mover: Int, readings: [Reading], count: 
     other_at = readings[other].position
     @is_there(other, other_at)
       or rules.is_as_far_off(@tracks[mover], at, @tracks[other], other_at, @destination)
+  }
+}
+
+// The mover that's furthest out so far stays so, unless the next is out too and has a wider gap.
+proof fn Group.compare_gaps(self, next: Size, rival: Size, readings: [Reading]) {
+  require rival <= next < @tracks.size == readings.size
+
+  spec (a, at_a) = (@tracks[next], readings[next].position)
+  spec (b, at_b) = (@tracks[rival], readings[rival].position)
+
+  claim if @is_furthest_out(rival, readings, next) and not @is_there(next, at_a) {
+    is_wider = a.gap(at_a, @destination).is_wider_than(b.gap(at_b, @destination))
+    @is_furthest_out(if is_wider { next } else { rival }, readings, next + 1)
+  }
+
+  gaps_are_in_order(a, at_a, b, at_b, @destination)
+  prove every done in 0..next {
+    (c, at_c) = (@tracks[done], readings[done].position)
+    rules.is_as_far_off(a, at_a, c, at_c, @destination)
+      or not rules.is_as_far_off(a, at_a, b, at_b, @destination)
+      or not rules.is_as_far_off(b, at_b, c, at_c, @destination)
+  } by {
+    further_still(a, at_a, b, at_b, @tracks[done], readings[done].position, @destination)
   }
 }
 

@@ -154,9 +154,9 @@ Readings can't show everything in time, so keep within these limits.
   then stops, with the latest readings that `response` allows.
 - **A job may stall for any time, however small it is.** It never gets so much drive that it would leap past
   the limit on recovering, so the group waits, names it and goes on. This relies on its progress being in
-  proportion to its drive, however small that is, so carry fractions of a unit over from step to step. Crawling
-  isn't stalling, but a change of strength. A job of few units whose guess is far too high is slow to get
-  going, as it could be stalled.
+  proportion to its drive, however small that is, so carry fractions of a unit over from step to step.
+  Crawling counts as a change of strength, and so does a long run of stalls with next to no progress in
+  between. A job of few units whose guess is far too high is slow to get going, as it could be stalled.
 - **A reading may flicker by half of the tolerance,** from its lowest to its highest. One that only goes back to
   where it has lately been isn't taken for a move. With more flicker than the tolerance, a sticky motor can
   stand just outside it for minutes.
@@ -177,8 +177,8 @@ pace was far out of reach, so keep your earlier guesses then. For that reason, a
 that has a travel back to its guessed strength, or to what a swing has shown if that's more, and keeps only
 the part of its load that has been steady.
 
-A step takes about 0.15 µs for each mover, with four movers or a million, and about half as long again
-while motors are held. A ramp adds about a twentieth.
+A step takes about 0.2 µs for each of four movers, and 0.3 µs for each of a million. A ramp adds about a
+twentieth.
 
 ## Changing a drive gently
 With a `ramp`, a motor's drive changes from one step to the next by no more than the time between them

@@ -1,4 +1,5 @@
 # Reviews
+Of the bugs below, two are still open: the third of the first review, and the fourth of the second.
 
 ## 2027-01-09, of ad136c9
 I tried the package through callers that aren't committed: README.md's two programs and the demo, and some

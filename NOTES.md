@@ -1,34 +1,27 @@
 # Notes
 
-## Open questions about the spec
-- Should a small job that makes no progress ever be given more and more drive? It's taken not to be, since
-  no reading tells it from one that has stalled. So a job that needs some drive before it does anything has
-  to be given that as its `load`, and one whose guess is far too high gets going slowly.
-
 ## What must always hold
-1. When the movers are further apart than I allowed, all of them stop in that same step, however
-   often I've sent, turned or paused the group.
-2. When a reading is too old to trust, all of them stop in that same step.
-3. Once they've stopped, nothing moves until I say so. A stop never ends by itself, or by
-   sending or pausing.
-4. Going either way, the leader never moves while a lagging mover is at full drive.
-5. The targets at 0 and at the span are exactly the positions that I asked for. A place gives the same
+1. When the movers are further apart than I allowed, or a reading is too old to trust, all of them stop
+   in that same step, however often I've sent, turned or paused the group.
+2. Once they've stopped, nothing moves until I say so. A stop never ends by itself, or by sending or
+   pausing.
+3. The leader never moves away from where I sent it, or past it. Going either way, it never moves while a
+   lagging mover is at full drive.
+4. The targets at 0 and at the span are exactly the positions that I asked for. A place gives the same
    targets whichever way the leader came, and no target is ever outside a mover's travel.
-6. Movers that can do the job finish it together, without a needless stop. Nothing that was learned
-   going one way causes one going the other. The exceptions are among the known limits below.
-7. When the group says that it has arrived, no motor is at full drive.
-8. It says so only when every reading has stayed within the tolerance for as long as I asked. The
-   one exception is a job that has overrun its target for a destination short of the span.
-9. A column that would sink with no drive is still held up after it arrives.
-10. The leader never moves away from where I sent it, or past it.
-11. A motor speeds up, slows down and turns no more sharply than I allowed. The one exception is a
-    stop, which cuts every drive at once.
-12. With a ramp that README.md advises, the movers still stay together and arrive.
-13. Movers that can do the job, set up as README.md advises, come to rest at the destination. They don't
-    swing for good, or stand short of it for minutes.
-14. With that advice followed, a job that stalls and recovers doesn't stop the group, however small it is
-    beside the others.
-15. While a jammed motor strains at full forward drive, a motor that isn't straining is never named instead.
+5. Movers that can do the job, set up as README.md advises, stay together and come to rest at the
+   destination. They don't stop needlessly, swing for good, or stand short of it for minutes. That holds
+   with the advised ramp, whatever was learned going the other way, and when a job stalls and recovers,
+   however small it is. The only exceptions are the known limits below.
+6. The group says that it has arrived only when no motor is at full drive, and every reading has stayed
+   within the tolerance for as long as I asked. The one exception is a job that has overrun its target for
+   a destination short of the span, which counts as within the tolerance.
+7. A column that would sink with no drive is still held up after it arrives.
+8. A motor speeds up, slows down and turns no more sharply than I allowed. The one exception is a stop,
+   which cuts every drive at once.
+9. While a jammed motor strains at full forward drive, a motor that isn't straining is never named instead.
+10. A job that makes no progress isn't given more and more drive, since no reading tells it from one that
+    has stalled and is about to recover.
 
 ## Other rules
 - The user gives a top pace, since no speed is safe for both a lifting column and a copy job.
@@ -94,7 +87,7 @@
   at least `settle` earlier. Until then it's `:moving`, and nobody is named. Any stop or change of
   destination starts the wait again, even if no step is taken in between. `settle` changes no drive or
   target. The exception is a step in which the ramp keeps a motor at full drive, as it does if no time has
-  passed. That one is `:moving`, for the sake of rule 7.
+  passed. That one is `:moving`, for the sake of rule 6.
 - While the group is in place, a motor gets at most 0.99 either way, and may rest anywhere within the
   tolerance. Its drive is corrected when the group comes into place and when its own reading changes,
   and doesn't build up in between. The cut at nine tenths of the limit applies in every step.

@@ -1,12 +1,6 @@
+import ./tests/support/steps { clock_at, drives, step_at, targets }
+
 const usual = Settings { max_mismatch: 10, top_pace: 100.0 }
-
-fn at(time: Duration) -> MonotonicTime { MonotonicTime.distant_past() + 1h + time }
-
-fn Group.step_at(edit self, time: Duration, positions: [Int]) -> Step {
-  @step(positions.map(position => Reading { position, taken: at(time) }), at(time))
-}
-
-fn Step.targets(self) -> List<Int> { @commands.filter_map(command => command.target) }
 
 fn Step.halts(self, count: Int) -> Bool {
   @pace == 0.0 and @commands == List.filled(count, Command { drive: 0.0, target: none })
@@ -25,25 +19,28 @@ test "movers that keep up are led to exactly the requested positions" {
   ]
 
   var group = Group.new(movers, usual), positions = movers.map(mover => mover.start)
-  for tick in 0..1000 { positions = group.step_at(10ms * tick, positions).targets() }
+  for tick in 0..1000 {
+    positions = targets(step_at(edit group, 10ms * tick, positions))
+  }
+
   expect positions == [101, -27, 8, 9]
-  expect group.step_at(10s, positions).status == :arrived
+  expect step_at(edit group, 10s, positions).status == :arrived
 }
 
 test "the leader waits half the limit ahead of a mover that doesn't follow" {
   var group = two_movers()
-  for tick in 0..500 { expect group.step_at(10ms * tick, [0, 0]).leader <= 5 }
+  for tick in 0..500 { expect step_at(edit group, 10ms * tick, [0, 0]).leader <= 5 }
 }
 
 test "the pace falls over the second half of the leash, and the laggard is named" {
   mighty = Mover { travel: 1_000_000, strength: 1e9 }
   var group = Group.new([mighty, mighty], Settings { max_mismatch: 400, top_pace: 1000.0 })
-  var step = group.step_at(0s, [0, 0])
-  for tick in 1..200 { step = group.step_at(10ms * tick, step.targets()) }
+  var step = step_at(edit group, 0s, [0, 0])
+  for tick in 1..200 { step = step_at(edit group, 10ms * tick, targets(step)) }
 
   // They're too strong to need full drive, so only the lag counts.
   (lag, pace) = each((101, 1000.0), (151, 500.0), (191, 100.0), (200, 0.0))
-  next = group.step_at(2s, [step.leader, step.leader - lag])
+  next = step_at(edit group, 2s, [step.leader, step.leader - lag])
   expect next.pace.is_near(pace, 1e-6)
   expect next.holding_back == if pace < 1000.0 { some(1) } else { none }
 }
@@ -51,25 +48,25 @@ test "the pace falls over the second half of the leash, and the laggard is named
 test "the leader waits while a lagging mover is at full drive, though its leash is slack" {
   weak = Mover { travel: 1000, strength: 100.0 }
   var group = Group.new([Mover { travel: 1000 }, weak], Settings { ..usual, max_mismatch: 900 })
-  _ = group.step_at(-10ms, [0, -50])
+  _ = step_at(edit group, -10ms, [0, -50])
   for tick in 0..100 {
-    step = group.step_at(10ms * tick, [0, -50])
+    step = step_at(edit group, 10ms * tick, [0, -50])
     expect step.commands[1].drive == 1.0 and step.holding_back == 1
     expect step.leader == 0 and step.pace == 0.0 and step.mismatch == 50
   }
 
   // It was at full drive until this step, so the leader sets off in the next.
-  expect group.step_at(1s, [0, 0]).pace == 0.0
-  expect group.step_at(1010ms, [0, 0]).pace > 0.0
+  expect step_at(edit group, 1s, [0, 0]).pace == 0.0
+  expect step_at(edit group, 1010ms, [0, 0]).pace > 0.0
 }
 
 test "the leader waits while a mover that should stand still is at full drive, either way" {
   standing = Mover { travel: 0, strength: 10.0 }
   var group = Group.new([Mover { travel: 1000 }, standing], usual)
   sign = each(1, -1)
-  _ = group.step_at(0s, [0, 5 * sign])
+  _ = step_at(edit group, 0s, [0, 5 * sign])
   for tick in 1..100 {
-    step = group.step_at(10ms * tick, [0, 5 * sign])
+    step = step_at(edit group, 10ms * tick, [0, 5 * sign])
     expect step.commands[1].drive == F64(-sign)
     expect step.leader == 0 and step.pace == 0.0 and step.holding_back == 1
   }
@@ -77,17 +74,17 @@ test "the leader waits while a mover that should stand still is at full drive, e
 
 test "a mover that seems too weak to move is still led at a crawl" {
   var group = Group.new([Mover { travel: 100, load: 1.0 }], usual)
-  _ = group.step_at(0s, [0])
-  step = group.step_at(20ms, [0])
+  _ = step_at(edit group, 0s, [0])
+  step = step_at(edit group, 20ms, [0])
   expect step.pace == 1.0 and step.holding_back == 0
 }
 
 // The pace in each step of a move in which the movers keep up.
 fn paces(movers: [Mover]) -> List<F64> {
   var group = Group.new(movers, Settings { max_mismatch: 400, top_pace: 1000.0 })
-  var step = group.step_at(0s, movers.map(mover => mover.start)), seen = List<F64>()
+  var step = step_at(edit group, 0s, movers.map(mover => mover.start)), seen = List<F64>()
   while step.leader < group.span {
-    step = group.step_at(10ms * (seen.size + 1), step.targets())
+    step = step_at(edit group, 10ms * (seen.size + 1), targets(step))
     seen.push(step.pace)
   }
 
@@ -117,7 +114,7 @@ test "a response counts as at least four steps, however one of them is timed" (
     Group.new(movers, Settings { max_mismatch: 5000, top_pace: 1000.0, response })
   })
 
-  var time = 0s, targets: List<Int> = [0, 0]
+  var time = 0s, aims: List<Int> = [0, 0]
   for index, (timing, offset) in events {
     first_wait = match timing {
       :early if index > 0 => 10ms
@@ -132,10 +129,10 @@ test "a response counts as at least four steps, however one of them is timed" (
 
     for wait in [first_wait, 1s] {
       time += wait
-      positions = [targets[0] + offset, targets[1]]
-      step = groups[0].step_at(time, positions)
-      expect step == groups[1].step_at(time, positions)
-      targets = step.targets()
+      positions = [aims[0] + offset, aims[1]]
+      step = step_at(edit groups[0], time, positions)
+      expect step == step_at(edit groups[1], time, positions)
+      aims = targets(step)
     }
   }
 }
@@ -146,26 +143,27 @@ test "a mover that's given no strength is taken to have four times the top pace"
 
 test "a group that has nowhere to go has arrived" {
   var still = Group.new([Mover { start: 7, travel: 0 }], usual), empty = Group.new([], usual)
-  expect still.step_at(0s, [7]).status == :arrived
-  expect empty.step_at(0s, []).status == :arrived
+  expect step_at(edit still, 0s, [7]).status == :arrived
+  expect step_at(edit empty, 0s, []).status == :arrived
 }
 
 test "a mover has arrived only while it's within the tolerance" {
   var group = Group.new([Mover { start: 7, travel: 0 }], Settings { ..usual, tolerance: 2 })
-  expect group.step_at(0s, [each(5, 9)]).status == :arrived
-  expect group.step_at(10ms, [each(4, 10)]) is Step { status: :moving, holding_back: some(0), .. }
+  expect step_at(edit group, 0s, [each(5, 9)]).status == :arrived
+  expect step_at(edit group, 10ms, [each(4, 10)])
+    is Step { status: :moving, holding_back: some(0), .. }
 }
 
 // The drives in the first step that makes corrections.
 fn first_drives(movers: [Mover], positions: [Int]) -> List<F64> {
   var group = Group.new(movers, Settings { ..usual, top_pace: 1.0 })
-  _ = group.step_at(0s, positions)
-  group.step_at(10ms, positions).commands.map(command => command.drive)
+  _ = step_at(edit group, 0s, positions)
+  drives(step_at(edit group, 10ms, positions))
 }
 
 test "the first step only holds the movers" {
   var group = Group.new([Mover { travel: 100, load: 0.2 }, Mover { travel: -100 }], usual)
-  expect group.step_at(0s, [-2, -1]).commands.map(command => command.drive) == [0.2, 0.0]
+  expect drives(step_at(edit group, 0s, [-2, -1])) == [0.2, 0.0]
 }
 
 const strong = Mover { travel: 100, strength: 1000.0 }
@@ -193,7 +191,7 @@ test "a job that's done gets no drive" {
   travel = each(100, -100)
   var group = Group.new([Mover { travel, kind: :job }], usual), position = 0
   for tick in 0..300 {
-    command = group.step_at(10ms * tick, [position]).commands[0]
+    command = step_at(edit group, 10ms * tick, [position]).commands[0]
     if position == travel { expect command.drive == 0.0 }
     position = command.target else panic("it has stopped")
   }
@@ -206,17 +204,19 @@ test "a mover is taken to have gone on at its share of the pace since its readin
   movers = [Mover { travel: 100_000 }, Mover { travel: 50_000 * sign }]
   var group = Group.new(movers, Settings { max_mismatch: 500, top_pace: 1000.0 })
   var positions: List<Int> = [0, 0]
-  for tick in 0..200 { positions = group.step_at(10ms * tick, positions).targets() }
+  for tick in 0..200 {
+    positions = targets(step_at(edit group, 10ms * tick, positions))
+  }
 
   var twin = copy group
-  fresh = twin.step_at(2s, positions)
+  fresh = step_at(edit twin, 2s, positions)
   age = each(40ms, -20ms)
   readings = [
-    Reading { position: positions[0], taken: at(2s) },
-    Reading { position: positions[1], taken: at(2s - age) },
+    Reading { position: positions[0], taken: clock_at(2s) },
+    Reading { position: positions[1], taken: clock_at(2s - age) },
   ]
 
-  aged = group.step(readings, at(2s))
+  aged = group.step(readings, clock_at(2s))
   expect fresh.pace == 1000.0 and aged.commands[0] == fresh.commands[0]
 
   // It has that much less to make up in a response time.
@@ -227,8 +227,11 @@ test "a mover is taken to have gone on at its share of the pace since its readin
 
 test "the mismatch is still reported when the leader is at its end" {
   var group = two_movers(), positions: List<Int> = [0, 0]
-  for tick in 0..1000 { positions = group.step_at(10ms * tick, positions).targets() }
-  step = group.step_at(10s, [102, 95])
+  for tick in 0..1000 {
+    positions = targets(step_at(edit group, 10ms * tick, positions))
+  }
+
+  step = step_at(edit group, 10s, [102, 95])
   expect step.leader == 100 and step.status == :moving and step.mismatch == 7
 }
 
@@ -236,9 +239,9 @@ test "the mismatch is still reported when the leader is at its end" {
 // are behind the leader.
 fn drive_at_lead(mover: Mover, lead: Int) -> F64 {
   var group = Group { ..Group.new([mover, mover], usual), planned_pace: 1e9 }
-  readings = [lead - 50, -50].map(position => Reading { position, taken: at(0s) })
+  readings = [lead - 50, -50].map(position => Reading { position, taken: clock_at(0s) })
   spread = safety.measure_spread(group.tracks, readings)
-  group.steer(readings, at(0s), spread, Tick.new(10ms, usual.response))
+  group.steer(readings, clock_at(0s), spread, Tick.new(10ms, usual.response))
   group.command(0).drive
 }
 
@@ -260,72 +263,78 @@ test "forward drive fades to the given load, and is cut at nine tenths of the li
 
 test "a mismatch halts every mover in the same step" {
   var group = two_movers()
-  expect group.step_at(0s, [10, 0]).status == :moving
-  step = group.step_at(10ms, [11, 0])
+  expect step_at(edit group, 0s, [10, 0]).status == :moving
+  step = step_at(edit group, 10ms, [11, 0])
   expect step.status == :stopped(:mismatch(Pair { ahead: 0, behind: 1 })) and step.halts(2)
   expect step.holding_back == 1
 }
 
 test "a stale reading halts every mover in the same step" {
   var group = two_movers()
-  readings = [Reading { position: 0, taken: at(251ms) }, Reading { position: 0, taken: at(0s) }]
-  step = group.step(readings, at(251ms))
+  readings = [
+    Reading { position: 0, taken: clock_at(251ms) },
+    Reading { position: 0, taken: clock_at(0s) },
+  ]
+  step = group.step(readings, clock_at(251ms))
   expect step.status == :stopped(:stale(1)) and step.halts(2)
 }
 
 test "a missing reading halts every mover, including the one that it's for" {
   var group = two_movers()
-  step = group.step_at(0s, [0])
+  step = step_at(edit group, 0s, [0])
   expect step.status == :stopped(:wrong_count) and step.halts(2)
 }
 
 test "time that goes back is a stop" {
   var group = two_movers()
-  expect group.step_at(1s, [0, 0]).status == :moving
-  expect group.step_at(1s, [0, 0]).status == :moving
-  expect group.step_at(999ms, [0, 0]).status == :stopped(:time_went_back)
+  expect step_at(edit group, 1s, [0, 0]).status == :moving
+  expect step_at(edit group, 1s, [0, 0]).status == :moving
+  expect step_at(edit group, 999ms, [0, 0]).status == :stopped(:time_went_back)
 }
 
 test "a stop lasts until the user resumes, and the leader doesn't make up the lost time" {
   var group = two_movers()
-  _ = group.step_at(0s, [0, 0])
+  _ = step_at(edit group, 0s, [0, 0])
   group.stop()
-  step = group.step_at(10ms, [0, 0])
+  step = step_at(edit group, 10ms, [0, 0])
   expect step.status == :stopped(:requested) and step.halts(2)
-  expect group.step_at(1h, [0, 0]) == step
+  expect step_at(edit group, 1h, [0, 0]) == step
 
   group.resume()
-  resumed = group.step_at(2h, [0, 0])
+  resumed = step_at(edit group, 2h, [0, 0])
   expect resumed.status == :moving and resumed.leader == 0
 }
 
 test "a stop partway keeps the leader's place and what's been learned" {
   var group = two_movers(), positions: List<Int> = [0, 0]
-  for tick in 0..100 { positions = group.step_at(10ms * tick, positions).targets() }
+  for tick in 0..100 {
+    positions = targets(step_at(edit group, 10ms * tick, positions))
+  }
+
   learned = group.learned()
   expect 0 < positions[0] < 100
 
   group.stop()
-  expect group.step_at(1s, positions).leader == positions[0]
+  expect step_at(edit group, 1s, positions).leader == positions[0]
   group.resume()
-  expect group.step_at(2s, positions).targets() == positions
+  expect targets(step_at(edit group, 2s, positions)) == positions
   expect group.learned() == learned
 }
 
 test "resuming a group that hasn't stopped doesn't hide time that goes back" {
   var group = two_movers()
-  _ = group.step_at(1s, [0, 0])
+  _ = step_at(edit group, 1s, [0, 0])
   group.resume()
-  expect group.step_at(0s, [0, 0]).status == :stopped(:time_went_back)
+  expect step_at(edit group, 0s, [0, 0]).status == :stopped(:time_went_back)
 }
 
 test "resuming doesn't forgive a mismatch" {
   var group = two_movers()
-  step = group.step_at(0s, [11, 0])
+  step = step_at(edit group, 0s, [11, 0])
   group.stop()
-  expect group.step_at(10ms, [0, 0]) == step
+  expect step_at(edit group, 10ms, [0, 0]) == step
   group.resume()
-  expect group.step_at(20ms, [11, 0]) == step
+  expect step_at(edit group, 20ms, [11, 0]) == step
 }
 
 test "a setup that can't work is refused" {
@@ -362,8 +371,8 @@ test "movers that are together at the far ends of Int overflow nothing" {
   settings = Settings { ..usual, max_mismatch: most }
   for (start, position) in [(Int.min_value(), most), (most - 1, Int.min_value())] {
     var group = Group.new([Mover { start, travel: 1 }], settings)
-    expect group.step_at(0s, [position]).status == :moving
-    expect group.step_at(10ms, [start]).status is not :stopped(_)
+    expect step_at(edit group, 0s, [position]).status == :moving
+    expect step_at(edit group, 10ms, [start]).status is not :stopped(_)
   }
 }
 
@@ -373,7 +382,7 @@ test "a motor that's off its place within the tolerance gets no full drive, eith
   weak = Mover { travel: 0, strength: 1.0, load: each(0.0, 1.0, -1.0) }
   var group = Group.new([weak], Settings { ..usual, tolerance: 5 })
   for tick in 0..100 {
-    step = group.step_at(10ms * tick, [sign * (4 + tick / 50)])
+    step = step_at(edit group, 10ms * tick, [sign * (4 + tick / 50)])
     expect step.status == :arrived and step.commands[0].drive.abs() < 1.0
   }
 }
@@ -381,11 +390,11 @@ test "a motor that's off its place within the tolerance gets no full drive, eith
 test "a motor that has overshot gets no full drive in the step that brings the leader home" {
   weak = Mover { travel: 1, strength: 10.0 }
   var group = Group.new([weak], Settings { ..usual, tolerance: 5 })
-  var step = group.step_at(0s, [5]), drive_before = 0.0
+  var step = step_at(edit group, 0s, [5]), drive_before = 0.0
   for tick in 1..100 {
     if step.leader == 1 { break }
     drive_before = step.commands[0].drive
-    step = group.step_at(10ms * tick, [5])
+    step = step_at(edit group, 10ms * tick, [5])
   }
 
   expect drive_before == -1.0 and step.status == :arrived and step.commands[0].drive > -1.0
@@ -395,7 +404,7 @@ test "a blocked motor's drive doesn't build up as its reading jitters" {
   var group = Group.new([Mover { travel: 0, strength: 800.0 }], Settings { ..usual, tolerance: 5 })
   steps_per_change = each(1, 7, 40)
   for tick in 0..6000 {
-    step = group.step_at(10ms * tick, [-3 - tick / steps_per_change % 2])
+    step = step_at(edit group, 10ms * tick, [-3 - tick / steps_per_change % 2])
     expect step.commands[0].drive.abs() < 0.1
   }
 }
@@ -403,11 +412,11 @@ test "a blocked motor's drive doesn't build up as its reading jitters" {
 test "a motor that leaves the tolerance is a jam again, and is held afresh when it's back" {
   var group =
     Group.new([Mover { travel: 0 }, Mover { travel: 0 }], Settings { ..usual, tolerance: 5 })
-  for tick in 0..100 { _ = group.step_at(10ms * tick, [-3, 0]) }
-  for tick in 100..400 { _ = group.step_at(10ms * tick, [-3, 6]) }
-  expect group.step_at(4s, [-3, 6]).commands.map(command => command.drive) == [1.0, -1.0]
+  for tick in 0..100 { _ = step_at(edit group, 10ms * tick, [-3, 0]) }
+  for tick in 100..400 { _ = step_at(edit group, 10ms * tick, [-3, 6]) }
+  expect drives(step_at(edit group, 4s, [-3, 6])) == [1.0, -1.0]
 
-  step = group.step_at(4010ms, [-3, 5])
+  step = step_at(edit group, 4010ms, [-3, 5])
   expect step.status == :arrived and step.commands.all(command => 0.9 < command.drive.abs() < 1.0)
 }
 
@@ -415,14 +424,14 @@ test "a motor that leaves the tolerance is a jam again, and is held afresh when 
 fn strained(load: F64, position: Int) -> Group {
   motor = Mover { travel: 0, strength: 200.0, load }
   var group = Group.new([motor], Settings { ..usual, tolerance: 5 })
-  for tick in 0..200 { _ = group.step_at(10ms * tick, [position]) }
+  for tick in 0..200 { _ = step_at(edit group, 10ms * tick, [position]) }
   group
 }
 
 // The drives of a lone mover whose reading stays the same, from one time until another.
 fn Group.stand(edit self, position: Int, from: Duration, until: Duration) -> List<F64> {
   List.filled_by((until - from).ms() / 10, tick => {
-    @step_at(from + 10ms * tick, [position]).commands[0].drive
+    step_at(edit self, from + 10ms * tick, [position]).commands[0].drive
   })
 }
 
@@ -472,8 +481,8 @@ test "a motor that gives way toward its end hasn't slipped, and is eased off aga
 test "the leader begins where it's told to, and the mismatch is still from the starts" {
   movers = [Mover { travel: 100 }, Mover { start: 20, travel: -50 }]
   var group = Group.new(movers, Settings { ..usual, beginning: 60 })
-  step = group.step_at(0s, [64, -10])
-  expect step.leader == 60 and step.targets() == [60, -10] and step.mismatch == 3
+  step = step_at(edit group, 0s, [64, -10])
+  expect step.leader == 60 and targets(step) == [60, -10] and step.mismatch == 3
 }
 
 test "a beginning has to be from 0 to the span" {
@@ -482,7 +491,7 @@ test "a beginning has to be from 0 to the span" {
   expect Group.new([], Settings { ..usual, beginning: 1 }) fails :bad_beginning
 
   var group = Group.new(movers, Settings { ..usual, beginning: 1000 })
-  expect group.step_at(0s, [10, -1000]).status == :arrived
+  expect step_at(edit group, 0s, [10, -1000]).status == :arrived
 }
 
 test "a motor that has slipped is eased off afresh at another destination" {

@@ -1,7 +1,7 @@
 // Which mover is named once the leader is at the destination.
 
 import lockstep { Group, Mover, Settings }
-import ./bench { Bench, Body }
+import ./support/bench { Bench, Body }
 
 const usual = Settings { max_mismatch: 190, top_pace: 380.0, tolerance: 1 }
 

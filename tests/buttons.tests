@@ -1,13 +1,14 @@
 // Any order of presses, with obstacles that come and go.
 
-import ./desk { Desk, Place, Press, usual }
+import ./support/desk { Desk, Place, Press, usual }
+import ./support/steps { drives }
 
 test "no order of presses leads the leader astray, hides a tilt or leaves a straining motor" (
   beginning: Place,
   presses: List<(Press, u8)>,
 ) {
   var desk = Desk { ..Desk.new(beginning: beginning), weight: 0.1 }
-  var leader = Int(beginning), forward = 1, is_stopped = false, drives: List<F64> = [0.0, 0.0]
+  var leader = Int(beginning), forward = 1, is_stopped = false, last_drives: List<F64> = [0.0, 0.0]
   for (press, step_count) in presses {
     desk.press(press)
     if press is :stop | :resume { is_stopped = press == :stop }
@@ -20,10 +21,9 @@ test "no order of presses leads the leader astray, hides a tilt or leaves a stra
       expect (step.status is :stopped(_)) == is_stopped and step.pace >= 0.0
       expect min(leader, destination) <= step.leader <= max(leader, destination)
 
-      new_drives = step.commands.map(command => command.drive)
-      if (drives + new_drives).has(F64(forward)) { expect step.leader == leader }
+      if (last_drives + drives(step)).has(F64(forward)) { expect step.leader == leader }
       leader = step.leader
-      drives = new_drives
+      last_drives = drives(step)
     }
   }
 }

@@ -2,7 +2,8 @@
 
 import lockstep { Group, Mover, Settings }
 import random
-import ./bench { Bench, Body, between, draw_delay, period, scale_between }
+import ./support/bench { Bench, Body, period }
+import ./support/numbers { between, draw_delay, scale_between }
 
 // A meter in microns.
 fn gantry(flicker: Int, flicker_interval: Int, settle: Duration = 0s) -> Bench {

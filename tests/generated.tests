@@ -2,12 +2,11 @@
 
 import lockstep { Group, Kind, Mover, Reading, Settings, Step }
 import random
-import ./bench { between }
-import ./rig { Motor, Rig, Sensor }
+import ./support/numbers { between, whole }
+import ./support/rig { Motor, Rig, Sensor }
+import ./support/steps { targets }
 
 type Trouble = no_trouble | jam | extra_load
-
-fn whole(number: F64) -> Int { number.to_int() else panic("it's a small number") }
 
 test "any reasonable machine arrives, whatever trouble it has" (seed: u64, trouble: Trouble) {
   var rng = random.new(seed)
@@ -49,8 +48,7 @@ fn run_with_trouble(edit rig: Rig, trouble: Trouble, time_allowed: Duration) -> 
 fn expect_to_arrive(edit rig: Rig, trouble: Trouble, time_allowed: Duration) {
   step = run_with_trouble(edit rig, trouble, time_allowed)
   expect step.status == :arrived
-  expect step.commands.filter_map(command => command.target)
-    == rig.motors.map(motor => motor.travel)
+  expect targets(step) == rig.motors.map(motor => motor.travel)
 }
 
 type Kinds = motors | jobs | mixed
@@ -496,7 +494,7 @@ test "no setup or reading makes a step panic or give a number that isn't finite"
 
 fn take_wild_steps(movers: [Mover], settings: Settings, steps: [WildStep]) {
   var group = Group.new(movers, settings) catch _ { return }
-  var now = MonotonicTime.distant_past(), targets = movers.map(mover => mover.start)
+  var now = MonotonicTime.distant_past(), aims = movers.map(mover => mover.start)
   for wild in steps {
     if wild.resumes { group.resume() }
     if wild.sent_to is some(place) {
@@ -507,7 +505,7 @@ fn take_wild_steps(movers: [Mover], settings: Settings, steps: [WildStep]) {
     for _ in 0..20 {
       now += wild.wait.value
       readings = List.filled_by(3, index => {
-        Reading { position: wild.positions[index] else targets[index], taken: now }
+        Reading { position: wild.positions[index] else aims[index], taken: now }
       })
 
       step = group.step(readings, now)
@@ -515,7 +513,7 @@ fn take_wild_steps(movers: [Mover], settings: Settings, steps: [WildStep]) {
       expect group.learned().all(learned => learned.strength.is_finite() and learned.strength > 0.0)
       expect group.learned().all(learned => learned.load.abs() <= 1.0)
       for index, command in step.commands {
-        if command.target is some(target) { targets[index] = target }
+        if command.target is some(target) { aims[index] = target }
       }
     }
   }
@@ -551,7 +549,7 @@ test "a long move of any size keeps its numbers finite, and the leader to its pa
     expect surplus <= rounding and (surplus >= -rounding or step.leader == span)
 
     leader = step.leader
-    positions = step.commands.filter_map(command => command.target)
+    positions = targets(step)
   }
 }
 

@@ -1,7 +1,7 @@
 // Jobs that are sent to a place short of their ends.
 
 import lockstep { Kind }
-import ./desk { Desk }
+import ./support/desk { Desk }
 
 test "jobs can be sent on, but not back" {
   var desk = Desk.new([:job, :job])

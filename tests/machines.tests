@@ -1,7 +1,7 @@
 // Whole moves of simulated machines.
 
 import lockstep { Group, Kind, Mover, Settings }
-import ./rig { Motor, Rig, Sensor }
+import ./support/rig { Motor, Rig, Sensor }
 
 const lift = Settings { max_mismatch: 400, top_pace: 1000.0 }
 

@@ -1,7 +1,7 @@
 // Letting go of a desk's button.
 
 import lockstep { Group, Mover, Reading, Settings }
-import ./desk { Desk, usual }
+import ./support/desk { Desk }
 
 test "it eases in to a place that's a little further, either way" {
   (beginning, end, place, furthest) = each((0, 1000, 381, 571), (1000, 0, 619, 429))

@@ -1,9 +1,8 @@
 // Changing a motor's drive gently.
 
 import lockstep { Group, Mover, Reading, Settings, Step }
-import ./desk { Desk, Place, Press, targets, usual }
-
-fn drives(step: Step) -> List<F64> { step.commands.map(command => command.drive) }
+import ./support/desk { Desk, Place, Press, usual }
+import ./support/steps { drives, step_at, targets }
 
 // Whether each drive has changed by this much from one step to the other.
 fn has_changed_by(change: F64, before: Step, after: Step) -> Bool {
@@ -165,32 +164,27 @@ fn lone_motor() -> Group {
   Group.new([Mover { travel: 0, strength: 200.0 }], Settings { ..gentle, tolerance: 5 })
 }
 
-fn Group.step_at(edit self, time: Duration, positions: [Int]) -> Step {
-  now = MonotonicTime.distant_past() + time
-  @step(positions.map(position => Reading { position, taken: now }), now)
-}
-
 test "the group doesn't arrive while the ramp keeps a motor at full drive" {
   sign = each(1, -1)
   var group = lone_motor()
-  for tick in 0..200 { _ = group.step_at(10ms * tick, [-9 * sign]) }
-  expect drives(group.step_at(2s, [-9 * sign])) == [F64(sign)]
+  for tick in 0..200 { _ = step_at(edit group, 10ms * tick, [-9 * sign]) }
+  expect drives(step_at(edit group, 2s, [-9 * sign])) == [F64(sign)]
 
-  again = group.step_at(2s, [0])
+  again = step_at(edit group, 2s, [0])
   expect drives(again) == [F64(sign)] and again.status == :moving and again.holding_back is none
-  later = group.step_at(2010ms, [0])
+  later = step_at(edit group, 2010ms, [0])
   expect drives(later)[0].abs() < 1.0 and later.status == :arrived
 }
 
 test "a held motor gets all of a correction in the end, and no more" {
-  var group = lone_motor(), last = group.step_at(0s, [0])
-  _ = group.step_at(10ms, [0])
-  steps = List.filled_by(15, tick => group.step_at(20ms + 10ms * tick, [-4]))
+  var group = lone_motor(), last = step_at(edit group, 0s, [0])
+  _ = step_at(edit group, 10ms, [0])
+  steps = List.filled_by(15, tick => step_at(edit group, 20ms + 10ms * tick, [-4]))
   expect sharpest_change([last] + steps) <= 0.05 + 1e-9
 
   var plain = Group.new([Mover { travel: 0, strength: 200.0 }], Settings { ..usual, tolerance: 5 })
-  for tick in 0..2 { _ = plain.step_at(10ms * tick, [0]) }
-  corrected = plain.step_at(20ms, [-4])
+  for tick in 0..2 { _ = step_at(edit plain, 10ms * tick, [0]) }
+  corrected = step_at(edit plain, 20ms, [-4])
   expect drives(corrected)[0] > 0.2 and steps[10..].all(step => step == corrected)
 }
 
@@ -198,9 +192,9 @@ test "the leader waits for a motor that's on its way to full drive, and names on
   weak = Mover { travel: 1000, strength: 100.0 }
   var group =
     Group.new([weak, Mover { ..weak, load: 0.92 }], Settings { ..gentle, max_mismatch: 900 })
-  _ = group.step_at(0s, [-50, -50])
+  _ = step_at(edit group, 0s, [-50, -50])
   for tick in 1..=30 {
-    step = group.step_at(10ms * tick, [-50, -50])
+    step = step_at(edit group, 10ms * tick, [-50, -50])
     expect step.leader == 0 and step.pace == 0.0
     expect step.holding_back == (drives(step).find(1.0) else 0)
   }

@@ -1,7 +1,8 @@
 // Sending a desk back the way that it came.
 
 import lockstep { Group, Mover, Pair, Reading, Settings }
-import ./desk { Desk, targets, usual }
+import ./support/desk { Desk, usual }
+import ./support/steps { targets }
 
 test "it goes from preset to preset, whether or not it would sink" {
   var desk = Desk { ..Desk.new(), weight: each(0.0, 0.2) }

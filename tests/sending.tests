@@ -1,7 +1,7 @@
 // Sending a desk to places along its way.
 
-import lockstep { Group, Kind, Mover, SendError, Settings }
-import ./desk { Desk, targets, usual }
+import lockstep { Group, Kind, Mover, SendError }
+import ./support/desk { Desk, usual }
 
 test "it eases in to a destination just as it does to the end of a travel that long" {
   var sent = Desk.new(), short = Desk.new()

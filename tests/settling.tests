@@ -1,13 +1,9 @@
 // When a group that's in place says that it has arrived.
 
-import lockstep { Group, Kind, Mover, Reading, Settings, Step }
+import lockstep { Group, Kind, Mover, Settings, Step }
+import ./support/steps { step_at }
 
 const desk = Settings { max_mismatch: 50, top_pace: 380.0 }
-
-fn step_at(edit group: Group, time: Duration, positions: [Int]) -> Step {
-  now = MonotonicTime.distant_past() + time
-  group.step(positions.map(position => Reading { position, taken: now }), now)
-}
 
 fn standing(settings: Settings) -> Group { Group.new([Mover { travel: 0 }], settings) }
 

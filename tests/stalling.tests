@@ -2,7 +2,8 @@
 
 import lockstep { Group, Mover, Settings }
 import random
-import ./bench { Bench, Body, between, draw_delay, scale_between }
+import ./support/bench { Bench, Body }
+import ./support/numbers { between, draw_delay, scale_between }
 
 // They take 20 s at the top pace.
 fn copy_jobs(travels: [Int], guess: F64? = none) -> Bench {

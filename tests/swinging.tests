@@ -2,7 +2,8 @@
 
 import lockstep { Group, Mover, Settings }
 import random
-import ./bench { Bench, Body, between, draw_delay, scale_between }
+import ./support/bench { Bench, Body }
+import ./support/numbers { between, draw_delay, scale_between }
 
 const roomy = Settings { max_mismatch: 500, top_pace: 380.0, tolerance: 2, settle: 100ms }
 

@@ -2,7 +2,6 @@
 // after it each mover goes its strength times its drive.
 
 import lockstep { Group, Mover, Reading, Settings, Step }
-import random
 
 pub const period = 10ms
 
@@ -97,20 +96,4 @@ pub fn Bench.rest_by(edit self, time: Duration) {
     if @tick().status != :arrived { since = @time }
     expect since <= time
   }
-}
-
-pub fn between(edit rng: random.Rng, low: F64, high: F64) -> F64 {
-  low + (high - low) * rng.float()
-}
-
-// Like `between`, but each power of ten is as likely as any other.
-pub fn scale_between(edit rng: random.Rng, low: F64, high: F64) -> F64 {
-  low * (high / low).pow(rng.float())
-}
-
-// Returns so many steps of lateness and an inertia, with which a change of drive shows in no more
-// than half of the default response, as README.md asks.
-pub fn draw_delay(edit rng: random.Rng) -> (Int, Duration) {
-  lateness = rng.below(5)
-  (lateness, 1ms * (rng.below(2) * rng.below(41 - 10 * lateness)))
 }

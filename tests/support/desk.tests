@@ -2,6 +2,7 @@
 // the drive beyond its weight.
 
 import lockstep { Group, Kind, Mover, Reading, Settings, Step }
+import ./steps { targets }
 
 pub const usual = Settings { max_mismatch: 50, top_pace: 380.0 }
 
@@ -83,5 +84,3 @@ pub fn Desk.press(edit self, press: Press) {
     :shove(distance) => @positions[1] += F64(distance)
   }
 }
-
-pub fn targets(step: Step) -> List<Int> { step.commands.filter_map(command => command.target) }

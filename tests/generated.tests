@@ -128,7 +128,7 @@ fn draw_rig(
     :five_responses => 5 * response
   }
 
-  Rig { ..Rig.new(motors, settings), group: Group.new(movers, settings) }
+  Rig.with_movers(motors, movers, settings)
 }
 
 test "motors and jobs arrive, even if their readings are late and uneven" (
@@ -186,7 +186,7 @@ fn move_in_stop(take rig: Rig, kinds: Kinds) {
   progress = between(edit rig.rng, 0.0, 1.0)
   beyond = if kinds == :motors { between(edit rig.rng, -1.0, 1.0) } else { 0.0 }
   for edit motor in rig.motors { motor.position = F64(motor.travel) * (progress + beyond) }
-  rig.pause()
+  rig.stop_and_resume()
   expect rig.run_for(10m).status == :arrived
 }
 
@@ -381,7 +381,7 @@ fn go_through(take rig: Rig, ordeal: Ordeal) {
     :presses => send_and_pause(rig)
     :stop => {
       _ = rig.run_for(3s)
-      rig.pause()
+      rig.stop_and_resume()
       expect rig.run_for(10m).status == :arrived
     }
   }

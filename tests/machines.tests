@@ -1,6 +1,6 @@
 // Whole moves of simulated machines.
 
-import lockstep { Group, Kind, Mover, Settings }
+import lockstep { Mover, Settings }
 import ./support/rig { Motor, Rig, Sensor }
 
 const lift = Settings { max_mismatch: 400, top_pace: 1000.0 }
@@ -103,7 +103,7 @@ test "jobs that may go as fast as they can are paced by the slowest" {
 
   settings = Settings { max_mismatch: 50_000, top_pace: 1e12 }
   movers = motors.map(job => Mover { travel: job.travel, kind: :job, strength: job.strength })
-  var rig = Rig { ..Rig.new(motors, settings), group: Group.new(movers, settings) }
+  var rig = Rig.with_movers(motors, movers, settings)
   step = rig.run_for(10s)
   expect step.status == :moving and 40_000.0 < step.pace < 50_000.0 and step.holding_back == 0
   expect rig.run_for(15s).status == :arrived
@@ -129,7 +129,7 @@ test "a slowly stepped job that's behind doesn't overshoot when the group resume
   _ = rig.run_for(30s)
   rig.motors[1].is_jammed = true
   _ = rig.run_for(10s)
-  rig.pause()
+  rig.stop_and_resume()
   expect rig.run_for(5m).status == :arrived
 }
 
@@ -145,10 +145,10 @@ test "each mover's strength and load are learned, going up or down" {
 
 test "the next move is more level for starting from the learned strengths" {
   motors = [Motor { travel: 8000, strength: 1500.0 }, Motor { travel: 8000, strength: 9000.0 }]
-  var first = Rig.new(motors, lift), second = Rig.new(motors, lift)
+  var first = Rig.new(motors, lift)
   _ = first.run_for(30s)
   movers = first.group.learned().map(learned => Mover { travel: 8000, strength: learned.strength })
-  second.group = Group.new(movers, lift)
+  var second = Rig.with_movers(motors, movers, lift)
   _ = second.run_for(30s)
   expect second.worst_mismatch < first.worst_mismatch / 3.0
 }
@@ -177,7 +177,7 @@ test "a table that has sunk or been raised during a stop comes back level" {
   // The larger of these leave it outside its travel.
   distance = each(-9000.0, -2000.0, 2000.0, 9000.0)
   for edit motor in rig.motors { motor.position += distance }
-  rig.pause()
+  rig.stop_and_resume()
   expect rig.run_for(30s).status == :arrived
 }
 
@@ -211,11 +211,10 @@ test "a column that's given its load doesn't sink at the start" {
     Motor { travel: each(400, -400), strength: 5000.0, weight: 0.4 },
   ]
 
-  var unaware = Rig.new(motors, lift), aware = Rig.new(motors, lift)
+  var unaware = Rig.new(motors, lift)
   expect unaware.run_for(30s).status is :stopped(:mismatch(_))
 
-  movers = motors.map(motor => Mover { travel: motor.travel, load: motor.weight })
-  aware.group = Group.new(movers, lift)
+  var aware = Rig.with_loads(motors, lift)
   expect aware.run_for(30s).status == :arrived
 }
 
@@ -227,9 +226,7 @@ test "a strong, short column isn't dropped when it gets a little ahead of a stuc
   ]
 
   settings = Settings { max_mismatch: each(2800, 2900, 3000), top_pace: 5600.0 }
-  var rig = Rig.new(motors, settings)
-  rig.group =
-    Group.new(motors.map(motor => Mover { travel: motor.travel, load: motor.weight }), settings)
+  var rig = Rig.with_loads(motors, settings)
   expect rig.run_for(60s).status == :arrived
 }
 
@@ -242,17 +239,8 @@ test "a mover whose every unit is more than the limit doesn't take one too early
     Motor { travel: 5 * sign, strength: 5.0, friction: 0.1 },
   )
 
-  settings = Settings { max_mismatch: 300, top_pace: 500.0 }
-  var rig = Rig.new([long, short], settings)
-  kind: Kind = if short.is_copy_job { :job } else { :motor }
-  rig.group = Group.new(
-    [
-      Mover { travel: long.travel },
-      Mover { travel: short.travel, kind, strength: 2.0 * short.strength },
-    ],
-    settings,
-  )
-
+  movers = [long.mover(), Mover { ..short.mover(), strength: 2.0 * short.strength }]
+  var rig = Rig.with_movers([long, short], movers, Settings { max_mismatch: 300, top_pace: 500.0 })
   expect rig.run_for(30s).status == :arrived
 }
 
@@ -262,10 +250,8 @@ test "a motor that takes several response times to cover a unit doesn't chatter 
     Motor { travel: 5, strength: 3.7, weight: 0.23, friction: 0.12, inertia: 0s },
   ]
 
-  settings = Settings { max_mismatch: 700, top_pace: 800.0 }
-  var rig = Rig.new(motors, settings)
   movers = [Mover { travel: 4000 }, Mover { travel: 5, strength: 4.0, load: 0.23 }]
-  rig.group = Group.new(movers, settings)
+  var rig = Rig.with_movers(motors, movers, Settings { max_mismatch: 700, top_pace: 800.0 })
   expect rig.run_for(15s).status == :arrived
 }
 
@@ -282,13 +268,7 @@ test "an hour at one pace doesn't unsettle what's been learned" {
 
 test "a limit of a single unit can be kept" {
   motors = columns(30).map(motor => Motor { ..motor, strength: motor.strength / 200.0 })
-  settings = Settings { max_mismatch: 1, top_pace: 3.0 }
-  var rig = Rig.new(motors, settings)
-  rig.group = Group.new(motors.map(motor => Mover { travel: 30, load: motor.weight }), Settings {
-    max_mismatch: 1,
-    top_pace: 3.0,
-  })
-
+  var rig = Rig.with_loads(motors, Settings { max_mismatch: 1, top_pace: 3.0 })
   expect rig.run_for(60s).status == :arrived
 }
 

@@ -5,18 +5,20 @@ import random
 import ./support/bench { Bench, Body }
 import ./support/numbers { between, draw_delay, scale_between }
 
+const large = Mover { travel: 1_000_000_000, kind: :job }
+
 // They take 20 s at the top pace.
-fn copy_jobs(travels: [Int], guess: F64? = none) -> Bench {
-  movers = travels.map(travel => Mover { travel, kind: :job, strength: guess })
+fn copy_jobs(movers: [Mover]) -> Bench {
   Bench {
     group: Group.new(movers, Settings { max_mismatch: 50_000_000, top_pace: 5e7 }),
-    bodies: travels.map(travel => Body { strength: 1e8, ceiling: F64(travel) }),
+    bodies: movers.map(mover => Body { strength: 1e8, ceiling: F64(mover.travel) }),
   }
 }
 
 test "the group waits for a small job that stalls, names it, and then finishes" {
   travels: List<Int> = [1_000_000_000, each(10_000_000, 1_000_000)]
-  var jobs = copy_jobs(travels, guess: each(none, some(1e8)))
+  strength = each(none, some(1e8))
+  var jobs = copy_jobs(travels.map(travel => Mover { travel, kind: :job, strength }))
   (stall, deadline) = each((3s, 30s), (60s, 90s))
   _ = jobs.run_to(4990ms)
   jobs.bodies[1].strength = 0.0
@@ -32,20 +34,14 @@ test "the group waits for a small job that stalls, names it, and then finishes" 
 }
 
 test "a small job that's far slower than its guess, or than it was, still gets the drive it needs" {
-  var jobs = copy_jobs([1_000_000_000, 10_000_000])
+  var jobs = copy_jobs([large, Mover { travel: 10_000_000, kind: :job }])
   _ = jobs.run_to(each(0s, 5s))
   jobs.bodies[1].strength = 2e6
   jobs.arrive_by(26s)  // It takes up to 25.4 s with no limit on its drive.
 }
 
 test "a small job that needs some drive to make any progress finishes, if that's given as its load" {
-  movers = [
-    Mover { travel: 1_000_000_000, kind: :job },
-    Mover { travel: 1_000_000, kind: :job, load: 0.2 },
-  ]
-
-  var jobs = copy_jobs([1_000_000_000, 1_000_000])
-  jobs.group = Group.new(movers, Settings { max_mismatch: 50_000_000, top_pace: 5e7 })
+  var jobs = copy_jobs([large, Mover { travel: 1_000_000, kind: :job, load: 0.2 }])
   jobs.bodies[1].friction = 0.2
   jobs.arrive_by(22s)
 }

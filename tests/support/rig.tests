@@ -69,6 +69,10 @@ fn whole_units(position: F64) -> Int { position.floor().to_int() else panic("the
 
 pub fn Motor.reading(self) -> Int { whole_units(@position) }
 
+pub fn Motor.mover(self) -> Mover {
+  Mover { travel: @travel, kind: if @is_copy_job { :job } else { :motor } }
+}
+
 pub data Rig {
   group: Group,
   settings: Settings,
@@ -81,11 +85,24 @@ pub data Rig {
   worst_mismatch: F64 = 0.0,
 }
 
+// The group is told each motor's travel and kind, and is given no guesses.
 pub fn Rig.new(motors: [Motor], settings: Settings, period: Duration = 10ms) -> Rig {
-  movers = motors.map(motor => {
-    Mover { travel: motor.travel, kind: if motor.is_copy_job { :job } else { :motor } }
-  })
+  Rig.with_movers(motors, motors.map(motor => motor.mover()), settings, period)
+}
 
+// The group is also given each motor's weight as its load.
+pub fn Rig.with_loads(motors: [Motor], settings: Settings) -> Rig {
+  movers = motors.map(motor => Mover { ..motor.mover(), load: motor.weight })
+  Rig.with_movers(motors, movers, settings)
+}
+
+// The movers are what the group is told of the motors.
+pub fn Rig.with_movers(
+  motors: [Motor],
+  movers: [Mover],
+  settings: Settings,
+  period: Duration = 10ms,
+) -> Rig {
   Rig { group: Group.new(movers, settings), settings, motors, period, rng: random.new(1) }
 }
 
@@ -136,7 +153,7 @@ pub fn Rig.hold_for(edit self, duration: Duration) -> Step {
 }
 
 // Stops the group and resumes it, with the brakes on for long enough that the sensors catch up.
-pub fn Rig.pause(edit self) {
+pub fn Rig.stop_and_resume(edit self) {
   @group.stop()
   for edit motor in @motors { motor.is_jammed = true }
   for _ in 0..10 { _ = @tick() }

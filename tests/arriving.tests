@@ -1,52 +1,22 @@
 // What two simple motors do once they've arrived.
 
-import lockstep { Group, Mover, Reading, Settings, Step }
+import lockstep { Mover, Settings }
+import ./support/bench { Bench }
+import ./support/desk { new_desk, usual }
+import ./support/steps { drives }
 
-// Each motor moves by its rate times the drive beyond its weight, in every step of 10 ms.
-data Desk {
-  group: Group,
-  travel: Int,
-
-  // How much of its travel motor 0 can cover.
-  reach: F64,
-
-  weight: F64 = 0.0,
-  positions: List<F64> = [0.0, 0.0],
-  now: MonotonicTime = MonotonicTime.distant_past(),
-}
-
-fn Desk.new(travel: Int, tolerance: Int, reach: F64 = F64.infinity()) -> Desk {
-  settings = Settings { max_mismatch: 50, top_pace: 380.0, tolerance }
-  Desk { group: Group.new([Mover { travel }, Mover { travel }], settings), travel, reach }
-}
-
-fn Desk.tick(edit self) -> Step {
-  readings = @positions.map(at => Reading { position: at.round().to_int_clamped(), taken: @now })
-  step = @group.step(readings, @now)
-  for index, rate in [8.0, 9.0] {
-    @positions[index] += rate * (step.commands[index].drive - @weight)
-  }
-
-  @positions[0] = if @travel > 0 { min(@positions[0], @reach) } else { max(@positions[0], -@reach) }
-  @now += 10ms
-  step
-}
-
-// Returns the first step that has arrived.
-fn Desk.arrive(edit self) -> Step {
-  for _ in 0..1000 {
-    step = @tick()
-    if step.status == :arrived { return step }
-  }
-
-  panic("it didn't arrive in 10 s")
+// Motor 0 can only cover this much of its travel.
+fn with_end_stop(travel: Int, tolerance: Int, reach: F64) -> Bench {
+  var desk = new_desk(Settings { ..usual, tolerance }, [Mover { travel }, Mover { travel }])
+  if travel > 0 { desk.bodies[0].ceiling = reach } else { desk.bodies[0].floor = -reach }
+  desk
 }
 
 const steps_in_a_minute = 6000
 
 test "a motor that meets its end stop within the tolerance isn't pushed against it" {
-  var desk = Desk.new(each(1000, -1000), tolerance: 5, reach: 997.0)
-  _ = desk.arrive()
+  var desk = with_end_stop(each(1000, -1000), tolerance: 5, reach: 997.0)
+  _ = desk.arrive_by(9s)
   for _ in 0..steps_in_a_minute {
     step = desk.tick()
     expect step.status == :arrived and step.commands.all(command => command.drive.abs() < 0.3)
@@ -54,8 +24,8 @@ test "a motor that meets its end stop within the tolerance isn't pushed against 
 }
 
 test "a motor that's already straining when the group arrives is eased off" {
-  var desk = Desk.new(1000, tolerance: 20, reach: 985.0)
-  expect desk.arrive().commands[0].drive.is_near(0.7, 0.05)
+  var desk = with_end_stop(1000, tolerance: 20, reach: 985.0)
+  expect desk.arrive_by(9s).last() is some(first) and drives(first)[0].is_near(0.7, 0.05)
   for count in 1..=steps_in_a_minute {
     step = desk.tick()
     expect step.status == :arrived and step.commands.all(command => command.drive.abs() < 1.0)
@@ -66,28 +36,27 @@ test "a motor that's already straining when the group arrives is eased off" {
 }
 
 test "a motor that's blocked outside the tolerance is a jam" {
-  var desk = Desk.new(1000, tolerance: 5, reach: 994.0)
+  var desk = with_end_stop(1000, tolerance: 5, reach: 994.0)
   for _ in 0..steps_in_a_minute { _ = desk.tick() }
   step = desk.tick()
   expect step.status == :moving and step.commands[0].drive == 1.0 and step.holding_back == 0
 }
 
 test "motors that would sink are held up after they arrive" {
-  var desk = Desk { ..Desk.new(1000, tolerance: 5), weight: 0.2 }
-  _ = desk.arrive()
+  var desk = new_desk(Settings { ..usual, tolerance: 5 }, weight: 0.2)
+  _ = desk.arrive_by(9s)
   for _ in 0..steps_in_a_minute { expect desk.tick().status == :arrived }
 }
 
 test "a motor that's both blocked and heavier than it seemed gets back little more than it needs" {
-  var desk = Desk.new(1000, tolerance: 20, reach: 985.0)
-  _ = desk.arrive()
-  desk.weight = 0.3
+  var desk = with_end_stop(1000, tolerance: 20, reach: 985.0)
+  _ = desk.arrive_by(9s)
+  weight = 0.3
+  desk.set_weight(weight)
   expect desk.group.learned()[0].load < 0.2
   for count in 1..=steps_in_a_minute {
     step = desk.tick()
     expect step.status == :arrived
-    if count >= 500 {
-      expect desk.weight < step.commands[0].drive < desk.weight + 0.25
-    }
+    if count >= 500 { expect weight < step.commands[0].drive < weight + 0.25 }
   }
 }

@@ -2,13 +2,14 @@
 
 import lockstep { Group, Mover, Settings }
 import ./support/bench { Bench, Body }
+import ./support/desk { column, new_desk }
+import ./support/steps { step_at }
 
-const usual = Settings { max_mismatch: 190, top_pace: 380.0, tolerance: 1 }
+const roomy = Settings { max_mismatch: 190, top_pace: 380.0, tolerance: 1 }
 
 test "a jammed motor is still named after a pause, going up or down" {
   (beginning, end) = each((0, 1000), (1000, 0))
-  var desk = Bench.new([800.0, 900.0], Settings { ..usual, max_mismatch: each(190, 50), beginning })
-  for edit body in desk.bodies { body.position = F64(beginning) }
+  var desk = new_desk(Settings { ..roomy, max_mismatch: each(190, 50), beginning })
   if end > beginning { desk.bodies[1].ceiling = 500.0 } else { desk.bodies[1].floor = 500.0 }
   desk.group.send(end)
   expect desk.run_to(5s).holding_back == 1
@@ -18,27 +19,18 @@ test "a jammed motor is still named after a pause, going up or down" {
 
 test "a motor that jams near the destination is named, even if it's within the tolerance" {
   (travel, strength, ceiling, tolerance) = each((1000, 900.0, 990.0, 1), (100, 90.0, 98.0, 2))
-  var desk = Bench {
-    group: Group.new([Mover { travel: 1000 }, Mover { travel }], Settings { ..usual, tolerance }),
-    bodies: [Body { strength: 800.0 }, Body { strength, ceiling }],
-  }
-
+  bodies = [Body { strength: 800.0 }, Body { strength, ceiling }]
+  var desk = Bench.new(bodies, [column, Mover { travel }], Settings { ..roomy, tolerance })
   _ = desk.run_to(9990ms)
   while desk.time <= 60s { expect desk.tick().holding_back == 1 }
 }
 
 // Who is named in the first step, if the leader begins at its end.
 fn named_at(travels: [Int], positions: [Int]) -> Size? {
-  var bench = Bench {
-    group: Group.new(travels.map(travel => Mover { travel }), Settings {
-      ..usual,
-      beginning: 1000,
-    }),
-    bodies: positions.map(position => Body { strength: 800.0, position: F64(position) }),
-  }
-
-  step = bench.tick()
-  expect (step.status == :arrived) == (step.holding_back is none)
+  movers = travels.map(travel => Mover { travel })
+  var group = Group.new(movers, Settings { ..roomy, beginning: 1000 })
+  step = step_at(edit group, 0s, positions)
+  expect step.status == if step.holding_back is none { :arrived } else { :moving }
   step.holding_back
 }
 

@@ -1,6 +1,6 @@
 // Sticky motors whose encoders flicker.
 
-import lockstep { Group, Mover, Settings }
+import lockstep { Mover, Settings }
 import random
 import ./support/bench { Bench, Body, period }
 import ./support/numbers { between, draw_delay, scale_between }
@@ -8,25 +8,22 @@ import ./support/numbers { between, draw_delay, scale_between }
 // A meter in microns.
 fn gantry(flicker: Int, flicker_interval: Int, settle: Duration = 0s) -> Bench {
   settings = Settings { max_mismatch: 190_000, top_pace: 380_000.0, tolerance: 10, settle }
-  Bench {
-    group: Group.new([Mover { travel: 1_000_000 }, Mover { travel: 1_000_000 }], settings),
-    bodies: [800_000.0, 900_000.0].map(strength => Body { strength, friction: 0.1 }),
-    flicker,
-    flicker_interval,
-  }
+  bodies = [800_000.0, 900_000.0].map(strength => Body { strength, friction: 0.1 })
+  movers = bodies.map(_ => Mover { travel: 1_000_000 })
+  Bench { ..Bench.new(bodies, movers, settings), flicker, flicker_interval }
 }
 
 test "a flicker doesn't hold up a short move" {
   var bench = gantry(1, each(10, 100))
   bench.group.send(5000)
-  bench.arrive_by(20s)
+  _ = bench.arrive_by(20s)
 }
 
 test "a flicker doesn't hold up a short move back" {
   var bench = gantry(1, each(10, 100))
-  bench.arrive_by(20s)
+  _ = bench.arrive_by(20s)
   bench.group.send(990_000)
-  bench.arrive_by(bench.time + 20s)
+  _ = bench.arrive_within(20s)
 }
 
 // Each motor stands just where the flicker takes its reading into the tolerance, or out of it.
@@ -65,10 +62,9 @@ fn draw_machine(edit rng: random.Rng) -> Bench {
 
   travel = (1000.0 * scale).to_int_clamped()
   size = scale_between(edit rng, 1.0, F64(tolerance / 2)).to_int_clamped()
+  movers = bodies.map(body => Mover { travel, load: body.weight })
   Bench {
-    group: Group.new(bodies.map(body => Mover { travel, load: body.weight }), settings),
-    bodies,
-    lateness,
+    ..Bench.new(bodies, movers, settings, lateness),
     flicker: if rng.below(2) == 0 { size } else { -size },
     flicker_interval: scale_between(edit rng, 2.0, 100.0).to_int_clamped(),
   }
@@ -78,7 +74,7 @@ fn time_of_three_moves(take machine: Bench, take rng: random.Rng) -> Duration {
   for _ in 0..3 {
     place = F64(machine.group.span) * scale_between(edit rng, 0.001, 0.1)
     machine.group.send(place.to_int_clamped())
-    machine.arrive_by(machine.time + 1m)
+    _ = machine.arrive_within(1m)
   }
 
   machine.time

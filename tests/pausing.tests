@@ -1,11 +1,12 @@
 // Letting go of a desk's button.
 
-import lockstep { Group, Mover, Reading, Settings }
-import ./support/desk { Desk }
+import lockstep { Group, Mover, Settings }
+import ./support/desk { blocked_desk, job, new_desk, usual }
+import ./support/steps { step_at }
 
 test "it eases in to a place that's a little further, either way" {
   (beginning, end, place, furthest) = each((0, 1000, 381, 571), (1000, 0, 619, 429))
-  var desk = Desk.new(beginning: beginning)
+  var desk = new_desk(Settings { ..usual, beginning })
   desk.group.send(end)
   last = desk.run_to(1500ms)
   expect last.leader == place and last.pace == 380.0
@@ -13,7 +14,7 @@ test "it eases in to a place that's a little further, either way" {
   expect desk.group.destination == furthest
 
   var twin = copy desk, pace = last.pace
-  for step in desk.arrive(4s) {
+  for step in desk.arrive_within(4s) {
     expect 0.0 <= pace - step.pace <= 40.0 and step == twin.tick()
     pace = step.pace
     twin.group.pause()
@@ -21,7 +22,7 @@ test "it eases in to a place that's a little further, either way" {
 }
 
 test "at any pace, it goes no further than it needs to or than five response times" {
-  var desk = Desk.new()
+  var desk = new_desk()
   for _ in 0..500 {
     step = desk.tick()
     var paused = copy desk
@@ -38,19 +39,19 @@ test "at any pace, it goes no further than it needs to or than five response tim
 }
 
 test "pressing against an obstacle again and again doesn't tilt it further" {
-  var desk = Desk { ..Desk.new(), ceiling: 500.0 }
+  var desk = blocked_desk()
   for _ in 0..10 {
     desk.group.send(1000)
     for count in 0..400 {
       if count == 300 { desk.group.pause() }
       _ = desk.tick()
-      expect desk.positions[1] <= 550.0
+      expect desk.bodies[1].position <= 550.0
     }
   }
 }
 
 test "a pause leaves a waiting leader where it is, and doesn't end the jam" {
-  var desk = Desk { ..Desk.new(), ceiling: 500.0 }
+  var desk = blocked_desk()
   _ = desk.run_to(5s)
   desk.group.pause()
   step = desk.run_to(10s)
@@ -61,7 +62,7 @@ test "a pause leaves a waiting leader where it is, and doesn't end the jam" {
 type Halt = stop | stop_and_resume | turn
 
 test "a leader that has just been halted is paused where it is, even if it was paused before" {
-  var desk = Desk.new()
+  var desk = new_desk()
   _ = desk.run_to(1500ms)
   if each(false, true) { desk.group.pause() }
   halt = each(Halt.all)
@@ -73,7 +74,7 @@ test "a leader that has just been halted is paused where it is, even if it was p
 }
 
 test "a second pause does nothing, unless the group has been sent elsewhere since" {
-  var desk = Desk { ..Desk.new(), ceiling: 500.0 }
+  var desk = blocked_desk()
   _ = desk.run_to(1500ms)
   desk.group.pause()
   expect desk.run_to(5s).leader == 525
@@ -84,7 +85,7 @@ test "a second pause does nothing, unless the group has been sent elsewhere sinc
 }
 
 test "jobs alone don't ease in, so they're paused where the leader is" {
-  var desk = Desk.new([:job, :job])
+  var desk = new_desk(movers: [job, job])
   _ = desk.run_to(1500ms)
   desk.group.pause()
   expect desk.group.destination == 381 and desk.run_to(3s).status == :arrived
@@ -96,8 +97,8 @@ fn easing_after(response: Duration, period: Duration, lateness: Duration) -> Int
   var group = Group.new([mover], Settings { max_mismatch: 10_000, top_pace: 100.0, response })
   var position = 0
   for ms in 0..=30_000 by period.ms() {
-    now = MonotonicTime.distant_past() + 1ms * ms + (if ms == 30_000 { lateness } else { 0s })
-    position = group.step([Reading { position, taken: now }], now).leader
+    time = 1ms * ms + (if ms == 30_000 { lateness } else { 0s })
+    position = step_at(edit group, time, [position]).leader
   }
 
   group.pause()

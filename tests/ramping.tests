@@ -1,8 +1,11 @@
 // Changing a motor's drive gently.
 
 import lockstep { Group, Mover, Reading, Settings, Step }
-import ./support/desk { Desk, Place, Press, usual }
-import ./support/steps { drives, step_at, targets }
+import ./support/bench { Bench }
+import ./support/desk { Place, Press, apply, blocked_desk, column, job, new_desk, usual }
+import ./support/steps { clock_at, drives, step_at, targets }
+
+const gentle = Settings { ..usual, ramp: 200ms }
 
 // Whether each drive has changed by this much from one step to the other.
 fn has_changed_by(change: F64, before: Step, after: Step) -> Bool {
@@ -24,64 +27,63 @@ fn sharpest_change(steps: [Step]) -> F64 {
 }
 
 test "a move that's gentle already is the same as with no ramp" {
-  var ramped = Desk.new(ramp: 200ms), plain = Desk.new()
-  steps = plain.arrive(6s)
-  expect sharpest_change(steps) <= 0.04 and ramped.arrive(6s) == steps
+  var ramped = new_desk(gentle), plain = new_desk()
+  steps = plain.arrive_within(6s)
+  expect sharpest_change(steps) <= 0.04 and ramped.arrive_within(6s) == steps
 }
 
 test "the drives are ramped through a turn, though the leader halts at once" {
-  var desk = Desk.new(ramp: 200ms)
+  var desk = new_desk(gentle)
   last = desk.run_to(1500ms)
   expect last.leader == 381
   expect drives(last)[0].is_near(0.47, 0.005) and drives(last)[1].is_near(0.44, 0.005)
 
   desk.group.send(0)
-  steps = desk.arrive(7s - desk.time)
+  steps = desk.arrive_by(7s)
   expect steps[0].leader == 381 and steps[0].pace == 0.0 and has_changed_by(-0.05, last, steps[0])
   expect sharpest_change(steps) <= 0.05 + 1e-9 and targets(steps[steps.size - 1]) == [0, 0]
 }
 
 test "a drive changes by more in a late step, and not at all in no time" {
-  var desk = Desk.new(ramp: 200ms)
+  var desk = new_desk(gentle)
   _ = desk.run_to(1490ms)
-  positions = desk.positions
+  bodies = desk.bodies
   last = desk.tick()
   desk.group.send(0)
 
   (time, change) = each((1520ms, -0.1), (1500ms, 0.0))
   desk.time = time
-  if time == 1500ms { desk.positions = positions }
+  if time == 1500ms { desk.bodies = bodies }
   expect has_changed_by(change, last, desk.tick())
 }
 
 test "a blocked motor's drive comes down gradually as it's backed off an obstacle" {
-  var desk = Desk { ..Desk.new(ramp: 200ms), ceiling: 500.0 }
+  var desk = blocked_desk(gentle)
   rising = List.filled_by(501, _ => desk.tick())
   expect rising[500].leader == 525 and drives(rising[500])[0] == 1.0
 
   desk.group.send(0)
-  falling = desk.arrive(12s - desk.time)
+  falling = desk.arrive_by(12s)
   expect drives(falling[0])[0].is_near(0.95, 1e-9) and drives(falling[1])[0].is_near(0.9, 1e-9)
   expect targets(falling[falling.size - 1]) == [0, 0]
   expect sharpest_change(rising + falling) <= 0.05 + 1e-9
 }
 
 test "it goes from preset to preset with a longer ramp, whether or not it would sink" {
-  var desk = Desk { ..Desk.new(ramp: 500ms), weight: each(0.0, 0.2) }, steps = List<Step>()
+  var desk = new_desk(Settings { ..usual, ramp: 500ms }, weight: each(0.0, 0.2))
+  var steps = List<Step>()
   for preset in [600, 200, 1000] {
     desk.group.send(preset)
-    steps += desk.arrive(6s)
+    steps += desk.arrive_within(6s)
     expect targets(steps[steps.size - 1]) == [preset, preset]
   }
 
   expect sharpest_change(steps) <= 0.02 + 1e-9
 }
 
-const gentle = Settings { ..usual, ramp: 200ms }
-
-fn loaded_desk() -> Desk {
-  column = Mover { travel: 1000, load: 0.3 }
-  Desk { group: Group.new([column, column], gentle), positions: [0.0, 0.0], weight: 0.3 }
+fn loaded_desk() -> Bench {
+  loaded = Mover { ..column, load: 0.3 }
+  new_desk(gentle, [loaded, loaded], weight: 0.3)
 }
 
 test "a new group's first step gives each motor its load at once" {
@@ -90,7 +92,7 @@ test "a new group's first step gives each motor its load at once" {
 }
 
 test "jobs aren't ramped" {
-  var ramped = Desk.new([:job, :job], ramp: 200ms), plain = Desk.new([:job, :job])
+  var ramped = new_desk(gentle, [job, job]), plain = new_desk(movers: [job, job])
   ramped.group.send(600)
   plain.group.send(600)
   loop {
@@ -101,9 +103,9 @@ test "jobs aren't ramped" {
 }
 
 test "a job's drive jumps, though the motor's beside it doesn't" {
-  var desk = Desk.new([:motor, :job], ramp: 200ms)
+  var desk = new_desk(gentle, [column, job])
   last = desk.run_to(1500ms)
-  desk.positions = desk.positions.map(position => position + 24.0)
+  for edit body in desk.bodies { body.position += 24.0 }
   step = desk.tick()
   expect drives(step)[0].is_near(drives(last)[0] - 0.05, 1e-9)
   expect drives(step)[1] < drives(last)[1] - 0.2
@@ -112,11 +114,11 @@ test "a job's drive jumps, though the motor's beside it doesn't" {
 type Cause = request | tilt | stale_reading | earlier_time
 
 test "a stop isn't ramped, whatever its cause" {
-  var desk = Desk.new(ramp: 200ms)
+  var desk = new_desk(gentle)
   expect drives(desk.run_to(1500ms)).all(drive => drive > 0.4)
   cause = each(Cause.all)
   if cause == :request { desk.group.stop() }
-  now = MonotonicTime.distant_past() + if cause == :earlier_time { 1s } else { 1510ms }
+  now = clock_at(if cause == :earlier_time { 1s } else { 1510ms })
   taken = if cause == :stale_reading { now - 1s } else { now }
   positions = [385, if cause == :tilt { 450 } else { 385 }]
   step = desk.group.step(positions.map(position => Reading { position, taken }), now)
@@ -135,11 +137,11 @@ test "on resuming, a drive rises from 0 for the time since the last step of the 
   desk.time = time
   first = desk.tick()
   expect has_changed_by(change, stopped, first) and has_changed_by(0.05, first, desk.tick())
-  _ = desk.arrive(8s)
+  _ = desk.arrive_within(8s)
 }
 
 test "a stop that no step has passed on doesn't let a drive jump" {
-  var desk = Desk.new(ramp: 200ms)
+  var desk = new_desk(gentle)
   last = desk.run_to(1500ms)
   desk.group.stop()
   desk.group.send(0)
@@ -148,9 +150,9 @@ test "a stop that no step has passed on doesn't let a drive jump" {
 }
 
 test "a motor that's near the limit loses its forward drive as fast as the ramp allows" {
-  var desk = Desk.new(ramp: 200ms), last = desk.run_to(1500ms)
+  var desk = new_desk(gentle), last = desk.run_to(1500ms)
   for _ in 0..10 {
-    desk.positions = [370.0, 416.0]
+    desk.move_to([370.0, 416.0])
     step = desk.tick()
     expect drives(step)[1].is_near(drives(last)[1] - 0.05, 1e-9)
     last = step
@@ -206,12 +208,11 @@ test "the desk rides out a jam that's freed, with either ramp that README.md adv
     Settings { ..usual, ramp: 200ms, max_mismatch: 180, response: 200ms },
   )
 
-  group = Group.new([Mover { travel: 1000 }, Mover { travel: 1000 }], settings)
-  var desk = Desk { group, positions: [0.0, 0.0], weight: each(0.0, 0.2) }
-  desk.ceiling = 100.0 * F64(each(1..10))
+  var desk = new_desk(settings, weight: each(0.0, 0.2))
+  desk.bodies[0].ceiling = 100.0 * F64(each(1..10))
   expect drives(desk.run_to(10s))[0] == 1.0
-  desk.ceiling = F64.infinity()
-  _ = desk.arrive(12s)
+  desk.bodies[0].ceiling = F64.infinity()
+  _ = desk.arrive_within(12s)
 }
 
 type Wait = Int where 0 <= it <= 3
@@ -223,13 +224,13 @@ test "no order of presses or timing of steps makes a drive jump, or ramps one ne
   beginning: Place,
   presses: List<(Press, Wait, u8)>,
 ) {
-  var desk = Desk { ..Desk.new(beginning: beginning, ramp: 1ms * ramp_ms), weight: 0.1 }
-  var twin = Desk { ..Desk.new(beginning: beginning), weight: 0.1 }, are_alike = true
+  var desk = new_desk(Settings { ..usual, beginning, ramp: 1ms * ramp_ms }, weight: 0.1)
+  var twin = new_desk(Settings { ..usual, beginning }, weight: 0.1), are_alike = true
   var last = desk.tick()
   expect last == twin.tick()
   for (press, wait, step_count) in presses {
-    desk.press(press)
-    twin.press(press)
+    apply(edit desk, press)
+    apply(edit twin, press)
     for count in 0..Int(step_count) {
       elapsed_ms = if count == 0 { 7 * wait } else { 10 }
       desk.time += 1ms * (elapsed_ms - 10)

@@ -1,14 +1,14 @@
 // Sending a desk back the way that it came.
 
 import lockstep { Group, Mover, Pair, Reading, Settings }
-import ./support/desk { Desk, usual }
+import ./support/desk { blocked_desk, new_desk, usual }
 import ./support/steps { targets }
 
 test "it goes from preset to preset, whether or not it would sink" {
-  var desk = Desk { ..Desk.new(), weight: each(0.0, 0.2) }
+  var desk = new_desk(weight: each(0.0, 0.2))
   for preset in [600, 200, 1000] {
     desk.group.send(preset)
-    steps = desk.arrive(6s)
+    steps = desk.arrive_within(6s)
     expect targets(steps[steps.size - 1]) == [preset, preset]
     if preset == 200 {
       for at in 1..steps.size { expect 200 <= steps[at].leader <= steps[at - 1].leader }
@@ -18,16 +18,16 @@ test "it goes from preset to preset, whether or not it would sink" {
 
 test "a place gives the same targets, whichever way the leader came" {
   movers = [Mover { travel: 3000 }, Mover { start: 500, travel: -1500 }]
-  group = Group.new(movers, Settings { ..usual, beginning: 3000 })
-  var desk = Desk { group, positions: [3000.0, -1000.0] }
+  var desk = new_desk(Settings { ..usual, beginning: 3000 }, movers)
+  desk.move_to([3000.0, -1000.0])
   for (place, second_target) in [(1001, 0), (0, 500), (1001, 0)] {
     desk.group.send(place)
-    expect desk.arrive(12s).last().map(step => targets(step)) == [place, second_target]
+    expect desk.arrive_within(12s).last().map(step => targets(step)) == [place, second_target]
   }
 }
 
 test "sent the other way, it halts at once, and sets off as it did at the start" {
-  var desk = Desk.new(), fresh = Desk.new()
+  var desk = new_desk(), fresh = new_desk()
   expect desk.run_to(1500ms).leader == 381
   desk.group.send(0)
   first = desk.tick()
@@ -36,16 +36,17 @@ test "sent the other way, it halts at once, and sets off as it did at the start"
 }
 
 test "it backs away from an obstacle" {
-  var desk = Desk { ..Desk.new(), ceiling: 500.0 }
+  var desk = blocked_desk()
   jammed = desk.run_to(5s)
   expect jammed.leader == 525 and jammed.commands[0].drive == 1.0
   desk.group.send(0)
   _ = desk.run_to(5990ms)
-  expect desk.arrive(6s).all(step => step.commands[0].drive < 1.0)
+  expect desk.arrive_within(6s).all(step => step.commands[0].drive < 1.0)
 }
 
 test "the leader waits for a mover that jams on the way back" {
-  var desk = Desk { ..Desk.new(beginning: 1000), floor: 500.0 }
+  var desk = new_desk(Settings { ..usual, beginning: 1000 })
+  desk.bodies[0].floor = 500.0
   desk.group.send(0)
   step = desk.run_to(5s)
   expect step.status == :moving and step.commands[0].drive == -1.0 and step.holding_back == 0
@@ -53,7 +54,7 @@ test "the leader waits for a mover that jams on the way back" {
 }
 
 test "sending doesn't end a stop, and it resumes toward the latest destination" {
-  var desk = Desk.new()
+  var desk = new_desk()
   _ = desk.run_to(1500ms)
   desk.group.stop()
   desk.group.send(100)
@@ -64,19 +65,19 @@ test "sending doesn't end a stop, and it resumes toward the latest destination" 
   }
 
   desk.group.resume()
-  expect desk.arrive(6s).last()?.leader == 100
+  expect desk.arrive_within(6s).last()?.leader == 100
 }
 
 test "the mover that's behind on the way back is blamed, until the leader is sent out again" {
-  var desk = Desk.new()
+  var desk = new_desk()
   desk.group.send(600)
-  _ = desk.arrive(6s)
+  _ = desk.arrive_within(6s)
   desk.group.send(0)
 
   // Its own place is neither way.
   (next, behind) = each((0, 1), (600, 1), (601, 0))
   desk.group.send(next)
-  desk.positions = [600.0, 651.0]
+  desk.move_to([600.0, 651.0])
   step = desk.try_tick()
   expect step.status == :stopped(:mismatch(Pair { ahead: 1 - behind, behind }))
   expect step.holding_back == behind
@@ -123,7 +124,7 @@ test "going back is just like going out from the other end" (
 }
 
 test "a motor isn't pushed hard into an obstacle that the group is backing away from" {
-  var desk = Desk { ..Desk.new(), ceiling: 500.0 }
+  var desk = blocked_desk()
   _ = desk.run_to(5s)
   if each(false, true) {
     // This leaves its target beyond the obstacle, so it's a jam again.
@@ -135,35 +136,35 @@ test "a motor isn't pushed hard into an obstacle that the group is backing away 
   desk.group.send(0)
   desk.group.resume()
   for _ in 0..50 { expect desk.tick().commands[0].drive < 0.3 }
-  _ = desk.arrive(6s)
+  _ = desk.arrive_within(6s)
 }
 
 test "a desk that would sink isn't dropped when it's turned" {
-  var desk = Desk { ..Desk.new(), weight: 0.3 }
-  _ = desk.arrive(8s)
+  var desk = new_desk(weight: 0.3)
+  _ = desk.arrive_within(8s)
   for preset in [100, 900] {
     desk.group.send(preset)
     for _ in 0..100 {
-      readings = desk.readings()
+      readings = desk.positions()
       step = desk.tick()
       expect readings.all(reading => (reading - step.leader).abs() <= 10)
     }
 
-    _ = desk.arrive(8s)
+    _ = desk.arrive_within(8s)
   }
 }
 
 test "a load that has been lifted off isn't pushed against after a turn" {
-  var desk = Desk { ..Desk.new(), weight: 0.4 }
-  _ = desk.arrive(10s)
-  desk.weight = 0.0
+  var desk = new_desk(weight: 0.4)
+  _ = desk.arrive_within(10s)
+  desk.set_weight(0.0)
   _ = desk.run_to(20s)
   desk.group.send(0)
   expect desk.tick().commands.all(command => command.drive < 0.1)
 }
 
 test "a jam isn't taken for a load after a turn, and the strength is learned afresh" {
-  var desk = Desk { ..Desk.new(), ceiling: 500.0 }
+  var desk = blocked_desk()
   _ = desk.run_to(each(1900ms, 2s, 5s))
   desk.group.send(0)
   learned = desk.group.learned()[0]

@@ -1,18 +1,17 @@
 // Sending a desk to places along its way.
 
-import lockstep { Group, Kind, Mover, SendError }
-import ./support/desk { Desk, usual }
+import lockstep { Mover, SendError }
+import ./support/desk { column, job, new_desk }
 
 test "it eases in to a destination just as it does to the end of a travel that long" {
-  var sent = Desk.new(), short = Desk.new()
+  var sent = new_desk(), short = new_desk(movers: [Mover { travel: 600 }, Mover { travel: 600 }])
   expect sent.group.destination == 1000
   sent.group.send(600)
-  short.group = Group.new([Mover { travel: 600 }, Mover { travel: 600 }], usual)
-  expect sent.group.destination == 600 and sent.arrive(6s) == short.arrive(6s)
+  expect sent.group.destination == 600 and sent.arrive_within(6s) == short.arrive_within(6s)
 }
 
 test "sent further, it keeps its pace" {
-  var desk = Desk.new([each(Kind.all), :job])
+  var desk = new_desk(movers: [each(column, job), job])
   desk.group.send(700)
   expect desk.run_to(1500ms).pace == 380.0
   desk.group.send(1000)
@@ -20,7 +19,7 @@ test "sent further, it keeps its pace" {
 }
 
 test "sent on after a rest, it sets off gently" {
-  var desk = Desk.new([each(Kind.all), :job])
+  var desk = new_desk(movers: [each(column, job), job])
   desk.group.send(300)
   expect desk.run_to(5s).leader == 300
   desk.group.send(1000)
@@ -28,15 +27,15 @@ test "sent on after a rest, it sets off gently" {
 }
 
 test "the leader doesn't pass a destination that's too near to ease in to" {
-  var desk = Desk.new()
+  var desk = new_desk()
   expect desk.run_to(1500ms).leader == 381
   destination = each(381, 382, 390)
   desk.group.send(destination)
-  expect desk.arrive(4s).all(step => step.leader <= destination)
+  expect desk.arrive_within(4s).all(step => step.leader <= destination)
 }
 
 test "a destination outside the span is refused, and changes nothing" {
-  var desk = Desk.new([each(Kind.all), :job])
+  var desk = new_desk(movers: [each(column, job), job])
   _ = desk.run_to(1500ms)
   var twin = copy desk
   expect desk.group.send(each(-1, 1001, Int.min_value(), Int.max_value())) fails :bad_destination
@@ -46,7 +45,7 @@ test "a destination outside the span is refused, and changes nothing" {
 }
 
 test "a button may send it to the same place in every step" {
-  var desk = Desk { ..Desk.new(), weight: 0.2 }
+  var desk = new_desk(weight: 0.2)
   desk.group.send(600)
   var twin = copy desk
   for _ in 0..800 {

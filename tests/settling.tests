@@ -1,19 +1,18 @@
 // When a group that's in place says that it has arrived.
 
 import lockstep { Group, Kind, Mover, Settings, Step }
+import ./support/desk { usual }
 import ./support/steps { step_at }
-
-const desk = Settings { max_mismatch: 50, top_pace: 380.0 }
 
 fn standing(settings: Settings) -> Group { Group.new([Mover { travel: 0 }], settings) }
 
 test "with no time to settle, the first step in place has arrived" {
-  var group = standing(desk)
+  var group = standing(usual)
   expect step_at(edit group, 0s, [0]).status == :arrived
 }
 
 test "a step that isn't in place starts the wait again" {
-  var group = standing(Settings { ..desk, settle: 100ms })
+  var group = standing(Settings { ..usual, settle: 100ms })
   for ms in 0..=220 by 10 {
     step = step_at(edit group, 1ms * ms, [if ms == 110 { 1 } else { 0 }])
     expect step.status == if ms is 100 | 220 { :arrived } else { :moving }
@@ -22,7 +21,7 @@ test "a step that isn't in place starts the wait again" {
 }
 
 test "a stop starts the wait again, even if no step is taken in it" {
-  var group = standing(Settings { ..desk, settle: 100ms })
+  var group = standing(Settings { ..usual, settle: 100ms })
   for ms in 0..=50 by 10 { _ = step_at(edit group, 1ms * ms, [0]) }
   group.stop()
   group.resume()
@@ -52,7 +51,7 @@ test "arriving goes by all of the steps since, and settling changes nothing else
   settle = 1ms * Int(settle_ms)
   movers = [Mover { travel: 2, kind }, Mover { travel: -1 }]
   var groups = [settle, 0s].map(wait => {
-    Group.new(movers, Settings { ..desk, tolerance: 2, settle: wait })
+    Group.new(movers, Settings { ..usual, tolerance: 2, settle: wait })
   })
 
   var time = 0s, history = List<(Duration, Bool)>()
@@ -80,7 +79,7 @@ test "arriving goes by all of the steps since, and settling changes nothing else
 }
 
 test "a change of destination starts the wait again, even if it's changed back" {
-  settings = Settings { ..desk, settle: 100ms, beginning: 600 }
+  settings = Settings { ..usual, settle: 100ms, beginning: 600 }
   var group = Group.new([Mover { travel: 1000 }], settings)
   group.send(600)
   for ms in 0..=50 by 10 { _ = step_at(edit group, 1ms * ms, [600]) }

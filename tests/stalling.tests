@@ -1,6 +1,6 @@
 // Copy jobs that make no progress for a while.
 
-import lockstep { Group, Mover, Settings }
+import lockstep { Mover, Settings }
 import random
 import ./support/bench { Bench, Body }
 import ./support/numbers { between, draw_delay, scale_between }
@@ -9,10 +9,8 @@ const large = Mover { travel: 1_000_000_000, kind: :job }
 
 // They take 20 s at the top pace.
 fn copy_jobs(movers: [Mover]) -> Bench {
-  Bench {
-    group: Group.new(movers, Settings { max_mismatch: 50_000_000, top_pace: 5e7 }),
-    bodies: movers.map(mover => Body { strength: 1e8, ceiling: F64(mover.travel) }),
-  }
+  bodies = movers.map(mover => Body { strength: 1e8, ceiling: F64(mover.travel) })
+  Bench.new(bodies, movers, Settings { max_mismatch: 50_000_000, top_pace: 5e7 })
 }
 
 test "the group waits for a small job that stalls, names it, and then finishes" {
@@ -29,7 +27,7 @@ test "the group waits for a small job that stalls, names it, and then finishes" 
   }
 
   jobs.bodies[1].strength = 1e8
-  jobs.arrive_by(deadline)
+  _ = jobs.arrive_by(deadline)
   expect jobs.positions() == travels
 }
 
@@ -37,13 +35,13 @@ test "a small job that's far slower than its guess, or than it was, still gets t
   var jobs = copy_jobs([large, Mover { travel: 10_000_000, kind: :job }])
   _ = jobs.run_to(each(0s, 5s))
   jobs.bodies[1].strength = 2e6
-  jobs.arrive_by(26s)  // It takes up to 25.4 s with no limit on its drive.
+  _ = jobs.arrive_by(26s)  // It takes up to 25.4 s with no limit on its drive.
 }
 
 test "a small job that needs some drive to make any progress finishes, if that's given as its load" {
   var jobs = copy_jobs([large, Mover { travel: 1_000_000, kind: :job, load: 0.2 }])
   jobs.bodies[1].friction = 0.2
-  jobs.arrive_by(22s)
+  _ = jobs.arrive_by(22s)
 }
 
 // Up to four jobs, of any size down to a billionth of the first. Each is either as fast as if it
@@ -62,7 +60,7 @@ fn draw_jobs(edit rng: random.Rng) -> Bench {
   }
 
   max_mismatch = (top_pace * between(edit rng, 0.5, 1.0)).to_int_clamped()
-  Bench { group: Group.new(movers, Settings { max_mismatch, top_pace }), bodies, lateness }
+  Bench.new(bodies, movers, Settings { max_mismatch, top_pace }, lateness)
 }
 
 type StallCount = Int where 1 <= it <= 4
@@ -81,7 +79,7 @@ test "jobs of any size finish, whichever of them stall, and whenever and for how
     jobs.bodies[stalled].strength = body.strength
   }
 
-  jobs.arrive_by(jobs.time + 1m)
+  _ = jobs.arrive_within(1m)
 }
 
 test "jobs of any size finish, though one has as little as a fifth of its rate for a while" (
@@ -94,5 +92,5 @@ test "jobs of any size finish, though one has as little as a fifth of its rate f
   jobs.bodies[slowed].strength /= between(edit rng, 1.0, 5.0)
   jobs.run_for(10ms * rng.below(400))
   jobs.bodies[slowed].strength = strength
-  jobs.arrive_by(jobs.time + 1m)
+  _ = jobs.arrive_within(1m)
 }

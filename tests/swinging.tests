@@ -1,18 +1,22 @@
 // Motors that are stronger than they're taken to be.
 
-import lockstep { Group, Mover, Settings }
+import lockstep { Mover, Settings }
 import random
 import ./support/bench { Bench, Body }
+import ./support/desk { column }
 import ./support/numbers { between, draw_delay, scale_between }
 
 const roomy = Settings { max_mismatch: 500, top_pace: 380.0, tolerance: 2, settle: 100ms }
 
-fn strong_desk(settings: Settings) -> Bench { Bench.new([4000.0, 4500.0], settings, lateness: 3) }
+fn strong_desk(settings: Settings) -> Bench {
+  bodies = [Body { strength: 4000.0 }, Body { strength: 4500.0 }]
+  Bench.new(bodies, [column, column], settings, lateness: 3)
+}
 
 test "motors that are three times as strong as their guess finish a short move" {
   var desk = strong_desk(roomy)
   desk.group.send(20)
-  desk.arrive_by(10s)
+  _ = desk.arrive_by(10s)
   desk.stay_until(20s)
 }
 
@@ -21,15 +25,16 @@ test "motors that are three times as strong as their guess come back, whenever t
   var desk = strong_desk(Settings { ..roomy, max_mismatch, ramp })
   _ = desk.run_to(100ms * each(1..=25))
   desk.group.send(0)
-  desk.arrive_by(15s)
+  _ = desk.arrive_by(15s)
 }
 
 test "a motor that binds at first and then runs free arrives" {
   settings = Settings { ..roomy, max_mismatch: 200, tolerance: 1, ramp: each(0s, 100ms) }
-  var desk = Bench.new([each(700.0, 400.0), 1800.0], settings, lateness: 4)
+  bodies = [Body { strength: each(700.0, 400.0) }, Body { strength: 1800.0 }]
+  var desk = Bench.new(bodies, [column, column], settings, lateness: 4)
   _ = desk.run_to(1990ms)
   desk.bodies[0].strength = 2000.0
-  desk.arrive_by(15s)
+  _ = desk.arrive_by(15s)
   desk.stay_until(25s)
 }
 
@@ -60,7 +65,7 @@ fn draw_machine(edit rng: random.Rng, has_ramp: Bool) -> Bench {
 
   travel = (1000.0 * scale).to_int_clamped()
   movers = bodies.map(body => Mover { travel, load: body.weight })
-  Bench { group: Group.new(movers, settings), bodies, lateness }
+  Bench.new(bodies, movers, settings, lateness)
 }
 
 type MoveCount = Int where 1 <= it <= 5

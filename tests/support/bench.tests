@@ -1,7 +1,8 @@
 // Movers whose true strength, lateness and faults a test chooses. A step is taken every 10 ms, and
-// after it each mover goes its strength times its drive.
+// after it each mover goes its strength times its drive. Readings are the positions, rounded.
 
 import lockstep { Group, Mover, Reading, Settings, Step }
+import ./steps { clock_at, targets }
 
 pub const period = 10ms
 
@@ -32,6 +33,7 @@ fn Body.run(edit self, drive: F64) {
 
 pub data Bench {
   group: Group,
+  settings: Settings,
   bodies: List<Body>,
 
   // How many steps late the readings are.
@@ -48,27 +50,40 @@ pub data Bench {
   time: Duration = 0s,
 }
 
-// Motors that have a travel of 1000 and no guesses.
-pub fn Bench.new(strengths: [F64], settings: Settings, lateness: Int = 0) -> Bench {
-  group = Group.new(strengths.map(_ => Mover { travel: 1000 }), settings)
-  Bench { group, bodies: strengths.map(strength => Body { strength }), lateness }
+// The movers are what the group is told of the bodies.
+pub fn Bench.new(bodies: [Body], movers: [Mover], settings: Settings, lateness: Int = 0) -> Bench {
+  Bench { group: Group.new(movers, settings), settings, bodies, lateness }
 }
 
 pub fn Bench.positions(self) -> List<Int> {
   @bodies.map(body => body.position.round().to_int_clamped())
 }
 
-// Takes a step, which mustn't be a stop.
-pub fn Bench.tick(edit self) -> Step {
-  now = MonotonicTime.distant_past() + @time
+pub fn Bench.move_to(edit self, positions: [F64]) {
+  for index, edit body in @bodies { body.position = positions[index] }
+}
+
+pub fn Bench.set_weight(edit self, weight: F64) {
+  for edit body in @bodies { body.weight = weight }
+}
+
+// Takes a step that may be a stop.
+pub fn Bench.try_tick(edit self) -> Step {
+  now = clock_at(@time)
   error = if @time.ms() / period.ms() % @flicker_interval == 0 { @flicker } else { 0 }
   @readings.push_back(@positions().map(at => Reading { position: at + error, taken: now }))
   if @readings.size > @lateness + 1 { _ = @readings.pop_front() }
 
   step = @group.step(@readings[0], now)
-  if step.status is :stopped(reason) { panic("it stopped at {@time}, because {reason}") }
   for index, edit body in @bodies { body.run(step.commands[index].drive) }
   @time += period
+  step
+}
+
+// Takes a step, which mustn't be a stop.
+pub fn Bench.tick(edit self) -> Step {
+  step = @try_tick()
+  if step.status is :stopped(reason) { panic("it stopped at {@time - period}, because {reason}") }
   step
 }
 
@@ -80,9 +95,27 @@ pub fn Bench.run_to(edit self, time: Duration) -> Step {
 
 pub fn Bench.run_for(edit self, duration: Duration) { _ = @run_to(@time + duration) }
 
-// Runs until the group has arrived, which has to be by this time.
-pub fn Bench.arrive_by(edit self, time: Duration) {
-  while @tick().status != :arrived { expect @time <= time }
+// Returns the steps up to the first that has arrived, which has to be by this time, and checks that
+// one's leader and readings.
+pub fn Bench.arrive_by(edit self, time: Duration) -> List<Step> {
+  var steps = List<Step>()
+  loop {
+    expect @time <= time
+    step = @tick()
+    steps.push(step)
+    if step.status != :arrived { continue }
+
+    expect step.leader == @group.destination and targets(step).size == @bodies.size
+    for mover, target in targets(step) {
+      expect (@readings[0][mover].position - target).abs() <= @settings.tolerance
+    }
+
+    return steps
+  }
+}
+
+pub fn Bench.arrive_within(edit self, duration: Duration) -> List<Step> {
+  @arrive_by(@time + duration)
 }
 
 pub fn Bench.stay_until(edit self, time: Duration) {

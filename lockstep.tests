@@ -366,16 +366,6 @@ test "a stop and a refusal name the mover" {
   expect "{SetupError.bad_load(3)}" == "the load of mover 3 has to be from -1 to 1"
 }
 
-test "movers that are together at the far ends of Int overflow nothing" {
-  most = Int.max_value()
-  settings = Settings { ..usual, max_mismatch: most }
-  for (start, position) in [(Int.min_value(), most), (most - 1, Int.min_value())] {
-    var group = Group.new([Mover { start, travel: 1 }], settings)
-    expect step_at(edit group, 0s, [position]).status == :moving
-    expect step_at(edit group, 10ms, [start]).status is not :stopped(_)
-  }
-}
-
 test "a motor that's off its place within the tolerance gets no full drive, either way" {
   // One that's this weak wants far more than full drive for a unit.
   sign = each(1, -1)

@@ -1,30 +1,7 @@
-import ./tests/support/steps { clock_at, drives, step_at, targets }
-
-const usual = Settings { max_mismatch: 10, top_pace: 100.0 }
+import ./tests/support/steps { clock_at, drives, step_at, targets, tight, two_movers }
 
 fn Step.halts(self, count: Int) -> Bool {
   @pace == 0.0 and @commands == List.filled(count, Command { drive: 0.0, target: none })
-}
-
-fn two_movers() -> Group {
-  Group.new([Mover { travel: 100 }, Mover { travel: 100 }], usual)
-}
-
-test "movers that keep up are led to exactly the requested positions" {
-  movers = [
-    Mover { travel: 101 },
-    Mover { start: 40, travel: -67 },
-    Mover { start: 5, travel: 3 },
-    Mover { start: 9, travel: 0 },
-  ]
-
-  var group = Group.new(movers, usual), positions = movers.map(mover => mover.start)
-  for tick in 0..1000 {
-    positions = targets(step_at(edit group, 10ms * tick, positions))
-  }
-
-  expect positions == [101, -27, 8, 9]
-  expect step_at(edit group, 10s, positions).status == :arrived
 }
 
 test "the leader waits half the limit ahead of a mover that doesn't follow" {
@@ -47,7 +24,7 @@ test "the pace falls over the second half of the leash, and the laggard is named
 
 test "the leader waits while a lagging mover is at full drive, though its leash is slack" {
   weak = Mover { travel: 1000, strength: 100.0 }
-  var group = Group.new([Mover { travel: 1000 }, weak], Settings { ..usual, max_mismatch: 900 })
+  var group = Group.new([Mover { travel: 1000 }, weak], Settings { ..tight, max_mismatch: 900 })
   _ = step_at(edit group, -10ms, [0, -50])
   for tick in 0..100 {
     step = step_at(edit group, 10ms * tick, [0, -50])
@@ -62,7 +39,7 @@ test "the leader waits while a lagging mover is at full drive, though its leash 
 
 test "the leader waits while a mover that should stand still is at full drive, either way" {
   standing = Mover { travel: 0, strength: 10.0 }
-  var group = Group.new([Mover { travel: 1000 }, standing], usual)
+  var group = Group.new([Mover { travel: 1000 }, standing], tight)
   sign = each(1, -1)
   _ = step_at(edit group, 0s, [0, 5 * sign])
   for tick in 1..100 {
@@ -73,7 +50,7 @@ test "the leader waits while a mover that should stand still is at full drive, e
 }
 
 test "a mover that seems too weak to move is still led at a crawl" {
-  var group = Group.new([Mover { travel: 100, load: 1.0 }], usual)
+  var group = Group.new([Mover { travel: 100, load: 1.0 }], tight)
   _ = step_at(edit group, 0s, [0])
   step = step_at(edit group, 20ms, [0])
   expect step.pace == 1.0 and step.holding_back == 0
@@ -141,28 +118,15 @@ test "a mover that's given no strength is taken to have four times the top pace"
   expect two_movers().learned()[0] == Learned { strength: 400.0, load: 0.0 }
 }
 
-test "a group that has nowhere to go has arrived" {
-  var still = Group.new([Mover { start: 7, travel: 0 }], usual), empty = Group.new([], usual)
-  expect step_at(edit still, 0s, [7]).status == :arrived
-  expect step_at(edit empty, 0s, []).status == :arrived
-}
-
-test "a mover has arrived only while it's within the tolerance" {
-  var group = Group.new([Mover { start: 7, travel: 0 }], Settings { ..usual, tolerance: 2 })
-  expect step_at(edit group, 0s, [each(5, 9)]).status == :arrived
-  expect step_at(edit group, 10ms, [each(4, 10)])
-    is Step { status: :moving, holding_back: some(0), .. }
-}
-
 // The drives in the first step that makes corrections.
 fn first_drives(movers: [Mover], positions: [Int]) -> List<F64> {
-  var group = Group.new(movers, Settings { ..usual, top_pace: 1.0 })
+  var group = Group.new(movers, Settings { ..tight, top_pace: 1.0 })
   _ = step_at(edit group, 0s, positions)
   drives(step_at(edit group, 10ms, positions))
 }
 
 test "the first step only holds the movers" {
-  var group = Group.new([Mover { travel: 100, load: 0.2 }, Mover { travel: -100 }], usual)
+  var group = Group.new([Mover { travel: 100, load: 0.2 }, Mover { travel: -100 }], tight)
   expect drives(step_at(edit group, 0s, [-2, -1])) == [0.2, 0.0]
 }
 
@@ -189,7 +153,7 @@ test "a job that's ahead just waits, whichever way it goes" {
 
 test "a job that's done gets no drive" {
   travel = each(100, -100)
-  var group = Group.new([Mover { travel, kind: :job }], usual), position = 0
+  var group = Group.new([Mover { travel, kind: :job }], tight), position = 0
   for tick in 0..300 {
     command = step_at(edit group, 10ms * tick, [position]).commands[0]
     if position == travel { expect command.drive == 0.0 }
@@ -225,23 +189,13 @@ test "a mover is taken to have gone on at its share of the pace since its readin
   expect (fresh.commands[1].drive - aged.commands[1].drive).is_near(saved, 1e-9)
 }
 
-test "the mismatch is still reported when the leader is at its end" {
-  var group = two_movers(), positions: List<Int> = [0, 0]
-  for tick in 0..1000 {
-    positions = targets(step_at(edit group, 10ms * tick, positions))
-  }
-
-  step = step_at(edit group, 10s, [102, 95])
-  expect step.leader == 100 and step.status == :moving and step.mismatch == 7
-}
-
 // The forward drive of a mover that wants all there is, and is this far ahead of the slowest. Both
 // are behind the leader.
 fn drive_at_lead(mover: Mover, lead: Int) -> F64 {
-  var group = Group { ..Group.new([mover, mover], usual), planned_pace: 1e9 }
+  var group = Group { ..Group.new([mover, mover], tight), planned_pace: 1e9 }
   readings = [lead - 50, -50].map(position => Reading { position, taken: clock_at(0s) })
   spread = safety.measure_spread(group.tracks, readings)
-  group.steer(readings, clock_at(0s), spread, Tick.new(10ms, usual.response))
+  group.steer(readings, clock_at(0s), spread, Tick.new(10ms, tight.response))
   group.command(0).drive
 }
 
@@ -338,24 +292,24 @@ test "resuming doesn't forgive a mismatch" {
 }
 
 test "a setup that can't work is refused" {
-  expect Group.new([], Settings { ..usual, max_mismatch: 0 }) fails :bad_max_mismatch
-  expect Group.new([], Settings { ..usual, stale_after: -1us }) fails :bad_stale_after
-  expect Group.new([], Settings { ..usual, response: 0s }) fails :bad_response
-  expect Group.new([], Settings { ..usual, tolerance: -1 }) fails :bad_tolerance
-  expect Group.new([], Settings { ..usual, settle: -1ms }) fails :bad_settle
-  expect Group.new([], Settings { ..usual, ramp: -1ms }) fails :bad_ramp
+  expect Group.new([], Settings { ..tight, max_mismatch: 0 }) fails :bad_max_mismatch
+  expect Group.new([], Settings { ..tight, stale_after: -1us }) fails :bad_stale_after
+  expect Group.new([], Settings { ..tight, response: 0s }) fails :bad_response
+  expect Group.new([], Settings { ..tight, tolerance: -1 }) fails :bad_tolerance
+  expect Group.new([], Settings { ..tight, settle: -1ms }) fails :bad_settle
+  expect Group.new([], Settings { ..tight, ramp: -1ms }) fails :bad_ramp
 
   top_pace = each(0.0, -1.0, F64.nan(), F64.infinity())
-  expect Group.new([], Settings { ..usual, top_pace }) fails :bad_top_pace
-  expect Group.new([Mover { travel: 1, strength: top_pace }], usual) fails :bad_strength(0)
-  expect Group.new([Mover { travel: 1, load: each(1.1, F64.nan()) }], usual) fails :bad_load(0)
+  expect Group.new([], Settings { ..tight, top_pace }) fails :bad_top_pace
+  expect Group.new([Mover { travel: 1, strength: top_pace }], tight) fails :bad_strength(0)
+  expect Group.new([Mover { travel: 1, load: each(1.1, F64.nan()) }], tight) fails :bad_load(0)
 
   good = Mover { travel: 1 }
-  expect Group.new([good, Mover { ..good, strength: 0.0 }], usual) fails :bad_strength(1)
-  expect Group.new([good, Mover { ..good, load: -1.1 }], usual) fails :bad_load(1)
+  expect Group.new([good, Mover { ..good, strength: 0.0 }], tight) fails :bad_strength(1)
+  expect Group.new([good, Mover { ..good, load: -1.1 }], tight) fails :bad_load(1)
 
   too_far = Mover { start: 1, travel: Int.max_value() }
-  expect Group.new([Mover { travel: 1 }, too_far], usual) fails :bad_travel(1)
+  expect Group.new([Mover { travel: 1 }, too_far], tight) fails :bad_travel(1)
 }
 
 test "a stop and a refusal name the mover" {
@@ -366,138 +320,18 @@ test "a stop and a refusal name the mover" {
   expect "{SetupError.bad_load(3)}" == "the load of mover 3 has to be from -1 to 1"
 }
 
-test "a motor that's off its place within the tolerance gets no full drive, either way" {
-  // One that's this weak wants far more than full drive for a unit.
-  sign = each(1, -1)
-  weak = Mover { travel: 0, strength: 1.0, load: each(0.0, 1.0, -1.0) }
-  var group = Group.new([weak], Settings { ..usual, tolerance: 5 })
-  for tick in 0..100 {
-    step = step_at(edit group, 10ms * tick, [sign * (4 + tick / 50)])
-    expect step.status == :arrived and step.commands[0].drive.abs() < 1.0
-  }
-}
-
-test "a motor that has overshot gets no full drive in the step that brings the leader home" {
-  weak = Mover { travel: 1, strength: 10.0 }
-  var group = Group.new([weak], Settings { ..usual, tolerance: 5 })
-  var step = step_at(edit group, 0s, [5]), drive_before = 0.0
-  for tick in 1..100 {
-    if step.leader == 1 { break }
-    drive_before = step.commands[0].drive
-    step = step_at(edit group, 10ms * tick, [5])
-  }
-
-  expect drive_before == -1.0 and step.status == :arrived and step.commands[0].drive > -1.0
-}
-
-test "a blocked motor's drive doesn't build up as its reading jitters" {
-  var group = Group.new([Mover { travel: 0, strength: 800.0 }], Settings { ..usual, tolerance: 5 })
-  steps_per_change = each(1, 7, 40)
-  for tick in 0..6000 {
-    step = step_at(edit group, 10ms * tick, [-3 - tick / steps_per_change % 2])
-    expect step.commands[0].drive.abs() < 0.1
-  }
-}
-
-test "a motor that leaves the tolerance is a jam again, and is held afresh when it's back" {
-  var group =
-    Group.new([Mover { travel: 0 }, Mover { travel: 0 }], Settings { ..usual, tolerance: 5 })
-  for tick in 0..100 { _ = step_at(edit group, 10ms * tick, [-3, 0]) }
-  for tick in 100..400 { _ = step_at(edit group, 10ms * tick, [-3, 6]) }
-  expect drives(step_at(edit group, 4s, [-3, 6])) == [1.0, -1.0]
-
-  step = step_at(edit group, 4010ms, [-3, 5])
-  expect step.status == :arrived and step.commands.all(command => 0.9 < command.drive.abs() < 1.0)
-}
-
-// A motor with no travel that has been blocked outside the tolerance until 2 s, and has full drive.
-fn strained(load: F64, position: Int) -> Group {
-  motor = Mover { travel: 0, strength: 200.0, load }
-  var group = Group.new([motor], Settings { ..usual, tolerance: 5 })
-  for tick in 0..200 { _ = step_at(edit group, 10ms * tick, [position]) }
-  group
-}
-
-// The drives of a lone mover whose reading stays the same, from one time until another.
-fn Group.stand(edit self, position: Int, from: Duration, until: Duration) -> List<F64> {
-  List.filled_by((until - from).ms() / 10, tick => {
-    step_at(edit self, from + 10ms * tick, [position]).commands[0].drive
-  })
-}
-
-test "easing takes no more than 50 response times, whatever the drive and the load" {
-  sign = each(1, -1)
-  load = each(-1.0, 0.0, 0.3, 1.0)
-  var group = strained(load, -9 * sign)
-  drives = group.stand(-5 * sign, 2s, 10s)
-  expect drives[0] * F64(sign) > 0.9
-  expect drives[500..].all(drive => drive.is_near(load, 0.1))
-}
-
-test "a motor that's exactly at its end isn't eased off" {
-  var group = strained(0.0, -9)
-  drives = group.stand(0, 2s, 60s)
-  expect drives[0] > 0.5 and drives.all(drive => drive == drives[0])
-}
-
-test "a motor that slips as it's eased off gets drive back, and keeps it" {
-  sign = each(1, -1)
-  var group = strained(0.0, -9 * sign)
-  easing = group.stand(-4 * sign, 2s, 3s).map(drive => drive * F64(sign))
-  drives = group.stand(-5 * sign, 3s, 60s).map(drive => drive * F64(sign))
-  expect easing[99] < easing[0] - 0.3
-  expect drives[0] > easing[99] + 0.1 and drives.all(drive => drive == drives[0])
-}
-
-test "a motor that has slipped out of the tolerance isn't eased that far again, until a stop" {
-  var group = strained(0.0, -9)
-  slipped_at = group.stand(-5, 2s, 3s)[99]
-  _ = group.stand(-6, 3s, 6s)
-  drives = group.stand(-5, 6s, 20s)
-  expect drives[0] > 0.9 and slipped_at + 0.1 < drives[1399] < slipped_at + 0.2
-
-  group.stop()
-  group.resume()
-  _ = group.stand(-6, 20s, 23s)
-  expect group.stand(-5, 23s, 30s)[500] < 0.1
-}
-
-test "a motor that gives way toward its end hasn't slipped, and is eased off again" {
-  var group = strained(0.0, -9)
-  _ = group.stand(-5, 2s, 3s)
-  expect group.stand(-4, 3s, 10s)[500] < 0.1
-}
-
 test "the leader begins where it's told to, and the mismatch is still from the starts" {
   movers = [Mover { travel: 100 }, Mover { start: 20, travel: -50 }]
-  var group = Group.new(movers, Settings { ..usual, beginning: 60 })
+  var group = Group.new(movers, Settings { ..tight, beginning: 60 })
   step = step_at(edit group, 0s, [64, -10])
   expect step.leader == 60 and targets(step) == [60, -10] and step.mismatch == 3
 }
 
 test "a beginning has to be from 0 to the span" {
   movers = [Mover { travel: 10 }, Mover { travel: -1000 }]
-  expect Group.new(movers, Settings { ..usual, beginning: each(-1, 1001) }) fails :bad_beginning
-  expect Group.new([], Settings { ..usual, beginning: 1 }) fails :bad_beginning
+  expect Group.new(movers, Settings { ..tight, beginning: each(-1, 1001) }) fails :bad_beginning
+  expect Group.new([], Settings { ..tight, beginning: 1 }) fails :bad_beginning
 
-  var group = Group.new(movers, Settings { ..usual, beginning: 1000 })
+  var group = Group.new(movers, Settings { ..tight, beginning: 1000 })
   expect step_at(edit group, 0s, [10, -1000]).status == :arrived
-}
-
-test "a motor that has slipped is eased off afresh at another destination" {
-  motor = Mover { travel: 100, strength: 200.0 }
-  var group = Group.new([motor], Settings { ..usual, tolerance: 5, beginning: 50 })
-  group.send(50)
-  _ = group.stand(41, 0s, 2s)
-  _ = group.stand(45, 2s, 3s)
-  expect group.stand(46, 3s, 10s)[699] < 0.1
-  _ = group.stand(41, 10s, 12s)
-  _ = group.stand(46, 12s, 13s)
-  expect group.stand(45, 13s, 20s)[699] > 0.5
-
-  group.send(51)
-  _ = group.stand(51, 20s, 21s)
-  _ = group.stand(42, 21s, 23s)
-  drives = group.stand(46, 23s, 30s)
-  expect drives[0] > 0.9 and drives[500] < 0.1
 }

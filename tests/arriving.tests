@@ -1,62 +1,135 @@
-// What two simple motors do once they've arrived.
+// When a group says that it has arrived.
 
-import lockstep { Mover, Settings }
-import ./support/bench { Bench }
-import ./support/desk { new_desk, usual }
-import ./support/steps { drives }
+import lockstep { Group, Kind, Mover, Settings, Step }
+import ./support/desk { usual }
+import ./support/steps { step_at, targets, tight, two_movers }
 
-// Motor 0 can only cover this much of its travel.
-fn with_end_stop(travel: Int, tolerance: Int, reach: F64) -> Bench {
-  var desk = new_desk(Settings { ..usual, tolerance }, [Mover { travel }, Mover { travel }])
-  if travel > 0 { desk.bodies[0].ceiling = reach } else { desk.bodies[0].floor = -reach }
-  desk
+test "movers that keep up are led to exactly the requested positions" {
+  movers = [
+    Mover { travel: 101 },
+    Mover { start: 40, travel: -67 },
+    Mover { start: 5, travel: 3 },
+    Mover { start: 9, travel: 0 },
+  ]
+
+  var group = Group.new(movers, tight), positions = movers.map(mover => mover.start)
+  for tick in 0..1000 {
+    positions = targets(step_at(edit group, 10ms * tick, positions))
+  }
+
+  expect positions == [101, -27, 8, 9]
+  expect step_at(edit group, 10s, positions).status == :arrived
 }
 
-const steps_in_a_minute = 6000
+test "a group that has nowhere to go has arrived" {
+  var still = Group.new([Mover { start: 7, travel: 0 }], tight), empty = Group.new([], tight)
+  expect step_at(edit still, 0s, [7]).status == :arrived
+  expect step_at(edit empty, 0s, []).status == :arrived
+}
 
-test "a motor that meets its end stop within the tolerance isn't pushed against it" {
-  var desk = with_end_stop(each(1000, -1000), tolerance: 5, reach: 997.0)
-  _ = desk.arrive_by(9s)
-  for _ in 0..steps_in_a_minute {
-    step = desk.tick()
-    expect step.status == :arrived and step.commands.all(command => command.drive.abs() < 0.3)
+test "a mover has arrived only while it's within the tolerance" {
+  var group = Group.new([Mover { start: 7, travel: 0 }], Settings { ..tight, tolerance: 2 })
+  expect step_at(edit group, 0s, [each(5, 9)]).status == :arrived
+  expect step_at(edit group, 10ms, [each(4, 10)])
+    is Step { status: :moving, holding_back: some(0), .. }
+}
+
+test "the mismatch is still reported when the leader is at its end" {
+  var group = two_movers(), positions: List<Int> = [0, 0]
+  for tick in 0..1000 {
+    positions = targets(step_at(edit group, 10ms * tick, positions))
+  }
+
+  step = step_at(edit group, 10s, [102, 95])
+  expect step.leader == 100 and step.status == :moving and step.mismatch == 7
+}
+
+fn standing(settings: Settings) -> Group { Group.new([Mover { travel: 0 }], settings) }
+
+test "with no time to settle, the first step in place has arrived" {
+  var group = standing(usual)
+  expect step_at(edit group, 0s, [0]).status == :arrived
+}
+
+test "a step that isn't in place starts the wait again" {
+  var group = standing(Settings { ..usual, settle: 100ms })
+  for ms in 0..=220 by 10 {
+    step = step_at(edit group, 1ms * ms, [if ms == 110 { 1 } else { 0 }])
+    expect step.status == if ms is 100 | 220 { :arrived } else { :moving }
+    expect step.holding_back == if ms == 110 { some(0) } else { none }
   }
 }
 
-test "a motor that's already straining when the group arrives is eased off" {
-  var desk = with_end_stop(1000, tolerance: 20, reach: 985.0)
-  expect desk.arrive_by(9s).last() is some(first) and drives(first)[0].is_near(0.7, 0.05)
-  for count in 1..=steps_in_a_minute {
-    step = desk.tick()
-    expect step.status == :arrived and step.commands.all(command => command.drive.abs() < 1.0)
-    if count >= 500 {
-      expect step.commands[0].drive.is_near(desk.group.learned()[0].load, 0.1)
+test "a stop starts the wait again, even if no step is taken in it" {
+  var group = standing(Settings { ..usual, settle: 100ms })
+  for ms in 0..=50 by 10 { _ = step_at(edit group, 1ms * ms, [0]) }
+  group.stop()
+  group.resume()
+  for ms in 1000..1100 by 10 { expect step_at(edit group, 1ms * ms, [0]).status == :moving }
+  expect step_at(edit group, 1100ms, [0]).status == :arrived
+}
+
+type Event = step | stop | resume | stop_and_resume | lose_reading
+type Offset = Int where -3 <= it <= 3
+data Turn { event: Event, wait_ms: u8, offset: Offset }
+
+// Whether the group has been in place in every step since one that's at least `settle` earlier. The
+// history has the time of each step so far, and whether it was in place.
+fn has_settled(history: [(Duration, Bool)], now: Duration, settle: Duration) -> Bool {
+  for (time, was_in_place) in reverse history {
+    if not was_in_place { return false }
+    if now - time >= settle { return true }
+  }
+
+  false
+}
+
+test "arriving goes by all of the steps since, and settling changes nothing else" (
+  kind: Kind,
+  settle_ms: u8,
+  turns: List<Turn>,
+) {
+  settle = 1ms * Int(settle_ms)
+  movers = [Mover { travel: 2, kind }, Mover { travel: -1 }]
+  var groups = [settle, 0s].map(wait => {
+    Group.new(movers, Settings { ..usual, tolerance: 2, settle: wait })
+  })
+
+  var time = 0s, history = List<(Duration, Bool)>()
+  for turn in turns {
+    if turn.event is :stop | :stop_and_resume {
+      for edit group in groups { group.stop() }
+      history.push((time, false))
+    }
+
+    if turn.event is :resume | :stop_and_resume {
+      for edit group in groups { group.resume() }
+    }
+
+    positions: List<Int> = if turn.event == :lose_reading { [2] } else { [2 + turn.offset, -1] }
+    for _ in 0..3 {
+      time += 1ms * Int(turn.wait_ms)
+      step = step_at(edit groups[0], time, positions)
+      at_once = step_at(edit groups[1], time, positions)
+      is_in_place = step.status is not :stopped(_) and step.leader == 2 and turn.offset.abs() <= 2
+      history.push((time, is_in_place))
+      expect (step.status == :arrived) == has_settled(history, time, settle)
+      expect at_once == if is_in_place { Step { ..step, status: :arrived } } else { step }
     }
   }
 }
 
-test "a motor that's blocked outside the tolerance is a jam" {
-  var desk = with_end_stop(1000, tolerance: 5, reach: 994.0)
-  for _ in 0..steps_in_a_minute { _ = desk.tick() }
-  step = desk.tick()
-  expect step.status == :moving and step.commands[0].drive == 1.0 and step.holding_back == 0
-}
+test "a change of destination starts the wait again, even if it's changed back" {
+  settings = Settings { ..usual, settle: 100ms, beginning: 600 }
+  var group = Group.new([Mover { travel: 1000 }], settings)
+  group.send(600)
+  for ms in 0..=50 by 10 { _ = step_at(edit group, 1ms * ms, [600]) }
+  elsewhere = each(600, 700)
+  group.send(elsewhere)
+  group.send(600)
 
-test "motors that would sink are held up after they arrive" {
-  var desk = new_desk(Settings { ..usual, tolerance: 5 }, weight: 0.2)
-  _ = desk.arrive_by(9s)
-  for _ in 0..steps_in_a_minute { expect desk.tick().status == :arrived }
-}
-
-test "a motor that's both blocked and heavier than it seemed gets back little more than it needs" {
-  var desk = with_end_stop(1000, tolerance: 20, reach: 985.0)
-  _ = desk.arrive_by(9s)
-  weight = 0.3
-  desk.set_weight(weight)
-  expect desk.group.learned()[0].load < 0.2
-  for count in 1..=steps_in_a_minute {
-    step = desk.tick()
-    expect step.status == :arrived
-    if count >= 500 { expect weight < step.commands[0].drive < weight + 0.25 }
+  settled_at = if elsewhere == 600 { 100 } else { 160 }
+  for ms in 60..=200 by 10 {
+    expect (step_at(edit group, 1ms * ms, [600]).status == :arrived) == (ms >= settled_at)
   }
 }

@@ -119,72 +119,6 @@ test "motors and jobs arrive at each place that they're sent on to or paused at"
   }
 }
 
-type Tolerance = Int where 2 <= it <= 40
-
-test "a motor that meets an end stop is eased off, and the jobs still finish" (
-  seed: u64,
-  has_jobs: Bool,
-  are_late: Bool,
-  tolerance: Tolerance,
-) {
-  kinds: Kinds = if has_jobs { :mixed } else { :motors }
-  _ = meet_end_stop(draw_rig(seed, kinds, are_late, :similar, tolerance: tolerance))
-}
-
-test "an end stop within the tolerance is a jam if it keeps the leader from its end" {
-  expect meet_end_stop(draw_rig(64, :mixed, false, :similar, tolerance: 22)) == :jammed
-}
-
-type Outcome = no_motor | jammed | eased_off
-
-// Blocks the first motor half of the tolerance short of its end, and checks what follows.
-fn meet_end_stop(take rig: Rig) -> Outcome {
-  blocked = rig.motors.find_where(motor => not motor.is_copy_job) else return :no_motor
-  travel = rig.motors[blocked].travel
-  rig.motors[blocked].end_stop = F64(travel - travel.sign() * (rig.settings.tolerance / 2)) + 0.5
-
-  // If it reaches full drive before the leader is at its end, the leader waits, and that's a jam.
-  first = rig.run_for(5m)
-  if first.leader < rig.group.span {
-    expect first.status == :moving and first.holding_back == blocked
-    expect first.commands[blocked].drive == F64(travel.sign())
-    return :jammed
-  }
-
-  expect first.status == :arrived
-  step = rig.hold_for(100 * rig.settings.response)
-  expect step.status == :arrived
-  expect step.commands[blocked].drive.is_near(rig.group.learned()[blocked].load, 0.1)
-  expect rig.motors.all(motor => not motor.is_copy_job or motor.reading() == motor.travel)
-  :eased_off
-}
-
-test "columns that are loaded after they arrive are held up, and come to rest" (
-  seed: u64,
-  are_late: Bool,
-  has_friction: Bool,
-  tolerance: Tolerance,
-) {
-  load_after_arriving(
-    draw_rig(seed, :motors, are_late, :similar, tolerance: tolerance),
-    has_friction,
-  )
-}
-
-fn load_after_arriving(take rig: Rig, has_friction: Bool) {
-  for edit motor in rig.motors {
-    if not has_friction { motor.friction = 0.0 }
-  }
-
-  expect rig.run_for(5m).status == :arrived
-
-  // This is never learned, so they're eased off to less than holds them.
-  extra = between(edit rig.rng, 0.1, 0.35)
-  for edit motor in rig.motors { motor.weight += extra }
-  _ = rig.hold_for(2m)
-  for _ in 0..1000 { expect rig.tick().status == :arrived }
-}
-
 test "jobs arrive, even if a single unit of theirs is more than the limit" (
   seed: u64,
   are_late: Bool,
@@ -245,18 +179,6 @@ test "with half of the advised ramp, movers arrive wherever a stop has left them
 
 test "with the advised ramp, a motor doesn't chatter for good on the edge of a coarse unit" {
   send_and_pause(draw_rig(each(17, 217, 645), :motors, false, :any_length, ramp: :advised))
-}
-
-test "with the advised ramp, a held motor is eased off an end stop, and a loaded one is held up" (
-  seed: u64,
-  are_late: Bool,
-  has_friction: Bool,
-  tolerance: Tolerance,
-) {
-  set_time_limit(120s)
-  rig = draw_rig(seed, :motors, are_late, :similar, tolerance: tolerance, ramp: :advised)
-  _ = meet_end_stop(rig)
-  load_after_arriving(rig, has_friction)
 }
 
 // It's a jam that's freed that a longer ramp harms first. See README.md.

@@ -1,6 +1,12 @@
 // Taking a step with readings that a test chooses, and looking at what comes back.
 
-import lockstep { Group, Reading, Step }
+import lockstep { Group, Mover, Reading, Settings, Step }
+
+pub const tight = Settings { max_mismatch: 10, top_pace: 100.0 }
+
+pub fn two_movers() -> Group {
+  Group.new([Mover { travel: 100 }, Mover { travel: 100 }], tight)
+}
 
 // The clock's reading at this time of a test. It may be a little before the test's time 0.
 pub fn clock_at(time: Duration) -> MonotonicTime { MonotonicTime.distant_past() + 1h + time }

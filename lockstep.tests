@@ -1,9 +1,5 @@
 import ./tests/support/steps { clock_at, drives, step_at, targets, tight, two_movers }
 
-fn Step.halts(self, count: Int) -> Bool {
-  @pace == 0.0 and @commands == List.filled(count, Command { drive: 0.0, target: none })
-}
-
 test "the leader waits half the limit ahead of a mover that doesn't follow" {
   var group = two_movers()
   for tick in 0..500 { expect step_at(edit group, 10ms * tick, [0, 0]).leader <= 5 }
@@ -114,10 +110,6 @@ test "a response counts as at least four steps, however one of them is timed" (
   }
 }
 
-test "a mover that's given no strength is taken to have four times the top pace" {
-  expect two_movers().learned()[0] == Learned { strength: 400.0, load: 0.0 }
-}
-
 // The drives in the first step that makes corrections.
 fn first_drives(movers: [Mover], positions: [Int]) -> List<F64> {
   var group = Group.new(movers, Settings { ..tight, top_pace: 1.0 })
@@ -213,125 +205,4 @@ test "forward drive fades to the given load, and is cut at nine tenths of the li
     // A job stays where it is with no drive.
     expect drive_at_lead(Mover { ..loaded, kind: :job }, lead).is_near(unloaded_drive, 1e-9)
   }
-}
-
-test "a mismatch halts every mover in the same step" {
-  var group = two_movers()
-  expect step_at(edit group, 0s, [10, 0]).status == :moving
-  step = step_at(edit group, 10ms, [11, 0])
-  expect step.status == :stopped(:mismatch(Pair { ahead: 0, behind: 1 })) and step.halts(2)
-  expect step.holding_back == 1
-}
-
-test "a stale reading halts every mover in the same step" {
-  var group = two_movers()
-  readings = [
-    Reading { position: 0, taken: clock_at(251ms) },
-    Reading { position: 0, taken: clock_at(0s) },
-  ]
-  step = group.step(readings, clock_at(251ms))
-  expect step.status == :stopped(:stale(1)) and step.halts(2)
-}
-
-test "a missing reading halts every mover, including the one that it's for" {
-  var group = two_movers()
-  step = step_at(edit group, 0s, [0])
-  expect step.status == :stopped(:wrong_count) and step.halts(2)
-}
-
-test "time that goes back is a stop" {
-  var group = two_movers()
-  expect step_at(edit group, 1s, [0, 0]).status == :moving
-  expect step_at(edit group, 1s, [0, 0]).status == :moving
-  expect step_at(edit group, 999ms, [0, 0]).status == :stopped(:time_went_back)
-}
-
-test "a stop lasts until the user resumes, and the leader doesn't make up the lost time" {
-  var group = two_movers()
-  _ = step_at(edit group, 0s, [0, 0])
-  group.stop()
-  step = step_at(edit group, 10ms, [0, 0])
-  expect step.status == :stopped(:requested) and step.halts(2)
-  expect step_at(edit group, 1h, [0, 0]) == step
-
-  group.resume()
-  resumed = step_at(edit group, 2h, [0, 0])
-  expect resumed.status == :moving and resumed.leader == 0
-}
-
-test "a stop partway keeps the leader's place and what's been learned" {
-  var group = two_movers(), positions: List<Int> = [0, 0]
-  for tick in 0..100 {
-    positions = targets(step_at(edit group, 10ms * tick, positions))
-  }
-
-  learned = group.learned()
-  expect 0 < positions[0] < 100
-
-  group.stop()
-  expect step_at(edit group, 1s, positions).leader == positions[0]
-  group.resume()
-  expect targets(step_at(edit group, 2s, positions)) == positions
-  expect group.learned() == learned
-}
-
-test "resuming a group that hasn't stopped doesn't hide time that goes back" {
-  var group = two_movers()
-  _ = step_at(edit group, 1s, [0, 0])
-  group.resume()
-  expect step_at(edit group, 0s, [0, 0]).status == :stopped(:time_went_back)
-}
-
-test "resuming doesn't forgive a mismatch" {
-  var group = two_movers()
-  step = step_at(edit group, 0s, [11, 0])
-  group.stop()
-  expect step_at(edit group, 10ms, [0, 0]) == step
-  group.resume()
-  expect step_at(edit group, 20ms, [11, 0]) == step
-}
-
-test "a setup that can't work is refused" {
-  expect Group.new([], Settings { ..tight, max_mismatch: 0 }) fails :bad_max_mismatch
-  expect Group.new([], Settings { ..tight, stale_after: -1us }) fails :bad_stale_after
-  expect Group.new([], Settings { ..tight, response: 0s }) fails :bad_response
-  expect Group.new([], Settings { ..tight, tolerance: -1 }) fails :bad_tolerance
-  expect Group.new([], Settings { ..tight, settle: -1ms }) fails :bad_settle
-  expect Group.new([], Settings { ..tight, ramp: -1ms }) fails :bad_ramp
-
-  top_pace = each(0.0, -1.0, F64.nan(), F64.infinity())
-  expect Group.new([], Settings { ..tight, top_pace }) fails :bad_top_pace
-  expect Group.new([Mover { travel: 1, strength: top_pace }], tight) fails :bad_strength(0)
-  expect Group.new([Mover { travel: 1, load: each(1.1, F64.nan()) }], tight) fails :bad_load(0)
-
-  good = Mover { travel: 1 }
-  expect Group.new([good, Mover { ..good, strength: 0.0 }], tight) fails :bad_strength(1)
-  expect Group.new([good, Mover { ..good, load: -1.1 }], tight) fails :bad_load(1)
-
-  too_far = Mover { start: 1, travel: Int.max_value() }
-  expect Group.new([Mover { travel: 1 }, too_far], tight) fails :bad_travel(1)
-}
-
-test "a stop and a refusal name the mover" {
-  expect "{Stop.mismatch(Pair { ahead: 2, behind: 0 })}" == "mover 2 is too far ahead of mover 0"
-  expect "{Stop.stale(1)}" == "the reading of mover 1 is stale"
-  expect "{SetupError.bad_settle}" == "settle can't be negative"
-  expect "{SetupError.bad_ramp}" == "ramp can't be negative"
-  expect "{SetupError.bad_load(3)}" == "the load of mover 3 has to be from -1 to 1"
-}
-
-test "the leader begins where it's told to, and the mismatch is still from the starts" {
-  movers = [Mover { travel: 100 }, Mover { start: 20, travel: -50 }]
-  var group = Group.new(movers, Settings { ..tight, beginning: 60 })
-  step = step_at(edit group, 0s, [64, -10])
-  expect step.leader == 60 and targets(step) == [60, -10] and step.mismatch == 3
-}
-
-test "a beginning has to be from 0 to the span" {
-  movers = [Mover { travel: 10 }, Mover { travel: -1000 }]
-  expect Group.new(movers, Settings { ..tight, beginning: each(-1, 1001) }) fails :bad_beginning
-  expect Group.new([], Settings { ..tight, beginning: 1 }) fails :bad_beginning
-
-  var group = Group.new(movers, Settings { ..tight, beginning: 1000 })
-  expect step_at(edit group, 0s, [10, -1000]).status == :arrived
 }

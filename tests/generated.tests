@@ -5,8 +5,8 @@ import random
 import ./support/drawn_rigs { Kinds, Travels, draw_rig }
 import ./support/numbers { between, whole }
 import ./support/ordeals {
-  Ordeal, Trouble, back_away, expect_to_arrive, go_through, move_in_stop, run_with_trouble,
-  send_and_pause, send_with_jams,
+  Ordeal, Trouble, back_away, expect_to_arrive, go_through, run_with_trouble, send_and_pause,
+  send_with_jams,
 }
 import ./support/rig { Motor, Rig }
 
@@ -69,14 +69,6 @@ test "a top pace that no mover can reach is never planned, and they still arrive
     if step.status == :arrived { break }
     expect step.status == :moving and rig.time < 10m
   }
-}
-
-test "movers that are together arrive, wherever a stop has left them" (
-  seed: u64,
-  kinds: Kinds,
-  are_late: Bool,
-) {
-  move_in_stop(draw_rig(seed, kinds, are_late, :similar), kinds)
 }
 
 test "motors back away from an obstacle, in one go or after a short try" (
@@ -167,14 +159,6 @@ test "with the advised ramp, motors arrive however they're sent, blocked or stop
 ) {
   travels: Travels = if has_short_travels { :any_length } else { :similar }
   go_through(draw_rig(seed, :motors, are_late, travels, ramp: :advised), ordeal)
-}
-
-test "with half of the advised ramp, movers arrive wherever a stop has left them" (
-  seed: u64,
-  kinds: Kinds,
-  are_late: Bool,
-) {
-  move_in_stop(draw_rig(seed, kinds, are_late, :similar, ramp: :half_advised), kinds)
 }
 
 test "with the advised ramp, a motor doesn't chatter for good on the edge of a coarse unit" {

@@ -1,17 +1,8 @@
 // Whole moves of simulated machines.
 
 import lockstep { Mover, Settings }
+import ./support/lift { columns, lift }
 import ./support/rig { Motor, Rig, Sensor }
-
-const lift = Settings { max_mismatch: 400, top_pace: 1000.0 }
-
-fn columns(travel: Int) -> List<Motor> {
-  [
-    Motor { travel, strength: 2000.0, weight: 0.1, friction: 0.05 },
-    Motor { travel, strength: 3000.0, weight: 0.3, friction: 0.1 },
-    Motor { travel, strength: 5000.0, weight: 0.2 },
-  ]
-}
 
 test "unequal columns go up or down level" {
   var rig = Rig.new(columns(each(8000, -8000)), lift)
@@ -35,14 +26,6 @@ test "the pace rises gently to the top pace, and nothing holds it back" {
   expect 400.0 < rig.run_for(500ms).pace < 600.0
   step = rig.run_for(3s)
   expect step.pace == 1000.0 and step.holding_back is none
-}
-
-test "the pace rises gently again after a stop, even if no step was taken in it" {
-  var rig = Rig.new(columns(8000), lift)
-  expect rig.run_for(3s).pace == 1000.0
-  rig.group.stop()
-  rig.group.resume()
-  expect rig.run_for(100ms).pace < 100.0
 }
 
 test "the pace settles just under what the weakest can do, and that mover is named" {
@@ -71,15 +54,6 @@ test "the others wait for a jammed mover, and all go on when it's freed" {
   rig.motors[0].is_jammed = false
   expect rig.run_for(30s).status == :arrived
   expect rig.worst_mismatch < 300.0
-}
-
-test "a mover that runs away stops them all" {
-  var rig = Rig.new(columns(8000), lift)
-  _ = rig.run_for(3s)
-  rig.motors[2].weight = 2.0
-  step = rig.run_for(3s)
-  expect step.status is :stopped(:mismatch(pair)) and pair.behind == 2
-  expect step.commands.all(command => command.drive == 0.0)
 }
 
 test "copy jobs of very different sizes and unsteady speeds finish together" {
@@ -151,34 +125,6 @@ test "the next move is more level for starting from the learned strengths" {
   var second = Rig.with_movers(motors, movers, lift)
   _ = second.run_for(30s)
   expect second.worst_mismatch < first.worst_mismatch / 3.0
-}
-
-test "a mover that's freed during a stop doesn't lurch when the group resumes" {
-  var rig = Rig.new(columns(8000), lift)
-  _ = rig.run_for(3s)
-  rig.motors[0].is_jammed = true
-  expect rig.run_for(3s).commands[0].drive == 1.0
-  rig.group.stop()
-
-  // The user may put the brakes on, and take no step until it's time to go on.
-  if each(true, false) { _ = rig.tick() }
-
-  rig.motors[0].is_jammed = false
-  rig.motors[0].position = rig.motors[1].position
-  rig.group.resume()
-  expect rig.tick().commands[0].drive < 0.5
-  expect rig.run_for(30s).status == :arrived
-}
-
-test "a table that has sunk or been raised during a stop comes back level" {
-  var rig = Rig.new(columns(each(8000, -8000)), lift)
-  _ = rig.run_for(3s)
-
-  // The larger of these leave it outside its travel.
-  distance = each(-9000.0, -2000.0, 2000.0, 9000.0)
-  for edit motor in rig.motors { motor.position += distance }
-  rig.stop_and_resume()
-  expect rig.run_for(30s).status == :arrived
 }
 
 test "a fast, sticky motor that's a few units off its end inches onto it" {

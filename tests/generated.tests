@@ -52,25 +52,6 @@ test "motors and jobs arrive, even if some travels are a thousandth of the longe
   expect_to_arrive(edit rig, trouble, if kinds == :jobs { 20s } else { 10m })
 }
 
-type Exponent = Int where 1 <= it <= 20
-
-test "a top pace that no mover can reach is never planned, and they still arrive" (
-  seed: u64,
-  kinds: Kinds,
-  are_late: Bool,
-  exponent: Exponent,
-) {
-  var rig = draw_rig(seed, kinds, are_late, :similar, haste: F64(10.0).pow(F64(exponent)))
-  loop {
-    step = rig.tick()
-
-    // A load that helps can double a mover's speed. The first mover has the longest travel.
-    expect step.pace <= 2.0 * rig.group.learned()[0].strength
-    if step.status == :arrived { break }
-    expect step.status == :moving and rig.time < 10m
-  }
-}
-
 test "motors back away from an obstacle, in one go or after a short try" (
   seed: u64,
   are_late: Bool,

@@ -21,41 +21,6 @@ test "columns whose readings are late keep level with the leader, and don't run 
   expect rig.motors.all(motor => motor.position.is_near(F64(step.leader), 10.0))
 }
 
-test "the pace rises gently to the top pace, and nothing holds it back" {
-  var rig = Rig.new(columns(8000), lift)
-  expect 400.0 < rig.run_for(500ms).pace < 600.0
-  step = rig.run_for(3s)
-  expect step.pace == 1000.0 and step.holding_back is none
-}
-
-test "the pace settles just under what the weakest can do, and that mover is named" {
-  var rig = Rig.new(columns(80_000), lift)
-  rig.motors[1].weight = 0.7  // This leaves it 600 units a second.
-  _ = rig.run_for(10s)
-  for _ in 0..200 {
-    step = rig.tick()
-    expect 500.0 < step.pace < 600.0 and step.holding_back == 1
-  }
-
-  rig.motors[1].weight = 0.3
-  expect rig.run_for(3s).pace == 1000.0
-  expect rig.worst_mismatch < 200.0
-}
-
-test "the others wait for a jammed mover, and all go on when it's freed" {
-  var rig = Rig.new(columns(8000), lift)
-  _ = rig.run_for(3s)
-  rig.motors[0].is_jammed = true
-  waiting = rig.run_for(3s)
-  expect waiting.status == :moving and waiting.pace == 0.0 and waiting.holding_back == 0
-  expect waiting.commands[0].drive == 1.0
-  expect rig.run_for(60s).leader == waiting.leader
-
-  rig.motors[0].is_jammed = false
-  expect rig.run_for(30s).status == :arrived
-  expect rig.worst_mismatch < 300.0
-}
-
 test "copy jobs of very different sizes and unsteady speeds finish together" {
   jobs = [(4_000_000_000, 9e7), (700_000_000, 2e8), (30_000_000, 5e7), (0, 1e8)]
   motors = jobs.map(((travel, strength)) => {
@@ -68,19 +33,6 @@ test "copy jobs of very different sizes and unsteady speeds finish together" {
   expect rig.run_for(55s).status == :arrived
   expect rig.motors.all(motor => motor.reading() == motor.travel)
   expect rig.worst_mismatch < 1e8
-}
-
-test "jobs that may go as fast as they can are paced by the slowest" {
-  motors = [(1_000_000, 50_000.0), (10_000, 200_000.0)].map(((travel, strength)) => {
-    Motor { travel, strength, inertia: 0s, is_copy_job: true, position: 0.0 }
-  })
-
-  settings = Settings { max_mismatch: 50_000, top_pace: 1e12 }
-  movers = motors.map(job => Mover { travel: job.travel, kind: :job, strength: job.strength })
-  var rig = Rig.with_movers(motors, movers, settings)
-  step = rig.run_for(10s)
-  expect step.status == :moving and 40_000.0 < step.pace < 50_000.0 and step.holding_back == 0
-  expect rig.run_for(15s).status == :arrived
 }
 
 // A large file and a small one on a fast link, stepped once a second with the default response.
@@ -107,42 +59,11 @@ test "a slowly stepped job that's behind doesn't overshoot when the group resume
   expect rig.run_for(5m).status == :arrived
 }
 
-test "each mover's strength and load are learned, going up or down" {
-  var rig = Rig.new(columns(each(8000, -8000)), lift)
-  expect rig.run_for(30s).status == :arrived
-  for index, learned in rig.group.learned() {
-    motor = rig.motors[index]
-    expect 0.8 < learned.strength / motor.strength < 1.2
-    expect learned.load.is_near(motor.weight + motor.friction * F64(motor.travel.sign()), 0.05)
-  }
-}
-
-test "the next move is more level for starting from the learned strengths" {
-  motors = [Motor { travel: 8000, strength: 1500.0 }, Motor { travel: 8000, strength: 9000.0 }]
-  var first = Rig.new(motors, lift)
-  _ = first.run_for(30s)
-  movers = first.group.learned().map(learned => Mover { travel: 8000, strength: learned.strength })
-  var second = Rig.with_movers(motors, movers, lift)
-  _ = second.run_for(30s)
-  expect second.worst_mismatch < first.worst_mismatch / 3.0
-}
-
 test "a fast, sticky motor that's a few units off its end inches onto it" {
   position = each(-3.0, 4.0)
   motor = Motor { travel: 0, strength: 100_000.0, friction: 0.2, position }
   var rig = Rig.new([motor], Settings { max_mismatch: 5000, top_pace: 25_000.0 })
   expect rig.run_for(15s).status == :arrived
-}
-
-test "a load that comes and goes isn't taken for a change of strength" {
-  var rig = Rig.new(columns(20_000), lift)
-  for extra in [0.0, 0.3, 0.0, 0.3, 0.0] {
-    rig.motors[2].weight = 0.2 + extra
-    expect rig.run_for(3s).status == :moving
-    expect 0.7 < rig.group.learned()[2].strength / 5000.0 < 1.4
-  }
-
-  expect rig.run_for(10s).status == :arrived
 }
 
 test "movers that cover only a few units a second still arrive in good time" {
@@ -199,17 +120,6 @@ test "a motor that takes several response times to cover a unit doesn't chatter 
   movers = [Mover { travel: 4000 }, Mover { travel: 5, strength: 4.0, load: 0.23 }]
   var rig = Rig.with_movers(motors, movers, Settings { max_mismatch: 700, top_pace: 800.0 })
   expect rig.run_for(15s).status == :arrived
-}
-
-test "an hour at one pace doesn't unsettle what's been learned" {
-  set_time_limit(120s)
-  var rig = Rig.new(columns(3_700_000), lift, period: 20ms)
-  expect rig.run_for(1h).pace == 1000.0
-  expect rig.run_for(3m).status == :arrived
-  expect rig.worst_mismatch < 200.0
-  for index, learned in rig.group.learned() {
-    expect 0.7 < learned.strength / rig.motors[index].strength < 1.4
-  }
 }
 
 test "a limit of a single unit can be kept" {

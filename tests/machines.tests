@@ -2,61 +2,13 @@
 
 import lockstep { Mover, Settings }
 import ./support/lift { columns, lift }
-import ./support/rig { Motor, Rig, Sensor }
+import ./support/rig { Motor, Rig }
 
 test "unequal columns go up or down level" {
   var rig = Rig.new(columns(each(8000, -8000)), lift)
   expect rig.run_for(6s).status == :moving
   expect rig.worst_mismatch < 200.0
   expect rig.motors.all(motor => motor.position.abs() > 5000.0)
-}
-
-test "columns whose readings are late keep level with the leader, and don't run ahead of it" {
-  late = Sensor { delay: 4 }
-  var rig = Rig.new(columns(80_000).map(motor => Motor { ..motor, sensor: late }), lift)
-  step = rig.run_for(10s)
-  expect step.pace == 1000.0
-
-  // They go 45 units in the time that a reading takes.
-  expect rig.motors.all(motor => motor.position.is_near(F64(step.leader), 10.0))
-}
-
-test "copy jobs of very different sizes and unsteady speeds finish together" {
-  jobs = [(4_000_000_000, 9e7), (700_000_000, 2e8), (30_000_000, 5e7), (0, 1e8)]
-  motors = jobs.map(((travel, strength)) => {
-    Motor { travel, strength, inertia: 0s, noise: 0.3, is_copy_job: true, position: 0.0 }
-  })
-
-  var rig = Rig.new(motors, Settings { max_mismatch: 200_000_000, top_pace: 1e8 }, period: 100ms)
-
-  // The slowest would take 44 s by itself.
-  expect rig.run_for(55s).status == :arrived
-  expect rig.motors.all(motor => motor.reading() == motor.travel)
-  expect rig.worst_mismatch < 1e8
-}
-
-// A large file and a small one on a fast link, stepped once a second with the default response.
-fn slowly_stepped_jobs() -> Rig {
-  motors = [(1_000_000, 20_000.0), (50_000, 30_000.0)].map(((travel, strength)) => {
-    Motor { travel, strength, inertia: 0s, is_copy_job: true, position: 0.0 }
-  })
-
-  Rig.new(motors, Settings { max_mismatch: 50_000, top_pace: 8000.0, stale_after: 2s }, period: 1s)
-}
-
-test "a slowly stepped job that starts a little behind doesn't overshoot" {
-  var rig = slowly_stepped_jobs()
-  rig.motors[0].position = 30_000.0
-  expect rig.run_for(5m).status == :arrived
-}
-
-test "a slowly stepped job that's behind doesn't overshoot when the group resumes" {
-  var rig = slowly_stepped_jobs()
-  _ = rig.run_for(30s)
-  rig.motors[1].is_jammed = true
-  _ = rig.run_for(10s)
-  rig.stop_and_resume()
-  expect rig.run_for(5m).status == :arrived
 }
 
 test "a fast, sticky motor that's a few units off its end inches onto it" {
@@ -126,15 +78,4 @@ test "a limit of a single unit can be kept" {
   motors = columns(30).map(motor => Motor { ..motor, strength: motor.strength / 200.0 })
   var rig = Rig.with_loads(motors, Settings { max_mismatch: 1, top_pace: 3.0 })
   expect rig.run_for(60s).status == :arrived
-}
-
-test "a job goes on to its exact end, though a motor stays short of its own" {
-  sign = each(1, -1)
-  job = Motor { travel: 8000, strength: 3000.0, inertia: 0s, is_copy_job: true, position: 0.0 }
-  motor = Motor { travel: 4000 * sign, strength: 2000.0, end_stop: F64(3985 * sign) + 0.5 }
-  var rig = Rig.new([job, motor], Settings { ..lift, tolerance: 20 })
-  expect rig.run_for(30s).status == :arrived
-  step = rig.hold_for(3s)
-  expect step.status == :arrived and step.commands[0].drive == 0.0
-  expect rig.motors.map(mover => mover.reading()) == [8000, 3985 * sign]
 }

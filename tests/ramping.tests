@@ -3,6 +3,8 @@
 import lockstep { Group, Mover, Reading, Settings, Step }
 import ./support/bench { Bench }
 import ./support/desk { Place, Press, apply, blocked_desk, column, job, new_desk, usual }
+import ./support/drawn_rigs { Travels, draw_rig }
+import ./support/ordeals { Ordeal, Trouble, expect_to_arrive, go_through, send_and_pause }
 import ./support/steps { clock_at, drives, step_at, targets }
 
 const gentle = Settings { ..usual, ramp: 200ms }
@@ -258,4 +260,42 @@ test "no order of presses or timing of steps makes a drive jump, or ramps one ne
       last = step
     }
   }
+}
+
+test "with the advised ramp, motors and jobs arrive, whatever trouble they have" (
+  seed: u64,
+  has_jobs: Bool,
+  are_late: Bool,
+  has_short_travels: Bool,
+  trouble: Trouble,
+) {
+  travels: Travels = if has_short_travels { :any_length } else { :similar }
+  var rig =
+    draw_rig(seed, if has_jobs { :mixed } else { :motors }, are_late, travels, ramp: :advised)
+  expect_to_arrive(edit rig, trouble, 10m)
+}
+
+test "with the advised ramp, motors arrive however they're sent, blocked or stopped" (
+  seed: u64,
+  are_late: Bool,
+  has_short_travels: Bool,
+  ordeal: Ordeal,
+) {
+  travels: Travels = if has_short_travels { :any_length } else { :similar }
+  go_through(draw_rig(seed, :motors, are_late, travels, ramp: :advised), ordeal)
+}
+
+test "with the advised ramp, a motor doesn't chatter for good on the edge of a coarse unit" {
+  send_and_pause(draw_rig(each(17, 217, 645), :motors, false, :any_length, ramp: :advised))
+}
+
+// It's a jam that's freed that a longer ramp harms first. See README.md.
+test "a ramp of five response times doesn't keep similar motors from turning or backing away" (
+  seed: u64,
+  are_late: Bool,
+  has_obstacle: Bool,
+  tries_first: Bool,
+) {
+  rig = draw_rig(seed, :motors, are_late, :similar, ramp: :five_responses)
+  go_through(rig, if has_obstacle { :obstacle(tries_first) } else { :presses })
 }

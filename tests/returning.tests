@@ -1,7 +1,9 @@
-// Sending a desk back the way that it came.
+// Sending a group back the way that it came.
 
 import lockstep { Group, Mover, Pair, Reading, Settings }
 import ./support/desk { blocked_desk, new_desk, usual }
+import ./support/drawn_rigs { Travels, draw_rig }
+import ./support/ordeals { back_away, send_with_jams }
 import ./support/steps { targets }
 
 test "it goes from preset to preset, whether or not it would sink" {
@@ -169,4 +171,23 @@ test "a jam isn't taken for a load after a turn, and the strength is learned afr
   desk.group.send(0)
   learned = desk.group.learned()[0]
   expect learned.load.abs() < 0.1 and learned.strength == 4.0 * usual.top_pace
+}
+
+test "motors back away from an obstacle, in one go or after a short try" (
+  seed: u64,
+  are_late: Bool,
+  has_short_travels: Bool,
+  tries_first: Bool,
+) {
+  travels: Travels = if has_short_travels { :any_length } else { :similar }
+  back_away(draw_rig(seed, :motors, are_late, travels), tries_first)
+}
+
+test "motors arrive, however they've been sent up and down and jammed" (
+  seed: u64,
+  are_late: Bool,
+  has_short_travels: Bool,
+) {
+  travels: Travels = if has_short_travels { :any_length } else { :similar }
+  send_with_jams(draw_rig(seed, :motors, are_late, travels))
 }

@@ -1,7 +1,8 @@
-// Sending a desk to places along its way.
+// Sending a group to places along its way.
 
 import lockstep { Mover, SendError }
 import ./support/desk { column, job, new_desk }
+import ./support/drawn_rigs { Kinds, Travels, draw_rig }
 
 test "it eases in to a destination just as it does to the end of a travel that long" {
   var sent = new_desk(), short = new_desk(movers: [Mover { travel: 600 }, Mover { travel: 600 }])
@@ -51,5 +52,26 @@ test "a button may send it to the same place in every step" {
   for _ in 0..800 {
     desk.group.send(600)
     expect desk.tick() == twin.tick()
+  }
+}
+
+test "motors and jobs arrive at each place that they're sent on to or paused at" (
+  seed: u64,
+  kinds: Kinds,
+  are_late: Bool,
+  has_short_travels: Bool,
+) {
+  travels: Travels = if has_short_travels { :any_length } else { :similar }
+  var rig = draw_rig(seed, kinds, are_late, travels), leader = 0
+  for _ in 0..4 {
+    rig.group.send(leader + rig.rng.below(rig.group.span - leader + 1))
+    if rig.rng.below(2) == 0 {
+      _ = rig.hold_for(10ms * rig.rng.below(200))
+      rig.group.pause()
+    }
+
+    step = rig.run_for(10m)
+    leader = step.leader
+    expect step.status == :arrived and leader == rig.group.destination
   }
 }

@@ -1,27 +1,21 @@
-// Whole moves of simulated machines.
+// Movers that have few units to go, so that each unit is a large part of the limit.
 
 import lockstep { Mover, Settings }
+import ./support/drawn_rigs { Kinds, draw_rig }
 import ./support/lift { columns, lift }
+import ./support/ordeals { Trouble, expect_to_arrive, run_with_trouble }
 import ./support/rig { Motor, Rig }
-
-test "unequal columns go up or down level" {
-  var rig = Rig.new(columns(each(8000, -8000)), lift)
-  expect rig.run_for(6s).status == :moving
-  expect rig.worst_mismatch < 200.0
-  expect rig.motors.all(motor => motor.position.abs() > 5000.0)
-}
-
-test "a fast, sticky motor that's a few units off its end inches onto it" {
-  position = each(-3.0, 4.0)
-  motor = Motor { travel: 0, strength: 100_000.0, friction: 0.2, position }
-  var rig = Rig.new([motor], Settings { max_mismatch: 5000, top_pace: 25_000.0 })
-  expect rig.run_for(15s).status == :arrived
-}
 
 test "movers that cover only a few units a second still arrive in good time" {
   motors = columns(60).map(motor => Motor { ..motor, strength: motor.strength / 100.0 })
   var rig = Rig.new(motors, Settings { max_mismatch: 4, top_pace: 10.0 })
   expect rig.run_for(10s).status == :arrived
+}
+
+test "a limit of a single unit can be kept" {
+  motors = columns(30).map(motor => Motor { ..motor, strength: motor.strength / 200.0 })
+  var rig = Rig.with_loads(motors, Settings { max_mismatch: 1, top_pace: 3.0 })
+  expect rig.run_for(60s).status == :arrived
 }
 
 test "a column that's given its load doesn't sink at the start" {
@@ -74,8 +68,40 @@ test "a motor that takes several response times to cover a unit doesn't chatter 
   expect rig.run_for(15s).status == :arrived
 }
 
-test "a limit of a single unit can be kept" {
-  motors = columns(30).map(motor => Motor { ..motor, strength: motor.strength / 200.0 })
-  var rig = Rig.with_loads(motors, Settings { max_mismatch: 1, top_pace: 3.0 })
-  expect rig.run_for(60s).status == :arrived
+// A sticky motor that's far too strong for its travel takes seconds to inch over each unit.
+test "motors and jobs arrive, even if some travels are a thousandth of the longest" (
+  seed: u64,
+  kinds: Kinds,
+  are_late: Bool,
+  trouble: Trouble,
+) {
+  var rig = draw_rig(seed, kinds, are_late, :any_length)
+  expect_to_arrive(edit rig, trouble, if kinds == :jobs { 20s } else { 10m })
+}
+
+test "jobs arrive, even if a single unit of theirs is more than the limit" (
+  seed: u64,
+  are_late: Bool,
+  trouble: Trouble,
+) {
+  var rig = draw_rig(seed, :jobs, are_late, :few_units)
+  expect_to_arrive(edit rig, trouble, 30s)
+}
+
+// A motor can coast or creep through a unit unseen, so these can't all arrive. See README.md.
+test "motors of a few units seldom stop, and only if a unit is more than a third of the limit" {
+  set_time_limit(120s)
+  var stops = 0
+  for seed in 0..500 {
+    var rig = draw_rig(u64(seed), :motors, are_late: false, travels: :few_units)
+    step = run_with_trouble(edit rig, Trouble.all[seed % 3], 20m)
+    if step.status == :arrived { continue }
+
+    :stopped(:mismatch(pair)) = step.status else panic("seed {seed} ended as {step.status}")
+    shortest = min(rig.motors[pair.ahead].travel.abs(), rig.motors[pair.behind].travel.abs())
+    expect 3 * rig.group.span > shortest * rig.settings.max_mismatch
+    stops += 1
+  }
+
+  expect stops <= 5
 }

@@ -1,6 +1,6 @@
 // When a group says that it has arrived.
 
-import lockstep { Group, Kind, Mover, Settings, Step }
+import lockstep { Group, Kind, Mover, Settings, Status, Step }
 import ./support/desk { usual }
 import ./support/steps { step_at, targets, tight, two_movers }
 
@@ -25,6 +25,18 @@ test "a group that has nowhere to go has arrived" {
   var still = Group.new([Mover { start: 7, travel: 0 }], tight), empty = Group.new([], tight)
   expect step_at(edit still, 0s, [7]).status == :arrived
   expect step_at(edit empty, 0s, []).status == :arrived
+}
+
+test "a group with no movers can only be sent to 0, and still has to settle" {
+  var group = Group.new([], Settings { ..usual, settle: 100ms })
+  expect group.send(0) succeeds
+  expect group.send(1) fails :bad_destination
+  group.pause()
+  for time in [0s, 90ms, 100ms] {
+    status: Status = if time == 100ms { :arrived } else { :moving }
+    expect step_at(edit group, time, [])
+      == Step { status, commands: [], pace: 0.0, holding_back: none, leader: 0, mismatch: 0 }
+  }
 }
 
 test "a mover has arrived only while it's within the tolerance" {

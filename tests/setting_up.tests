@@ -1,6 +1,7 @@
 // Making a group, and the setups that are refused.
 
 import lockstep { Group, Learned, Mover, Settings }
+import ./support/desk { column, usual }
 import ./support/steps { step_at, targets, tight, two_movers }
 
 test "a setup that can't work is refused" {
@@ -22,6 +23,20 @@ test "a setup that can't work is refused" {
 
   too_far = Mover { start: 1, travel: Int.max_value() }
   expect Group.new([Mover { travel: 1 }, too_far], tight) fails :bad_travel(1)
+}
+
+test "several things that are wrong with a setup are refused one at a time" {
+  var settings = Settings { ..usual, max_mismatch: 0, ramp: -1ms, beginning: 1001 }
+  var movers = [Mover { ..column, load: 2.0 }, Mover { ..column, strength: 0.0 }]
+  expect Group.new(movers, settings) fails :bad_max_mismatch
+  settings.max_mismatch = 50
+  expect Group.new(movers, settings) fails :bad_ramp
+  settings.ramp = 0s
+  expect Group.new(movers, settings) fails :bad_load(0)
+  movers[0] = column
+  expect Group.new(movers, settings) fails :bad_strength(1)
+  movers[1] = column
+  expect Group.new(movers, settings) fails :bad_beginning
 }
 
 test "a beginning has to be from 0 to the span" {

@@ -1,9 +1,10 @@
 // Copy jobs that make no progress for a while.
 
-import lockstep { Mover, Settings }
+import lockstep { Mover, Settings, Step }
 import random
 import ./support/bench { Bench, Body }
 import ./support/numbers { between, draw_delay, scale_between }
+import ./support/steps { drives }
 
 const large = Mover { travel: 1_000_000_000, kind: :job }
 
@@ -29,6 +30,22 @@ test "the group waits for a small job that stalls, names it, and then finishes" 
   jobs.bodies[1].strength = 1e8
   _ = jobs.arrive_by(deadline)
   expect jobs.positions() == travels
+}
+
+test "a group that's paused in a stall arrives once that's over, and can be sent on" {
+  var jobs = copy_jobs([large, Mover { travel: 10_000_000, kind: :job }])
+  _ = jobs.run_to(4990ms)
+  jobs.bodies[1].strength = 0.0
+  leader = jobs.run_to(7s).leader
+  jobs.group.pause()
+  expect jobs.group.destination == leader
+  expect jobs.run_to(7990ms) is Step { status: :moving, holding_back: some(1), .. }
+
+  jobs.bodies[1].strength = 1e8
+  expect jobs.arrive_by(9s).last() is some(step) and drives(step) == [0.0, 0.0]
+  jobs.group.send(jobs.group.span)
+  _ = jobs.arrive_by(25s)
+  expect jobs.positions() == [1_000_000_000, 10_000_000]
 }
 
 test "a small job that's far slower than its guess, or than it was, still gets the drive it needs" {

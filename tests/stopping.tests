@@ -1,6 +1,7 @@
 // What stops a group, and how it carries on afterward.
 
-import lockstep { Command, Pair, Reading, SetupError, Step, Stop }
+import lockstep { Command, Group, Mover, Pair, Reading, SetupError, Step, Stop }
+import ./support/desk { column, usual }
 import ./support/drawn_rigs { Kinds, draw_rig }
 import ./support/lift { columns, lift }
 import ./support/ordeals { move_in_stop }
@@ -9,6 +10,11 @@ import ./support/steps { clock_at, step_at, targets, two_movers }
 
 fn Step.halts(self, count: Int) -> Bool {
   @pace == 0.0 and @commands == List.filled(count, Command { drive: 0.0, target: none })
+}
+
+fn Step.explanation(self) -> Text {
+  :stopped(reason) = @status else panic("it hasn't stopped")
+  "{reason}"
 }
 
 test "a mismatch halts every mover in the same step" {
@@ -40,6 +46,44 @@ test "time that goes back is a stop" {
   expect step_at(edit group, 1s, [0, 0]).status == :moving
   expect step_at(edit group, 1s, [0, 0]).status == :moving
   expect step_at(edit group, 999ms, [0, 0]).status == :stopped(:time_went_back)
+}
+
+// The third motor should stand still at 7.
+fn with_standing_motor() -> Group {
+  Group.new([column, column, Mover { start: 7, travel: 0 }], usual)
+}
+
+test "a mover that should stand still stops the group if it moves too far" {
+  var group = with_standing_motor()
+  expect step_at(edit group, 0s, [0, 0, 57]).status == :moving
+  step = step_at(edit group, 10ms, [0, 0, 58])
+  expect step.explanation() == "mover 2 should stand still, and has moved too far"
+  expect step.holding_back == 2 and step.halts(3)
+  expect step_at(edit group, 20ms, [0, 0, 7]) == step
+
+  group.resume()
+  resumed = step_at(edit group, 30ms, [0, 0, 7])
+  expect resumed.status == :moving and targets(resumed) == [0, 0, 7]
+}
+
+// Why a second step at this time stops, and who is named. Each reading is a position and its stamp.
+fn second_step(time: Duration, stamped: [(Int, Duration)]) -> (Text, Size?) {
+  var group = with_standing_motor()
+  _ = step_at(edit group, 1s, [0, 0, 7])
+  readings = stamped.map(((position, stamp)) => Reading { position, taken: clock_at(stamp) })
+  step = group.step(readings, clock_at(time))
+  (step.explanation(), step.holding_back)
+}
+
+test "of several reasons to stop, it gives the time, the count, a stale reading, then a mismatch" {
+  expect second_step(990ms, [(51, 990ms), (0, 990ms)])
+    == ("the time is earlier than it was in the last step", none)
+  expect second_step(1010ms, [(51, 0s), (0, 0s)])
+    == ("there has to be one reading for each mover", none)
+  expect second_step(1010ms, [(51, 1010ms), (0, 1010ms), (58, 1261ms)])
+    == ("the reading of mover 2 is stale", some(2))
+  expect second_step(1010ms, [(51, 1010ms), (0, 1010ms), (58, 1010ms)])
+    == ("mover 0 is too far ahead of mover 1", some(1))
 }
 
 test "a mover that runs away stops them all" {

@@ -19,6 +19,9 @@ pub data Body {
   floor: F64 = -F64.infinity(),
   ceiling: F64 = F64.infinity(),
 
+  // What it reads wherever it is, if its sensor has stuck.
+  stuck_reading: Int? = none,
+
   position: F64 = 0.0,
   speed: F64 = 0.0,
 }
@@ -31,8 +34,11 @@ fn Body.run(edit self, drive: F64) {
   @position = (@position + @speed * period.float_seconds()).clamp(@floor, @ceiling)
 }
 
+fn Body.reading(self) -> Int { @stuck_reading else @position.round().to_int_clamped() }
+
 pub data Bench {
   group: Group,
+  movers: List<Mover>,
   settings: Settings,
   bodies: List<Body>,
 
@@ -52,7 +58,7 @@ pub data Bench {
 
 // The movers are what the group is told of the bodies.
 pub fn Bench.new(bodies: [Body], movers: [Mover], settings: Settings, lateness: Int = 0) -> Bench {
-  Bench { group: Group.new(movers, settings), settings, bodies, lateness }
+  Bench { group: Group.new(movers, settings), movers, settings, bodies, lateness }
 }
 
 pub fn Bench.positions(self) -> List<Int> {
@@ -71,7 +77,7 @@ pub fn Bench.set_weight(edit self, weight: F64) {
 pub fn Bench.try_tick(edit self) -> Step {
   now = clock_at(@time)
   error = if @time.ms() / period.ms() % @flicker_interval == 0 { @flicker } else { 0 }
-  @readings.push_back(@positions().map(at => Reading { position: at + error, taken: now }))
+  @readings.push_back(@bodies.map(body => Reading { position: body.reading() + error, taken: now }))
   if @readings.size > @lateness + 1 { _ = @readings.pop_front() }
 
   step = @group.step(@readings[0], now)
@@ -106,12 +112,18 @@ pub fn Bench.arrive_by(edit self, time: Duration) -> List<Step> {
     if step.status != :arrived { continue }
 
     expect step.leader == @group.destination and targets(step).size == @bodies.size
-    for mover, target in targets(step) {
-      expect (@readings[0][mover].position - target).abs() <= @settings.tolerance
+    for index, target in targets(step) {
+      beyond = @readings[0][index].position - target
+      expect beyond.abs() <= @settings.tolerance or @is_allowed_overrun(@movers[index], beyond)
     }
 
     return steps
   }
+}
+
+// A job can't come back, so short of the span it may arrive beyond its target.
+fn Bench.is_allowed_overrun(self, mover: Mover, beyond: Int) -> Bool {
+  mover.kind == :job and @group.destination < @group.span and beyond.sign() == mover.travel.sign()
 }
 
 pub fn Bench.arrive_within(edit self, duration: Duration) -> List<Step> {

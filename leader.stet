@@ -3,7 +3,7 @@
 import ./way { Way }
 
 pub type Leader {
-  pub readonly place: Int = 0,
+  pub readonly place: Int,
 
   // The way to its destination, or the way that it came if it's there.
   pub readonly way: Way = :out,
@@ -13,7 +13,7 @@ pub type Leader {
   fraction: F64 = 0.0,
 } where place >= 0
 
-pub fn Leader.new(place: Int = 0) -> Leader {
+pub fn Leader.new(place: Int) -> Leader {
   proved require place >= 0
 
   Leader { place }

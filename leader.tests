@@ -5,7 +5,7 @@ test "steps of less than a unit add up, even far along a long span" {
 }
 
 test "it stops at the bound, and doesn't save up what it couldn't cover" {
-  var leader = Leader.new()
+  var leader = Leader.new(0)
   leader.advance(50.5, 10)
   expect leader.place == 10
   leader.advance(0.75, 99)

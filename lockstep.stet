@@ -365,7 +365,7 @@ pub fn Group.step(edit self, readings: [Reading], now: MonotonicTime) -> Step {
 
   claim every mover, command in result.commands { command.drive == @last_drive(mover) }
 
-  // However arriving is defined, the user is never told of it while a motor strains.
+  // However arriving is defined, the user is never told of it while a motor has full drive.
   claim if result.status == :arrived {
     every mover, command in result.commands {
       @servos[mover].kind == :job or command.drive.abs() < 1.0
@@ -388,7 +388,7 @@ pub fn Group.step(edit self, readings: [Reading], now: MonotonicTime) -> Step {
   }
 
   spread = safety.measure_along(@tracks, readings, @leader.way)
-  was_at_full_drive = @find_at_full_drive()
+  was_straining = @find_straining()
   if last_step is some(last) { @observe(last.readings, readings, tick) }
   slowed_by = @plan_pace(readings, tick)
   if not is_under_way { @planned_pace = 0.0 }
@@ -396,7 +396,7 @@ pub fn Group.step(edit self, readings: [Reading], now: MonotonicTime) -> Step {
 
   bound = @leader_bound(spread)
   on_leash = if @leader.place == bound { spread?.pair.behind } else { none }
-  held_by = @find_at_full_drive() else was_at_full_drive else on_leash
+  held_by = @find_straining() else was_straining else on_leash
   can_advance = is_under_way and held_by is none and @leader.place != @destination
   if can_advance { @leader.advance(@planned_pace * tick.elapsed, bound) }
   pace = if can_advance { @planned_pace } else { 0.0 }
@@ -423,7 +423,7 @@ pub fn Group.step(edit self, readings: [Reading], now: MonotonicTime) -> Step {
   // A jam draws the others off their targets too, so it's the drive that tells which is at fault.
   // On the way, `held_by` has gone by that already, unless the ramp has changed it.
   if not is_in_place and (is_led_home or @last_commands is not none) {
-    holding_back = @find_at_full_drive() else holding_back
+    holding_back = @find_straining() else holding_back
   }
 
   prove every mover in 0..@tracks.size {
@@ -454,7 +454,7 @@ pub fn Group.step(edit self, readings: [Reading], now: MonotonicTime) -> Step {
   @last_step = LastStep { time: now, readings, pace, in_place_since }
   has_settled = in_place_since is some(since) and now - since >= @settings.settle
   Step {
-    status: if has_settled and not @is_straining() { :arrived } else { :moving },
+    status: if has_settled and not @has_saturated_motor() { :arrived } else { :moving },
     commands,
     pace,
     holding_back,
@@ -773,7 +773,7 @@ fn Group.ramp_motors(edit self, now: MonotonicTime, tick: Tick) {
     if @servos[mover].kind == :motor {
       wanted = track.orient(@servos[mover].drive, @leader.way)
       drive = ramp.toward(wanted, last.commands[mover].drive, now - last.time, @settings.ramp)
-      @servos[mover].settle_for(track.orient(drive, @leader.way), @settings.ramp, tick)
+      @servos[mover].ramp_to(track.orient(drive, @leader.way), @settings.ramp, tick)
     }
   }
 }
@@ -793,7 +793,7 @@ fn Group.remember(edit self, commands: [Command], now: MonotonicTime) {
 }
 
 // Whether a motor has full drive either way. One that's held only can if the ramp keeps it there.
-fn Group.is_straining(self) -> Bool {
+fn Group.has_saturated_motor(self) -> Bool {
   claim result == any mover in 0..@tracks.size {
     @servos[mover].kind == :motor and not (-1.0 < @last_drive(mover) < 1.0)
   }
@@ -920,8 +920,9 @@ fn Group.leader_bound(self, spread: Spread?) -> Int {
   Int(way.along(furthest.clamp(@leader.progress(), way.along(@destination))))
 }
 
-// A mover that has no travel lags whichever way it's off its place.
-fn Group.find_at_full_drive(self) -> Size? {
+// A mover is straining if it has full forward drive. One that has no travel lags whichever way it's
+// off its place, so either way counts for that.
+fn Group.find_straining(self) -> Size? {
   claim if result is some(mover) {
     @has_full_drive(mover)
   } else {
@@ -1113,6 +1114,7 @@ pub spec fn Group.last_drive(self, mover: Int) -> F64 {
   @tracks[mover].orient(@servos[mover].drive, @leader.way)
 }
 
+// Whether a mover is straining. Full drive backward doesn't count, unless it has no travel.
 pub spec fn Group.has_full_drive(self, mover: Int) -> Bool {
   0 <= mover < @tracks.size and rules.is_full(@tracks[mover], @last_drive(mover), @leader.way)
 }

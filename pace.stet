@@ -3,7 +3,7 @@
 import ./tick { Tick }
 
 // In response times, how long it takes to reach the top pace from rest.
-const ramp = 10.0
+const rise_time = 10.0
 
 // In response times. Near the destination the pace is the distance that's left over this time,
 // which is slow enough for the movers to come in from behind and not overshoot.
@@ -49,4 +49,4 @@ pub fn next(pace: F64, wanted: F64, top_pace: F64, tick: Tick) -> F64 {
   min(wanted, pace + acceleration(top_pace, tick) * tick.elapsed)
 }
 
-fn acceleration(top_pace: F64, tick: Tick) -> F64 { top_pace / (ramp * tick.response) }
+fn acceleration(top_pace: F64, tick: Tick) -> F64 { top_pace / (rise_time * tick.response) }

@@ -180,7 +180,7 @@ pub fn find_stop(
   now: MonotonicTime,
   max_mismatch: Int,
   stale_after: Duration,
-  way: Way = :out,
+  way: Way,
 ) -> Stop? {
   claim if result is none {
     rules.is_safe(tracks, readings, now, max_mismatch, stale_after)

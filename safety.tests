@@ -3,7 +3,7 @@ fn check(travels: [Int], positions: [Int]) -> Stop? {
   span = travels.map(travel => travel.abs()).max() else 0
   now = Clock.monotonic()
   readings = positions.map(position => Reading { position, taken: now })
-  find_stop(travels.map(travel => Track.new(0, travel, span)), readings, now, 10, 100ms)
+  find_stop(travels.map(travel => Track.new(0, travel, span)), readings, now, 10, 100ms, :out)
 }
 
 test "a mismatch may reach the limit but not pass it" {
@@ -42,7 +42,7 @@ test "a reading may be neither missing nor extra" {
 fn check_age(age: Duration, position: Int = 0) -> Stop? {
   now = Clock.monotonic()
   readings = [Reading { position: 0, taken: now }, Reading { position, taken: now - age }]
-  find_stop([Track.new(0, 99, 99), Track.new(0, 99, 99)], readings, now, 10, 100ms)
+  find_stop([Track.new(0, 99, 99), Track.new(0, 99, 99)], readings, now, 10, 100ms, :out)
 }
 
 test "a reading is stale once it's too old, or is dated too far ahead" {

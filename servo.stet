@@ -216,7 +216,7 @@ pub fn Servo.hold_still(edit self, aim: Aim, group_tick: Tick) {
 }
 
 // Replaces the drive from `steer` or `hold_still` with the one that the ramp allows.
-pub fn Servo.settle_for(edit self, drive: Drive, ramp: Duration, group_tick: Tick) {
+pub fn Servo.ramp_to(edit self, drive: Drive, ramp: Duration, group_tick: Tick) {
   claim @kind == old @kind and identical(@hold, old @hold) and identical(@fit, old @fit)
   claim identical(@drive, drive)
 

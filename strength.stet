@@ -1,22 +1,23 @@
 // Learns a mover's strength, by fitting a line to the drives that it has had and the speeds that
-// they gave: drive = load + effort * speed. A plain ratio of speed to drive would take a heavy load
-// for weakness, and the corrections would then be so hard that they'd shake the mover.
+// they gave: drive = load + slope * speed. So the steeper the slope, the weaker the mover. A plain
+// ratio of speed to drive would take a heavy load for weakness, and the corrections would then be
+// so hard that they'd shake the mover.
 //
 // The fit is a Kalman filter. Speeds are counted in first guesses of the strength, so that the
-// effort starts at 1 in any units.
+// slope starts at 1 in any units.
 
 import ./tick { Tick }
 
-// How far the strength may turn out to be from the first guess.
-const least_effort = 1.0 / 8.0
-const most_effort = 32.0
+// The strength may turn out to be from 8 times the first guess to 1/32 of it.
+const least_slope = 1.0 / 8.0
+const most_slope = 32.0
 
 // The variances before anything has been seen.
 const first_load_variance = 0.1
-const first_effort_variance = 16.0
+const first_slope_variance = 16.0
 
 // Standard deviations over one response time, of the change in the load and of the error in a
-// drive. The effort is taken to stay the same. A long run at one speed can't tell it from the load,
+// drive. The slope is taken to stay the same. A long run at one speed can't tell it from the load,
 // so it would wander off if it were allowed to drift too.
 const load_drift = 0.005
 const drive_noise = 0.03
@@ -41,13 +42,13 @@ pub type Fit {
   // A slow average of the load, which the start of a jam hardly changes.
   pub readonly lasting_load: F64,
 
-  effort: F64 = 1.0,
+  slope: F64 = 1.0,
 
   // It's lowered for good when a swing shows that the mover can be stronger than this allows.
-  effort_limit: F64 = most_effort,
+  slope_limit: F64 = most_slope,
 
   load_variance: F64 = first_load_variance,
-  effort_variance: F64 = first_effort_variance,
+  slope_variance: F64 = first_slope_variance,
   covariance: F64 = 0.0,
 
   // These are moving averages.
@@ -62,25 +63,25 @@ pub type Fit {
 pub fn Fit.new(guess: F64, load: F64) -> Fit { Fit { guess, load, lasting_load: load } }
 
 // The speed that each unit of drive adds.
-pub fn Fit.strength(self) -> F64 { @guess / @effort }
+pub fn Fit.strength(self) -> F64 { @guess / @slope }
 
-pub fn Fit.least_strength(self) -> F64 { @guess / @effort_limit }
+pub fn Fit.least_strength(self) -> F64 { @guess / @slope_limit }
 
 // Learns afresh from this strength, and never again takes the mover to be weaker. A line that was
 // too steep will have made up for that with its load, so that goes back to the lasting one.
 pub fn Fit.raise(edit self, strength: F64) {
-  @effort_limit = (@guess / strength).clamp(least_effort, @effort_limit)
-  @effort = @effort_limit
+  @slope_limit = (@guess / strength).clamp(least_slope, @slope_limit)
+  @slope = @slope_limit
   @load = @lasting_load
   @load_variance = first_load_variance
-  @effort_variance = first_effort_variance
+  @slope_variance = first_slope_variance
   @covariance = 0.0
 }
 
 // Forgets all but what any swing has shown.
 pub fn Fit.restart(edit self, load: F64) {
-  effort = min(1.0, @effort_limit)
-  self = Fit { ..Fit.new(@guess, load), effort, effort_limit: @effort_limit }
+  slope = min(1.0, @slope_limit)
+  self = Fit { ..Fit.new(@guess, load), slope, slope_limit: @slope_limit }
 }
 
 pub fn Fit.add(edit self, sample: Sample, tick: Tick) {
@@ -95,7 +96,7 @@ pub fn Fit.add(edit self, sample: Sample, tick: Tick) {
 
   weight = tick.elapsed / tick.response
   speed = @speed / @guess
-  surprise = @drive - @load * @filled - @effort * speed
+  surprise = @drive - @load * @filled - @slope * speed
   @forget(weight, surprise)
   @correct(weight, surprise, speed)
   @lasting_load = tick.average(@lasting_load, @load * tick.elapsed, long_memory)
@@ -109,14 +110,14 @@ fn Fit.forget(edit self, weight: F64, surprise: F64) {
 
 fn Fit.correct(edit self, weight: F64, surprise: F64, speed: F64) {
   load_part = @load_variance * @filled + @covariance * speed
-  effort_part = @covariance * @filled + @effort_variance * speed
-  gain = weight / (weight * (load_part * @filled + effort_part * speed) + drive_noise.powi(2))
+  slope_part = @covariance * @filled + @slope_variance * speed
+  gain = weight / (weight * (load_part * @filled + slope_part * speed) + drive_noise.powi(2))
 
   @load = (@load + gain * load_part * surprise).clamp(-1.0, 1.0)
-  @effort = (@effort + gain * effort_part * surprise).clamp(least_effort, @effort_limit)
+  @slope = (@slope + gain * slope_part * surprise).clamp(least_slope, @slope_limit)
   @load_variance -= gain * load_part * load_part
-  @covariance -= gain * load_part * effort_part
-  @effort_variance -= gain * effort_part * effort_part
+  @covariance -= gain * load_part * slope_part
+  @slope_variance -= gain * slope_part * slope_part
 }
 
 // The average speed of the last few response times.

@@ -20,11 +20,12 @@ const most_strokes = 10
 // a swing that's growing would make it seem weaker than it is, and one that's dying stronger.
 const usual_delay = 0.3
 
-// A run in one direction. Its effort is how far it would have gone with a strength of 1.
-data Stroke { length: F64 = 0.0, effort: F64 = 0.0, seconds: F64 = 0.0 }
+// A run in one direction. Its drive times its seconds is how far it would have gone with a strength
+// of 1.
+data Stroke { length: F64 = 0.0, drive_seconds: F64 = 0.0, seconds: F64 = 0.0 }
 
 // Several of those, added up.
-data Strokes { count: Int = 0, length: F64 = 0.0, effort: F64 = 0.0 }
+data Strokes { count: Int = 0, length: F64 = 0.0, drive_seconds: F64 = 0.0 }
   where 0 <= count < most_strokes
 
 const unseen_start = Stroke { seconds: F64.infinity() }
@@ -59,7 +60,7 @@ pub fn Swing.turn(edit self) { @sign = -@sign }
 // returns the strength that the swing shows.
 pub fn Swing.observe(edit self, moved: F64, drive: F64, strength: F64, tick: Tick) -> F64? {
   @push = tick.average(@push, drive.abs() * tick.elapsed, usual_delay)
-  @stroke.effort += @push * tick.elapsed
+  @stroke.drive_seconds += @push * tick.elapsed
   @stroke.seconds += tick.elapsed
 
   if @sign == 0.0 and moved != 0.0 { @sign = moved / moved.abs() }
@@ -80,10 +81,10 @@ fn Swing.count_stroke(edit self, stroke: Stroke, strength: F64, tick: Tick) -> F
 
   count = earlier.count + 1
   length = earlier.length + stroke.length
-  effort = earlier.effort + stroke.effort
+  drive_seconds = earlier.drive_seconds + stroke.drive_seconds
   is_long = length >= least_length * strength * tick.response
-  if (count >= 2 and is_long) or count == most_strokes { return length / effort }
+  if (count >= 2 and is_long) or count == most_strokes { return length / drive_seconds }
 
-  @earlier = Strokes { count, length, effort }
+  @earlier = Strokes { count, length, drive_seconds }
   none
 }

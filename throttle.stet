@@ -24,8 +24,8 @@ pub type Throttle {
   since_progress: Wait = Wait {},
 }
 
-// The effort is how far a job would have gone with a strength of 1.
-data Wait { moved: F64 = 0.0, effort: F64 = 0.0, seconds: F64 = 0.0 }
+// The drive times the seconds is how far a job would have gone with a strength of 1.
+data Wait { moved: F64 = 0.0, drive_seconds: F64 = 0.0, seconds: F64 = 0.0 }
 
 pub fn Throttle.new(leeway: F64, guess: F64) -> Throttle { Throttle { leeway, guess, rate: guess } }
 
@@ -33,7 +33,7 @@ pub fn Throttle.new(leeway: F64, guess: F64) -> Throttle { Throttle { leeway, gu
 pub fn Throttle.observe(edit self, moved: F64, drive: F64, strength: F64, tick: Tick) {
   edit wait = @since_progress
   wait.moved += moved
-  wait.effort += max(drive, 0.0) * tick.elapsed
+  wait.drive_seconds += max(drive, 0.0) * tick.elapsed
   wait.seconds += tick.elapsed
   if wait.moved <= 0.0 { return }
 
@@ -41,7 +41,7 @@ pub fn Throttle.observe(edit self, moved: F64, drive: F64, strength: F64, tick: 
   // rises at once as far as it was expected to be.
   change = 1.0 + min(wait.seconds / tick.response, 1.0) / memory
   most = max(max(@guess, strength), min(@rate * change, most_error * @guess))
-  @rate = max(min(wait.moved / wait.effort, most), @rate / change)
+  @rate = max(min(wait.moved / wait.drive_seconds, most), @rate / change)
   wait = Wait {}
 }
 

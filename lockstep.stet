@@ -9,6 +9,8 @@ pub module
 // A panic in a step would leave the movers running, so no reading may overflow anything.
 must only panic explicitly
 
+part course, step, terms, proofs/lockstep
+
 import ./leader { Leader, leash }
 import ./pace as pacing
 import ./ramp
@@ -537,623 +539,4 @@ pub fn Group.learned(self) -> List<Learned> {
     strength: @servos[mover].strength,
     load: @tracks[mover].orient(@servos[mover].usual_load(), @leader.way),
   })
-}
-
-// How much further the leader has to go to ease in, short of its present destination.
-fn Group.easing_distance(self) -> Int {
-  claim 0 <= result <= @leader.distance_to(@destination)
-  claim if @is_standing() { result == 0 }
-
-  last = @last_step else return 0
-  is_moving = @stop_reason is none and not last.has_turned and last.pace > 0.0
-  if not (is_moving and @needs_landing) { return 0 }
-
-  tick = Tick.new(@usual_interval, @settings.response)
-  distance = pacing.easing_distance(last.pace, @settings.top_pace, tick)
-  distance.to_int_clamped(0, @leader.distance_to(@destination))
-}
-
-fn Group.redirect(edit self, destination: Int) {
-  proved require 0 <= destination <= @span and if @has_jobs { destination >= @leader.place }
-
-  claim every mover in 0..@tracks.size { @last_drive(mover) == (old self).last_drive(mover) }
-
-  if destination == @destination { return }
-
-  // A pace is still planned for jobs while the leader rests, and it mustn't set off with that.
-  if @leader.place == @destination and @last_step?.pace == 0.0 { @planned_pace = 0.0 }
-  @is_paused = false
-  if edit @last_step is some(last) { last.in_place_since = none }
-  for edit servo in @servos { servo.redirect() }
-  if @leader.distance_to(destination) < 0 { @turn() }
-  @destination = destination
-}
-
-// Halts the leader at once, since something may be trapped, and makes the other way forward.
-fn Group.turn(edit self) {
-  proved require not @has_jobs and not @was_in_place()
-
-  claim every mover in 0..@tracks.size { @last_drive(mover) == (old self).last_drive(mover) }
-
-  @destination = @leader.place
-  @leader.turn()
-  @planned_pace = 0.0
-  if edit @last_step is some(last) { last.has_turned = true }
-  for mover, track in @tracks {
-    if track.travel != 0 { @servos[mover].turn() }
-  }
-}
-
-fn Group.find_stop(self, readings: [Reading], now: MonotonicTime) -> Stop? {
-  proved require @stop_reason is none
-
-  claim if result is some(reason) {
-    @has_cause(reason, readings, now)
-  } else {
-    rules.is_safe(@tracks, readings, now, @settings.max_mismatch, @settings.stale_after)
-      and safety.is_narrow(@tracks, readings, @settings.max_mismatch)
-      and if @last_step is some(last) { last.time <= now }
-  }
-
-  if @last_step is some(last) and now < last.time { return :time_went_back }
-  safety.find_stop(
-    @tracks, readings, now, @settings.max_mismatch, @settings.stale_after, @leader.way,
-  )
-}
-
-fn Group.halt(edit self, reason: Stop) -> Step {
-  claim identical(self, Group {
-    ..old self,
-    servos: @servos,
-    planned_pace: 0.0,
-    stop_reason: reason,
-    is_paused: false,
-  })
-
-  claim @has_plan_of(old self) and @is_at_rest()
-  claim result.status == :stopped(reason) and result.pace == 0.0 and result.leader == @leader.place
-  claim result.commands.size == @tracks.size and result.mismatch is none
-  claim rules.blames(reason, result.holding_back)
-  claim every command in result.commands { command.drive == 0.0 and command.target is none }
-
-  @come_to_rest(reason)
-  Step {
-    status: :stopped(reason),
-    commands: List.filled(@tracks.size, Command { drive: 0.0, target: none }),
-    pace: 0.0,
-    holding_back: reason.culprit(),
-    leader: @leader.place,
-    mismatch: none,
-  }
-}
-
-fn Group.come_to_rest(edit self, reason: Stop) {
-  claim identical(self, Group {
-    ..old self,
-    servos: @servos,
-    planned_pace: 0.0,
-    stop_reason: reason,
-    is_paused: false,
-  })
-
-  claim @has_plan_of(old self) and @is_at_rest()
-
-  for edit servo in @servos { servo.halt() }
-  @planned_pace = 0.0
-  @stop_reason = reason
-  @is_paused = false
-}
-
-fn Group.observe(edit self, last_readings: [Reading], readings: [Reading], tick: Tick) {
-  proved require last_readings.size == readings.size == @tracks.size and @is_stepping()
-
-  claim identical(self, Group { ..old self, servos: @servos }) and @has_plan_of(old self)
-  claim every mover, servo in @servos {
-    readings[mover].position != last_readings[mover].position
-      or identical(servo.hold, (old self).servos[mover].hold)
-  }
-
-  for mover, track in @tracks {
-    moved = track.distance(last_readings[mover].position, readings[mover].position, @leader.way)
-    @servos[mover].observe(F64(moved), tick)
-  }
-}
-
-// Returns the mover that the pace has been lowered for, if there is one.
-fn Group.plan_pace(edit self, readings: [Reading], tick: Tick) -> Size? {
-  proved require readings.size == @tracks.size and @is_stepping()
-
-  claim identical(self, Group { ..old self, planned_pace: @planned_pace })
-
-  top_pace = @settings.top_pace
-  var wanted = top_pace, slowed_by: Size? = none
-  if @needs_landing {
-    wanted = pacing.cruise(top_pace, @leader.distance_to(@destination), tick)
-  }
-
-  for mover, track in @tracks {
-    stretch = track.stretch_along(readings[mover].position, @leader.way) else continue
-
-    // The first unit of lag doesn't count, since a mover is only ever led by being a unit behind.
-    leash_used =
-      F64(stretch.distance_to(@leader.progress()) - 1) / F64(leash(@settings.max_mismatch))
-    fastest = @servos[mover].top_speed() / track.share()
-    unloaded = @servos[mover].strength / track.share()
-    bearable = pacing.bearable(top_pace, fastest, unloaded, leash_used)
-    if bearable < wanted {
-      wanted = bearable
-      slowed_by = mover
-    }
-  }
-
-  @planned_pace = pacing.next(@planned_pace, wanted, top_pace, tick)
-  slowed_by
-}
-
-fn Group.steer(edit self, readings: [Reading], now: MonotonicTime, spread: Spread?, tick: Tick) {
-  proved require readings.size == @tracks.size and @is_stepping()
-  proved require if spread is some(widest) {
-    max(widest.pair.ahead, widest.pair.behind) < @tracks.size and every mover, track in @tracks {
-      widest.holds(track, readings[mover].position, @leader.way)
-    }
-  }
-
-  claim identical(self, Group { ..old self, servos: @servos }) and @has_plan_of(old self)
-  claim every mover in 0..@tracks.size { @is_steered(mover, readings[mover].position, spread) }
-  claim every mover, servo in @servos { identical(servo.hold, (old self).servos[mover].hold) }
-
-  is_in_place = @is_in_place(readings)
-
-  // The slowest mover may be a motor that will go no further, and then a job mustn't wait for it.
-  is_rear_held =
-    is_in_place and spread is some(widest) and @servos[widest.pair.behind].kind == :motor
-
-  for mover, track in @tracks {
-    var aim = @aim(track, readings[mover], now, spread, @planned_pace)
-    aim.is_in_place = is_in_place
-    if is_rear_held and @servos[mover].kind == :job and aim.error <= 0.0 {
-      aim.error = F64(aim.lag)
-    }
-
-    @servos[mover].steer(aim, tick)
-  }
-}
-
-fn Group.hold_motors(
-  edit self,
-  readings: [Reading],
-  now: MonotonicTime,
-  spread: Spread?,
-  tick: Tick,
-) {
-  proved require readings.size == @tracks.size and @is_stepping()
-  proved require if spread is some(widest) {
-    widest.pair.ahead < @tracks.size and every mover, track in @tracks {
-      widest.holds(track, readings[mover].position, @leader.way)
-    }
-  }
-
-  claim identical(self, Group { ..old self, servos: @servos }) and @has_plan_of(old self)
-  claim every mover, servo in @servos {
-    if servo.kind == :job {
-      servo.drive == (old self).servos[mover].drive
-    } else {
-      servo.is_held_after((old self).servos[mover])
-        and (servo.drive <= 0.0
-          or safety.is_clear(
-            @tracks[mover],
-            readings[mover].position,
-            spread,
-            @settings.max_mismatch,
-            @leader.way,
-          ))
-    }
-  }
-
-  for mover, track in @tracks {
-    if @servos[mover].kind == :motor {
-      @servos[mover].hold_still(@aim(track, readings[mover], now, spread, pace: 0.0), tick)
-    }
-  }
-}
-
-fn Group.ramp_motors(edit self, now: MonotonicTime, tick: Tick) {
-  proved require @is_stepping()
-
-  claim identical(self, Group { ..old self, servos: @servos }) and @has_plan_of(old self)
-  claim every mover in 0..@tracks.size { @is_ramped(old self, mover, now) }
-
-  last = @last_commands else return
-  for mover, track in @tracks {
-    invariant every done in 0..mover { @is_ramped(old self, done, now) }
-    invariant every later in mover..@tracks.size {
-      identical(@servos[later], (old self).servos[later])
-    }
-
-    if @servos[mover].kind == :motor {
-      wanted = track.orient(@servos[mover].drive, @leader.way)
-      drive = ramp.toward(wanted, last.commands[mover].drive, now - last.time, @settings.ramp)
-      @servos[mover].ramp_to(track.orient(drive, @leader.way), @settings.ramp, tick)
-    }
-  }
-}
-
-fn Group.remember(edit self, commands: [Command], now: MonotonicTime) {
-  proved require commands.size == @tracks.size
-  proved require @stop_reason is not none or @last_step is none
-
-  claim identical(self, Group { ..old self, last_commands: @last_commands })
-  claim if @settings.ramp > 0s {
-    @last_commands is some(kept) and kept.time == now and identical(kept.commands, commands)
-  } else {
-    @last_commands is none
-  }
-
-  if @settings.ramp > 0s { @last_commands = LastCommands { time: now, commands } }
-}
-
-// Whether a motor has full drive either way. One that's held only can if the ramp keeps it there.
-fn Group.has_saturated_motor(self) -> Bool {
-  claim result == any mover in 0..@tracks.size {
-    @servos[mover].kind == :motor and not (-1.0 < @last_drive(mover) < 1.0)
-  }
-
-  @servos.any(servo => servo.kind == :motor and servo.drive.abs() >= 1.0)
-}
-
-// Corrects a mover against both the leader, which is going at this pace, and the others.
-fn Group.aim(
-  self,
-  track: Track,
-  reading: Reading,
-  now: MonotonicTime,
-  spread: Spread?,
-  pace: F64,
-) -> Aim {
-  proved require track.span == @span
-  proved require if spread is some(widest) {
-    widest.pair.ahead < @tracks.size and widest.holds(track, reading.position, @leader.way)
-  }
-
-  claim result.lag == rules.lag(track, reading.position, track.target(@leader.place), @leader.way)
-  claim if @leader.way == :out {
-    result.is_done == rules.has_reached(track, reading.position, @destination)
-  }
-
-  claim result.is_near_limit
-    or safety.is_clear(track, reading.position, spread, @settings.max_mismatch, @leader.way)
-
-  way = @leader.way
-  speed = pace * track.share()
-  lag = track.distance(reading.position, track.target(@leader.place), way)
-  age = (now - reading.taken).float_seconds()
-  unseen = speed * age
-  var aim = Aim {
-    speed,
-    error: F64(lag) - unseen,
-    age,
-    lag,
-    is_at_goal: lag == 0,
-    is_done: track.distance(reading.position, track.target(@destination), way) <= 0,
-    allowance: 1.0,
-    is_led_home: @leader.place == @destination,
-  }
-
-  if spread is some(widest) and track.stretch_along(reading.position, way) is some(stretch) {
-    front = @front_to_follow(widest)
-    goal = @goal(Spread { ..widest, front })
-    if goal != @leader.progress() {
-      gap = stretch.distance_to(goal)
-      aim.error = track.units_to_close(gap) - unseen
-      aim.is_at_goal = gap == 0
-    }
-
-    // It's drawn to the middle of the two extremes, and not to a mean, since the limit is on those.
-    behind_front = F64(stretch.distance_to(front))
-    ahead_of_rear = -stretch.distance_to(widest.rear)
-    aim.error += (behind_front - F64(ahead_of_rear)) / 2.0 * track.share()
-
-    // A mover may be just short of its next unit, and one unit of a short travel can pass the
-    // limit. So this lead is from the end of its stretch.
-    lead = stretch.last - widest.rear
-    if lead > @settings.max_mismatch / 2 {
-      aim.allowance = allowance(F64(lead) / F64(@settings.max_mismatch))
-      aim.is_near_limit = 10 * ahead_of_rear >= 9 * i128(@settings.max_mismatch)
-    }
-  }
-
-  aim
-}
-
-// A job can't come back, so one that has overrun the destination mustn't draw the others past it.
-// But if it's more than the limit past, leaving it there would only lead them into a stop.
-fn Group.front_to_follow(self, spread: Spread) -> i128 {
-  proved require spread.pair.ahead < @servos.size
-
-  has_overrun = @destination < spread.front <= i128(@destination) + @settings.max_mismatch
-  if has_overrun and @may_overrun(spread.pair.ahead) { @destination } else { spread.front }
-}
-
-fn Group.may_overrun(self, mover: Size) -> Bool {
-  proved require mover < @servos.size
-
-  @destination < @span and @servos[mover].kind == :job
-}
-
-// The place that the movers are drawn to. It's the leader's, unless they've all been moved far from
-// it, as they can be in a stop. Then it's a place on the way, a leash from the furthest of them. A
-// harder pull would give them all full drive, and the strongest would leave the others behind.
-fn Group.goal(self, spread: Spread) -> i128 {
-  proved require spread.front <= spread.rear + Int.max_value()
-
-  reach = leash(@settings.max_mismatch)
-  least = spread.rear - max(reach - spread.mismatch(), 0)
-  @leader.progress().clamp(least, spread.rear + reach)
-}
-
-// A mover's drive fades to what holds it, as its lead on the slowest goes from half of the limit to
-// nine tenths. Unlike the corrections, this doesn't depend on having learned the mover well.
-fn allowance(lead: F64) -> F64 { ((0.9 - lead) / 0.4).clamp(0.0, 1.0) }
-
-fn Group.command(self, mover: Size) -> Command {
-  proved require mover < @tracks.size
-
-  claim rules.is_full(@tracks[mover], result.drive, @leader.way) == @has_full_drive(mover)
-
-  track = @tracks[mover]
-  Command {
-    drive: track.orient(@servos[mover].drive, @leader.way),
-    target: track.target(@leader.place),
-  }
-}
-
-// The furthest that the leader may go, given where the slowest mover is.
-fn Group.leader_bound(self, spread: Spread?) -> Int {
-  claim rules.is_between(result, @leader.place, @destination)
-  claim if spread is some(widest) and result != @leader.place {
-    @leader.way.along(result) <= widest.rear + (@settings.max_mismatch + 1) / 2
-  }
-
-  rear = spread?.rear else return @destination
-  way = @leader.way
-  furthest = rear + leash(@settings.max_mismatch)
-  Int(way.along(furthest.clamp(@leader.progress(), way.along(@destination))))
-}
-
-// A mover is straining if it has full forward drive. One that has no travel lags whichever way it's
-// off its place, so either way counts for that.
-fn Group.find_straining(self) -> Size? {
-  claim if result is some(mover) {
-    @has_full_drive(mover)
-  } else {
-    every mover in 0..@tracks.size { not @has_full_drive(mover) }
-  }
-
-  for mover, track in @tracks {
-    drive = @servos[mover].drive
-    if drive >= 1.0 or (track.travel == 0 and drive <= -1.0) { return mover }
-  }
-
-  none
-}
-
-fn Group.is_in_place(self, readings: [Reading]) -> Bool {
-  proved require readings.size == @tracks.size
-
-  @leader.place == @destination and @find_out_of_place(readings) is none
-}
-
-// Of the movers that are outside the tolerance, returns the one that's furthest from its target.
-fn Group.find_out_of_place(self, readings: [Reading]) -> Size? {
-  proved require readings.size == @tracks.size
-
-  claim if result is some(mover) {
-    @is_furthest_out(mover, readings, @tracks.size)
-  } else {
-    every mover in 0..@tracks.size { @is_there(mover, readings[mover].position) }
-  }
-
-  var furthest: Size? = none, widest = Gap { units: 0, out_of: 1 }
-  for mover, track in @tracks {
-    invariant if furthest is some(named) {
-      @is_furthest_out(named, readings, mover)
-        and widest == @tracks[named].gap(readings[named].position, @destination)
-    } else {
-      widest.units == 0 and every done in 0..mover { @is_there(done, readings[done].position) }
-    }
-
-    position = readings[mover].position
-    lag = track.distance(position, track.target(@destination), @leader.way)
-    if lag.abs() <= @settings.tolerance or (lag < 0 and @may_overrun(mover)) { continue }
-
-    gap = track.gap(position, @destination)
-    proof @compare_gaps(mover, furthest else mover, readings)
-    if gap.is_wider_than(widest) { (furthest, widest) = (mover, gap) }
-  }
-
-  furthest
-}
-
-// The claims are written in these terms, which are never compiled.
-
-// Whether it still has the movers and the settings that the other had.
-pub spec fn Group.has_plan_of(self, other: Group) -> Bool {
-  identical(@tracks, other.tracks)
-    and identical(@settings, other.settings)
-    and @span == other.span
-    and @servos.size == other.servos.size
-    and every mover, servo in @servos { servo.kind == other.servos[mover].kind }
-}
-
-// Whether it's partway through a step that isn't a stop.
-spec fn Group.is_stepping(self) -> Bool { @stop_reason is none and @last_step is none }
-
-pub spec fn Group.is_at_rest(self) -> Bool {
-  @planned_pace == 0.0 and every servo in @servos { servo.is_at_rest() }
-}
-
-// Whether it was in place in its last step, and hasn't been stopped or sent elsewhere since.
-pub spec fn Group.was_in_place(self) -> Bool {
-  @stop_reason is none and @last_step?.in_place_since is not none
-}
-
-// Whether the leader waited in the last step, or has been stopped or turned since, or has yet to
-// go.
-pub spec fn Group.is_standing(self) -> Bool {
-  last = @last_step else return true
-  @stop_reason is not none or last.has_turned or last.pace == 0.0
-}
-
-// Whether the next step will know as much of the last one, and of any turn since, as the other's
-// would.
-pub spec fn Group.remembers_step_of(self, other: Group) -> Bool {
-  has_drives = every mover in 0..@tracks.size { @last_drive(mover) == other.last_drive(mover) }
-  theirs = other.last_step else return has_drives and @last_step is none
-  has_drives
-    and @last_step is some(last)
-    and last.time == theirs.time
-    and last.readings == theirs.readings
-    and identical(last.pace, theirs.pace)
-    and if theirs.has_turned { last.has_turned }
-}
-
-// Whether a mover at this position is near enough to its target for the destination. Short of the
-// span, so is a job that has overrun it.
-pub spec fn Group.is_there(self, mover: Int, position: Int) -> Bool {
-  if not (0 <= mover < @tracks.size) { return false }
-  track = @tracks[mover]
-  rules.is_near(track, position, @destination, @settings.tolerance)
-    or (@servos[mover].kind == :job
-      and @destination < @span
-      and rules.has_reached(track, position, @destination))
-}
-
-// Whether a mover is outside the tolerance, and none of the first so many that are is further off.
-pub spec fn Group.is_furthest_out(self, mover: Int, readings: [Reading], count: Int) -> Bool {
-  if not (0 <= mover < count <= min(@tracks.size, readings.size)) { return false }
-  at = readings[mover].position
-  not @is_there(mover, at) and every other in 0..count {
-    other_at = readings[other].position
-    @is_there(other, other_at)
-      or rules.is_as_far_off(@tracks[mover], at, @tracks[other], other_at, @destination)
-  }
-}
-
-// The mover that's furthest out so far stays so, unless the next is out too and has a wider gap.
-proof fn Group.compare_gaps(self, next: Size, rival: Size, readings: [Reading]) {
-  require rival <= next < @tracks.size == readings.size
-
-  spec (a, at_a) = (@tracks[next], readings[next].position)
-  spec (b, at_b) = (@tracks[rival], readings[rival].position)
-
-  claim if @is_furthest_out(rival, readings, next) and not @is_there(next, at_a) {
-    is_wider = a.gap(at_a, @destination).is_wider_than(b.gap(at_b, @destination))
-    @is_furthest_out(if is_wider { next } else { rival }, readings, next + 1)
-  }
-
-  gaps_are_in_order(a, at_a, b, at_b, @destination)
-  prove every done in 0..next {
-    (c, at_c) = (@tracks[done], readings[done].position)
-    rules.is_as_far_off(a, at_a, c, at_c, @destination)
-      or not rules.is_as_far_off(a, at_a, b, at_b, @destination)
-      or not rules.is_as_far_off(b, at_b, c, at_c, @destination)
-  } by {
-    further_still(a, at_a, b, at_b, @tracks[done], readings[done].position, @destination)
-  }
-}
-
-// Whether a mover that's at this position is a job, has moved since the step before, or is a motor
-// whose drive hasn't built up since, except as the ramp lets it catch up with what it's held with.
-pub spec fn Group.is_steady(self, before: Group, mover: Int, position: Int) -> Bool {
-  last = before.last_step else return false
-  if not (0 <= mover < min(@servos.size, before.servos.size)) { return false }
-  servo = @servos[mover]
-  if servo.kind == :job or position != last.readings[mover].position { return true }
-
-  earlier = before.servos[mover]
-  held = servo.hold.drive else return false
-  was_held = earlier.hold.drive else return false
-  rules.is_no_harder(held, was_held, servo.usual_load())
-    and min(earlier.drive, held) <= servo.drive <= max(earlier.drive, held)
-    and if @settings.ramp == 0s { servo.drive == held and earlier.drive == was_held }
-}
-
-// Whether a mover is as it was in the other, but for what the ramp does to a motor's drive.
-spec fn Group.is_ramped(self, other: Group, mover: Int, now: MonotonicTime) -> Bool {
-  if not (0 <= mover < min(@servos.size, other.servos.size)) { return false }
-  servo = @servos[mover]
-  wanted = other.servos[mover]
-  identical(servo.hold, wanted.hold)
-    and identical(servo.usual_load(), wanted.usual_load())
-    and if servo.kind == :motor and @last_commands is some(last) {
-      before = last.commands[mover].drive
-      rules.is_ramped(
-        @last_drive(mover),
-        other.last_drive(mover),
-        before,
-        now - last.time,
-        @settings.ramp,
-      )
-    } else {
-      identical(servo.drive, wanted.drive)
-    }
-}
-
-// Whether a mover is a motor whose drive, if it got this one now, would be falling toward 0 as fast
-// as the ramp allows.
-pub spec fn Group.ramps_down(self, mover: Int, drive: F64, now: MonotonicTime) -> Bool {
-  last = @last_commands else return false
-  0 <= mover < min(@servos.size, last.commands.size)
-    and @servos[mover].kind == :motor
-    and rules.is_falling(drive, last.commands[mover].drive, now - last.time, @settings.ramp)
-}
-
-// The drive that a mover got in the last step, toward higher positions, or 0 after a stop.
-pub spec fn Group.last_drive(self, mover: Int) -> F64 {
-  if not (0 <= mover < min(@servos.size, @tracks.size)) { return 0.0 }
-  @tracks[mover].orient(@servos[mover].drive, @leader.way)
-}
-
-// Whether a mover is straining. Full drive backward doesn't count, unless it has no travel.
-pub spec fn Group.has_full_drive(self, mover: Int) -> Bool {
-  0 <= mover < @tracks.size and rules.is_full(@tracks[mover], @last_drive(mover), @leader.way)
-}
-
-// Whether the drive of a mover at this position is inside the limits that a step claims.
-spec fn Group.is_steered(self, mover: Int, position: Int, spread: Spread?) -> Bool {
-  if not (0 <= mover < @tracks.size) { return false }
-  track = @tracks[mover]
-  drive = @servos[mover].drive
-  lag = rules.lag(track, position, track.target(@leader.place), @leader.way)
-  (drive < 1.0 or lag > 0)
-    and (drive > -1.0 or lag < 0)
-    and (drive <= 0.0
-      or safety.is_clear(track, position, spread, @settings.max_mismatch, @leader.way))
-    and if @servos[mover].kind == :job {
-      drive == 0.0 or (drive > 0.0 and not rules.has_reached(track, position, @destination))
-    }
-}
-
-// Whether the drive of a mover at this position is inside the limits that a step claims, now that
-// the leader has moved and motors are held.
-spec fn Group.is_driven_rightly(self, mover: Int, position: Int, spread: Spread?) -> Bool {
-  if not (0 <= mover < @tracks.size) { return false }
-  track = @tracks[mover]
-  drive = @last_drive(mover)
-  target = track.target(@leader.place)
-  (if @has_full_drive(mover) {
-    if drive > 0.0 { position < target } else { position > target }
-  })
-    and (if rules.is_forward(track, drive, @leader.way) {
-      safety.is_clear(track, position, spread, @settings.max_mismatch, @leader.way)
-    })
-    and if @servos[mover].kind == :job { rules.suits_job(track, position, drive, @destination) }
-}
-
-pub spec fn Group.has_cause(self, reason: Stop, readings: [Reading], now: MonotonicTime) -> Bool {
-  if @stop_reason is some(earlier) { return reason == earlier }
-  if reason == :time_went_back { return @last_step is some(last) and now < last.time }
-  rules.is_true(
-    reason, @tracks, readings, now, @settings.max_mismatch, @settings.stale_after, @leader.way,
-  )
 }

@@ -1,0 +1,376 @@
+// The stages of a step.
+
+part of lockstep
+
+fn Group.find_stop(self, readings: [Reading], now: MonotonicTime) -> Stop? {
+  proved require @stop_reason is none
+
+  claim if result is some(reason) {
+    @has_cause(reason, readings, now)
+  } else {
+    rules.is_safe(@tracks, readings, now, @settings.max_mismatch, @settings.stale_after)
+      and safety.is_narrow(@tracks, readings, @settings.max_mismatch)
+      and if @last_step is some(last) { last.time <= now }
+  }
+
+  if @last_step is some(last) and now < last.time { return :time_went_back }
+  safety.find_stop(
+    @tracks, readings, now, @settings.max_mismatch, @settings.stale_after, @leader.way,
+  )
+}
+
+fn Group.halt(edit self, reason: Stop) -> Step {
+  claim identical(self, Group {
+    ..old self,
+    servos: @servos,
+    planned_pace: 0.0,
+    stop_reason: reason,
+    is_paused: false,
+  })
+
+  claim @has_plan_of(old self) and @is_at_rest()
+  claim result.status == :stopped(reason) and result.pace == 0.0 and result.leader == @leader.place
+  claim result.commands.size == @tracks.size and result.mismatch is none
+  claim rules.blames(reason, result.holding_back)
+  claim every command in result.commands { command.drive == 0.0 and command.target is none }
+
+  @come_to_rest(reason)
+  Step {
+    status: :stopped(reason),
+    commands: List.filled(@tracks.size, Command { drive: 0.0, target: none }),
+    pace: 0.0,
+    holding_back: reason.culprit(),
+    leader: @leader.place,
+    mismatch: none,
+  }
+}
+
+fn Group.observe(edit self, last_readings: [Reading], readings: [Reading], tick: Tick) {
+  proved require last_readings.size == readings.size == @tracks.size and @is_stepping()
+
+  claim identical(self, Group { ..old self, servos: @servos }) and @has_plan_of(old self)
+  claim every mover, servo in @servos {
+    readings[mover].position != last_readings[mover].position
+      or identical(servo.hold, (old self).servos[mover].hold)
+  }
+
+  for mover, track in @tracks {
+    moved = track.distance(last_readings[mover].position, readings[mover].position, @leader.way)
+    @servos[mover].observe(F64(moved), tick)
+  }
+}
+
+// Returns the mover that the pace has been lowered for, if there is one.
+fn Group.plan_pace(edit self, readings: [Reading], tick: Tick) -> Size? {
+  proved require readings.size == @tracks.size and @is_stepping()
+
+  claim identical(self, Group { ..old self, planned_pace: @planned_pace })
+
+  top_pace = @settings.top_pace
+  var wanted = top_pace, slowed_by: Size? = none
+  if @needs_landing {
+    wanted = pacing.cruise(top_pace, @leader.distance_to(@destination), tick)
+  }
+
+  for mover, track in @tracks {
+    stretch = track.stretch_along(readings[mover].position, @leader.way) else continue
+
+    // The first unit of lag doesn't count, since a mover is only ever led by being a unit behind.
+    leash_used =
+      F64(stretch.distance_to(@leader.progress()) - 1) / F64(leash(@settings.max_mismatch))
+    fastest = @servos[mover].top_speed() / track.share()
+    unloaded = @servos[mover].strength / track.share()
+    bearable = pacing.bearable(top_pace, fastest, unloaded, leash_used)
+    if bearable < wanted {
+      wanted = bearable
+      slowed_by = mover
+    }
+  }
+
+  @planned_pace = pacing.next(@planned_pace, wanted, top_pace, tick)
+  slowed_by
+}
+
+fn Group.steer(edit self, readings: [Reading], now: MonotonicTime, spread: Spread?, tick: Tick) {
+  proved require readings.size == @tracks.size and @is_stepping()
+  proved require if spread is some(widest) {
+    max(widest.pair.ahead, widest.pair.behind) < @tracks.size and every mover, track in @tracks {
+      widest.holds(track, readings[mover].position, @leader.way)
+    }
+  }
+
+  claim identical(self, Group { ..old self, servos: @servos }) and @has_plan_of(old self)
+  claim every mover in 0..@tracks.size { @is_steered(mover, readings[mover].position, spread) }
+  claim every mover, servo in @servos { identical(servo.hold, (old self).servos[mover].hold) }
+
+  is_in_place = @is_in_place(readings)
+
+  // The slowest mover may be a motor that will go no further, and then a job mustn't wait for it.
+  is_rear_held =
+    is_in_place and spread is some(widest) and @servos[widest.pair.behind].kind == :motor
+
+  for mover, track in @tracks {
+    var aim = @aim(track, readings[mover], now, spread, @planned_pace)
+    aim.is_in_place = is_in_place
+    if is_rear_held and @servos[mover].kind == :job and aim.error <= 0.0 {
+      aim.error = F64(aim.lag)
+    }
+
+    @servos[mover].steer(aim, tick)
+  }
+}
+
+fn Group.hold_motors(
+  edit self,
+  readings: [Reading],
+  now: MonotonicTime,
+  spread: Spread?,
+  tick: Tick,
+) {
+  proved require readings.size == @tracks.size and @is_stepping()
+  proved require if spread is some(widest) {
+    widest.pair.ahead < @tracks.size and every mover, track in @tracks {
+      widest.holds(track, readings[mover].position, @leader.way)
+    }
+  }
+
+  claim identical(self, Group { ..old self, servos: @servos }) and @has_plan_of(old self)
+  claim every mover, servo in @servos {
+    if servo.kind == :job {
+      servo.drive == (old self).servos[mover].drive
+    } else {
+      servo.is_held_after((old self).servos[mover])
+        and (servo.drive <= 0.0
+          or safety.is_clear(
+            @tracks[mover],
+            readings[mover].position,
+            spread,
+            @settings.max_mismatch,
+            @leader.way,
+          ))
+    }
+  }
+
+  for mover, track in @tracks {
+    if @servos[mover].kind == :motor {
+      @servos[mover].hold_still(@aim(track, readings[mover], now, spread, pace: 0.0), tick)
+    }
+  }
+}
+
+fn Group.ramp_motors(edit self, now: MonotonicTime, tick: Tick) {
+  proved require @is_stepping()
+
+  claim identical(self, Group { ..old self, servos: @servos }) and @has_plan_of(old self)
+  claim every mover in 0..@tracks.size { @is_ramped(old self, mover, now) }
+
+  last = @last_commands else return
+  for mover, track in @tracks {
+    invariant every done in 0..mover { @is_ramped(old self, done, now) }
+    invariant every later in mover..@tracks.size {
+      identical(@servos[later], (old self).servos[later])
+    }
+
+    if @servos[mover].kind == :motor {
+      wanted = track.orient(@servos[mover].drive, @leader.way)
+      drive = ramp.toward(wanted, last.commands[mover].drive, now - last.time, @settings.ramp)
+      @servos[mover].ramp_to(track.orient(drive, @leader.way), @settings.ramp, tick)
+    }
+  }
+}
+
+fn Group.remember(edit self, commands: [Command], now: MonotonicTime) {
+  proved require commands.size == @tracks.size
+  proved require @stop_reason is not none or @last_step is none
+
+  claim identical(self, Group { ..old self, last_commands: @last_commands })
+  claim if @settings.ramp > 0s {
+    @last_commands is some(kept) and kept.time == now and identical(kept.commands, commands)
+  } else {
+    @last_commands is none
+  }
+
+  if @settings.ramp > 0s { @last_commands = LastCommands { time: now, commands } }
+}
+
+// Whether a motor has full drive either way. One that's held only can if the ramp keeps it there.
+fn Group.has_saturated_motor(self) -> Bool {
+  claim result == any mover in 0..@tracks.size {
+    @servos[mover].kind == :motor and not (-1.0 < @last_drive(mover) < 1.0)
+  }
+
+  @servos.any(servo => servo.kind == :motor and servo.drive.abs() >= 1.0)
+}
+
+// Corrects a mover against both the leader, which is going at this pace, and the others.
+fn Group.aim(
+  self,
+  track: Track,
+  reading: Reading,
+  now: MonotonicTime,
+  spread: Spread?,
+  pace: F64,
+) -> Aim {
+  proved require track.span == @span
+  proved require if spread is some(widest) {
+    widest.pair.ahead < @tracks.size and widest.holds(track, reading.position, @leader.way)
+  }
+
+  claim result.lag == rules.lag(track, reading.position, track.target(@leader.place), @leader.way)
+  claim if @leader.way == :out {
+    result.is_done == rules.has_reached(track, reading.position, @destination)
+  }
+
+  claim result.is_near_limit
+    or safety.is_clear(track, reading.position, spread, @settings.max_mismatch, @leader.way)
+
+  way = @leader.way
+  speed = pace * track.share()
+  lag = track.distance(reading.position, track.target(@leader.place), way)
+  age = (now - reading.taken).float_seconds()
+  unseen = speed * age
+  var aim = Aim {
+    speed,
+    error: F64(lag) - unseen,
+    age,
+    lag,
+    is_at_goal: lag == 0,
+    is_done: track.distance(reading.position, track.target(@destination), way) <= 0,
+    allowance: 1.0,
+    is_led_home: @leader.place == @destination,
+  }
+
+  if spread is some(widest) and track.stretch_along(reading.position, way) is some(stretch) {
+    front = @front_to_follow(widest)
+    goal = @goal(Spread { ..widest, front })
+    if goal != @leader.progress() {
+      gap = stretch.distance_to(goal)
+      aim.error = track.units_to_close(gap) - unseen
+      aim.is_at_goal = gap == 0
+    }
+
+    // It's drawn to the middle of the two extremes, and not to a mean, since the limit is on those.
+    behind_front = F64(stretch.distance_to(front))
+    ahead_of_rear = -stretch.distance_to(widest.rear)
+    aim.error += (behind_front - F64(ahead_of_rear)) / 2.0 * track.share()
+
+    // A mover may be just short of its next unit, and one unit of a short travel can pass the
+    // limit. So this lead is from the end of its stretch.
+    lead = stretch.last - widest.rear
+    if lead > @settings.max_mismatch / 2 {
+      aim.allowance = allowance(F64(lead) / F64(@settings.max_mismatch))
+      aim.is_near_limit = 10 * ahead_of_rear >= 9 * i128(@settings.max_mismatch)
+    }
+  }
+
+  aim
+}
+
+// A job can't come back, so one that has overrun the destination mustn't draw the others past it.
+// But if it's more than the limit past, leaving it there would only lead them into a stop.
+fn Group.front_to_follow(self, spread: Spread) -> i128 {
+  proved require spread.pair.ahead < @servos.size
+
+  has_overrun = @destination < spread.front <= i128(@destination) + @settings.max_mismatch
+  if has_overrun and @may_overrun(spread.pair.ahead) { @destination } else { spread.front }
+}
+
+fn Group.may_overrun(self, mover: Size) -> Bool {
+  proved require mover < @servos.size
+
+  @destination < @span and @servos[mover].kind == :job
+}
+
+// The place that the movers are drawn to. It's the leader's, unless they've all been moved far from
+// it, as they can be in a stop. Then it's a place on the way, a leash from the furthest of them. A
+// harder pull would give them all full drive, and the strongest would leave the others behind.
+fn Group.goal(self, spread: Spread) -> i128 {
+  proved require spread.front <= spread.rear + Int.max_value()
+
+  reach = leash(@settings.max_mismatch)
+  least = spread.rear - max(reach - spread.mismatch(), 0)
+  @leader.progress().clamp(least, spread.rear + reach)
+}
+
+// A mover's drive fades to what holds it, as its lead on the slowest goes from half of the limit to
+// nine tenths. Unlike the corrections, this doesn't depend on having learned the mover well.
+fn allowance(lead: F64) -> F64 { ((0.9 - lead) / 0.4).clamp(0.0, 1.0) }
+
+fn Group.command(self, mover: Size) -> Command {
+  proved require mover < @tracks.size
+
+  claim rules.is_full(@tracks[mover], result.drive, @leader.way) == @has_full_drive(mover)
+
+  track = @tracks[mover]
+  Command {
+    drive: track.orient(@servos[mover].drive, @leader.way),
+    target: track.target(@leader.place),
+  }
+}
+
+// The furthest that the leader may go, given where the slowest mover is.
+fn Group.leader_bound(self, spread: Spread?) -> Int {
+  claim rules.is_between(result, @leader.place, @destination)
+  claim if spread is some(widest) and result != @leader.place {
+    @leader.way.along(result) <= widest.rear + (@settings.max_mismatch + 1) / 2
+  }
+
+  rear = spread?.rear else return @destination
+  way = @leader.way
+  furthest = rear + leash(@settings.max_mismatch)
+  Int(way.along(furthest.clamp(@leader.progress(), way.along(@destination))))
+}
+
+// A mover is straining if it has full forward drive. One that has no travel lags whichever way it's
+// off its place, so either way counts for that.
+fn Group.find_straining(self) -> Size? {
+  claim if result is some(mover) {
+    @has_full_drive(mover)
+  } else {
+    every mover in 0..@tracks.size { not @has_full_drive(mover) }
+  }
+
+  for mover, track in @tracks {
+    drive = @servos[mover].drive
+    if drive >= 1.0 or (track.travel == 0 and drive <= -1.0) { return mover }
+  }
+
+  none
+}
+
+fn Group.is_in_place(self, readings: [Reading]) -> Bool {
+  proved require readings.size == @tracks.size
+
+  @leader.place == @destination and @find_out_of_place(readings) is none
+}
+
+// Of the movers that are outside the tolerance, returns the one that's furthest from its target.
+fn Group.find_out_of_place(self, readings: [Reading]) -> Size? {
+  proved require readings.size == @tracks.size
+
+  claim if result is some(mover) {
+    @is_furthest_out(mover, readings, @tracks.size)
+  } else {
+    every mover in 0..@tracks.size { @is_there(mover, readings[mover].position) }
+  }
+
+  var furthest: Size? = none, widest = Gap { units: 0, out_of: 1 }
+  for mover, track in @tracks {
+    invariant if furthest is some(named) {
+      @is_furthest_out(named, readings, mover)
+        and widest == @tracks[named].gap(readings[named].position, @destination)
+    } else {
+      widest.units == 0 and every done in 0..mover { @is_there(done, readings[done].position) }
+    }
+
+    position = readings[mover].position
+    lag = track.distance(position, track.target(@destination), @leader.way)
+    if lag.abs() <= @settings.tolerance or (lag < 0 and @may_overrun(mover)) { continue }
+
+    gap = track.gap(position, @destination)
+    proof @compare_gaps(mover, furthest else mover, readings)
+    if gap.is_wider_than(widest) { (furthest, widest) = (mover, gap) }
+  }
+
+  furthest
+}

@@ -11,12 +11,13 @@ must only panic explicitly
 
 part course, step, terms, proofs/lockstep
 
+import ./aim { Guide }
 import ./leader { Leader, leash }
 import ./pace as pacing
 import ./ramp
 import ./rules
 import ./safety { Spread }
-import ./servo { Aim, Servo }
+import ./servo { Servo }
 import ./setup
 import ./tick { Tick }
 import ./track { Gap, Track, further_still, gaps_are_in_order }

@@ -4,6 +4,7 @@
 // A mover is taken to go at strength * (drive - load). The load stands for weight, friction and
 // whatever else the strength doesn't explain.
 
+import ./aim { Aim }
 import ./hold { Hold }
 import ./nudge { Nudge }
 import ./rules
@@ -29,39 +30,6 @@ const strength_memory = 4.0
 // A motor that swings is taken to be this many times as strong as it seemed to be. Much more would
 // make it overshoot as it eases in.
 const swing_margin = 1.1
-
-// What the group wants of a mover in this step.
-pub data Aim {
-  // Its share of the leader's pace.
-  speed: F64,
-
-  // The distance that it should make up, on the leader and on the others together.
-  error: F64,
-
-  // How old its reading is, in seconds.
-  age: F64 = 0.0,
-
-  // How far it's short of its target.
-  lag: i128,
-
-  // Whether it's where it should be for now. That's on its target, unless the leader is far away.
-  is_at_goal: Bool = false,
-
-  // Whether it has reached its target for the destination.
-  is_done: Bool,
-
-  // The part that it may keep, from 0 to 1, of any drive beyond what holds it in place.
-  allowance: F64,
-
-  // Whether it's so far ahead that it mustn't have any forward drive.
-  is_near_limit: Bool = false,
-
-  // Whether the leader is at the destination.
-  is_led_home: Bool = false,
-
-  // Whether it was there before this step too, and every mover is within the tolerance.
-  is_in_place: Bool = false,
-}
 
 // A motor that lagged before a turn is ahead after it. What it's drawn back toward may be the very
 // obstacle that it should leave, so its drive isn't built up while the leader is catching up.
@@ -173,7 +141,7 @@ pub fn Servo.steer(edit self, aim: Aim, group_tick: Tick) {
   // A mover whose drive is being limited isn't stuck, and a nudge would only build up unseen.
   if aim.is_at_goal or @plain_drive != wanted or @head_start == :kept {
     @nudge.reset()
-  } else if aim.is_in_place and @kind == :motor {
+  } else if aim.is_led_home and aim.are_all_near and @kind == :motor {
     @nudge.wait(tick)
   } else {
     @nudge.grow(speed, @strength, tick)

@@ -103,15 +103,15 @@ fn Group.steer(edit self, readings: [Reading], now: MonotonicTime, spread: Sprea
   claim every mover in 0..@tracks.size { @is_steered(mover, readings[mover].position, spread) }
   claim every mover, servo in @servos { identical(servo.hold, (old self).servos[mover].hold) }
 
-  is_in_place = @is_in_place(readings)
+  are_all_near = @leader.place == @destination and @find_out_of_place(readings) is none
+  guide = Guide { ..@guide(now, spread, @planned_pace), are_all_near }
 
   // The slowest mover may be a motor that will go no further, and then a job mustn't wait for it.
   is_rear_held =
-    is_in_place and spread is some(widest) and @servos[widest.pair.behind].kind == :motor
+    are_all_near and spread is some(widest) and @servos[widest.pair.behind].kind == :motor
 
   for mover, track in @tracks {
-    var aim = @aim(track, readings[mover], now, spread, @planned_pace)
-    aim.is_in_place = is_in_place
+    var aim = guide.aim(track, readings[mover])
     if is_rear_held and @servos[mover].kind == :job and aim.error <= 0.0 {
       aim.error = F64(aim.lag)
     }
@@ -151,9 +151,10 @@ fn Group.hold_motors(
     }
   }
 
+  guide = @guide(now, spread, pace: 0.0)
   for mover, track in @tracks {
     if @servos[mover].kind == :motor {
-      @servos[mover].hold_still(@aim(track, readings[mover], now, spread, pace: 0.0), tick)
+      @servos[mover].hold_still(guide.aim(track, readings[mover]), tick)
     }
   }
 }
@@ -202,77 +203,19 @@ fn Group.has_saturated_motor(self) -> Bool {
   @servos.any(servo => servo.kind == :motor and servo.drive.abs() >= 1.0)
 }
 
-// Corrects a mover against both the leader, which is going at this pace, and the others.
-fn Group.aim(
-  self,
-  track: Track,
-  reading: Reading,
-  now: MonotonicTime,
-  spread: Spread?,
-  pace: F64,
-) -> Aim {
-  proved require track.span == @span
-  proved require if spread is some(widest) {
-    widest.pair.ahead < @tracks.size and widest.holds(track, reading.position, @leader.way)
+// What the movers are aimed by, if the leader is going at this pace.
+fn Group.guide(self, now: MonotonicTime, spread: Spread?, pace: F64) -> Guide {
+  proved require if spread is some(widest) { widest.pair.ahead < @servos.size }
+
+  Guide {
+    leader: @leader,
+    destination: @destination,
+    pace,
+    max_mismatch: @settings.max_mismatch,
+    now,
+    spread,
+    may_front_overrun: spread is some(widest) and @may_overrun(widest.pair.ahead),
   }
-
-  claim result.lag == rules.lag(track, reading.position, track.target(@leader.place), @leader.way)
-  claim if @leader.way == :out {
-    result.is_done == rules.has_reached(track, reading.position, @destination)
-  }
-
-  claim result.is_near_limit
-    or safety.is_clear(track, reading.position, spread, @settings.max_mismatch, @leader.way)
-
-  way = @leader.way
-  speed = pace * track.share()
-  lag = track.distance(reading.position, track.target(@leader.place), way)
-  age = (now - reading.taken).float_seconds()
-  unseen = speed * age
-  var aim = Aim {
-    speed,
-    error: F64(lag) - unseen,
-    age,
-    lag,
-    is_at_goal: lag == 0,
-    is_done: track.distance(reading.position, track.target(@destination), way) <= 0,
-    allowance: 1.0,
-    is_led_home: @leader.place == @destination,
-  }
-
-  if spread is some(widest) and track.stretch_along(reading.position, way) is some(stretch) {
-    front = @front_to_follow(widest)
-    goal = @goal(Spread { ..widest, front })
-    if goal != @leader.progress() {
-      gap = stretch.distance_to(goal)
-      aim.error = track.units_to_close(gap) - unseen
-      aim.is_at_goal = gap == 0
-    }
-
-    // It's drawn to the middle of the two extremes, and not to a mean, since the limit is on those.
-    behind_front = F64(stretch.distance_to(front))
-    ahead_of_rear = -stretch.distance_to(widest.rear)
-    aim.error += (behind_front - F64(ahead_of_rear)) / 2.0 * track.share()
-
-    // A mover may be just short of its next unit, and one unit of a short travel can pass the
-    // limit. So this lead is from the end of its stretch.
-    lead = stretch.last - widest.rear
-    if lead > @settings.max_mismatch / 2 {
-      aim.allowance = allowance(F64(lead) / F64(@settings.max_mismatch))
-      aim.is_near_limit = 10 * ahead_of_rear >= 9 * i128(@settings.max_mismatch)
-    }
-  }
-
-  aim
-}
-
-// A job can't come back, so one that has overrun the destination mustn't draw the others past it.
-// But if it's more than the limit past, leaving it there would only lead them into a stop.
-fn Group.front_to_follow(self, spread: Spread) -> i128 {
-  proved require spread.pair.ahead < @servos.size
-
-  has_overrun = @destination < spread.front <= i128(@destination) + @settings.max_mismatch
-  if has_overrun and @may_overrun(spread.pair.ahead) { @destination } else { spread.front }
 }
 
 fn Group.may_overrun(self, mover: Size) -> Bool {
@@ -280,21 +223,6 @@ fn Group.may_overrun(self, mover: Size) -> Bool {
 
   @destination < @span and @servos[mover].kind == :job
 }
-
-// The place that the movers are drawn to. It's the leader's, unless they've all been moved far from
-// it, as they can be in a stop. Then it's a place on the way, a leash from the furthest of them. A
-// harder pull would give them all full drive, and the strongest would leave the others behind.
-fn Group.goal(self, spread: Spread) -> i128 {
-  proved require spread.front <= spread.rear + Int.max_value()
-
-  reach = leash(@settings.max_mismatch)
-  least = spread.rear - max(reach - spread.mismatch(), 0)
-  @leader.progress().clamp(least, spread.rear + reach)
-}
-
-// A mover's drive fades to what holds it, as its lead on the slowest goes from half of the limit to
-// nine tenths. Unlike the corrections, this doesn't depend on having learned the mover well.
-fn allowance(lead: F64) -> F64 { ((0.9 - lead) / 0.4).clamp(0.0, 1.0) }
 
 fn Group.command(self, mover: Size) -> Command {
   proved require mover < @tracks.size
@@ -336,12 +264,6 @@ fn Group.find_straining(self) -> Size? {
   }
 
   none
-}
-
-fn Group.is_in_place(self, readings: [Reading]) -> Bool {
-  proved require readings.size == @tracks.size
-
-  @leader.place == @destination and @find_out_of_place(readings) is none
 }
 
 // Of the movers that are outside the tolerance, returns the one that's furthest from its target.

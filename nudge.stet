@@ -4,6 +4,7 @@
 // last units of a move could take minutes. A nudge grows until the mover gives, and is then dropped
 // at once, so that the mover inches and doesn't leap.
 
+import ./flicker { Flicker, width_for_nudge }
 import ./tick { Tick }
 
 // In response times, how long a mover has to stand still to count as stuck.
@@ -19,21 +20,15 @@ pub type Nudge {
   pub readonly drive: F64 = 0.0,
   seconds_stuck: F64 = 0.0,
   leeway: F64,
-  tolerance: F64,
-
-  // How far its recent readings have been above and below the present one. They span no more than
-  // the tolerance.
-  above: F64 = 0.0,
-  below: F64 = 0.0,
-
-  // The last change of reading, or 0 if that wasn't a move.
-  last_move: F64 = 0.0,
+  flicker: Flicker,
 
   // The time that it has been held for, which the nudge makes up when it next grows.
   seconds_held: F64 = 0.0,
 }
 
-pub fn Nudge.new(leeway: F64, tolerance: F64) -> Nudge { Nudge { leeway, tolerance } }
+pub fn Nudge.new(leeway: F64, tolerance: F64) -> Nudge {
+  Nudge { leeway, flicker: Flicker.new(width_for_nudge(tolerance)) }
+}
 
 pub fn Nudge.reset(edit self) {
   @drive = 0.0
@@ -41,22 +36,9 @@ pub fn Nudge.reset(edit self) {
   @seconds_held = 0.0
 }
 
-// Call this when the reading has changed. One that flickers only goes back to where it has lately
-// been, so that doesn't count as a move.
-pub fn Nudge.observe(edit self, moved: F64) {
-  has_moved = not (-@below <= moved <= @above)
-  if has_moved { @reset() }
-  @above = max(@above - moved, 0.0)
-  @below = max(@below + moved, 0.0)
-
-  // Two moves the same way are no flicker. If that ground were remembered, a motor that had
-  // overshot would keep its nudge on the way back, and overshoot again.
-  if (has_moved and moved * @last_move > 0.0) or @above + @below > @tolerance {
-    @above = 0.0
-    @below = 0.0
-  }
-
-  @last_move = if has_moved { moved } else { 0.0 }
+// Call this when the reading has changed.
+pub fn Nudge.observe(edit self, change: F64) {
+  if @flicker.observe(change) { @reset() }
 }
 
 // Takes a step in which the motor is held. The nudge mustn't grow then, but it's kept, since one on

@@ -4,6 +4,7 @@
 // correction then overshoots by more than the last. The fit only learns from a motor that's
 // following, so it could never put that right.
 
+import ./flicker { width_for_swing }
 import ./tick { Tick }
 
 // In response times, how long a stroke of such a swing lasts. A quicker one is noise. A slower one
@@ -48,7 +49,7 @@ pub type Swing {
   push: F64 = 0.0,
 }
 
-pub fn Swing.new(tolerance: F64) -> Swing { Swing { flicker: max(tolerance / 2.0, 1.0) } }
+pub fn Swing.new(tolerance: F64) -> Swing { Swing { flicker: width_for_swing(tolerance) } }
 
 // Call this in a stop, when the motor may be moved unseen.
 pub fn Swing.restart(edit self) { self = Swing { flicker: @flicker } }

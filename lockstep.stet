@@ -537,7 +537,7 @@ pub fn Group.resume(edit self) {
 // What's known so far of each mover, in order, for the way that's now forward.
 pub fn Group.learned(self) -> List<Learned> {
   List.filled_by(@tracks.size, mover => Learned {
-    strength: @servos[mover].strength,
-    load: @tracks[mover].orient(@servos[mover].usual_load(), @leader.way),
+    strength: @servos[mover].model.strength,
+    load: @tracks[mover].orient(@servos[mover].model.usual_load(), @leader.way),
   })
 }

@@ -1,15 +1,12 @@
 // Works out how hard to drive one mover. Everything here is in the mover's own units, and is
 // positive going forward.
-//
-// A mover is taken to go at strength * (drive - load). The load stands for weight, friction and
-// whatever else the strength doesn't explain.
 
 import ./aim { Aim }
 import ./hold { Hold }
+import ./model { Model }
 import ./nudge { Nudge }
 import ./rules
 import ./setup { Kind }
-import ./strength { Fit, Sample }
 import ./swing { Swing }
 import ./throttle { Throttle }
 import ./tick { Tick, longest_delay }
@@ -21,16 +18,6 @@ pub type Drive = F64 where -1.0 <= it <= 1.0
 // forever. It's also the most that a motor gets while the group is in place.
 const almost_full = 0.99
 
-// In response times. It's slower than the correction, so that the two don't fight.
-const load_memory = 2.0
-
-// In response times, how long the strength that's in use takes to follow the fit.
-const strength_memory = 4.0
-
-// A motor that swings is taken to be this many times as strong as it seemed to be. Much more would
-// make it overshoot as it eases in.
-const swing_margin = 1.1
-
 // A motor that lagged before a turn is ahead after it. What it's drawn back toward may be the very
 // obstacle that it should leave, so its drive isn't built up while the leader is catching up.
 type HeadStart =
@@ -40,11 +27,7 @@ type HeadStart =
 
 pub type Servo {
   pub readonly drive: Drive = 0.0,
-  pub readonly strength: F64,
-  load: F64,
-
-  // The drive without the nudge, or a held motor's correction, which mustn't be learned as load.
-  plain_drive: F64 = 0.0,
+  pub readonly model: Model,
 
   // The load that the user gave, which is taken to hold a motor in place.
   given_load: F64,
@@ -55,8 +38,6 @@ pub type Servo {
   // Whether it's a job that wanted more drive in the last step than was safe.
   is_throttled: Bool = false,
 
-  planned_speed: F64 = 0.0,
-  fit: Fit,
   swing: Swing,
   throttle: Throttle,
   nudge: Nudge,
@@ -72,10 +53,8 @@ pub type Servo {
 // `leeway` is how far the mover can go by itself before the mismatch passes the limit.
 pub fn Servo.new(strength: F64, load: F64, kind: Kind, leeway: F64, tolerance: F64) -> Servo {
   Servo {
-    strength,
-    load,
+    model: Model.new(strength, load),
     given_load: load,
-    fit: Fit.new(strength, load),
     swing: Swing.new(tolerance),
     throttle: Throttle.new(leeway, strength),
     nudge: Nudge.new(leeway, tolerance),
@@ -84,67 +63,50 @@ pub fn Servo.new(strength: F64, load: F64, kind: Kind, leeway: F64, tolerance: F
   }
 }
 
-// The load while the mover was following, which leaves out the friction of standing still, and most
-// of a jam.
-pub fn Servo.usual_load(self) -> F64 { @fit.load }
-
-// How fast it's thought to go at full drive, under its present load.
-pub fn Servo.top_speed(self) -> F64 { @strength * (1.0 - @load) }
-
-// Learns from how far the mover went under the last drive. That's the drive that it really got, so
-// the load doesn't wind up while the mover is at its limit.
+// Learns from how far the mover went under the last drive.
 pub fn Servo.observe(edit self, moved: F64, group_tick: Tick) {
   claim @kind == old @kind and (moved != 0.0 or identical(@hold, old @hold))
 
-  tick = group_tick.for_mover(@strength)
-  unexplained = @plain_drive * tick.elapsed - moved / @strength
+  tick = group_tick.for_mover(@model.strength)
   may_build_up = @head_start != :kept and not @is_throttled
-  if moved != 0.0 or may_build_up { @load = tick.average(@load, unexplained, load_memory) }
+  if moved != 0.0 or may_build_up { @model.learn_load(moved, tick) }
   if moved != 0.0 {
     @nudge.observe(moved)
-    @load += @hold.observe(moved, drive_per_unit: 1.0 / (@strength * tick.response))
+    @model.load += @hold.observe(moved, drive_per_unit: 1.0 / (@model.strength * tick.response))
   }
 
   if @kind == :job {
-    @throttle.observe(moved, @drive - max(@given_load, 0.0), @strength, tick)
-  } else if @swing.observe(moved, @drive - @usual_load(), @strength, tick) is some(shown)
-      and shown > @strength {
-    @fit.raise(swing_margin * shown)
+    @throttle.observe(moved, @drive - max(@given_load, 0.0), @model.strength, tick)
+  } else if @swing.observe(moved, @drive - @model.usual_load(), @model.strength, tick)
+      is some(shown) {
+    @model.learn_from_swing(shown)
   }
 
-  @fit.add(Sample { drive: @drive, moved, planned_speed: @planned_speed }, tick)
-
-  // The fit can vary widely while it has seen little, so the strength follows it gradually, unless
-  // the motor itself is swinging. The load takes up the difference, so that the drive doesn't jump.
-  wanted = @fit.strength().clamp(@strength / 2.0, @strength * 2.0)
-  followed = tick.average(@strength, wanted * tick.elapsed, strength_memory)
-  strength = max(followed, @fit.least_strength())
-  @load = (@load + @fit.recent_speed() * (1.0 / @strength - 1.0 / strength)).clamp(-1.0, 1.0)
-  @strength = strength
+  @model.learn_strength(@drive, moved, tick)
 }
 
 pub fn Servo.steer(edit self, aim: Aim, group_tick: Tick) {
   claim @kind == old @kind and identical(@hold, old @hold) and @may_have(@drive, aim)
 
-  tick = group_tick.for_mover(@strength)
+  tick = group_tick.for_mover(@model.strength)
   if aim.lag >= 0 { @head_start = :gone }
   if aim.is_led_home and @head_start == :kept { @head_start = :given_up }
 
   @is_by_target = -1 <= aim.lag <= 1
-  @planned_speed = aim.speed
+  @model.planned_speed = aim.speed
   speed = aim.speed + tick.correction(aim.error)
-  wanted = @load + speed / @strength
+  wanted = @model.drive_for(speed)
   ceiling = @ceiling(aim, tick)
   @is_throttled = wanted > ceiling
-  @plain_drive = @limit(min(wanted, ceiling), aim)
+  @model.plain_drive = @limit(min(wanted, ceiling), aim)
 
   // A mover whose drive is being limited isn't stuck, and a nudge would only build up unseen.
-  if aim.is_at_goal or @plain_drive != wanted or @head_start == :kept {
+  if aim.is_at_goal or @model.plain_drive != wanted or @head_start == :kept {
     @nudge.reset()
   } else if aim.is_led_home and aim.are_all_near and @kind == :motor {
     @nudge.wait(tick)
   } else {
-    @nudge.grow(speed, @strength, tick)
+    @nudge.grow(speed, @model.strength, tick)
   }
 
   @drive = @limit(min(wanted + @nudge.drive, ceiling), aim)
@@ -164,28 +126,30 @@ pub fn Servo.hold_still(edit self, aim: Aim, group_tick: Tick) {
   claim @kind == old @kind and @is_held_after(old self) and @may_have(@drive, aim)
 
   if @hold.drive is some(held) {
-    eased = if aim.lag == 0 { held } else { @hold.ease(held, @usual_load(), group_tick) }
+    eased = if aim.lag == 0 { held } else { @hold.ease(held, @model.usual_load(), group_tick) }
     @drive = @limit(eased, Aim { ..aim, lag: 0, allowance: 1.0 })
     if eased != held {
       @nudge.ease(@drive - held)
-      @load = @drive - @nudge.drive
+      @model.load = @drive - @nudge.drive
       @accepted_error = aim.error
     }
   } else {
-    speed = group_tick.for_mover(@strength).correction(aim.error - @accepted_error)
-    @drive = @limit(@load + speed / @strength + @nudge.drive, Aim { ..aim, lag: 0 })
+    speed = group_tick.for_mover(@model.strength).correction(aim.error - @accepted_error)
+    @drive = @limit(@model.drive_for(speed) + @nudge.drive, Aim { ..aim, lag: 0 })
   }
 
   @hold.keep(@drive)
 
   // If the correction were learned as load, a blocked motor's drive would rise whenever its reading
   // jittered.
-  @plain_drive = @load
+  @model.plain_drive = @model.load
 }
 
 // Replaces the drive from `steer` or `hold_still` with the one that the ramp allows.
 pub fn Servo.ramp_to(edit self, drive: Drive, ramp: Duration, group_tick: Tick) {
-  claim @kind == old @kind and identical(@hold, old @hold) and identical(@fit, old @fit)
+  claim @kind == old @kind
+    and identical(@hold, old @hold)
+    and identical(@model.usual_load(), (old self).model.usual_load())
   claim identical(@drive, drive)
 
   shortfall = @drive - drive
@@ -195,9 +159,14 @@ pub fn Servo.ramp_to(edit self, drive: Drive, ramp: Duration, group_tick: Tick) 
   // Drive that it didn't get mustn't be learned as load, or a long ramp would set it swinging. But
   // a motor that chatters on the edge of a coarse unit only settles by learning from each kick, so
   // by its target, what the ramp would soon make up counts as given.
-  delay = if @is_by_target { longest_delay * group_tick.for_mover(@strength).response } else { 0.0 }
+  delay = if @is_by_target {
+    longest_delay * group_tick.for_mover(@model.strength).response
+  } else {
+    0.0
+  }
+
   soon = delay / ramp.float_seconds()
-  @plain_drive -= shortfall - shortfall.clamp(-soon, soon)
+  @model.plain_drive -= shortfall - shortfall.clamp(-soon, soon)
 }
 
 // Call this when the group is no longer in place.
@@ -212,7 +181,7 @@ pub fn Servo.redirect(edit self) {
   @forget_hold()
   if @head_start == :given_up {
     @head_start = :kept
-    @load = @usual_load()
+    @model.load = @model.usual_load()
   }
 }
 
@@ -241,38 +210,26 @@ fn Servo.limit(self, wanted: F64, aim: Aim) -> Drive {
   Drive.of(drive) else panic("the ranges of the settings keep a drive from being NaN")
 }
 
-// A jam raises the load to full drive, and is likely to be cleared during the stop. So the mover
-// will start again from its usual load.
 pub fn Servo.halt(edit self) {
   @drive = 0.0
-  @plain_drive = 0.0
-  @load = @usual_load()
+  @model.halt()
   @swing.restart()
   @nudge.reset()
   @forget_hold()
 }
 
-// Makes the other way forward. A mover's strength may differ that way, and a jam may have spoiled
-// what was learned of it, so it's learned afresh. Only what a swing has shown is kept.
+// Makes the other way forward.
 pub fn Servo.turn(edit self) {
-  // With only its given load, a heavy column would drop. But its present load may be a jam, and its
-  // lasting one may have been lifted off, so it keeps only as much as both of them show.
-  kept_load = @fit.lasting_load.clamp(min(@given_load, @load), max(@given_load, @load))
-
+  @model.turn(@given_load)
   @drive = -@drive
-  @plain_drive = -@plain_drive
   @given_load = -@given_load
-  @fit.restart(-kept_load)
-  @strength = @fit.strength()
   @swing.turn()
-  @load = @usual_load()
-  @planned_speed = 0.0
   @nudge.reset()
   @head_start = :kept
 }
 
 pub spec fn Servo.is_at_rest(self) -> Bool {
-  @drive == 0.0 and @nudge.drive == 0.0 and identical(@load, @fit.load)
+  @drive == 0.0 and @nudge.drive == 0.0 and @model.is_at_rest()
 }
 
 // A ramp may keep its drive from the one that it's held with for a while.
@@ -284,7 +241,7 @@ pub spec fn Servo.is_held(self, is_ramped: Bool) -> Bool {
 pub spec fn Servo.is_held_after(self, before: Servo) -> Bool {
   -1.0 < @drive < 1.0
     and @is_held(is_ramped: false)
-    and if before.hold.drive is some(held) { rules.is_no_harder(@drive, held, @usual_load()) }
+    and if before.hold.drive is some(held) { rules.is_no_harder(@drive, held, @model.usual_load()) }
 }
 
 // The limits on a drive, which hold whatever has been learned.

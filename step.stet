@@ -78,8 +78,8 @@ fn Group.plan_pace(edit self, readings: [Reading], tick: Tick) -> Size? {
     // The first unit of lag doesn't count, since a mover is only ever led by being a unit behind.
     leash_used =
       F64(stretch.distance_to(@leader.progress()) - 1) / F64(leash(@settings.max_mismatch))
-    fastest = @servos[mover].top_speed() / track.share()
-    unloaded = @servos[mover].strength / track.share()
+    fastest = @servos[mover].model.top_speed() / track.share()
+    unloaded = @servos[mover].model.strength / track.share()
     bearable = pacing.bearable(top_pace, fastest, unloaded, leash_used)
     if bearable < wanted {
       wanted = bearable

@@ -76,7 +76,7 @@ pub spec fn Group.is_steady(self, before: Group, mover: Int, position: Int) -> B
   earlier = before.servos[mover]
   held = servo.hold.drive else return false
   was_held = earlier.hold.drive else return false
-  rules.is_no_harder(held, was_held, servo.usual_load())
+  rules.is_no_harder(held, was_held, servo.model.usual_load())
     and min(earlier.drive, held) <= servo.drive <= max(earlier.drive, held)
     and if @settings.ramp == 0s { servo.drive == held and earlier.drive == was_held }
 }
@@ -87,7 +87,7 @@ spec fn Group.is_ramped(self, other: Group, mover: Int, now: MonotonicTime) -> B
   servo = @servos[mover]
   wanted = other.servos[mover]
   identical(servo.hold, wanted.hold)
-    and identical(servo.usual_load(), wanted.usual_load())
+    and identical(servo.model.usual_load(), wanted.model.usual_load())
     and if servo.kind == :motor and @last_commands is some(last) {
       before = last.commands[mover].drive
       rules.is_ramped(

@@ -37,6 +37,9 @@ pub data Aim {
 
   // Whether every mover is within the tolerance of its target for the destination.
   are_all_near: Bool = false,
+
+  // Whether the slowest mover is a motor that's being held, and so will go no further.
+  is_rear_held: Bool = false,
 }
 
 // What all of the movers are aimed by in one step.
@@ -52,6 +55,7 @@ pub data Guide {
   may_front_overrun: Bool = false,
 
   are_all_near: Bool = false,
+  is_rear_held: Bool = false,
 }
 
 pub fn Guide.aim(self, track: Track, reading: Reading) -> Aim {
@@ -82,6 +86,7 @@ pub fn Guide.aim(self, track: Track, reading: Reading) -> Aim {
     allowance: 1.0,
     is_led_home: @leader.place == @destination,
     are_all_near: @are_all_near,
+    is_rear_held: @is_rear_held,
   }
 
   if @spread is some(widest) and track.stretch_along(reading.position, way) is some(stretch) {

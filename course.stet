@@ -27,7 +27,10 @@ fn Group.redirect(edit self, destination: Int) {
   if @leader.place == @destination and @last_step?.pace == 0.0 { @planned_pace = 0.0 }
   @is_paused = false
   if edit @last_step is some(last) { last.in_place_since = none }
-  for edit servo in @servos { servo.redirect() }
+  for edit servo in @servos {
+    if edit servo is :motor(motor) { motor.redirect() }
+  }
+
   if @leader.distance_to(destination) < 0 { @turn() }
   @destination = destination
 }
@@ -43,7 +46,7 @@ fn Group.turn(edit self) {
   @planned_pace = 0.0
   if edit @last_step is some(last) { last.has_turned = true }
   for mover, track in @tracks {
-    if track.travel != 0 { @servos[mover].turn() }
+    if track.travel != 0 and edit @servos[mover] is :motor(motor) { motor.turn() }
   }
 }
 

@@ -12,6 +12,7 @@ must only panic explicitly
 part course, step, terms, proofs/lockstep
 
 import ./aim { Guide }
+import ./drive
 import ./leader { Leader, leash }
 import ./pace as pacing
 import ./ramp
@@ -29,7 +30,7 @@ pub type SetupError = setup.SetupError
 pub type Reading = safety.Reading
 pub type Stop = safety.Stop
 pub type Pair = safety.Pair
-pub type Drive = servo.Drive
+pub type Drive = drive.Drive
 
 pub data Command {
   // How hard to drive it, from -1 to 1. A positive drive is toward higher positions.
@@ -112,7 +113,7 @@ pub type Group {
   claim @settings.max_mismatch >= 1 and @settings.tolerance >= 0
   claim @servos.size == @tracks.size and @leader.place <= @span and 0 <= @destination <= @span
   claim rules.leads(@leader.way, @leader.place, @destination)
-  claim @has_jobs == any servo in @servos { servo.kind == :job }
+  claim @has_jobs == any servo in @servos { servo.kind() == :job }
   claim if @has_jobs { @leader.way == :out }
   claim every track in @tracks { track.span == @span }
   claim if @last_step is some(last) { last.readings.size == @tracks.size }
@@ -124,7 +125,7 @@ pub type Group {
   }
   claim if @was_in_place() {
     @leader.place == @destination and every servo in @servos {
-      servo.kind == :job or servo.is_held(is_ramped: @last_commands is not none)
+      if servo is :motor(motor) { motor.is_held(is_ramped: @last_commands is not none) }
     }
   }
 
@@ -177,7 +178,7 @@ pub fn Group.new(movers: [Mover], settings: Settings) -> Group fails SetupError 
       and result.destination == result.span
       and not result.is_paused
       and rules.are_tracks_of(result.tracks, movers, result.span)
-      and every at, mover in movers { result.servos[at].kind == mover.kind }
+      and every at, mover in movers { result.servos[at].kind() == mover.kind }
   }
 
   settings.check()
@@ -193,7 +194,7 @@ pub fn Group.new(movers: [Mover], settings: Settings) -> Group fails SetupError 
   })
 
   needs_landing = movers.any(mover => mover.kind == :motor and mover.travel != 0)
-  has_jobs = servos.any(servo => servo.kind == :job)
+  has_jobs = servos.any(servo => servo.kind() == :job)
   leader = Leader.new(settings.beginning)
   Group { settings, tracks, servos, span, destination: span, needs_landing, has_jobs, leader }
 }
@@ -252,7 +253,7 @@ pub fn Group.step(edit self, readings: [Reading], now: MonotonicTime) -> Step {
 
   claim if result.status is not :stopped(_) and before.last_commands is some(last) {
     every mover, command in result.commands {
-      if @servos[mover].kind == :motor {
+      if @servos[mover].kind() == :motor {
         rules.is_gentle(command.drive, last.commands[mover].drive, now - last.time, @settings.ramp)
       }
     }
@@ -292,7 +293,7 @@ pub fn Group.step(edit self, readings: [Reading], now: MonotonicTime) -> Step {
   // longer than the ramp takes.
   claim if result.status is not :stopped(_) {
     every mover, command in result.commands {
-      if @servos[mover].kind == :job {
+      if @servos[mover].kind() == :job {
         rules.suits_job(@tracks[mover], readings[mover].position, command.drive, @destination)
       }
     }
@@ -350,13 +351,13 @@ pub fn Group.step(edit self, readings: [Reading], now: MonotonicTime) -> Step {
       and @last_step?.in_place_since is some(since)
       and now - since >= @settings.settle
       and every mover, command in result.commands {
-        @servos[mover].kind == :job or -1.0 < command.drive < 1.0
+        @servos[mover].kind() == :job or -1.0 < command.drive < 1.0
       })
 
   // A group that's in place only holds its motors. One that can't move isn't pushed ever harder.
   claim if @was_in_place() {
     every mover, command in result.commands {
-      if @servos[mover].kind == :motor {
+      if @servos[mover].kind() == :motor {
         -1.0 < command.drive < 1.0 or before.ramps_down(mover, command.drive, now)
       }
     }
@@ -371,7 +372,7 @@ pub fn Group.step(edit self, readings: [Reading], now: MonotonicTime) -> Step {
   // However arriving is defined, the user is never told of it while a motor has full drive.
   claim if result.status == :arrived {
     every mover, command in result.commands {
-      @servos[mover].kind == :job or command.drive.abs() < 1.0
+      @servos[mover].kind() == :job or command.drive.abs() < 1.0
     }
   }
 
@@ -413,7 +414,7 @@ pub fn Group.step(edit self, readings: [Reading], now: MonotonicTime) -> Step {
   if is_in_place {
     @hold_motors(readings, now, spread, tick)
   } else if was_in_place_since is not none {
-    for edit servo in @servos { servo.release() }
+    @release_motors()
   }
 
   prove every mover in 0..@tracks.size {
@@ -471,7 +472,7 @@ pub fn Group.send(edit self, destination: Int) fails SendError {
   spec before = old self
   spec is_outside = destination < 0 or destination > before.span
   spec undoes_job = destination < before.leader.place
-    and any servo in before.servos { servo.kind == :job }
+    and any servo in before.servos { servo.kind() == :job }
 
   claim if is_outside {
     fails :bad_destination
@@ -537,7 +538,7 @@ pub fn Group.resume(edit self) {
 // What's known so far of each mover, in order, for the way that's now forward.
 pub fn Group.learned(self) -> List<Learned> {
   List.filled_by(@tracks.size, mover => Learned {
-    strength: @servos[mover].model.strength,
-    load: @tracks[mover].orient(@servos[mover].model.usual_load(), @leader.way),
+    strength: @servos[mover].model().strength,
+    load: @tracks[mover].orient(@servos[mover].model().usual_load(), @leader.way),
   })
 }

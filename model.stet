@@ -28,7 +28,7 @@ pub type Model {
   // Its share of the leader's pace in the last step.
   pub planned_speed: F64 = 0.0,
 
-  fit: Fit,
+  pub readonly fit: Fit,
 }
 
 pub fn Model.new(strength: F64, load: F64) -> Model {

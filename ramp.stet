@@ -1,7 +1,7 @@
 // Limits how fast a motor's drive changes.
 
+import ./drive { Drive }
 import ./rules
-import ./servo { Drive }
 
 // Returns the drive that's as near to the wanted one as the ramp allows, so long after the last.
 pub fn toward(wanted: Drive, last: Drive, elapsed: Duration, ramp: Duration) -> Drive {

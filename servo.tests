@@ -13,7 +13,7 @@ test "a job that has long waited ahead of its target sets off gently" {
   var servo = Servo.new(1000.0, 0.0, :job, 50.0, 0.0)
   servo.stand(Aim { ..set_off, speed: 0.0, error: -5.0, lag: -5 })
   servo.steer(set_off, one_step)
-  expect servo.drive.is_near(0.1, 0.02)
+  expect servo.drive().is_near(0.1, 0.02)
 }
 
 test "a motor that has long been denied its drive sets off gently" {
@@ -22,7 +22,7 @@ test "a motor that has long been denied its drive sets off gently" {
   for moved in [0.0, 1.0] {
     servo.observe(moved, one_step)
     servo.steer(set_off, one_step)
-    expect servo.drive.is_near(0.1, 0.02)
+    expect servo.drive().is_near(0.1, 0.02)
   }
 }
 
@@ -33,8 +33,8 @@ test "a motor that was stuck before a stop sets off gently after it" {
     servo.steer(set_off, one_step)
   }
 
-  expect servo.drive > 0.2
+  expect servo.drive() > 0.2
   servo.halt()
   servo.steer(set_off, one_step)
-  expect servo.drive.is_near(0.001, 1e-9)
+  expect servo.drive().is_near(0.001, 1e-9)
 }

@@ -51,7 +51,7 @@ fn Group.observe(edit self, last_readings: [Reading], readings: [Reading], tick:
   claim identical(self, Group { ..old self, servos: @servos }) and @has_plan_of(old self)
   claim every mover, servo in @servos {
     readings[mover].position != last_readings[mover].position
-      or identical(servo.hold, (old self).servos[mover].hold)
+      or identical(servo.hold(), (old self).servos[mover].hold())
   }
 
   for mover, track in @tracks {
@@ -78,8 +78,8 @@ fn Group.plan_pace(edit self, readings: [Reading], tick: Tick) -> Size? {
     // The first unit of lag doesn't count, since a mover is only ever led by being a unit behind.
     leash_used =
       F64(stretch.distance_to(@leader.progress()) - 1) / F64(leash(@settings.max_mismatch))
-    fastest = @servos[mover].model.top_speed() / track.share()
-    unloaded = @servos[mover].model.strength / track.share()
+    fastest = @servos[mover].model().top_speed() / track.share()
+    unloaded = @servos[mover].model().strength / track.share()
     bearable = pacing.bearable(top_pace, fastest, unloaded, leash_used)
     if bearable < wanted {
       wanted = bearable
@@ -101,22 +101,14 @@ fn Group.steer(edit self, readings: [Reading], now: MonotonicTime, spread: Sprea
 
   claim identical(self, Group { ..old self, servos: @servos }) and @has_plan_of(old self)
   claim every mover in 0..@tracks.size { @is_steered(mover, readings[mover].position, spread) }
-  claim every mover, servo in @servos { identical(servo.hold, (old self).servos[mover].hold) }
+  claim every mover, servo in @servos { identical(servo.hold(), (old self).servos[mover].hold()) }
 
   are_all_near = @leader.place == @destination and @find_out_of_place(readings) is none
-  guide = Guide { ..@guide(now, spread, @planned_pace), are_all_near }
-
-  // The slowest mover may be a motor that will go no further, and then a job mustn't wait for it.
   is_rear_held =
-    are_all_near and spread is some(widest) and @servos[widest.pair.behind].kind == :motor
-
+    are_all_near and spread is some(widest) and @servos[widest.pair.behind].kind() == :motor
+  guide = Guide { ..@guide(now, spread, @planned_pace), are_all_near, is_rear_held }
   for mover, track in @tracks {
-    var aim = guide.aim(track, readings[mover])
-    if is_rear_held and @servos[mover].kind == :job and aim.error <= 0.0 {
-      aim.error = F64(aim.lag)
-    }
-
-    @servos[mover].steer(aim, tick)
+    @servos[mover].steer(guide.aim(track, readings[mover]), tick)
   }
 }
 
@@ -136,11 +128,9 @@ fn Group.hold_motors(
 
   claim identical(self, Group { ..old self, servos: @servos }) and @has_plan_of(old self)
   claim every mover, servo in @servos {
-    if servo.kind == :job {
-      servo.drive == (old self).servos[mover].drive
-    } else {
-      servo.is_held_after((old self).servos[mover])
-        and (servo.drive <= 0.0
+    if servo is :motor(motor) and (old self).servos[mover] is :motor(earlier) {
+      motor.is_held_after(earlier)
+        and (servo.drive() <= 0.0
           or safety.is_clear(
             @tracks[mover],
             readings[mover].position,
@@ -148,14 +138,24 @@ fn Group.hold_motors(
             @settings.max_mismatch,
             @leader.way,
           ))
+    } else {
+      servo.drive() == (old self).servos[mover].drive()
     }
   }
 
   guide = @guide(now, spread, pace: 0.0)
   for mover, track in @tracks {
-    if @servos[mover].kind == :motor {
-      @servos[mover].hold_still(guide.aim(track, readings[mover]), tick)
+    if edit @servos[mover] is :motor(motor) {
+      motor.hold_still(guide.aim(track, readings[mover]), tick)
     }
+  }
+}
+
+fn Group.release_motors(edit self) {
+  proved require @is_stepping()
+
+  for edit servo in @servos {
+    if edit servo is :motor(motor) { motor.release() }
   }
 }
 
@@ -172,10 +172,10 @@ fn Group.ramp_motors(edit self, now: MonotonicTime, tick: Tick) {
       identical(@servos[later], (old self).servos[later])
     }
 
-    if @servos[mover].kind == :motor {
-      wanted = track.orient(@servos[mover].drive, @leader.way)
+    if edit @servos[mover] is :motor(motor) {
+      wanted = track.orient(motor.drive, @leader.way)
       drive = ramp.toward(wanted, last.commands[mover].drive, now - last.time, @settings.ramp)
-      @servos[mover].ramp_to(track.orient(drive, @leader.way), @settings.ramp, tick)
+      motor.ramp_to(track.orient(drive, @leader.way), @settings.ramp, tick)
     }
   }
 }
@@ -197,10 +197,10 @@ fn Group.remember(edit self, commands: [Command], now: MonotonicTime) {
 // Whether a motor has full drive either way. One that's held only can if the ramp keeps it there.
 fn Group.has_saturated_motor(self) -> Bool {
   claim result == any mover in 0..@tracks.size {
-    @servos[mover].kind == :motor and not (-1.0 < @last_drive(mover) < 1.0)
+    @servos[mover].kind() == :motor and not (-1.0 < @last_drive(mover) < 1.0)
   }
 
-  @servos.any(servo => servo.kind == :motor and servo.drive.abs() >= 1.0)
+  @servos.any(servo => servo is :motor(motor) and motor.drive.abs() >= 1.0)
 }
 
 // What the movers are aimed by, if the leader is going at this pace.
@@ -221,7 +221,7 @@ fn Group.guide(self, now: MonotonicTime, spread: Spread?, pace: F64) -> Guide {
 fn Group.may_overrun(self, mover: Size) -> Bool {
   proved require mover < @servos.size
 
-  @destination < @span and @servos[mover].kind == :job
+  @destination < @span and @servos[mover].kind() == :job
 }
 
 fn Group.command(self, mover: Size) -> Command {
@@ -231,7 +231,7 @@ fn Group.command(self, mover: Size) -> Command {
 
   track = @tracks[mover]
   Command {
-    drive: track.orient(@servos[mover].drive, @leader.way),
+    drive: track.orient(@servos[mover].drive(), @leader.way),
     target: track.target(@leader.place),
   }
 }
@@ -259,7 +259,7 @@ fn Group.find_straining(self) -> Size? {
   }
 
   for mover, track in @tracks {
-    drive = @servos[mover].drive
+    drive = @servos[mover].drive()
     if drive >= 1.0 or (track.travel == 0 and drive <= -1.0) { return mover }
   }
 

@@ -8,7 +8,7 @@ pub spec fn Group.has_plan_of(self, other: Group) -> Bool {
     and identical(@settings, other.settings)
     and @span == other.span
     and @servos.size == other.servos.size
-    and every mover, servo in @servos { servo.kind == other.servos[mover].kind }
+    and every mover, servo in @servos { servo.kind() == other.servos[mover].kind() }
 }
 
 // Whether it's partway through a step that isn't a stop.
@@ -49,7 +49,7 @@ pub spec fn Group.is_there(self, mover: Int, position: Int) -> Bool {
   if not (0 <= mover < @tracks.size) { return false }
   track = @tracks[mover]
   rules.is_near(track, position, @destination, @settings.tolerance)
-    or (@servos[mover].kind == :job
+    or (@servos[mover].kind() == :job
       and @destination < @span
       and rules.has_reached(track, position, @destination))
 }
@@ -70,15 +70,15 @@ pub spec fn Group.is_furthest_out(self, mover: Int, readings: [Reading], count: 
 pub spec fn Group.is_steady(self, before: Group, mover: Int, position: Int) -> Bool {
   last = before.last_step else return false
   if not (0 <= mover < min(@servos.size, before.servos.size)) { return false }
-  servo = @servos[mover]
-  if servo.kind == :job or position != last.readings[mover].position { return true }
+  :motor(motor) = @servos[mover] else return true
+  if position != last.readings[mover].position { return true }
 
-  earlier = before.servos[mover]
-  held = servo.hold.drive else return false
+  :motor(earlier) = before.servos[mover] else return false
+  held = motor.hold.drive else return false
   was_held = earlier.hold.drive else return false
-  rules.is_no_harder(held, was_held, servo.model.usual_load())
-    and min(earlier.drive, held) <= servo.drive <= max(earlier.drive, held)
-    and if @settings.ramp == 0s { servo.drive == held and earlier.drive == was_held }
+  rules.is_no_harder(held, was_held, motor.model.usual_load())
+    and min(earlier.drive, held) <= motor.drive <= max(earlier.drive, held)
+    and if @settings.ramp == 0s { motor.drive == held and earlier.drive == was_held }
 }
 
 // Whether a mover is as it was in the other, but for what the ramp does to a motor's drive.
@@ -86,9 +86,9 @@ spec fn Group.is_ramped(self, other: Group, mover: Int, now: MonotonicTime) -> B
   if not (0 <= mover < min(@servos.size, other.servos.size)) { return false }
   servo = @servos[mover]
   wanted = other.servos[mover]
-  identical(servo.hold, wanted.hold)
-    and identical(servo.model.usual_load(), wanted.model.usual_load())
-    and if servo.kind == :motor and @last_commands is some(last) {
+  identical(servo.hold(), wanted.hold())
+    and identical(servo.model().usual_load(), wanted.model().usual_load())
+    and if servo.kind() == :motor and @last_commands is some(last) {
       before = last.commands[mover].drive
       rules.is_ramped(
         @last_drive(mover),
@@ -98,7 +98,7 @@ spec fn Group.is_ramped(self, other: Group, mover: Int, now: MonotonicTime) -> B
         @settings.ramp,
       )
     } else {
-      identical(servo.drive, wanted.drive)
+      identical(servo.drive(), wanted.drive())
     }
 }
 
@@ -107,14 +107,14 @@ spec fn Group.is_ramped(self, other: Group, mover: Int, now: MonotonicTime) -> B
 pub spec fn Group.ramps_down(self, mover: Int, drive: F64, now: MonotonicTime) -> Bool {
   last = @last_commands else return false
   0 <= mover < min(@servos.size, last.commands.size)
-    and @servos[mover].kind == :motor
+    and @servos[mover].kind() == :motor
     and rules.is_falling(drive, last.commands[mover].drive, now - last.time, @settings.ramp)
 }
 
 // The drive that a mover got in the last step, toward higher positions, or 0 after a stop.
 pub spec fn Group.last_drive(self, mover: Int) -> F64 {
   if not (0 <= mover < min(@servos.size, @tracks.size)) { return 0.0 }
-  @tracks[mover].orient(@servos[mover].drive, @leader.way)
+  @tracks[mover].orient(@servos[mover].drive(), @leader.way)
 }
 
 // Whether a mover is straining. Full drive backward doesn't count, unless it has no travel.
@@ -126,13 +126,13 @@ pub spec fn Group.has_full_drive(self, mover: Int) -> Bool {
 spec fn Group.is_steered(self, mover: Int, position: Int, spread: Spread?) -> Bool {
   if not (0 <= mover < @tracks.size) { return false }
   track = @tracks[mover]
-  drive = @servos[mover].drive
+  drive = @servos[mover].drive()
   lag = rules.lag(track, position, track.target(@leader.place), @leader.way)
   (drive < 1.0 or lag > 0)
     and (drive > -1.0 or lag < 0)
     and (drive <= 0.0
       or safety.is_clear(track, position, spread, @settings.max_mismatch, @leader.way))
-    and if @servos[mover].kind == :job {
+    and if @servos[mover].kind() == :job {
       drive == 0.0 or (drive > 0.0 and not rules.has_reached(track, position, @destination))
     }
 }
@@ -150,7 +150,7 @@ spec fn Group.is_driven_rightly(self, mover: Int, position: Int, spread: Spread?
     and (if rules.is_forward(track, drive, @leader.way) {
       safety.is_clear(track, position, spread, @settings.max_mismatch, @leader.way)
     })
-    and if @servos[mover].kind == :job { rules.suits_job(track, position, drive, @destination) }
+    and if @servos[mover].kind() == :job { rules.suits_job(track, position, drive, @destination) }
 }
 
 pub spec fn Group.has_cause(self, reason: Stop, readings: [Reading], now: MonotonicTime) -> Bool {

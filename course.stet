@@ -8,10 +8,10 @@ fn Group.easing_distance(self) -> Int {
   claim if @is_standing() { result == 0 }
 
   last = @last_step else return 0
-  is_moving = @stop_reason is none and not last.has_turned and last.pace > 0.0
+  is_moving = not last.has_turned and last.pace > 0.0
   if not (is_moving and @needs_landing) { return 0 }
 
-  tick = Tick.new(@usual_interval, @settings.response)
+  tick = Tick.new(@cadence.usual_interval, @settings.response)
   distance = pacing.easing_distance(last.pace, @settings.top_pace, tick)
   distance.to_int_clamped(0, @leader.distance_to(@destination))
 }
@@ -56,13 +56,15 @@ fn Group.come_to_rest(edit self, reason: Stop) {
     servos: @servos,
     planned_pace: 0.0,
     stop_reason: reason,
+    last_step: none,
     is_paused: false,
   })
 
   claim @has_plan_of(old self) and @is_at_rest()
 
   for edit servo in @servos { servo.halt() }
-  @planned_pace = 0.0
   @stop_reason = reason
+  @planned_pace = 0.0
+  @last_step = none
   @is_paused = false
 }

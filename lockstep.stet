@@ -20,7 +20,7 @@ import ./rules
 import ./safety { Spread }
 import ./servo { Servo }
 import ./setup
-import ./tick { Tick }
+import ./tick { Cadence, Tick }
 import ./track { Gap, Track, further_still, gaps_are_in_order }
 
 pub type Mover = setup.Mover
@@ -93,22 +93,16 @@ pub type Group {
   has_jobs: Bool,
 
   leader: Leader,
-  planned_pace: F64 = 0.0,
-  last_step: LastStep? = none,
   stop_reason: Stop? = none,
 
-  // This is only kept if there's a ramp. Unlike `last_step`, it covers stops and outlasts them.
+  // A stop forgets these three.
+  planned_pace: F64 = 0.0,
+  last_step: LastStep? = none,
+  is_paused: Bool = false,  // A change of destination clears this too.
+
+  // These two outlast a stop.
+  cadence: Cadence = Cadence.new(),
   last_commands: LastCommands? = none,
-
-  // Whether it has been paused since it was last stopped or sent elsewhere.
-  is_paused: Bool = false,
-
-  // The latest time between two steps that wasn't 0. It's kept through a stop.
-  last_interval: Duration = 0s,
-
-  // The shorter of the last two of those. A pause goes by this, or after one late step it could let
-  // the leader go all the way to its old destination.
-  usual_interval: Duration = 0s,
 }
   claim @settings.max_mismatch >= 1 and @settings.tolerance >= 0
   claim @servos.size == @tracks.size and @leader.place <= @span and 0 <= @destination <= @span
@@ -120,12 +114,12 @@ pub type Group {
   claim if @last_commands is some(last) {
     @settings.ramp > 0s and last.commands.size == @tracks.size
   }
-  claim if @last_commands is some(last) and @stop_reason is none and @last_step is not none {
+  claim if @last_commands is some(last) and @last_step is not none {
     every mover, command in last.commands { command.drive == @last_drive(mover) }
   }
   claim if @was_in_place() {
     @leader.place == @destination and every servo in @servos {
-      if servo is :motor(motor) { motor.is_held(is_ramped: @last_commands is not none) }
+      if servo is :motor(motor) { motor.is_held(is_ramped: @settings.ramp > 0s) }
     }
   }
 
@@ -145,13 +139,13 @@ pub type Group {
 
   claim every pub method except [step] { identical(@last_commands, old @last_commands) }
 
-  // However it was stopped, it has nothing left of its pace or of the drives that it wanted to
-  // lurch off with, and no pause from before the stop keeps another from working.
+  // However it was stopped, it has nothing left of its last step, its pace or the drives that it
+  // wanted to lurch off with, and no pause from before the stop keeps another from working.
   claim if @stop_reason is not none {
-    @is_at_rest() and if @is_paused { @destination == @leader.place }
+    @last_step is none and @is_at_rest() and if @is_paused { @destination == @leader.place }
   }
 
-// Resuming forgets all of this, so any stop starts the wait to settle again.
+// What the next step needs of this one. A stop forgets it, so that starts the wait to settle again.
 data LastStep {
   time: MonotonicTime,
   readings: List<Reading>,
@@ -164,6 +158,7 @@ data LastStep {
   in_place_since: MonotonicTime?,
 }
 
+// What the ramp goes by, even if the step was a stop. It's only kept if there is a ramp.
 data LastCommands { time: MonotonicTime, commands: List<Command> }
 
 pub fn Group.new(movers: [Mover], settings: Settings) -> Group fails SetupError {
@@ -376,21 +371,12 @@ pub fn Group.step(edit self, readings: [Reading], now: MonotonicTime) -> Step {
     }
   }
 
-  if (@stop_reason else @find_stop(readings, now)) is some(reason) {
-    halted = @halt(reason)
-    @remember(halted.commands, now)
-    return halted
-  }
+  if @stop_reason is none and @find_stop(readings, now) is some(reason) { @come_to_rest(reason) }
+  if @stop_reason is some(reason) { return @report_stop(reason, now) }
 
   last_step = @last_step.take()
   is_under_way = last_step is some(last) and not last.has_turned
-  elapsed = now - (last_step?.time else now)
-  tick = Tick.new(elapsed, @settings.response, @last_interval)
-  if elapsed > 0s {
-    @usual_interval = min(elapsed, @last_interval)
-    @last_interval = elapsed
-  }
-
+  tick = @cadence.next_tick(now - (last_step?.time else now), @settings.response)
   spread = safety.measure_along(@tracks, readings, @leader.way)
   was_straining = @find_straining()
   if last_step is some(last) { @observe(last.readings, readings, tick) }
@@ -422,11 +408,11 @@ pub fn Group.step(edit self, readings: [Reading], now: MonotonicTime) -> Step {
   }
 
   // This comes last, so that a step in which it changes no drive is the same as with no ramp.
-  if @last_commands is not none { @ramp_motors(now, tick) }
+  if @settings.has_ramp() { @ramp_motors(now, tick) }
 
   // A jam draws the others off their targets too, so it's the drive that tells which is at fault.
   // On the way, `held_by` has gone by that already, unless the ramp has changed it.
-  if not is_in_place and (is_led_home or @last_commands is not none) {
+  if not is_in_place and (is_led_home or @settings.has_ramp()) {
     holding_back = @find_straining() else holding_back
   }
 
@@ -520,19 +506,17 @@ pub fn Group.pause(edit self) {
 // Makes the steps from now on stop every mover. An earlier reason for stopping is kept.
 pub fn Group.stop(edit self) {
   claim @stop_reason == ((old @stop_reason) else :requested)
-  claim identical(@leader, old @leader) and identical(@last_step, old @last_step)
+  claim identical(@leader, old @leader) and @last_step is none
 
   @come_to_rest(@stop_reason else :requested)
 }
 
 // Carries on after a stop. If the cause is still there, the next step stops again.
 pub fn Group.resume(edit self) {
-  claim identical(self, Group { ..old self, stop_reason: none, last_step: @last_step })
+  claim identical(self, Group { ..old self, stop_reason: none })
   claim if (old @stop_reason) is none { identical(self, old self) } else { @last_step is none }
 
-  if @stop_reason is none { return }
   @stop_reason = none
-  @last_step = none
 }
 
 // What's known so far of each mover, in order, for the way that's now forward.

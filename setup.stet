@@ -96,6 +96,8 @@ pub fn Settings.check(self) fails SetupError {
   if @ramp < 0s { fail :bad_ramp }
 }
 
+pub fn Settings.has_ramp(self) -> Bool { @ramp > 0s }
+
 pub fn Mover.guessed_strength(self, settings: Settings) -> F64 {
   @strength else (4.0 * settings.top_pace)
 }

@@ -19,25 +19,21 @@ fn Group.find_stop(self, readings: [Reading], now: MonotonicTime) -> Stop? {
   )
 }
 
-fn Group.halt(edit self, reason: Stop) -> Step {
-  claim identical(self, Group {
-    ..old self,
-    servos: @servos,
-    planned_pace: 0.0,
-    stop_reason: reason,
-    is_paused: false,
-  })
+fn Group.report_stop(edit self, reason: Stop, now: MonotonicTime) -> Step {
+  proved require @stop_reason == reason
 
-  claim @has_plan_of(old self) and @is_at_rest()
+  claim identical(self, Group { ..old self, last_commands: @last_commands })
+  claim @remembers_commands(result.commands, now)
   claim result.status == :stopped(reason) and result.pace == 0.0 and result.leader == @leader.place
   claim result.commands.size == @tracks.size and result.mismatch is none
   claim rules.blames(reason, result.holding_back)
   claim every command in result.commands { command.drive == 0.0 and command.target is none }
 
-  @come_to_rest(reason)
+  commands = List.filled(@tracks.size, Command { drive: 0.0, target: none })
+  @remember(commands, now)
   Step {
     status: :stopped(reason),
-    commands: List.filled(@tracks.size, Command { drive: 0.0, target: none }),
+    commands,
     pace: 0.0,
     holding_back: reason.culprit(),
     leader: @leader.place,
@@ -182,16 +178,12 @@ fn Group.ramp_motors(edit self, now: MonotonicTime, tick: Tick) {
 
 fn Group.remember(edit self, commands: [Command], now: MonotonicTime) {
   proved require commands.size == @tracks.size
-  proved require @stop_reason is not none or @last_step is none
+  proved require @last_step is none
 
   claim identical(self, Group { ..old self, last_commands: @last_commands })
-  claim if @settings.ramp > 0s {
-    @last_commands is some(kept) and kept.time == now and identical(kept.commands, commands)
-  } else {
-    @last_commands is none
-  }
+  claim @remembers_commands(commands, now)
 
-  if @settings.ramp > 0s { @last_commands = LastCommands { time: now, commands } }
+  if @settings.has_ramp() { @last_commands = LastCommands { time: now, commands } }
 }
 
 // Whether a motor has full drive either way. One that's held only can if the ramp keeps it there.

@@ -19,15 +19,13 @@ pub spec fn Group.is_at_rest(self) -> Bool {
 }
 
 // Whether it was in place in its last step, and hasn't been stopped or sent elsewhere since.
-pub spec fn Group.was_in_place(self) -> Bool {
-  @stop_reason is none and @last_step?.in_place_since is not none
-}
+pub spec fn Group.was_in_place(self) -> Bool { @last_step?.in_place_since is not none }
 
 // Whether the leader waited in the last step, or has been stopped or turned since, or has yet to
 // go.
 pub spec fn Group.is_standing(self) -> Bool {
   last = @last_step else return true
-  @stop_reason is not none or last.has_turned or last.pace == 0.0
+  last.has_turned or last.pace == 0.0
 }
 
 // Whether the next step will know as much of the last one, and of any turn since, as the other's
@@ -41,6 +39,12 @@ pub spec fn Group.remembers_step_of(self, other: Group) -> Bool {
     and last.readings == theirs.readings
     and identical(last.pace, theirs.pace)
     and if theirs.has_turned { last.has_turned }
+}
+
+// Whether it has kept these commands for the ramp, just if there is one.
+spec fn Group.remembers_commands(self, commands: [Command], now: MonotonicTime) -> Bool {
+  kept = @last_commands else return @settings.ramp <= 0s
+  @settings.ramp > 0s and kept.time == now and identical(kept.commands, commands)
 }
 
 // Whether a mover at this position is near enough to its target for the destination. Short of the

@@ -43,3 +43,25 @@ pub fn Tick.for_mover(self, strength: F64) -> Tick {
 pub fn Tick.average(self, average: F64, total: F64, responses: F64) -> F64 {
   average + (total - average * @elapsed) / (@elapsed + responses * @response)
 }
+
+// How far apart the steps have been. Steps that are at the same time don't count.
+pub type Cadence {
+  pub readonly last_interval: Duration = 0s,
+
+  // The shorter of the last two. A pause goes by this, or after one late step it could let the
+  // leader go all the way to its old destination.
+  pub readonly usual_interval: Duration = 0s,
+}
+
+pub fn Cadence.new() -> Cadence { Cadence {} }
+
+// Times a step that comes so long after the last.
+pub fn Cadence.next_tick(edit self, elapsed: Duration, response: Duration) -> Tick {
+  tick = Tick.new(elapsed, response, @last_interval)
+  if elapsed > 0s {
+    @usual_interval = min(elapsed, @last_interval)
+    @last_interval = elapsed
+  }
+
+  tick
+}

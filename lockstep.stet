@@ -9,7 +9,7 @@ pub module
 // A panic in a step would leave the movers running, so no reading may overflow anything.
 must only panic explicitly
 
-part course, step, terms, proofs/lockstep
+part course, laggards, step, terms, proofs/lockstep
 
 import ./aim { Guide }
 import ./drive
@@ -375,82 +375,16 @@ pub fn Group.step(edit self, readings: [Reading], now: MonotonicTime) -> Step {
   if @stop_reason is some(reason) { return @report_stop(reason, now) }
 
   last_step = @last_step.take()
-  is_under_way = last_step is some(last) and not last.has_turned
-  tick = @cadence.next_tick(now - (last_step?.time else now), @settings.response)
-  spread = safety.measure_along(@tracks, readings, @leader.way)
-  was_straining = @find_straining()
-  if last_step is some(last) { @observe(last.readings, readings, tick) }
-  slowed_by = @plan_pace(readings, tick)
-  if not is_under_way { @planned_pace = 0.0 }
-  @steer(readings, now, spread, tick)
-
-  bound = @leader_bound(spread)
-  on_leash = if @leader.place == bound { spread?.pair.behind } else { none }
-  held_by = @find_straining() else was_straining else on_leash
-  can_advance = is_under_way and held_by is none and @leader.place != @destination
-  if can_advance { @leader.advance(@planned_pace * tick.elapsed, bound) }
-  pace = if can_advance { @planned_pace } else { 0.0 }
-
-  is_led_home = @leader.place == @destination
-  var holding_back = if is_led_home { @find_out_of_place(readings) } else { held_by else slowed_by }
-  is_in_place = is_led_home and holding_back is none
-  was_in_place_since = last_step?.in_place_since
+  survey = @survey(readings, now, last_step)
+  if last_step is some(last) { @observe(last.readings, survey) }
+  headway = @lead(survey)
 
   // This has to follow the leader's advance, which may be what has brought the group into place.
-  if is_in_place {
-    @hold_motors(readings, now, spread, tick)
-  } else if was_in_place_since is not none {
-    @release_motors()
-  }
-
-  prove every mover in 0..@tracks.size {
-    @is_driven_rightly(mover, readings[mover].position, spread)
-  }
+  in_place_since = @hold_or_release(survey, last_step?.in_place_since)
 
   // This comes last, so that a step in which it changes no drive is the same as with no ramp.
-  if @settings.has_ramp() { @ramp_motors(now, tick) }
-
-  // A jam draws the others off their targets too, so it's the drive that tells which is at fault.
-  // On the way, `held_by` has gone by that already, unless the ramp has changed it.
-  if not is_in_place and (is_led_home or @settings.has_ramp()) {
-    holding_back = @find_straining() else holding_back
-  }
-
-  prove every mover in 0..@tracks.size {
-    @is_driven_rightly(mover, readings[mover].position, spread)
-      or before.ramps_down(mover, @last_drive(mover), now)
-  }
-
-  prove if not is_in_place and any mover in 0..@tracks.size { @has_full_drive(mover) } {
-    holding_back is some(named) and @has_full_drive(named)
-  }
-
-  prove if before.was_in_place() and is_in_place {
-    every mover in 0..@tracks.size { @is_steady(before, mover, readings[mover].position) }
-  }
-
-  // Neither holding nor the ramp gives a mover full drive that it didn't have or wasn't to get, so
-  // a leader that has advanced was right to.
-  prove if can_advance {
-    every mover in 0..@tracks.size {
-      not before.has_full_drive(mover) and not @has_full_drive(mover)
-    }
-  }
-
-  commands = List.filled_by(@tracks.size, mover => @command(mover))
-  prove every mover, command in commands { identical(F64(command.drive), @last_drive(mover)) }
-  @remember(commands, now)
-  in_place_since = if is_in_place { some(was_in_place_since else now) } else { none }
-  @last_step = LastStep { time: now, readings, pace, in_place_since }
-  has_settled = in_place_since is some(since) and now - since >= @settings.settle
-  Step {
-    status: if has_settled and not @has_saturated_motor() { :arrived } else { :moving },
-    commands,
-    pace,
-    holding_back,
-    leader: @leader.place,
-    mismatch: spread?.mismatch() else 0,
-  }
+  if @settings.has_ramp() { @ramp_motors(survey) }
+  @report(survey, headway, in_place_since)
 }
 
 // Gives the leader another destination, from 0 to the span. It doesn't end a stop.

@@ -5,8 +5,8 @@ import ./tests/support/steps { clock_at, tight }
 fn drive_at_lead(mover: Mover, lead: Int) -> F64 {
   var group = Group { ..Group.new([mover, mover], tight), planned_pace: 1e9 }
   readings = [lead - 50, -50].map(position => Reading { position, taken: clock_at(0s) })
-  spread = safety.measure_spread(group.tracks, readings)
-  group.steer(readings, clock_at(0s), spread, Tick.new(10ms, tight.response))
+  survey = group.survey(readings, clock_at(0s), none)
+  group.steer(Survey { ..survey, tick: Tick.new(10ms, tight.response) })
   group.command(0).drive
 }
 

@@ -57,7 +57,7 @@ pub fn Model.learn_from_swing(edit self, shown: F64) {
 }
 
 // Learns from how far the mover went under this drive, which includes any nudge.
-pub fn Model.learn_strength(edit self, drive: F64, moved: F64, tick: Tick) {
+pub inline fn Model.learn_strength(edit self, drive: F64, moved: F64, tick: Tick) {
   @fit.add(Sample { drive, moved, planned_speed: @planned_speed }, tick)
 
   // The fit can vary widely while it has seen little, so the strength follows it gradually, unless

@@ -1,6 +1,23 @@
-// The stages of a step.
+// The stages of a step, in the order that `Group.step` takes them.
 
 part of lockstep
+
+// What a step that isn't a stop knows before it changes any drive.
+data Survey {
+  readings: [Reading],
+  now: MonotonicTime,
+  tick: Tick,
+  spread: Spread?,
+
+  // Whether every mover is within the tolerance of its target for the destination.
+  are_all_near: Bool,
+
+  // It isn't in the first step, or in the first after a stop or a turn.
+  is_under_way: Bool,
+}
+
+// How fast the leader went in a step, and the mover that it waited for or was slowed for.
+data Headway { pace: F64, held_back_by: Size? }
 
 fn Group.find_stop(self, readings: [Reading], now: MonotonicTime) -> Stop? {
   proved require @stop_reason is none
@@ -41,35 +58,79 @@ fn Group.report_stop(edit self, reason: Stop, now: MonotonicTime) -> Step {
   }
 }
 
-fn Group.observe(edit self, last_readings: [Reading], readings: [Reading], tick: Tick) {
-  proved require last_readings.size == readings.size == @tracks.size and @is_stepping()
+fn Group.survey(
+  edit self,
+  readings: [Reading],
+  now: MonotonicTime,
+  last_step: LastStep?,
+) -> Survey {
+  proved require @is_stepping() and safety.is_narrow(@tracks, readings, @settings.max_mismatch)
+
+  claim identical(self, Group { ..old self, cadence: @cadence }) and @is_surveyed(result)
+  claim result.readings == readings and result.now == now
+  claim result.is_under_way == (last_step?.has_turned == false)
+
+  Survey {
+    readings,
+    now,
+    tick: @cadence.next_tick(now - (last_step?.time else now), @settings.response),
+    spread: safety.measure_along(@tracks, readings, @leader.way),
+    are_all_near: @are_all_near(readings),
+    is_under_way: last_step is some(last) and not last.has_turned,
+  }
+}
+
+// Has each servo learn from how far its mover has gone since the last step.
+fn Group.observe(edit self, last_readings: [Reading], survey: Survey) {
+  proved require last_readings.size == survey.readings.size == @tracks.size and @is_stepping()
 
   claim identical(self, Group { ..old self, servos: @servos }) and @has_plan_of(old self)
   claim every mover, servo in @servos {
-    readings[mover].position != last_readings[mover].position
+    survey.readings[mover].position != last_readings[mover].position
       or identical(servo.hold(), (old self).servos[mover].hold())
   }
 
   for mover, track in @tracks {
-    moved = track.distance(last_readings[mover].position, readings[mover].position, @leader.way)
-    @servos[mover].observe(F64(moved), tick)
+    moved =
+      track.distance(last_readings[mover].position, survey.readings[mover].position, @leader.way)
+    @servos[mover].observe(F64(moved), survey.tick)
+  }
+}
+
+// Sets the pace and the drives, and then advances the leader unless it has to wait. The drives come
+// first, since it waits for a mover that gets full drive in this step.
+fn Group.lead(edit self, survey: Survey) -> Headway {
+  proved require @is_surveyed(survey)
+
+  was_straining = @find_straining()
+  slowed_by = @plan_pace(survey)
+  @steer(survey)
+
+  bound = @leader_bound(survey.spread)
+  on_leash = if @leader.place == bound { survey.spread?.pair.behind } else { none }
+  waits_for = @find_straining() else was_straining else on_leash
+  can_advance = survey.is_under_way and waits_for is none and not @is_led_home()
+  if can_advance { @leader.advance(@planned_pace * survey.tick.elapsed, bound) }
+  Headway {
+    pace: if can_advance { @planned_pace } else { 0.0 },
+    held_back_by: waits_for else slowed_by,
   }
 }
 
 // Returns the mover that the pace has been lowered for, if there is one.
-fn Group.plan_pace(edit self, readings: [Reading], tick: Tick) -> Size? {
-  proved require readings.size == @tracks.size and @is_stepping()
+fn Group.plan_pace(edit self, survey: Survey) -> Size? {
+  proved require survey.readings.size == @tracks.size and @is_stepping()
 
   claim identical(self, Group { ..old self, planned_pace: @planned_pace })
 
   top_pace = @settings.top_pace
   var wanted = top_pace, slowed_by: Size? = none
   if @needs_landing {
-    wanted = pacing.cruise(top_pace, @leader.distance_to(@destination), tick)
+    wanted = pacing.cruise(top_pace, @leader.distance_to(@destination), survey.tick)
   }
 
   for mover, track in @tracks {
-    stretch = track.stretch_along(readings[mover].position, @leader.way) else continue
+    stretch = track.stretch_along(survey.readings[mover].position, @leader.way) else continue
 
     // The first unit of lag doesn't count, since a mover is only ever led by being a unit behind.
     leash_used =
@@ -83,149 +144,52 @@ fn Group.plan_pace(edit self, readings: [Reading], tick: Tick) -> Size? {
     }
   }
 
-  @planned_pace = pacing.next(@planned_pace, wanted, top_pace, tick)
+  next_pace = pacing.next(@planned_pace, wanted, top_pace, survey.tick)
+  @planned_pace = if survey.is_under_way { next_pace } else { 0.0 }
   slowed_by
 }
 
-fn Group.steer(edit self, readings: [Reading], now: MonotonicTime, spread: Spread?, tick: Tick) {
-  proved require readings.size == @tracks.size and @is_stepping()
-  proved require if spread is some(widest) {
-    max(widest.pair.ahead, widest.pair.behind) < @tracks.size and every mover, track in @tracks {
-      widest.holds(track, readings[mover].position, @leader.way)
-    }
-  }
+fn Group.steer(edit self, survey: Survey) {
+  proved require @is_surveyed(survey)
 
   claim identical(self, Group { ..old self, servos: @servos }) and @has_plan_of(old self)
-  claim every mover in 0..@tracks.size { @is_steered(mover, readings[mover].position, spread) }
+  claim every mover in 0..@tracks.size { @is_driven_rightly(mover, survey) }
   claim every mover, servo in @servos { identical(servo.hold(), (old self).servos[mover].hold()) }
 
-  are_all_near = @leader.place == @destination and @find_out_of_place(readings) is none
-  is_rear_held =
-    are_all_near and spread is some(widest) and @servos[widest.pair.behind].kind() == :motor
-  guide = Guide { ..@guide(now, spread, @planned_pace), are_all_near, is_rear_held }
+  // Only a mover that's beyond its target gets full drive backward.
+  claim every mover, track in @tracks {
+    @servos[mover].drive() > -1.0
+      or rules.lag(track, survey.readings[mover].position, track.target(@leader.place), @leader.way)
+        < 0
+  }
+
+  guide = @guide(survey, @planned_pace)
   for mover, track in @tracks {
-    @servos[mover].steer(guide.aim(track, readings[mover]), tick)
+    @servos[mover].steer(guide.aim(track, survey.readings[mover]), survey.tick)
   }
-}
-
-fn Group.hold_motors(
-  edit self,
-  readings: [Reading],
-  now: MonotonicTime,
-  spread: Spread?,
-  tick: Tick,
-) {
-  proved require readings.size == @tracks.size and @is_stepping()
-  proved require if spread is some(widest) {
-    widest.pair.ahead < @tracks.size and every mover, track in @tracks {
-      widest.holds(track, readings[mover].position, @leader.way)
-    }
-  }
-
-  claim identical(self, Group { ..old self, servos: @servos }) and @has_plan_of(old self)
-  claim every mover, servo in @servos {
-    if servo is :motor(motor) and (old self).servos[mover] is :motor(earlier) {
-      motor.is_held_after(earlier)
-        and (servo.drive() <= 0.0
-          or safety.is_clear(
-            @tracks[mover],
-            readings[mover].position,
-            spread,
-            @settings.max_mismatch,
-            @leader.way,
-          ))
-    } else {
-      servo.drive() == (old self).servos[mover].drive()
-    }
-  }
-
-  guide = @guide(now, spread, pace: 0.0)
-  for mover, track in @tracks {
-    if edit @servos[mover] is :motor(motor) {
-      motor.hold_still(guide.aim(track, readings[mover]), tick)
-    }
-  }
-}
-
-fn Group.release_motors(edit self) {
-  proved require @is_stepping()
-
-  for edit servo in @servos {
-    if edit servo is :motor(motor) { motor.release() }
-  }
-}
-
-fn Group.ramp_motors(edit self, now: MonotonicTime, tick: Tick) {
-  proved require @is_stepping()
-
-  claim identical(self, Group { ..old self, servos: @servos }) and @has_plan_of(old self)
-  claim every mover in 0..@tracks.size { @is_ramped(old self, mover, now) }
-
-  last = @last_commands else return
-  for mover, track in @tracks {
-    invariant every done in 0..mover { @is_ramped(old self, done, now) }
-    invariant every later in mover..@tracks.size {
-      identical(@servos[later], (old self).servos[later])
-    }
-
-    if edit @servos[mover] is :motor(motor) {
-      wanted = track.orient(motor.drive, @leader.way)
-      drive = ramp.toward(wanted, last.commands[mover].drive, now - last.time, @settings.ramp)
-      motor.ramp_to(track.orient(drive, @leader.way), @settings.ramp, tick)
-    }
-  }
-}
-
-fn Group.remember(edit self, commands: [Command], now: MonotonicTime) {
-  proved require commands.size == @tracks.size
-  proved require @last_step is none
-
-  claim identical(self, Group { ..old self, last_commands: @last_commands })
-  claim @remembers_commands(commands, now)
-
-  if @settings.has_ramp() { @last_commands = LastCommands { time: now, commands } }
-}
-
-// Whether a motor has full drive either way. One that's held only can if the ramp keeps it there.
-fn Group.has_saturated_motor(self) -> Bool {
-  claim result == any mover in 0..@tracks.size {
-    @servos[mover].kind() == :motor and not (-1.0 < @last_drive(mover) < 1.0)
-  }
-
-  @servos.any(servo => servo is :motor(motor) and motor.drive.abs() >= 1.0)
 }
 
 // What the movers are aimed by, if the leader is going at this pace.
-fn Group.guide(self, now: MonotonicTime, spread: Spread?, pace: F64) -> Guide {
-  proved require if spread is some(widest) { widest.pair.ahead < @servos.size }
+fn Group.guide(self, survey: Survey, pace: F64) -> Guide {
+  proved require @is_surveyed(survey)
 
-  Guide {
+  var guide = Guide {
     leader: @leader,
     destination: @destination,
     pace,
     max_mismatch: @settings.max_mismatch,
-    now,
-    spread,
-    may_front_overrun: spread is some(widest) and @may_overrun(widest.pair.ahead),
+    now: survey.now,
+    spread: survey.spread,
+    are_all_near: survey.are_all_near,
   }
-}
 
-fn Group.may_overrun(self, mover: Size) -> Bool {
-  proved require mover < @servos.size
-
-  @destination < @span and @servos[mover].kind() == :job
-}
-
-fn Group.command(self, mover: Size) -> Command {
-  proved require mover < @tracks.size
-
-  claim rules.is_full(@tracks[mover], result.drive, @leader.way) == @has_full_drive(mover)
-
-  track = @tracks[mover]
-  Command {
-    drive: track.orient(@servos[mover].drive(), @leader.way),
-    target: track.target(@leader.place),
+  if survey.spread?.pair is some(pair) {
+    guide.may_front_overrun = @may_overrun(pair.ahead)
+    guide.is_rear_held =
+      @is_led_home() and survey.are_all_near and @servos[pair.behind].kind() == :motor
   }
+
+  guide
 }
 
 // The furthest that the leader may go, given where the slowest mover is.
@@ -241,50 +205,115 @@ fn Group.leader_bound(self, spread: Spread?) -> Int {
   Int(way.along(furthest.clamp(@leader.progress(), way.along(@destination))))
 }
 
-// A mover is straining if it has full forward drive. One that has no travel lags whichever way it's
-// off its place, so either way counts for that.
-fn Group.find_straining(self) -> Size? {
-  claim if result is some(mover) {
-    @has_full_drive(mover)
-  } else {
-    every mover in 0..@tracks.size { not @has_full_drive(mover) }
+// Holds the motors if the group is in place, and releases them if it has just left it. It takes and
+// returns the time since which the group has been in place, if it has.
+fn Group.hold_or_release(edit self, survey: Survey, since: MonotonicTime?) -> MonotonicTime? {
+  proved require @is_surveyed(survey)
+
+  if @is_led_home() and survey.are_all_near {
+    @hold_motors(survey)
+    return since else survey.now
   }
 
-  for mover, track in @tracks {
-    drive = @servos[mover].drive()
-    if drive >= 1.0 or (track.travel == 0 and drive <= -1.0) { return mover }
-  }
-
+  if since is not none { @release_motors() }
   none
 }
 
-// Of the movers that are outside the tolerance, returns the one that's furthest from its target.
-fn Group.find_out_of_place(self, readings: [Reading]) -> Size? {
-  proved require readings.size == @tracks.size
+fn Group.hold_motors(edit self, survey: Survey) {
+  proved require @is_surveyed(survey)
 
-  claim if result is some(mover) {
-    @is_furthest_out(mover, readings, @tracks.size)
-  } else {
-    every mover in 0..@tracks.size { @is_there(mover, readings[mover].position) }
-  }
+  claim identical(self, Group { ..old self, servos: @servos }) and @has_plan_of(old self)
+  claim every mover in 0..@tracks.size { @is_held_after(old self, mover, survey) }
 
-  var furthest: Size? = none, widest = Gap { units: 0, out_of: 1 }
+  guide = @guide(survey, pace: 0.0)
   for mover, track in @tracks {
-    invariant if furthest is some(named) {
-      @is_furthest_out(named, readings, mover)
-        and widest == @tracks[named].gap(readings[named].position, @destination)
-    } else {
-      widest.units == 0 and every done in 0..mover { @is_there(done, readings[done].position) }
+    if edit @servos[mover] is :motor(motor) {
+      motor.hold_still(guide.aim(track, survey.readings[mover]), survey.tick)
+    }
+  }
+}
+
+fn Group.release_motors(edit self) {
+  proved require @is_stepping()
+
+  for edit servo in @servos {
+    if edit servo is :motor(motor) { motor.release() }
+  }
+}
+
+fn Group.ramp_motors(edit self, survey: Survey) {
+  proved require @is_stepping()
+
+  claim identical(self, Group { ..old self, servos: @servos }) and @has_plan_of(old self)
+  claim every mover in 0..@tracks.size { @is_ramped(old self, mover, survey.now) }
+
+  last = @last_commands else return  // A new group's first step isn't ramped.
+  elapsed = survey.now - last.time
+  for mover, track in @tracks {
+    invariant every done in 0..mover { @is_ramped(old self, done, survey.now) }
+    invariant every later in mover..@tracks.size {
+      identical(@servos[later], (old self).servos[later])
     }
 
-    position = readings[mover].position
-    lag = track.distance(position, track.target(@destination), @leader.way)
-    if lag.abs() <= @settings.tolerance or (lag < 0 and @may_overrun(mover)) { continue }
+    if edit @servos[mover] is :motor(motor) {
+      wanted = track.orient(motor.drive, @leader.way)
+      drive = ramp.toward(wanted, last.commands[mover].drive, elapsed, @settings.ramp)
+      motor.ramp_to(track.orient(drive, @leader.way), @settings.ramp, survey.tick)
+    }
+  }
+}
 
-    gap = track.gap(position, @destination)
-    proof @compare_gaps(mover, furthest else mover, readings)
-    if gap.is_wider_than(widest) { (furthest, widest) = (mover, gap) }
+// Ends a step that isn't a stop, and keeps what the next one needs of it.
+fn Group.report(
+  edit self,
+  survey: Survey,
+  headway: Headway,
+  in_place_since: MonotonicTime?,
+) -> Step {
+  proved require @is_surveyed(survey)
+
+  step = Step {
+    status: if @has_arrived(in_place_since, survey.now) { :arrived } else { :moving },
+    commands: List.filled_by(@tracks.size, mover => @command(mover)),
+    pace: headway.pace,
+    holding_back: if in_place_since is none { @find_holding_back(survey, headway) } else { none },
+    leader: @leader.place,
+    mismatch: survey.spread?.mismatch() else 0,
   }
 
-  furthest
+  @remember(step.commands, survey.now)
+  @last_step = LastStep {
+    time: survey.now,
+    readings: survey.readings,
+    pace: step.pace,
+    in_place_since,
+  }
+
+  step
+}
+
+fn Group.has_arrived(self, in_place_since: MonotonicTime?, now: MonotonicTime) -> Bool {
+  in_place_since is some(since) and now - since >= @settings.settle and not @has_saturated_motor()
+}
+
+fn Group.command(self, mover: Size) -> Command {
+  proved require mover < @tracks.size
+
+  claim rules.is_full(@tracks[mover], result.drive, @leader.way) == @has_full_drive(mover)
+
+  track = @tracks[mover]
+  Command {
+    drive: track.orient(@servos[mover].drive(), @leader.way),
+    target: track.target(@leader.place),
+  }
+}
+
+fn Group.remember(edit self, commands: [Command], now: MonotonicTime) {
+  proved require commands.size == @tracks.size
+  proved require @last_step is none
+
+  claim identical(self, Group { ..old self, last_commands: @last_commands })
+  claim @remembers_commands(commands, now)
+
+  if @settings.has_ramp() { @last_commands = LastCommands { time: now, commands } }
 }

@@ -14,6 +14,17 @@ pub spec fn Group.has_plan_of(self, other: Group) -> Bool {
 // Whether it's partway through a step that isn't a stop.
 spec fn Group.is_stepping(self) -> Bool { @stop_reason is none and @last_step is none }
 
+// Whether it's partway through a step of which this is the survey.
+spec fn Group.is_surveyed(self, survey: Survey) -> Bool {
+  readings = survey.readings
+  @is_stepping()
+    and readings.size == @tracks.size
+    and survey.spread == safety.measure_along(@tracks, readings, @leader.way)
+    and safety.is_narrow(@tracks, readings, @settings.max_mismatch)
+    and survey.are_all_near
+      == every mover in 0..@tracks.size { @is_there(mover, readings[mover].position) }
+}
+
 pub spec fn Group.is_at_rest(self) -> Bool {
   @planned_pace == 0.0 and every servo in @servos { servo.is_at_rest() }
 }
@@ -126,35 +137,35 @@ pub spec fn Group.has_full_drive(self, mover: Int) -> Bool {
   0 <= mover < @tracks.size and rules.is_full(@tracks[mover], @last_drive(mover), @leader.way)
 }
 
-// Whether the drive of a mover at this position is inside the limits that a step claims.
-spec fn Group.is_steered(self, mover: Int, position: Int, spread: Spread?) -> Bool {
-  if not (0 <= mover < @tracks.size) { return false }
+// Whether a mover's drive is inside the limits that a step claims.
+spec fn Group.is_driven_rightly(self, mover: Int, survey: Survey) -> Bool {
+  if not (0 <= mover < min(@tracks.size, survey.readings.size)) { return false }
   track = @tracks[mover]
-  drive = @servos[mover].drive()
-  lag = rules.lag(track, position, track.target(@leader.place), @leader.way)
-  (drive < 1.0 or lag > 0)
-    and (drive > -1.0 or lag < 0)
-    and (drive <= 0.0
-      or safety.is_clear(track, position, spread, @settings.max_mismatch, @leader.way))
-    and if @servos[mover].kind() == :job {
-      drive == 0.0 or (drive > 0.0 and not rules.has_reached(track, position, @destination))
-    }
-}
-
-// Whether the drive of a mover at this position is inside the limits that a step claims, now that
-// the leader has moved and motors are held.
-spec fn Group.is_driven_rightly(self, mover: Int, position: Int, spread: Spread?) -> Bool {
-  if not (0 <= mover < @tracks.size) { return false }
-  track = @tracks[mover]
+  position = survey.readings[mover].position
   drive = @last_drive(mover)
   target = track.target(@leader.place)
   (if @has_full_drive(mover) {
     if drive > 0.0 { position < target } else { position > target }
   })
-    and (if rules.is_forward(track, drive, @leader.way) {
-      safety.is_clear(track, position, spread, @settings.max_mismatch, @leader.way)
-    })
+    and (if rules.is_forward(track, drive, @leader.way) { @is_clear(mover, survey) })
     and if @servos[mover].kind() == :job { rules.suits_job(track, position, drive, @destination) }
+}
+
+// Whether a mover leads the slowest by no more than nine tenths of the limit.
+spec fn Group.is_clear(self, mover: Int, survey: Survey) -> Bool {
+  if not (0 <= mover < min(@tracks.size, survey.readings.size)) { return false }
+  position = survey.readings[mover].position
+  safety.is_clear(@tracks[mover], position, survey.spread, @settings.max_mismatch, @leader.way)
+}
+
+// Whether a mover is a job with the drive that it had in the other, or a motor that's now held.
+spec fn Group.is_held_after(self, other: Group, mover: Int, survey: Survey) -> Bool {
+  if not (0 <= mover < min(@servos.size, other.servos.size)) { return false }
+  if @servos[mover] is :motor(motor) and other.servos[mover] is :motor(earlier) {
+    motor.is_held_after(earlier) and (motor.drive <= 0.0 or @is_clear(mover, survey))
+  } else {
+    @servos[mover].drive() == other.servos[mover].drive()
+  }
 }
 
 pub spec fn Group.has_cause(self, reason: Stop, readings: [Reading], now: MonotonicTime) -> Bool {

@@ -125,6 +125,7 @@ fn Track.first_place(self, covered: i128) -> i128 {
 
   claim @is_first_place(result, covered)
 
+  if @travel.abs() == @span { return covered }  // This saves the longest a slow division.
   -(-covered * @span).floor_div(@travel.abs())
 }
 

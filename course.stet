@@ -46,6 +46,16 @@ fn Group.turn(edit self) {
   @planned_pace = 0.0
   if edit @last_step is some(last) { last.has_turned = true }
   for mover, track in @tracks {
+    // The movers before this one have been turned, and the rest are untouched.
+    invariant @servos.size == @tracks.size
+    invariant every done in 0..mover {
+      @tracks[done].orient(@servos[done].drive(), @leader.way) == (old self).last_drive(done)
+    }
+
+    invariant every later in mover..@tracks.size {
+      identical(@servos[later], (old self).servos[later])
+    }
+
     if track.travel != 0 and edit @servos[mover] is :motor(motor) { motor.turn() }
   }
 }

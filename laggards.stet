@@ -6,7 +6,16 @@ part of lockstep
 // The mover to name when the group isn't in place. A jam draws the others off their targets too, so
 // it's the drive that tells which is at fault.
 fn Group.find_holding_back(self, survey: Survey, headway: Headway) -> Size? {
-  proved require survey.readings.size == @tracks.size
+  proved require @is_surveyed(survey)
+
+  claim if any mover in 0..@tracks.size { @has_full_drive(mover) } {
+    result is some(named) and @has_full_drive(named)
+  }
+
+  claim if @leader.place == @destination and not survey.are_all_near {
+    result is some(named)
+      and (@has_full_drive(named) or @is_furthest_out(named, survey.readings, @tracks.size))
+  }
 
   if @find_straining() is some(mover) { return mover }
   if @is_led_home() { @find_furthest_out(survey.readings) } else { headway.held_back_by }

@@ -3,6 +3,10 @@
 // Make one Group for the whole range, `send` it to a place, and call `step` with fresh readings at
 // a steady rate. The package reads no clock and touches no device, so nothing is stopped while
 // `step` isn't being called.
+//
+// This file has the seven calls, each with its claims: `new`, `step`, `send`, `pause`, `stop`,
+// `resume` and `learned`. Their helpers are in step.stet, laggards.stet and course.stet, and the
+// terms of the claims are defined in terms.stet and rules.stet.
 
 pub module
 
@@ -72,8 +76,8 @@ pub data Step {
   mismatch: Int?,
 }
 
-// A mover goes at about strength * (drive - load) of its own units a second. To start the next move
-// from here, pass these as that Mover's guesses.
+// A mover goes at about strength * (drive - load) of its own units a second. Either figure can be
+// far off, even after a move with no trouble, so see README.md before using them as guesses.
 pub data Learned { strength: F64, load: F64 }
 
 pub type Group {
@@ -299,6 +303,8 @@ pub fn Group.step(edit self, readings: [Reading], now: MonotonicTime) -> Step {
       rules.is_clear_of_limit(mover, @tracks, readings, @settings.max_mismatch, way)
         or before.ramps_down(mover, command.drive, now)
     }
+  } by {
+    safety.clear_of_rear(mover, @tracks, readings, @settings.max_mismatch, way)
   }
 
   // The group names the mover that stopped it, or one that it's waiting for.
@@ -317,8 +323,6 @@ pub fn Group.step(edit self, readings: [Reading], now: MonotonicTime) -> Step {
   // The leader never advances to more than half of the limit ahead of any mover.
   claim if result.leader != before.leader.place {
     rules.is_on_leash(result.leader, @tracks, readings, @settings.max_mismatch, way)
-  } by {
-    safety.leash_from_rear(@tracks, readings, result.leader, @settings.max_mismatch, way)
   }
 
   // The targets are in step with the leader, and end exactly where they were asked to.
@@ -360,6 +364,8 @@ pub fn Group.step(edit self, readings: [Reading], now: MonotonicTime) -> Step {
 
   claim if before.was_in_place() and @was_in_place() {
     every mover in 0..@tracks.size { @is_steady(before, mover, readings[mover].position) }
+  } by {
+    before.ramp_starts_from_last_drives()
   }
 
   claim every mover, command in result.commands { command.drive == @last_drive(mover) }
@@ -371,8 +377,8 @@ pub fn Group.step(edit self, readings: [Reading], now: MonotonicTime) -> Step {
     }
   }
 
-  if @stop_reason is none and @find_stop(readings, now) is some(reason) { @come_to_rest(reason) }
-  if @stop_reason is some(reason) { return @report_stop(reason, now) }
+  // The stages below are in step.stet.
+  if (@stop_reason else @find_stop(readings, now)) is some(reason) { return @halt(reason, now) }
 
   last_step = @last_step.take()
   survey = @survey(readings, now, last_step)
@@ -383,8 +389,12 @@ pub fn Group.step(edit self, readings: [Reading], now: MonotonicTime) -> Step {
   in_place_since = @hold_or_release(survey, last_step?.in_place_since)
 
   // This comes last, so that a step in which it changes no drive is the same as with no ramp.
-  if @settings.has_ramp() { @ramp_motors(survey) }
-  @report(survey, headway, in_place_since)
+  @ramp_motors(survey)
+
+  step = @report(survey, headway, in_place_since)
+  @remember(step.commands, now)
+  @last_step = LastStep { time: now, readings, pace: step.pace, in_place_since }
+  step
 }
 
 // Gives the leader another destination, from 0 to the span. It doesn't end a stop.

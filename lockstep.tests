@@ -1,3 +1,6 @@
+// The fading near the limit, which takes a group's private parts to show by itself. The other
+// tests of a group are in tests/, by subject.
+
 import ./tests/support/steps { clock_at, tight }
 
 // The forward drive of a mover that wants all there is, and is this far ahead of the slowest. Both

@@ -185,6 +185,8 @@ pub fn Motor.halt(edit self) {
 
 // Makes the other way forward.
 pub fn Motor.turn(edit self) {
+  claim identical(F64(@drive), -(old @drive))
+
   @model.turn(@given_load)
   @drive = -@drive
   @given_load = -@given_load

@@ -36,16 +36,26 @@ fn Group.find_stop(self, readings: [Reading], now: MonotonicTime) -> Stop? {
   )
 }
 
-fn Group.report_stop(edit self, reason: Stop, now: MonotonicTime) -> Step {
-  proved require @stop_reason == reason
+fn Group.halt(edit self, reason: Stop, now: MonotonicTime) -> Step {
+  proved require @stop_reason is none or @stop_reason == reason
 
-  claim identical(self, Group { ..old self, last_commands: @last_commands })
-  claim @remembers_commands(result.commands, now)
+  claim identical(self, Group {
+    ..old self,
+    servos: @servos,
+    stop_reason: reason,
+    planned_pace: @planned_pace,
+    last_step: none,
+    is_paused: (old @is_paused) and (old @stop_reason) is not none,
+    last_commands: @last_commands,
+  })
+
+  claim @has_plan_of(old self) and @is_at_rest() and @remembers_commands(result.commands, now)
   claim result.status == :stopped(reason) and result.pace == 0.0 and result.leader == @leader.place
   claim result.commands.size == @tracks.size and result.mismatch is none
   claim rules.blames(reason, result.holding_back)
   claim every command in result.commands { command.drive == 0.0 and command.target is none }
 
+  if @stop_reason is none { @come_to_rest(reason) }
   commands = List.filled(@tracks.size, Command { drive: 0.0, target: none })
   @remember(commands, now)
   Step {
@@ -85,6 +95,7 @@ fn Group.observe(edit self, last_readings: [Reading], survey: Survey) {
   proved require last_readings.size == survey.readings.size == @tracks.size and @is_stepping()
 
   claim identical(self, Group { ..old self, servos: @servos }) and @has_plan_of(old self)
+  claim every mover, servo in @servos { identical(servo.drive(), (old self).servos[mover].drive()) }
   claim every mover, servo in @servos {
     survey.readings[mover].position != last_readings[mover].position
       or identical(servo.hold(), (old self).servos[mover].hold())
@@ -101,6 +112,35 @@ fn Group.observe(edit self, last_readings: [Reading], survey: Survey) {
 // first, since it waits for a mover that gets full drive in this step.
 fn Group.lead(edit self, survey: Survey) -> Headway {
   proved require @is_surveyed(survey)
+  proved require every mover in 0..@tracks.size {
+    if survey.is_under_way and @was_sent_full_drive(mover) { @has_full_drive(mover) }
+  }
+
+  claim identical(self, Group {
+    ..old self,
+    servos: @servos,
+    planned_pace: @planned_pace,
+    leader: @leader,
+  })
+
+  claim @has_plan_of(old self) and @leader.way == old @leader.way and @is_surveyed(survey)
+  claim rules.is_between(@leader.place, old @leader.place, @destination)
+  claim every mover in 0..@tracks.size { @is_driven_rightly(mover, survey) }
+  claim every mover, servo in @servos { identical(servo.hold(), (old self).servos[mover].hold()) }
+  claim survey.is_under_way or (@leader.place == old @leader.place and result.pace == 0.0)
+  claim every mover in 0..@tracks.size {
+    if (old self).has_full_drive(mover) or @was_sent_full_drive(mover) or @has_full_drive(mover) {
+      @leader.place == old @leader.place and result.pace == 0.0
+    }
+  }
+
+  claim if @leader.place != old @leader.place {
+    rules.is_on_leash(@leader.place, @tracks, survey.readings, @settings.max_mismatch, @leader.way)
+  } by {
+    safety.leash_from_rear(
+      @tracks, survey.readings, @leader.place, @settings.max_mismatch, @leader.way,
+    )
+  }
 
   was_straining = @find_straining()
   slowed_by = @plan_pace(survey)
@@ -209,6 +249,30 @@ fn Group.leader_bound(self, spread: Spread?) -> Int {
 // returns the time since which the group has been in place, if it has.
 fn Group.hold_or_release(edit self, survey: Survey, since: MonotonicTime?) -> MonotonicTime? {
   proved require @is_surveyed(survey)
+  proved require every mover in 0..@tracks.size { @is_driven_rightly(mover, survey) }
+
+  claim identical(self, Group { ..old self, servos: @servos }) and @has_plan_of(old self)
+  claim every mover in 0..@tracks.size {
+    if result is none {
+      @last_drive(mover) == (old self).last_drive(mover)
+    } else {
+      @is_held_after(old self, mover, survey)
+    }
+  }
+
+  claim result
+    == if @leader.place == @destination and survey.are_all_near {
+      some(since else survey.now)
+    } else {
+      none
+    }
+
+  claim every mover in 0..@tracks.size { @is_driven_rightly(mover, survey) }
+
+  // Holding gives no mover full drive, so a leader that has advanced was right to.
+  claim every mover in 0..@tracks.size {
+    if @has_full_drive(mover) { (old self).has_full_drive(mover) }
+  }
 
   if @is_led_home() and survey.are_all_near {
     @hold_motors(survey)
@@ -236,6 +300,9 @@ fn Group.hold_motors(edit self, survey: Survey) {
 fn Group.release_motors(edit self) {
   proved require @is_stepping()
 
+  claim identical(self, Group { ..old self, servos: @servos }) and @has_plan_of(old self)
+  claim every mover, servo in @servos { identical(servo.drive(), (old self).servos[mover].drive()) }
+
   for edit servo in @servos {
     if edit servo is :motor(motor) { motor.release() }
   }
@@ -243,13 +310,36 @@ fn Group.release_motors(edit self) {
 
 fn Group.ramp_motors(edit self, survey: Survey) {
   proved require @is_stepping()
+  proved require every mover in 0..@tracks.size { @is_driven_rightly(mover, survey) }
 
   claim identical(self, Group { ..old self, servos: @servos }) and @has_plan_of(old self)
   claim every mover in 0..@tracks.size { @is_ramped(old self, mover, survey.now) }
 
+  claim every mover in 0..@tracks.size {
+    @is_driven_rightly(mover, survey) or @ramps_down(mover, @last_drive(mover), survey.now)
+  }
+
+  claim every mover, servo in @servos {
+    wanted = (old self).servos[mover].drive()
+    if @sent_drive(mover) is some(sent) {
+      min(sent, wanted) <= servo.drive() <= max(sent, wanted)
+    } else {
+      servo.drive() == wanted
+    }
+  }
+
+  // Nor does the ramp give a mover full drive that it didn't have or wasn't to get.
+  claim every mover in 0..@tracks.size {
+    if @has_full_drive(mover) {
+      (old self).has_full_drive(mover) or @was_sent_full_drive(mover)
+    }
+  }
+
+  if not @settings.has_ramp() { return }
   last = @last_commands else return  // A new group's first step isn't ramped.
   elapsed = survey.now - last.time
   for mover, track in @tracks {
+    // The movers before this one are ramped, and the rest are untouched.
     invariant every done in 0..mover { @is_ramped(old self, done, survey.now) }
     invariant every later in mover..@tracks.size {
       identical(@servos[later], (old self).servos[later])
@@ -263,16 +353,22 @@ fn Group.ramp_motors(edit self, survey: Survey) {
   }
 }
 
-// Ends a step that isn't a stop, and keeps what the next one needs of it.
-fn Group.report(
-  edit self,
-  survey: Survey,
-  headway: Headway,
-  in_place_since: MonotonicTime?,
-) -> Step {
+fn Group.report(self, survey: Survey, headway: Headway, in_place_since: MonotonicTime?) -> Step {
   proved require @is_surveyed(survey)
 
-  step = Step {
+  claim result.commands.size == @tracks.size
+  claim every mover, command in result.commands {
+    command.drive == @last_drive(mover) and identical(F64(command.drive), @last_drive(mover))
+  }
+
+  claim (result.status == :arrived)
+    == (in_place_since is some(since)
+      and survey.now - since >= @settings.settle
+      and every mover, command in result.commands {
+        @servos[mover].kind() == :job or -1.0 < command.drive < 1.0
+      })
+
+  Step {
     status: if @has_arrived(in_place_since, survey.now) { :arrived } else { :moving },
     commands: List.filled_by(@tracks.size, mover => @command(mover)),
     pace: headway.pace,
@@ -280,16 +376,6 @@ fn Group.report(
     leader: @leader.place,
     mismatch: survey.spread?.mismatch() else 0,
   }
-
-  @remember(step.commands, survey.now)
-  @last_step = LastStep {
-    time: survey.now,
-    readings: survey.readings,
-    pace: step.pace,
-    in_place_since,
-  }
-
-  step
 }
 
 fn Group.has_arrived(self, in_place_since: MonotonicTime?, now: MonotonicTime) -> Bool {

@@ -137,6 +137,20 @@ pub spec fn Group.has_full_drive(self, mover: Int) -> Bool {
   0 <= mover < @tracks.size and rules.is_full(@tracks[mover], @last_drive(mover), @leader.way)
 }
 
+// The forward drive that the ramp starts from for a mover, if there's a ramp and has been a step.
+spec fn Group.sent_drive(self, mover: Int) -> F64? {
+  last = @last_commands else return none
+  if not (0 <= mover < min(@tracks.size, last.commands.size)) { return none }
+  @tracks[mover].orient(last.commands[mover].drive, @leader.way)
+}
+
+// Whether the ramp starts from full forward drive for a mover.
+spec fn Group.was_sent_full_drive(self, mover: Int) -> Bool {
+  last = @last_commands else return false
+  0 <= mover < min(@tracks.size, last.commands.size)
+    and rules.is_full(@tracks[mover], last.commands[mover].drive, @leader.way)
+}
+
 // Whether a mover's drive is inside the limits that a step claims.
 spec fn Group.is_driven_rightly(self, mover: Int, survey: Survey) -> Bool {
   if not (0 <= mover < min(@tracks.size, survey.readings.size)) { return false }

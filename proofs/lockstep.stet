@@ -1,4 +1,4 @@
-// This ties the search for the mover that's furthest out to what the claims mean by that.
+// The lemmas that a Group's claims need.
 
 part of lockstep
 
@@ -15,6 +15,8 @@ proof fn Group.compare_gaps(self, next: Size, rival: Size, readings: [Reading]) 
   }
 
   gaps_are_in_order(a, at_a, b, at_b, @destination)
+
+  // If it's as far off as the rival, it's as far off as all that the rival has beaten.
   prove every done in 0..next {
     (c, at_c) = (@tracks[done], readings[done].position)
     rules.is_as_far_off(a, at_a, c, at_c, @destination)
@@ -22,5 +24,11 @@ proof fn Group.compare_gaps(self, next: Size, rival: Size, readings: [Reading]) 
       or not rules.is_as_far_off(b, at_b, c, at_c, @destination)
   } by {
     further_still(a, at_a, b, at_b, @tracks[done], readings[done].position, @destination)
+  }
+}
+
+proof fn Group.ramp_starts_from_last_drives(self) {
+  claim every mover, servo in @servos {
+    if @last_step is not none and @sent_drive(mover) is some(sent) { sent == servo.drive() }
   }
 }

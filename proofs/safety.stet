@@ -41,6 +41,33 @@ pub proof fn leash_from_rear(
   }
 }
 
+// A mover that's clear of the limit ahead of the rear is clear of it ahead of every mover.
+pub proof fn clear_of_rear(mover: Int, tracks: [Track], readings: [Reading], limit: Int, way: Way) {
+  claim if 0 <= mover < tracks.size == readings.size {
+    spread = measure_along(tracks, readings, way)
+    rules.is_clear_of_limit(mover, tracks, readings, limit, way)
+      or not is_clear(tracks[mover], readings[mover].position, spread, limit, way)
+  }
+
+  if 0 <= mover < tracks.size == readings.size {
+    (a, at_a) = (tracks[mover], readings[mover].position)
+    most = 9 * limit / 10
+    prove every other, b in tracks {
+      at_b = readings[other].position
+      if is_clear(a, at_a, measure_along(tracks, readings, way), limit, way) {
+        if way == :out {
+          rules.is_within(a, at_a, b, at_b, most)
+        } else {
+          rules.is_within(b, at_b, a, at_a, most)
+        }
+      }
+    } by {
+      narrow_gap(a, at_a, tracks[other], readings[other].position, most)
+      narrow_gap(tracks[other], readings[other].position, a, at_a, most)
+    }
+  }
+}
+
 // The width of the spread is the mismatch in exact progress.
 pub proof fn spread_is_mismatch(tracks: [Track], readings: [Reading], width: Int) {
   claim if is_width(width, tracks, readings) { rules.is_mismatch(width, tracks, readings) }

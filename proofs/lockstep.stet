@@ -23,6 +23,7 @@ proof fn Group.compare_gaps(self, next: Size, rival: Size, readings: [Reading]) 
       or not rules.is_as_far_off(a, at_a, b, at_b, @destination)
       or not rules.is_as_far_off(b, at_b, c, at_c, @destination)
   } by {
+    // Being as far off carries over from one pair to the next.
     further_still(a, at_a, b, at_b, @tracks[done], readings[done].position, @destination)
   }
 }

@@ -62,6 +62,7 @@ pub proof fn clear_of_rear(mover: Int, tracks: [Track], readings: [Reading], lim
         }
       }
     } by {
+      // On the way out it's this mover that leads, and on the way back it's the other.
       narrow_gap(a, at_a, tracks[other], readings[other].position, most)
       narrow_gap(tracks[other], readings[other].position, a, at_a, most)
     }
